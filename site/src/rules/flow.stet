@@ -1,0 +1,70 @@
+// How much water passes from one cell to its neighbor in a step. This is Darcy's law, in which
+// gravity and suction are two parts of one quantity, the head.
+import ./soil { Cell, Water }
+import ./units { cell_height, steps_per_day }
+
+// How far one cell is above its neighbor.
+pub type Drop = Int where -cell_height <= it <= cell_height
+
+// Water stays where it is if the heads differ by no more than a fifth of a millimeter.
+const least_fall = 20
+
+// How much higher the head is in `from` than in `to`. Water runs from high head to low, so it sinks
+// unless the soil above pulls hard enough to hold it up.
+fn fall(from: Cell, to: Cell, drop: Drop) -> Int { drop - from.suction + to.suction }
+
+// The water that passes between two cells, when `first` is `drop` above `second`. It's negative if
+// the water goes from the second to the first.
+pub fn flow(first: Cell, second: Cell, drop: Drop) -> Int {
+  claim -min(second.water, first.room()) <= result <= min(first.water, second.room())
+
+  // Water only moves toward lower head, which is height less suction.
+  claim if result > 0 { drop - first.suction > -second.suction }
+  claim if result < 0 { drop - first.suction < -second.suction }
+
+  if fall(first, second, drop) > 0 {
+    downhill_flow(first, second, drop)
+  } else {
+    -downhill_flow(second, first, -drop)
+  }
+}
+
+fn downhill_flow(from: Cell, to: Cell, drop: Drop) -> Water {
+  claim result <= from.water and result <= to.room()
+  claim if result > 0 { fall(from, to, drop) > 0 }
+
+  // So much never moves that some of it would have to run back.
+  claim if result > 0 { fall_after(from, to, drop, result) >= 0 }
+
+  // Water does move if there's a fall, room for it, and a path that carries a nanoliter in a step.
+  spec is_free_to_move = fall(from, to, drop) > least_fall
+    and to.room() > 0
+    and conductivity(from, to) * fall(from, to, drop) >= steps_per_day
+  claim if is_free_to_move { result > 0 }
+
+  push = fall(from, to, drop)
+  if push <= least_fall or from.water == 0 { return 0 }
+
+  // A micrometer a day over a cell's face is a nanoliter a day for each unit of fall.
+  var amount = min(conductivity(from, to) * push / steps_per_day, min(from.water, to.room()))
+
+  // A minute is a long time for coarse, wet soil, which would overshoot and slosh to and fro.
+  while amount > 0 and fall_after(from, to, drop, amount) < 0 {
+    invariant if is_free_to_move { amount > 0 }
+
+    proof soil.suction_falls_gently(from.material, from.water - 1)
+    proof soil.suction_falls_gently(to.material, to.water)
+    amount /= 2
+  }
+
+  amount
+}
+
+// Water goes only as fast as one cell can give it up and the other can take it in.
+fn conductivity(from: Cell, to: Cell) -> Int {
+  min(from.material.conductivity_at(from.water), to.material.full_conductivity())
+}
+
+fn fall_after(from: Cell, to: Cell, drop: Drop, amount: Water) -> Int {
+  drop - from.material.suction_at(from.water - amount) + to.material.suction_at(to.water + amount)
+}
