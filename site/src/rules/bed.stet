@@ -1,0 +1,125 @@
+// The soil and water in one planter, and the books that account for that water. Other modules can
+// only change a Bed through these methods, so its claims hold whatever they do.
+import ./flow { Drop, flow }
+import ./grid { Place, cell_count, columns, place_of, rows }
+import ./soil { Cell, Material }
+import ./units { cell_height }
+
+// The three ways in which water leaves a planter.
+pub type Loss = drained | evaporated | drunk
+
+pub type Bed {
+  pub readonly cells: List<Cell>,
+  pub readonly received: Int = 0,
+  pub readonly drained: Int = 0,
+  pub readonly evaporated: Int = 0,
+  pub readonly drunk: Int = 0,
+} where cells.size == cell_count
+  // Every nanoliter that was poured in is still in a cell, or has left in one of the three ways.
+  claim @received == water_in(@cells) + @drained + @evaporated + @drunk
+  claim @drained >= 0 and @evaporated >= 0 and @drunk >= 0
+
+spec fn water_in(cells: [Cell]) -> Int { cells.sum(cell => cell.water) }
+
+// A bed starts bone dry, so all the water that it ever holds has been poured into it.
+pub fn Bed.new(materials: [Material]) -> Bed {
+  require materials.size == cell_count
+  claim result.received == 0
+
+  Bed { cells: materials.map(material => Cell.new(material)) }
+}
+
+pub fn Bed.stored(self) -> Int {
+  claim result + @drained + @evaporated + @drunk == @received
+
+  @cells.sum(cell => Int(cell.water))
+}
+
+// Pours as much of `amount` into a cell as it has room for, and returns how much that was.
+pub fn Bed.pour(edit self, place: Place, amount: Size) -> Size {
+  claim result == min(amount, old @cells[place].room())
+  claim @received == old @received + result
+
+  poured = min(amount, @cells[place].room())
+  @cells[place].add(poured)
+  @received += poured
+  poured
+}
+
+// Takes as much of `amount` from a cell as it holds, and returns how much that was.
+pub fn Bed.lose(edit self, place: Place, amount: Size, loss: Loss) -> ignorable Size {
+  claim result == min(amount, old @cells[place].water)
+  claim @received == old @received
+  claim @drained == old @drained + (if loss == :drained { result } else { 0 })
+  claim @evaporated == old @evaporated + (if loss == :evaporated { result } else { 0 })
+  claim @drunk == old @drunk + (if loss == :drunk { result } else { 0 })
+
+  lost = min(amount, @cells[place].water)
+  @cells[place].add(-lost)
+  match loss {
+    :drained => @drained += lost
+    :evaporated => @evaporated += lost
+    :drunk => @drunk += lost
+  }
+
+  lost
+}
+
+// Fills a cell with another material. It keeps the water that fits, and the rest drains away.
+pub fn Bed.refill(edit self, place: Place, material: Material) {
+  claim @cells[place].material == material
+  claim @cells[place].water == min(old @cells[place].water, material.pore_space())
+  claim @received == old @received
+
+  @lose(place, max(@cells[place].water - material.pore_space(), 0), :drained)
+  @cells[place] = Cell.new(material, @cells[place].water)
+}
+
+// Lets water pass once between each pair of neighbors. The pairs take turns like the bricks in a
+// wall, which favors neither left nor right.
+pub fn Bed.seep(edit self) {
+  claim identical(self, Bed { ..old self, cells: @cells })
+
+  for first in 0..2 {
+    for row in first..rows - 1 by 2 {
+      for column in 0..columns {
+        @exchange(place_of(column, row), place_of(column, row + 1), cell_height)
+      }
+    }
+
+    for row in 0..rows {
+      for column in first..columns - 1 by 2 {
+        @exchange(place_of(column, row), place_of(column + 1, row), 0)
+      }
+    }
+  }
+}
+
+// This is the only way in which water gets from one cell to another.
+fn Bed.exchange(edit self, first: Place, second: Place, drop: Drop) {
+  // The two are neighbors, and `drop` is the true difference in their heights.
+  proved require (second == first + columns and drop == cell_height)
+    or (second == first + 1 and second % columns > 0 and drop == 0)
+
+  spec moved = flow(old @cells[first], old @cells[second], drop)
+  claim @cells[first].water == old @cells[first].water - moved
+  claim @cells[second].water == old @cells[second].water + moved
+  claim identical(self, Bed { ..old self, cells: @cells })
+
+  amount = flow(@cells[first], @cells[second], drop)
+  if amount == 0 { return }
+  @cells[first].add(-amount)
+  @cells[second].add(amount)
+}
+
+// The floor is a mesh with open air below it, so water drips out only where the soil is nearly
+// full.
+pub fn Bed.drain(edit self) {
+  claim @received == old @received
+
+  outside = Cell.new(:air)
+  for column in 0..columns {
+    place = place_of(column, rows - 1)
+    @lose(place, max(flow(@cells[place], outside, cell_height), 0), :drained)
+  }
+}
