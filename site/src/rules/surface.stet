@@ -1,0 +1,87 @@
+// What happens at the top of a bed: water lands, runs across puddles and evaporates.
+import ./bed { Bed }
+import ./grid { Column, columns, place_of, rows }
+import ./units { cell_volume, milliliter }
+
+// Water that's shallower than two millimeters clings where it lands.
+const shallowest_puddle = cell_volume / 5
+
+// The first row that isn't air, or `rows` if the column has been dug out to the floor.
+pub fn ground_row(bed: Bed, column: Column) -> Int {
+  claim 0 <= result <= rows
+
+  for row in 0..rows {
+    if bed.cells[place_of(column, row)].material != :air { return row }
+  }
+
+  rows
+}
+
+// The water that stands on the ground in this column.
+pub fn puddle(bed: Bed, column: Column) -> Int {
+  var water = 0
+  for row in 0..ground_row(bed, column) { water += bed.cells[place_of(column, row)].water }
+  water
+}
+
+// How far below the rim a falling drop would stop, in centimeters.
+pub fn depth_of_surface(bed: Bed, column: Column) -> F32 {
+  F32(ground_row(bed, column)) - F32(puddle(bed, column)) / F32(cell_volume)
+}
+
+// Water that lands in a puddle runs on to the lowest part of it, which may be just past its edge.
+fn run_off(bed: Bed, start: Column) -> Column {
+  var left = start, right = start
+  while left > 0 and puddle(bed, left) > shallowest_puddle { left -= 1 }
+  while right < columns - 1 and puddle(bed, right) > shallowest_puddle { right += 1 }
+
+  var lowest = start
+  for column in left..=right {
+    if depth_of_surface(bed, column) > depth_of_surface(bed, lowest) { lowest = column }
+  }
+
+  lowest
+}
+
+// Lets water fall on a column, and returns how much went in. That's all of it unless the planter
+// is brimming there.
+pub fn sprinkle(edit bed: Bed, column: Column, amount: Size) -> Size {
+  claim result <= amount and bed.received == old bed.received + result
+
+  var left = amount
+  while left > 0 {
+    invariant left <= amount and bed.received == old bed.received + amount - left
+
+    poured = drop_on(edit bed, run_off(bed, column), min(left, milliliter))
+    if poured == 0 { break }
+    left -= poured
+  }
+
+  amount - left
+}
+
+// Pours into the lowest cell above the ground that has any room.
+fn drop_on(edit bed: Bed, column: Column, amount: Size) -> Size {
+  for row in reverse 0..ground_row(bed, column) {
+    place = place_of(column, row)
+    if bed.cells[place].room() > 0 { return bed.pour(place, amount) }
+  }
+
+  0
+}
+
+// The air takes up to `demand` from a column. A puddle gives all of that, and soil gives less as
+// its top centimeter dries, which is why a coarse mulch saves water. A clay pot has a lid.
+pub fn evaporate(edit bed: Bed, column: Column, demand: Size) {
+  claim bed.received == old bed.received
+
+  ground = ground_row(bed, column)
+  if ground == rows { return }
+  top = bed.cells[place_of(column, ground)]
+  if not top.material.is_soil() { return }
+  share = min(top.wetness() * 2.5, 1)
+
+  var left = demand
+  for row in 0..ground { left -= bed.lose(place_of(column, row), left, :evaporated) }
+  bed.lose(place_of(column, ground), (F32(left) * share).to_int_clamped(0, left), :evaporated)
+}
