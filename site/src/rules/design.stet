@@ -1,0 +1,77 @@
+// How the gardener has arranged a planter: its soils, and the way that it's watered.
+import shading { Vec2 }
+import ./grid { Column, Place, cell_count, columns, place_of, rows }
+import ./pot
+import ./soil { Material }
+
+// The ground starts this far below the rim, which leaves room for a puddle.
+pub const ground_row = 4
+
+// Soil can be heaped up to this row.
+const highest_row = 2
+
+// The plant stands in the middle.
+pub const stem_x = columns / 2
+
+pub table Method | label: Str {
+  can            | "Can"
+  drip           | "Drip"
+  pot            | "Clay pot"
+  hand           | "By hand"
+}
+
+// The dripper or the pot is at `outlet_x`, which is the line between two columns.
+pub type Outlet = Int where 1 <= it < columns
+
+// `soils` goes on behind a pot, so that the hole can be filled again when the pot is lifted.
+pub type Design {
+  pub readonly soils: List<Material>,
+  pub readonly method: Method,
+  pub readonly outlet_x: Outlet,
+} where soils.size == cell_count
+
+// `soil_at` is given each cell's center, measured from the left wall and down from the ground.
+pub fn Design.new(method: Method, outlet_x: Int, soil_at: fn(Vec2) -> Material) -> Design {
+  soils = List.filled_by(cell_count, place => {
+    point = grid.center_of(place) - shading.vec2(0, ground_row)
+    if point.y < 0 { Material.air } else { soil_at(point) }
+  })
+
+  Design { soils, method, outlet_x: nearest_outlet(method, outlet_x) }
+}
+
+// A pot has to fit between the glass and the plant.
+pub fn nearest_outlet(method: Method, x: Int) -> Outlet {
+  if method != :pot { return x.clamp(1, columns - 1) }
+  if x < stem_x { x.clamp(6, stem_x - 6) } else { x.clamp(stem_x + 6, columns - 6) }
+}
+
+pub fn Design.water_by(edit self, method: Method, x: Int) {
+  (@method, @outlet_x) = (method, nearest_outlet(method, x))
+}
+
+pub fn Design.material_at(self, place: Place) -> Material {
+  if @method != :pot { return @soils[place] }
+  pot.material_at(@outlet_x, place) else @soils[place]
+}
+
+// Paints a disk of soil. Nothing is left hanging: soil that's painted in the air falls to the
+// ground, and painting with air digs down from the top.
+pub fn Design.paint(edit self, center: Vec2, radius: F32, material: Material) {
+  for place in 0..cell_count {
+    if (grid.center_of(place) - center).length() > radius { continue }
+    (column, row) = (grid.column_of(place), grid.row_of(place))
+    if material == :air {
+      for above in 0..=row { @soils[place_of(column, above)] = :air }
+    } else if row >= highest_row {
+      @heap(column, row, material)
+    }
+  }
+}
+
+fn Design.heap(edit self, column: Column, top: grid.Row, material: Material) {
+  @soils[place_of(column, top)] = material
+  for row in top + 1..rows {
+    if @soils[place_of(column, row)] == :air { @soils[place_of(column, row)] = material }
+  }
+}
