@@ -13,7 +13,7 @@ const days_per_turn: F32 = F32(steps_per_turn) / steps_per_day
 
 const days_to_full_size: F32 = 14
 const seedling_daily_need: F32 = 70 * milliliter
-const full_size_daily_need: F32 = 330 * milliliter
+const full_size_daily_need: F32 = 400 * milliliter
 
 // The most that one segment of root can drink in a day, from moist soil.
 const segment_daily_draw: F32 = 4.5 * milliliter

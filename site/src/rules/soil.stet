@@ -29,7 +29,7 @@ const suctions: [Curve; 6] = [
   [5, 4, 3, 2, 1, 0, -1, -2, -3, -4, -5],
   [50, 14, 10, 8, 7, 6, 5, 4, 3, 2, 0],
   [3000, 160, 95, 72, 60, 52, 45, 38, 30, 20, 0],
-  [30_000, 8000, 1500, 600, 380, 280, 215, 160, 110, 60, 0],
+  [30_000, 8000, 1500, 620, 400, 305, 240, 190, 145, 90, 0],
   [60_000, 42_000, 27_000, 15_000, 7000, 3200, 1600, 850, 450, 200, 0],
   [60_000, 42_000, 27_000, 15_000, 8000, 4000, 2200, 1200, 600, 250, 0],
 ]

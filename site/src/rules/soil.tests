@@ -8,9 +8,9 @@ fn conductivity(material: Material, percent: Int) -> Int {
 
 expect Material.loam.pore_space() == 4_500_000
 
-// Loam pulls 280 mm at half full and 215 mm at six tenths.
-expect at_percent(:loam, 50).suction == 28_000
-expect at_percent(:loam, 55).suction == 24_750
+// Loam pulls 305 mm at half full and 240 mm at six tenths.
+expect at_percent(:loam, 50).suction == 30_500
+expect at_percent(:loam, 55).suction == 27_250
 expect conductivity(:loam, 55) == 7000
 
 test "every material pulls less and conducts more as it gets wetter" {

@@ -1,0 +1,93 @@
+// Three matching planters, and the one barrel of rain that waters them for a season.
+import shading { Vec2 }
+import ./clock
+import ./design { Design, Method }
+import ./planter { Planter }
+import ./soil { Material }
+import ./units { liter }
+import ./watering { Ration, Spray }
+
+pub const planter_count = 3
+pub type PlanterId = Int where 0 <= it < planter_count
+
+// Each planter may have a third of the rain.
+pub const harvest = 24 * liter
+pub const share = harvest / planter_count
+
+pub type Garden {
+  pub readonly planters: List<Planter>,
+  pub readonly barrel: Int = harvest,
+  pub readonly time: Int = clock.morning,
+} where planters.size == planter_count
+  // What has left the barrel is exactly what the planters have received.
+  claim harvest - @barrel == received_by(@planters)
+  // No planter takes another's share.
+  claim every id in 0..planter_count { @planters[id].bed.received <= share }
+
+spec fn received_by(planters: [Planter]) -> Int {
+  planters[0].bed.received + planters[1].bed.received + planters[2].bed.received
+}
+
+// The rule of the world, from end to end: water stored, drained, evaporated and drunk adds up
+// exactly to what left the barrel, and the barrel never gives more than it had.
+pub proof fn every_drop_is_accounted_for(garden: Garden) {
+  spec beds = garden.planters.map(planter => planter.bed)
+  claim harvest - garden.barrel
+    == beds.sum(bed => bed.cells.sum(cell => cell.water) + bed.drained + bed.evaporated + bed.drunk)
+  claim 0 <= garden.barrel <= harvest
+}
+
+pub fn Garden.new(designs: [Design]) -> Garden {
+  require designs.size == planter_count
+
+  var garden = Garden { planters: designs.map(design => Planter.new(design)) }
+  for id in 0..planter_count { garden.water_in(id) }
+  garden
+}
+
+fn Garden.water_in(edit self, id: PlanterId) { @barrel -= @planters[id].water_in(@share_left(id)) }
+
+pub fn Garden.share_left(self, id: PlanterId) -> Size { share - @planters[id].bed.received }
+
+// Waters a planter from its share of the barrel. What doesn't go in stays in the barrel.
+pub fn Garden.water(edit self, id: PlanterId, spray: Spray, amount: Size) {
+  claim 0 <= old @barrel - @barrel <= amount
+  claim every other in 0..planter_count {
+    other == id or identical(@planters[other], (old @planters)[other])
+  }
+
+  @barrel -= @planters[id].water(spray, min(amount, @share_left(id)))
+}
+
+// Whether the timetable has water going into this planter now.
+pub fn Garden.is_watering(self, id: PlanterId) -> Bool {
+  planter = @planters[id]
+  watering.progress(planter.design.method, @time) is not none
+    and planter.wants_water()
+    and @share_left(id) > 0
+}
+
+pub fn Garden.step(edit self, ration: Ration) {
+  for id in 0..planter_count {
+    if @is_watering(id) {
+      design = @planters[id].design
+      @water(id, watering.spray(design, @time), watering.due(design.method, ration, @time))
+    }
+
+    @planters[id].step(@time)
+  }
+
+  @time += 1
+}
+
+pub fn Garden.paint(edit self, id: PlanterId, center: Vec2, radius: F32, material: Material) {
+  @planters[id].paint(center, radius, material)
+}
+
+pub fn Garden.water_by(edit self, id: PlanterId, method: Method, x: Int) {
+  @planters[id].water_by(method, x)
+}
+
+pub fn Garden.designs(self) -> List<Design> { @planters.map(planter => planter.design) }
+
+pub fn Garden.is_over(self) -> Bool { @planters.all(planter => not planter.plant.is_alive()) }

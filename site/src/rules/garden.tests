@@ -1,0 +1,83 @@
+import ./grid { Column, Place }
+import ./pot
+import ./surface
+import ./units { milliliter, steps_per_day, steps_per_hour }
+
+fn loam(method: Method) -> Design { Design.new(method, 10, _ => :loam) }
+
+fn run(edit garden: Garden, steps: Int, ration: Ration = 300) {
+  for _ in 0..steps { garden.step(ration) }
+}
+
+fn received(garden: Garden) -> List<Int> { garden.planters.map(planter => planter.bed.received) }
+
+test "a can and a drip take the same from the barrel, and an unwatered planter takes nothing" {
+  var garden = Garden.new([loam(:can), loam(:drip), loam(:hand)])
+
+  // A root ball has 56 cells.
+  expect received(garden) == [168, 168, 168].map(n => n * milliliter)
+  run(edit garden, 3 * steps_per_day)
+  expect received(garden) == [1068, 1068, 168].map(n => n * milliliter)
+  expect garden.barrel == 21_696 * milliliter
+}
+
+test "planters that are arranged alike turn out alike" {
+  var garden = Garden.new([loam(:drip), loam(:can), loam(:drip)])
+  run(edit garden, steps_per_day)
+  expect garden.planters[0] == garden.planters[2] and garden.planters[0] != garden.planters[1]
+}
+
+test "a clay pot gives more to dry soil than to wet, and is never overfilled" {
+  // Gravel keeps the second planter's soil wet once it has been soaked, which is done gently enough
+  // that no puddle runs into the pot.
+  design = Design.new(:pot, 10, point => if point.y < 16 { :loam } else { :gravel })
+  var garden = Garden.new([design, design, loam(:hand)])
+  for _ in 0..2 * steps_per_day {
+    if garden.time < steps_per_day { garden.water(1, Spray.around(28, 6), 2 * milliliter) }
+    garden.step(800)
+    expect pot_level(garden, 0) > pot.rim_y and pot_level(garden, 1) > pot.rim_y
+  }
+
+  // Both pots were full a day ago.
+  expect water_in_pot(garden, 1) > water_in_pot(garden, 0) + 60 * milliliter
+}
+
+fn water_in_pot(garden: Garden, id: PlanterId) -> Int {
+  garden.planters[id].bed.cells.filter(cell => cell.material == :air).sum(cell => Int(cell.water))
+}
+
+// How far down the water is in a planter's pot.
+fn pot_level(garden: Garden, id: PlanterId) -> F32 {
+  surface.depth_of_surface(garden.planters[id].bed, 10)
+}
+
+test "a planter that has had its share gets no more, and leaves the others theirs" {
+  var garden = Garden.new([Design.new(:drip, 10, _ => :gravel), loam(:hand), loam(:hand)])
+  for _ in 0..12 * steps_per_hour {
+    garden.water(0, Spray.around(18, 12), 30 * milliliter)
+    garden.step(300)
+  }
+
+  expect garden.share_left(0) == 0 and not garden.is_watering(0)
+  expect garden.barrel == 2 * (share - 168 * milliliter)
+}
+
+type Chore = pour(Column, u32) | paint(Place, Material) | water_by(Method, Column) | wait
+
+test "whatever the gardener does, the books add up to what left the barrel" (
+  chores: List<(PlanterId, Chore)>,
+) {
+  var garden = Garden.new([loam(:can), loam(:drip), loam(:pot)])
+  for (id, chore) in chores {
+    match chore {
+      :pour(x, amount) => garden.water(id, Spray.around(x, 4), amount)
+      :paint(place, material) => garden.paint(id, grid.center_of(place), 3, material)
+      :water_by(method, x) => garden.water_by(id, method, x)
+      :wait => run(edit garden, 5)
+    }
+  }
+
+  beds = garden.planters.map(planter => planter.bed)
+  expect beds.sum(bed => bed.stored() + bed.drained + bed.evaporated + bed.drunk)
+    == harvest - garden.barrel
+}

@@ -1,0 +1,103 @@
+// A glass planter, with its soil, its plant and its way of being watered.
+import shading { Vec2 }
+import ./bed { Bed }
+import ./clock
+import ./design { Design, Method }
+import ./grid { cell_count, columns }
+import ./plant { Plant, steps_per_turn }
+import ./pot
+import ./roots
+import ./soil { Material }
+import ./surface
+import ./units { milliliter, steps_per_day }
+import ./watering { Spray }
+
+// Wet, bare soil loses four millimeters a day, which is this much from each column.
+const daily_evaporation: F32 = 4 * milliliter
+
+// A seedling is watered in with this much for each cell of its root ball.
+const soaking = 3 * milliliter
+const root_ball_radius: F32 = 6
+
+pub type Planter { pub readonly design: Design, pub readonly bed: Bed, pub readonly plant: Plant }
+
+pub fn Planter.new(take design: Design) -> Planter {
+  claim result.bed.received == 0
+
+  bed = Bed.new(List.filled_by(cell_count, place => design.material_at(place)))
+  Planter { design, bed, plant: Plant.new() }
+}
+
+// Soaks the root ball, using no more than `most`. Returns the water that it took.
+pub fn Planter.water_in(edit self, most: Size) -> Size {
+  claim result <= most and @bed.received == old @bed.received + result
+
+  var used = 0
+  for place in 0..cell_count {
+    invariant 0 <= used <= most and @bed.received == old @bed.received + used
+
+    is_in_ball = (grid.center_of(place) - roots.crown).length() < root_ball_radius
+    if is_in_ball and @bed.cells[place].material.is_soil() {
+      used += @bed.pour(place, min(soaking, most - used))
+    }
+  }
+
+  used
+}
+
+// Shares `amount` evenly among the spray's columns, and returns how much of it went in.
+pub fn Planter.water(edit self, spray: Spray, amount: Size) -> Size {
+  claim result <= amount and @bed.received == old @bed.received + result
+
+  var used = 0
+  for column in spray.first..=spray.last {
+    invariant 0 <= used <= amount and @bed.received == old @bed.received + used
+
+    used += surface.sprinkle(edit @bed, column, (amount - used) / (spray.last - column + 1))
+  }
+
+  used
+}
+
+// The gardener doesn't water a dead plant, or fill a pot past its neck.
+pub fn Planter.wants_water(self) -> Bool {
+  is_pot_full =
+    @design.method == :pot and surface.depth_of_surface(@bed, @design.outlet_x) < pot.rim_y + 2
+  @plant.is_alive() and not is_pot_full
+}
+
+pub fn Planter.step(edit self, time: Int) {
+  claim @bed.received == old @bed.received
+
+  @bed.seep()
+  @bed.drain()
+  demand = daily_evaporation * clock.drying_power(time) / steps_per_day
+  for column in 0..columns {
+    surface.evaporate(edit @bed, column, demand.to_int_clamped(0, milliliter))
+  }
+
+  if time % steps_per_turn == 0 { @plant.take_turn(edit @bed, time) }
+}
+
+pub fn Planter.paint(edit self, center: Vec2, radius: F32, material: Material) {
+  claim @bed.received == old @bed.received
+
+  @design.paint(center, radius, material)
+  @follow_design()
+}
+
+pub fn Planter.water_by(edit self, method: Method, x: Int) {
+  claim @bed.received == old @bed.received
+
+  @design.water_by(method, x)
+  @follow_design()
+}
+
+fn Planter.follow_design(edit self) {
+  claim @bed.received == old @bed.received
+
+  for place in 0..cell_count {
+    material = @design.material_at(place)
+    if @bed.cells[place].material != material { @bed.refill(place, material) }
+  }
+}
