@@ -1,0 +1,42 @@
+import shading { vec2 }
+import test_tabs { wait }
+import ./pictures { color_near, in_planter, look, open_garden }
+
+with test_tabs
+
+test "each layer of soil is drawn where it lies, in its own color" {
+  tab = open_garden()
+  look(tab)
+  loam = color_near(tab, in_planter(1, 32, 8))
+  clay = color_near(tab, in_planter(1, 32, 15))
+  sand = color_near(tab, in_planter(1, 32, 22))
+  gravel = color_near(tab, in_planter(1, 32, 31))
+  expect loam.r > loam.g > loam.b and 110 < loam.brightness() < 160
+  expect clay.r > clay.g + 45
+  expect sand.brightness() > 185 and sand.r > sand.b + 40
+  expect (gravel.r - gravel.b).abs() < 25 and gravel.brightness() > 100
+}
+
+test "a dark front spreads from the dripper, and leaves the far soil pale" {
+  set_time_limit(2m)
+  tab = open_garden()
+  look(tab)
+  before = color_near(tab, in_planter(1, 8, 8))
+  wait(10s)
+  look(tab)
+  expect color_near(tab, in_planter(1, 8, 8)).brightness() < before.brightness() - 40
+  expect color_near(tab, in_planter(1, 33, 8)).brightness() > before.brightness() - 20
+}
+
+test "the sky is blue by day and dark at night, when the soil can still be seen" {
+  set_time_limit(2m)
+  tab = open_garden()
+  wait(3s)
+  look(tab)
+  day = color_near(tab, vec2(185, -25))
+  expect day.b > 200 and day.b > day.r
+  wait(14s)
+  look(tab)
+  expect color_near(tab, vec2(185, -25)).brightness() < 70
+  expect color_near(tab, in_planter(1, 32, 22)).brightness() > 130
+}

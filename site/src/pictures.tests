@@ -1,0 +1,52 @@
+// Helpers for tests that open the page with a GPU, and look at the picture.
+import shading { Vec2, vec2 }
+import test_tabs { BrowserTab, css, open_blank_tab, wait }
+import ./scene/stage
+
+// Drawing is slow without a real GPU, so it's turned on only for a look.
+pub fn open_garden() -> BrowserTab {
+  tab = open_blank_tab()
+  tab.add_gpu()
+  tab.resize(1100, 760)
+  tab.set_frame_rate(20)
+  tab.visit("/")
+  tab.set_gpu_drawing(false)
+  tab
+}
+
+// Brings the picture up to date.
+pub fn look(tab: BrowserTab) {
+  tab.set_gpu_drawing(true)
+  wait(100ms)
+  tab.set_gpu_drawing(false)
+}
+
+// A place on the stage, from a place in one of the planters.
+pub fn in_planter(id: Int, x: F32, y: F32) -> Vec2 { stage.corner_of(id) + vec2(x, y) }
+
+// Where a place on the stage is on the canvas, while the whole stage is in view.
+pub fn on_canvas(tab: BrowserTab, at: Vec2) -> (F64, F64) {
+  box = tab.bounding_box(css("canvas"))
+  camera = stage.camera(F32(box.width / box.height))
+  uv = (at - camera.top_left) / camera.size
+  (F64(uv.x) * box.width, F64(uv.y) * box.height)
+}
+
+pub data Color { r: Int, g: Int, b: Int }
+
+pub fn Color.brightness(self) -> Int { (@r + @g + @b) / 3 }
+
+// The colors of `count` places, evenly spaced along a line.
+pub fn colors_along(tab: BrowserTab, from: Vec2, to: Vec2, count: Size) -> List<Color> {
+  List.filled_by(count, k => {
+    (x, y) = on_canvas(tab, from.mix(to, F32(k) / F32(max(count - 1, 1))))
+    color = tab.color_at(css("canvas"), x, y)
+    Color { r: color.r, g: color.g, b: color.b }
+  })
+}
+
+// Soil is grainy, so this takes the mean of a few pixels.
+pub fn color_near(tab: BrowserTab, at: Vec2) -> Color {
+  colors = colors_along(tab, at - vec2(0.6, 0.2), at + vec2(0.6, 0.2), 5)
+  Color { r: colors.sum(c => c.r) / 5, g: colors.sum(c => c.g) / 5, b: colors.sum(c => c.b) / 5 }
+}

@@ -1,0 +1,105 @@
+// The soil and the water in each planter, as they're seen through the glass.
+import gpu
+import graphics { RenderPass }
+import shading { Quad, Rgba, Vec2, floor, noise, smoothstep, vec2 }
+import ../rules/grid { cell_count, columns, rows }
+import ../rules/planter { Planter }
+import ../rules/soil { Material }
+import ../rules/surface
+import ./earth
+import ./light { Light }
+import ./stage { planter_size }
+
+const stones_per_centimeter: F32 = 0.72
+
+// What the shader knows of a cell. `soil` goes on behind a pot, where `weight` is nearly 0 so that
+// the pot's water doesn't tint the soil beside it. `puddle_y` is for the cell's whole column.
+data Sample { soil: Material, wetness: F32, weight: F32, puddle_y: F32 }
+
+fn samples(planter: Planter) -> List<Sample> {
+  puddles = List.filled_by(columns, column => puddle_y(planter, column))
+  List.filled_by(cell_count, place => {
+    (cell, soil) = (planter.bed.cells[place], planter.design.soils[place])
+    weight: F32 = if cell.material == soil { 1 } else { 0.001 }
+    Sample { soil, wetness: cell.wetness(), weight, puddle_y: puddles[grid.column_of(place)] }
+  })
+}
+
+// The soil's outline is rougher than its cells, so a column with no puddle gives one that's a
+// little below the ground.
+fn puddle_y(planter: Planter, column: Int) -> F32 {
+  depth = surface.depth_of_surface(planter.bed, column)
+  standing = F32(surface.ground_row(planter.bed, column)) - depth
+  depth + smoothstep(0.12, 0, standing) * 0.6
+}
+
+pub fn draw(edit pass: RenderPass, planter: Planter, corner: Vec2, light: Light) {
+  cells = gpu.Buffer.of(samples(planter))
+  pass.draw_quads(
+    gpu.Buffer.of([corner]),
+    :alpha,
+    top_left => Quad.rectangle(top_left + planter_size / 2, planter_size, 0),
+    (pixel, top_left) => color_at(cells.items(), pixel.position_2d(), top_left, light),
+  )
+}
+
+fn color_at(cells: [Sample], at: Vec2, corner: Vec2, light: Light) -> Rgba {
+  point = at - corner
+
+  // Bending the grid a little hides its squares, and makes wet fronts ragged.
+  bent = point + (vec2(noise(point * 0.9), noise(point * 0.9 + 40)) - 0.5) * 0.75
+  here = blend(cells, bent)
+  stone = earth.nearest_stone(point * stones_per_centimeter)
+  under_stone = sample_at(cells, stone.center / stones_per_centimeter)
+
+  // A stone is drawn whole if its middle is in gravel, even where it juts into the next layer.
+  is_stone = under_stone.soil == :gravel and stone.gap > 0.05
+  if is_stone or (here.soil == :gravel and under_stone.soil != :air) {
+    wetness = if here.soil == :gravel { here.wetness } else { under_stone.wetness }
+    return light.shade(earth.gravel(stone, point * stones_per_centimeter, wetness), at).opaque()
+  }
+
+  if here.soil is :air | :gravel { return puddle(point.y - here.puddle_y, at, light) }
+  light.shade(earth.fine_soil(here.soil, point, here.wetness), at).opaque()
+}
+
+fn puddle(depth: F32, at: Vec2, light: Light) -> Rgba {
+  ripple = (at.x * 1.7 + light.seconds * 3).sin() * 0.04
+  color = earth.water_color.mix(shading.rgb(0.7, 0.9, 1), smoothstep(0.3, 0, depth + ripple))
+  light.shade(color, at).with_alpha(light.cover(-depth - ripple) * 0.8)
+}
+
+fn sample_at(cells: [Sample], point: Vec2) -> Sample {
+  cells[grid.place_of(point.x.to_int_clamped(0, columns - 1), point.y.to_int_clamped(0, rows - 1))]
+}
+
+// Blends the four nearest cells. The soil that has most of the weight wins, and only its cells give
+// the wetness, which can jump at the line between two soils.
+fn blend(cells: [Sample], point: Vec2) -> Sample {
+  first = (point - 0.5).map(floor) + 0.5
+  t = point - first
+  weights = [(1 - t.x) * (1 - t.y), t.x * (1 - t.y), (1 - t.x) * t.y, t.x * t.y]
+  near = [
+    sample_at(cells, first),
+    sample_at(cells, first + vec2(1, 0)),
+    sample_at(cells, first + vec2(0, 1)),
+    sample_at(cells, first + vec2(1, 1)),
+  ]
+
+  var best = Sample { ..near[0], weight: 0 }
+  for candidate in near {
+    var share: F32 = 0, water: F32 = 0, total: F32 = 0.000001
+    for k in 0..4 {
+      if near[k].soil != candidate.soil { continue }
+      share += weights[k]
+      water += weights[k] * near[k].weight * near[k].wetness
+      total += weights[k] * near[k].weight
+    }
+
+    if share > best.weight {
+      best = Sample { ..candidate, wetness: water / total, weight: share }
+    }
+  }
+
+  Sample { ..best, puddle_y: shading.mix(near[0].puddle_y, near[1].puddle_y, t.x) }
+}
