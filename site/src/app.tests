@@ -1,10 +1,11 @@
 import shading { vec2 }
 import test_tabs { wait }
-import ./pictures { color_near, in_planter, look, open_garden }
+import ./pictures { color_near, colors_along, in_planter, look, open_garden }
 
 with test_tabs
 
 test "each layer of soil is drawn where it lies, in its own color" {
+  set_time_limit(2m)
   tab = open_garden()
   look(tab)
   loam = color_near(tab, in_planter(1, 32, 8))
@@ -39,4 +40,17 @@ test "the sky is blue by day and dark at night, when the soil can still be seen"
   look(tab)
   expect color_near(tab, vec2(185, -25)).brightness() < 70
   expect color_near(tab, in_planter(1, 32, 22)).brightness() > 130
+}
+
+test "each planter has green leaves above it, and pale roots in its wet soil" {
+  set_time_limit(2m)
+  tab = open_garden()
+  look(tab)
+  for id in 0..3 {
+    leaves = colors_along(tab, in_planter(id, 21, -7), in_planter(id, 29, -9), 8)
+    expect leaves.any(color => color.g > color.r + 40 and color.g > color.b + 50)
+  }
+
+  soil = colors_along(tab, in_planter(1, 16.5, 5), in_planter(1, 19.5, 5), 16)
+  expect soil.any(color => color.brightness() > 150) and soil.any(color => color.brightness() < 70)
 }

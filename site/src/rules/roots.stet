@@ -15,19 +15,28 @@ data Tip { after: Int?, heading: F32, reach: Int }
 
 // `draws` counts the random numbers that have been used. Every plant starts from the same one, so
 // two plants differ only if their planters do.
-pub type Roots { pub readonly segments: List<Segment> = [], tips: List<Tip>, draws: Int = 0 }
+pub type Roots {
+  pub readonly segments: List<Segment> = [],
+  tips: List<Tip>,
+  segments_in_cell: List<Int> = List.filled(grid.cell_count, 0),
+  draws: Int = 0,
+}
 
 // A seedling comes with a small ball of roots.
 pub fn Roots.new() -> Roots {
   tips = List.filled_by(5, k => Tip {
     after: none,
-    heading: straight_down + F32(k - 2) * 0.55,
+    heading: straight_down + F32(k - 2) * 0.5,
     reach: 70,
   })
 
   var roots = Roots { tips }
   for _ in 0..60 {
-    roots.grow(70, point => if (point - crown).length() < 5.5 { 1 } else { 0 })
+    roots.grow(70, point => if point.y > crown.y and (point - crown).length() < 5.5 {
+      1
+    } else {
+      0
+    })
   }
 
   roots
@@ -56,6 +65,7 @@ fn Roots.extend(edit self, take tip: Tip, appeal: fn(Vec2) -> F32) -> Tip {
   if @draw() >= appeal(to) * 0.2 { return tip }
 
   @segments.push(Segment { from, to, place, parent: tip.after })
+  @segments_in_cell[place] += 1
   var feeder = tip.after
   while feeder is some(index) {
     @segments[index].carries += 1
@@ -65,17 +75,23 @@ fn Roots.extend(edit self, take tip: Tip, appeal: fn(Vec2) -> F32) -> Tip {
   Tip { after: @segments.size - 1, heading, reach: tip.reach - 1 }
 }
 
-// A tip tries a few headings close to its own, and likes those that lead down or to better soil.
+// A tip tries a few headings close to its own, and likes those that lead down, to better soil or
+// away from other roots.
 fn Roots.steer(edit self, from: Vec2, heading: F32, appeal: fn(Vec2) -> F32) -> F32 {
   var best = heading, best_score = F32.min_value()
   for _ in 0..3 {
     tried = heading + (@draw() - 0.5) * 1.2
     ahead = direction(tried)
-    score = appeal(from + ahead * 1.6) + ahead.y * 0.05 + @draw() * 0.2
+    goal = from + ahead * 1.6
+    score = appeal(goal) * @elbow_room(goal) + ahead.y * 0.14 + @draw() * 0.2
     if score > best_score { (best, best_score) = (tried, score) }
   }
 
   best
+}
+
+fn Roots.elbow_room(self, point: Vec2) -> F32 {
+  1 / (1 + F32(@segments_in_cell[grid.place_at(point) else return 0]) * 0.3)
 }
 
 // Side roots sprout where the soil is good, so roots crowd around a steady source of water.
@@ -83,7 +99,7 @@ fn Roots.branch(edit self, appeal: fn(Vec2) -> F32) {
   last = @segments.size - 1
   parent = (@draw() * F32(@segments.size)).to_int_clamped(0, last)
   segment = @segments[parent]
-  if @draw() >= appeal(segment.to) * 0.55 { return }
+  if @draw() >= appeal(segment.to) * @elbow_room(segment.to) { return }
 
   along = segment.to - segment.from
   turn: F32 = if @draw() < 0.5 { -1.0 } else { 1.0 }

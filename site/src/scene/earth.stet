@@ -6,7 +6,7 @@ pub const water_color: Rgb = rgb(0.07, 0.36, 0.62)
 
 // The first water darkens soil the most, which gives a wet front its edge.
 fn darkness(wetness: F32) -> F32 {
-  smoothstep(0.03, 0.13, wetness) * 0.4 + smoothstep(0.1, 0.75, wetness) * 0.6
+  smoothstep(0.05, 0.17, wetness) * 0.38 + smoothstep(0.1, 0.65, wetness) * 0.62
 }
 
 pub fn fine_soil(material: Material, at: Vec2, wetness: F32) -> Rgb {
@@ -20,7 +20,7 @@ pub fn fine_soil(material: Material, at: Vec2, wetness: F32) -> Rgb {
   // As the last of the air goes, water shows in the pores.
   flooded = smoothstep(0.7, 0.97, wetness)
   pores = smoothstep(0.45, 0.85, grit * 0.7 + (1 - crumbs) * 0.3)
-  color.mix(water_color * (0.2 + pores * 0.3), flooded * (0.5 + pores * 0.4))
+  color.mix(water_color * (0.2 + pores * 0.3), flooded * (0.6 + pores * 0.35))
 }
 
 fn sand(grit: F32, darkness: F32) -> Rgb {
@@ -70,8 +70,8 @@ pub fn gravel(stone: Stone, at: Vec2, wetness: F32) -> Rgb {
   rounded = 0.9 - offset.y * 0.7 - offset.x * 0.25 - smoothstep(0.25, 0, stone.gap) * 0.25
   wet = smoothstep(0.01, 0.1, wetness)
   glint = smoothstep(0.17, 0.05, (offset + vec2(0.1, 0.2)).length()) * wet * 0.3
-  face = tint * ((0.6 + stone.shade * 0.6) * rounded) * shading.white.mix(rgb(0.3, 0.36, 0.43), wet)
+  face = tint * ((0.6 + stone.shade * 0.6) * rounded) * shading.white.mix(rgb(0.42, 0.46, 0.5), wet)
 
-  gaps = rgb(0.07, 0.06, 0.05).mix(water_color, saturate((wetness - 0.09) * 14) * 0.8 + wet * 0.08)
+  gaps = rgb(0.07, 0.06, 0.05).mix(water_color, saturate((wetness - 0.1) * 200) * 0.8)
   gaps.mix(face + glint, smoothstep(0.02, 0.11, stone.gap))
 }

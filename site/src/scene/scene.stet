@@ -6,7 +6,9 @@ import ../rules/garden { Garden }
 import ./backdrop
 import ./cutaway
 import ./light { Light }
+import ./shapes { Shape }
 import ./stage
+import ./tomato
 
 // What the picture remembers between frames. None of it has any effect on the garden.
 pub type Scene { seconds: F32 = 0 }
@@ -22,8 +24,17 @@ pub fn Scene.draw(self, canvas: HTMLCanvasElement, garden: Garden) {
   frame.render_to_screen(shading.black, (edit pass) => {
     pass.camera = camera
     pass.fill(pixel => backdrop.color_at(pixel.position_2d(), light))
+    var shoots = List<Shape>(), roots = List<Shape>()
+    for id, planter in garden.planters {
+      tomato.add_shoot(edit shoots, planter.plant, stage.corner_of(id), @seconds)
+      tomato.add_roots(edit roots, planter, stage.corner_of(id))
+    }
+
+    shapes.draw(edit pass, shoots, light)
     for id, planter in garden.planters {
       cutaway.draw(edit pass, planter, stage.corner_of(id), light)
     }
+
+    shapes.draw(edit pass, roots, light)
   })
 }
