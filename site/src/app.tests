@@ -1,6 +1,6 @@
 import shading { vec2 }
 import test_tabs { wait }
-import ./pictures { color_near, colors_along, in_planter, look, open_garden }
+import ./pictures { color_at, color_near, colors_along, in_planter, look, open_garden }
 
 with test_tabs
 
@@ -53,4 +53,21 @@ test "each planter has green leaves above it, and pale roots in its wet soil" {
 
   soil = colors_along(tab, in_planter(1, 16.5, 5), in_planter(1, 19.5, 5), 16)
   expect soil.any(color => color.brightness() > 150) and soil.any(color => color.brightness() < 70)
+}
+
+test "the barrel's level falls as the pot is filled, and the bowls start out empty" {
+  set_time_limit(2m)
+  tab = open_garden()
+  look(tab)
+  (near_brim, in_pot) = (vec2(23, 13.2), in_planter(2, 12, 14))
+  expect color_at(tab, near_brim).is_water() and not color_at(tab, in_pot).is_water()
+  wait(3s)
+  look(tab)
+  expect not color_at(tab, near_brim).is_water() and color_at(tab, vec2(23, 16)).is_water()
+  expect color_at(tab, in_pot).is_water()
+  expect not color_at(tab, in_planter(0, 18, 47)).is_water()
+
+  (pot_wall, stave) = (color_at(tab, in_planter(2, 12, 17.9)), color_at(tab, vec2(14, 27)))
+  bench = color_at(tab, vec2(96, 36))
+  expect [pot_wall, stave, bench].all(color => color.r > color.b + 50)
 }

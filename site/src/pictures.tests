@@ -36,13 +36,17 @@ pub data Color { r: Int, g: Int, b: Int }
 
 pub fn Color.brightness(self) -> Int { (@r + @g + @b) / 3 }
 
+pub fn Color.is_water(self) -> Bool { @b > @r + 60 and @b > @g + 15 }
+
+pub fn color_at(tab: BrowserTab, at: Vec2) -> Color {
+  (x, y) = on_canvas(tab, at)
+  color = tab.color_at(css("canvas"), x, y)
+  Color { r: color.r, g: color.g, b: color.b }
+}
+
 // The colors of `count` places, evenly spaced along a line.
 pub fn colors_along(tab: BrowserTab, from: Vec2, to: Vec2, count: Size) -> List<Color> {
-  List.filled_by(count, k => {
-    (x, y) = on_canvas(tab, from.mix(to, F32(k) / F32(max(count - 1, 1))))
-    color = tab.color_at(css("canvas"), x, y)
-    Color { r: color.r, g: color.g, b: color.b }
-  })
+  List.filled_by(count, k => color_at(tab, from.mix(to, F32(k) / F32(max(count - 1, 1)))))
 }
 
 // Soil is grainy, so this takes the mean of a few pixels.

@@ -71,7 +71,8 @@ fn drop_on(edit bed: Bed, column: Column, amount: Size) -> Size {
 }
 
 // The air takes up to `demand` from a column. A puddle gives all of that, and soil gives less as
-// its top centimeter dries, which is why a coarse mulch saves water. A clay pot has a lid.
+// its top centimeter dries, which is why a coarse mulch saves water. A pot loses nothing by its
+// neck.
 pub fn evaporate(edit bed: Bed, column: Column, demand: Size) {
   claim bed.received == old bed.received
 

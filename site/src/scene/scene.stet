@@ -1,12 +1,16 @@
 // Draws the garden from far to near.
 import browser
-import graphics { Frame }
-import shading
-import ../rules/garden { Garden }
+import graphics { Frame, RenderPass }
+import shading { Vec2 }
+import ../rules/garden { Garden, harvest, share }
+import ../rules/planter { Planter }
 import ./backdrop
+import ./barrel
+import ./bench
+import ./buried_pot
 import ./cutaway
 import ./light { Light }
-import ./shapes { Shape }
+import ./shapes
 import ./stage
 import ./tomato
 
@@ -24,17 +28,20 @@ pub fn Scene.draw(self, canvas: HTMLCanvasElement, garden: Garden) {
   frame.render_to_screen(shading.black, (edit pass) => {
     pass.camera = camera
     pass.fill(pixel => backdrop.color_at(pixel.position_2d(), light))
-    var shoots = List<Shape>(), roots = List<Shape>()
+    bench.draw(edit pass, light)
+    barrel.draw(edit pass, F32(garden.barrel) / harvest, light)
     for id, planter in garden.planters {
-      tomato.add_shoot(edit shoots, planter.plant, stage.corner_of(id), @seconds)
-      tomato.add_roots(edit roots, planter, stage.corner_of(id))
+      draw_planter(edit pass, planter, stage.corner_of(id), light)
     }
-
-    shapes.draw(edit pass, shoots, light)
-    for id, planter in garden.planters {
-      cutaway.draw(edit pass, planter, stage.corner_of(id), light)
-    }
-
-    shapes.draw(edit pass, roots, light)
   })
+}
+
+fn draw_planter(edit pass: RenderPass, planter: Planter, corner: Vec2, light: Light) {
+  bench.draw_back_glass(edit pass, corner, light)
+  shapes.draw(edit pass, tomato.shoot(planter.plant, corner, light.seconds), light)
+  cutaway.draw(edit pass, planter, corner, light)
+  shapes.draw(edit pass, tomato.root_system(planter, corner), light)
+  if planter.design.method == :pot { buried_pot.draw(edit pass, planter, corner, light) }
+  bench.draw_front_glass(edit pass, corner, light)
+  bench.draw_bowl(edit pass, corner, F32(planter.bed.drained) / share, light)
 }

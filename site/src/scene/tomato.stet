@@ -27,24 +27,23 @@ fn Look.new(plant: Plant, wind: F32) -> Look {
 }
 
 // Roots are pale while they're well, and turn brown where the soil has no air.
-pub fn add_roots(edit list: List<Shape>, planter: Planter, corner: Vec2) {
+pub fn root_system(planter: Planter, corner: Vec2) -> List<Shape> {
   withering = smoothstep(0.4, 0, planter.plant.health)
-  for segment in planter.plant.roots.segments {
+  planter.plant.roots.segments.map(segment => {
     rot = max(sogginess(planter.bed.cells[segment.place]) * planter.plant.drowning, withering * 0.8)
     color = rgb(0.88, 0.76, 0.52).mix(rgb(0.42, 0.2, 0.07), rot).opaque()
     radius = 0.028 + F32(segment.carries).sqrt() * 0.013
-    list.push(shapes.rod(corner + segment.from, corner + segment.to, radius, color))
-  }
+    shapes.rod(corner + segment.from, corner + segment.to, radius, color)
+  })
 }
 
 // The stem grows a joint at a time beside its cane, and each joint has a leaf.
-pub fn add_shoot(edit list: List<Shape>, plant: Plant, corner: Vec2, seconds: F32) {
+pub fn shoot(plant: Plant, corner: Vec2, seconds: F32) -> List<Shape> {
   wind = (seconds * 1.1 + corner.x * 0.05).sin() * 0.6 + (seconds * 2.3 + corner.x).sin() * 0.25
   look = Look.new(plant, wind)
   foot = corner + roots.crown
-  list.push(
-    shapes.rod(foot + vec2(0.9, 1), foot + vec2(1.3, -38), 0.26, rgb(0.6, 0.45, 0.2).opaque())
-  )
+  cane = shapes.rod(foot + vec2(0.9, 1), foot + vec2(1.3, -38), 0.26, rgb(0.6, 0.45, 0.2).opaque())
+  var list: List<Shape> = [cane]
 
   joints = mix(5.2, most_joints, plant.size())
   var at = foot, fruits = List<Shape>()
@@ -64,7 +63,7 @@ pub fn add_shoot(edit list: List<Shape>, plant: Plant, corner: Vec2, seconds: F3
     if joint >= 3 and joint % 2 == 1 { add_truss(edit fruits, look, at, joint) }
   }
 
-  list.append(fruits)
+  list + fruits
 }
 
 const leaf_sections = 4

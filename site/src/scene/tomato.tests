@@ -16,31 +16,29 @@ fn live(edit plant: Plant, days: Int, percent: Int) {
   }
 }
 
-fn shoot(plant: Plant, kind: shapes.Kind) -> List<Shape> {
-  var list = List<Shape>()
-  add_shoot(edit list, plant, Vec2.zero(), 0)
-  list.filter(shape => shape.kind == kind)
+fn parts(plant: Plant, kind: shapes.Kind) -> List<Shape> {
+  shoot(plant, Vec2.zero(), 0).filter(shape => shape.kind == kind)
 }
 
 fn mean_y(list: [Shape]) -> F32 { list.sum(shape => shape.to.y) / F32(list.size) }
 
 test "a well plant flowers, and then ripens its fruit" {
   var plant = Plant.new()
-  expect shoot(plant, :flower).is_empty()
+  expect parts(plant, :flower).is_empty()
   live(edit plant, 6, 65)
-  expect shoot(plant, :flower).size > 0 and shoot(plant, :fruit).is_empty()
+  expect parts(plant, :flower).size > 0 and parts(plant, :fruit).is_empty()
   live(edit plant, 10, 65)
-  expect shoot(plant, :fruit).any(fruit => fruit.color.r > fruit.color.g * 10)
-  expect shoot(plant, :fruit).any(fruit => fruit.color.g > fruit.color.r)
+  expect parts(plant, :fruit).any(fruit => fruit.color.r > fruit.color.g * 10)
+  expect parts(plant, :fruit).any(fruit => fruit.color.g > fruit.color.r)
 }
 
 test "a thirsty plant droops while it's still green, and a dead one is brown" {
   var plant = Plant.new()
   live(edit plant, 6, 65)
-  well = mean_y(shoot(plant, :leaf))
+  well = mean_y(parts(plant, :leaf))
   live(edit plant, 1, 0)
-  expect mean_y(shoot(plant, :leaf)) > well + 5
-  expect shoot(plant, :leaf).all(leaf => leaf.color.g > leaf.color.r)
+  expect mean_y(parts(plant, :leaf)) > well + 5
+  expect parts(plant, :leaf).all(leaf => leaf.color.g > leaf.color.r)
   live(edit plant, 4, 0)
-  expect shoot(plant, :leaf).all(leaf => leaf.color.r > leaf.color.g)
+  expect parts(plant, :leaf).all(leaf => leaf.color.r > leaf.color.g)
 }
