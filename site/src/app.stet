@@ -2,6 +2,8 @@
 import browser
 import gpu
 import graphics
+import ./page/cards { Cards }
+import ./report { Report }
 import ./world { World }
 
 // A hidden tab gets no frames, and a slow machine gets few. The garden waits for them.
@@ -9,6 +11,7 @@ const longest_frame = 0.05
 
 var screen: HTMLCanvasElement? = none
 var has_gpu: Bool? = none
+var latest: Report? = none
 
 // A browser may take its GPU away, as after a long sleep, and then have none for a while.
 task find_gpu {
@@ -32,6 +35,7 @@ task play {
     seconds = F32(min((now - last_frame) / 1000.0, longest_frame))
     last_frame = now
     world.advance(seconds)
+    @latest = world.report()
     if @has_gpu == true and @screen is some(canvas) {
       graphics.resize_to_display(canvas)
       world.draw(canvas)
@@ -40,12 +44,17 @@ task play {
 }
 
 view Page() {
-  <main>
-    <canvas
-      role="img"
-      aria-label="A rain barrel and three glass planters, in which water spreads through layers of soil."
-      on.mount={@screen = element}
-    ></canvas>
-    if @has_gpu == false { <p>"This page needs WebGPU."</p> }
+  <main class="light">
+    <div class="stage">
+      <canvas
+        role="img"
+        aria-label="A rain barrel and three glass planters, in which water spreads through layers of soil."
+        on.mount={@screen = element}
+      ></canvas>
+      if @has_gpu == false {
+        <p class="alert">"This page needs WebGPU to draw the garden."</p>
+      }
+    </div>
+    if @latest is some(report) { <Cards report={report}/> }
   </main>
 }

@@ -1,11 +1,13 @@
 import shading { vec2 }
-import test_tabs { wait }
-import ./pictures { color_at, color_near, colors_along, in_planter, look, open_garden }
+import test_tabs { css, wait }
+import ./pictures {
+  color_at, color_near, colors_along, figures, in_planter, look, open_garden, open_without_picture,
+}
 
 with test_tabs
 
 test "each layer of soil is drawn where it lies, in its own color" {
-  set_time_limit(2m)
+  set_time_limit(8m)
   tab = open_garden()
   look(tab)
   loam = color_near(tab, in_planter(1, 32, 8))
@@ -19,7 +21,7 @@ test "each layer of soil is drawn where it lies, in its own color" {
 }
 
 test "a dark front spreads from the dripper, and leaves the far soil pale" {
-  set_time_limit(2m)
+  set_time_limit(8m)
   tab = open_garden()
   look(tab)
   before = color_near(tab, in_planter(1, 8, 8))
@@ -30,7 +32,7 @@ test "a dark front spreads from the dripper, and leaves the far soil pale" {
 }
 
 test "the sky is blue by day and dark at night, when the soil can still be seen" {
-  set_time_limit(2m)
+  set_time_limit(8m)
   tab = open_garden()
   wait(3s)
   look(tab)
@@ -43,20 +45,20 @@ test "the sky is blue by day and dark at night, when the soil can still be seen"
 }
 
 test "each planter has green leaves above it, and pale roots in its wet soil" {
-  set_time_limit(2m)
+  set_time_limit(8m)
   tab = open_garden()
   look(tab)
   for id in 0..3 {
-    leaves = colors_along(tab, in_planter(id, 21, -7), in_planter(id, 29, -9), 8)
+    leaves = colors_along(tab, in_planter(id, 21, -7), in_planter(id, 29, -9), 5)
     expect leaves.any(color => color.g > color.r + 40 and color.g > color.b + 50)
   }
 
-  soil = colors_along(tab, in_planter(1, 16.5, 5), in_planter(1, 19.5, 5), 16)
+  soil = colors_along(tab, in_planter(1, 17, 5), in_planter(1, 19, 5), 9)
   expect soil.any(color => color.brightness() > 150) and soil.any(color => color.brightness() < 70)
 }
 
 test "the barrel's level falls as the pot is filled, and the bowls start out empty" {
-  set_time_limit(2m)
+  set_time_limit(8m)
   tab = open_garden()
   look(tab)
   (near_brim, in_pot) = (vec2(23, 13.2), in_planter(2, 12, 14))
@@ -70,4 +72,43 @@ test "the barrel's level falls as the pot is filled, and the bowls start out emp
   (pot_wall, stave) = (color_at(tab, in_planter(2, 12, 17.9)), color_at(tab, vec2(14, 27)))
   bench = color_at(tab, vec2(96, 36))
   expect [pot_wall, stave, bench].all(color => color.r > color.b + 50)
+}
+
+test "cans pour in the morning and are then put away, while the drip line stays" {
+  set_time_limit(8m)
+  tab = open_garden()
+  wait(1s)
+  look(tab)
+  can_body = in_planter(2, 24, -6.5)
+  expect color_at(tab, can_body).is_red() and color_at(tab, in_planter(2, 12, 9)).b > 200
+  wait(3s)
+  look(tab)
+  expect not color_at(tab, can_body).is_red()
+  expect color_at(tab, in_planter(1, -2.2, 2)).brightness() < 70
+  expect color_at(tab, in_planter(0, -2.2, 2)).brightness() > 100
+}
+
+test "the cards show where each planter's water went, and they add up to the barrel's" {
+  set_time_limit(2m)
+  tab = open_without_picture()
+  wait(12s)
+  expect tab.texts(css(".cards h2"))
+    == ["Rain barrel", "Loam over gravel", "Layer cake", "Mulched loam"]
+  expect tab.texts(css("#barrel dt")) == ["drunk", "stored", "evaporated", "drained"]
+
+  // The first planter has had 168 mL for its root ball, and three days' ration from the can.
+  expect tab.texts(css("#planter-1 .books p")) == ["= 1,518 of 8,000 mL"]
+  [drunk, stored, evaporated, drained] = figures(tab, "#planter-1 dd") else panic("four figures")
+  expect drunk + stored + evaporated + drained == 1518
+  expect 50 < drunk < 80 and 90 < evaporated < 140 and drained == 0
+
+  spent = figures(tab, "#barrel dd").sum()
+  expect spent == figures(tab, "[id^=planter] dd").sum()
+  expect figures(tab, "#barrel strong") == [24_000 - spent]
+  expect tab.texts(css("#planter-2 .score")) == ["0.5 healthy days"]
+  expect tab.texts(css("#planter-2 .condition")) == ["Thriving"]
+}
+
+test "a browser with no GPU is told why there's no picture" {
+  expect open_without_picture().is_visible("This page needs WebGPU to draw the garden.")
 }

@@ -3,11 +3,25 @@ import shading { Vec2, vec2 }
 import test_tabs { BrowserTab, css, open_blank_tab, wait }
 import ./scene/stage
 
+// The garden runs without a GPU too, which is much quicker for tests that only read the page.
+pub fn open_without_picture() -> BrowserTab {
+  tab = open_blank_tab()
+  tab.set_frame_rate(20)
+  tab.visit("/")
+  wait(100ms)
+  tab
+}
+
+// The numbers in some elements, such as 1200 for "1,200".
+pub fn figures(tab: BrowserTab, selector: Str) -> List<Int> {
+  tab.texts(css(selector)).map(text => text.replace(",", "").to_int() else panic("not a number"))
+}
+
 // Drawing is slow without a real GPU, so it's turned on only for a look.
 pub fn open_garden() -> BrowserTab {
   tab = open_blank_tab()
   tab.add_gpu()
-  tab.resize(1100, 760)
+  tab.resize(1000, 680)
   tab.set_frame_rate(20)
   tab.visit("/")
   tab.set_gpu_drawing(false)
@@ -38,6 +52,8 @@ pub fn Color.brightness(self) -> Int { (@r + @g + @b) / 3 }
 
 pub fn Color.is_water(self) -> Bool { @b > @r + 60 and @b > @g + 15 }
 
+pub fn Color.is_red(self) -> Bool { @r > @g + 80 and @r > @b + 80 }
+
 pub fn color_at(tab: BrowserTab, at: Vec2) -> Color {
   (x, y) = on_canvas(tab, at)
   color = tab.color_at(css("canvas"), x, y)
@@ -51,6 +67,6 @@ pub fn colors_along(tab: BrowserTab, from: Vec2, to: Vec2, count: Size) -> List<
 
 // Soil is grainy, so this takes the mean of a few pixels.
 pub fn color_near(tab: BrowserTab, at: Vec2) -> Color {
-  colors = colors_along(tab, at - vec2(0.6, 0.2), at + vec2(0.6, 0.2), 5)
-  Color { r: colors.sum(c => c.r) / 5, g: colors.sum(c => c.g) / 5, b: colors.sum(c => c.b) / 5 }
+  colors = colors_along(tab, at - vec2(0.6, 0.2), at + vec2(0.6, 0.2), 3)
+  Color { r: colors.sum(c => c.r) / 3, g: colors.sum(c => c.g) / 3, b: colors.sum(c => c.b) / 3 }
 }

@@ -48,7 +48,7 @@ test "over a whole season, the mulched pot wins and the gravel layer comes last"
   set_time_limit(5m)
   var garden = after(:three_gardeners, 0)
   while not garden.is_over() and garden.time < 40 * steps_per_day { garden.step(usual_ration) }
-  healthy = garden.planters.map(planter => planter.plant.healthy_steps)
+  healthy = garden.planters.map(planter => planter.plant.healthy_steps())
   expect garden.is_over() and garden.barrel == 0
   expect healthy[0] + 2 * steps_per_day < healthy[1] and healthy[1] + 2 * steps_per_day < healthy[2]
 }

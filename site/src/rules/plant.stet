@@ -26,6 +26,9 @@ pub table Condition | label: Str {
   dead              | "Dead"
 }
 
+// A stretch of a plant's life in which its condition stayed the same.
+pub data Spell { condition: Condition, steps: Int }
+
 // `health`, `thirst` and `drowning` run from 0.0 to 1.0. `growth` counts days, which pass more
 // slowly for a plant that's ailing.
 pub type Plant {
@@ -34,7 +37,7 @@ pub type Plant {
   pub readonly thirst: F32 = 0,
   pub readonly drowning: F32 = 0,
   pub readonly growth: F32 = 0,
-  pub readonly healthy_steps: Int = 0,
+  pub readonly diary: List<Spell> = [],
 }
 
 pub fn Plant.new() -> Plant { Plant {} }
@@ -86,6 +89,7 @@ pub fn Plant.take_turn(edit self, edit bed: Bed, time: Int) {
   @thirst = mix(@thirst, saturate(shortfall), days_per_turn * 4)
   @drowning = mix(@drowning, soggy_share(@roots, bed), days_per_turn * 3)
   @thrive_or_suffer()
+  @write_diary()
   if time % steps_per_hour == 0 {
     @roots.grow((160 + @size() * 700).to_int_clamped(), point => appeal(bed, point))
   }
@@ -95,7 +99,17 @@ fn Plant.thrive_or_suffer(edit self) {
   stress = max(smoothstep(0.2, 0.8, @thirst), smoothstep(0.3, 0.8, @drowning))
   @health = saturate(@health + mix(0.12, -0.3, stress) * days_per_turn)
   @growth += (1 - stress) * @health * days_per_turn
-  if @condition() == :thriving { @healthy_steps += steps_per_turn }
+}
+
+fn Plant.write_diary(edit self) {
+  condition = @condition()
+  if @diary.last()?.condition != condition { @diary.push(Spell { condition, steps: 0 }) }
+  @diary[@diary.size - 1].steps += steps_per_turn
+}
+
+// How long it has spent thriving, which is what the planters are judged by.
+pub fn Plant.healthy_steps(self) -> Int {
+  @diary.filter(spell => spell.condition == :thriving).sum(spell => spell.steps)
 }
 
 // Shares `need` among the roots, by how easily each can drink, and returns what they got.

@@ -19,7 +19,7 @@ test "a seedling in moist loam drinks what it needs, and grows" {
   var plant = Plant.new(), bed = bed_at(:loam, 65)
   live(edit plant, edit bed, 1)
   expect 75 * milliliter < bed.drunk < 85 * milliliter
-  expect plant.condition() == :thriving and plant.healthy_steps == steps_per_day
+  expect plant.condition() == :thriving and plant.healthy_steps() == steps_per_day
   expect plant.growth.is_near(1, 0.01) and plant.roots.segments.size > Roots.new().segments.size
 }
 
@@ -45,7 +45,8 @@ test "a thirsty plant recovers when it's watered" {
   live(edit plant, edit moist, 1)
   expect plant.condition() == :recovering
   live(edit plant, edit moist, 3)
-  expect plant.condition() == :thriving
+  expect plant.diary.map(spell => spell.condition) == [:thriving, :thirsty, :recovering, :thriving]
+  expect plant.diary.sum(spell => spell.steps) == 6 * steps_per_day
 }
 
 test "a dead plant stays dead, and drinks nothing" {

@@ -55,10 +55,12 @@ pub fn Spray.around(x: Int, reach: u8) -> Spray {
 // A can has a rose, which spreads its water.
 pub const rose_reach = 4
 
-// The can swings from side to side over the plant, three times in each watering.
-pub fn can_x(progress: F32) -> F32 { stem_x + (progress * 6 * F32(math.pi)).sin() * 10 }
+// The can swings from side to side over the plant, twice in each watering.
+pub fn can_x(time: Int) -> F32 {
+  stem_x + ((progress(:can, time) else 0) * 4 * F32(math.pi)).sin() * 10
+}
 
 pub fn spray(design: Design, time: Int) -> Spray {
   if design.method != :can { return Spray.around(design.outlet_x, 1) }
-  Spray.around(can_x(progress(:can, time) else 0).round().to_int_clamped(), rose_reach)
+  Spray.around(can_x(time).round().to_int_clamped(), rose_reach)
 }

@@ -69,6 +69,12 @@ pub fn bowl_level(fullness: F32) -> F32 {
   mix(ground_y - 0.3, bowl_rim_y + 0.4, max(fullness, 0).sqrt())
 }
 
+// How far down the inside of a bowl is, at this distance from its planter's left wall.
+pub fn bowl_floor_y(x: F32) -> F32 {
+  across = (x - planter_size.x / 2) / bowl_radii.x
+  bowl_rim_y + max(1 - across * across, 0).sqrt() * bowl_radii.y - 0.4
+}
+
 pub fn draw_bowl(edit pass: RenderPass, corner: Vec2, fullness: F32, light: Light) {
   center = vec2(corner.x + planter_size.x / 2, bowl_rim_y)
   level = bowl_level(fullness) - bowl_rim_y

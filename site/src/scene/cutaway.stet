@@ -56,7 +56,8 @@ fn color_at(cells: [Sample], at: Vec2, corner: Vec2, light: Light) -> Rgba {
   is_stone = under_stone.soil == :gravel and stone.gap > 0.05
   if is_stone or (here.soil == :gravel and under_stone.soil != :air) {
     wetness = if here.soil == :gravel { here.wetness } else { under_stone.wetness }
-    return light.shade(earth.gravel(stone, point * stones_per_centimeter, wetness), at).opaque()
+    color = earth.gravel(stone, point * stones_per_centimeter, wetness, light.seconds)
+    return light.shade(color, at).opaque()
   }
 
   if here.soil is :air | :gravel { return puddle(point.y - here.puddle_y, at, light) }

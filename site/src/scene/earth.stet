@@ -64,7 +64,7 @@ pub fn nearest_stone(at: Vec2) -> Stone {
 }
 
 // `at` is in the stones' own units. Water first wets the stones, and then fills the gaps.
-pub fn gravel(stone: Stone, at: Vec2, wetness: F32) -> Rgb {
+pub fn gravel(stone: Stone, at: Vec2, wetness: F32, seconds: F32) -> Rgb {
   tint = rgb(0.42, 0.45, 0.47).mix(rgb(0.66, 0.59, 0.5), shading.fract(stone.shade * 7))
   offset = at - stone.center
   rounded = 0.9 - offset.y * 0.7 - offset.x * 0.25 - smoothstep(0.25, 0, stone.gap) * 0.25
@@ -72,6 +72,9 @@ pub fn gravel(stone: Stone, at: Vec2, wetness: F32) -> Rgb {
   glint = smoothstep(0.17, 0.05, (offset + vec2(0.1, 0.2)).length()) * wet * 0.3
   face = tint * ((0.6 + stone.shade * 0.6) * rounded) * shading.white.mix(rgb(0.42, 0.46, 0.5), wet)
 
-  gaps = rgb(0.07, 0.06, 0.05).mix(water_color, saturate((wetness - 0.1) * 200) * 0.8)
+  // Gravel drains until it's a tenth full, so any more than that is on its way down.
+  trickle = smoothstep(0.5, 0.8, noise(vec2(at.x * 1.3, at.y * 0.35 - seconds * 2)))
+  water = max(trickle * saturate((wetness - 0.1) * 600), smoothstep(0.15, 0.6, wetness))
+  gaps = rgb(0.07, 0.06, 0.05).mix(rgb(0.015, 0.03, 0.045), wet).mix(water_color * 1.3, water)
   gaps.mix(face + glint, smoothstep(0.02, 0.11, stone.gap))
 }

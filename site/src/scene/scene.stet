@@ -2,24 +2,32 @@
 import browser
 import graphics { Frame, RenderPass }
 import shading { Vec2 }
-import ../rules/garden { Garden, harvest, share }
+import ../rules/garden { Garden, harvest, planter_count, share }
 import ../rules/planter { Planter }
 import ./backdrop
 import ./barrel
 import ./bench
 import ./buried_pot
 import ./cutaway
+import ./dripper
 import ./light { Light }
 import ./shapes
 import ./stage
 import ./tomato
+import ./waterworks { Waterworks }
 
 // What the picture remembers between frames. None of it has any effect on the garden.
-pub type Scene { seconds: F32 = 0 }
+pub type Scene { waterworks: List<Waterworks>, seconds: F32 = 0 }
 
-pub fn Scene.new() -> Scene { Scene {} }
+pub fn Scene.new() -> Scene {
+  Scene { waterworks: List.filled_by(planter_count, id => Waterworks.new(id)) }
+}
 
-pub fn Scene.advance(edit self, seconds: F32) { @seconds += seconds }
+// The garden has taken `steps` in these `seconds`.
+pub fn Scene.follow(edit self, garden: Garden, steps: Int, seconds: F32) {
+  @seconds += seconds
+  for edit works in @waterworks { works.follow(garden, steps, seconds) }
+}
 
 pub fn Scene.draw(self, canvas: HTMLCanvasElement, garden: Garden) {
   frame = Frame.new(canvas)
@@ -28,11 +36,18 @@ pub fn Scene.draw(self, canvas: HTMLCanvasElement, garden: Garden) {
   frame.render_to_screen(shading.black, (edit pass) => {
     pass.camera = camera
     pass.fill(pixel => backdrop.color_at(pixel.position_2d(), light))
+    for id, planter in garden.planters {
+      if planter.design.method != :drip { continue }
+      shapes.draw(edit pass, dripper.hose(planter, stage.corner_of(id)), light)
+    }
+
     bench.draw(edit pass, light)
     barrel.draw(edit pass, F32(garden.barrel) / harvest, light)
     for id, planter in garden.planters {
       draw_planter(edit pass, planter, stage.corner_of(id), light)
     }
+
+    for works in @waterworks { works.draw(edit pass, garden, light) }
   })
 }
 

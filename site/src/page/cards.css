@@ -1,0 +1,33 @@
+/* The cards are as wide as the stage above them, so that each stands under its own bay. */
+.cards { display: grid; grid-template-columns: repeat(4, 1fr); width: var(--stage-width); max-width: 100%; margin-inline: auto; }
+section { display: grid; align-content: space-between; gap: 0.3rem; min-width: 0; padding: 0.6rem 0.9rem; }
+section + section { border-inline-start: 1px solid var(--border); }
+header { display: flex; align-items: baseline; justify-content: space-between; gap: 0.5rem; white-space: nowrap; }
+h2 { margin: 0; overflow: hidden; font-size: 1.1rem; text-overflow: ellipsis; }
+p { margin: 0; color: var(--muted-foreground); font-size: 0.8rem; }
+.score strong { color: var(--foreground); font-size: 1.15rem; }
+.score, .books { font-variant-numeric: tabular-nums; }
+
+.middle { display: flex; align-items: center; gap: 0.5rem; min-height: 1.8rem; font-size: 0.85rem; }
+.condition { min-width: 5.4em; color: color-mix(in oklab, var(--tone) 65%, var(--foreground)); font-weight: 600; }
+.strip { display: flex; height: 0.55rem; overflow: hidden; border-radius: 1rem; background: var(--border); }
+.strip i { background: var(--tone); }
+.diary { flex: 1; height: 0.35rem; }
+
+.books { display: grid; gap: 0.2rem; }
+.books p { text-align: end; }
+dl { display: flex; justify-content: space-between; gap: 0.3rem; margin: 0; font-size: 0.8rem; line-height: 1.25; }
+dt { color: var(--muted-foreground); font-size: inherit; white-space: nowrap; }
+dt::before { content: ""; display: inline-block; width: 0.55em; height: 0.55em; margin-inline-end: 0.25em; border-radius: 50%; background: var(--tone); }
+dd { margin: 0 0 0 0.8em; font-weight: 600; }
+
+.is-thriving, .to-drunk { --tone: #4c9a3f; }
+.is-recovering { --tone: #a9c457; }
+.is-thirsty, .to-evaporated { --tone: #e8a32e; }
+.is-drowning, .to-stored { --tone: #3b94cc; }
+.is-dead, .to-drained { --tone: #7d7490; }
+
+@media (max-width: 900px) {
+  .cards { grid-template-columns: repeat(auto-fit, minmax(18rem, 1fr)); width: 100%; }
+  section { border-block-end: 1px solid var(--border); }
+}

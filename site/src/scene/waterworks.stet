@@ -1,0 +1,69 @@
+// Shows how one planter is being watered, and where its water is leaving.
+import graphics { RenderPass }
+import shading { Vec2, exp, mix, saturate, vec2 }
+import ../rules/garden { Garden, PlanterId, share }
+import ../rules/watering
+import ./bench
+import ./can { Can }
+import ./dripper
+import ./drops
+import ./light { Light }
+import ./shapes
+import ./stage
+
+// These are in nanoliters a step, and are the rates that get the most drips and the most wisps.
+const fast_draining: F32 = 500_000
+const fast_evaporation: F32 = 150_000
+
+// The rates come from comparing the books with what they said at the last frame.
+pub type Waterworks {
+  id: PlanterId,
+  can: Can = Can { spout: Vec2.zero(), presence: 0, tilt: 0, has_rose: true },
+  draining: F32 = 0,
+  evaporating: F32 = 0,
+  drained: Int = 0,
+  evaporated: Int = 0,
+}
+
+pub fn Waterworks.new(id: PlanterId) -> Waterworks { Waterworks { id } }
+
+// The garden has taken `steps` in these `seconds`.
+pub fn Waterworks.follow(edit self, garden: Garden, steps: Int, seconds: F32) {
+  @move_can(garden, 1 - exp(-seconds * 9))
+  if steps == 0 { return }
+
+  bed = garden.planters[@id].bed
+  easing = 1 - exp(-seconds * 3)
+  draining = F32(bed.drained - @drained) / F32(steps) / fast_draining
+  evaporating = F32(bed.evaporated - @evaporated) / F32(steps) / fast_evaporation
+  @draining = mix(@draining, saturate(draining).sqrt(), easing)
+  @evaporating = mix(@evaporating, saturate(evaporating), easing)
+  (@drained, @evaporated) = (bed.drained, bed.evaporated)
+}
+
+fn Waterworks.move_can(edit self, garden: Garden, easing: F32) {
+  design = garden.planters[@id].design
+  is_pouring = design.method != :drip and garden.is_watering(@id)
+  if is_pouring {
+    x = if design.method == :pot { F32(design.outlet_x) } else { watering.can_x(garden.time) }
+    @can.spout = stage.corner_of(@id) + vec2(x, if design.method == :pot { -2.5 } else { -7 })
+    @can.has_rose = design.method == :can
+  }
+
+  @can.tilt = mix(@can.tilt, if is_pouring { 1 } else { 0 }, easing)
+  @can.presence = mix(@can.presence, if is_pouring { 1 } else { 0 }, easing)
+}
+
+pub fn Waterworks.draw(self, edit pass: RenderPass, garden: Garden, light: Light) {
+  (planter, corner) = (garden.planters[@id], stage.corner_of(@id))
+  bowl_level = bench.bowl_level(F32(planter.bed.drained) / share)
+  var list = drops.draining(planter.bed, corner, bowl_level, @draining, light.seconds)
+    + drops.vapor(planter.bed, corner, @evaporating, light.seconds)
+    + @can.stream(planter.bed, corner, light.seconds)
+  if planter.design.method == :drip and garden.is_watering(@id) {
+    list.push(dripper.drip(planter, corner, light.seconds))
+  }
+
+  shapes.draw(edit pass, list, light)
+  @can.draw(edit pass, light)
+}
