@@ -1,7 +1,7 @@
 import shading { vec2 }
-import test_tabs { css, wait }
+import test_tabs { wait }
 import ./pictures {
-  color_at, color_near, colors_along, figures, in_planter, look, open_garden, open_without_picture,
+  color_at, color_near, colors_along, in_planter, look, open_garden, open_without_picture,
 }
 
 with test_tabs
@@ -86,27 +86,6 @@ test "cans pour in the morning and are then put away, while the drip line stays"
   expect not color_at(tab, can_body).is_red()
   expect color_at(tab, in_planter(1, -2.2, 2)).brightness() < 70
   expect color_at(tab, in_planter(0, -2.2, 2)).brightness() > 100
-}
-
-test "the cards show where each planter's water went, and they add up to the barrel's" {
-  set_time_limit(2m)
-  tab = open_without_picture()
-  wait(12s)
-  expect tab.texts(css(".cards h2"))
-    == ["Rain barrel", "Loam over gravel", "Layer cake", "Mulched loam"]
-  expect tab.texts(css("#barrel dt")) == ["drunk", "stored", "evaporated", "drained"]
-
-  // The first planter has had 168 mL for its root ball, and three days' ration from the can.
-  expect tab.texts(css("#planter-1 .books p")) == ["= 1,518 of 8,000 mL"]
-  [drunk, stored, evaporated, drained] = figures(tab, "#planter-1 dd") else panic("four figures")
-  expect drunk + stored + evaporated + drained == 1518
-  expect 50 < drunk < 80 and 90 < evaporated < 140 and drained == 0
-
-  spent = figures(tab, "#barrel dd").sum()
-  expect spent == figures(tab, "[id^=planter] dd").sum()
-  expect figures(tab, "#barrel strong") == [24_000 - spent]
-  expect tab.texts(css("#planter-2 .score")) == ["0.5 healthy days"]
-  expect tab.texts(css("#planter-2 .condition")) == ["Thriving"]
 }
 
 test "a browser with no GPU is told why there's no picture" {

@@ -1,13 +1,10 @@
-// A garden and the picture of it, moving in real time. app.stet calls these methods.
+// A garden and the picture of it, moving in real time. page/session.stet calls these methods.
 import browser
+import ./controls { Order, Settings }
 import ./report { Report }
 import ./rules/experiments { Experiment }
 import ./rules/garden { Garden }
-import ./rules/watering { usual_ration }
 import ./scene/scene { Scene }
-
-// A day takes 24 seconds.
-const steps_per_second: F32 = 60
 
 // `steps_owed` is the part of a step that's left over from the last frame.
 pub type World {
@@ -27,12 +24,20 @@ pub fn World.new(experiment: Experiment) -> World {
 
 pub fn World.report(self) -> Report { Report.of(@garden, @titles) }
 
-pub fn World.advance(edit self, seconds: F32) {
-  @steps_owed += seconds * steps_per_second
+pub fn World.obey(edit self, order: Order) {
+  match order {
+    :begin(experiment) => self = World.new(experiment)
+    :replant => self = World { garden: Garden.new(@garden.designs()), titles: @titles }
+    :water_by(id, method) => @garden.water_by(id, method, @garden.planters[id].design.outlet_x)
+  }
+}
+
+pub fn World.advance(edit self, settings: Settings, seconds: F32) {
+  @steps_owed += seconds * settings.speed.steps_per_second
   steps = @steps_owed.to_int_clamped()
   @steps_owed -= F32(steps)
-  for _ in 0..steps { @garden.step(usual_ration) }
-  @scene.follow(@garden, steps, seconds)
+  for _ in 0..steps { @garden.step(settings.ration) }
+  @scene.follow(@garden, settings, steps, seconds)
 }
 
 pub fn World.draw(self, canvas: HTMLCanvasElement) { @scene.draw(canvas, @garden) }

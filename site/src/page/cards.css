@@ -9,6 +9,9 @@ p { margin: 0; color: var(--muted-foreground); font-size: 0.8rem; }
 .score, .books { font-variant-numeric: tabular-nums; }
 
 .middle { display: flex; align-items: center; gap: 0.5rem; min-height: 1.8rem; font-size: 0.85rem; }
+.middle select { width: auto; height: 1.8rem; min-height: 0; padding-block: 0; font-size: inherit; }
+.middle input { flex: 1; min-width: 0; height: 1.8rem; min-height: 0; }
+#ration { font-weight: normal; font-variant-numeric: tabular-nums; white-space: nowrap; }
 .condition { min-width: 5.4em; color: color-mix(in oklab, var(--tone) 65%, var(--foreground)); font-weight: 600; }
 .strip { display: flex; height: 0.55rem; overflow: hidden; border-radius: 1rem; background: var(--border); }
 .strip i { background: var(--tone); }

@@ -1,9 +1,11 @@
 // The cards under the picture: one for the barrel, and one for each planter.
 import ../report { Report, Standing }
+import ../rules/design { Method }
 import ../rules/garden { harvest, share }
 import ../rules/ledger { Account, Ledger }
 import ../rules/plant { Spell }
 import ../rules/units { milliliter, steps_per_day }
+import ./session
 
 // A diary has room for this many days, unless a plant lives longer.
 const usual_season_days = 32
@@ -28,6 +30,18 @@ view BarrelCard(ledger: Ledger) {
       <h2>"Rain barrel"</h2>
       <p class="score"><strong>{ledger.in_barrel.with_commas()}</strong>" mL left"</p>
     </header>
+    <label class="middle" data-tip="What each planter is given, whichever way it's watered">
+      <input
+        type="range"
+        aria-label="Daily ration"
+        min="100"
+        max="800"
+        step="25"
+        value={session.settings.ration}
+        on.input={session.set_ration(value)}
+      />
+      <span id="ration">"{session.settings.ration} mL a day each"</span>
+    </label>
     <Books account={ledger.whole} supply={harvest / milliliter}/>
   </section>
 }
@@ -41,6 +55,13 @@ view PlanterCard(standing: Standing, span: Int) {
     <div class="middle">
       <span class="condition is-{standing.condition.name}">{standing.condition.label}</span>
       <Diary spells={standing.diary} span={span}/>
+      <select
+        aria-label="Watering for planter {standing.id + 1}"
+        value={standing.method}
+        on.change={session.send(:water_by(standing.id, value))}
+      >
+        for method in Method.all { <option value={method.name}>{method.label}</option> }
+      </select>
     </div>
     <Books account={standing.account} supply={share / milliliter}/>
   </section>

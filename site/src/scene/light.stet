@@ -1,6 +1,6 @@
 // The light at one moment. Everything is colored by it, which makes the parts look like one place.
 import math { pi }
-import shading { Rgb, Vec2, exp, rgb, smoothstep, vec2 }
+import shading { Rgb, Vec2, exp, mix, rgb, smoothstep, vec2 }
 import ../rules/clock
 import ./stage
 
@@ -8,8 +8,9 @@ import ./stage
 // things that sway and twinkle. `pixel` is the size of one of the screen's pixels on the stage.
 pub data Light { sun_at: Vec2, night: F32, dusk: F32, seconds: F32, pixel: F32 }
 
-pub fn Light.new(time: Int, seconds: F32, pixel: F32) -> Light {
-  angle = clock.sun_progress(time) * F32(pi)
+// Days that rush by would flicker, so as `steadiness` goes to 1.0 the sun stays in the afternoon.
+pub fn Light.new(time: Int, steadiness: F32, seconds: F32, pixel: F32) -> Light {
+  angle = mix(clock.sun_progress(time), 0.67, steadiness) * F32(pi)
   height = angle.sin()
   Light {
     sun_at: vec2(stage.width * (0.5 - angle.cos() * 0.52), 4 - height * 40),

@@ -1,7 +1,8 @@
 // Draws the garden from far to near.
 import browser
 import graphics { Frame, RenderPass }
-import shading { Vec2 }
+import shading { Vec2, saturate }
+import ../controls { Settings }
 import ../rules/garden { Garden, harvest, planter_count, share }
 import ../rules/planter { Planter }
 import ./backdrop
@@ -17,22 +18,27 @@ import ./tomato
 import ./waterworks { Waterworks }
 
 // What the picture remembers between frames. None of it has any effect on the garden.
-pub type Scene { waterworks: List<Waterworks>, seconds: F32 = 0 }
+pub type Scene { waterworks: List<Waterworks>, steadiness: F32 = 0, seconds: F32 = 0 }
 
 pub fn Scene.new() -> Scene {
   Scene { waterworks: List.filled_by(planter_count, id => Waterworks.new(id)) }
 }
 
 // The garden has taken `steps` in these `seconds`.
-pub fn Scene.follow(edit self, garden: Garden, steps: Int, seconds: F32) {
-  @seconds += seconds
+pub fn Scene.follow(edit self, garden: Garden, settings: Settings, steps: Int, seconds: F32) {
+  if settings.speed != :paused {
+    @seconds += seconds
+    @steadiness =
+      saturate(@steadiness + (if settings.speed == :normal { -seconds } else { seconds }))
+  }
+
   for edit works in @waterworks { works.follow(garden, steps, seconds) }
 }
 
 pub fn Scene.draw(self, canvas: HTMLCanvasElement, garden: Garden) {
   frame = Frame.new(canvas)
   camera = stage.camera(F32(frame.width) / F32(frame.height))
-  light = Light.new(garden.time, @seconds, camera.size.y / F32(frame.height))
+  light = Light.new(garden.time, @steadiness, @seconds, camera.size.y / F32(frame.height))
   frame.render_to_screen(shading.black, (edit pass) => {
     pass.camera = camera
     pass.fill(pixel => backdrop.color_at(pixel.position_2d(), light))

@@ -1,0 +1,42 @@
+// The bar along the top, which chooses the experiment and runs the clock.
+import icons { Icon }
+import ../controls { Speed }
+import ../rules/clock
+import ../rules/experiments { Experiment }
+import ./session
+
+pub view Bar() {
+  <header>
+    <div class="group">
+      <select aria-label="Experiment" value={session.experiment} on.change={session.begin(value)}>
+        for experiment in Experiment.all {
+          <option value={experiment.name}>{experiment.title}</option>
+        }
+      </select>
+      <button
+        data-tip="Refill the barrel and start over, keeping your soils"
+        on.click={session.send(:replant)}
+      >
+        <Icon name={icons.sprout}/>"Replant"
+      </button>
+    </div>
+    <div class="group">
+      <span id="clock">{clock.describe(session.latest?.time else clock.morning)}</span>
+      <Speeds/>
+    </div>
+  </header>
+}
+
+view Speeds() {
+  <div class="segmented" role="group" aria-label="Speed">
+    for speed in Speed.all {
+      <button
+        aria-label={speed.label}
+        aria-pressed={session.settings.speed == speed}
+        on.click={session.set_speed(speed)}
+      >
+        if speed == :paused { <Icon name={icons.pause}/> } else { {speed.label} }
+      </button>
+    }
+  </div>
+}

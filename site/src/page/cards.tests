@@ -1,0 +1,39 @@
+import test_tabs { css, wait }
+import ../pictures { figures, open_without_picture }
+
+with test_tabs
+
+test "the cards show where each planter's water went, and they add up to the barrel's" {
+  set_time_limit(2m)
+  tab = open_without_picture()
+  wait(12s)
+  expect tab.texts(css(".cards h2"))
+    == ["Rain barrel", "Loam over gravel", "Layer cake", "Mulched loam"]
+  expect tab.texts(css("#barrel dt")) == ["drunk", "stored", "evaporated", "drained"]
+
+  // The first planter has had 168 mL for its root ball, and three days' ration from the can.
+  expect tab.texts(css("#planter-1 .books p")) == ["= 1,518 of 8,000 mL"]
+  [drunk, stored, evaporated, drained] = figures(tab, "#planter-1 dd") else panic("four figures")
+  expect drunk + stored + evaporated + drained == 1518
+  expect 50 < drunk < 80 and 90 < evaporated < 140 and drained == 0
+
+  spent = figures(tab, "#barrel dd").sum()
+  expect spent == figures(tab, "[id^=planter] dd").sum()
+  expect figures(tab, "#barrel strong") == [24_000 - spent]
+  expect tab.texts(css("#planter-2 .score")) == ["0.5 healthy days"]
+  expect tab.texts(css("#planter-2 .condition")) == ["Thriving"]
+}
+
+test "replanting refills the barrel, and keeps the ration and each way of watering" {
+  set_time_limit(2m)
+  tab = open_without_picture()
+  tab.type("Daily ration", "200")
+  tab.type("Watering for planter 2", "Can")
+  tab.type("Watering for planter 1", "By hand")
+  wait(1s)
+  tab.click("Replant")
+  wait(4s)
+  expect tab.is_visible("200 mL a day each")
+  expect tab.texts(css("[id^=planter] .books p"))
+    == ["= 168 of 8,000 mL", "= 768 of 8,000 mL", "= 347 of 8,000 mL"]
+}
