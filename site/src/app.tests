@@ -1,7 +1,8 @@
 import shading { vec2 }
-import test_tabs { wait }
+import test_tabs { css, wait }
 import ./pictures {
-  color_at, color_near, colors_along, in_planter, look, open_garden, open_without_picture,
+  color_at, color_near, colors_along, figures, in_planter, look, open_garden, open_without_picture,
+  point_at,
 }
 
 with test_tabs
@@ -90,4 +91,34 @@ test "cans pour in the morning and are then put away, while the drip line stays"
 
 test "a browser with no GPU is told why there's no picture" {
   expect open_without_picture().is_visible("This page needs WebGPU to draw the garden.")
+}
+
+test "gravel that's painted with the pointer appears under it, and outlasts replanting" {
+  set_time_limit(8m)
+  tab = open_garden()
+  tab.click("Gravel")
+  point_at(tab, in_planter(2, 22, 22))
+  tab.pointer_down()
+  point_at(tab, in_planter(2, 33, 22))
+  tab.pointer_up()
+  wait(100ms)
+  expect tab.texts(css("#hint")) == ["Gravel: bone dry"]
+  tab.click("Replant")
+  look(tab)
+  (painted, untouched) =
+    (color_near(tab, in_planter(2, 28, 22)), color_near(tab, in_planter(2, 8, 22)))
+  expect painted.r - painted.b < 25 and untouched.r - untouched.b > 50
+  expect tab.texts(css("#planter-3 h2")) == ["Your own mix"]
+}
+
+test "a can that's held over a planter is drawn there, and darkens the soil below" {
+  set_time_limit(8m)
+  tab = open_garden()
+  point_at(tab, in_planter(1, 31, -20))
+  tab.pointer_down()
+  wait(1s)
+  look(tab)
+  expect color_at(tab, in_planter(1, 43, -24)).is_red()
+  expect color_near(tab, in_planter(1, 32, 6)).brightness() < 90
+  expect figures(tab, "#planter-2 dd").sum() > 450
 }

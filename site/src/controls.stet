@@ -1,7 +1,9 @@
 // What a person can set, and what they can ask the world to do.
+import shading { Vec2 }
 import ./rules/design { Method }
 import ./rules/experiments { Experiment }
 import ./rules/garden { PlanterId }
+import ./rules/soil { Material }
 import ./rules/watering { Ration, usual_ration }
 
 // At normal speed a day takes 24 seconds.
@@ -12,7 +14,29 @@ pub table Speed | label: Str | steps_per_second: F32 {
   fastest       | "12×"      | 720
 }
 
-pub data Settings { speed: Speed = :normal, ration: Ration = usual_ration }
+// The tools that have a `material` paint with it.
+pub table Tool | label: Str | material: Material? | hint: Str {
+  can          | "Can"      | none                | "Hold over a planter to pour from its share."
+  drip         | "Drip"     | none                | "Click a planter to hang a dripper there."
+  pot          | "Pot"      | none                | "Click a planter to bury a clay pot there."
+  clay         | "Clay"     | :clay               | "Drag to lay clay, which is slow and holds on hard."
+  loam         | "Loam"     | :loam               | "Drag to lay loam, which wicks water every way."
+  sand         | "Sand"     | :sand               | "Drag to lay sand, which is quick once it's wet."
+  gravel       | "Gravel"   | :gravel             | "Drag to lay gravel, which hardly pulls at all."
+  dig          | "Dig"      | :air                | "Drag to dig a hollow for water to stand in."
+}
+
+pub data Settings { speed: Speed = :normal, ration: Ration = usual_ration, tool: Tool = :can }
+
+// `uv` runs from (0, 0) to (1, 1) across the picture, whose width over its height is `aspect`.
+pub data Pointer { uv: Vec2, aspect: F32 }
 
 // `replant` starts a new season with a full barrel, and keeps the planters as they're arranged.
-pub type Order = begin(Experiment) | replant | water_by(PlanterId, Method)
+pub type Order =
+  | begin(Experiment)
+  | replant
+  | water_by(PlanterId, Method)
+  | press(Pointer)
+  | move(Pointer)
+  | release
+  | leave

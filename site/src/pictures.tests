@@ -70,3 +70,8 @@ pub fn color_near(tab: BrowserTab, at: Vec2) -> Color {
   colors = colors_along(tab, at - vec2(0.6, 0.2), at + vec2(0.6, 0.2), 3)
   Color { r: colors.sum(c => c.r) / 3, g: colors.sum(c => c.g) / 3, b: colors.sum(c => c.b) / 3 }
 }
+
+pub fn point_at(tab: BrowserTab, at: Vec2) {
+  (x, y) = on_canvas(tab, at)
+  tab.point_at(css("canvas"), x, y)
+}

@@ -1,9 +1,14 @@
 // What the page says about the garden, as plain values that are cheap to hand to its views.
+import shading { Vec2 }
+import ./rules/bed { Bed }
 import ./rules/design { Method }
+import ./rules/experiments { Arrangement }
 import ./rules/garden { Garden, PlanterId }
+import ./rules/grid
 import ./rules/ledger { Account, Ledger }
 import ./rules/plant { Condition, Spell }
-import ./rules/units { steps_per_day }
+import ./rules/soil
+import ./rules/units { cell_height, steps_per_day }
 
 pub data Standing {
   key id: PlanterId,
@@ -15,16 +20,21 @@ pub data Standing {
   account: Account,
 }
 
-pub data Report { time: Int, ledger: Ledger, standings: List<Standing> }
+// `probe` describes the soil under the pointer.
+pub data Report { time: Int, ledger: Ledger, standings: List<Standing>, probe: Text? }
 
-// `titles` has a name for each planter.
-pub fn Report.of(garden: Garden, titles: [Text]) -> Report {
+pub fn Report.of(
+  garden: Garden,
+  arrangements: [Arrangement],
+  target: (PlanterId, Vec2)?,
+) -> Report {
   ledger = Ledger.of(garden)
   standings = List.filled_by(garden.planters.size, id => {
     planter = garden.planters[id]
+    is_as_set_out = planter.design.soils == arrangements[id].design.soils
     Standing {
       id,
-      title: titles[id],
+      title: if is_as_set_out { arrangements[id].title } else { "Your own mix" },
       method: planter.design.method,
       condition: planter.plant.condition(),
       healthy_days: F64(planter.plant.healthy_steps()) / steps_per_day,
@@ -33,5 +43,24 @@ pub fn Report.of(garden: Garden, titles: [Text]) -> Report {
     }
   })
 
-  Report { time: garden.time, ledger, standings }
+  probe = if target is some((id, point)) { probe_at(garden.planters[id].bed, point) } else { none }
+  Report { time: garden.time, ledger, standings, probe }
+}
+
+fn probe_at(bed: Bed, point: Vec2) -> Text? {
+  cell = bed.cells[try grid.place_at(point)]
+  if cell.material == :air { return none }
+  if cell.water == 0 { return "{cell.material.label}: bone dry" }
+
+  (percent, centimeters) =
+    (cell.water * 100 / cell.material.pore_space(), cell.suction / cell_height)
+  "{cell.material.label}: {percent}% full, with {centimeters.with_commas()} cm of suction"
+}
+
+test "the probe reads the cell under the pointer" {
+  var bed = Bed.new(List.filled(grid.cell_count, soil.Material.loam))
+  _ = bed.pour(grid.place_of(3, 7), 2_250_000)
+  expect probe_at(bed, shading.vec2(3.5, 7.5)) == "Loam: 50% full, with 30 cm of suction"
+  expect probe_at(bed, shading.vec2(7.5, 3.5)) == "Loam: bone dry"
+  expect probe_at(bed, shading.vec2(3.5, -1)) is none
 }

@@ -1,43 +1,48 @@
 // A garden and the picture of it, moving in real time. page/session.stet calls these methods.
 import browser
-import ./controls { Order, Settings }
+import ./controls { Order, Settings, Tool }
+import ./hand { Hand }
 import ./report { Report }
-import ./rules/experiments { Experiment }
+import ./rules/experiments { Arrangement, Experiment }
 import ./rules/garden { Garden }
 import ./scene/scene { Scene }
 
-// `steps_owed` is the part of a step that's left over from the last frame.
+// `arrangements` are the planters as the experiment set them out. `steps_owed` is the part of a
+// step that's left over from the last frame.
 pub type World {
+  arrangements: List<Arrangement>,
   garden: Garden,
-  titles: List<Text>,
+  hand: Hand = Hand.new(),
   scene: Scene = Scene.new(),
   steps_owed: F32 = 0,
 }
 
 pub fn World.new(experiment: Experiment) -> World {
   arrangements = experiment.arrangements()
-  World {
-    garden: Garden.new(arrangements.map(arrangement => arrangement.design)),
-    titles: arrangements.map(arrangement => "{arrangement.title}"),
-  }
+  World { arrangements, garden: Garden.new(arrangements.map(arrangement => arrangement.design)) }
 }
 
-pub fn World.report(self) -> Report { Report.of(@garden, @titles) }
+pub fn World.report(self) -> Report { Report.of(@garden, @arrangements, @hand.target()) }
 
-pub fn World.obey(edit self, order: Order) {
+pub fn World.obey(edit self, order: Order, tool: Tool) {
   match order {
     :begin(experiment) => self = World.new(experiment)
-    :replant => self = World { garden: Garden.new(@garden.designs()), titles: @titles }
+    :replant => self = World { arrangements: @arrangements, garden: Garden.new(@garden.designs()) }
     :water_by(id, method) => @garden.water_by(id, method, @garden.planters[id].design.outlet_x)
+    :press(pointer) => @hand.press(edit @garden, tool, @scene.place_under(pointer))
+    :move(pointer) => @hand.move(edit @garden, tool, @scene.place_under(pointer))
+    :release => @hand.release()
+    :leave => @hand = Hand.new()
   }
 }
 
 pub fn World.advance(edit self, settings: Settings, seconds: F32) {
+  @hand.hold(edit @garden, settings.tool, seconds)
   @steps_owed += seconds * settings.speed.steps_per_second
   steps = @steps_owed.to_int_clamped()
   @steps_owed -= F32(steps)
   for _ in 0..steps { @garden.step(settings.ration) }
-  @scene.follow(@garden, settings, steps, seconds)
+  @scene.follow(@garden, @hand, settings, steps, seconds)
 }
 
 pub fn World.draw(self, canvas: HTMLCanvasElement) { @scene.draw(canvas, @garden) }

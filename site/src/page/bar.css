@@ -2,3 +2,15 @@ header { display: flex; flex-wrap: wrap; align-items: center; justify-content: s
 .group { display: flex; align-items: center; gap: 0.4rem; }
 select { width: auto; font-weight: 600; }
 #clock { min-width: 6.6em; font-variant-numeric: tabular-nums; text-align: end; white-space: nowrap; }
+
+.tools button { gap: 0.35em; padding-inline: 0.6rem; }
+.swatch { width: 1.05em; height: 1.05em; border-radius: 30%; box-shadow: inset 0 0 0 1px rgb(0 0 0 / 0.25); }
+.of-clay { background: #d4906c; }
+.of-loam { background: #84603f; }
+.of-sand { background: #e9d3a0; }
+.of-gravel { background: radial-gradient(#c4c2bd 55%, #55524d 65%) 0 0 / 50% 50%; }
+
+@media (max-width: 640px) {
+  .tools { display: flex; order: 1; width: 100%; }
+  .tools button { flex: 1; flex-direction: column; gap: 0.1em; height: auto; padding: 0.3rem 0; font-size: 0.8rem; }
+}

@@ -1,6 +1,6 @@
-// The bar along the top, which chooses the experiment and runs the clock.
+// The bar along the top, which chooses the experiment and the tool, and runs the clock.
 import icons { Icon }
-import ../controls { Speed }
+import ../controls { Speed, Tool }
 import ../rules/clock
 import ../rules/experiments { Experiment }
 import ./session
@@ -20,11 +20,29 @@ pub view Bar() {
         <Icon name={icons.sprout}/>"Replant"
       </button>
     </div>
+    <Tools/>
     <div class="group">
       <span id="clock">{clock.describe(session.latest?.time else clock.morning)}</span>
       <Speeds/>
     </div>
   </header>
+}
+
+view Tools() {
+  <div class="segmented tools" role="group" aria-label="Tools">
+    for tool in Tool.all {
+      <button aria-pressed={session.settings.tool == tool} on.click={session.pick_up(tool)}>
+        match tool {
+          :can => <Icon name={icons.shower_head}/>
+          :drip => <Icon name={icons.droplet}/>
+          :pot => <Icon name={icons.amphora}/>
+          :dig => <Icon name={icons.shovel}/>
+          else => <i class="swatch of-{tool.name}"></i>
+        }
+        {tool.label}
+      </button>
+    }
+  </div>
 }
 
 view Speeds() {

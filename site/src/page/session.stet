@@ -3,7 +3,7 @@
 import browser
 import gpu
 import graphics
-import ../controls { Order, Settings, Speed }
+import ../controls { Order, Settings, Speed, Tool }
 import ../report { Report }
 import ../rules/experiments { Experiment }
 import ../rules/watering { Ration }
@@ -32,6 +32,8 @@ pub fn set_speed(speed: Speed) { @settings.speed = speed }
 
 pub fn set_ration(ration: Ration) { @settings.ration = ration }
 
+pub fn pick_up(tool: Tool) { @settings.tool = tool }
+
 // A browser may take its GPU away, as after a long sleep, and then have none for a while.
 task find_gpu {
   loop {
@@ -53,7 +55,7 @@ task play {
     now = await Window.next_frame()
     seconds = F32(min((now - last_frame) / 1000.0, longest_frame))
     last_frame = now
-    for order in replace(edit @orders, []) { world.obey(order) }
+    for order in replace(edit @orders, []) { world.obey(order, @settings.tool) }
     world.advance(@settings, seconds)
     @latest = world.report()
     if @has_gpu == true and @screen is some(canvas) {

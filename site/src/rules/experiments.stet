@@ -11,7 +11,6 @@ pub table Experiment | title: Str             | question: Str {
   detours            | "Detours"              | "A sloping seam of gravel is a roof, a bowl of it is a cistern, and loam is a wick."
 }
 
-// `titles` are for planters that the gardener hasn't changed yet.
 pub data Arrangement { title: Literal, design: Design }
 
 pub fn Experiment.arrangements(self) -> List<Arrangement> {

@@ -2,13 +2,15 @@
 import browser
 import graphics { Frame, RenderPass }
 import shading { Vec2, saturate }
-import ../controls { Settings }
+import ../controls { Pointer, Settings }
+import ../hand { Hand }
 import ../rules/garden { Garden, harvest, planter_count, share }
 import ../rules/planter { Planter }
 import ./backdrop
 import ./barrel
 import ./bench
 import ./buried_pot
+import ./cursor { Cursor }
 import ./cutaway
 import ./dripper
 import ./light { Light }
@@ -18,14 +20,26 @@ import ./tomato
 import ./waterworks { Waterworks }
 
 // What the picture remembers between frames. None of it has any effect on the garden.
-pub type Scene { waterworks: List<Waterworks>, steadiness: F32 = 0, seconds: F32 = 0 }
+pub type Scene {
+  waterworks: List<Waterworks>,
+  cursor: Cursor = Cursor.new(),
+  steadiness: F32 = 0,
+  seconds: F32 = 0,
+}
 
 pub fn Scene.new() -> Scene {
   Scene { waterworks: List.filled_by(planter_count, id => Waterworks.new(id)) }
 }
 
 // The garden has taken `steps` in these `seconds`.
-pub fn Scene.follow(edit self, garden: Garden, settings: Settings, steps: Int, seconds: F32) {
+pub fn Scene.follow(
+  edit self,
+  garden: Garden,
+  hand: Hand,
+  settings: Settings,
+  steps: Int,
+  seconds: F32,
+) {
   if settings.speed != :paused {
     @seconds += seconds
     @steadiness =
@@ -33,6 +47,12 @@ pub fn Scene.follow(edit self, garden: Garden, settings: Settings, steps: Int, s
   }
 
   for edit works in @waterworks { works.follow(garden, steps, seconds) }
+  @cursor.follow(hand, settings.tool, garden, seconds)
+}
+
+pub fn Scene.place_under(self, pointer: Pointer) -> Vec2 {
+  camera = stage.camera(pointer.aspect)
+  camera.top_left + pointer.uv * camera.size
 }
 
 pub fn Scene.draw(self, canvas: HTMLCanvasElement, garden: Garden) {
@@ -54,6 +74,7 @@ pub fn Scene.draw(self, canvas: HTMLCanvasElement, garden: Garden) {
     }
 
     for works in @waterworks { works.draw(edit pass, garden, light) }
+    @cursor.draw(edit pass, garden, light)
   })
 }
 

@@ -18,6 +18,12 @@ pub fn corner_of(id: PlanterId) -> Vec2 {
   vec2(bay_width * (F32(id) + 1.5) - planter_size.x / 2, 0)
 }
 
+// The planter whose bay a place is in, and that place measured from the planter's corner.
+pub fn planter_at(at: Vec2) -> (PlanterId, Vec2)? {
+  id = try (at.x / bay_width - 1).floor().to_int(0, planter_count - 1)
+  (id, at - corner_of(id))
+}
+
 // The view of the whole stage, in a window of this shape. Any room that's left over is sky.
 pub fn camera(aspect: F32) -> Camera2d {
   height = max(bottom_y - top_y, width / aspect)

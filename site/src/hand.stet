@@ -1,0 +1,54 @@
+// The gardener's hand, which does to the garden whatever its tool is for.
+import shading { Vec2 }
+import ./controls { Tool }
+import ./rules/garden { Garden, PlanterId }
+import ./rules/units { milliliter }
+import ./rules/watering { Spray, rose_reach }
+import ./scene/stage
+
+pub const brush_radius: F32 = 2.3
+const poured_in_a_second: F32 = 300 * milliliter
+
+// `at` is on the stage, and is none while the pointer is somewhere else.
+pub type Hand { pub readonly at: Vec2? = none, pub readonly is_pressed: Bool = false }
+
+pub fn Hand.new() -> Hand { Hand {} }
+
+// The planter that the hand is in or over, and the hand's place measured from its corner.
+pub fn Hand.target(self) -> (PlanterId, Vec2)? { stage.planter_at(try @at) }
+
+pub fn Hand.press(edit self, edit garden: Garden, tool: Tool, at: Vec2) {
+  (@at, @is_pressed) = (at, true)
+  if tool == :pot and @target() is some((id, point)) {
+    garden.water_by(id, :pot, column_line(point))
+  }
+
+  @move(edit garden, tool, at)
+}
+
+// A quick stroke jumps a long way between two events, so the tool is used all along it.
+pub fn Hand.move(edit self, edit garden: Garden, tool: Tool, to: Vec2) {
+  from = @at else to
+  @at = to
+  if not @is_pressed { return }
+
+  dabs = (to - from).length().to_int_clamped(0, 300) + 1
+  for k in 1..=dabs {
+    (id, point) = stage.planter_at(from.mix(to, F32(k) / F32(dabs))) else continue
+    if tool == :drip { garden.water_by(id, :drip, column_line(point)) }
+    if tool.material is some(material) { garden.paint(id, point, brush_radius, material) }
+  }
+}
+
+pub fn Hand.release(edit self) { @is_pressed = false }
+
+// The can pours for as long as it's held, even while the clock is stopped.
+pub fn Hand.hold(self, edit garden: Garden, tool: Tool, seconds: F32) {
+  if tool != :can or not @is_pressed { return }
+  (id, point) = @target() else return
+  amount = (poured_in_a_second * seconds).to_int_clamped(0, garden.share_left(id))
+  garden.water(id, Spray.around(column_line(point), rose_reach), amount)
+}
+
+// The nearest of the lines between columns.
+pub fn column_line(point: Vec2) -> Int { point.x.round().to_int_clamped() }
