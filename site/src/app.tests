@@ -122,3 +122,31 @@ test "a can that's held over a planter is drawn there, and darkens the soil belo
   expect color_near(tab, in_planter(1, 32, 6)).brightness() < 90
   expect figures(tab, "#planter-2 dd").sum() > 450
 }
+
+test "the root's view shows dry, moist and airless soil in the legend's colors" {
+  set_time_limit(8m)
+  tab = open_garden()
+  wait(4s)
+  tab.click("Root's view")
+  wait(500ms)
+  look(tab)
+  (dry, moist) = (color_at(tab, in_planter(2, 30, 22)), color_at(tab, in_planter(1, 12, 7)))
+  airless = color_at(tab, in_planter(0, 10, 14))
+  expect dry.r > dry.g + 30 and moist.g > moist.r + 40 and airless.is_water()
+  expect tab.texts(css(".legend span")) == ["too dry", "just right", "no air"]
+}
+
+test "a close look puts one planter in the middle, and the pointer still finds its soil" {
+  set_time_limit(8m)
+  tab = open_garden()
+  tab.click("Look closely at planter 2")
+  wait(2s)
+  box = tab.bounding_box(css("canvas"))
+  (x, y) = (box.width / 2.0, box.height * 0.68)
+  look(tab)
+  sand = tab.color_at(css("canvas"), x, y)
+  expect sand.r > 215 and sand.g > 195 and sand.b < 185
+  tab.point_at(css("canvas"), x, y)
+  wait(100ms)
+  expect tab.texts(css("#hint")) == ["Sand: bone dry"]
+}

@@ -26,7 +26,14 @@ pub table Tool | label: Str | material: Material? | hint: Str {
   dig          | "Dig"      | :air                | "Drag to dig a hollow for water to stand in."
 }
 
-pub data Settings { speed: Speed = :normal, ration: Ration = usual_ration, tool: Tool = :can }
+// `focus` is the planter that's seen close up. The lens colors soil by how it suits a root.
+pub data Settings {
+  speed: Speed = :normal,
+  ration: Ration = usual_ration,
+  tool: Tool = :can,
+  focus: PlanterId? = none,
+  has_lens: Bool = false,
+}
 
 // `uv` runs from (0, 0) to (1, 1) across the picture, whose width over its height is `aspect`.
 pub data Pointer { uv: Vec2, aspect: F32 }

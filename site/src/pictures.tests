@@ -41,7 +41,7 @@ pub fn in_planter(id: Int, x: F32, y: F32) -> Vec2 { stage.corner_of(id) + vec2(
 // Where a place on the stage is on the canvas, while the whole stage is in view.
 pub fn on_canvas(tab: BrowserTab, at: Vec2) -> (F64, F64) {
   box = tab.bounding_box(css("canvas"))
-  camera = stage.camera(F32(box.width / box.height))
+  camera = stage.Framing.of(none).camera(F32(box.width / box.height))
   uv = (at - camera.top_left) / camera.size
   (F64(uv.x) * box.width, F64(uv.y) * box.height)
 }

@@ -3,6 +3,7 @@ import browser
 import ./controls { Order, Settings, Tool }
 import ./hand { Hand }
 import ./report { Report }
+import ./rules/design { Design }
 import ./rules/experiments { Arrangement, Experiment }
 import ./rules/garden { Garden }
 import ./scene/scene { Scene }
@@ -26,14 +27,22 @@ pub fn World.report(self) -> Report { Report.of(@garden, @arrangements, @hand.ta
 
 pub fn World.obey(edit self, order: Order, tool: Tool) {
   match order {
-    :begin(experiment) => self = World.new(experiment)
-    :replant => self = World { arrangements: @arrangements, garden: Garden.new(@garden.designs()) }
+    :begin(experiment) => {
+      @arrangements = experiment.arrangements()
+      @plant_out(@arrangements.map(arrangement => arrangement.design))
+    }
+    :replant => @plant_out(@garden.designs())
     :water_by(id, method) => @garden.water_by(id, method, @garden.planters[id].design.outlet_x)
     :press(pointer) => @hand.press(edit @garden, tool, @scene.place_under(pointer))
     :move(pointer) => @hand.move(edit @garden, tool, @scene.place_under(pointer))
     :release => @hand.release()
     :leave => @hand = Hand.new()
   }
+}
+
+fn World.plant_out(edit self, take designs: List<Design>) {
+  @garden = Garden.new(designs)
+  @scene.start_over()
 }
 
 pub fn World.advance(edit self, settings: Settings, seconds: F32) {

@@ -1,12 +1,24 @@
 .stage { position: relative; flex: 1; min-height: 0; background: #a9c9e4; }
 canvas { position: absolute; inset: 0; width: 100%; height: 100%; cursor: crosshair; touch-action: none; }
-hgroup { position: absolute; top: 0.9rem; left: 0.9rem; width: clamp(13rem, 22%, 24rem); padding: 0.7rem 0.9rem; border-radius: var(--radius); background: rgb(253 251 246 / 0.82); pointer-events: none; }
+hgroup { position: absolute; z-index: 1; top: 0.9rem; left: 0.9rem; width: clamp(13rem, 22%, 24rem); padding: 0.7rem 0.9rem; border-radius: var(--radius); background: rgb(253 251 246 / 0.82); pointer-events: none; }
 h1 { margin: 0 0 0.2rem; font-size: clamp(1.15rem, 1.65vw, 1.9rem); }
 hgroup p { margin: 0; color: var(--foreground); font-size: 1rem; line-height: 1.35; }
 .alert { position: absolute; inset: 45% auto auto 50%; translate: -50%; }
 
 hgroup #hint { margin-top: 0.45rem; padding-top: 0.45rem; border-top: 1px solid rgb(0 0 0 / 0.12); color: var(--primary-text); font-size: 0.9rem; }
 
+.views { position: absolute; top: 0.6rem; right: 0.9rem; display: grid; gap: 0.3rem; }
+.views button { height: 1.9rem; min-height: 0; font-size: 0.9rem; }
+.legend { display: grid; margin: 0; overflow: hidden; border-radius: var(--radius); color: #10200f; font-size: 0.85rem; text-align: center; }
+.legend :nth-child(1) { background: #f0b66b; }
+.legend :nth-child(2) { background: #5fba70; }
+.legend :nth-child(3) { background: #3b62c4; color: white; }
+
+/* In a narrow window the words go above the picture, where they can't hide it. */
 @media (max-width: 900px) {
-  .stage { flex: none; height: min(115vw, 62dvh); }
+  .stage { flex: none; background: none; }
+  canvas { position: static; display: block; height: min(135vw, 62dvh); }
+  hgroup { position: static; width: auto; padding-block: 0.2rem 0.5rem; background: none; }
+  hgroup #hint { height: 1.3em; margin-top: 0.2rem; padding: 0; border: 0; white-space: nowrap; }
+  .views { top: calc(100% - min(135vw, 62dvh) + 0.5rem); }
 }

@@ -1,7 +1,9 @@
 // The canvas that the garden is drawn on, and the words that lie over it.
 import browser
+import icons { Icon }
 import shading { vec2 }
 import ../controls { Pointer }
+import ../rules/garden { planter_count }
 import ./session
 
 fn pointer_of(event: PointerEvent) -> Pointer {
@@ -11,6 +13,11 @@ fn pointer_of(event: PointerEvent) -> Pointer {
 
 pub view Picture() {
   <div class="stage">
+    <hgroup>
+      <h1>"Where the Watering Goes"</h1>
+      <p>{session.experiment.question}</p>
+      <p id="hint">{session.latest?.probe else session.settings.tool.hint}</p>
+    </hgroup>
     <canvas
       role="img"
       aria-label="A rain barrel and three glass planters, in which water spreads through layers of soil."
@@ -21,13 +28,38 @@ pub view Picture() {
       on.pointercancel={session.send(:leave)}
       on.pointerleave={session.send(:leave)}
     ></canvas>
-    <hgroup>
-      <h1>"Where the Watering Goes"</h1>
-      <p>{session.experiment.question}</p>
-      <p id="hint">{session.latest?.probe else session.settings.tool.hint}</p>
-    </hgroup>
+    <Views/>
     if session.has_gpu == false {
       <p class="alert">"This page needs WebGPU to draw the garden."</p>
+    }
+  </div>
+}
+
+view Views() {
+  <div class="views">
+    <div class="segmented" role="group" aria-label="View">
+      <button aria-pressed={session.settings.focus is none} on.click={session.look_at(none)}>
+        "All"
+      </button>
+      for id in 0..planter_count {
+        <button
+          aria-label="Look closely at planter {id + 1}"
+          aria-pressed={session.settings.focus == id}
+          on.click={session.look_at(id)}
+        >
+          "{id + 1}"
+        </button>
+      }
+    </div>
+    <button
+      aria-pressed={session.settings.has_lens}
+      data-tip="Color the soil by how it suits a root"
+      on.click={session.toggle_lens()}
+    >
+      <Icon name={icons.scan_eye}/>"Root's view"
+    </button>
+    if session.settings.has_lens {
+      <p class="legend"><span>"too dry"</span><span>"just right"</span><span>"no air"</span></p>
     }
   </div>
 }

@@ -6,6 +6,7 @@ import graphics
 import ../controls { Order, Settings, Speed, Tool }
 import ../report { Report }
 import ../rules/experiments { Experiment }
+import ../rules/garden { PlanterId }
 import ../rules/watering { Ration }
 import ../world { World }
 
@@ -14,7 +15,9 @@ const longest_frame = 0.05
 
 pub var has_gpu: Bool? = none
 pub var experiment = Experiment.three_gardeners
-pub var settings = Settings {}
+
+// A phone is too narrow to show much of three planters at once.
+pub var settings = Settings { focus: if Window.size().0 < 640 { 0 } else { none } }
 pub var latest: Report? = none
 var screen: HTMLCanvasElement? = none
 var orders: List<Order> = []
@@ -33,6 +36,10 @@ pub fn set_speed(speed: Speed) { @settings.speed = speed }
 pub fn set_ration(ration: Ration) { @settings.ration = ration }
 
 pub fn pick_up(tool: Tool) { @settings.tool = tool }
+
+pub fn look_at(focus: PlanterId?) { @settings.focus = focus }
+
+pub fn toggle_lens() { @settings.has_lens = not @settings.has_lens }
 
 // A browser may take its GPU away, as after a long sleep, and then have none for a while.
 task find_gpu {

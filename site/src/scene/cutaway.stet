@@ -1,8 +1,9 @@
 // The soil and the water in each planter, as they're seen through the glass.
 import gpu
 import graphics { RenderPass }
-import shading { Quad, Rgba, Vec2, floor, noise, smoothstep, vec2 }
+import shading { Quad, Rgb, Rgba, Vec2, floor, noise, rgb, smoothstep, vec2 }
 import ../rules/grid { cell_count, columns, rows }
+import ../rules/plant
 import ../rules/planter { Planter }
 import ../rules/soil { Material }
 import ../rules/surface
@@ -13,15 +14,23 @@ import ./stage { planter_size }
 const stones_per_centimeter: F32 = 0.72
 
 // What the shader knows of a cell. `soil` goes on behind a pot, where `weight` is nearly 0 so that
-// the pot's water doesn't tint the soil beside it. `puddle_y` is for the cell's whole column.
-data Sample { soil: Material, wetness: F32, weight: F32, puddle_y: F32 }
+// the pot's water doesn't tint the soil beside it. `comfort` is -1.0 where it's too dry for a root,
+// and 1.0 where there's no air. `puddle_y` is for the cell's whole column.
+data Sample { soil: Material, wetness: F32, comfort: F32, weight: F32, puddle_y: F32 }
 
 fn samples(planter: Planter) -> List<Sample> {
   puddles = List.filled_by(columns, column => puddle_y(planter, column))
   List.filled_by(cell_count, place => {
     (cell, soil) = (planter.bed.cells[place], planter.design.soils[place])
     weight: F32 = if cell.material == soil { 1 } else { 0.001 }
-    Sample { soil, wetness: cell.wetness(), weight, puddle_y: puddles[grid.column_of(place)] }
+    comfort = plant.sogginess(cell) + plant.ease_of_drinking(cell).sqrt() - 1
+    Sample {
+      soil,
+      wetness: cell.wetness(),
+      comfort,
+      weight,
+      puddle_y: puddles[grid.column_of(place)],
+    }
   })
 }
 
@@ -33,17 +42,18 @@ fn puddle_y(planter: Planter, column: Int) -> F32 {
   depth + smoothstep(0.12, 0, standing) * 0.6
 }
 
-pub fn draw(edit pass: RenderPass, planter: Planter, corner: Vec2, light: Light) {
+// `lens` fades from the soil's own colors, at 0.0, to those that show how it suits a root.
+pub fn draw(edit pass: RenderPass, planter: Planter, corner: Vec2, lens: F32, light: Light) {
   cells = gpu.Buffer.of(samples(planter))
   pass.draw_quads(
     gpu.Buffer.of([corner]),
     :alpha,
     top_left => Quad.rectangle(top_left + planter_size / 2, planter_size, 0),
-    (pixel, top_left) => color_at(cells.items(), pixel.position_2d(), top_left, light),
+    (pixel, top_left) => color_at(cells.items(), pixel.position_2d(), top_left, lens, light),
   )
 }
 
-fn color_at(cells: [Sample], at: Vec2, corner: Vec2, light: Light) -> Rgba {
+fn color_at(cells: [Sample], at: Vec2, corner: Vec2, lens: F32, light: Light) -> Rgba {
   point = at - corner
 
   // Bending the grid a little hides its squares, and makes wet fronts ragged.
@@ -57,16 +67,26 @@ fn color_at(cells: [Sample], at: Vec2, corner: Vec2, light: Light) -> Rgba {
   if is_stone or (here.soil == :gravel and under_stone.soil != :air) {
     wetness = if here.soil == :gravel { here.wetness } else { under_stone.wetness }
     color = earth.gravel(stone, point * stones_per_centimeter, wetness, light.seconds)
-    return light.shade(color, at).opaque()
+    comfort = if here.soil == :gravel { here.comfort } else { under_stone.comfort }
+    return light.shade(color, at).mix(through_lens(color, comfort), lens).opaque()
   }
 
   if here.soil is :air | :gravel { return puddle(point.y - here.puddle_y, at, light) }
-  light.shade(earth.fine_soil(here.soil, point, here.wetness), at).opaque()
+  color = earth.fine_soil(here.soil, point, here.wetness)
+  light.shade(color, at).mix(through_lens(color, here.comfort), lens).opaque()
+}
+
+// Contour lines mark equal steps of comfort, and a trace of the soil's grain shows through.
+fn through_lens(soil: Rgb, comfort: F32) -> Rgb {
+  (dry, right, airless) = (rgb(0.87, 0.47, 0.15), rgb(0.09, 0.45, 0.15), rgb(0.04, 0.12, 0.55))
+  color = right.mix(dry, smoothstep(-0.1, -0.85, comfort)).mix(airless, smoothstep(0, 0.7, comfort))
+  band = shading.fract(comfort * 8 + 0.5)
+  color * (0.68 + band * 0.2 + soil.g.sqrt() * 0.4)
 }
 
 fn puddle(depth: F32, at: Vec2, light: Light) -> Rgba {
   ripple = (at.x * 1.7 + light.seconds * 3).sin() * 0.04
-  color = earth.water_color.mix(shading.rgb(0.7, 0.9, 1), smoothstep(0.3, 0, depth + ripple))
+  color = earth.water_color.mix(rgb(0.7, 0.9, 1), smoothstep(0.3, 0, depth + ripple))
   light.shade(color, at).with_alpha(light.cover(-depth - ripple) * 0.8)
 }
 
@@ -89,18 +109,24 @@ fn blend(cells: [Sample], point: Vec2) -> Sample {
 
   var best = Sample { ..near[0], weight: 0 }
   for candidate in near {
-    var share: F32 = 0, water: F32 = 0, total: F32 = 0.000001
+    var share: F32 = 0, sum = Vec2.zero(), total: F32 = 0.000001
     for k in 0..4 {
       if near[k].soil != candidate.soil { continue }
       share += weights[k]
-      water += weights[k] * near[k].weight * near[k].wetness
+      sum += vec2(near[k].wetness, near[k].comfort) * (weights[k] * near[k].weight)
       total += weights[k] * near[k].weight
     }
 
     if share > best.weight {
-      best = Sample { ..candidate, wetness: water / total, weight: share }
+      best = Sample { ..candidate, wetness: sum.x / total, comfort: sum.y / total, weight: share }
     }
   }
 
-  Sample { ..best, puddle_y: shading.mix(near[0].puddle_y, near[1].puddle_y, t.x) }
+  // A puddle is smooth from column to column, but it doesn't climb the side of a hole.
+  (left, right) = (near[0].puddle_y, near[1].puddle_y)
+  is_step = (left - right).abs() > 0.8
+  Sample {
+    ..best,
+    puddle_y: if is_step { max(left, right) } else { shading.mix(left, right, t.x) },
+  }
 }

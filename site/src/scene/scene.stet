@@ -1,7 +1,7 @@
 // Draws the garden from far to near.
 import browser
 import graphics { Frame, RenderPass }
-import shading { Vec2, saturate }
+import shading { Vec2, exp, saturate }
 import ../controls { Pointer, Settings }
 import ../hand { Hand }
 import ../rules/garden { Garden, harvest, planter_count, share }
@@ -15,13 +15,15 @@ import ./cutaway
 import ./dripper
 import ./light { Light }
 import ./shapes
-import ./stage
+import ./stage { Framing }
 import ./tomato
 import ./waterworks { Waterworks }
 
 // What the picture remembers between frames. None of it has any effect on the garden.
 pub type Scene {
   waterworks: List<Waterworks>,
+  framing: Framing = Framing.of(none),
+  lens: F32 = 0,
   cursor: Cursor = Cursor.new(),
   steadiness: F32 = 0,
   seconds: F32 = 0,
@@ -30,6 +32,9 @@ pub type Scene {
 pub fn Scene.new() -> Scene {
   Scene { waterworks: List.filled_by(planter_count, id => Waterworks.new(id)) }
 }
+
+// A new season has begun. The camera stays where it is.
+pub fn Scene.start_over(edit self) { @waterworks = Scene.new().waterworks }
 
 // The garden has taken `steps` in these `seconds`.
 pub fn Scene.follow(
@@ -46,18 +51,21 @@ pub fn Scene.follow(
       saturate(@steadiness + (if settings.speed == :normal { -seconds } else { seconds }))
   }
 
+  easing = 1 - exp(-seconds * 7)
+  @framing += (Framing.of(settings.focus) - @framing) * easing
+  @lens = saturate(@lens + seconds * (if settings.has_lens { 4 } else { -4 }))
   for edit works in @waterworks { works.follow(garden, steps, seconds) }
   @cursor.follow(hand, settings.tool, garden, seconds)
 }
 
 pub fn Scene.place_under(self, pointer: Pointer) -> Vec2 {
-  camera = stage.camera(pointer.aspect)
+  camera = @framing.camera(pointer.aspect)
   camera.top_left + pointer.uv * camera.size
 }
 
 pub fn Scene.draw(self, canvas: HTMLCanvasElement, garden: Garden) {
   frame = Frame.new(canvas)
-  camera = stage.camera(F32(frame.width) / F32(frame.height))
+  camera = @framing.camera(F32(frame.width) / F32(frame.height))
   light = Light.new(garden.time, @steadiness, @seconds, camera.size.y / F32(frame.height))
   frame.render_to_screen(shading.black, (edit pass) => {
     pass.camera = camera
@@ -70,7 +78,7 @@ pub fn Scene.draw(self, canvas: HTMLCanvasElement, garden: Garden) {
     bench.draw(edit pass, light)
     barrel.draw(edit pass, F32(garden.barrel) / harvest, light)
     for id, planter in garden.planters {
-      draw_planter(edit pass, planter, stage.corner_of(id), light)
+      draw_planter(edit pass, planter, stage.corner_of(id), @lens, light)
     }
 
     for works in @waterworks { works.draw(edit pass, garden, light) }
@@ -78,10 +86,10 @@ pub fn Scene.draw(self, canvas: HTMLCanvasElement, garden: Garden) {
   })
 }
 
-fn draw_planter(edit pass: RenderPass, planter: Planter, corner: Vec2, light: Light) {
+fn draw_planter(edit pass: RenderPass, planter: Planter, corner: Vec2, lens: F32, light: Light) {
   bench.draw_back_glass(edit pass, corner, light)
   shapes.draw(edit pass, tomato.shoot(planter.plant, corner, light.seconds), light)
-  cutaway.draw(edit pass, planter, corner, light)
+  cutaway.draw(edit pass, planter, corner, lens, light)
   shapes.draw(edit pass, tomato.root_system(planter, corner), light)
   if planter.design.method == :pot { buried_pot.draw(edit pass, planter, corner, light) }
   bench.draw_front_glass(edit pass, corner, light)
