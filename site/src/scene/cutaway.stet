@@ -81,7 +81,7 @@ fn through_lens(soil: Rgb, comfort: F32) -> Rgb {
   (dry, right, airless) = (rgb(0.87, 0.47, 0.15), rgb(0.09, 0.45, 0.15), rgb(0.04, 0.12, 0.55))
   color = right.mix(dry, smoothstep(-0.1, -0.85, comfort)).mix(airless, smoothstep(0, 0.7, comfort))
   band = shading.fract(comfort * 8 + 0.5)
-  color * (0.68 + band * 0.2 + soil.g.sqrt() * 0.4)
+  color * (0.6 + band * 0.2 + soil.g.sqrt() * 0.55)
 }
 
 fn puddle(depth: F32, at: Vec2, light: Light) -> Rgba {

@@ -1,4 +1,4 @@
-// Shows how one planter is being watered, and where its water is leaving.
+// Shows how one planter is being watered, and where its water is going.
 import graphics { RenderPass }
 import shading { Vec2, exp, mix, saturate, vec2 }
 import ../rules/garden { Garden, PlanterId, share }
@@ -8,6 +8,7 @@ import ./can { Can }
 import ./dripper
 import ./drops
 import ./light { Light }
+import ./motes { Motes }
 import ./shapes
 import ./stage
 
@@ -19,6 +20,7 @@ const fast_evaporation: F32 = 150_000
 pub type Waterworks {
   id: PlanterId,
   can: Can = Can { spout: Vec2.zero(), presence: 0, tilt: 0, has_rose: true },
+  motes: Motes = Motes.new(),
   draining: F32 = 0,
   evaporating: F32 = 0,
   drained: Int = 0,
@@ -33,6 +35,7 @@ pub fn Waterworks.follow(edit self, garden: Garden, steps: Int, seconds: F32) {
   if steps == 0 { return }
 
   bed = garden.planters[@id].bed
+  @motes.drift(bed, seconds)
   easing = 1 - exp(-seconds * 3)
   draining = F32(bed.drained - @drained) / F32(steps) / fast_draining
   evaporating = F32(bed.evaporated - @evaporated) / F32(steps) / fast_evaporation
@@ -57,7 +60,8 @@ fn Waterworks.move_can(edit self, garden: Garden, easing: F32) {
 pub fn Waterworks.draw(self, edit pass: RenderPass, garden: Garden, light: Light) {
   (planter, corner) = (garden.planters[@id], stage.corner_of(@id))
   bowl_level = bench.bowl_level(F32(planter.bed.drained) / share)
-  var list = drops.draining(planter.bed, corner, bowl_level, @draining, light.seconds)
+  var list = @motes.streaks(corner)
+    + drops.draining(planter.bed, corner, bowl_level, @draining, light.seconds)
     + drops.vapor(planter.bed, corner, @evaporating, light.seconds)
     + @can.stream(planter.bed, corner, light.seconds)
   if planter.design.method == :drip and garden.is_watering(@id) {
