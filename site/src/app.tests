@@ -32,7 +32,7 @@ test "a dark front spreads from the dripper, and leaves the far soil pale" {
   expect color_near(tab, in_planter(1, 33, 8)).brightness() > before.brightness() - 20
 }
 
-test "the sky is blue by day and dark at night, when the soil can still be seen" {
+test "the sky is blue by day and dark at night, when lamps light the soil" {
   set_time_limit(8m)
   tab = open_garden()
   wait(3s)
@@ -43,6 +43,10 @@ test "the sky is blue by day and dark at night, when the soil can still be seen"
   look(tab)
   expect color_near(tab, vec2(185, -25)).brightness() < 70
   expect color_near(tab, in_planter(1, 32, 22)).brightness() > 130
+
+  // This is the fourth lamp between the first two canes.
+  lamp = color_at(tab, in_planter(0, 40.3, -28.9))
+  expect lamp.r > 240 and lamp.r > lamp.b
 }
 
 test "each planter has green leaves above it, and pale roots in its wet soil" {

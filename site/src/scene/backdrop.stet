@@ -81,8 +81,8 @@ fn fence(at: Vec2, light: Light) -> Rgb {
   grain = noise(vec2(at.x * 1.6 + noise(at * 0.12) * 2, at.y * 0.06 + plank * 9))
   paint = 0.82 + noise(vec2(plank * 5.7, 0)) * 0.2 + grain * 0.14
   gloom = 1 - smoothstep(fence_y, ground_y + 6, at.y) * 0.68
-  light.shade(rgb(0.2, 0.33, 0.32) * (paint * gloom * (1 - seam * 0.55)), at)
-    * (1 - light.night * 0.5)
+  color = rgb(0.2, 0.33, 0.32) * (paint * gloom * (1 - seam * 0.55))
+  (color * light.outdoors()).mix(light.shade(color, at), 0.16)
 }
 
 // Flagstones, which are seen from so low that they're thin strips.

@@ -8,7 +8,7 @@ import ../rules/units { cell_height }
 import ./shapes { Shape }
 import ./stage { planter_size }
 
-const mote_count = 150
+const mote_count = 220
 const lifetime: F32 = 1.6
 
 // A flow of fewer nanoliters a step than this isn't shown.
@@ -67,6 +67,6 @@ pub fn Motes.streaks(self, corner: Vec2) -> List<Shape> {
   @motes.filter(mote => mote.age < lifetime and mote.velocity.length() > 0.05).map(mote => {
     fade = saturate(min(mote.age, lifetime - mote.age) * 3) * saturate(mote.velocity.length())
     head = corner + mote.at
-    shapes.rod(head - mote.velocity * 0.22, head, 0.075, rgb(0.35, 0.75, 1).with_alpha(fade * 0.8))
+    shapes.rod(head - mote.velocity * 0.32, head, 0.075, rgb(0.35, 0.75, 1).with_alpha(fade * 0.8))
   })
 }

@@ -6,6 +6,7 @@ import ../controls { Pointer, Settings }
 import ../hand { Hand }
 import ../rules/garden { Garden, harvest, planter_count, share }
 import ../rules/planter { Planter }
+import ./ambience
 import ./backdrop
 import ./barrel
 import ./bench
@@ -70,6 +71,7 @@ pub fn Scene.draw(self, canvas: HTMLCanvasElement, garden: Garden) {
   frame.render_to_screen(shading.black, (edit pass) => {
     pass.camera = camera
     pass.fill(pixel => backdrop.color_at(pixel.position_2d(), light))
+    shapes.draw(edit pass, ambience.fireflies(light) + ambience.lamps(light), light)
     for id, planter in garden.planters {
       if planter.design.method != :drip { continue }
       shapes.draw(edit pass, dripper.hose(planter, stage.corner_of(id)), light)
@@ -94,4 +96,5 @@ fn draw_planter(edit pass: RenderPass, planter: Planter, corner: Vec2, lens: F32
   if planter.design.method == :pot { buried_pot.draw(edit pass, planter, corner, light) }
   bench.draw_front_glass(edit pass, corner, light)
   bench.draw_bowl(edit pass, corner, F32(planter.bed.drained) / share, light)
+  shapes.draw(edit pass, ambience.butterfly(planter.plant, corner, light), light)
 }

@@ -41,8 +41,8 @@ pub fn draw(edit pass: RenderPass, shapes: [Shape], light: Light) {
 fn Shape.color_at(self, at: Vec2, light: Light) -> Rgba {
   offset = (at - @from) / @radius
   if @kind == :glow {
-    return @color.rgb()
-      .with_alpha(@color.a * exp(-offset.length() * 4) * saturate(1 - offset.length()))
+    falloff = exp(-offset.length() * 4) * saturate(1 - offset.length())
+    return @color.rgb().with_alpha(saturate(@color.a * falloff))
   }
 
   surface = match @kind {

@@ -10,6 +10,9 @@ const most_joints = 13
 const joint_spacing: F32 = 2.9
 const straight_up: F32 = -1.5708
 
+// It's measured from the planter's corner.
+pub const cane_top: Vec2 = roots.crown + vec2(1.3, -40)
+
 // What all the parts of one plant share. `wilt` and `withering` run from 0.0 to 1.0.
 data Look { growth: F32, green: Rgb, wilt: F32, withering: F32, wind: F32 }
 
@@ -42,7 +45,7 @@ pub fn shoot(plant: Plant, corner: Vec2, seconds: F32) -> List<Shape> {
   wind = (seconds * 1.1 + corner.x * 0.05).sin() * 0.6 + (seconds * 2.3 + corner.x).sin() * 0.25
   look = Look.new(plant, wind)
   foot = corner + roots.crown
-  cane = shapes.rod(foot + vec2(0.9, 1), foot + vec2(1.3, -38), 0.26, rgb(0.6, 0.45, 0.2).opaque())
+  cane = shapes.rod(foot + vec2(0.9, 1), corner + cane_top, 0.26, rgb(0.6, 0.45, 0.2).opaque())
   var list: List<Shape> = [cane]
 
   joints = mix(5.2, most_joints, plant.size())
