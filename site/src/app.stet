@@ -2,6 +2,7 @@
 import widgets/tooltips
 import ./page/bar { Bar }
 import ./page/cards { Cards }
+import ./page/notebook { Notebook }
 import ./page/picture { Picture }
 import ./page/session
 
@@ -9,7 +10,10 @@ view Page() {
   <main class="light">
     <Bar/>
     <Picture/>
-    if session.latest is some(report) { <Cards report={report}/> }
+    if session.latest is some(report) {
+      <Cards report={report}/>
+      if session.is_notebook_open { <Notebook report={report}/> }
+    }
     <tooltips.Tooltips/>
   </main>
 }

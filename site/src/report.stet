@@ -21,7 +21,7 @@ pub data Standing {
 }
 
 // `probe` describes the soil under the pointer.
-pub data Report { time: Int, ledger: Ledger, standings: List<Standing>, probe: Text? }
+pub data Report { time: Int, is_over: Bool, ledger: Ledger, standings: List<Standing>, probe: Text? }
 
 pub fn Report.of(
   garden: Garden,
@@ -44,7 +44,7 @@ pub fn Report.of(
   })
 
   probe = if target is some((id, point)) { probe_at(garden.planters[id].bed, point) } else { none }
-  Report { time: garden.time, ledger, standings, probe }
+  Report { time: garden.time, is_over: garden.is_over(), ledger, standings, probe }
 }
 
 fn probe_at(bed: Bed, point: Vec2) -> Text? {

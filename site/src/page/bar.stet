@@ -15,9 +15,17 @@ pub view Bar() {
       </select>
       <button
         data-tip="Refill the barrel and start over, keeping your soils"
-        on.click={session.send(:replant)}
+        on.click={session.replant()}
       >
         <Icon name={icons.sprout}/>"Replant"
+      </button>
+      <button
+        class="icon"
+        aria-label="Notebook"
+        data-tip="Compare this season with earlier ones"
+        on.click={session.show_notebook(true)}
+      >
+        <Icon name={icons.notebook_pen}/>
       </button>
     </div>
     <Tools/>

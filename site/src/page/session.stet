@@ -5,8 +5,11 @@ import gpu
 import graphics
 import ../controls { Order, Settings, Speed, Tool }
 import ../report { Report }
+import ../results { Entry }
+import ../rules/clock
 import ../rules/experiments { Experiment }
 import ../rules/garden { PlanterId }
+import ../rules/units { steps_per_day }
 import ../rules/watering { Ration }
 import ../world { World }
 
@@ -19,6 +22,9 @@ pub var experiment = Experiment.three_gardeners
 // A phone is too narrow to show much of three planters at once.
 pub var settings = Settings { focus: if Window.size().0 < 640 { 0 } else { none } }
 pub var latest: Report? = none
+pub var season = 1
+pub var earlier_seasons: List<Entry> = []
+pub var is_notebook_open = false
 var screen: HTMLCanvasElement? = none
 var orders: List<Order> = []
 
@@ -28,8 +34,23 @@ pub fn send(order: Order) { @orders.push(order) }
 
 pub fn begin(chosen: Experiment) {
   @experiment = chosen
-  send(:begin(chosen))
+  end_season(:begin(chosen))
 }
+
+pub fn replant() { end_season(:replant) }
+
+// A season that lasted less than a day isn't worth writing down.
+fn end_season(next: Order) {
+  if @latest is some(report) and report.time >= clock.morning + steps_per_day {
+    @earlier_seasons = results.entries(@season, report.standings) + @earlier_seasons
+    @season += 1
+  }
+
+  @is_notebook_open = false
+  send(next)
+}
+
+pub fn show_notebook(is_open: Bool) { @is_notebook_open = is_open }
 
 pub fn set_speed(speed: Speed) { @settings.speed = speed }
 
@@ -54,6 +75,12 @@ task find_gpu {
   }
 }
 
+// The notebook opens by itself as the last plant dies.
+fn publish(take report: Report) {
+  if report.is_over and @latest?.is_over == false { @is_notebook_open = true }
+  @latest = report
+}
+
 // The world keeps nothing on the GPU, so it outlives one that's lost.
 task play {
   var world = World.new(@experiment)
@@ -64,7 +91,7 @@ task play {
     last_frame = now
     for order in replace(edit @orders, []) { world.obey(order, @settings.tool) }
     world.advance(@settings, seconds)
-    @latest = world.report()
+    publish(world.report())
     if @has_gpu == true and @screen is some(canvas) {
       graphics.resize_to_display(canvas)
       world.draw(canvas)
