@@ -2,18 +2,20 @@
 import widgets/tooltips
 import ./page/bar { Bar }
 import ./page/cards { Cards }
+import ./page/help { Help }
 import ./page/notebook { Notebook }
 import ./page/picture { Picture }
 import ./page/session
 
 view Page() {
-  <main class="light">
+  <main class="light" on.keydown={help.hear(event)}>
     <Bar/>
     <Picture/>
     if session.latest is some(report) {
       <Cards report={report}/>
       if session.is_notebook_open { <Notebook report={report}/> }
     }
+    if help.is_open { <Help/> }
     <tooltips.Tooltips/>
   </main>
 }

@@ -3,6 +3,7 @@ import icons { Icon }
 import ../controls { Speed, Tool }
 import ../rules/clock
 import ../rules/experiments { Experiment }
+import ./help
 import ./session
 
 pub view Bar() {
@@ -32,6 +33,7 @@ pub view Bar() {
     <div class="group">
       <span id="clock">{clock.describe(session.latest?.time else clock.morning)}</span>
       <Speeds/>
+      <button class="icon ghost" aria-label="Help" on.click={help.open()}><Icon name={icons.circle_question_mark}/></button>
     </div>
   </header>
 }
