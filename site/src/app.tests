@@ -1,8 +1,8 @@
 import shading { vec2 }
-import test_tabs { css, wait }
+import test_tabs { css, open_blank_tab, wait }
 import ./pictures {
-  color_at, color_near, colors_along, figures, in_planter, look, open_garden, open_without_picture,
-  point_at,
+  color_at, color_near, colors_along, figures, in_planter, look, on_canvas, open_garden,
+  open_without_picture, point_at,
 }
 
 with test_tabs
@@ -153,4 +153,71 @@ test "a close look puts one planter in the middle, and the pointer still finds i
   tab.point_at(css("canvas"), x, y)
   wait(100ms)
   expect tab.texts(css("#hint")) == ["Sand: bone dry"]
+}
+
+test "a second finger doesn't draw a line from the first" {
+  set_time_limit(8m)
+  tab = open_garden()
+  tab.click("Clay")
+  (first, second) = (on_canvas(tab, in_planter(0, 18, 25)), on_canvas(tab, in_planter(2, 30, 25)))
+  tab.finger_down(css("canvas"), first.0, first.1)
+  tab.finger_down(css("canvas"), second.0, second.1, finger: 2)
+  tab.finger_move(css("canvas"), second.0, second.1 - 5.0, finger: 2)
+  wait(100ms)
+  expect tab.texts(css("[id^=planter] h2")) == ["Your own mix", "Layer cake", "Mulched loam"]
+}
+
+test "a hole that's dug under a full pot is dry, and one that's watered holds a puddle" {
+  set_time_limit(8m)
+  tab = open_garden()
+  wait(2s)
+  tab.click("Pause")
+  tab.click("Dig")
+  for at in [in_planter(2, 12, 23), in_planter(1, 30, 10)] {
+    point_at(tab, at)
+    tab.pointer_down()
+    tab.pointer_up()
+  }
+
+  wait(100ms)
+  tab.press("1")
+  tab.pointer_down()
+  wait(1s)
+  tab.pointer_up()
+  look(tab)
+  expect color_at(tab, in_planter(1, 30, 10)).is_water()
+  expect color_at(tab, in_planter(2, 12, 15)).is_water()
+  expect not color_at(tab, in_planter(2, 12, 22)).is_water()
+}
+
+test "water that drains collects in the bowl below its own planter" {
+  set_time_limit(8m)
+  tab = open_garden()
+  tab.type("Experiment", "Clay, loam, gravel")
+  point_at(tab, in_planter(2, 18, -10))
+  tab.pointer_down()
+  wait(5s)
+  look(tab)
+  expect color_at(tab, in_planter(2, 18, 46.8)).is_water()
+  expect not color_at(tab, in_planter(1, 18, 46.8)).is_water()
+}
+
+test "the season goes on when the GPU is lost, and is drawn again when it's back" {
+  set_time_limit(8m)
+  tab = open_garden()
+  wait(1s)
+  tab.lose_gpu(missing_for: 1s)
+  wait(3s)
+  look(tab)
+  expect tab.is_visible("Day 1, 11:00") and color_at(tab, vec2(23, 30)).is_water()
+}
+
+test "the page fits a phone, and starts there with a close look at one planter" {
+  set_time_limit(8m)
+  tab = open_blank_tab()
+  tab.resize(390, 800)
+  tab.visit("/")
+  wait(100ms)
+  expect not tab.overflows_horizontally(css("html"))
+  expect tab.attribute("Look closely at planter 1", "aria-pressed") == "true"
 }

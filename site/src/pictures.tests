@@ -65,10 +65,10 @@ pub fn colors_along(tab: BrowserTab, from: Vec2, to: Vec2, count: Size) -> List<
   List.filled_by(count, k => color_at(tab, from.mix(to, F32(k) / F32(max(count - 1, 1)))))
 }
 
-// Soil is grainy, so this takes the mean of a few pixels.
+// Soil is grainy and has motes in it, so this takes the middle one of three pixels.
 pub fn color_near(tab: BrowserTab, at: Vec2) -> Color {
   colors = colors_along(tab, at - vec2(0.6, 0.2), at + vec2(0.6, 0.2), 3)
-  Color { r: colors.sum(c => c.r) / 3, g: colors.sum(c => c.g) / 3, b: colors.sum(c => c.b) / 3 }
+  colors.sorted_by(color => color.brightness())[1]
 }
 
 pub fn point_at(tab: BrowserTab, at: Vec2) {

@@ -1,5 +1,7 @@
 // What the page says about the garden, as plain values that are cheap to hand to its views.
 import shading { Vec2 }
+import ./controls { Tool }
+import ./hand { Hand }
 import ./rules/bed { Bed }
 import ./rules/design { Method }
 import ./rules/experiments { Arrangement }
@@ -20,14 +22,16 @@ pub data Standing {
   account: Account,
 }
 
-// `probe` describes the soil under the pointer.
-pub data Report { time: Int, is_over: Bool, ledger: Ledger, standings: List<Standing>, probe: Text? }
+// `remark` is about whatever the gardener's hand is over.
+pub data Report {
+  time: Int,
+  is_over: Bool,
+  ledger: Ledger,
+  standings: List<Standing>,
+  remark: Text?,
+}
 
-pub fn Report.of(
-  garden: Garden,
-  arrangements: [Arrangement],
-  target: (PlanterId, Vec2)?,
-) -> Report {
+pub fn Report.of(garden: Garden, arrangements: [Arrangement], hand: Hand, tool: Tool) -> Report {
   ledger = Ledger.of(garden)
   standings = List.filled_by(garden.planters.size, id => {
     planter = garden.planters[id]
@@ -43,8 +47,17 @@ pub fn Report.of(
     }
   })
 
-  probe = if target is some((id, point)) { probe_at(garden.planters[id].bed, point) } else { none }
-  Report { time: garden.time, is_over: garden.is_over(), ledger, standings, probe }
+  remark = remark_on(garden, hand, tool)
+  Report { time: garden.time, is_over: garden.is_over(), ledger, standings, remark }
+}
+
+fn remark_on(garden: Garden, hand: Hand, tool: Tool) -> Text? {
+  (id, point) = try hand.target()
+  if tool == :can and hand.is_pressed and garden.share_left(id) == 0 {
+    return "This planter has had all of its share."
+  }
+
+  probe_at(garden.planters[id].bed, point)
 }
 
 fn probe_at(bed: Bed, point: Vec2) -> Text? {

@@ -23,7 +23,7 @@ pub fn World.new(experiment: Experiment) -> World {
   World { arrangements, garden: Garden.new(arrangements.map(arrangement => arrangement.design)) }
 }
 
-pub fn World.report(self) -> Report { Report.of(@garden, @arrangements, @hand.target()) }
+pub fn World.report(self, tool: Tool) -> Report { Report.of(@garden, @arrangements, @hand, tool) }
 
 pub fn World.obey(edit self, order: Order, tool: Tool) {
   match order {

@@ -33,7 +33,9 @@ pub view Bar() {
     <div class="group">
       <span id="clock">{clock.describe(session.latest?.time else clock.morning)}</span>
       <Speeds/>
-      <button class="icon ghost" aria-label="Help" on.click={help.open()}><Icon name={icons.circle_question_mark}/></button>
+      <button class="icon ghost" aria-label="Help" on.click={help.open()}>
+        <Icon name={icons.circle_question_mark}/>
+      </button>
     </div>
   </header>
 }

@@ -2,9 +2,26 @@
 import browser
 import icons { Icon }
 import shading { vec2 }
-import ../controls { Pointer }
+import ../controls { Order, Pointer }
 import ../rules/garden { planter_count }
 import ./session
+
+// The pointer that's down. The gardener has one hand, so any other is ignored until it's lifted.
+var held_by: Int? = none
+
+fn is_heard(event: PointerEvent) -> Bool { (@held_by else event.id) == event.id }
+
+fn press(event: PointerEvent) {
+  if event.button != 0 or not is_heard(event) { return }
+  @held_by = event.id
+  session.send(:press(pointer_of(event)))
+}
+
+fn let_go(event: PointerEvent, order: Order) {
+  if not is_heard(event) { return }
+  @held_by = none
+  session.send(order)
+}
 
 fn pointer_of(event: PointerEvent) -> Pointer {
   size = vec2(F32(max(event.width, 1.0)), F32(max(event.height, 1.0)))
@@ -16,17 +33,17 @@ pub view Picture() {
     <hgroup>
       <h1>"Where the Watering Goes"</h1>
       <p>{session.experiment.question}</p>
-      <p id="hint">{session.latest?.probe else session.settings.tool.hint}</p>
+      <p id="hint">{session.latest?.remark else session.settings.tool.hint}</p>
     </hgroup>
     <canvas
       role="img"
       aria-label="A rain barrel and three glass planters, in which water spreads through layers of soil."
       on.mount={session.draw_on(element)}
-      on.pointerdown={if event.button == 0 { session.send(:press(pointer_of(event))) }}
-      on.pointermove={session.send(:move(pointer_of(event)))}
-      on.pointerup={session.send(:release)}
-      on.pointercancel={session.send(:leave)}
-      on.pointerleave={session.send(:leave)}
+      on.pointerdown={press(event)}
+      on.pointermove={if is_heard(event) { session.send(:move(pointer_of(event))) }}
+      on.pointerup={let_go(event, :release)}
+      on.pointercancel={let_go(event, :leave)}
+      on.pointerleave={let_go(event, :leave)}
     ></canvas>
     <Views/>
     if session.has_gpu == false {

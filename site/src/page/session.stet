@@ -91,7 +91,7 @@ task play {
     last_frame = now
     for order in replace(edit @orders, []) { world.obey(order, @settings.tool) }
     world.advance(@settings, seconds)
-    publish(world.report())
+    publish(world.report(@settings.tool))
     if @has_gpu == true and @screen is some(canvas) {
       graphics.resize_to_display(canvas)
       world.draw(canvas)

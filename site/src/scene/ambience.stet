@@ -38,7 +38,8 @@ pub fn fireflies(light: Light) -> List<Shape> {
   if light.night == 0 { return [] }
   List.filled_by(26, k => {
     home = vec2(random(k) * (stage.width + 40) - 20, random(k + 40) * 26 - 16)
-    wander = vec2((light.seconds * 0.5 + F32(k)).sin() * 6, (light.seconds * 0.8 + F32(k) * 2).sin() * 2)
+    wander =
+      vec2((light.seconds * 0.5 + F32(k)).sin() * 6, (light.seconds * 0.8 + F32(k) * 2).sin() * 2)
     blink = saturate((light.seconds * (1.5 + random(k + 80)) + F32(k)).sin())
     shapes.round(:glow, home + wander, 1.5, rgb(0.75, 1, 0.25).with_alpha(blink * light.night * 2))
   })
@@ -51,15 +52,21 @@ pub fn butterfly(plant: Plant, corner: Vec2, light: Light) -> List<Shape> {
 
   time = light.seconds + corner.x
   around = vec2((time * 0.6).sin() * 14, (time * 1.3).sin() * 4 + (time * 5).sin() * 0.7)
-  at = corner + vec2(stage.planter_size.x / 2, mix(-110, -12 - plant.size() * 14, interest)) + around
+  at = corner
+    + vec2(stage.planter_size.x / 2, mix(-110, -12 - plant.size() * 14, interest))
+    + around
   facing: F32 = if (time * 0.6).cos() > 0 { 1 } else { -1 }
   flap = 0.25 + (time * 11).sin().abs() * 0.75
   alpha = 1 - light.night
 
   var list = List<Shape>()
-  for (reach, color) in [(vec2(-1.4, -1.2), rgb(0.9, 0.3, 0.02)), (vec2(0.3, -2), rgb(1, 0.5, 0.03))] {
+  for (reach, color) in [
+    (vec2(-1.4, -1.2), rgb(0.9, 0.3, 0.02)), (vec2(0.3, -2), rgb(1, 0.5, 0.03)),
+  ] {
     tip = at + reach * vec2(facing, flap)
-    list.push(shapes.rod(at.mix(tip, 0.5), tip, 0.35 + flap * 0.4, rgb(0.05, 0.03, 0.02).with_alpha(alpha)))
+    list.push(
+      shapes.rod(at.mix(tip, 0.5), tip, 0.35 + flap * 0.4, rgb(0.05, 0.03, 0.02).with_alpha(alpha))
+    )
     list.push(shapes.rod(at.mix(tip, 0.45), tip, 0.22 + flap * 0.38, color.with_alpha(alpha)))
   }
 

@@ -24,12 +24,16 @@ fn samples(planter: Planter) -> List<Sample> {
     (cell, soil) = (planter.bed.cells[place], planter.design.soils[place])
     weight: F32 = if cell.material == soil { 1 } else { 0.001 }
     comfort = plant.sogginess(cell) + plant.ease_of_drinking(cell).sqrt() - 1
+
+    // A pot's water is no puddle, and nor is a dry hollow that has been dug out below it.
+    top = puddles[grid.column_of(place)]
+    is_dry_hollow = soil == :air and cell.water == 0 and F32(grid.row_of(place)) > top
     Sample {
       soil,
       wetness: cell.wetness(),
       comfort,
       weight,
-      puddle_y: puddles[grid.column_of(place)],
+      puddle_y: if is_dry_hollow or cell.material != soil { rows } else { top },
     }
   })
 }
