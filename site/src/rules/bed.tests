@@ -37,6 +37,23 @@ test "a drip wicks sideways in loam, but falls straight through gravel" {
   expect wetness(gravel, 9, 2) == 0 and gravel.drained > 100 * milliliter
 }
 
+test "a wet cell shares its water with each of its neighbors, wherever it is" (
+  column: Column,
+  row: Row,
+) {
+  var bed = all_of(:loam)
+  _ = bed.pour(place_of(column, row), 4_500_000)
+  run(edit bed, 3)
+  for (across, down) in [
+    (column - 1, row),
+    (column + 1, row),
+    (column, row - 1),
+    (column, row + 1),
+  ] {
+    if 0 <= across < columns and 0 <= down < rows { expect wetness(bed, across, down) > 0 }
+  }
+}
+
 test "water spreads evenly to the left and the right" {
   var bed = layered(:loam, 6, :sand)
   rain(edit bed, 17, 18, 400, 200_000)

@@ -13,14 +13,29 @@ const least_fall = 20
 // unless the soil above pulls hard enough to hold it up.
 fn fall(from: Cell, to: Cell, drop: Drop) -> Int { drop - from.suction + to.suction }
 
+// There's a fall, room for the water, and a path that can carry a nanoliter of it in a step.
+spec fn is_free_to_move(from: Cell, to: Cell, drop: Drop) -> Bool {
+  fall(from, to, drop) > least_fall
+    and to.room() > 0
+    and conductivity(from, to) * fall(from, to, drop) >= steps_per_day
+}
+
 // The water that passes between two cells, when `first` is `drop` above `second`. It's negative if
 // the water goes from the second to the first.
 pub fn flow(first: Cell, second: Cell, drop: Drop) -> Int {
   claim -min(second.water, first.room()) <= result <= min(first.water, second.room())
 
-  // Water only moves toward lower head, which is height less suction.
+  // Water only moves toward lower head, which is height less suction, and it does move if it can.
   claim if result > 0 { drop - first.suction > -second.suction }
   claim if result < 0 { drop - first.suction < -second.suction }
+  claim if is_free_to_move(first, second, drop) { result > 0 }
+  claim if is_free_to_move(second, first, -drop) { result < 0 }
+
+  // So much never moves that some of it would have to run back.
+  spec first_head_after = drop - first.material.suction_at(first.water - result)
+  spec second_head_after = -second.material.suction_at(second.water + result)
+  claim if result > 0 { first_head_after >= second_head_after }
+  claim if result < 0 { first_head_after <= second_head_after }
 
   if fall(first, second, drop) > 0 {
     downhill_flow(first, second, drop)
@@ -30,18 +45,6 @@ pub fn flow(first: Cell, second: Cell, drop: Drop) -> Int {
 }
 
 fn downhill_flow(from: Cell, to: Cell, drop: Drop) -> Water {
-  claim result <= from.water and result <= to.room()
-  claim if result > 0 { fall(from, to, drop) > 0 }
-
-  // So much never moves that some of it would have to run back.
-  claim if result > 0 { fall_after(from, to, drop, result) >= 0 }
-
-  // Water does move if there's a fall, room for it, and a path that carries a nanoliter in a step.
-  spec is_free_to_move = fall(from, to, drop) > least_fall
-    and to.room() > 0
-    and conductivity(from, to) * fall(from, to, drop) >= steps_per_day
-  claim if is_free_to_move { result > 0 }
-
   push = fall(from, to, drop)
   if push <= least_fall or from.water == 0 { return 0 }
 
@@ -50,7 +53,7 @@ fn downhill_flow(from: Cell, to: Cell, drop: Drop) -> Water {
 
   // A minute is a long time for coarse, wet soil, which would overshoot and slosh to and fro.
   while amount > 0 and fall_after(from, to, drop, amount) < 0 {
-    invariant if is_free_to_move { amount > 0 }
+    invariant if is_free_to_move(from, to, drop) { amount > 0 }
 
     proof soil.suction_falls_gently(from.material, from.water - 1)
     proof soil.suction_falls_gently(to.material, to.water)
