@@ -155,6 +155,32 @@ test "a close look puts one planter in the middle, and the pointer still finds i
   expect tab.texts(css("#hint")) == ["Sand: bone dry"]
 }
 
+test "the brush is outlined where the pointer is" {
+  set_time_limit(8m)
+  tab = open_garden()
+  tab.click("Sand")
+  point_at(tab, in_planter(2, 26, 20))
+  look(tab)
+  edge = colors_along(tab, in_planter(2, 28.2, 20), in_planter(2, 28.4, 20), 3)
+  expect edge.any(color => color.b > 170) and color_at(tab, in_planter(2, 26, 20)).b < 150
+}
+
+test "a watered plant bears red fruit, while one that's left dry hangs brown" {
+  set_time_limit(15m)
+  tab = open_garden()
+  tab.type("Watering for planter 1", "By hand")
+  tab.type("Watering for planter 3", "By hand")
+  tab.click("12×")
+  wait(29s)
+  look(tab)
+  expect tab.texts(css(".condition")) == ["Dead", "Thriving", "Dead"]
+  truss = colors_along(tab, in_planter(1, 12, -5), in_planter(1, 16, -6), 4)
+  expect truss.any(color => color.is_red())
+  hanging = colors_along(tab, in_planter(0, 15, -2), in_planter(0, 22, -2), 8)
+  expect hanging.any(color => color.r > color.g + 15)
+  expect not hanging.any(color => color.g > color.r + 40)
+}
+
 test "a second finger doesn't draw a line from the first" {
   set_time_limit(8m)
   tab = open_garden()

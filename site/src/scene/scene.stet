@@ -46,17 +46,19 @@ pub fn Scene.follow(
   steps: Int,
   seconds: F32,
 ) {
-  if settings.speed != :paused {
-    @seconds += seconds
-    @steadiness =
-      saturate(@steadiness + (if settings.speed == :normal { -seconds } else { seconds }))
-  }
-
-  easing = 1 - exp(-seconds * 7)
-  @framing += (Framing.of(settings.focus) - @framing) * easing
-  @lens = saturate(@lens + seconds * (if settings.has_lens { 4 } else { -4 }))
-  for edit works in @waterworks { works.follow(garden, steps, seconds) }
+  @framing += (Framing.of(settings.focus) - @framing) * (1 - exp(-seconds * 7))
+  @lens = fade(@lens, settings.has_lens, seconds * 4)
   @cursor.follow(hand, settings.tool, garden, seconds)
+  if settings.speed == :paused { return }
+
+  @seconds += seconds
+  @steadiness = fade(@steadiness, settings.speed != :normal, seconds)
+  for edit works in @waterworks { works.follow(garden, steps, seconds) }
+}
+
+// Moves a value toward 1.0 or 0.0.
+fn fade(value: F32, is_on: Bool, amount: F32) -> F32 {
+  saturate(if is_on { value + amount } else { value - amount })
 }
 
 pub fn Scene.place_under(self, pointer: Pointer) -> Vec2 {

@@ -9,7 +9,7 @@ import ./dripper
 import ./drops
 import ./light { Light }
 import ./motes { Motes }
-import ./shapes
+import ./shapes { Shape }
 import ./stage
 
 // These are in nanoliters a step, and are the rates that get the most drips and the most wisps.
@@ -32,10 +32,10 @@ pub fn Waterworks.new(id: PlanterId) -> Waterworks { Waterworks { id } }
 // The garden has taken `steps` in these `seconds`.
 pub fn Waterworks.follow(edit self, garden: Garden, steps: Int, seconds: F32) {
   @move_can(garden, 1 - exp(-seconds * 9))
-  if steps == 0 { return }
-
   bed = garden.planters[@id].bed
   @motes.drift(bed, seconds)
+  if steps == 0 { return }
+
   easing = 1 - exp(-seconds * 3)
   draining = F32(bed.drained - @drained) / F32(steps) / fast_draining
   evaporating = F32(bed.evaporated - @evaporated) / F32(steps) / fast_evaporation
@@ -58,16 +58,20 @@ fn Waterworks.move_can(edit self, garden: Garden, easing: F32) {
 }
 
 pub fn Waterworks.draw(self, edit pass: RenderPass, garden: Garden, light: Light) {
+  shapes.draw(edit pass, @moving_water(garden, light.seconds), light)
+  @can.draw(edit pass, light)
+}
+
+fn Waterworks.moving_water(self, garden: Garden, seconds: F32) -> List<Shape> {
   (planter, corner) = (garden.planters[@id], stage.corner_of(@id))
   bowl_level = bench.bowl_level(F32(planter.bed.drained) / share)
   var list = @motes.streaks(corner)
-    + drops.draining(planter.bed, corner, bowl_level, @draining, light.seconds)
-    + drops.vapor(planter.bed, corner, @evaporating, light.seconds)
-    + @can.stream(planter.bed, corner, light.seconds)
+    + drops.draining(planter.bed, corner, bowl_level, @draining, seconds)
+    + drops.vapor(planter.bed, corner, @evaporating, seconds)
+    + @can.stream(planter.bed, corner, seconds)
   if planter.design.method == :drip and garden.is_watering(@id) {
-    list.push(dripper.drip(planter, corner, light.seconds))
+    list.push(dripper.drip(planter, corner, seconds))
   }
 
-  shapes.draw(edit pass, list, light)
-  @can.draw(edit pass, light)
+  list
 }

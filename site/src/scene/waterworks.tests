@@ -1,0 +1,28 @@
+import ../rules/design { Design }
+import ../rules/soil
+
+// How far down each thing is that's shown in the second before one o'clock.
+fn heights_shown(material: soil.Material) -> List<F32> {
+  var garden = Garden.new(List.filled(3, Design.new(:drip, 10, _ => material)))
+  var works = Waterworks.new(1), heights = List<F32>()
+  for frame in 0..90 {
+    for _ in 0..4 { garden.step(800) }
+    works.follow(garden, 4, 0.05)
+    if frame < 70 { continue }
+    for shape in works.moving_water(garden, F32(frame) * 0.05) {
+      expect 0 < shape.to.x - stage.corner_of(1).x < 36
+      heights.push(shape.to.y)
+    }
+  }
+
+  heights
+}
+
+test "a drip on loam has vapor above it and motes below, and nothing falls into the bowl" {
+  heights = heights_shown(:loam)
+  expect heights.any(y => y < -2) and heights.any(y => 7 < y < 34) and heights.all(y => y < 34)
+}
+
+test "a drip on gravel comes out under the bench" {
+  expect heights_shown(:gravel).any(y => y > bench.underside_y + 1)
+}
