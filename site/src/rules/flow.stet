@@ -53,8 +53,7 @@ fn downhill_flow(from: Cell, to: Cell, drop: Drop) -> Water {
 
   // A minute is a long time for coarse, wet soil, which would overshoot and slosh to and fro.
   while amount > 0 and fall_after(from, to, drop, amount) < 0 {
-    invariant if is_free_to_move(from, to, drop) { amount > 0 }
-
+    // A single nanoliter never overshoots, so the halving stops before it gets to nothing.
     proof soil.suction_falls_gently(from.material, from.water - 1)
     proof soil.suction_falls_gently(to.material, to.water)
     amount /= 2

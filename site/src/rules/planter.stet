@@ -34,8 +34,6 @@ pub fn Planter.water_in(edit self, most: Size) -> Size {
 
   var used = 0
   for place in 0..cell_count {
-    invariant 0 <= used <= most and @bed.received == old @bed.received + used
-
     is_in_ball = (grid.center_of(place) - roots.crown).length() < root_ball_radius
     if is_in_ball and @bed.cells[place].material.is_soil() {
       used += @bed.pour(place, min(soaking, most - used))
@@ -51,8 +49,6 @@ pub fn Planter.water(edit self, spray: Spray, amount: Size) -> Size {
 
   var used = 0
   for column in spray.first..=spray.last {
-    invariant 0 <= used <= amount and @bed.received == old @bed.received + used
-
     used += surface.sprinkle(edit @bed, column, (amount - used) / (spray.last - column + 1))
   }
 

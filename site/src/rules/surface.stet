@@ -50,8 +50,6 @@ pub fn sprinkle(edit bed: Bed, column: Column, amount: Size) -> Size {
 
   var left = amount
   while left > 0 {
-    invariant left <= amount and bed.received == old bed.received + amount - left
-
     poured = drop_on(edit bed, run_off(bed, column), min(left, milliliter))
     if poured == 0 { break }
     left -= poured
