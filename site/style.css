@@ -5,7 +5,7 @@
 :root { --font-size: 14px; --font-heading: "Iowan Old Style", "Palatino Linotype", Georgia, "Liberation Serif", serif; }
 
 /* The stage is 192 by 92 centimeters, and the bar and the cards take about 13.5rem of the window. */
-main { --stage-width: max((100dvh - 13.5rem) * 192 / 92, 900px); display: flex; flex-direction: column; height: 100dvh; min-height: 34rem; }
+main { --stage-width: max((100dvh - 13.5rem) * 192 / 92, 1120px); display: flex; flex-direction: column; height: 100dvh; min-height: 34rem; }
 
 @media (max-width: 900px) {
   main { height: auto; }

@@ -16,7 +16,7 @@ pub table Speed | label: Str | steps_per_second: F32 {
 
 // The tools that have a `material` paint with it.
 pub table Tool | label: Str | material: Material? | hint: Str {
-  can          | "Can"      | none                | "Hold over a planter to pour from its share."
+  can          | "Can"      | none                | "Press and hold on a planter to water it."
   drip         | "Drip"     | none                | "Click a planter to hang a dripper there."
   pot          | "Pot"      | none                | "Click a planter to bury a clay pot there."
   clay         | "Clay"     | :clay               | "Drag to lay clay, which is slow and holds on hard."

@@ -10,7 +10,13 @@ select { width: auto; font-weight: 600; }
 .of-sand { background: #e9d3a0; }
 .of-gravel { background: radial-gradient(#c4c2bd 55%, #55524d 65%) 0 0 / 50% 50%; }
 
-@media (max-width: 640px) {
+@media (max-width: 1180px) {
   .tools { display: flex; order: 1; width: 100%; }
-  .tools button { flex: 1; flex-direction: column; gap: 0.1em; height: auto; padding: 0.3rem 0; font-size: 0.8rem; }
+  .tools button { flex: 1; }
+}
+
+@media (max-width: 640px) {
+  .group { flex: 1 1 auto; justify-content: space-between; }
+  #clock { flex: 1; text-align: start; }
+  .tools button { flex-direction: column; gap: 0.1em; height: auto; padding: 0.3rem 0; font-size: 0.8rem; }
 }

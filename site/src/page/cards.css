@@ -1,10 +1,11 @@
 /* The cards are as wide as the stage above them, so that each stands under its own bay. */
 .cards { display: grid; grid-template-columns: repeat(4, 1fr); width: var(--stage-width); max-width: 100%; margin-inline: auto; }
-section { display: grid; align-content: space-between; gap: 0.3rem; min-width: 0; padding: 0.6rem 0.9rem; }
+section { display: grid; grid-template-columns: minmax(0, 1fr); align-content: space-between; gap: 0.3rem; min-width: 0; padding: 0.6rem 0.9rem; }
 section + section { border-inline-start: 1px solid var(--border); }
-header { display: flex; align-items: baseline; justify-content: space-between; gap: 0.5rem; white-space: nowrap; }
-h2 { margin: 0; overflow: hidden; font-size: 1.1rem; text-overflow: ellipsis; }
+header { display: flex; align-items: baseline; justify-content: space-between; gap: 0.5rem; }
+h2 { margin: 0; overflow: hidden; font-family: var(--font-heading); font-size: 1.1rem; text-overflow: ellipsis; white-space: nowrap; }
 p { margin: 0; color: var(--muted-foreground); font-size: 0.8rem; }
+.score { white-space: nowrap; }
 .score strong { color: var(--foreground); font-size: 1.15rem; }
 .score, .books { font-variant-numeric: tabular-nums; }
 
@@ -29,6 +30,12 @@ dd { margin: 0 0 0 0.8em; font-weight: 600; }
 .is-thirsty, .to-evaporated { --tone: #e8a32e; }
 .is-drowning, .to-stored { --tone: #3b94cc; }
 .is-dead, .to-drained { --tone: #7d7490; }
+
+@media (901px <= width < 1120px) {
+  section { padding-inline: 0.5rem; }
+  h2 { font-size: 1rem; }
+  dl { font-size: 0.72rem; }
+}
 
 @media (max-width: 900px) {
   .cards { grid-template-columns: repeat(auto-fit, minmax(18rem, 1fr)); width: 100%; }

@@ -40,8 +40,8 @@ pub fn hear(event: KeyEvent) {
 }
 
 pub view Help() {
-  <dialog.Dialog aria-label="How it works" on.close={@is_open = false}>
-    <h2>"How it works"</h2>
+  <dialog.Dialog class="help" aria-label="How it works" on.close={@is_open = false}>
+    <h2 tabindex="-1" autofocus>"How it works"</h2>
     <p>
       "Gravity pulls water down, and dry soil pulls it every way. Fine soil pulls hardest, so loam "
       "won't let go of its water to the gravel below until it's almost full. Roots need air as well "
@@ -52,7 +52,7 @@ pub view Help() {
       "at once, the drip never stops, and the pot is topped up each morning with what it has room for. "
       "Change anything you like, and replant to give your arrangement a whole season."
     </p>
-    <shortcuts.Sheet commands={@commands}/>
+    <shortcuts.Sheet class="keys" commands={@commands}/>
     <footer><button on.click={@is_open = false}>"Close"</button></footer>
   </dialog.Dialog>
 }

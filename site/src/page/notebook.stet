@@ -8,14 +8,14 @@ import ./session
 pub view Notebook(report: Report) {
   live this_season = results.entries(session.season, report.standings)
   live columns = [
-    column("season", "Season", numeric: true),
-    column("planter", "Planter", numeric: true),
-    column("soil", "Soil"),
-    column("watering", "Watering"),
-    column("healthy_days", "Healthy days", numeric: true),
-    column("drunk", "Drunk, mL", numeric: true),
-    column("evaporated", "Evaporated, mL", numeric: true),
-    column("drained", "Drained, mL", numeric: true),
+    column("soil", "Soil", width: 160),
+    column("watering", "Watering", width: 100),
+    column("season", "Season", width: 88, numeric: true),
+    column("planter", "Planter", width: 88, numeric: true),
+    column("healthy_days", "Healthy days", width: 124, numeric: true),
+    column("drunk", "Drunk", width: 88, numeric: true),
+    column("evaporated", "Evaporated", width: 116, numeric: true),
+    column("drained", "Drained", width: 92, numeric: true),
   ]
   live table = data_table.table(
     @this_season + session.earlier_seasons,
@@ -35,6 +35,7 @@ pub view Notebook(report: Report) {
     <p id="verdict">{results.verdict(@this_season, report.is_over)}</p>
     <data_table.Table table={@table} label="Seasons" style.max-height="50dvh"/>
     <footer>
+      <small>"Water is in milliliters."</small>
       <button on.click={session.show_notebook(false)}>"Close"</button>
       <button class="primary" on.click={session.replant()}>"Start a new season"</button>
     </footer>

@@ -22,9 +22,9 @@ test "the notebook agrees with the cards, and keeps a season after it's replaced
   tab.type("Experiment", "Can, drip or pot")
   wait(100ms)
   tab.click("Notebook")
-  expect cells(tab, 1) == ["2", "2", "2", "1", "1", "1"]
-  expect cells(tab, 3) == ["Loam", "Loam", "Loam", "Loam over gravel", "Layer cake", "Mulched loam"]
-  expect cells(tab, 4)[..3] == ["Can", "Drip", "Clay pot"]
+  expect cells(tab, 3) == ["2", "2", "2", "1", "1", "1"]
+  expect cells(tab, 1) == ["Loam", "Loam", "Loam", "Loam over gravel", "Layer cake", "Mulched loam"]
+  expect cells(tab, 2)[..3] == ["Can", "Drip", "Clay pot"]
   expect [6, 7, 8].map(column => cells(tab, column)[3]) == ["{drunk}", "{evaporated}", "{drained}"]
   expect tab.texts(css("#verdict")) == ["All three are tied, with 0.0 healthy days."]
 }

@@ -37,7 +37,7 @@ fn loam(grit: F32, crumbs: F32, darkness: F32) -> Rgb {
 fn clay(at: Vec2, grit: F32, wetness: F32) -> Rgb {
   streaks = noise(vec2(at.x * 0.22, at.y * 1.5 + noise(at * 0.3) * 2))
   cracks = smoothstep(0.09, 0.01, nearest_stone(at * 0.3 + grit * 0.04).gap)
-  color = rgb(0.66, 0.33, 0.19).mix(rgb(0.17, 0.042, 0.02), darkness(wetness * wetness))
+  color = rgb(0.66, 0.33, 0.19).mix(rgb(0.17, 0.042, 0.02), darkness(wetness.pow(1.6)))
   color * (0.84 + streaks * 0.24 + grit * 0.06)
     * (1 - cracks * smoothstep(0.6, 0.2, wetness) * 0.45)
 }

@@ -1,0 +1,5 @@
+.help { width: min(42rem, 100vw - 1rem); max-width: none; }
+p { color: var(--foreground); }
+h2 { outline: none; }
+.keys { display: block; columns: 11rem; column-gap: 2rem; }
+.keys > :global(*) { break-inside: avoid; }
