@@ -1,7 +1,7 @@
 import shading { vec2 }
 import test_tabs { css, open_blank_tab, wait }
 import ./pictures {
-  color_at, color_near, colors_along, figures, in_planter, look, on_canvas, open_garden,
+  color_at, color_near, colors_along, figures, in_planter, look, mean_color, on_canvas, open_garden,
   open_without_picture, point_at,
 }
 
@@ -14,7 +14,7 @@ test "each layer of soil is drawn where it lies, in its own color" {
   loam = color_near(tab, in_planter(1, 32, 8))
   clay = color_near(tab, in_planter(1, 32, 15))
   sand = color_near(tab, in_planter(1, 32, 22))
-  gravel = color_near(tab, in_planter(1, 32, 31))
+  gravel = mean_color(tab, in_planter(1, 22, 31), in_planter(1, 32, 31))
   expect loam.r > loam.g > loam.b and 110 < loam.brightness() < 160
   expect clay.r > clay.g + 45
   expect sand.brightness() > 185 and sand.r > sand.b + 40
@@ -109,8 +109,8 @@ test "gravel that's painted with the pointer appears under it, and outlasts repl
   expect tab.texts(css("#hint")) == ["Gravel: bone dry"]
   tab.click("Replant")
   look(tab)
-  (painted, untouched) =
-    (color_near(tab, in_planter(2, 28, 22)), color_near(tab, in_planter(2, 8, 22)))
+  painted = mean_color(tab, in_planter(2, 23, 22), in_planter(2, 32, 22))
+  untouched = color_near(tab, in_planter(2, 8, 22))
   expect painted.r - painted.b < 25 and untouched.r - untouched.b > 50
   expect tab.texts(css("#planter-3 h2")) == ["Your own mix"]
 }

@@ -71,6 +71,12 @@ pub fn color_near(tab: BrowserTab, at: Vec2) -> Color {
   colors.sorted_by(color => color.brightness())[1]
 }
 
+// Some stones are gray and some are tan, so gravel is judged by the mean of several.
+pub fn mean_color(tab: BrowserTab, from: Vec2, to: Vec2) -> Color {
+  colors = colors_along(tab, from, to, 5)
+  Color { r: colors.sum(c => c.r) / 5, g: colors.sum(c => c.g) / 5, b: colors.sum(c => c.b) / 5 }
+}
+
 pub fn point_at(tab: BrowserTab, at: Vec2) {
   (x, y) = on_canvas(tab, at)
   tab.point_at(css("canvas"), x, y)
