@@ -1,4 +1,4 @@
-import test_tabs { css, wait }
+import test_tabs { BrowserTab, css, wait }
 import ../pictures { figures, open_without_picture }
 
 with test_tabs
@@ -36,4 +36,23 @@ test "replanting refills the barrel, and keeps the ration and each way of wateri
   expect tab.is_visible("200 mL a day each")
   expect tab.texts(css("[id^=planter] .books p"))
     == ["= 168 of 8,000 mL", "= 768 of 8,000 mL", "= 347 of 8,000 mL"]
+}
+
+test "a bar's length is its part of the supply, and a diary's is its part of the season" {
+  set_time_limit(2m)
+  tab = open_without_picture()
+  tab.click("12×")
+  wait(4s)
+
+  // That's two days of the 32 that a diary has room for.
+  expect width(tab, "#planter-2 .diary .is-thriving").is_near(6.3, 0.15)
+  stored = figures(tab, "#planter-2 .to-stored dd")[0]
+  expect stored > 400 and width(tab, "#planter-2 i.to-stored").is_near(F64(stored) / 80, 0.06)
+}
+
+// In percent.
+fn width(tab: BrowserTab, selector: Str) -> F64 {
+  style = tab.attribute(css(selector), "style") else panic("it has no style")
+  style.replace("width:", "").replace("%", "").replace(";", "").trim().to_float()
+    else panic("{style}")
 }
