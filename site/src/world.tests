@@ -37,6 +37,7 @@ test "no way of using the tools upsets the books that the page shows" (
 }
 
 test "a can that's held too long empties the planter's share, and the page says so" {
+  set_time_limit(2m)
   var world = World.new(:three_soils)
   world.obey(:press(Pointer { uv: vec2(0.875, 0.2), aspect: 2 }), :can)
   world.advance(Settings {}, 0.05)

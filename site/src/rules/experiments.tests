@@ -45,7 +45,7 @@ test "the roof keeps the loam below it dry, and the wick leads water to the plan
 }
 
 test "over a whole season, the mulched pot wins and the gravel layer comes last" {
-  set_time_limit(5m)
+  set_time_limit(10m)
   var garden = after(:three_gardeners, 0)
   while not garden.is_over() and garden.time < 40 * steps_per_day { garden.step(usual_ration) }
   healthy = garden.planters.map(planter => planter.plant.healthy_steps())

@@ -12,6 +12,7 @@ fn run(edit garden: Garden, steps: Int, ration: Ration = 300) {
 fn received(garden: Garden) -> List<Int> { garden.planters.map(planter => planter.bed.received) }
 
 test "a can and a drip take the same from the barrel, and an unwatered planter takes nothing" {
+  set_time_limit(2m)
   var garden = Garden.new([loam(:can), loam(:drip), loam(:hand)])
 
   // A root ball has 56 cells.
@@ -22,12 +23,15 @@ test "a can and a drip take the same from the barrel, and an unwatered planter t
 }
 
 test "planters that are arranged alike turn out alike" {
+  set_time_limit(2m)
   var garden = Garden.new([loam(:drip), loam(:can), loam(:drip)])
   run(edit garden, steps_per_day)
   expect garden.planters[0] == garden.planters[2] and garden.planters[0] != garden.planters[1]
 }
 
 test "a clay pot gives more to dry soil than to wet, and is never overfilled" {
+  set_time_limit(2m)
+
   // Gravel keeps the second planter's soil wet once it has been soaked, which is done gently enough
   // that no puddle runs into the pot.
   design = Design.new(:pot, 10, point => if point.y < 16 { :loam } else { :gravel })
