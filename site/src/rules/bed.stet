@@ -3,7 +3,7 @@
 import ./flow { Drop, flow }
 import ./grid { Place, cell_count, columns, place_of, rows }
 import ./soil { Cell, Material }
-import ./units { cell_height }
+import ./units { cell_height, millimeter }
 
 // The three ways in which water leaves a planter.
 pub type Loss = drained | evaporated | drunk
@@ -21,10 +21,20 @@ pub type Bed {
 
 spec fn water_in(cells: [Cell]) -> Int { cells.sum(cell => cell.water) }
 
+// Only the water may differ between the two.
+pub spec fn has_same_materials(bed: Bed, earlier: Bed) -> Bool {
+  every place in 0..cell_count { bed.cells[place].material == earlier.cells[place].material }
+}
+
+spec fn differs_only_at(bed: Bed, earlier: Bed, place: Place) -> Bool {
+  every other in 0..cell_count { other == place or bed.cells[other] == earlier.cells[other] }
+}
+
 // A bed starts bone dry, so all the water that it ever holds has been poured into it.
 pub fn Bed.new(materials: [Material]) -> Bed {
   require materials.size == cell_count
   claim result.received == 0
+  claim every place in 0..cell_count { result.cells[place].material == materials[place] }
 
   Bed { cells: materials.map(material => Cell.new(material)) }
 }
@@ -38,7 +48,10 @@ pub fn Bed.stored(self) -> Int {
 // Pours as much of `amount` into a cell as it has room for, and returns how much that was.
 pub fn Bed.pour(edit self, place: Place, amount: Size) -> Size {
   claim result == min(amount, old @cells[place].room())
+  claim @cells[place].water == old @cells[place].water + result
+  claim differs_only_at(self, old self, place) and has_same_materials(self, old self)
   claim @received == old @received + result
+  claim identical(self, Bed { ..old self, cells: @cells, received: @received })
 
   poured = min(amount, @cells[place].room())
   @cells[place].add(poured)
@@ -49,6 +62,8 @@ pub fn Bed.pour(edit self, place: Place, amount: Size) -> Size {
 // Takes as much of `amount` from a cell as it holds, and returns how much that was.
 pub fn Bed.lose(edit self, place: Place, amount: Size, loss: Loss) -> ignorable Size {
   claim result == min(amount, old @cells[place].water)
+  claim @cells[place].water == old @cells[place].water - result
+  claim differs_only_at(self, old self, place) and has_same_materials(self, old self)
   claim @received == old @received
   claim @drained == old @drained + (if loss == :drained { result } else { 0 })
   claim @evaporated == old @evaporated + (if loss == :evaporated { result } else { 0 })
@@ -69,7 +84,8 @@ pub fn Bed.lose(edit self, place: Place, amount: Size, loss: Loss) -> ignorable 
 pub fn Bed.refill(edit self, place: Place, material: Material) {
   claim @cells[place].material == material
   claim @cells[place].water == min(old @cells[place].water, material.pore_space())
-  claim @received == old @received
+  claim differs_only_at(self, old self, place)
+  claim identical(self, Bed { ..old self, cells: @cells, drained: @drained })
 
   @lose(place, max(@cells[place].water - material.pore_space(), 0), :drained)
   @cells[place] = Cell.new(material, @cells[place].water)
@@ -104,6 +120,11 @@ fn Bed.exchange(edit self, first: Place, second: Place, drop: Drop) {
   spec moved = flow(old @cells[first], old @cells[second], drop)
   claim @cells[first].water == old @cells[first].water - moved
   claim @cells[second].water == old @cells[second].water + moved
+  claim every other in 0..cell_count {
+    other == first or other == second or @cells[other] == (old @cells)[other]
+  }
+
+  claim has_same_materials(self, old self)
   claim identical(self, Bed { ..old self, cells: @cells })
 
   amount = flow(@cells[first], @cells[second], drop)
@@ -112,13 +133,34 @@ fn Bed.exchange(edit self, first: Place, second: Place, drop: Drop) {
   @cells[second].add(amount)
 }
 
+spec fn drip_from(cell: Cell) -> Int { max(flow(cell, Cell.new(:air), cell_height), 0) }
+
 // The floor is a mesh with open air below it, so water drips out only where the soil is nearly
 // full.
 pub fn Bed.drain(edit self) {
-  claim @received == old @received
+  // The floor's cells lose what would flow into empty air below them, and no other cell loses any.
+  spec before = old @cells
+  spec floor = place_of(0, rows - 1)
+  claim every place in 0..floor { @cells[place] == before[place] }
+  claim every place in floor..cell_count {
+    @cells[place].water == before[place].water - drip_from(before[place])
+  }
+
+  // All of it is entered as drained.
+  claim @drained == old @drained + water_in(before) - water_in(@cells)
+  claim identical(self, Bed { ..old self, cells: @cells, drained: @drained })
+  claim has_same_materials(self, old self)
+
+  // Soil whose suction is a centimeter and a half or more keeps all of its water.
+  claim every place, cell in before { cell.suction < 15 * millimeter or @cells[place] == cell }
 
   outside = Cell.new(:air)
   for column in 0..columns {
+    invariant every at in floor + column..cell_count { @cells[at] == before[at] }
+    invariant every at in floor..floor + column {
+      @cells[at].water == before[at].water - drip_from(before[at])
+    }
+
     place = place_of(column, rows - 1)
     @lose(place, max(flow(@cells[place], outside, cell_height), 0), :drained)
   }
