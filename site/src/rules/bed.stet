@@ -3,6 +3,7 @@
 import ./flow { Drop, flow }
 import ./grid { Place, cell_count, columns, place_of, rows }
 import ./soil { Cell, Material }
+import ./turns { Start }
 import ./units { cell_height, millimeter }
 
 // The three ways in which water leaves a planter.
@@ -94,20 +95,69 @@ pub fn Bed.refill(edit self, place: Place, material: Material) {
 // Lets water pass once between each pair of neighbors. The pairs take turns like the bricks in a
 // wall, which favors neither left nor right.
 pub fn Bed.seep(edit self) {
-  claim identical(self, Bed { ..old self, cells: @cells })
+  claim @cells == turns.after_step(old @cells)
+  claim identical(self, Bed { ..old self, cells: @cells }) and has_same_materials(self, old self)
 
-  for first in 0..2 {
-    for row in first..rows - 1 by 2 {
-      for column in 0..columns {
-        @exchange(place_of(column, row), place_of(column, row + 1), cell_height)
-      }
-    }
+  @seep_down(0)
+  @seep_across(0)
+  @seep_down(1)
+  @seep_across(1)
+}
 
-    for row in 0..rows {
-      for column in first..columns - 1 by 2 {
-        @exchange(place_of(column, row), place_of(column + 1, row), 0)
+fn Bed.seep_down(edit self, start: Start) {
+  spec goal = turns.after_turn(old @cells, :down, start)
+  claim @cells == goal
+  claim identical(self, Bed { ..old self, cells: @cells }) and has_same_materials(self, old self)
+
+  for pair in 0..(rows - start) / 2 {
+    invariant is_done_up_to(@cells, old @cells, goal, (start + 2 * pair) * columns)
+
+    row = start + 2 * pair
+    for column in 0..columns {
+      invariant every at in 0..cell_count {
+        spec into_pair = at - row * columns
+        spec is_done = into_pair < column or columns <= into_pair < columns + column
+        @cells[at] == if is_done { goal[at] } else { (old @cells)[at] }
       }
+
+      (upper, lower) = (place_of(column, row), place_of(column, row + 1))
+      prove turns.partner(upper, :down, start) == lower
+      prove turns.partner(lower, :down, start) == upper
+      @exchange(upper, lower, cell_height)
+      prove @cells[upper] == goal[upper] and @cells[lower] == goal[lower]
     }
+  }
+}
+
+fn Bed.seep_across(edit self, start: Start) {
+  spec goal = turns.after_turn(old @cells, :across, start)
+  claim @cells == goal
+  claim identical(self, Bed { ..old self, cells: @cells }) and has_same_materials(self, old self)
+
+  for row in 0..rows {
+    invariant is_done_up_to(@cells, old @cells, goal, row * columns)
+
+    prove start == 0 or goal[row * columns] == (old @cells)[row * columns]
+    prove start == 0
+      or goal[row * columns + columns - 1] == (old @cells)[row * columns + columns - 1]
+    for pair in 0..(columns - start) / 2 {
+      invariant is_done_up_to(@cells, old @cells, goal, row * columns + start + 2 * pair)
+
+      (left, right) = (place_of(start + 2 * pair, row), place_of(start + 2 * pair + 1, row))
+      prove turns.partner(left, :across, start) == right
+      prove turns.partner(right, :across, start) == left
+      @exchange(left, right, 0)
+      prove @cells[left] == goal[left] and @cells[right] == goal[right]
+    }
+  }
+}
+
+// The cells before `end` have reached their goal, and the rest are as they were.
+spec fn is_done_up_to(cells: [Cell], before: [Cell], goal: [Cell], end: Int) -> Bool {
+  require cells.size == cell_count, before.size == cell_count, goal.size == cell_count
+
+  every at in 0..cell_count {
+    cells[at] == if at < end { goal[at] } else { before[at] }
   }
 }
 
