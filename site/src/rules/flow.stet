@@ -23,6 +23,8 @@ spec fn is_free_to_move(from: Cell, to: Cell, drop: Drop) -> Bool {
 // The water that passes between two cells, when `first` is `drop` above `second`. It's negative if
 // the water goes from the second to the first.
 pub fn flow(first: Cell, second: Cell, drop: Drop) -> Int {
+  claim never panics
+  claim terminates
   claim -min(second.water, first.room()) <= result <= min(first.water, second.room())
 
   // Water only moves toward lower head, which is height less suction, and it does move if it can.
@@ -68,5 +70,7 @@ fn conductivity(from: Cell, to: Cell) -> Int {
 }
 
 fn fall_after(from: Cell, to: Cell, drop: Drop, amount: Water) -> Int {
+  proved require amount <= from.water and amount <= to.room()
+
   drop - from.material.suction_at(from.water - amount) + to.material.suction_at(to.water + amount)
 }

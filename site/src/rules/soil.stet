@@ -56,6 +56,9 @@ inline fn Material.read(self, curve: Curve, water: Water, scale: u8) -> Int {
 
 // How hard a cell of this material pulls when it holds this much water, as head.
 pub fn Material.suction_at(self, water: Water) -> Suction {
+  proved require water <= @pore_space()
+  claim never panics
+
   @read(suctions[Int(self)], water, millimeter)
 }
 
@@ -74,8 +77,23 @@ pub proof fn suction_falls_gently(material: Material, water: Water) {
   }
 }
 
+pub proof fn wetter_never_pulls_harder(material: Material, drier: Water, wetter: Water) {
+  require drier <= wetter <= material.pore_space()
+  claim material.suction_at(wetter) <= material.suction_at(drier)
+  decreases wetter
+
+  if drier < wetter {
+    suction_falls_gently(material, wetter - 1)
+    wetter_never_pulls_harder(material, drier, wetter - 1)
+  }
+}
+
 // How fast water sinks through it then, in micrometers a day.
 pub fn Material.conductivity_at(self, water: Water) -> Int {
+  proved require water <= @pore_space()
+  claim 0 <= result <= @full_conductivity() <= 10_000_000
+  claim never panics
+
   @read(conductivities[Int(self)], water, 10)
 }
 

@@ -72,3 +72,69 @@ pub spec fn after_step(cells: [Cell]) -> [Cell] {
   halfway = after_turn(after_turn(cells, :down, 0), :across, 0)
   after_turn(after_turn(halfway, :down, 1), :across, 1)
 }
+
+// Head is height less suction. Rows are counted from the top.
+spec fn head(cell: Cell, place: Place) -> Int { -grid.row_of(place) * cell_height - cell.suction }
+
+spec fn has_heads_between(cells: [Cell], low: Int, high: Int) -> Bool {
+  require cells.size == cell_count
+
+  every place in 0..cell_count { low <= head(cells[place], place) <= high }
+}
+
+// Seeping can't pump: no cell ends with more head than the highest had, or less than the lowest.
+pub proof fn seeping_only_levels(cells: [Cell], low: Int, high: Int) {
+  require cells.size == cell_count, has_heads_between(cells, low, high)
+  claim has_heads_between(after_step(cells), low, high)
+
+  spec first = after_turn(cells, :down, 0)
+  spec second = after_turn(first, :across, 0)
+  spec third = after_turn(second, :down, 1)
+  a_turn_only_levels(cells, :down, 0, low, high)
+  a_turn_only_levels(first, :across, 0, low, high)
+  a_turn_only_levels(second, :down, 1, low, high)
+  a_turn_only_levels(third, :across, 1, low, high)
+}
+
+proof fn a_turn_only_levels(cells: [Cell], axis: Axis, start: Start, low: Int, high: Int) {
+  require cells.size == cell_count, has_heads_between(cells, low, high)
+  claim has_heads_between(after_turn(cells, axis, start), low, high)
+
+  prove every place in 0..cell_count {
+    low <= head(cell_after(cells, place, axis, start), place) <= high
+  } by {
+    a_cell_nears_its_partner(cells, place, axis, start)
+  }
+}
+
+proof fn a_cell_nears_its_partner(cells: [Cell], place: Place, axis: Axis, start: Start) {
+  require cells.size == cell_count
+
+  spec other = partner(place, axis, start)
+  spec (cell, after) = (cells[place], cell_after(cells, place, axis, start))
+  spec (own, others) = (head(cell, place), head(cells[other], other))
+  claim min(own, others) <= head(after, place) <= max(own, others)
+
+  spec drop: Drop = if axis == :down { cell_height } else { 0 }
+  partners_are_neighbors(place, axis, start)
+  if other > place {
+    prove grid.row_of(other) * cell_height == grid.row_of(place) * cell_height + drop
+    a_pair_levels(cell, cells[other], drop)
+  }
+
+  if other < place {
+    prove grid.row_of(place) * cell_height == grid.row_of(other) * cell_height + drop
+    a_pair_levels(cells[other], cell, drop)
+  }
+}
+
+proof fn a_pair_levels(first: Cell, second: Cell, drop: Drop) {
+  spec moved = flow(first, second, drop)
+  spec (a, b) = (drop - first.suction, -second.suction)
+  claim min(a, b) <= drop - first.material.suction_at(first.water - moved) <= max(a, b)
+  claim min(a, b) <= -second.material.suction_at(second.water + moved) <= max(a, b)
+
+  spec (left, got) = (first.water - moved, second.water + moved)
+  soil.wetter_never_pulls_harder(first.material, min(first.water, left), max(first.water, left))
+  soil.wetter_never_pulls_harder(second.material, min(second.water, got), max(second.water, got))
+}
