@@ -27,6 +27,23 @@ pub spec fn has_same_materials(bed: Bed, earlier: Bed) -> Bool {
   every place in 0..cell_count { bed.cells[place].material == earlier.cells[place].material }
 }
 
+// The two differ only by water that has been poured in.
+pub spec fn has_only_gained(bed: Bed, earlier: Bed) -> Bool {
+  has_same_materials(bed, earlier)
+    and identical(bed, Bed { ..earlier, cells: bed.cells, received: bed.received })
+    and every place in 0..cell_count { bed.cells[place].water >= earlier.cells[place].water }
+}
+
+// The two differ only by water that has left, and all of that is entered under this heading.
+pub spec fn has_only_lost(bed: Bed, earlier: Bed, loss: Loss) -> Bool {
+  has_same_materials(bed, earlier)
+    and bed.received == earlier.received
+    and (loss == :drained or bed.drained == earlier.drained)
+    and (loss == :evaporated or bed.evaporated == earlier.evaporated)
+    and (loss == :drunk or bed.drunk == earlier.drunk)
+    and every place in 0..cell_count { bed.cells[place].water <= earlier.cells[place].water }
+}
+
 spec fn differs_only_at(bed: Bed, earlier: Bed, place: Place) -> Bool {
   every other in 0..cell_count { other == place or bed.cells[other] == earlier.cells[other] }
 }

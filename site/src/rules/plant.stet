@@ -1,6 +1,6 @@
 // A tomato plant, which drinks through its roots. It suffers if they find no water, or no air.
 import shading { Vec2, mix, saturate, smoothstep }
-import ./bed { Bed }
+import ./bed { Bed, has_only_lost }
 import ./clock
 import ./grid
 import ./roots { Roots }
@@ -78,7 +78,7 @@ fn appeal(bed: Bed, point: Vec2) -> F32 {
 }
 
 pub fn Plant.take_turn(edit self, edit bed: Bed, time: Int) {
-  claim bed.received == old bed.received
+  claim has_only_lost(bed, old bed, :drunk) and bed.drunk >= old bed.drunk
 
   if not @is_alive() { return }
   daily_need = mix(seedling_daily_need, full_size_daily_need, @size())
@@ -114,7 +114,13 @@ pub fn Plant.healthy_steps(self) -> Int {
 
 // Shares `need` among the roots, by how easily each can drink, and returns what they got.
 fn drink(roots: Roots, edit bed: Bed, need: F32) -> Int {
-  claim bed.received == old bed.received
+  claim has_only_lost(bed, old bed, :drunk) and result == bed.drunk - old bed.drunk >= 0
+
+  // A plant can't drink water that its roots haven't reached.
+  claim every place in 0..grid.cell_count {
+    bed.cells[place] == (old bed).cells[place]
+      or any segment in roots.segments { segment.place == place }
+  }
 
   draws = roots.segments.map(segment => {
     ease_of_drinking(bed.cells[segment.place]) * segment_daily_draw * days_per_turn

@@ -1,6 +1,6 @@
 // A glass planter, with its soil, its plant and its way of being watered.
 import shading { Vec2 }
-import ./bed { Bed }
+import ./bed { Bed, has_only_gained }
 import ./clock
 import ./design { Design, Method }
 import ./grid { cell_count, columns }
@@ -31,6 +31,7 @@ pub fn Planter.new(take design: Design) -> Planter {
 // Soaks the root ball, using no more than `most`. Returns the water that it took.
 pub fn Planter.water_in(edit self, most: Size) -> Size {
   claim result <= most and @bed.received == old @bed.received + result
+  claim identical(self, Planter { ..old self, bed: @bed }) and has_only_gained(@bed, old @bed)
 
   var used = 0
   for place in 0..cell_count {
@@ -46,6 +47,8 @@ pub fn Planter.water_in(edit self, most: Size) -> Size {
 // Shares `amount` evenly among the spray's columns, and returns how much of it went in.
 pub fn Planter.water(edit self, spray: Spray, amount: Size) -> Size {
   claim result <= amount and @bed.received == old @bed.received + result
+  claim result == amount or surface.is_brimming(@bed)
+  claim identical(self, Planter { ..old self, bed: @bed }) and has_only_gained(@bed, old @bed)
 
   var used = 0
   for column in spray.first..=spray.last {

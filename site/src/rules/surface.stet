@@ -1,5 +1,5 @@
 // What happens at the top of a bed: water lands, runs across puddles and evaporates.
-import ./bed { Bed }
+import ./bed { Bed, has_only_gained, has_only_lost }
 import ./grid { Column, columns, place_of, rows }
 import ./units { cell_volume, milliliter }
 
@@ -9,6 +9,8 @@ const shallowest_puddle = cell_volume / 5
 // The first row that isn't air, or `rows` if the column has been dug out to the floor.
 pub fn ground_row(bed: Bed, column: Column) -> Int {
   claim 0 <= result <= rows
+  claim every row in 0..result { bed.cells[place_of(column, row)].material == :air }
+  claim result == rows or bed.cells[place_of(column, result)].material != :air
 
   for row in 0..rows {
     if bed.cells[place_of(column, row)].material != :air { return row }
@@ -43,10 +45,21 @@ fn run_off(bed: Bed, start: Column) -> Column {
   lowest
 }
 
+// Some column is full of water from its ground to the rim.
+pub spec fn is_brimming(bed: Bed) -> Bool {
+  any column in 0..columns { is_full_above_ground(bed, column) }
+}
+
+spec fn is_full_above_ground(bed: Bed, column: Column) -> Bool {
+  every row in 0..ground_row(bed, column) { bed.cells[place_of(column, row)].room() == 0 }
+}
+
 // Lets water fall on a column, and returns how much went in. That's all of it unless the planter
 // is brimming there.
 pub fn sprinkle(edit bed: Bed, column: Column, amount: Size) -> Size {
   claim result <= amount and bed.received == old bed.received + result
+  claim result == amount or is_brimming(bed)
+  claim has_only_gained(bed, old bed)
 
   var left = amount
   while left > 0 {
@@ -60,6 +73,10 @@ pub fn sprinkle(edit bed: Bed, column: Column, amount: Size) -> Size {
 
 // Pours into the lowest cell above the ground that has any room.
 fn drop_on(edit bed: Bed, column: Column, amount: Size) -> Size {
+  claim result <= amount and bed.received == old bed.received + result
+  claim if result == 0 and amount > 0 { is_full_above_ground(bed, column) }
+  claim has_only_gained(bed, old bed)
+
   for row in reverse 0..ground_row(bed, column) {
     place = place_of(column, row)
     if bed.cells[place].room() > 0 { return bed.pour(place, amount) }
@@ -72,7 +89,14 @@ fn drop_on(edit bed: Bed, column: Column, amount: Size) -> Size {
 // its top centimeter dries, which is why a coarse mulch saves water. A pot loses nothing by its
 // neck.
 pub fn evaporate(edit bed: Bed, column: Column, demand: Size) {
-  claim bed.received == old bed.received
+  claim has_only_lost(bed, old bed, :evaporated)
+  claim 0 <= bed.evaporated - old bed.evaporated <= demand
+
+  // The air reaches only this column, and nothing below its top centimeter of ground.
+  spec top_place = ground_row(old bed, column) * columns + column
+  claim every place in 0..grid.cell_count {
+    (place % columns == column and place <= top_place) or bed.cells[place] == (old bed).cells[place]
+  }
 
   ground = ground_row(bed, column)
   if ground == rows { return }
