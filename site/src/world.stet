@@ -3,6 +3,8 @@ import browser
 import ./controls { Order, Settings, Tool }
 import ./hand { Hand }
 import ./report { Report }
+import ./rules/bed
+import ./rules/clock
 import ./rules/design { Design }
 import ./rules/experiments { Arrangement, Experiment }
 import ./rules/garden { Garden }
@@ -26,6 +28,9 @@ pub fn World.new(experiment: Experiment) -> World {
 pub fn World.report(self, tool: Tool) -> Report { Report.of(@garden, @arrangements, @hand, tool) }
 
 pub fn World.obey(edit self, order: Order, tool: Tool) {
+  // Replanting starts the season again, with every cell's material and each way of watering kept.
+  claim if order == :replant { is_replanted(@garden, old @garden) }
+
   match order {
     :begin(experiment) => {
       @arrangements = experiment.arrangements()
@@ -37,6 +42,13 @@ pub fn World.obey(edit self, order: Order, tool: Tool) {
     :move(pointer) => @hand.move(edit @garden, tool, @scene.place_under(pointer))
     :release => @hand.release()
     :leave => @hand = Hand.new()
+  }
+}
+
+spec fn is_replanted(garden: Garden, earlier: Garden) -> Bool {
+  garden.time == clock.morning and every id, planter in garden.planters {
+    planter.design == earlier.planters[id].design
+      and bed.has_same_materials(planter.bed, earlier.planters[id].bed)
   }
 }
 

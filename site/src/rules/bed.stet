@@ -44,6 +44,14 @@ pub spec fn has_only_lost(bed: Bed, earlier: Bed, loss: Loss) -> Bool {
     and every place in 0..cell_count { bed.cells[place].water <= earlier.cells[place].water }
 }
 
+// The materials may differ. Each cell has kept all the water that fits, and the rest has drained.
+pub spec fn has_kept_what_fits(bed: Bed, earlier: Bed) -> Bool {
+  identical(bed, Bed { ..earlier, cells: bed.cells, drained: bed.drained })
+    and every place, cell in bed.cells {
+      cell.water == min(earlier.cells[place].water, cell.material.pore_space())
+    }
+}
+
 spec fn differs_only_at(bed: Bed, earlier: Bed, place: Place) -> Bool {
   every other in 0..cell_count { other == place or bed.cells[other] == earlier.cells[other] }
 }

@@ -39,6 +39,8 @@ pub proof fn every_drop_is_accounted_for(garden: Garden) {
 
 pub fn Garden.new(designs: [Design]) -> Garden {
   require designs.size == planter_count
+  claim result.time == clock.morning
+  claim every id in 0..planter_count { result.planters[id].design == designs[id] }
 
   var garden = Garden { planters: designs.map(design => Planter.new(design)) }
   for id in 0..planter_count { garden.water_in(id) }
@@ -88,6 +90,11 @@ pub fn Garden.water_by(edit self, id: PlanterId, method: Method, x: Int) {
   @planters[id].water_by(method, x)
 }
 
-pub fn Garden.designs(self) -> List<Design> { @planters.map(planter => planter.design) }
+pub fn Garden.designs(self) -> List<Design> {
+  claim result.size == planter_count
+  claim every id in 0..planter_count { result[id] == @planters[id].design }
+
+  @planters.map(planter => planter.design)
+}
 
 pub fn Garden.is_over(self) -> Bool { @planters.all(planter => not planter.plant.is_alive()) }

@@ -1,6 +1,6 @@
 // A glass planter, with its soil, its plant and its way of being watered.
 import shading { Vec2 }
-import ./bed { Bed, has_only_gained }
+import ./bed { Bed, has_kept_what_fits, has_only_gained }
 import ./clock
 import ./design { Design, Method }
 import ./grid { cell_count, columns }
@@ -20,9 +20,15 @@ const soaking = 3 * milliliter
 const root_ball_radius: F32 = 6
 
 pub type Planter { pub readonly design: Design, pub readonly bed: Bed, pub readonly plant: Plant }
+  // The design describes the bed, so a new bed that's made from it has the same materials.
+  claim is_laid_out(@bed, @design)
+
+spec fn is_laid_out(bed: Bed, design: Design) -> Bool {
+  every place in 0..cell_count { bed.cells[place].material == design.material_at(place) }
+}
 
 pub fn Planter.new(take design: Design) -> Planter {
-  claim result.bed.received == 0
+  claim result.design == old design and result.bed.received == 0
 
   bed = Bed.new(List.filled_by(cell_count, place => design.material_at(place)))
   Planter { design, bed, plant: Plant.new() }
@@ -79,24 +85,31 @@ pub fn Planter.step(edit self, time: Int) {
 }
 
 pub fn Planter.paint(edit self, center: Vec2, radius: F32, material: Material) {
-  claim @bed.received == old @bed.received
+  claim is_only_rearranged(self, old self)
+  claim @design.method == old @design.method and @design.outlet_x == old @design.outlet_x
 
   @design.paint(center, radius, material)
-  @follow_design()
+  follow_design(edit @bed, @design)
 }
 
 pub fn Planter.water_by(edit self, method: Method, x: Int) {
-  claim @bed.received == old @bed.received
+  claim is_only_rearranged(self, old self)
+  claim @design.method == method and @design.soils == old @design.soils
 
   @design.water_by(method, x)
-  @follow_design()
+  follow_design(edit @bed, @design)
 }
 
-fn Planter.follow_design(edit self) {
-  claim @bed.received == old @bed.received
+// The plant is as it was, each cell has kept all the water that fits, and the rest has drained.
+pub spec fn is_only_rearranged(planter: Planter, earlier: Planter) -> Bool {
+  identical(planter.plant, earlier.plant) and has_kept_what_fits(planter.bed, earlier.bed)
+}
+
+fn follow_design(edit bed: Bed, design: Design) {
+  claim is_laid_out(bed, design) and has_kept_what_fits(bed, old bed)
 
   for place in 0..cell_count {
-    material = @design.material_at(place)
-    if @bed.cells[place].material != material { @bed.refill(place, material) }
+    material = design.material_at(place)
+    if bed.cells[place].material != material { bed.refill(place, material) }
   }
 }
