@@ -2,6 +2,7 @@
 import shading { Vec2 }
 import ./clock
 import ./design { Design, Method }
+import ./plant { Plant, steps_per_turn }
 import ./planter { Planter }
 import ./soil { Material }
 import ./units { liter }
@@ -23,6 +24,14 @@ pub type Garden {
   claim harvest - @barrel == received_by(@planters)
   // No planter takes another's share.
   claim every id in 0..planter_count { @planters[id].bed.received <= share }
+  // No diary is ahead of the clock, and a living plant's is less than a turn behind it.
+  claim every id in 0..planter_count { keeps_time(@planters[id].plant, @time - clock.morning) }
+
+spec fn keeps_time(plant: Plant, elapsed: Int) -> Bool {
+  0 <= elapsed
+    and plant.age() <= elapsed
+    and (not plant.is_alive() or plant.age() == elapsed - elapsed % steps_per_turn)
+}
 
 spec fn received_by(planters: [Planter]) -> Int {
   planters[0].bed.received + planters[1].bed.received + planters[2].bed.received
@@ -35,6 +44,11 @@ pub proof fn every_drop_is_accounted_for(garden: Garden) {
   claim harvest - garden.barrel
     == beds.sum(bed => bed.cells.sum(cell => cell.water) + bed.drained + bed.evaporated + bed.drunk)
   claim 0 <= garden.barrel <= harvest
+}
+
+// No plant is credited with more healthy time than the season has had.
+pub proof fn healthy_time_has_really_passed(garden: Garden, id: PlanterId) {
+  claim 0 <= garden.planters[id].plant.healthy_steps() <= garden.time - clock.morning
 }
 
 pub fn Garden.new(designs: [Design]) -> Garden {
@@ -70,15 +84,25 @@ pub fn Garden.is_watering(self, id: PlanterId) -> Bool {
 }
 
 pub fn Garden.step(edit self, ration: Ration) {
+  claim @time == old @time + 1
+
+  // A dead plant's record is final, and a living one never loses healthy time that it has had.
+  claim every id, before in old @planters {
+    before.plant.is_alive() or identical(@planters[id].plant, before.plant)
+  }
+
+  claim every id, before in old @planters {
+    @planters[id].plant.time_thriving() >= before.plant.time_thriving()
+  }
+
   for id in 0..planter_count {
     if @is_watering(id) {
       design = @planters[id].design
       @water(id, watering.spray(design, @time), watering.due(design.method, ration, @time))
     }
-
-    @planters[id].step(@time)
   }
 
+  for id in 0..planter_count { @planters[id].step(@time) }
   @time += 1
 }
 

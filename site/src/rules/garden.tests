@@ -66,6 +66,14 @@ test "a planter that has had its share gets no more, and leaves the others their
   expect garden.barrel == 2 * (share - 168 * milliliter)
 }
 
+test "healthy time is counted once it has passed, and never sooner" {
+  var garden = Garden.new([loam(:can), loam(:drip), loam(:hand)])
+  for minutes in 1..=25 {
+    garden.step(300)
+    expect garden.planters.all(planter => planter.plant.healthy_steps() == minutes / 10 * 10)
+  }
+}
+
 type Chore = pour(Column, u32) | paint(Place, Material) | water_by(Method, Column) | wait
 
 test "whatever the gardener does, the books add up to what left the barrel" (

@@ -39,8 +39,20 @@ pub type Plant {
   pub readonly growth: F32 = 0,
   pub readonly diary: List<Spell> = [],
 }
+  claim every spell in @diary { spell.steps > 0 }
 
-pub fn Plant.new() -> Plant { Plant {} }
+// How long it has lived, and how much of that it has spent thriving.
+pub spec fn Plant.age(self) -> Int { @diary.sum(spell => spell.steps) }
+
+pub spec fn Plant.time_thriving(self) -> Int {
+  @diary.sum(spell => if spell.condition == :thriving { spell.steps } else { 0 })
+}
+
+pub fn Plant.new() -> Plant {
+  claim result.is_alive() and result.age() == 0
+
+  Plant {}
+}
 
 // From 0.0 for a seedling to 1.0 for a full-grown plant.
 pub fn Plant.size(self) -> F32 { saturate(@growth / days_to_full_size) }
@@ -48,6 +60,8 @@ pub fn Plant.size(self) -> F32 { saturate(@growth / days_to_full_size) }
 pub fn Plant.is_alive(self) -> Bool { @health > 0 }
 
 pub fn Plant.condition(self) -> Condition {
+  claim (result == :dead) == not @is_alive()
+
   if not @is_alive() { return :dead }
   if @drowning > 0.4 { return :drowning }
   if @thirst > 0.3 { return :thirsty }
@@ -80,6 +94,13 @@ fn appeal(bed: Bed, point: Vec2) -> F32 {
 pub fn Plant.take_turn(edit self, edit bed: Bed, time: Int) {
   claim has_only_lost(bed, old bed, :drunk) and bed.drunk >= old bed.drunk
 
+  // Nothing about a dead plant ever changes, and it drinks nothing.
+  spec was_alive = old @is_alive()
+  claim if not was_alive { identical(self, old self) and identical(bed, old bed) }
+
+  // A living one is a turn older, and the turn counts as healthy only if it ends up thriving.
+  claim if was_alive { has_aged_a_turn(self, old self) }
+
   if not @is_alive() { return }
   daily_need = mix(seedling_daily_need, full_size_daily_need, @size())
   need = daily_need * days_per_turn * clock.drying_power(time)
@@ -93,6 +114,12 @@ pub fn Plant.take_turn(edit self, edit bed: Bed, time: Int) {
   if time % steps_per_hour == 0 {
     @roots.grow((160 + @size() * 700).to_int_clamped(), point => appeal(bed, point))
   }
+}
+
+pub spec fn has_aged_a_turn(plant: Plant, earlier: Plant) -> Bool {
+  healthy = if plant.condition() == :thriving { steps_per_turn } else { 0 }
+  plant.age() == earlier.age() + steps_per_turn
+    and plant.time_thriving() == earlier.time_thriving() + healthy
 }
 
 fn Plant.thrive_or_suffer(edit self) {
@@ -109,6 +136,8 @@ fn Plant.write_diary(edit self) {
 
 // How long it has spent thriving, which is what the planters are judged by.
 pub fn Plant.healthy_steps(self) -> Int {
+  claim result == @time_thriving() and 0 <= result <= @age()
+
   @diary.filter(spell => spell.condition == :thriving).sum(spell => spell.steps)
 }
 

@@ -29,6 +29,7 @@ spec fn is_laid_out(bed: Bed, design: Design) -> Bool {
 
 pub fn Planter.new(take design: Design) -> Planter {
   claim result.design == old design and result.bed.received == 0
+  claim result.plant.is_alive() and result.plant.age() == 0
 
   bed = Bed.new(List.filled_by(cell_count, place => design.material_at(place)))
   Planter { design, bed, plant: Plant.new() }
@@ -72,7 +73,12 @@ pub fn Planter.wants_water(self) -> Bool {
 }
 
 pub fn Planter.step(edit self, time: Int) {
-  claim @bed.received == old @bed.received
+  claim @bed.received == old @bed.received and @design == old @design
+  claim if old @plant.is_alive() and (time + 1) % steps_per_turn == 0 {
+    plant.has_aged_a_turn(@plant, old @plant)
+  } else {
+    identical(@plant, old @plant) and @bed.drunk == old @bed.drunk
+  }
 
   @bed.seep()
   @bed.drain()
@@ -81,7 +87,8 @@ pub fn Planter.step(edit self, time: Int) {
     surface.evaporate(edit @bed, column, demand.to_int_clamped(0, milliliter))
   }
 
-  if time % steps_per_turn == 0 { @plant.take_turn(edit @bed, time) }
+  // A turn is taken once its minutes are over, so that the diary never runs ahead of the clock.
+  if (time + 1) % steps_per_turn == 0 { @plant.take_turn(edit @bed, time + 1) }
 }
 
 pub fn Planter.paint(edit self, center: Vec2, radius: F32, material: Material) {
