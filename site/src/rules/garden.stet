@@ -3,8 +3,9 @@ import shading { Vec2 }
 import ./clock
 import ./design { Design, Method }
 import ./plant { Plant, steps_per_turn }
-import ./planter { Planter }
+import ./planter { Planter, is_only_rearranged }
 import ./soil { Material }
+import ./surface
 import ./units { liter }
 import ./watering { Ration, Spray }
 
@@ -65,12 +66,20 @@ fn Garden.water_in(edit self, id: PlanterId) { @barrel -= @planters[id].water_in
 
 pub fn Garden.share_left(self, id: PlanterId) -> Size { share - @planters[id].bed.received }
 
+// The clock and the other two planters are as they were.
+spec fn differs_only_in(garden: Garden, earlier: Garden, id: PlanterId) -> Bool {
+  garden.time == earlier.time and every other in 0..planter_count {
+    other == id or identical(garden.planters[other], earlier.planters[other])
+  }
+}
+
 // Waters a planter from its share of the barrel. What doesn't go in stays in the barrel.
 pub fn Garden.water(edit self, id: PlanterId, spray: Spray, amount: Size) {
   claim 0 <= old @barrel - @barrel <= amount
-  claim every other in 0..planter_count {
-    other == id or identical(@planters[other], (old @planters)[other])
-  }
+  claim old @barrel - @barrel == min(amount, old @share_left(id))
+    or surface.is_brimming(@planters[id].bed)
+  claim differs_only_in(self, old self, id)
+  claim identical(@planters[id].plant, (old @planters)[id].plant)
 
   @barrel -= @planters[id].water(spray, min(amount, @share_left(id)))
 }
@@ -86,6 +95,17 @@ pub fn Garden.is_watering(self, id: PlanterId) -> Bool {
 pub fn Garden.step(edit self, ration: Ration) {
   claim @time == old @time + 1
 
+  // Each planter ends up just as it would if the other two weren't there.
+  claim every id, before in old @planters {
+    if watered_alone(before, ration, old @time) returns watered {
+      if stepped_alone(watered, old @time) returns alone { identical(@planters[id], alone) }
+    }
+  }
+
+  claim every id, before in old @planters {
+    is_within_ration(@planters[id], before, ration, old @time)
+  }
+
   // A dead plant's record is final, and a living one never loses healthy time that it has had.
   claim every id, before in old @planters {
     before.plant.is_alive() or identical(@planters[id].plant, before.plant)
@@ -96,21 +116,83 @@ pub fn Garden.step(edit self, ration: Ration) {
   }
 
   for id in 0..planter_count {
-    if @is_watering(id) {
-      design = @planters[id].design
-      @water(id, watering.spray(design, @time), watering.due(design.method, ration, @time))
+    invariant every k in id..planter_count { identical(@planters[k], (old @planters)[k]) }
+    invariant every k in 0..id {
+      identical(@planters[k], watered_alone((old @planters)[k], ration, @time))
     }
+
+    invariant every k in 0..id {
+      is_within_ration(@planters[k], (old @planters)[k], ration, @time)
+    }
+
+    @water_by_timetable(id, ration)
   }
 
-  for id in 0..planter_count { @planters[id].step(@time) }
+  spec watered = @planters
+  for id in 0..planter_count {
+    invariant every k in id..planter_count { identical(@planters[k], watered[k]) }
+    invariant every k in 0..id { identical(@planters[k], stepped_alone(watered[k], @time)) }
+    invariant every k in 0..id { @planters[k].bed.received == watered[k].bed.received }
+
+    @planters[id].step(@time)
+  }
+
   @time += 1
 }
 
+// It was given no more than its ration made due at this time, and nothing if its plant was dead.
+spec fn is_within_ration(planter: Planter, earlier: Planter, ration: Ration, time: Int) -> Bool {
+  due = if earlier.plant.is_alive() { watering.due(earlier.design.method, ration, time) } else { 0 }
+  0 <= planter.bed.received - earlier.bed.received <= due
+}
+
+fn Garden.water_by_timetable(edit self, id: PlanterId, ration: Ration) {
+  spec before = (old @planters)[id]
+  spec due = watering.due(before.design.method, ration, old @time)
+  claim differs_only_in(self, old self, id) and identical(@planters[id].plant, before.plant)
+  claim identical(@planters[id], watered_alone(before, ration, @time))
+  claim is_within_ration(@planters[id], before, ration, @time)
+
+  // A planter that wants water gets all that's due, if its share lasts and it isn't brimming.
+  claim if before.wants_water() and not surface.is_brimming(@planters[id].bed) {
+    old @barrel - @barrel == min(due, share - before.bed.received)
+  }
+
+  if not @is_watering(id) { return }
+  design = @planters[id].design
+  @water(id, watering.spray(design, @time), watering.due(design.method, ration, @time))
+}
+
+// These two say what a step does to one planter, with no garden around it. Only claims use them.
+fn watered_alone(take planter: Planter, ration: Ration, time: Int) -> Planter {
+  (method, left) = (planter.design.method, share - planter.bed.received)
+  if watering.progress(method, time) is not none and planter.wants_water() and left > 0 {
+    _ = planter.water(
+      watering.spray(planter.design, time),
+      min(watering.due(method, ration, time), left),
+    )
+  }
+
+  planter
+}
+
+fn stepped_alone(take planter: Planter, time: Int) -> Planter {
+  planter.step(time)
+  planter
+}
+
 pub fn Garden.paint(edit self, id: PlanterId, center: Vec2, radius: F32, material: Material) {
+  claim differs_only_in(self, old self, id) and @barrel == old @barrel
+  claim is_only_rearranged(@planters[id], (old @planters)[id])
+
   @planters[id].paint(center, radius, material)
 }
 
 pub fn Garden.water_by(edit self, id: PlanterId, method: Method, x: Int) {
+  claim differs_only_in(self, old self, id) and @barrel == old @barrel
+  claim is_only_rearranged(@planters[id], (old @planters)[id])
+  claim @planters[id].design.method == method
+
   @planters[id].water_by(method, x)
 }
 

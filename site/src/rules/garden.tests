@@ -66,6 +66,45 @@ test "a planter that has had its share gets no more, and leaves the others their
   expect garden.barrel == 2 * (share - 168 * milliliter)
 }
 
+test "the timetable stops watering a plant when it dies, but the gardener can still pour" {
+  set_time_limit(2m)
+
+  // All three are left dry until they die, and are then given one method each.
+  var garden = Garden.new(List.filled(3, loam(:hand)))
+  while not garden.is_over() and garden.time < 10 * steps_per_day { garden.step(300) }
+  expect garden.is_over()
+  for id, method in [Method.can, :drip, :pot] { garden.water_by(id, method, 10) }
+
+  plants = garden.planters.map(planter => planter.plant)
+  for _ in 0..3 * steps_per_day {
+    expect [0, 1, 2].all(id => not garden.is_watering(id))
+    garden.step(800)
+  }
+
+  expect received(garden) == [168, 168, 168].map(n => n * milliliter)
+  garden.water(1, Spray.around(18, 4), 500 * milliliter)
+  run(edit garden, steps_per_day)
+  expect received(garden) == [168, 668, 168].map(n => n * milliliter)
+  expect garden.planters.map(planter => planter.plant) == plants
+}
+
+test "a plant that drowns is watered until then, and its neighbor's water keeps coming" {
+  set_time_limit(2m)
+  soggy = Design.new(:drip, 18, point => if point.y < 6 { :loam } else { :gravel })
+  var garden = Garden.new([soggy, loam(:drip), loam(:hand)])
+
+  // This ration is half a milliliter a minute.
+  while garden.planters[0].plant.is_alive() and garden.time < 10 * steps_per_day {
+    garden.step(720)
+  }
+
+  by_then = 168 * milliliter + (garden.time - clock.morning) * milliliter / 2
+  expect received(garden)[..2] == [by_then, by_then] and garden.share_left(0) > 0
+  expect not garden.is_over()
+  run(edit garden, steps_per_day, ration: 720)
+  expect received(garden)[..2] == [by_then, by_then + 720 * milliliter]
+}
+
 test "healthy time is counted once it has passed, and never sooner" {
   var garden = Garden.new([loam(:can), loam(:drip), loam(:hand)])
   for minutes in 1..=25 {
