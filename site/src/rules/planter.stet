@@ -67,6 +67,9 @@ pub fn Planter.water(edit self, spray: Spray, amount: Size) -> Size {
 
 // The gardener doesn't water a dead plant, or fill a pot past its neck.
 pub fn Planter.wants_water(self) -> Bool {
+  claim if result { @plant.is_alive() }
+  claim if @design.method != :pot { result == @plant.is_alive() }
+
   is_pot_full =
     @design.method == :pot and surface.depth_of_surface(@bed, @design.outlet_x) < pot.rim_y + 2
   @plant.is_alive() and not is_pot_full

@@ -34,12 +34,31 @@ pub fn progress(method: Method, time: Int) -> F32? {
 // The water that's due at this step. Each step's is a difference of two running totals, so that
 // rounding can't make one method's ration smaller than another's.
 pub fn due(method: Method, ration: Ration, time: Int) -> Size {
+  spec steps = time - clock.morning
+  claim result == due_in_first(steps + 1, method, ration) - due_in_first(steps, method, ration)
+
   plan = timetable(method) else return 0
   elapsed = (time - clock.morning).floor_mod(plan.period)
   if elapsed >= plan.duration { return 0 }
 
   whole = ration * milliliter * (plan.period / steps_per_day)
   whole * (elapsed + 1) / plan.duration - whole * elapsed / plan.duration
+}
+
+// All that's due in a season's first `steps`.
+spec fn due_in_first(steps: Int, method: Method, ration: Ration) -> Int {
+  plan = timetable(method) else return 0
+  whole = ration * milliliter * (plan.period / steps_per_day)
+  steps.floor_div(plan.period) * whole
+    + whole * min(steps.floor_mod(plan.period), plan.duration) / plan.duration
+}
+
+// At the end of every third day, the can, the drip and the pot have each been due exactly the
+// ration for each day so far.
+pub proof fn methods_are_due_the_same(method: Method, ration: Ration, days: Size) {
+  require days % 3 == 0
+  claim due_in_first(days * steps_per_day, method, ration)
+    == if method == :hand { 0 } else { days * ration * milliliter }
 }
 
 // The columns that the water falls on, from the first to the last.
