@@ -7,7 +7,7 @@ import ./rules/design { Method }
 import ./rules/experiments { Arrangement }
 import ./rules/garden { Garden, PlanterId }
 import ./rules/grid
-import ./rules/ledger { Account, Ledger }
+import ./rules/ledger { Account, Ledger, is_account_of }
 import ./rules/plant { Condition, Spell }
 import ./rules/soil
 import ./rules/units { cell_height, steps_per_day }
@@ -31,7 +31,24 @@ pub data Report {
   remark: Text?,
 }
 
+// There's a standing for each planter, in order, and it has that planter's own figures.
+pub spec fn describes(standings: [Standing], garden: Garden) -> Bool {
+  standings.size == garden.planters.size and every id, standing in standings {
+    spec planter = garden.planters[id]
+    standing.id == id
+      and is_account_of(standing.account, planter.bed)
+      and standing.method == planter.design.method
+      and standing.condition == planter.plant.condition()
+      and standing.diary == planter.plant.diary
+      and identical(standing.healthy_days, F64(planter.plant.time_thriving()) / steps_per_day)
+  }
+}
+
 pub fn Report.of(garden: Garden, arrangements: [Arrangement], hand: Hand, tool: Tool) -> Report {
+  claim result.ledger == Ledger.of(garden) and result.time == garden.time
+  claim result.is_over == every planter in garden.planters { not planter.plant.is_alive() }
+  claim describes(result.standings, garden)
+
   ledger = Ledger.of(garden)
   standings = List.filled_by(garden.planters.size, id => {
     planter = garden.planters[id]

@@ -17,6 +17,16 @@ pub data Entry {
 pub Entry is fields.Fields
 
 pub fn entries(season: Int, standings: [Standing]) -> List<Entry> {
+  claim result.size == standings.size
+  claim every k, standing in standings {
+    result[k].season == season
+      and result[k].planter == standing.id + 1
+      and identical(result[k].healthy_days, standing.healthy_days.round_to(1))
+      and result[k].drunk == standing.account.drunk
+      and result[k].evaporated == standing.account.evaporated
+      and result[k].drained == standing.account.drained
+  }
+
   standings.map(standing => Entry {
     season,
     planter: standing.id + 1,
@@ -30,11 +40,19 @@ pub fn entries(season: Int, standings: [Standing]) -> List<Entry> {
 }
 
 // Plants whose days look the same on the page are tied.
-pub fn verdict(season: [Entry], is_over: Bool) -> Text {
+fn leaders(season: [Entry]) -> List<Entry> {
+  claim if every entry in season { entry.healthy_days >= 0.0 } {
+    result == season.filter(entry => season.all(other => other.healthy_days <= entry.healthy_days))
+  }
+
   best = season.map(entry => entry.healthy_days).max() else 0.0
-  leaders = season.filter(entry => entry.healthy_days == best)
-  days = "{best.to_fixed(1)} healthy days"
-  match leaders {
+  season.filter(entry => entry.healthy_days == best)
+}
+
+pub fn verdict(season: [Entry], is_over: Bool) -> Text {
+  best = leaders(season)
+  days = "{(best.first()?.healthy_days else 0.0).to_fixed(1)} healthy days"
+  match best {
     [only] => "Planter {only.planter} {if is_over { "did best" } else { "is ahead" }}, with {days}."
     [first, second] => "Planters {first.planter} and {second.planter} are tied, with {days}."
     else => "All three are tied, with {days}."

@@ -1,3 +1,7 @@
+import ./rules/ledger { Account }
+import ./rules/plant { steps_per_turn }
+import ./rules/units { steps_per_day }
+
 fn season_of(days: [F64]) -> List<Entry> {
   List.filled_by(days.size, k => Entry {
     season: 1,
@@ -18,3 +22,25 @@ expect verdict(season_of([4.0, 2.0, 4.0]), true)
   == "Planters 1 and 3 are tied, with 4.0 healthy days."
 
 expect verdict(season_of([0.0, 0.0, 0.0]), false) == "All three are tied, with 0.0 healthy days."
+
+expect verdict(season_of([3.0, 1.0, 1.0]), true) == "Planter 1 did best, with 3.0 healthy days."
+
+expect verdict(season_of([0.0, 0.1, 0.1]), false)
+  == "Planters 2 and 3 are tied, with 0.1 healthy days."
+
+// The card rounds with `to_fixed` and the notebook with `round_to`, which can differ near a tie.
+test "the notebook shows the same healthy days as the card does, however long the season" {
+  for steps in 0..=100 * steps_per_day by steps_per_turn {
+    standing = Standing {
+      id: 0,
+      title: "Loam",
+      method: :can,
+      condition: :thriving,
+      healthy_days: F64(steps) / steps_per_day,
+      diary: [],
+      account: Account { stored: 0, drained: 0, evaporated: 0, drunk: 0 },
+    }
+
+    expect entries(1, [standing])[0].healthy_days.to_fixed(1) == standing.healthy_days.to_fixed(1)
+  }
+}

@@ -10,13 +10,19 @@ pub data Account { stored: Int, drained: Int, evaporated: Int, drunk: Int }
 
 pub fn Account.total(self) -> Int { @stored + @drained + @evaporated + @drunk }
 
-fn account_of(bed: Bed) -> Account {
-  claim result.total() == bed.received / milliliter
-  claim result.drained == bed.drained / milliliter and result.drunk == bed.drunk / milliliter
-  claim result.evaporated == bed.evaporated / milliliter
+// Each loss is this bed's, rounded down, and what's stored is within 3 mL of what its cells hold.
+pub spec fn is_account_of(account: Account, bed: Bed) -> Bool {
+  in_cells = bed.cells.sum(cell => cell.water)
+  account.stored + account.drained + account.evaporated + account.drunk == bed.received / milliliter
+    and account.drained == bed.drained / milliliter
+    and account.evaporated == bed.evaporated / milliliter
+    and account.drunk == bed.drunk / milliliter
+    and account.stored >= 0
+    and (account.stored * milliliter - in_cells).abs() < 3 * milliliter
+}
 
-  spec in_cells = bed.cells.sum(cell => cell.water)
-  claim result.stored >= 0 and (result.stored * milliliter - in_cells).abs() < 3 * milliliter
+fn account_of(bed: Bed) -> Account {
+  claim is_account_of(result, bed)
 
   (drained, evaporated) = (bed.drained / milliliter, bed.evaporated / milliliter)
   drunk = bed.drunk / milliliter
@@ -30,6 +36,14 @@ pub data Ledger { accounts: List<Account>, whole: Account, in_barrel: Int }
 pub fn Ledger.of(garden: Garden) -> Ledger {
   claim result.in_barrel + result.whole.total() == harvest / milliliter
   claim 0 <= result.in_barrel * milliliter - garden.barrel < planter_count * milliliter
+
+  // Each planter has its own figures, and each of the barrel's is the sum of those three.
+  claim result.accounts.size == planter_count
+  claim every id, planter in garden.planters { is_account_of(result.accounts[id], planter.bed) }
+  claim result.whole.stored == result.accounts.sum(account => account.stored)
+  claim result.whole.drained == result.accounts.sum(account => account.drained)
+  claim result.whole.evaporated == result.accounts.sum(account => account.evaporated)
+  claim result.whole.drunk == result.accounts.sum(account => account.drunk)
 
   accounts = garden.planters.map(planter => account_of(planter.bed))
   whole = accounts[0].plus(accounts[1]).plus(accounts[2])
