@@ -22,12 +22,14 @@ pub data Standing {
   account: Account,
 }
 
-// `remark` is about whatever the gardener's hand is over.
+// `standings` are as the planters are now. `outcome` is the same until the last plant dies, and then
+// stays as it was at that step. `remark` is about whatever the gardener's hand is over.
 pub data Report {
   time: Int,
   is_over: Bool,
   ledger: Ledger,
   standings: List<Standing>,
+  outcome: List<Standing>,
   remark: Text?,
 }
 
@@ -44,13 +46,34 @@ pub spec fn describes(standings: [Standing], garden: Garden) -> Bool {
   }
 }
 
-pub fn Report.of(garden: Garden, arrangements: [Arrangement], hand: Hand, tool: Tool) -> Report {
+pub fn Report.of(
+  garden: Garden,
+  arrangements: [Arrangement],
+  ending: List<Standing>?,
+  hand: Hand,
+  tool: Tool,
+) -> Report {
   claim result.ledger == Ledger.of(garden) and result.time == garden.time
   claim result.is_over == every planter in garden.planters { not planter.plant.is_alive() }
   claim describes(result.standings, garden)
+  claim identical(result.outcome, ending else result.standings)
+
+  standings = standings_in(garden, arrangements)
+  Report {
+    time: garden.time,
+    is_over: garden.is_over(),
+    ledger: Ledger.of(garden),
+    standings,
+    outcome: ending else standings,
+    remark: remark_on(garden, hand, tool),
+  }
+}
+
+pub fn standings_in(garden: Garden, arrangements: [Arrangement]) -> List<Standing> {
+  claim describes(result, garden)
 
   ledger = Ledger.of(garden)
-  standings = List.filled_by(garden.planters.size, id => {
+  List.filled_by(garden.planters.size, id => {
     planter = garden.planters[id]
     is_as_set_out = planter.design.soils == arrangements[id].design.soils
     Standing {
@@ -63,9 +86,6 @@ pub fn Report.of(garden: Garden, arrangements: [Arrangement], hand: Hand, tool: 
       account: ledger.accounts[id],
     }
   })
-
-  remark = remark_on(garden, hand, tool)
-  Report { time: garden.time, is_over: garden.is_over(), ledger, standings, remark }
 }
 
 fn remark_on(garden: Garden, hand: Hand, tool: Tool) -> Text? {

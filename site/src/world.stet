@@ -2,34 +2,41 @@
 import browser
 import ./controls { Order, Settings, Tool }
 import ./hand { Hand }
-import ./report { Report }
+import ./report { Report, Standing }
 import ./rules/bed
 import ./rules/clock
 import ./rules/design { Design }
 import ./rules/experiments { Arrangement, Experiment }
 import ./rules/garden { Garden }
+import ./rules/watering { Ration }
 import ./scene/scene { Scene }
 
 // `arrangements` are the planters as the experiment set them out. `steps_owed` is the part of a
-// step that's left over from the last frame.
+// step that's left over from the last frame. `ending` is how the planters stood at the step when
+// the last plant died, since the garden goes on draining and drying after that.
 pub type World {
   arrangements: List<Arrangement>,
   garden: Garden,
   hand: Hand = Hand.new(),
   scene: Scene = Scene.new(),
   steps_owed: F32 = 0,
+  ending: List<Standing>? = none,
 }
+  claim (@ending is not none) == @garden.is_over()
 
 pub fn World.new(experiment: Experiment) -> World {
   arrangements = experiment.arrangements()
   World { arrangements, garden: Garden.new(arrangements.map(arrangement => arrangement.design)) }
 }
 
-pub fn World.report(self, tool: Tool) -> Report { Report.of(@garden, @arrangements, @hand, tool) }
+pub fn World.report(self, tool: Tool) -> Report {
+  Report.of(@garden, @arrangements, @ending, @hand, tool)
+}
 
 pub fn World.obey(edit self, order: Order, tool: Tool) {
   // Replanting starts the season again, with every cell's material and each way of watering kept.
   claim if order == :replant { is_replanted(@garden, old @garden) }
+  claim order is :begin(_) | :replant or identical(@ending, old @ending)
 
   match order {
     :begin(experiment) => {
@@ -53,7 +60,7 @@ spec fn is_replanted(garden: Garden, earlier: Garden) -> Bool {
 }
 
 fn World.plant_out(edit self, take designs: List<Design>) {
-  @garden = Garden.new(designs)
+  (@garden, @ending) = (Garden.new(designs), none)
   @scene.start_over()
 }
 
@@ -62,8 +69,19 @@ pub fn World.advance(edit self, settings: Settings, seconds: F32) {
   @steps_owed += seconds * settings.speed.steps_per_second
   steps = @steps_owed.to_int_clamped()
   @steps_owed -= F32(steps)
-  for _ in 0..steps { @garden.step(settings.ration) }
+  for _ in 0..steps { @step(settings.ration) }
   @scene.follow(@garden, @hand, settings, steps, seconds)
+}
+
+fn World.step(edit self, ration: Ration) {
+  // The ending is written down at the very step when it comes, and never again.
+  claim if old @ending is not none { identical(@ending, old @ending) }
+  claim if old @ending is none and @ending is some(standings) {
+    report.describes(standings, @garden)
+  }
+
+  @garden.step(ration)
+  if @ending is none and @garden.is_over() { @ending = report.standings_in(@garden, @arrangements) }
 }
 
 pub fn World.draw(self, canvas: HTMLCanvasElement) { @scene.draw(canvas, @garden) }

@@ -1,7 +1,8 @@
 import shading { vec2 }
-import ./controls { Pointer }
+import ./controls { Pointer, Speed }
 import ./rules/design { Method }
 import ./rules/garden { PlanterId }
+import ./rules/units { steps_per_day }
 
 type Move =
   | pick_up(Tool)
@@ -45,4 +46,81 @@ test "a can that's held too long empties the planter's share, and the page says 
   for _ in 0..600 { world.advance(Settings {}, 0.05) }
   expect world.report(:can).remark == "This planter has had all of its share."
   expect world.report(:can).standings[2].account.total() == 8000
+}
+
+// A short season, in which the dripper floods the clay and the other two are left dry.
+fn short_season() -> World {
+  var world = World.new(:three_soils)
+  for id in 1..=2 { world.obey(:water_by(id, :hand), :can) }
+  world
+}
+
+// Goes through frames of these speeds and rates again and again, as the page would.
+fn play_to_the_end(edit world: World, frames: [(Speed, F32)]) {
+  while not world.garden.is_over() and world.garden.time < 20 * steps_per_day {
+    for (speed, rate) in frames { world.advance(Settings { speed, ration: 800 }, 1 / rate) }
+  }
+}
+
+// The page treats anything slower than 20 frames a second as 20.
+const paces: List<List<(Speed, F32)>> = [
+  [(:normal, 20)],
+  [(:normal, 144)],
+  [(:fast, 30)],
+  [(:fast, 59.94)],
+  [(:fastest, 20)],
+  [(:fastest, 240)],
+  [(:fastest, 23), (:paused, 60), (:normal, 500), (:fast, 41)],
+]
+
+test "a season ends the same at every speed and frame rate" {
+  set_time_limit(5m)
+
+  // This garden is stepped with no frames at all.
+  var plain = short_season().garden
+  while not plain.is_over() and plain.time < 20 * steps_per_day { plain.step(800) }
+  expect plain.is_over()
+  ending = report.standings_in(plain, Experiment.three_soils.arrangements())
+
+  for frames in paces {
+    var world = short_season(), later = copy plain
+    play_to_the_end(edit world, frames)
+    expect world.report(:can).outcome == ending
+
+    // The last frame can run past the end, and the garden is still the same to the nanoliter.
+    while later.time < world.garden.time { later.step(800) }
+    expect world.garden == later
+  }
+}
+
+test "the clock keeps to its speed at any frame rate" {
+  for rate in [20, 30, 60, 75, 144, 1000] {
+    for (speed, steps) in [(Speed.paused, 0), (:normal, 60), (:fast, 240), (:fastest, 720)] {
+      var world = short_season()
+      for _ in 0..rate { world.advance(Settings { speed }, 1 / F32(rate)) }
+
+      // Rounding can leave the second's last step for the next frame.
+      expect steps - 1 <= world.garden.time - clock.morning <= steps
+    }
+  }
+}
+
+test "a season's outcome stays as it was, whatever is done before the next one" {
+  set_time_limit(2m)
+  var world = short_season()
+  play_to_the_end(edit world, [(:fastest, 20)])
+  outcome = world.report(:can).outcome
+
+  world.obey(:water_by(0, :pot), :can)
+  world.obey(:press(Pointer { uv: vec2(0.625, 0.6), aspect: 2 }), :sand)
+  world.obey(:release, :sand)
+  for _ in 0..20 { world.advance(Settings { speed: :fastest }, 0.05) }
+  after = world.report(:can)
+  expect after.outcome == outcome
+  expect after.standings[0].method == :pot and after.standings[1].title == "Your own mix"
+  expect after.standings[0].account.evaporated > outcome[0].account.evaporated
+
+  world.obey(:replant, :can)
+  fresh = world.report(:can)
+  expect not fresh.is_over and fresh.outcome == fresh.standings
 }

@@ -6,7 +6,7 @@ import ../results
 import ./session
 
 pub view Notebook(report: Report) {
-  live this_season = results.entries(session.season, report.standings)
+  live this_season = results.entries(session.season, report.outcome)
   live columns = [
     column("soil", "Soil", width: 160),
     column("watering", "Watering", width: 100),

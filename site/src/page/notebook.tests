@@ -41,7 +41,19 @@ test "the notebook opens once when the last plant dies, and names the winner" {
   expect tab.texts(css(".condition")) == ["Dead", "Dead", "Dead"]
   expect tab.texts(css("#verdict"))[0].starts_with("Planter 2 did best")
 
+  rows = tab.texts(css("dialog tbody td"))
   tab.click("Close")
   wait(500ms)
   expect not tab.is_visible("The season is over")
+
+  // The soil goes on drying, and the gardener gets ready for the next season. Neither changes this
+  // one.
+  tab.type("Watering for planter 1", "Drip")
+  wait(2s)
+  tab.click("Notebook")
+  expect tab.texts(css("dialog tbody td")) == rows
+  tab.click("Start a new season")
+  wait(100ms)
+  tab.click("Notebook")
+  expect rows.size == 24 and tab.texts(css("dialog tbody td"))[24..] == rows
 }

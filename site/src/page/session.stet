@@ -42,7 +42,7 @@ pub fn replant() { end_season(:replant) }
 // A season that lasted less than a day isn't worth writing down.
 fn end_season(next: Order) {
   if @latest is some(report) and report.time >= clock.morning + steps_per_day {
-    @earlier_seasons = results.entries(@season, report.standings) + @earlier_seasons
+    @earlier_seasons = results.entries(@season, report.outcome) + @earlier_seasons
     @season += 1
   }
 

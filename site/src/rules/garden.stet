@@ -55,6 +55,7 @@ pub proof fn healthy_time_has_really_passed(garden: Garden, id: PlanterId) {
 pub fn Garden.new(designs: [Design]) -> Garden {
   require designs.size == planter_count
   claim result.time == clock.morning
+  claim every planter in result.planters { planter.plant.is_alive() }
   claim every id in 0..planter_count { result.planters[id].design == designs[id] }
 
   var garden = Garden { planters: designs.map(design => Planter.new(design)) }
