@@ -1,5 +1,8 @@
 import test_tabs { BrowserTab, css, wait }
 import ../pictures { figures, open_without_picture }
+import ../rules/clock
+import ../rules/experiments { Experiment }
+import ../rules/garden { Garden }
 
 with test_tabs
 
@@ -22,6 +25,34 @@ test "the cards show where each planter's water went, and they add up to the bar
   expect figures(tab, "#barrel strong") == [24_000 - spent]
   expect tab.texts(css("#planter-2 .score")) == ["0.5 healthy days"]
   expect tab.texts(css("#planter-2 .condition")) == ["Thriving"]
+}
+
+test "each card shows its own planter's figures, under the right headings" {
+  set_time_limit(2m)
+  tab = open_without_picture()
+  tab.click("Pause")
+  tab.type("Experiment", "Clay, loam, gravel")
+  wait(100ms)
+  tab.click("12×")
+  wait(4s)
+  tab.click("Pause")
+  wait(100ms)
+
+  // That was two days, in which the gravel has drained and its plant has gone thirsty.
+  var garden = Garden.new(Experiment.three_soils.arrangements().map(one => one.design))
+  for _ in 0..2 * steps_per_day { garden.step(450) }
+  expect tab.is_visible(clock.describe(garden.time))
+  for id, planter in garden.planters {
+    (card, bed) = ("#planter-{id + 1}", planter.bed)
+    [drunk, stored, evaporated, drained] = figures(tab, "{card} dd") else panic("four figures")
+    expect [drunk, evaporated, drained]
+      == [bed.drunk, bed.evaporated, bed.drained].map(water => water / milliliter)
+    expect (stored * milliliter - bed.stored()).abs() < 3 * milliliter
+
+    days = F64(planter.plant.healthy_steps()) / steps_per_day
+    expect tab.texts(css("{card} .score")) == ["{days.to_fixed(1)} healthy days"]
+    expect tab.texts(css("{card} .condition")) == [planter.plant.condition().label]
+  }
 }
 
 test "replanting refills the barrel, and keeps the ration and each way of watering" {

@@ -29,6 +29,18 @@ test "the notebook agrees with the cards, and keeps a season after it's replaced
   expect tab.texts(css("#verdict")) == ["All three are tied, with 0.0 healthy days."]
 }
 
+test "a season is written down once, even if Replant is clicked twice in one frame" {
+  set_time_limit(4m)
+  tab = open_without_picture()
+  tab.click("12×")
+  wait(2100ms)
+
+  tab.double_click("Replant")
+  wait(100ms)
+  tab.click("Notebook")
+  expect cells(tab, 3) == ["2", "2", "2", "1", "1", "1"]
+}
+
 test "the notebook opens once when the last plant dies, and names the winner" {
   set_time_limit(4m)
   tab = open_without_picture()

@@ -41,7 +41,9 @@ pub fn replant() { end_season(:replant) }
 
 // A season that lasted less than a day isn't worth writing down.
 fn end_season(next: Order) {
-  if @latest is some(report) and report.time >= clock.morning + steps_per_day {
+  // Until the next frame, the latest report is still of a season that an earlier click has ended.
+  has_ended = @orders.any(order => order is :begin(_) | :replant)
+  if not has_ended and @latest is some(report) and report.time >= clock.morning + steps_per_day {
     @earlier_seasons = results.entries(@season, report.outcome) + @earlier_seasons
     @season += 1
   }
