@@ -22,8 +22,8 @@ pub data Standing {
   account: Account,
 }
 
-// `standings` are as the planters are now. `outcome` is the same until the last plant dies, and then
-// stays as it was at that step. `remark` is about whatever the gardener's hand is over.
+// `standings` are as the planters are now. `outcome` is the same until the last plant dies, and
+// then stays as it was at that step. `remark` is about whatever the gardener's hand is over.
 pub data Report {
   time: Int,
   is_over: Bool,

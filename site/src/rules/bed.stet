@@ -120,6 +120,7 @@ pub fn Bed.refill(edit self, place: Place, material: Material) {
 // Lets water pass once between each pair of neighbors. The pairs take turns like the bricks in a
 // wall, which favors neither left nor right.
 pub fn Bed.seep(edit self) {
+  claim never panics
   claim @cells == turns.after_step(old @cells)
   claim identical(self, Bed { ..old self, cells: @cells }) and has_same_materials(self, old self)
 
@@ -213,6 +214,8 @@ spec fn drip_from(cell: Cell) -> Int { max(flow(cell, Cell.new(:air), cell_heigh
 // The floor is a mesh with open air below it, so water drips out only where the soil is nearly
 // full.
 pub fn Bed.drain(edit self) {
+  claim never panics
+
   // The floor's cells lose what would flow into empty air below them, and no other cell loses any.
   spec before = old @cells
   spec floor = place_of(0, rows - 1)

@@ -94,6 +94,7 @@ pub fn Garden.is_watering(self, id: PlanterId) -> Bool {
 }
 
 pub fn Garden.step(edit self, ration: Ration) {
+  claim terminates
   claim @time == old @time + 1
 
   // Each planter ends up just as it would if the other two weren't there.

@@ -21,6 +21,14 @@ pub type Roots {
   segments_in_cell: List<Int> = List.filled(grid.cell_count, 0),
   draws: Int = 0,
 }
+  // A segment grows from an earlier one, so following any root back leads to the crown.
+  claim every k, segment in @segments { is_before(segment.parent, k) }
+  claim every tip in @tips { is_before(tip.after, @segments.size) }
+
+// With no index, the root leaves from the crown.
+spec fn is_before(index: Int?, end: Int) -> Bool {
+  if index is some(k) { 0 <= k < end }
+}
 
 // A seedling comes with a small ball of roots.
 pub fn Roots.new() -> Roots {
@@ -58,6 +66,9 @@ fn Roots.draw(edit self) -> F32 {
 }
 
 fn Roots.extend(edit self, take tip: Tip, appeal: fn(Vec2) -> F32) -> Tip {
+  proved require is_before(tip.after, @segments.size)
+  claim is_before(result.after, @segments.size) and identical(@tips, old @tips)
+
   from = if tip.after is some(parent) { @segments[parent].to } else { crown }
   heading = @steer(from, tip.heading, appeal)
   to = from + direction(heading) * segment_length
@@ -68,6 +79,8 @@ fn Roots.extend(edit self, take tip: Tip, appeal: fn(Vec2) -> F32) -> Tip {
   @segments_in_cell[place] += 1
   var feeder = tip.after
   while feeder is some(index) {
+    decreases (feeder else -1) + 1
+
     @segments[index].carries += 1
     feeder = @segments[index].parent
   }
@@ -96,8 +109,11 @@ fn Roots.elbow_room(self, point: Vec2) -> F32 {
 
 // Side roots sprout where the soil is good, so roots crowd around a steady source of water.
 fn Roots.branch(edit self, appeal: fn(Vec2) -> F32) {
+  proved require @segments.size > 0
+
   last = @segments.size - 1
   parent = (@draw() * F32(@segments.size)).to_int_clamped(0, last)
+  prove is_before(parent, @segments.size)
   segment = @segments[parent]
   if @draw() >= appeal(segment.to) * @elbow_room(segment.to) { return }
 
