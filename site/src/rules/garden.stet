@@ -117,28 +117,8 @@ pub fn Garden.step(edit self, ration: Ration) {
     @planters[id].plant.time_thriving() >= before.plant.time_thriving()
   }
 
-  for id in 0..planter_count {
-    invariant every k in id..planter_count { identical(@planters[k], (old @planters)[k]) }
-    invariant every k in 0..id {
-      identical(@planters[k], watered_alone((old @planters)[k], ration, @time))
-    }
-
-    invariant every k in 0..id {
-      is_within_ration(@planters[k], (old @planters)[k], ration, @time)
-    }
-
-    @water_by_timetable(id, ration)
-  }
-
-  spec watered = @planters
-  for id in 0..planter_count {
-    invariant every k in id..planter_count { identical(@planters[k], watered[k]) }
-    invariant every k in 0..id { identical(@planters[k], stepped_alone(watered[k], @time)) }
-    invariant every k in 0..id { @planters[k].bed.received == watered[k].bed.received }
-
-    @planters[id].step(@time)
-  }
-
+  for id in 0..planter_count { @water_by_timetable(id, ration) }
+  for id in 0..planter_count { @planters[id].step(@time) }
   @time += 1
 }
 

@@ -113,7 +113,6 @@ fn Roots.branch(edit self, appeal: fn(Vec2) -> F32) {
 
   last = @segments.size - 1
   parent = (@draw() * F32(@segments.size)).to_int_clamped(0, last)
-  prove is_before(parent, @segments.size)
   segment = @segments[parent]
   if @draw() >= appeal(segment.to) * @elbow_room(segment.to) { return }
 

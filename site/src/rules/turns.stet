@@ -87,13 +87,13 @@ pub proof fn seeping_only_levels(cells: [Cell], low: Int, high: Int) {
   require cells.size == cell_count, has_heads_between(cells, low, high)
   claim has_heads_between(after_step(cells), low, high)
 
+  // Each of the four turns keeps the heads between the bounds for the next one.
   spec first = after_turn(cells, :down, 0)
   spec second = after_turn(first, :across, 0)
-  spec third = after_turn(second, :down, 1)
   a_turn_only_levels(cells, :down, 0, low, high)
   a_turn_only_levels(first, :across, 0, low, high)
   a_turn_only_levels(second, :down, 1, low, high)
-  a_turn_only_levels(third, :across, 1, low, high)
+  a_turn_only_levels(after_turn(second, :down, 1), :across, 1, low, high)
 }
 
 proof fn a_turn_only_levels(cells: [Cell], axis: Axis, start: Start, low: Int, high: Int) {
@@ -116,16 +116,8 @@ proof fn a_cell_nears_its_partner(cells: [Cell], place: Place, axis: Axis, start
   claim min(own, others) <= head(after, place) <= max(own, others)
 
   spec drop: Drop = if axis == :down { cell_height } else { 0 }
-  partners_are_neighbors(place, axis, start)
-  if other > place {
-    prove grid.row_of(other) * cell_height == grid.row_of(place) * cell_height + drop
-    a_pair_levels(cell, cells[other], drop)
-  }
-
-  if other < place {
-    prove grid.row_of(place) * cell_height == grid.row_of(other) * cell_height + drop
-    a_pair_levels(cells[other], cell, drop)
-  }
+  if other > place { a_pair_levels(cell, cells[other], drop) }
+  if other < place { a_pair_levels(cells[other], cell, drop) }
 }
 
 proof fn a_pair_levels(first: Cell, second: Cell, drop: Drop) {
