@@ -20,30 +20,49 @@ A day takes 24 seconds, or 2 at top speed. Press `?` for the keys. Nothing is sa
 ## The rules
 A planter is 36 by 34 cells, and water is counted in whole nanoliters. Air and terracotta are materials like the soils, so puddles and the clay pot follow the same rule of flow. Perched water has no rule of its own either.
 
-These are proved, whatever the gardener does:
+### What's proved
+These hold whatever the gardener does.
+
+The water:
 - **Every drop is accounted for.** Water stored, drained, evaporated and drunk adds up exactly to what left the barrel. The barrel is never overdrawn, and no planter gets more than its third. (garden.stet, bed.stet)
 - **No cell holds more than its pore space,** or less than nothing. (soil.stet)
-- **Flow follows gravity and suction together.** Between two neighboring cells, water moves only toward lower head, which is height less suction. It never moves so much that it would have to run back, since each flow is checked and halved until that holds. It does move if the heads differ by over 0.2 mm, there's room, and the soil can carry a nanoliter in a step. (flow.stet, bed.stet)
+- **Flow follows gravity and suction together.** Between two neighboring cells, water moves only toward lower head, which is height less suction. It never moves so much that it would have to run back, since each flow is checked and halved until that holds. It does move if the heads differ by over 0.2 mm, there's room, and the soil can carry a nanoliter in a step. How much a soil can carry is only tested. (flow.stet)
+- **The whole bed follows that rule.** In each step, every pair of neighbors trades that flow exactly once, and seeping changes nothing else. It never lifts a cell's head above the highest in the bed, or drops one below the lowest. (bed.stet, turns.stet)
 - **Wetter soil never pulls harder** than the same soil does when it's drier. (soil.stet)
-- **Rounding doesn't upset the books.** The whole milliliters that are worked out for the barrel's card add up to the 24 liters. (ledger.stet)
+- **Each loss comes from the right place, and goes under the right heading.** Only the bottom row drains, and only where its suction is under 1.5 cm. The air takes only from puddles and the top centimeter of ground, and a plant only from cells that its roots are in. A cell that's filled with another material keeps the water that fits, and the rest is drained. (bed.stet, surface.stet, plant.stet, planter.stet)
 
-The proofs don't say that the code never panics. These are only tested:
-- How fast water moves, that every pair of neighbors takes its turn, and that finer soil pulls harder.
-- Where poured water lands, how much evaporates or is drunk, and that each loss is entered under the right heading.
-- That the can, the drip and the pot are due the same water, and that planters arranged alike turn out alike.
-- How roots grow, how plants thirst, drown and recover, and that each experiment shows what it says it will.
-- The page's text and the picture. Tests read pixels for the soils, wet fronts, puddles, roots, leaves, fruit, barrel, pot, cans, hose, bowls, lamps and lens. For motes, drips, vapor, flowers and fireflies they check only the shapes that are sent to be drawn. A butterfly's flight isn't tested.
+The comparison:
+- **Planters don't affect each other.** A step leaves each one just as it would if the other two weren't there. Painting, pouring on or changing the watering of one leaves the other two as they were. (garden.stet)
+- **The timetable is fair.** At the end of every third day, the can, the drip and the pot have been due exactly the same water, if the ration and the methods weren't changed. A step gives a planter no more than is due, and a dead plant nothing. A living plant's can or drip gives all that's due, unless its share has run out or water stands to the rim somewhere in its planter. Judging when a pot is full is only tested. (watering.stet, garden.stet)
+- **Healthy days have really passed.** They're counted ten minutes at a time, whenever a plant is thriving at the end of those minutes. They never exceed the season's time and never go down, and nothing about a dead plant ever changes. (plant.stet, garden.stet)
+- **Replant keeps your arrangement.** A bed's materials are always those of its design, and replanting keeps every cell's material and each way of watering. (planter.stet, world.stet)
+- **Each planter's figures are its own.** Those that are worked out for its card and its row in the notebook come from its own bed and plant. Losses are rounded down to a milliliter, and stored water is within 3 mL. Each of the barrel's four figures is the sum of the planters', and with what's left they add up to the 24 liters. (ledger.stet, report.stet, results.stet)
+- **A finished season stays as it ended.** Its figures are taken at the step when the last plant dies, and no later step or tool changes them. The leaders are exactly the planters with the most healthy days, to a tenth of a day. (world.stet, results.stet)
+
+### Where the proofs stop
+A step of the garden is proved to end, and seeping and draining never to panic. The other proofs are about calls that return, so they don't rule out a panic elsewhere. Indexes and overflows that aren't proved safe are checked at run time. No proof covers the page's views, its handlers or the picture.
+
+These are only tested:
+- How fast water moves, and that finer soil pulls harder.
+- Where poured water lands, and how much evaporates or is drunk.
+- Which cells a stroke or a pot changes, and which planter the pointer is over.
+- That a season that's left to its timetable ends the same, to the nanoliter, at 1×, 4× and 12× and from 20 to 500 frames a second, and that the clock keeps to its speed.
+- That the cards and the notebook show the figures that were worked out for them, that the verdict names the leaders, and that a season is written down once.
+- How roots grow, when a plant thirsts, drowns, recovers or dies, and that each experiment shows what it says it will.
+- The rest of the page's text, and the picture. Tests read pixels for the soils, wet fronts, puddles, roots, leaves, fruit, barrel, pot, cans, hose, bowls, lamps and lens. For motes, drips, vapor, flowers and fireflies they check only the shapes that are sent to be drawn. A butterfly's flight isn't tested.
 
 ## Where the brief was silent
 - A pot takes only as much of its ration as it has room for, and a dead plant isn't watered. The rest stays in that planter's share, and water that you pour by hand comes out of the same share.
 - The soil starts bone dry, and each seedling's root ball is soaked from the barrel. Replanting brings dry soil and a full barrel.
 - When a cell is filled with another material, the water that no longer fits counts as drained.
 - A healthy day is one that a plant spends thriving: not thirsty, drowning, or still recovering from either.
+- A season ends when its last plant dies. The garden and the cards go on after that, but the notebook keeps the season as it was at that moment.
+- The can gives three days' ration in one morning, so changing the method partway through those days can put a planter ahead of its ration or behind it.
 - This is a toy, and no guide to real soil. The curves are drawn by hand, full cells pass on no pressure, and the halving above makes very wet soil slower than its table says.
 
 ## The code
 Everything is in site/src. Start with rules/flow.stet and rules/bed.stet.
-- rules/ is the garden, which runs on the CPU and knows nothing of the page.
+- rules/ is the garden, which runs on the CPU and knows nothing of the page. Only proofs use its turns.stet.
 - scene/ draws it. There are no images, since each shape is cut out by a shader.
 - page/ has the controls and the cards, and world.stet joins the three.
 
