@@ -59,11 +59,25 @@ pub fn Garden.new(designs: [Design]) -> Garden {
   claim every id in 0..planter_count { result.planters[id].design == designs[id] }
 
   var garden = Garden { planters: designs.map(design => Planter.new(design)) }
-  for id in 0..planter_count { garden.water_in(id) }
+  for id in 0..planter_count {
+    // Watering in leaves the designs and the seedlings alone.
+    invariant every k in 0..planter_count {
+      garden.planters[k].design == designs[k] and garden.planters[k].plant.is_alive()
+    }
+
+    garden.water_in(id)
+  }
+
   garden
 }
 
-fn Garden.water_in(edit self, id: PlanterId) { @barrel -= @planters[id].water_in(@share_left(id)) }
+fn Garden.water_in(edit self, id: PlanterId) {
+  claim differs_only_in(self, old self, id)
+  claim @planters[id].design == (old @planters)[id].design
+  claim identical(@planters[id].plant, (old @planters)[id].plant)
+
+  @barrel -= @planters[id].water_in(@share_left(id))
+}
 
 pub fn Garden.share_left(self, id: PlanterId) -> Size { share - @planters[id].bed.received }
 
