@@ -46,6 +46,15 @@ test "a clay pot gives more to dry soil than to wet, and is never overfilled" {
   expect water_in_pot(garden, 1) > water_in_pot(garden, 0) + 60 * milliliter
 }
 
+test "a shallow puddle beside a pot doesn't climb over its rim" {
+  var garden = Garden.new(List.filled(3, Design.new(:pot, 10, _ => :clay)))
+
+  // One of these eight columns is the rim, which stands two centimeters above the other seven.
+  garden.water(0, Spray.around(15, 4), 80 * milliliter)
+  in_neck = [9, 10].sum(column => surface.puddle(garden.planters[0].bed, column))
+  expect in_neck <= 10 * milliliter
+}
+
 fn water_in_pot(garden: Garden, id: PlanterId) -> Int {
   garden.planters[id].bed.cells.filter(cell => cell.material == :air).sum(cell => Int(cell.water))
 }
