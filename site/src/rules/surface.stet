@@ -31,8 +31,19 @@ pub fn depth_of_surface(bed: Bed, column: Column) -> F32 {
   F32(ground_row(bed, column)) - F32(puddle(bed, column)) / F32(cell_volume)
 }
 
+// The water in one column stands at least as high as the ground in the other.
+spec fn is_above_ground_of(bed: Bed, wet: Column, other: Column) -> Bool {
+  (rows - ground_row(bed, wet)) * cell_volume + puddle(bed, wet)
+    >= (rows - ground_row(bed, other)) * cell_volume
+}
+
 // Water that lands in a puddle runs on to the lowest part of it, which may be just past its edge.
 fn run_off(bed: Bed, start: Column) -> Column {
+  // It never ends up higher than it landed, or climbs over ground that stands out of the water.
+  claim result == start or depth_of_surface(bed, result) > depth_of_surface(bed, start)
+  claim every column in result..start { is_above_ground_of(bed, column + 1, column) }
+  claim every column in start..result { is_above_ground_of(bed, column, column + 1) }
+
   var left = start, right = start
   while left > 0 and puddle(bed, left) > shallowest_puddle { left -= 1 }
   while right < columns - 1 and puddle(bed, right) > shallowest_puddle { right += 1 }
