@@ -45,8 +45,8 @@ fn run_off(bed: Bed, start: Column) -> Column {
   claim every column in start..result { is_above_ground_of(bed, column, column + 1) }
 
   var left = start, right = start
-  while left > 0 and puddle(bed, left) > shallowest_puddle { left -= 1 }
-  while right < columns - 1 and puddle(bed, right) > shallowest_puddle { right += 1 }
+  while left > 0 and spills(bed, left, left - 1) { left -= 1 }
+  while right < columns - 1 and spills(bed, right, right + 1) { right += 1 }
 
   var lowest = start
   for column in left..=right {
@@ -54,6 +54,12 @@ fn run_off(bed: Bed, start: Column) -> Column {
   }
 
   lowest
+}
+
+// A puddle ends where it gets too shallow to run, or meets a bank that's higher than it is.
+fn spills(bed: Bed, from: Column, to: Column) -> Bool {
+  bank = (ground_row(bed, from) - ground_row(bed, to)) * cell_volume
+  puddle(bed, from) > max(shallowest_puddle, bank)
 }
 
 // Some column is full of water from its ground to the rim.
