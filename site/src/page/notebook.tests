@@ -29,6 +29,20 @@ test "the notebook agrees with the cards, and keeps a season after it's replaced
   expect tab.texts(css("#verdict")) == ["All three are tied, with 0.0 healthy days."]
 }
 
+test "a season isn't credited to the watering that was chosen for the next one" {
+  set_time_limit(4m)
+  tab = open_without_picture()
+  tab.click("12×")
+  wait(2100ms)
+  tab.click("Pause")
+  tab.type("Watering for planter 1", "Clay pot")
+  wait(100ms)
+  tab.click("Replant")
+  wait(100ms)
+  tab.click("Notebook")
+  expect cells(tab, 2) == ["Clay pot", "Drip", "Clay pot", "Can", "Drip", "Clay pot"]
+}
+
 test "a season is written down once, even if Replant is clicked twice in one frame" {
   set_time_limit(4m)
   tab = open_without_picture()
