@@ -1,5 +1,6 @@
 import shading { vec2 }
 import ./controls { Pointer, Speed }
+import ./results
 import ./rules/design { Method }
 import ./rules/garden { PlanterId }
 import ./rules/units { steps_per_day }
@@ -123,4 +124,43 @@ test "a season's outcome stays as it was, whatever is done before the next one" 
   world.obey(:replant, :can)
   fresh = world.report(:can)
   expect not fresh.is_over and fresh.outcome == fresh.standings
+}
+
+// The soil and the watering in each planter's row of the notebook.
+fn credits(world: World) -> List<(Text, Text)> {
+  results.entries(1, world.report(:can).outcome).map(entry => (entry.soil, entry.watering))
+}
+
+test "the notebook names all that a plant has lived with, and nothing else" {
+  set_time_limit(2m)
+
+  // The second plant is left to die, while the other two live.
+  var midway = World.new(:three_soils)
+  midway.obey(:water_by(1, :hand), :can)
+  while midway.garden.planters[1].plant.is_alive() {
+    midway.advance(Settings { speed: :fastest }, 0.05)
+  }
+
+  expect credits(midway) == [("Clay", "Drip"), ("Loam", "By hand"), ("Gravel", "Drip")]
+  for id in 0..3 {
+    for method in Method.all {
+      for speed in [Speed.paused, :normal] {
+        var world = copy midway, expected = credits(midway)
+        world.obey(:water_by(id, method), :sand)
+        world.obey(:press(Pointer { uv: vec2(0.375 + F32(id) / 4, 0.6), aspect: 2 }), :sand)
+        for _ in 0..2 { world.advance(Settings { speed }, 0.05) }
+        if id != 1 and speed != :paused {
+          expected[id].0 += ", Your own mix"
+          if method != :drip { expected[id].1 += ", {method.label}" }
+        }
+
+        expect credits(world) == expected
+
+        // The next plants know nothing of this season.
+        world.obey(:replant, :sand)
+        world.advance(Settings { speed }, 0.05)
+        expect credits(world)[id] == ("Your own mix", method.label)
+      }
+    }
+  }
 }
