@@ -57,6 +57,7 @@ These are only tested:
 - When a cell is filled with another material, the water that no longer fits counts as drained.
 - A healthy day is one that a plant spends thriving: not thirsty, drowning, or still recovering from either.
 - A season ends when its last plant dies. The garden and the cards go on after that, but the notebook keeps the season as it was at that moment.
+- A row in the notebook names each soil and way of watering that its plant lived with. A change doesn't count if it comes after that plant has died, or if the clock stays stopped until you replant. A season that lasts under a day isn't kept.
 - The can gives three days' ration in one morning, so changing the method partway through those days can put a planter ahead of its ration or behind it.
 - This is a toy, and no guide to real soil. The curves are drawn by hand, full cells pass on no pressure, and the halving above makes very wet soil slower than its table says.
 

@@ -2,9 +2,9 @@
 import shading { Vec2 }
 import ./controls { Tool }
 import ./hand { Hand }
+import ./history { History }
 import ./rules/bed { Bed }
 import ./rules/design { Method }
-import ./rules/experiments { Arrangement }
 import ./rules/garden { Garden, PlanterId }
 import ./rules/grid
 import ./rules/ledger { Account, Ledger, is_account_of }
@@ -12,10 +12,14 @@ import ./rules/plant { Condition, Spell }
 import ./rules/soil
 import ./rules/units { cell_height, steps_per_day }
 
+// `title` and `method` are as the planter is now. The two lists are all that its plant has lived
+// with, and are empty until some time has passed.
 pub data Standing {
   key id: PlanterId,
   title: Text,
   method: Method,
+  soils_had: List<Text>,
+  methods_had: List<Method>,
   condition: Condition,
   healthy_days: F64,
   diary: List<Spell>,
@@ -48,7 +52,7 @@ pub spec fn describes(standings: [Standing], garden: Garden) -> Bool {
 
 pub fn Report.of(
   garden: Garden,
-  arrangements: [Arrangement],
+  histories: [History],
   ending: List<Standing>?,
   hand: Hand,
   tool: Tool,
@@ -58,7 +62,7 @@ pub fn Report.of(
   claim describes(result.standings, garden)
   claim identical(result.outcome, ending else result.standings)
 
-  standings = standings_in(garden, arrangements)
+  standings = standings_in(garden, histories)
   Report {
     time: garden.time,
     is_over: garden.is_over(),
@@ -69,17 +73,18 @@ pub fn Report.of(
   }
 }
 
-pub fn standings_in(garden: Garden, arrangements: [Arrangement]) -> List<Standing> {
+pub fn standings_in(garden: Garden, histories: [History]) -> List<Standing> {
   claim describes(result, garden)
 
   ledger = Ledger.of(garden)
   List.filled_by(garden.planters.size, id => {
-    planter = garden.planters[id]
-    is_as_set_out = planter.design.soils == arrangements[id].design.soils
+    (planter, history) = (garden.planters[id], histories[id])
     Standing {
       id,
-      title: if is_as_set_out { arrangements[id].title } else { "Your own mix" },
+      title: history.title_of(planter.design),
       method: planter.design.method,
+      soils_had: history.soils,
+      methods_had: history.methods,
       condition: planter.plant.condition(),
       healthy_days: F64(planter.plant.healthy_steps()) / steps_per_day,
       diary: planter.plant.diary,

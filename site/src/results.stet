@@ -30,13 +30,17 @@ pub fn entries(season: Int, standings: [Standing]) -> List<Entry> {
   standings.map(standing => Entry {
     season,
     planter: standing.id + 1,
-    soil: standing.title,
-    watering: standing.method.label,
+    soil: listed(standing.soils_had) else standing.title,
+    watering: listed(standing.methods_had.map(method => method.label)) else standing.method.label,
     healthy_days: standing.healthy_days.round_to(1),
     drunk: standing.account.drunk,
     evaporated: standing.account.evaporated,
     drained: standing.account.drained,
   })
+}
+
+fn listed(names: [Text]) -> Text? {
+  if names.is_empty() { none } else { names.join(", ") }
 }
 
 // Plants whose days look the same on the page are tied.

@@ -35,6 +35,8 @@ test "the notebook shows the same healthy days as the card does, however long th
       id: 0,
       title: "Loam",
       method: :can,
+      soils_had: ["Loam"],
+      methods_had: [:can],
       condition: :thriving,
       healthy_days: F64(steps) / steps_per_day,
       diary: [],

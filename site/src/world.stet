@@ -2,20 +2,21 @@
 import browser
 import ./controls { Order, Settings, Tool }
 import ./hand { Hand }
+import ./history { History }
 import ./report { Report, Standing }
 import ./rules/bed
 import ./rules/clock
 import ./rules/design { Design }
-import ./rules/experiments { Arrangement, Experiment }
+import ./rules/experiments { Experiment }
 import ./rules/garden { Garden }
 import ./rules/watering { Ration }
 import ./scene/scene { Scene }
 
-// `arrangements` are the planters as the experiment set them out. `steps_owed` is the part of a
-// step that's left over from the last frame. `ending` is how the planters stood at the step when
-// the last plant died, since the garden goes on draining and drying after that.
+// There's a history for each planter. `steps_owed` is the part of a step that's left over from the
+// last frame. `ending` is how the planters stood at the step when the last plant died, since the
+// garden goes on draining and drying after that.
 pub type World {
-  arrangements: List<Arrangement>,
+  histories: List<History>,
   garden: Garden,
   hand: Hand = Hand.new(),
   scene: Scene = Scene.new(),
@@ -26,11 +27,14 @@ pub type World {
 
 pub fn World.new(experiment: Experiment) -> World {
   arrangements = experiment.arrangements()
-  World { arrangements, garden: Garden.new(arrangements.map(arrangement => arrangement.design)) }
+  World {
+    histories: arrangements.map(arrangement => History.new(arrangement)),
+    garden: Garden.new(arrangements.map(arrangement => arrangement.design)),
+  }
 }
 
 pub fn World.report(self, tool: Tool) -> Report {
-  Report.of(@garden, @arrangements, @ending, @hand, tool)
+  Report.of(@garden, @histories, @ending, @hand, tool)
 }
 
 pub fn World.obey(edit self, order: Order, tool: Tool) {
@@ -40,10 +44,14 @@ pub fn World.obey(edit self, order: Order, tool: Tool) {
 
   match order {
     :begin(experiment) => {
-      @arrangements = experiment.arrangements()
-      @plant_out(@arrangements.map(arrangement => arrangement.design))
+      arrangements = experiment.arrangements()
+      @histories = arrangements.map(arrangement => History.new(arrangement))
+      @plant_out(arrangements.map(arrangement => arrangement.design))
     }
-    :replant => @plant_out(@garden.designs())
+    :replant => {
+      @histories = @histories.map(history => History.new(history.set_out))
+      @plant_out(@garden.designs())
+    }
     :water_by(id, method) => @garden.water_by(id, method, @garden.planters[id].design.outlet_x)
     :press(pointer) => @hand.press(edit @garden, tool, @scene.place_under(pointer))
     :move(pointer) => @hand.move(edit @garden, tool, @scene.place_under(pointer))
@@ -69,6 +77,10 @@ pub fn World.advance(edit self, settings: Settings, seconds: F32) {
   @steps_owed += seconds * settings.speed.steps_per_second
   steps = @steps_owed.to_int_clamped()
   @steps_owed -= F32(steps)
+  if steps > 0 {
+    for id, planter in @garden.planters { @histories[id].note(planter) }
+  }
+
   for _ in 0..steps { @step(settings.ration) }
   @scene.follow(@garden, @hand, settings, steps, seconds)
 }
@@ -81,7 +93,7 @@ fn World.step(edit self, ration: Ration) {
   }
 
   @garden.step(ration)
-  if @ending is none and @garden.is_over() { @ending = report.standings_in(@garden, @arrangements) }
+  if @ending is none and @garden.is_over() { @ending = report.standings_in(@garden, @histories) }
 }
 
 pub fn World.draw(self, canvas: HTMLCanvasElement) { @scene.draw(canvas, @garden) }

@@ -78,10 +78,11 @@ test "a season ends the same at every speed and frame rate" {
   set_time_limit(5m)
 
   // This garden is stepped with no frames at all.
-  var plain = short_season().garden
+  var plain = short_season().garden, histories = short_season().histories
+  for id, planter in plain.planters { histories[id].note(planter) }
   while not plain.is_over() and plain.time < 20 * steps_per_day { plain.step(800) }
   expect plain.is_over()
-  ending = report.standings_in(plain, Experiment.three_soils.arrangements())
+  ending = report.standings_in(plain, histories)
 
   for frames in paces {
     var world = short_season(), later = copy plain

@@ -8,8 +8,8 @@ import ./session
 pub view Notebook(report: Report) {
   live this_season = results.entries(session.season, report.outcome)
   live columns = [
-    column("soil", "Soil", width: 160),
-    column("watering", "Watering", width: 100),
+    column("soil", "Soil", width: 160, cell_class: "wrap"),
+    column("watering", "Watering", width: 100, cell_class: "wrap"),
     column("season", "Season", width: 88, numeric: true),
     column("planter", "Planter", width: 88, numeric: true),
     column("healthy_days", "Healthy days", width: 124, numeric: true),
@@ -35,7 +35,7 @@ pub view Notebook(report: Report) {
     <p id="verdict">{results.verdict(@this_season, report.is_over)}</p>
     <data_table.Table table={@table} label="Seasons" style.max-height="50dvh"/>
     <footer>
-      <small>"Water is in milliliters."</small>
+      <small>"A row names all that its plant lived with. Water is in milliliters."</small>
       <button on.click={session.show_notebook(false)}>"Close"</button>
       <button class="primary" on.click={session.replant()}>"Start a new season"</button>
     </footer>
