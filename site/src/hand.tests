@@ -56,3 +56,12 @@ test "a dripper follows a drag, but a pot stays where it was buried" {
   expect garden.designs().map(design => (design.method, design.outlet_x))
     == [(:drip, 27), (:pot, 8), (:hand, 10)]
 }
+
+test "a dripper that's dragged too far doesn't dig up the next planter's pot" {
+  var garden = plain_garden(), hand = Hand.new()
+  garden.water_by(2, :pot, 12)
+  hand.press(edit garden, :drip, in_planter(1, 18, 2))
+  hand.move(edit garden, :drip, in_planter(1, 43, 2))
+  expect garden.designs().map(design => (design.method, design.outlet_x))
+    == [(:hand, 10), (:drip, 35), (:pot, 12)]
+}
