@@ -9,8 +9,13 @@ import ./scene/stage
 pub const brush_radius: F32 = 2.3
 const poured_in_a_second: F32 = 300 * milliliter
 
-// `at` is on the stage, and is none while the pointer is somewhere else.
-pub type Hand { pub readonly at: Vec2? = none, pub readonly is_pressed: Bool = false }
+// `at` is on the stage, and is none while the pointer is somewhere else. `pressed_in` is the
+// planter where the latest press began.
+pub type Hand {
+  pub readonly at: Vec2? = none,
+  pub readonly is_pressed: Bool = false,
+  pressed_in: PlanterId? = none,
+}
 
 pub fn Hand.new() -> Hand { Hand {} }
 
@@ -19,6 +24,7 @@ pub fn Hand.target(self) -> (PlanterId, Vec2)? { stage.planter_at(try @at) }
 
 pub fn Hand.press(edit self, edit garden: Garden, tool: Tool, at: Vec2) {
   (@at, @is_pressed) = (at, true)
+  @pressed_in = @target().map(((id, _)) => id)
   if tool == :pot and @target() is some((id, point)) {
     garden.water_by(id, :pot, column_line(point))
   }
@@ -28,6 +34,13 @@ pub fn Hand.press(edit self, edit garden: Garden, tool: Tool, at: Vec2) {
 
 // A quick stroke jumps a long way between two events, so the tool is used all along it.
 pub fn Hand.move(edit self, edit garden: Garden, tool: Tool, to: Vec2) {
+  // Only a stroke of soil reaches beyond the planter where it began.
+  claim if tool.material is none {
+    every id, planter in garden.planters {
+      @pressed_in == id or identical(planter, (old garden).planters[id])
+    }
+  }
+
   from = @at else to
   @at = to
   if not @is_pressed { return }
