@@ -48,7 +48,7 @@ pub fn Hand.move(edit self, edit garden: Garden, tool: Tool, to: Vec2) {
   dabs = (to - from).length().to_int_clamped(0, 300) + 1
   for k in 1..=dabs {
     (id, point) = stage.planter_at(from.mix(to, F32(k) / F32(dabs))) else continue
-    if tool == :drip { garden.water_by(id, :drip, column_line(point)) }
+    if tool == :drip and @pressed_in == id { garden.water_by(id, :drip, column_line(point)) }
     if tool.material is some(material) { garden.paint(id, point, brush_radius, material) }
   }
 }

@@ -1,5 +1,5 @@
-// What a plant has lived with. A planter can be rearranged at any time, so the way that it stands at
-// the end of a season doesn't say what earned its healthy days.
+// What a plant has lived with. A planter can be rearranged at any time, so the way that it stands
+// at the end of a season doesn't say what earned its healthy days.
 import ./rules/design { Design, Method }
 import ./rules/experiments { Arrangement }
 import ./rules/planter { Planter }
