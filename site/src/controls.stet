@@ -39,11 +39,14 @@ pub data Settings {
 pub data Pointer { uv: Vec2, aspect: F32 }
 
 // `replant` starts a new season with a full barrel, and keeps the planters as they're arranged.
+// The keys send `nudge`, which is in centimeters, and `press_here`.
 pub type Order =
   | begin(Experiment)
   | replant
   | water_by(PlanterId, Method)
   | press(Pointer)
   | move(Pointer)
+  | nudge(offset: Vec2, focus: PlanterId?)
+  | press_here
   | release
   | leave

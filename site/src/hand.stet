@@ -1,7 +1,7 @@
 // The gardener's hand, which does to the garden whatever its tool is for.
-import shading { Vec2 }
+import shading { Vec2, clamp, vec2 }
 import ./controls { Tool }
-import ./rules/garden { Garden, PlanterId }
+import ./rules/garden { Garden, PlanterId, planter_count }
 import ./rules/units { milliliter }
 import ./rules/watering { Spray, rose_reach }
 import ./scene/stage
@@ -51,6 +51,15 @@ pub fn Hand.move(edit self, edit garden: Garden, tool: Tool, to: Vec2) {
     if tool == :drip and @pressed_in == id { garden.water_by(id, :drip, column_line(point)) }
     if tool.material is some(material) { garden.paint(id, point, brush_radius, material) }
   }
+}
+
+// Where a key takes the hand. It starts among the roots, and keeps to the planters that are in view.
+// It stays off the middle of a cell, where neither of the lines between columns would be nearer.
+pub fn Hand.nudged(self, offset: Vec2, focus: PlanterId?) -> Vec2 {
+  first = stage.corner_of(focus else 0) + vec2(0.25, 0.5)
+  last = stage.corner_of(focus else (planter_count - 1)) + stage.planter_size - vec2(0.75, 0.5)
+  to = (@at else (first + vec2(18, 8))) + offset
+  vec2(clamp(to.x, first.x, last.x), clamp(to.y, first.y, last.y))
 }
 
 pub fn Hand.release(edit self) { @is_pressed = false }

@@ -55,6 +55,8 @@ pub fn World.obey(edit self, order: Order, tool: Tool) {
     :water_by(id, method) => @garden.water_by(id, method, @garden.planters[id].design.outlet_x)
     :press(pointer) => @hand.press(edit @garden, tool, @scene.place_under(pointer))
     :move(pointer) => @hand.move(edit @garden, tool, @scene.place_under(pointer))
+    :nudge(offset, focus) => @hand.move(edit @garden, tool, @hand.nudged(offset, focus))
+    :press_here => if @hand.at is some(at) { @hand.press(edit @garden, tool, at) }
     :release => @hand.release()
     :leave => @hand = Hand.new()
   }

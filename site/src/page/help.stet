@@ -20,6 +20,8 @@ live commands = Tool.all.map(tool => command(:pick_up(tool), tool.label, "{Int(t
   command(:open_help, "Help", "?"),
 ]
 
+pub const keys_in_picture = "The arrow keys move the tool, faster with Shift. Hold Space to use it."
+
 pub var is_open = false
 var listener = shortcuts.Listener()
 
@@ -52,6 +54,7 @@ pub view Help() {
       "at once, the drip never stops, and the pot is topped up each morning with what it has room for. "
       "Change anything you like, and replant to give your arrangement a whole season."
     </p>
+    <p>"Without a mouse, press Tab until you reach the picture. {keys_in_picture}"</p>
     <shortcuts.Sheet class="keys" commands={@commands}/>
     <footer><button on.click={@is_open = false}>"Close"</button></footer>
   </dialog.Dialog>

@@ -7,6 +7,10 @@ hgroup p { margin: 0; color: var(--foreground); font-size: 1rem; line-height: 1.
 
 hgroup #hint { margin-top: 0.45rem; padding-top: 0.45rem; border-top: 1px solid rgb(0 0 0 / 0.12); color: var(--primary-text); font-size: 0.9rem; }
 
+canvas:focus-visible { outline: 3px solid var(--primary); outline-offset: -3px; }
+#keys { display: none; position: absolute; bottom: 0.5rem; left: 0.9rem; margin: 0 0.9rem 0 0; padding: 0.2rem 0.6rem; border-radius: var(--radius); background: var(--background); font-size: 0.9rem; pointer-events: none; }
+canvas:focus-visible + #keys { display: block; }
+
 .views { position: absolute; top: 0.6rem; right: 0.9rem; display: grid; gap: 0.3rem; }
 .views button { height: 1.9rem; min-height: 0; font-size: 0.9rem; }
 .legend { display: grid; margin: 0; overflow: hidden; border-radius: var(--radius); color: #10200f; font-size: 0.85rem; text-align: center; }

@@ -48,3 +48,36 @@ test "each tool does the same by keys as by the pointer" {
     by_keys.close()
   }
 }
+
+test "the keys reach the far corner of the planters that are in view, and go no further" {
+  tab = open_without_picture()
+  for (view_name, soil) in [("All", "Clay"), ("Look closely at planter 2", "Gravel")] {
+    tab.click(view_name)
+    tab.focus(css("canvas"))
+    for _ in 0..30 {
+      for key in ["shift+right", "shift+down"] { tab.press(key) }
+    }
+
+    expect readings(tab)[0] == "{soil}: bone dry"
+  }
+}
+
+test "a can that's held by a key stops pouring when the picture loses the focus" {
+  tab = open_with(:can)
+  tab.focus(css("canvas"))
+  tab.key_down("space")
+  wait(200ms)
+  tab.press("tab")
+  wait(1s)
+  expect tab.texts(css("#planter-1 .books p")) == ["= 228 of 8,000 mL"]
+}
+
+test "a mouse that's bumped while Space is held doesn't draw a line" {
+  set_time_limit(2m)
+  tab = open_with(:clay)
+  tab.focus(css("canvas"))
+  tab.key_down("space")
+  point_at(tab, in_planter(2, 30, 25))
+  wait(100ms)
+  expect tab.texts(css("[id^=planter] h2")) == ["Your own mix", "Layer cake", "Mulched loam"]
+}

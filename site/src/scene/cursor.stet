@@ -48,14 +48,16 @@ pub fn Cursor.draw(self, edit pass: RenderPass, garden: Garden, light: Light) {
   @can.draw(edit pass, light)
 }
 
-// An outline of what a press would change.
+// An outline of what a press would change. Where that isn't around the hand, a small ring marks the
+// soil that's being read, since the keys have no pointer to show it.
 fn outline(tool: Tool, corner: Vec2, point: Vec2) -> List<Shape> {
   method: Method = if tool == :pot { :pot } else { :drip }
   outlet_x = F32(nearest_outlet(method, column_line(point)))
+  probe = ring(corner + point, vec2(0.7, 0.7))
   match tool {
-    :can => []
-    :drip => ring(corner + vec2(outlet_x, -0.8), vec2(1.3, 1.3))
-    :pot => ring(corner + vec2(outlet_x, pot.belly_y), pot.belly_radii)
+    :can => probe
+    :drip => probe + ring(corner + vec2(outlet_x, -0.8), vec2(1.3, 1.3))
+    :pot => probe + ring(corner + vec2(outlet_x, pot.belly_y), pot.belly_radii)
     else => ring(corner + point, vec2(brush_radius, brush_radius))
   }
 }
