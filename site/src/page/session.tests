@@ -27,3 +27,23 @@ test "a reload doesn't wipe out the notebook unasked" {
   tab.reload()
   expect tab.browser_messages() == ["Leave site?"]
 }
+
+test "the page asks before it discards the planters, if and only if they've been rearranged" {
+  set_time_limit(4m)
+  for tool in Tool.all {
+    // The can is the one tool that leaves the arrangement as it was.
+    (tab, should_ask) = (open_and_use(tool), tool != :can)
+    tab.click("Replant")
+    wait(100ms)
+    tab.type("Experiment", "Detours")
+    expect tab.is_visible("Replace your planters?") == should_ask
+    if should_ask { tab.click("Keep mine") }
+    wait(100ms)
+    expect tab.is_visible("Layer cake") == should_ask
+    expect tab.value("Experiment") == if should_ask { "three_gardeners" } else { "detours" }
+
+    tab.reload()
+    expect tab.browser_messages().has("Leave site?") == should_ask
+    tab.close()
+  }
+}
