@@ -1,4 +1,5 @@
 // The page: a bar of controls, the picture, and a card for the barrel and for each planter.
+import widgets/dialog
 import widgets/tooltips
 import ./page/bar { Bar }
 import ./page/cards { Cards }
@@ -16,6 +17,7 @@ view Page() {
       if session.is_notebook_open { <Notebook report={report}/> }
     }
     if help.is_open { <Help/> }
+    <dialog.ConfirmDialog/>
     <tooltips.Tooltips/>
   </main>
 }

@@ -31,6 +31,7 @@ pub data Standing {
 pub data Report {
   time: Int,
   is_over: Bool,
+  is_rearranged: Bool,
   ledger: Ledger,
   standings: List<Standing>,
   outcome: List<Standing>,
@@ -66,6 +67,7 @@ pub fn Report.of(
   Report {
     time: garden.time,
     is_over: garden.is_over(),
+    is_rearranged: garden.designs() != histories.map(history => history.set_out.design),
     ledger: Ledger.of(garden),
     standings,
     outcome: ending else standings,

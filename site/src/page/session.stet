@@ -3,6 +3,8 @@
 import browser
 import gpu
 import graphics
+import router
+import widgets/dialog
 import ../controls { Order, Settings, Speed, Tool }
 import ../report { Report }
 import ../results { Entry }
@@ -27,12 +29,27 @@ pub var earlier_seasons: List<Entry> = []
 pub var is_notebook_open = false
 var screen: HTMLCanvasElement? = none
 var orders: List<Order> = []
+live is_rearranged = @latest?.is_rearranged == true
 
 pub fn draw_on(canvas: HTMLCanvasElement) { @screen = canvas }
 
 pub fn send(order: Order) { @orders.push(order) }
 
-pub fn begin(chosen: Experiment) {
+pub action begin(chosen: Experiment) {
+  skip if running
+
+  if @is_rearranged {
+    is_agreed = await dialog.confirm(
+      "Replace your planters?",
+      detail: "Another experiment sets out its own soils and watering, and yours will be gone.",
+      accept: "Replace them",
+      decline: "Keep mine",
+      is_destructive: true,
+    )
+
+    if not is_agreed { return }
+  }
+
   @experiment = chosen
   end_season(:begin(chosen))
 }
@@ -63,6 +80,12 @@ pub fn pick_up(tool: Tool) { @settings.tool = tool }
 pub fn look_at(focus: PlanterId?) { @settings.focus = focus }
 
 pub fn toggle_lens() { @settings.has_lens = not @settings.has_lens }
+
+task guard_unsaved_work {
+  run while @is_rearranged or not @earlier_seasons.is_empty()
+
+  await router.ask_before_leaving("Leave your planters and your notebook? They aren't saved.")
+}
 
 // A browser may take its GPU away, as after a long sleep, and then have none for a while.
 task find_gpu {

@@ -3,10 +3,11 @@ import ../pictures { open_without_picture }
 
 with test_tabs
 
+// It's used where the first planter's loam meets its gravel, so that either of those changes it.
 fn open_and_use(tool: Tool) -> BrowserTab {
   tab = open_without_picture()
   tab.click(role(:button, tool.label))
-  tab.press_in(css("canvas"), "space")
+  for key in ["shift+down", "space"] { tab.press_in(css("canvas"), key) }
   wait(100ms)
   tab
 }
@@ -46,4 +47,15 @@ test "the page asks before it discards the planters, if and only if they've been
     expect tab.browser_messages().has("Leave site?") == should_ask
     tab.close()
   }
+}
+
+test "an experiment replaces the gardener's planters once she agrees" {
+  tab = open_and_use(:clay)
+  tab.type("Experiment", "Detours")
+  tab.click("Replace them")
+  wait(100ms)
+  expect tab.texts(css("[id^=planter] h2")) == ["The roof", "The bowl", "The wick"]
+  expect tab.value("Experiment") == "detours"
+  tab.reload()
+  expect tab.browser_messages().is_empty()
 }
