@@ -247,3 +247,10 @@ test "the page fits a phone, and starts there with a close look at one planter" 
   expect not tab.overflows_horizontally(css("html"))
   expect tab.attribute("Look closely at planter 1", "aria-pressed") == "true"
 }
+
+test "the page fits a small phone" {
+  set_time_limit(8m)
+  tab = open_without_picture()
+  tab.resize(320, 700)
+  expect not tab.overflows_horizontally(css("html"))
+}
