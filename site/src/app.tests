@@ -1,5 +1,6 @@
 import shading { vec2 }
 import test_tabs { css, open_blank_tab, wait }
+import ./controls { Tool }
 import ./pictures {
   color_at, color_near, colors_along, figures, in_planter, look, mean_color, on_canvas, open_garden,
   open_without_picture, point_at,
@@ -248,9 +249,14 @@ test "the page fits a phone, and starts there with a close look at one planter" 
   expect tab.attribute("Look closely at planter 1", "aria-pressed") == "true"
 }
 
-test "the page fits a small phone" {
+test "the page fits windows from a small phone's up, whichever hint it shows" {
   set_time_limit(8m)
   tab = open_without_picture()
-  tab.resize(320, 700)
-  expect not tab.overflows_horizontally(css("html"))
+  for width in [320, 341, 360, 641, 901, 1120, 1181] {
+    tab.resize(width, 700)
+    for tool in Tool.all {
+      tab.press("{Int(tool) + 1}")
+      expect not tab.overflows_horizontally(css("html"))
+    }
+  }
 }
