@@ -16,7 +16,8 @@ select { width: auto; font-weight: 600; }
 }
 
 @media (max-width: 640px) {
-  .group { flex: 1 1 auto; justify-content: space-between; }
+  .group { flex: 1 1 auto; justify-content: space-between; min-width: 0; }
+  select { min-width: 0; }
   #clock { flex: 1; text-align: start; }
   .tools button { flex-direction: column; gap: 0.1em; height: auto; padding: 0.3rem 0; font-size: 0.8rem; }
 }

@@ -26,3 +26,8 @@ canvas:focus-visible + #keys { display: block; }
   hgroup #hint { height: 1.3em; margin-top: 0.2rem; padding: 0; border: 0; white-space: nowrap; }
   .views { top: calc(100% - min(135vw, 62dvh) + 0.5rem); }
 }
+
+/* The hint's height is fixed, so that the picture doesn't move under a finger when it changes. */
+@media (max-width: 340px) {
+  hgroup #hint { height: 2.7em; white-space: normal; }
+}
