@@ -7,6 +7,12 @@ import ./page/help { Help }
 import ./page/notebook { Notebook }
 import ./page/picture { Picture }
 import ./page/session
+import ./rules/bed { Bed }
+import ./rules/plant
+import ./rules/surface
+
+// Water leaves a bed only by these four, each of which claims where it takes it from.
+claim never uses Bed.lose except [Bed.drain, Bed.refill, surface.evaporate, plant.drink]
 
 view Page() {
   <main class="light" on.keydown={help.hear(event)}>

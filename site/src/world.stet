@@ -9,6 +9,7 @@ import ./rules/clock
 import ./rules/design { Design }
 import ./rules/experiments { Experiment }
 import ./rules/garden { Garden }
+import ./rules/ledger { Ledger }
 import ./rules/watering { Ration }
 import ./scene/scene { Scene }
 
@@ -34,6 +35,9 @@ pub fn World.new(experiment: Experiment) -> World {
 }
 
 pub fn World.report(self, tool: Tool) -> Report {
+  claim result.ledger == Ledger.of(@garden) and report.describes(result.standings, @garden)
+  claim identical(result.outcome, @ending else result.standings)
+
   Report.of(@garden, @histories, @ending, @hand, tool)
 }
 
@@ -75,6 +79,8 @@ fn World.plant_out(edit self, take designs: List<Design>) {
 }
 
 pub fn World.advance(edit self, settings: Settings, seconds: F32) {
+  claim if old @ending is not none { identical(@ending, old @ending) }
+
   @hand.hold(edit @garden, settings.tool, seconds)
   @steps_owed += seconds * settings.speed.steps_per_second
   steps = @steps_owed.to_int_clamped()

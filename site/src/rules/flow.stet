@@ -1,7 +1,7 @@
 // How much water passes from one cell to its neighbor in a step. This is Darcy's law, in which
 // gravity and suction are two parts of one quantity, the head.
 import ./soil { Cell, Water }
-import ./units { cell_height, steps_per_day }
+import ./units { cell_height, millimeter, steps_per_day }
 
 // How far one cell is above its neighbor.
 pub type Drop = Int where -cell_height <= it <= cell_height
@@ -15,8 +15,8 @@ fn fall(from: Cell, to: Cell, drop: Drop) -> Int { drop - from.suction + to.suct
 
 // There's a fall, room for the water, and a path that can carry a nanoliter of it in a step.
 spec fn is_free_to_move(from: Cell, to: Cell, drop: Drop) -> Bool {
-  fall(from, to, drop) > least_fall
-    and to.room() > 0
+  drop - from.suction > millimeter / 5 - to.suction
+    and to.water < to.material.pore_space()
     and conductivity(from, to) * fall(from, to, drop) >= steps_per_day
 }
 

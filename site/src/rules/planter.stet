@@ -77,6 +77,7 @@ pub fn Planter.wants_water(self) -> Bool {
 
 pub fn Planter.step(edit self, time: Int) {
   claim @bed.received == old @bed.received and @design == old @design
+  claim never uses Bed.refill
   claim Bed.seep.calls.size == 1 and Bed.drain.calls.size == 1
   claim if old @plant.is_alive() and (time + 1) % steps_per_turn == 0 {
     plant.has_aged_a_turn(@plant, old @plant)
