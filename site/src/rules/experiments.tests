@@ -36,11 +36,12 @@ test "a drip stays shallow in clay, sinks in loam and runs out of gravel" {
     == [false, false, true]
 }
 
-test "the roof keeps the loam below it dry, and the wick leads water to the plant" {
+test "the roof keeps the loam below it dry, the bowl holds water, and the wick leads it to the plant" {
   set_time_limit(2m)
   garden = after(:detours, 4 * steps_per_day)
   expect wetness(garden, 0, 7, 8) > 0.7 and wetness(garden, 0, 7, 16) == 0
   expect wetness(garden, 0, 32, 20) > 0.2
+  expect wetness(garden, 1, 18, 22) > 0.6 and garden.planters[1].bed.drained == 0
   expect wetness(garden, 2, 27, 8) > 0.2
 }
 
