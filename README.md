@@ -8,6 +8,12 @@ It's written in Stet, and needs a browser that has WebGPU.
     stet prove   # proves the rules below
     stet test    # runs the tests, some of them in Chromium
 
+## Open questions for the owner
+1. **Should planters and the notebook be saved, and should a stroke have Undo?** Today the page only asks before discarding them, and a phone may close a tab without asking. Saving would also need a way to get an experiment's own planters back.
+2. **Should changing the method midway settle up the ration?** The can gives three days' ration in one morning, and nothing makes up for that. Switching just after it, can to drip gets 2,643 mL in those days and drip to can gets 56 mL, where either alone gets 1,350. The season's eight liters still hold. The alternative is a running balance for each planter.
+3. **Should full cells pass on pressure?** They don't, since the brief names only gravity and suction. So water never rises in a hollow from below: of two shafts joined at the bottom, one stays 14 cm deep and the other empty. Pressure would need a solver for the whole bed.
+4. **Is it all right that soaked soil strays from its table's speed?** With steps of a minute and the halving that's described below, a flooded bed of loam or sand passes a fifth of its table's rate, gravel three fifths, and clay half as much again. Their order is kept. Shorter steps would cost speed.
+
 ## What you can do
 - Choose one of five experiments, such as whether gravel really helps a pot to drain.
 - Paint with clay, loam, sand or gravel, or dig a hollow, even while the water is moving.
@@ -28,11 +34,12 @@ The water:
 - **No cell holds more than its pore space,** or less than nothing. (soil.stet)
 - **Flow follows gravity and suction together.** Between two neighboring cells, water moves only toward lower head, which is height less suction. It never moves so much that it would have to run back, since each flow is checked and halved until that holds. It does move if the heads differ by over 0.2 mm, there's room, and the soil can carry a nanoliter in a step. How much a soil can carry is only tested. (flow.stet)
 - **The whole bed follows that rule.** In each step, every pair of neighbors trades that flow exactly once, and seeping changes nothing else. It never lifts a cell's head above the highest in the bed, or drops one below the lowest. (bed.stet, turns.stet)
+- **Run-off doesn't climb a bank.** The column that's chosen for poured water is never higher than the one where it landed, or beyond ground that stands out of the puddle. (surface.stet)
 - **Wetter soil never pulls harder** than the same soil does when it's drier. (soil.stet)
-- **Each loss comes from the right place, and goes under the right heading.** Only the bottom row drains, and only where its suction is under 1.5 cm. The air takes only from puddles and the top centimeter of ground, and a plant only from cells that its roots are in. A cell that's filled with another material keeps the water that fits, and the rest is drained. (bed.stet, surface.stet, plant.stet, planter.stet)
+- **Each loss comes from the right place, and goes under the right heading.** Only the bottom row drains, and only where its suction is under 1.5 cm. The air takes only from puddles and the top centimeter of ground, and a plant only from cells that its roots are in. A cell that's filled with another material keeps the water that fits, and the rest is drained. Nothing else takes water out. (bed.stet, surface.stet, plant.stet, planter.stet, app.stet)
 
 The comparison:
-- **Planters don't affect each other.** A step leaves each one just as it would if the other two weren't there. Painting, pouring on or changing the watering of one leaves the other two as they were. (garden.stet)
+- **Planters don't affect each other.** A step leaves each one just as it would if the other two weren't there. Painting, pouring on or changing the watering of one leaves the other two as they were, and a dragged dripper changes only the planter where it was pressed. (garden.stet, hand.stet)
 - **The timetable is fair.** At the end of every third day, the can, the drip and the pot have been due exactly the same water, if the ration and the methods weren't changed. A step gives a planter no more than is due, and a dead plant nothing. A living plant's can or drip gives all that's due, unless its share has run out or water stands to the rim somewhere in its planter. Judging when a pot is full is only tested. (watering.stet, garden.stet)
 - **Healthy days have really passed.** They're counted ten minutes at a time, whenever a plant is thriving at the end of those minutes. They never exceed the season's time and never go down, and nothing about a dead plant ever changes. (plant.stet, garden.stet)
 - **Replant keeps your arrangement.** A bed's materials are always those of its design, and replanting keeps every cell's material and each way of watering. (planter.stet, world.stet)
@@ -44,10 +51,11 @@ A step of the garden is proved to end, and seeping and draining never to panic. 
 
 These are only tested:
 - How fast water moves, and that finer soil pulls harder.
-- Where poured water lands, and how much evaporates or is drunk.
+- Where poured water lands, that it goes into the column that was chosen for it, and how much evaporates or is drunk.
 - Which cells a stroke or a pot changes, and which planter the pointer is over.
 - That a season that's left to its timetable ends the same, to the nanoliter, at 1×, 4× and 12× and from 20 to 500 frames a second, and that the clock keeps to its speed.
 - That the cards and the notebook show the figures that were worked out for them, that the verdict names the leaders, and that a season is written down once.
+- That a notebook row names what its plant lived with, that the keys do what the pointer does, and that the page asks before discarding your work.
 - How roots grow, when a plant thirsts, drowns, recovers or dies, and that each experiment shows what it says it will.
 - The rest of the page's text, and the picture. Tests read pixels for the soils, wet fronts, puddles, roots, leaves, fruit, barrel, pot, cans, hose, bowls, lamps and lens. For motes, drips, vapor, flowers and fireflies they check only the shapes that are sent to be drawn. A butterfly's flight isn't tested.
 
@@ -58,8 +66,7 @@ These are only tested:
 - A healthy day is one that a plant spends thriving: not thirsty, drowning, or still recovering from either.
 - A season ends when its last plant dies. The garden and the cards go on after that, but the notebook keeps the season as it was at that moment.
 - A row in the notebook names each soil and way of watering that its plant lived with. A change doesn't count if it comes after that plant has died, or if the clock stays stopped until you replant. A season that lasts under a day isn't kept.
-- The can gives three days' ration in one morning, so changing the method partway through those days can put a planter ahead of its ration or behind it.
-- This is a toy, and no guide to real soil. The curves are drawn by hand, full cells pass on no pressure, and the halving above makes very wet soil slower than its table says.
+- This is a toy, and no guide to real soil. The curves are drawn by hand.
 
 ## The code
 Everything is in site/src. Start with rules/flow.stet and rules/bed.stet.

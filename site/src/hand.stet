@@ -53,8 +53,8 @@ pub fn Hand.move(edit self, edit garden: Garden, tool: Tool, to: Vec2) {
   }
 }
 
-// Where a key takes the hand. It starts among the roots, and keeps to the planters that are in view.
-// It stays off the middle of a cell, where neither of the lines between columns would be nearer.
+// Where a key takes the hand. It starts among the roots, and keeps to the planters in view. It
+// stays off the middle of a cell, where neither of the lines between columns would be nearer.
 pub fn Hand.nudged(self, offset: Vec2, focus: PlanterId?) -> Vec2 {
   first = stage.corner_of(focus else 0) + vec2(0.25, 0.5)
   last = stage.corner_of(focus else (planter_count - 1)) + stage.planter_size - vec2(0.75, 0.5)

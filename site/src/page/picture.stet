@@ -9,8 +9,7 @@ import ./session
 
 type Device = pointer(id: Int) | keys
 
-// What's pressing the tool down. The gardener has one hand, so all else is ignored until it lets
-// go.
+// What's pressing the tool. The gardener has one hand, so all else is ignored until it lets go.
 var held_by: Device? = none
 
 fn is_heard(device: Device) -> Bool { (@held_by else device) == device }
