@@ -22,6 +22,16 @@ test "a can and a drip take the same from the barrel, and an unwatered planter t
   expect garden.barrel == 21_696 * milliliter
 }
 
+test "a can and a drip that change places at ten o'clock still get three days' ration each" {
+  set_time_limit(2m)
+  var garden = Garden.new([loam(:can), loam(:drip), loam(:hand)])
+  run(edit garden, 3 * steps_per_hour, ration: 450)
+  garden.water_by(0, :drip, 10)
+  garden.water_by(1, :can, 10)
+  run(edit garden, 69 * steps_per_hour, ration: 450)
+  expect received(garden) == [168 + 1350, 168 + 1350, 168].map(n => n * milliliter)
+}
+
 test "planters that are arranged alike turn out alike" {
   set_time_limit(2m)
   var garden = Garden.new([loam(:drip), loam(:can), loam(:drip)])
