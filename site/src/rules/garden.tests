@@ -1,3 +1,4 @@
+import random
 import ./grid { Column, Place }
 import ./pot
 import ./surface
@@ -30,6 +31,39 @@ test "a can and a drip that change places at ten o'clock still get three days' r
   garden.water_by(1, :can, 10)
   run(edit garden, 69 * steps_per_hour, ration: 450)
   expect received(garden) == [168 + 1350, 168 + 1350, 168].map(n => n * milliliter)
+}
+
+// A plain model of settling up, in nanoliters, at 450 mL a day. `had` is all that a planter has
+// been given, has turned down or has let lapse. This returns what's due in the next minute.
+fn settle_in_model(edit had: Int, method: Method, minute: Int) -> Int {
+  (pace, by_timetable) = match method {
+    :can => (7_500_000, minute / 4320 * 1_350_000_000 + min(minute % 4320 + 1, 180) * 7_500_000)
+    :pot => (3_750_000, minute / 1440 * 450_000_000 + min(minute % 1440 + 1, 120) * 3_750_000)
+    :drip | :hand => (312_500, (minute + 1) * 312_500)
+  }
+
+  amount = (by_timetable - had).clamp(0, pace)
+  had += amount
+  if method == :hand { 0 } else { amount }
+}
+
+test "however the methods change, each minute's water is what a plain model says" {
+  set_time_limit(2m)
+  minutes_apart = each(3, 40, 300, 1500)
+  var garden = Garden.new([loam(:can), loam(:drip), loam(:pot)])
+  var rng = random.new(minutes_apart), had = [0, 0, 0]
+  for minute in 0..7 * steps_per_day {
+    var expected = received(garden)
+    for id in 0..3 {
+      if rng.below(minutes_apart) == 0 { garden.water_by(id, Method.all[rng.below(4)], 10) }
+      due = settle_in_model(edit had[id], garden.planters[id].design.method, minute)
+      if garden.planters[id].wants_water() { expected[id] += due }
+      expect garden.is_watering(id) == (due > 0 and garden.planters[id].wants_water())
+    }
+
+    garden.step(450)
+    expect received(garden) == expected
+  }
 }
 
 test "planters that are arranged alike turn out alike" {

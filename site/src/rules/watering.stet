@@ -61,6 +61,22 @@ pub proof fn methods_are_due_the_same(method: Method, ration: Ration, days: Size
     == if method == :hand { 0 } else { days * ration * milliliter }
 }
 
+// All that's due from `time` on, to a planter that has each of these methods for one step.
+spec fn due_over(methods: [Method], ration: Ration, time: Int) -> Int {
+  method = methods.first() else return 0
+  due_in_first(time - clock.morning + 1, method, ration)
+    - due_in_first(time - clock.morning, method, ration)
+    + due_over(methods[1..], ration, time + 1)
+}
+
+// A planter is due exactly three days' ration in each round, even if its method changes at every
+// step, so long as it's never left to be watered by hand.
+pub proof fn a_round_is_three_days_ration(methods: [Method], ration: Ration, rounds: Size) {
+  require methods.size == 3 * steps_per_day and not methods.has(:hand)
+  claim due_over(methods, ration, clock.morning + rounds * 3 * steps_per_day)
+    == 3 * ration * milliliter
+}
+
 // The columns that the water falls on, from the first to the last.
 pub data Spray { first: Column, last: Column } where first <= last
 
