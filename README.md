@@ -10,9 +10,8 @@ It's written in Stet, and needs a browser that has WebGPU.
 
 ## Open questions for the owner
 1. **Should planters and the notebook be saved, and should a stroke have Undo?** Today the page only asks before discarding them, and a phone may close a tab without asking. Saving would also need a way to get an experiment's own planters back.
-2. **Should changing the method midway settle up the ration?** The can gives three days' ration in one morning, and nothing makes up for that. Switching just after it, can to drip gets 2,643 mL in those days and drip to can gets 56 mL, where either alone gets 1,350. The season's eight liters still hold. The alternative is a running balance for each planter.
-3. **Should full cells pass on pressure?** They don't, since the brief names only gravity and suction. So water never rises in a hollow from below: of two shafts joined at the bottom, one stays 14 cm deep and the other empty. Pressure would need a solver for the whole bed.
-4. **Is it all right that soaked soil strays from its table's speed?** With steps of a minute and the halving that's described below, a flooded bed of loam or sand passes a fifth of its table's rate, gravel three fifths, and clay half as much again. Their order is kept. Shorter steps would cost speed.
+2. **Should full cells pass on pressure?** They don't, since the brief names only gravity and suction. So water never rises in a hollow from below: of two shafts joined at the bottom, one stays 14 cm deep and the other empty. Pressure would need a solver for the whole bed.
+3. **Is it all right that soaked soil strays from its table's speed?** With steps of a minute and the halving that's described below, a flooded bed of loam or sand passes a fifth of its table's rate, gravel three fifths, and clay half as much again. Their order is kept. Shorter steps would cost speed.
 
 ## What you can do
 - Choose one of five experiments, such as whether gravel really helps a pot to drain.
@@ -25,6 +24,14 @@ A day takes 24 seconds, or 2 at top speed. Without a mouse, Tab to the picture, 
 
 ## The rules
 A planter is 36 by 34 cells, and water is counted in whole nanoliters. Air and terracotta are materials like the soils, so puddles and the clay pot follow the same rule of flow. Perched water has no rule of its own either.
+
+### The ration
+The ration is settled up in rounds of three days, which start at 07:00 on days 1, 4, 7 and so on. So a change of method, by menu or by tool, neither gains nor loses water.
+- A planter that's ahead of its new method's timetable gets nothing until that has caught up.
+- One that's behind is made up straight away, at the pace at which its new method pours.
+- On By hand, the ration lapses at a drip's pace, once anything that was had in advance has run out.
+- Water that has lapsed, or that a full pot or a brimming planter turned down, isn't made up. Pouring by hand doesn't count toward the ration.
+- A new season starts with nobody ahead or behind.
 
 ### What's proved
 These hold whatever the gardener does.
@@ -40,7 +47,7 @@ The water:
 
 The comparison:
 - **Planters don't affect each other.** A step leaves each one just as it would if the other two weren't there. Painting, pouring on or changing the watering of one leaves the other two as they were, and a dragged dripper changes only the planter where it was pressed. (garden.stet, hand.stet)
-- **The timetable is fair.** At the end of every third day, the can, the drip and the pot have been due exactly the same water, if the ration and the methods weren't changed. A step gives a planter no more than is due, and a dead plant nothing. A living plant's can or drip gives all that's due, unless its share has run out or water stands to the rim somewhere in its planter. Judging when a pot is full is only tested. (watering.stet, garden.stet)
+- **The timetable is fair.** With the slider left alone and no time on By hand, a planter is due exactly three days' ration in each round, however often its method changes. Every round starts with nobody ahead or behind, and pouring, painting or changing the method uses none of the ration. A planter whose method never changes is due just what its timetable gives at each step, wherever the slider goes. A step gives a planter no more than is due, and a dead plant nothing. A living plant's can or drip gives all that's due, unless its share has run out or water stands to the rim somewhere in its planter. Judging when a pot is full is only tested. (watering.stet, planter.stet, garden.stet)
 - **Healthy days have really passed.** They're counted ten minutes at a time, whenever a plant is thriving at the end of those minutes. They never exceed the season's time and never go down, and nothing about a dead plant ever changes. (plant.stet, garden.stet)
 - **Replant keeps your arrangement.** A bed's materials are always those of its design, and replanting keeps every cell's material and each way of watering. (planter.stet, world.stet)
 - **Each planter's figures are its own.** Those that are worked out for its card and its row in the notebook come from its own bed and plant. Losses are rounded down to a milliliter, and stored water is within 3 mL. Each of the barrel's four figures is the sum of the planters', and with what's left they add up to the 24 liters. (ledger.stet, report.stet, results.stet)
@@ -51,6 +58,7 @@ A step of the garden is proved to end, and seeping and draining never to panic. 
 
 These are only tested:
 - How fast water moves, and that finer soil pulls harder.
+- When in a round a planter is held back or made up, and how fast the ration lapses on By hand. A plain model checks those minute by minute.
 - Where poured water lands, that it goes into the column that was chosen for it, and how much evaporates or is drunk.
 - Which cells a stroke or a pot changes, and which planter the pointer is over.
 - That a season that's left to its timetable ends the same, to the nanoliter, at 1×, 4× and 12× and from 20 to 500 frames a second, and that the clock keeps to its speed.
@@ -58,6 +66,9 @@ These are only tested:
 - That a notebook row names what its plant lived with, that the keys do what the pointer does, and that the page asks before discarding your work.
 - How roots grow, when a plant thirsts, drowns, recovers or dies, and that each experiment shows what it says it will.
 - The rest of the page's text, and the picture. Tests read pixels for the soils, wet fronts, puddles, roots, leaves, fruit, barrel, pot, cans, hose, bowls, lamps and lens. For motes, drips, vapor, flowers and fireflies they check only the shapes that are sent to be drawn. A butterfly's flight isn't tested.
+
+## Limits
+- The ration slider alters only water that's still to come, and nothing is made up or held back for it. So moving it midway can leave the planters with different amounts: a can that has poured keeps its three days at the old ration, while a drip goes on at the new one. Being ahead or behind is counted in days' ration, and not in milliliters.
 
 ## Where the brief was silent
 - A pot takes only as much of its ration as it has room for, and a dead plant isn't watered. The rest stays in that planter's share, and water that you pour by hand comes out of the same share.

@@ -52,4 +52,9 @@ test "over a whole season, the mulched pot wins and the gravel layer comes last"
   healthy = garden.planters.map(planter => planter.plant.healthy_steps())
   expect garden.is_over() and garden.barrel == 0
   expect healthy[0] + 2 * steps_per_day < healthy[1] and healthy[1] + 2 * steps_per_day < healthy[2]
+
+  // No method was changed, so settling up the ration mustn't move a nanoliter.
+  expect healthy == [19_690, 27_660, 37_550]
+  expect garden.planters.map(planter => planter.bed.drunk)
+    == [4_151_932_820, 5_299_022_522, 7_257_697_799]
 }

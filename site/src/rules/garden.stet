@@ -27,6 +27,8 @@ pub type Garden {
   claim every id in 0..planter_count { @planters[id].bed.received <= share }
   // No diary is ahead of the clock, and a living plant's is less than a turn behind it.
   claim every id in 0..planter_count { keeps_time(@planters[id].plant, @time - clock.morning) }
+  // Nobody starts a season or a round ahead or behind.
+  claim every id in 0..planter_count { watering.keeps_to_round(@planters[id].portions_used, @time) }
 
 spec fn keeps_time(plant: Plant, elapsed: Int) -> Bool {
   0 <= elapsed
@@ -96,13 +98,16 @@ pub fn Garden.water(edit self, id: PlanterId, spray: Spray, amount: Size) {
   claim differs_only_in(self, old self, id)
   claim identical(@planters[id].plant, (old @planters)[id].plant)
 
+  // Pouring doesn't count toward the ration.
+  claim @planters[id].portions_used == (old @planters)[id].portions_used
+
   @barrel -= @planters[id].water(spray, min(amount, @share_left(id)))
 }
 
 // Whether the timetable has water going into this planter now.
 pub fn Garden.is_watering(self, id: PlanterId) -> Bool {
   planter = @planters[id]
-  watering.progress(planter.design.method, @time) is not none
+  watering.is_due(planter.design.method, planter.portions_used, @time)
     and planter.wants_water()
     and @share_left(id) > 0
 }
@@ -138,13 +143,13 @@ pub fn Garden.step(edit self, ration: Ration) {
 
 // It was given no more than its ration made due at this time, and nothing if its plant was dead.
 spec fn is_within_ration(planter: Planter, earlier: Planter, ration: Ration, time: Int) -> Bool {
-  due = if earlier.plant.is_alive() { watering.due(earlier.design.method, ration, time) } else { 0 }
+  due = if earlier.plant.is_alive() { earlier.due(ration, time) } else { 0 }
   0 <= planter.bed.received - earlier.bed.received <= due
 }
 
 fn Garden.water_by_timetable(edit self, id: PlanterId, ration: Ration) {
   spec before = (old @planters)[id]
-  spec due = watering.due(before.design.method, ration, old @time)
+  spec due = before.due(ration, old @time)
   claim differs_only_in(self, old self, id) and identical(@planters[id].plant, before.plant)
   claim identical(@planters[id], watered_alone(before, ration, @time))
   claim is_within_ration(@planters[id], before, ration, @time)
@@ -155,18 +160,14 @@ fn Garden.water_by_timetable(edit self, id: PlanterId, ration: Ration) {
   }
 
   if not @is_watering(id) { return }
-  design = @planters[id].design
-  @water(id, watering.spray(design, @time), watering.due(design.method, ration, @time))
+  @water(id, watering.spray(@planters[id].design, @time), @planters[id].due(ration, @time))
 }
 
 // These two say what a step does to one planter, with no garden around it. Only claims use them.
 fn watered_alone(take planter: Planter, ration: Ration, time: Int) -> Planter {
   (method, left) = (planter.design.method, share - planter.bed.received)
-  if watering.progress(method, time) is not none and planter.wants_water() and left > 0 {
-    _ = planter.water(
-      watering.spray(planter.design, time),
-      min(watering.due(method, ration, time), left),
-    )
+  if watering.is_due(method, planter.portions_used, time) and planter.wants_water() and left > 0 {
+    _ = planter.water(watering.spray(planter.design, time), min(planter.due(ration, time), left))
   }
 
   planter

@@ -1,4 +1,5 @@
 import random
+import ./experiments { Experiment }
 import ./grid { Column, Place }
 import ./pot
 import ./surface
@@ -31,6 +32,106 @@ test "a can and a drip that change places at ten o'clock still get three days' r
   garden.water_by(1, :can, 10)
   run(edit garden, 69 * steps_per_hour, ration: 450)
   expect received(garden) == [168 + 1350, 168 + 1350, 168].map(n => n * milliliter)
+}
+
+fn three_ways() -> Garden {
+  Garden.new(Experiment.three_ways.arrangements().map(one => one.design))
+}
+
+fn at(day: Int, hour: Int, minute: Int = 0) -> Int {
+  (day - 1) * steps_per_day + hour * steps_per_hour + minute
+}
+
+// Runs until `time`, and returns the milliliters that each planter was given on the way.
+fn given_until(edit garden: Garden, time: Int, ration: Ration = 450) -> List<F64> {
+  before = received(garden)
+  run(edit garden, time - garden.time, ration)
+  List.filled_by(3, id => F64(received(garden)[id] - before[id]) / milliliter)
+}
+
+// The same for what one planter was due, since a pot may turn some of that down.
+fn due_until(edit garden: Garden, id: PlanterId, time: Int, ration: Ration = 450) -> F64 {
+  var due = 0
+  while garden.time < time {
+    due += garden.planters[id].due(ration, garden.time)
+    garden.step(ration)
+  }
+
+  F64(due) / milliliter
+}
+
+test "a can that follows a drip makes up the round at once, at its usual pace" {
+  set_time_limit(2m)
+  var garden = three_ways()
+  expect given_until(edit garden, at(1, 10))[1] == 56.25
+  garden.water_by(1, :can, 15)
+  expect given_until(edit garden, at(1, 12, minute: 52))[1] == 1290.0
+  expect given_until(edit garden, at(1, 12, minute: 53))[1] == 3.75
+  expect given_until(edit garden, at(4, 7))[1] == 0.0
+  expect given_until(edit garden, at(4, 10))[1] == 1350.0
+}
+
+test "a drip that follows a can waits until its timetable has caught up" {
+  set_time_limit(2m)
+  (hour, had, day) = each((10, 1350.0, 4), (8, 450.0, 2))
+  var garden = three_ways()
+  expect given_until(edit garden, at(1, hour))[0] == had
+  garden.water_by(0, :drip, 15)
+  expect given_until(edit garden, at(day, 7))[0] == 0.0 and garden.is_watering(0)
+  expect given_until(edit garden, at(4, 7))[0] == 1350.0 - had
+}
+
+test "a pot that follows half a can is due the other half, on its own mornings" {
+  set_time_limit(2m)
+  var garden = three_ways()
+  expect given_until(edit garden, at(1, 8, minute: 30))[0] == 675.0
+  garden.water_by(0, :pot, 15)
+  times = [at(2, 8), at(2, 9), at(3, 7), at(3, 9), at(4, 7)]
+  expect times.map(time => due_until(edit garden, 0, time)) == [0.0, 225.0, 0.0, 450.0, 0.0]
+}
+
+test "by hand, the ration lapses at a drip's pace once its advance has run out" {
+  set_time_limit(2m)
+  (hour, had, made_up) = each((7, 0.0, 900.0), (10, 1350.0, 0.0))
+  var garden = three_ways()
+  expect given_until(edit garden, at(1, hour))[0] == had
+  garden.water_by(0, :hand, 15)
+  expect given_until(edit garden, at(2, 7))[0] == 0.0
+
+  // What she pours herself doesn't count.
+  garden.water(0, Spray.around(18, 4), 100 * milliliter)
+  garden.water_by(0, :can, 15)
+  expect given_until(edit garden, at(2, 9))[0] == made_up
+  expect given_until(edit garden, at(4, 7))[0] == 0.0 and garden.is_watering(0)
+}
+
+test "the slider alters only water that's still to come" {
+  set_time_limit(2m)
+  var garden = three_ways()
+  _ = given_until(edit garden, at(1, 10))
+  expect due_until(edit garden, 2, at(4, 7), ration: 200) == 400.0
+  given = List.filled_by(3, id => received(garden)[id] - received(three_ways())[id])
+  expect given == [1_350_000_000, 631_250_000, 850_000_000]
+}
+
+test "nothing is made up or held back for the slider when the method changes too" {
+  set_time_limit(2m)
+  ration = each(240, 720)
+  var garden = three_ways()
+  _ = given_until(edit garden, at(1, 8))
+  garden.water_by(0, :drip, 15)
+  garden.water_by(1, :can, 15)
+
+  // They've had one day's ration and one hour's, and the rest of the round is at the new rate.
+  expect given_until(edit garden, at(4, 7), ration)[..2] == [F64(ration * 2), F64(ration * 71 / 24)]
+}
+
+test "what a full pot turns down isn't made up by the can" {
+  set_time_limit(2m)
+  var garden = Garden.new(List.filled(3, Design.new(:pot, 10, _ => :clay)))
+  expect given_until(edit garden, at(2, 9), ration: 800)[0] < 1400.0
+  garden.water_by(0, :can, 10)
+  expect due_until(edit garden, 0, at(4, 7), ration: 800) == 800.0
 }
 
 // A plain model of settling up, in nanoliters, at 450 mL a day. `had` is all that a planter has

@@ -10,7 +10,7 @@ import ./roots
 import ./soil { Material }
 import ./surface
 import ./units { milliliter, steps_per_day }
-import ./watering { Spray }
+import ./watering { Ration, Spray }
 
 // Wet, bare soil loses four millimeters a day, which is this much from each column.
 const daily_evaporation: F32 = 4 * milliliter
@@ -19,7 +19,13 @@ const daily_evaporation: F32 = 4 * milliliter
 const soaking = 3 * milliliter
 const root_ball_radius: F32 = 6
 
-pub type Planter { pub readonly design: Design, pub readonly bed: Bed, pub readonly plant: Plant }
+// `portions_used` is how far it has got through its ration, as watering.stet counts that.
+pub type Planter {
+  pub readonly design: Design,
+  pub readonly bed: Bed,
+  pub readonly plant: Plant,
+  pub readonly portions_used: Size = 0,
+}
   // The design describes the bed, so a new bed that's made from it has the same materials.
   claim is_laid_out(@bed, @design)
 
@@ -28,7 +34,7 @@ spec fn is_laid_out(bed: Bed, design: Design) -> Bool {
 }
 
 pub fn Planter.new(take design: Design) -> Planter {
-  claim result.design == old design and result.bed.received == 0
+  claim result.design == old design and result.bed.received == 0 and result.portions_used == 0
   claim result.plant.is_alive() and result.plant.age() == 0
 
   bed = Bed.new(List.filled_by(cell_count, place => design.material_at(place)))
@@ -65,6 +71,10 @@ pub fn Planter.water(edit self, spray: Spray, amount: Size) -> Size {
   used
 }
 
+pub fn Planter.due(self, ration: Ration, time: Int) -> Size {
+  watering.due(@design.method, ration, @portions_used, time)
+}
+
 // The gardener doesn't water a dead plant, or fill a pot past its neck.
 pub fn Planter.wants_water(self) -> Bool {
   claim if result { @plant.is_alive() }
@@ -77,6 +87,8 @@ pub fn Planter.wants_water(self) -> Bool {
 
 pub fn Planter.step(edit self, time: Int) {
   claim @bed.received == old @bed.received and @design == old @design
+  claim @portions_used
+    == old @portions_used + watering.portions_due(@design.method, old @portions_used, time)
   claim never uses Bed.refill
   claim Bed.seep.calls.size == 1 and Bed.drain.calls.size == 1
   claim if old @plant.is_alive() and (time + 1) % steps_per_turn == 0 {
@@ -85,6 +97,8 @@ pub fn Planter.step(edit self, time: Int) {
     identical(@plant, old @plant) and @bed.drunk == old @bed.drunk
   }
 
+  // This step's portions are used up whether or not their water went in.
+  @portions_used += watering.portions_due(@design.method, @portions_used, time)
   @bed.seep()
   @bed.drain()
   demand = daily_evaporation * clock.drying_power(time) / steps_per_day
@@ -112,9 +126,12 @@ pub fn Planter.water_by(edit self, method: Method, x: Int) {
   follow_design(edit @bed, @design)
 }
 
-// The plant is as it was, each cell has kept all the water that fits, and the rest has drained.
+// The plant and its ration are as they were, each cell has kept all the water that fits, and the
+// rest has drained.
 pub spec fn is_only_rearranged(planter: Planter, earlier: Planter) -> Bool {
-  identical(planter.plant, earlier.plant) and has_kept_what_fits(planter.bed, earlier.bed)
+  identical(planter.plant, earlier.plant)
+    and planter.portions_used == earlier.portions_used
+    and has_kept_what_fits(planter.bed, earlier.bed)
 }
 
 fn follow_design(edit bed: Bed, design: Design) {

@@ -1,19 +1,32 @@
-fn total(method: Method, ration: Ration, from: Int, steps: Int) -> Int {
-  List.filled_by(steps, k => Int(due(method, ration, clock.morning + from + k))).sum()
+// What's due in a season's first `steps`.
+fn total(method: Method, ration: Ration, steps: Int) -> Int {
+  var water = 0, used = 0
+  for time in clock.morning..clock.morning + steps {
+    water += due(method, ration, used, time)
+    used += portions_due(method, used, time)
+  }
+
+  water
 }
 
 test "over three days, every method is due exactly the same water" (ration: Ration) {
   for method in [Method.can, :drip, :pot] {
-    expect total(method, ration, 0, 3 * steps_per_day) == 3 * ration * milliliter
+    expect total(method, ration, 3 * steps_per_day) == 3 * ration * milliliter
   }
 
-  expect total(:hand, ration, 0, 3 * steps_per_day) == 0
+  expect total(:hand, ration, 3 * steps_per_day) == 0
 }
 
 test "the can gives it all on the first morning, and the drip a little each hour" {
-  expect total(:can, 240, 0, 3 * steps_per_hour) == 720 * milliliter
-  expect total(:pot, 240, 0, 3 * steps_per_hour) == 240 * milliliter
-  expect total(:drip, 240, 0, 3 * steps_per_hour) == 30 * milliliter
+  expect total(:can, 240, 3 * steps_per_hour) == 720 * milliliter
+  expect total(:pot, 240, 3 * steps_per_hour) == 240 * milliliter
+  expect total(:drip, 240, 3 * steps_per_hour) == 30 * milliliter
+}
+
+test "the can swings the same way whenever it pours" {
+  swing = List.filled_by(3 * steps_per_hour, k => can_x(clock.morning + k))
+  expect swing.any(x => x < 8.1) and swing.any(x => x > 27.9)
+  expect List.filled_by(swing.size, k => can_x(clock.morning + steps_per_day + k)) == swing
 }
 
 expect Spray.around(10, 1) == Spray { first: 9, last: 10 }
