@@ -27,7 +27,7 @@ A planter is 36 by 34 cells, and water is counted in whole nanoliters. Air and t
 
 ### The ration
 The ration is settled up in rounds of three days, which start at 07:00 on days 1, 4, 7 and so on. So a change of method, by menu or by tool, neither gains nor loses water.
-- A planter that's ahead of its new method's timetable gets nothing until that has caught up.
+- A planter that's ahead of its new method's timetable gets nothing until that has caught up. Meanwhile no can or drop is drawn, and its card says when watering resumes. The card leaves that out if it won't resume: on By hand, for a dead plant, or once the share has run out.
 - One that's behind is made up straight away, at the pace at which its new method pours.
 - On By hand, the ration lapses at a drip's pace, once anything that was had in advance has run out.
 - Water that has lapsed, or that a full pot or a brimming planter turned down, isn't made up. Pouring by hand doesn't count toward the ration.
@@ -47,7 +47,7 @@ The water:
 
 The comparison:
 - **Planters don't affect each other.** A step leaves each one just as it would if the other two weren't there. Painting, pouring on or changing the watering of one leaves the other two as they were, and a dragged dripper changes only the planter where it was pressed. (garden.stet, hand.stet)
-- **The timetable is fair.** With the slider left alone and no time on By hand, a planter is due exactly three days' ration in each round, however often its method changes. Every round starts with nobody ahead or behind, and pouring, painting or changing the method uses none of the ration. A planter whose method never changes is due just what its timetable gives at each step, wherever the slider goes. A step gives a planter no more than is due, and a dead plant nothing. A living plant's can or drip gives all that's due, unless its share has run out or water stands to the rim somewhere in its planter. Judging when a pot is full is only tested. (watering.stet, planter.stet, garden.stet)
+- **The timetable is fair.** With the slider left alone and no time on By hand, a planter is due exactly three days' ration in each round, however often its method changes. Every round starts with nobody ahead or behind, and pouring, painting or changing the method uses none of the ration. A planter whose method never changes is due just what its timetable gives at each step, wherever the slider goes. The time that's worked out for watering to resume is the first minute at which any water is due. A step gives a planter no more than is due, and a dead plant nothing. A living plant's can or drip gives all that's due, unless its share has run out or water stands to the rim somewhere in its planter. Judging when a pot is full is only tested. (watering.stet, planter.stet, garden.stet)
 - **Healthy days have really passed.** They're counted ten minutes at a time, whenever a plant is thriving at the end of those minutes. They never exceed the season's time and never go down, and nothing about a dead plant ever changes. (plant.stet, garden.stet)
 - **Replant keeps your arrangement.** A bed's materials are always those of its design, and replanting keeps every cell's material and each way of watering. (planter.stet, world.stet)
 - **Each planter's figures are its own.** Those that are worked out for its card and its row in the notebook come from its own bed and plant. Losses are rounded down to a milliliter, and stored water is within 3 mL. Each of the barrel's four figures is the sum of the planters', and with what's left they add up to the 24 liters. (ledger.stet, report.stet, results.stet)
@@ -58,7 +58,7 @@ A step of the garden is proved to end, and seeping and draining never to panic. 
 
 These are only tested:
 - How fast water moves, and that finer soil pulls harder.
-- When in a round a planter is held back or made up, and how fast the ration lapses on By hand. A plain model checks those minute by minute.
+- When in a round a planter that's behind is made up, and how fast the ration lapses on By hand. A plain model checks those minute by minute.
 - Where poured water lands, that it goes into the column that was chosen for it, and how much evaporates or is drunk.
 - Which cells a stroke or a pot changes, and which planter the pointer is over.
 - That a season that's left to its timetable ends the same, to the nanoliter, at 1×, 4× and 12× and from 20 to 500 frames a second, and that the clock keeps to its speed.

@@ -1,5 +1,5 @@
 import shading { vec2 }
-import test_tabs { css, open_blank_tab, wait }
+import test_tabs { css, open_blank_tab, role, wait }
 import ./controls { Tool }
 import ./pictures {
   color_at, color_near, colors_along, figures, in_planter, look, mean_color, on_canvas, open_garden,
@@ -92,6 +92,28 @@ test "cans pour in the morning and are then put away, while the drip line stays"
   expect not color_at(tab, can_body).is_red()
   expect color_at(tab, in_planter(1, -2.2, 2)).brightness() < 70
   expect color_at(tab, in_planter(0, -2.2, 2)).brightness() > 100
+}
+
+test "a can is drawn while it makes up a ration, and goes as soon as its planter is ahead" {
+  set_time_limit(8m)
+  tab = open_garden()
+  wait(4s)
+
+  // It's 11:00, and the second planter has only had a drip. At 11:30 the can is over its stem.
+  tab.type("Watering for planter 2", "Can")
+  wait(500ms)
+  tab.click("Pause")
+  look(tab)
+  (can_body, box) = (in_planter(1, 30, -11), tab.bounding_box(css("canvas")))
+  expect color_at(tab, can_body).is_red()
+
+  // The card's note mustn't move the picture under the tool.
+  tab.click(role(:button, "Drip"))
+  point_at(tab, in_planter(1, 5, 10))
+  tab.pointer_down()
+  look(tab)
+  expect tab.has_text(css("#planter-2"), "Watered ahead") and not color_at(tab, can_body).is_red()
+  expect tab.bounding_box(css("canvas")) == box
 }
 
 test "a browser with no GPU is told why there's no picture" {
@@ -252,6 +274,10 @@ test "the page fits a phone, and starts there with a close look at one planter" 
 test "the page fits windows from a small phone's up, whichever hint it shows" {
   set_time_limit(8m)
   tab = open_without_picture()
+  tab.type("Watering for planter 1", "Drip")
+  tab.click("Pause")
+  wait(100ms)
+  expect tab.has_text(css("#planter-1"), "Watered ahead")
   for width in [320, 341, 360, 641, 901, 1120, 1181] {
     tab.resize(width, 700)
     for tool in Tool.all {

@@ -13,11 +13,12 @@ import ./rules/soil
 import ./rules/units { cell_height, steps_per_day }
 
 // `title` and `method` are as the planter is now. The two lists are all that its plant has lived
-// with, and are empty until some time has passed.
+// with, and are empty until some time has passed. `resumes_at` is none unless it was watered ahead.
 pub data Standing {
   key id: PlanterId,
   title: Text,
   method: Method,
+  resumes_at: Int?,
   soils_had: List<Text>,
   methods_had: List<Method>,
   condition: Condition,
@@ -77,6 +78,7 @@ pub fn Report.of(
 
 pub fn standings_in(garden: Garden, histories: [History]) -> List<Standing> {
   claim describes(result, garden)
+  claim every id, standing in result { standing.resumes_at == garden.resumes_at(id) }
 
   ledger = Ledger.of(garden)
   List.filled_by(garden.planters.size, id => {
@@ -85,6 +87,7 @@ pub fn standings_in(garden: Garden, histories: [History]) -> List<Standing> {
       id,
       title: history.title_of(planter.design),
       method: planter.design.method,
+      resumes_at: garden.resumes_at(id),
       soils_had: history.soils,
       methods_had: history.methods,
       condition: planter.plant.condition(),

@@ -35,6 +35,7 @@ test "the notebook shows the same healthy days as the card does, however long th
       id: 0,
       title: "Loam",
       method: :can,
+      resumes_at: none,
       soils_had: ["Loam"],
       methods_had: [:can],
       condition: :thriving,

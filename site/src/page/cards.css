@@ -1,6 +1,6 @@
 /* The cards are as wide as the stage above them, so that each stands under its own bay. */
 .cards { display: grid; grid-template-columns: repeat(4, 1fr); width: var(--stage-width); max-width: 100%; margin-inline: auto; }
-section { display: grid; grid-template-columns: minmax(0, 1fr); align-content: space-between; gap: 0.3rem; min-width: 0; padding: 0.6rem 0.9rem; }
+section { position: relative; display: grid; grid-template-columns: minmax(0, 1fr); align-content: space-between; gap: 0.3rem; min-width: 0; padding: 0.6rem 0.9rem; }
 section + section { border-inline-start: 1px solid var(--border); }
 header { display: flex; align-items: baseline; justify-content: space-between; gap: 0.5rem; }
 h2 { margin: 0; overflow: hidden; font-family: var(--font-heading); font-size: 1.1rem; text-overflow: ellipsis; white-space: nowrap; }
@@ -18,6 +18,13 @@ p { margin: 0; color: var(--muted-foreground); font-size: 0.8rem; }
 .strip i { background: var(--tone); }
 .diary { flex: 1; height: 0.35rem; }
 
+.ahead { padding: 0.1rem 0.5rem; border-radius: var(--radius); background: color-mix(in oklab, #3b94cc 18%, var(--background)); color: var(--foreground); text-align: center; }
+
+/* It stands on top of its card, since a taller card would move the picture under the tool. */
+@media (width > 900px) {
+  .ahead { position: absolute; inset: auto 0.25rem 100%; padding-inline: 0; border-end-start-radius: 0; border-end-end-radius: 0; pointer-events: none; }
+}
+
 .books { display: grid; gap: 0.2rem; }
 .books p { text-align: end; }
 dl { display: flex; justify-content: space-between; gap: 0.3rem; margin: 0; font-size: 0.8rem; line-height: 1.25; }
@@ -34,7 +41,7 @@ dd { margin: 0 0 0 0.8em; font-weight: 600; }
 @media (901px <= width < 1120px) {
   section { padding-inline: 0.5rem; }
   h2 { font-size: 1rem; }
-  dl { font-size: 0.72rem; }
+  dl, .ahead { font-size: 0.72rem; }
 }
 
 @media (max-width: 900px) {

@@ -1,5 +1,6 @@
 // The cards under the picture: one for the barrel, and one for each planter.
 import ../report { Report, Standing }
+import ../rules/clock
 import ../rules/design { Method }
 import ../rules/garden { harvest, share }
 import ../rules/ledger { Account, Ledger }
@@ -63,6 +64,9 @@ view PlanterCard(standing: Standing, span: Int) {
         for method in Method.all { <option value={method.name}>{method.label}</option> }
       </select>
     </div>
+    if standing.resumes_at is some(time) {
+      <p class="ahead">"Watered ahead. Resumes {clock.describe_to_the_minute(time)}"</p>
+    }
     <Books account={standing.account} supply={share / milliliter}/>
   </section>
 }

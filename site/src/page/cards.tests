@@ -69,6 +69,27 @@ test "replanting refills the barrel, and keeps the ration and each way of wateri
     == ["= 168 of 8,000 mL", "= 768 of 8,000 mL", "= 347 of 8,000 mL"]
 }
 
+test "a card says that its planter was watered ahead, and to the minute when watering resumes" {
+  set_time_limit(2m)
+  tab = open_without_picture()
+  for button in ["Pause", "Replant", "1×"] { tab.click(button) }
+  wait(1100ms)
+  tab.click("Pause")
+
+  // In 66 minutes the can has given what a drip would in 26 hours and 24 minutes.
+  expect tab.count(css(".ahead")) == 0
+  for (method, note) in [("Drip", "Day 2, 09:24"), ("Clay pot", "Day 2, 07:12")] {
+    tab.type("Watering for planter 1", method)
+    wait(100ms)
+    expect tab.texts(css("#planter-1 .ahead")) == ["Watered ahead. Resumes {note}"]
+    expect tab.count(css(".ahead")) == 1
+  }
+
+  tab.click("Replant")
+  wait(100ms)
+  expect tab.count(css(".ahead")) == 0
+}
+
 test "a bar's length is its part of the supply, and a diary's is its part of the season" {
   set_time_limit(2m)
   tab = open_without_picture()

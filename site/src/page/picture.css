@@ -11,6 +11,11 @@ canvas:focus-visible { outline: 3px solid var(--primary); outline-offset: -3px; 
 #keys { display: none; position: absolute; bottom: 0.5rem; left: 0.9rem; margin: 0 0.9rem 0 0; padding: 0.2rem 0.6rem; border-radius: var(--radius); background: var(--background); font-size: 0.9rem; pointer-events: none; }
 canvas:focus-visible + #keys { display: block; }
 
+/* This leaves room for the note that stands on a card. */
+@media (width > 900px) {
+  #keys { bottom: 1.8rem; }
+}
+
 .views { position: absolute; top: 0.6rem; right: 0.9rem; display: grid; gap: 0.3rem; }
 .views button { height: 1.9rem; min-height: 0; font-size: 0.9rem; }
 .legend { display: grid; margin: 0; overflow: hidden; border-radius: var(--radius); color: #10200f; font-size: 0.85rem; text-align: center; }

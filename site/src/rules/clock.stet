@@ -14,9 +14,12 @@ pub fn day(time: Int) -> Int { time / steps_per_day + 1 }
 
 pub fn hour(time: Int) -> F32 { F32(time % steps_per_day) / steps_per_hour }
 
-pub fn describe(time: Int) -> Text {
-  "Day {day(time)}, {(time % steps_per_day / steps_per_hour).zero_pad(2)}:00"
+pub fn describe_to_the_minute(time: Int) -> Text {
+  (hours, minutes) = (time % steps_per_day / steps_per_hour, time % steps_per_hour)
+  "Day {day(time)}, {hours.zero_pad(2)}:{minutes.zero_pad(2)}"
 }
+
+pub fn describe(time: Int) -> Text { describe_to_the_minute(time - time % steps_per_hour) }
 
 // How far the sun has gone, from 0.0 at sunrise to 1.0 at sunset. At night it's outside that range.
 pub fn sun_progress(time: Int) -> F32 { (hour(time) - sunrise) / hours_of_sun }
@@ -25,6 +28,7 @@ pub fn sun_progress(time: Int) -> F32 { (hour(time) - sunrise) / hours_of_sun }
 pub fn drying_power(time: Int) -> F32 { 0.1 + 2 * max((sun_progress(time) * F32(pi)).sin(), 0) }
 
 expect describe(morning) == "Day 1, 07:00" and describe(2 * steps_per_day - 1) == "Day 2, 23:00"
+expect describe_to_the_minute(steps_per_day + morning + 5) == "Day 2, 07:05"
 
 test "the air is thirstiest at one in the afternoon, and its average is 1" {
   expect drying_power(13 * steps_per_hour).is_near(2.1, 0.001) and drying_power(0) == 0.1

@@ -112,6 +112,13 @@ pub fn Garden.is_watering(self, id: PlanterId) -> Bool {
     and @share_left(id) > 0
 }
 
+// When a planter that was watered ahead gets its next water. It's none if there's no more to come.
+pub fn Garden.resumes_at(self, id: PlanterId) -> Int? {
+  planter = @planters[id]
+  if not planter.plant.is_alive() or @share_left(id) == 0 { return none }
+  watering.resumes_at(planter.design.method, planter.portions_used, @time)
+}
+
 pub fn Garden.step(edit self, ration: Ration) {
   claim terminates
   claim @time == old @time + 1

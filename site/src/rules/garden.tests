@@ -77,7 +77,12 @@ test "a drip that follows a can waits until its timetable has caught up" {
   var garden = three_ways()
   expect given_until(edit garden, at(1, hour))[0] == had
   garden.water_by(0, :drip, 15)
-  expect given_until(edit garden, at(day, 7))[0] == 0.0 and garden.is_watering(0)
+  while garden.time < at(day, 7) {
+    expect [0, 1, 2].map(id => garden.resumes_at(id)) == [some(at(day, 7)), none, none]
+    expect given_until(edit garden, garden.time + 1)[0] == 0.0
+  }
+
+  expect garden.is_watering(0) and garden.resumes_at(0) is none
   expect given_until(edit garden, at(4, 7))[0] == 1350.0 - had
 }
 
@@ -86,6 +91,7 @@ test "a pot that follows half a can is due the other half, on its own mornings" 
   var garden = three_ways()
   expect given_until(edit garden, at(1, 8, minute: 30))[0] == 675.0
   garden.water_by(0, :pot, 15)
+  expect garden.resumes_at(0) == at(2, 8)
   times = [at(2, 8), at(2, 9), at(3, 7), at(3, 9), at(4, 7)]
   expect times.map(time => due_until(edit garden, 0, time)) == [0.0, 225.0, 0.0, 450.0, 0.0]
 }
@@ -132,6 +138,29 @@ test "what a full pot turns down isn't made up by the can" {
   expect given_until(edit garden, at(2, 9), ration: 800)[0] < 1400.0
   garden.water_by(0, :can, 10)
   expect due_until(edit garden, 0, at(4, 7), ration: 800) == 800.0
+}
+
+test "watering isn't said to resume by hand, after the last of a share, or for a dead plant" {
+  set_time_limit(2m)
+  var garden = Garden.new(List.filled(3, Design.new(:can, 15, _ => :gravel)))
+  run(edit garden, 3 * steps_per_hour)
+  for id, method in [Method.hand, :drip, :drip] { garden.water_by(id, method, 15) }
+  expect [0, 1, 2].map(id => garden.resumes_at(id)) == [none, some(at(4, 7)), some(at(4, 7))]
+
+  while garden.share_left(1) > 0 {
+    garden.water(1, Spray.around(18, 12), 30 * milliliter)
+    garden.step(300)
+  }
+
+  expect garden.resumes_at(1) is none and garden.resumes_at(2) == at(4, 7)
+
+  // The third is left dry, and then given a can and a drip in turn on the first morning of a round.
+  garden.water_by(2, :hand, 15)
+  run(edit garden, at(7, 7) - garden.time)
+  garden.water_by(2, :can, 15)
+  run(edit garden, steps_per_hour)
+  garden.water_by(2, :drip, 15)
+  expect not garden.planters[2].plant.is_alive() and garden.resumes_at(2) is none
 }
 
 // A plain model of settling up, in nanoliters, at 450 mL a day. `had` is all that a planter has

@@ -59,6 +59,18 @@ pub fn is_due(method: Method, used: Int, time: Int) -> Bool {
   method != :hand and portions_due(method, used, time) > 0
 }
 
+// When a planter that's ahead of its method's timetable is next due water, or none if it isn't ahead.
+pub fn resumes_at(method: Method, used: Size, time: Int) -> Int? {
+  claim (result is not none) == (method != :hand and used > used_in_first(time - clock.morning, method))
+  claim if result is some(later) {
+    later >= time and is_due(method, used, later) and every step in time..later { not is_due(method, used, step) }
+  }
+
+  plan = try timetable(method)
+  if used <= plan.portions_by(time) { return none }
+  clock.morning + used - used % plan.period + used % plan.period / plan.pace()
+}
+
 // The water that's due at this step. Each step's is a difference of two running totals, so that
 // rounding can't make one method's ration smaller than another's.
 pub fn due(method: Method, ration: Ration, used: Size, time: Int) -> Size {

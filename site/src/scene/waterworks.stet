@@ -59,7 +59,12 @@ fn Waterworks.move_can(edit self, garden: Garden, easing: F32) {
 
 pub fn Waterworks.draw(self, edit pass: RenderPass, garden: Garden, light: Light) {
   shapes.draw(edit pass, @moving_water(garden, light.seconds), light)
-  @can.draw(edit pass, light)
+  @can_shown(garden).draw(edit pass, light)
+}
+
+// A can that has got ahead goes at once, since it can't fade while the clock is stopped.
+fn Waterworks.can_shown(self, garden: Garden) -> Can {
+  if garden.resumes_at(@id) is none { @can } else { Can { ..@can, presence: 0 } }
 }
 
 fn Waterworks.moving_water(self, garden: Garden, seconds: F32) -> List<Shape> {
@@ -68,7 +73,7 @@ fn Waterworks.moving_water(self, garden: Garden, seconds: F32) -> List<Shape> {
   var list = @motes.streaks(corner)
     + drops.draining(planter.bed, corner, bowl_level, @draining, seconds)
     + drops.vapor(planter.bed, corner, @evaporating, seconds)
-    + @can.stream(planter.bed, corner, seconds)
+    + @can_shown(garden).stream(planter.bed, corner, seconds)
   if planter.design.method == :drip and garden.is_watering(@id) {
     list.push(dripper.drip(planter, corner, seconds))
   }

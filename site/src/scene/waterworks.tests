@@ -1,4 +1,4 @@
-import ../rules/design { Design }
+import ../rules/design { Design, Method }
 import ../rules/soil
 
 // How far down each thing is that's shown in the second before one o'clock.
@@ -25,4 +25,22 @@ test "a drip on loam has vapor above it and motes below, and nothing falls into 
 
 test "a drip on gravel comes out under the bench" {
   expect heights_shown(:gravel).any(y => y > bench.underside_y + 1)
+}
+
+test "a planter that's ahead is shown no can and no drop, even while the clock is stopped" {
+  method = each(Method.drip, Method.pot)
+  var garden = Garden.new(List.filled(3, Design.new(:can, 10, _ => :loam)))
+  var works = Waterworks.new(1)
+  for _ in 0..60 {
+    garden.step(450)
+    works.follow(garden, 1, 0.05)
+  }
+
+  expect works.can_shown(garden).presence > 0.9
+  garden.water_by(1, method, 10)
+  expect works.can_shown(garden).presence == 0
+
+  // With no vapor, all that's left is the motes in the soil.
+  works.evaporating = 0
+  expect works.moving_water(garden, 1) == works.motes.streaks(stage.corner_of(1))
 }
