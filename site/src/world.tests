@@ -165,3 +165,15 @@ test "the notebook names all that a plant has lived with, and nothing else" {
     }
   }
 }
+
+test "trying a pot doesn't move the dripper, or change how the season ends" {
+  set_time_limit(10m)
+  var world = World.new(:three_soils)
+  for order in [Order.water_by(2, :pot), :replant, :water_by(2, :drip), :replant] {
+    world.obey(order, :can)
+  }
+
+  expect world.garden.planters[2].design.outlet_x == 13 and not world.report(:can).is_rearranged
+  while not world.garden.is_over() and world.garden.time < 40 * steps_per_day { world.step(450) }
+  expect world.report(:can).outcome.map(one => one.healthy_days.round_to(1)) == [18.4, 19.9, 8.5]
+}
