@@ -1,7 +1,7 @@
 import shading { vec2 }
 import ./controls { Pointer, Speed }
 import ./results
-import ./rules/design { Method }
+import ./rules/design { Method, Outlet, nearest_outlet }
 import ./rules/garden { PlanterId }
 import ./rules/units { steps_per_day }
 
@@ -176,4 +176,57 @@ test "trying a pot doesn't move the dripper, or change how the season ends" {
   expect world.garden.planters[2].design.outlet_x == 13 and not world.report(:can).is_rearranged
   while not world.garden.is_over() and world.garden.time < 40 * steps_per_day { world.step(450) }
   expect world.report(:can).outcome.map(one => one.healthy_days.round_to(1)) == [18.4, 19.9, 8.5]
+}
+
+// Clicks with a tool, `x` centimeters from a planter's left wall.
+fn click(edit world: World, tool: Tool, id: PlanterId, x: Outlet) {
+  for order in [Order.leave, :nudge(vec2(F32(x - 18), 0), id), :press_here, :release] {
+    world.obey(order, tool)
+  }
+}
+
+// Where each planter's dripper and pot go if they're chosen first thing.
+table first_places(experiment: Experiment) -> [(Int, Int); 3] {
+  :three_gardeners => [(15, 12), (14, 12), (12, 12)]
+  :gravel_myth     => [(15, 12), (15, 12), (15, 12)]
+  :three_ways      => [(15, 12), (15, 12), (12, 12)]
+  :three_soils     => [(13, 12), (13, 12), (13, 12)]
+  :detours         => [(7, 7), (14, 12), (4, 6)]
+}
+
+type Fitting =
+  | choose(PlanterId, Method)
+  | hang(PlanterId, Outlet)
+  | bury(PlanterId, Outlet)
+  | replant
+  | begin(Experiment)
+
+test "a dripper or a pot is always where its planter last had one in this experiment" (
+  experiment: Experiment,
+  fittings: List<Fitting>,
+) {
+  var world = World.new(experiment), places = first_places(experiment)
+  for fitting in fittings {
+    match fitting {
+      :choose(id, method) => world.obey(:water_by(id, method), :can)
+      :hang(id, x) => {
+        click(edit world, :drip, id, x)
+        places[id].0 = x
+      }
+      :bury(id, x) => {
+        click(edit world, :pot, id, x)
+        places[id].1 = nearest_outlet(:pot, x)
+      }
+      :replant => world.obey(:replant, :can)
+      :begin(next) => {
+        world.obey(:begin(next), :can)
+        places = first_places(next)
+      }
+    }
+
+    for id, design in world.garden.designs() {
+      if design.method == :drip { expect design.outlet_x == places[id].0 }
+      if design.method == :pot { expect design.outlet_x == places[id].1 }
+    }
+  }
 }
