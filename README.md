@@ -17,6 +17,7 @@ It's written in Stet, and needs a browser that has WebGPU.
 - Choose one of five experiments, such as whether gravel really helps a pot to drain.
 - Paint with clay, loam, sand or gravel, or dig a hollow, even while the water is moving.
 - Have each planter watered by can, slow drip or buried clay pot, set the daily ration, and pour by hand.
+- Put a dripper or a pot where you like with its tool. Chosen from the menu, each goes back to where that planter last had it, even after Replant, or else as near as it can to the experiment's own place. Choosing an experiment forgets those places.
 - Point at soil to read its wetness and suction, look closely at a planter, or see the soil as a root does.
 - Replant to give your own arrangement a whole season, and compare seasons in the notebook.
 
@@ -49,7 +50,7 @@ The comparison:
 - **Planters don't affect each other.** A step leaves each one just as it would if the other two weren't there. Painting, pouring on or changing the watering of one leaves the other two as they were, and a dragged dripper changes only the planter where it was pressed. (garden.stet, hand.stet)
 - **The timetable is fair.** With the slider left alone and no time on By hand, a planter is due exactly three days' ration in each round, however often its method changes. Every round starts with nobody ahead or behind, and pouring, painting or changing the method uses none of the ration. A planter whose method never changes is due just what its timetable gives at each step, wherever the slider goes. The time that's worked out for watering to resume is the first minute at which any water is due. A step gives a planter no more than is due, and a dead plant nothing. A living plant's can or drip gives all that's due, unless its share has run out or water stands to the rim somewhere in its planter. Judging when a pot is full is only tested. (watering.stet, planter.stet, garden.stet)
 - **Healthy days have really passed.** They're counted ten minutes at a time, whenever a plant is thriving at the end of those minutes. They never exceed the season's time and never go down, and nothing about a dead plant ever changes. (plant.stet, garden.stet)
-- **Replant keeps your arrangement.** A bed's materials are always those of its design, and replanting keeps every cell's material and each way of watering. (planter.stet, world.stet)
+- **Replant keeps your arrangement.** A bed's materials are always those of its design, and replanting keeps every cell's material and each way of watering. Neither replanting nor choosing a method from the menu changes the place that's kept for a dripper or a pot, and placing one never moves the other. (planter.stet, world.stet)
 - **Each planter's figures are its own.** Those that are worked out for its card and its row in the notebook come from its own bed and plant. Losses are rounded down to a milliliter, and stored water is within 3 mL. Each of the barrel's four figures is the sum of the planters', and with what's left they add up to the 24 liters. (ledger.stet, report.stet, results.stet)
 - **A finished season stays as it ended.** Its figures are taken at the step when the last plant dies, and no later step or tool changes them. The leaders are exactly the planters with the most healthy days, to a tenth of a day. (world.stet, results.stet)
 
@@ -60,7 +61,7 @@ These are only tested:
 - How fast water moves, and that finer soil pulls harder.
 - When in a round a planter that's behind is made up, and how fast the ration lapses on By hand. A plain model checks those minute by minute.
 - Where poured water lands, that it goes into the column that was chosen for it, and how much evaporates or is drunk.
-- Which cells a stroke or a pot changes, and which planter the pointer is over.
+- Which cells a stroke or a pot changes, where a dripper or a pot is first put, and which planter the pointer is over.
 - That a season that's left to its timetable ends the same, to the nanoliter, at 1×, 4× and 12× and from 20 to 500 frames a second, and that the clock keeps to its speed.
 - That the cards and the notebook show the figures that were worked out for them, that the verdict names the leaders, and that a season is written down once.
 - That a notebook row names what its plant lived with, that the keys do what the pointer does, and that the page asks before discarding your work.

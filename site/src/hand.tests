@@ -53,7 +53,7 @@ test "a dripper follows a drag, but a pot stays where it was buried" {
     hand.release()
   }
 
-  expect garden.designs().map(design => (design.method, design.outlet_x))
+  expect garden.designs().map(design => (design.method, design.outlet_x()))
     == [(:drip, 27), (:pot, 8), (:hand, 10)]
 }
 
@@ -62,6 +62,6 @@ test "a dripper that's dragged too far doesn't dig up the next planter's pot" {
   garden.water_by(2, :pot, 12)
   hand.press(edit garden, :drip, in_planter(1, 18, 2))
   hand.move(edit garden, :drip, in_planter(1, 43, 2))
-  expect garden.designs().map(design => (design.method, design.outlet_x))
+  expect garden.designs().map(design => (design.method, design.outlet_x()))
     == [(:hand, 10), (:drip, 35), (:pot, 12)]
 }

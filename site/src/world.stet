@@ -6,7 +6,7 @@ import ./history { History }
 import ./report { Report, Standing }
 import ./rules/bed
 import ./rules/clock
-import ./rules/design { Design }
+import ./rules/design { Design, has_same_places }
 import ./rules/experiments { Experiment }
 import ./rules/garden { Garden }
 import ./rules/ledger { Ledger }
@@ -46,6 +46,13 @@ pub fn World.obey(edit self, order: Order, tool: Tool) {
   claim if order == :replant { is_replanted(@garden, old @garden) }
   claim order is :begin(_) | :replant or identical(@ending, old @ending)
 
+  // Choosing a method from the menu moves no dripper and no pot.
+  claim if order is :water_by(_, _) {
+    every id, planter in @garden.planters {
+      has_same_places(planter.design, (old @garden).planters[id].design)
+    }
+  }
+
   match order {
     :begin(experiment) => {
       arrangements = experiment.arrangements()
@@ -56,7 +63,7 @@ pub fn World.obey(edit self, order: Order, tool: Tool) {
       @histories = @histories.map(history => History.new(history.set_out))
       @plant_out(@garden.designs())
     }
-    :water_by(id, method) => @garden.water_by(id, method, @garden.planters[id].design.outlet_x)
+    :water_by(id, method) => @garden.water_by(id, method, none)
     :press(pointer) => @hand.press(edit @garden, tool, @scene.place_under(pointer))
     :move(pointer) => @hand.move(edit @garden, tool, @scene.place_under(pointer))
     :nudge(offset, focus) => @hand.move(edit @garden, tool, @hand.nudged(offset, focus))

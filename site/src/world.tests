@@ -173,7 +173,7 @@ test "trying a pot doesn't move the dripper, or change how the season ends" {
     world.obey(order, :can)
   }
 
-  expect world.garden.planters[2].design.outlet_x == 13 and not world.report(:can).is_rearranged
+  expect world.garden.planters[2].design.outlet_x() == 13 and not world.report(:can).is_rearranged
   while not world.garden.is_over() and world.garden.time < 40 * steps_per_day { world.step(450) }
   expect world.report(:can).outcome.map(one => one.healthy_days.round_to(1)) == [18.4, 19.9, 8.5]
 }
@@ -182,6 +182,16 @@ test "trying a pot doesn't move the dripper, or change how the season ends" {
 fn click(edit world: World, tool: Tool, id: PlanterId, x: Outlet) {
   for order in [Order.leave, :nudge(vec2(F32(x - 18), 0), id), :press_here, :release] {
     world.obey(order, tool)
+  }
+}
+
+test "the menu puts a pot and a dripper back where the tools left them" {
+  var world = World.new(:three_soils)
+  click(edit world, :pot, 2, 26)
+  click(edit world, :drip, 2, 5)
+  for (method, x) in [(Method.pot, 26), (:drip, 5)] {
+    world.obey(:water_by(2, method), :can)
+    expect world.garden.planters[2].design.outlet_x() == x
   }
 }
 
@@ -225,8 +235,8 @@ test "a dripper or a pot is always where its planter last had one in this experi
     }
 
     for id, design in world.garden.designs() {
-      if design.method == :drip { expect design.outlet_x == places[id].0 }
-      if design.method == :pot { expect design.outlet_x == places[id].1 }
+      if design.method == :drip { expect design.outlet_x() == places[id].0 }
+      if design.method == :pot { expect design.outlet_x() == places[id].1 }
     }
   }
 }

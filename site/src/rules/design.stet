@@ -20,14 +20,16 @@ pub table Method | label: Str {
   hand           | "By hand"
 }
 
-// The dripper or the pot is at `outlet_x`, which is the line between two columns.
+// A dripper or a pot is on the line between two columns.
 pub type Outlet = Int where 1 <= it < columns
 
-// `soils` goes on behind a pot, so that the hole can be filled again when the pot is lifted.
+// `soils` goes on behind a pot, so that the hole can be filled again when the pot is lifted. The
+// dripper and the pot each keep their place while they aren't in use.
 pub type Design {
   pub readonly soils: List<Material>,
   pub readonly method: Method,
-  pub readonly outlet_x: Outlet,
+  pub readonly dripper_x: Outlet,
+  pub readonly pot_x: Outlet,
 } where soils.size == cell_count
 
 // `soil_at` is given each cell's center, measured from the left wall and down from the ground.
@@ -37,7 +39,8 @@ pub fn Design.new(method: Method, outlet_x: Int, soil_at: fn(Vec2) -> Material) 
     if point.y < 0 { Material.air } else { soil_at(point) }
   })
 
-  Design { soils, method, outlet_x: nearest_outlet(method, outlet_x) }
+  x = nearest_outlet(method, outlet_x)
+  Design { soils, method, dripper_x: x, pot_x: nearest_outlet(:pot, x) }
 }
 
 // A pot has to fit between the glass and the plant.
@@ -46,13 +49,26 @@ pub fn nearest_outlet(method: Method, x: Int) -> Outlet {
   if x < stem_x { x.clamp(6, stem_x - 6) } else { x.clamp(stem_x + 6, columns - 6) }
 }
 
-pub fn Design.water_by(edit self, method: Method, x: Int) {
-  (@method, @outlet_x) = (method, nearest_outlet(method, x))
+// Where the pot is if there's one in the ground, or else the dripper.
+pub fn Design.outlet_x(self) -> Outlet {
+  if @method == :pot { @pot_x } else { @dripper_x }
+}
+
+// With no `x`, a dripper or a pot goes back to where it last was.
+pub fn Design.water_by(edit self, method: Method, x: Int?) {
+  @method = method
+  wanted = x else return
+  if method == :drip { @dripper_x = nearest_outlet(:drip, wanted) }
+  if method == :pot { @pot_x = nearest_outlet(:pot, wanted) }
+}
+
+pub spec fn has_same_places(design: Design, earlier: Design) -> Bool {
+  design.dripper_x == earlier.dripper_x and design.pot_x == earlier.pot_x
 }
 
 pub fn Design.material_at(self, place: Place) -> Material {
   if @method != :pot { return @soils[place] }
-  pot.material_at(@outlet_x, place) else @soils[place]
+  pot.material_at(@pot_x, place) else @soils[place]
 }
 
 // Paints a disk of soil. Nothing is left hanging: soil that's painted in the air falls to the

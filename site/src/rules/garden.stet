@@ -1,7 +1,7 @@
 // Three matching planters, and the one barrel of rain that waters them for a season.
 import shading { Vec2 }
 import ./clock
-import ./design { Design, Method }
+import ./design { Design, Method, has_same_places }
 import ./plant { Plant, steps_per_turn }
 import ./planter { Planter, is_only_rearranged }
 import ./soil { Material }
@@ -192,10 +192,11 @@ pub fn Garden.paint(edit self, id: PlanterId, center: Vec2, radius: F32, materia
   @planters[id].paint(center, radius, material)
 }
 
-pub fn Garden.water_by(edit self, id: PlanterId, method: Method, x: Int) {
+pub fn Garden.water_by(edit self, id: PlanterId, method: Method, x: Int?) {
   claim differs_only_in(self, old self, id) and @barrel == old @barrel
   claim is_only_rearranged(@planters[id], (old @planters)[id])
   claim @planters[id].design.method == method
+  claim x is not none or has_same_places(@planters[id].design, (old @planters)[id].design)
 
   @planters[id].water_by(method, x)
 }

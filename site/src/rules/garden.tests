@@ -64,7 +64,7 @@ test "a can that follows a drip makes up the round at once, at its usual pace" {
   set_time_limit(2m)
   var garden = three_ways()
   expect given_until(edit garden, at(1, 10))[1] == 56.25
-  garden.water_by(1, :can, 15)
+  garden.water_by(1, :can, none)
   expect given_until(edit garden, at(1, 12, minute: 52))[1] == 1290.0
   expect given_until(edit garden, at(1, 12, minute: 53))[1] == 3.75
   expect given_until(edit garden, at(4, 7))[1] == 0.0
@@ -76,7 +76,7 @@ test "a drip that follows a can waits until its timetable has caught up" {
   (hour, had, day) = each((10, 1350.0, 4), (8, 450.0, 2))
   var garden = three_ways()
   expect given_until(edit garden, at(1, hour))[0] == had
-  garden.water_by(0, :drip, 15)
+  garden.water_by(0, :drip, none)
   while garden.time < at(day, 7) {
     expect [0, 1, 2].map(id => garden.resumes_at(id)) == [some(at(day, 7)), none, none]
     expect given_until(edit garden, garden.time + 1)[0] == 0.0
@@ -90,7 +90,7 @@ test "a pot that follows half a can is due the other half, on its own mornings" 
   set_time_limit(2m)
   var garden = three_ways()
   expect given_until(edit garden, at(1, 8, minute: 30))[0] == 675.0
-  garden.water_by(0, :pot, 15)
+  garden.water_by(0, :pot, none)
   expect garden.resumes_at(0) == at(2, 8)
   times = [at(2, 8), at(2, 9), at(3, 7), at(3, 9), at(4, 7)]
   expect times.map(time => due_until(edit garden, 0, time)) == [0.0, 225.0, 0.0, 450.0, 0.0]
@@ -101,12 +101,12 @@ test "by hand, the ration lapses at a drip's pace once its advance has run out" 
   (hour, had, made_up) = each((7, 0.0, 900.0), (10, 1350.0, 0.0))
   var garden = three_ways()
   expect given_until(edit garden, at(1, hour))[0] == had
-  garden.water_by(0, :hand, 15)
+  garden.water_by(0, :hand, none)
   expect given_until(edit garden, at(2, 7))[0] == 0.0
 
   // What she pours herself doesn't count.
   garden.water(0, Spray.around(18, 4), 100 * milliliter)
-  garden.water_by(0, :can, 15)
+  garden.water_by(0, :can, none)
   expect given_until(edit garden, at(2, 9))[0] == made_up
   expect given_until(edit garden, at(4, 7))[0] == 0.0 and garden.is_watering(0)
 }
@@ -125,8 +125,8 @@ test "nothing is made up or held back for the slider when the method changes too
   ration = each(240, 720)
   var garden = three_ways()
   _ = given_until(edit garden, at(1, 8))
-  garden.water_by(0, :drip, 15)
-  garden.water_by(1, :can, 15)
+  garden.water_by(0, :drip, none)
+  garden.water_by(1, :can, none)
 
   // They've had one day's ration and one hour's, and the rest of the round is at the new rate.
   expect given_until(edit garden, at(4, 7), ration)[..2] == [F64(ration * 2), F64(ration * 71 / 24)]
@@ -144,7 +144,7 @@ test "watering isn't said to resume by hand, after the last of a share, or for a
   set_time_limit(2m)
   var garden = Garden.new(List.filled(3, Design.new(:can, 15, _ => :gravel)))
   run(edit garden, 3 * steps_per_hour)
-  for id, method in [Method.hand, :drip, :drip] { garden.water_by(id, method, 15) }
+  for id, method in [Method.hand, :drip, :drip] { garden.water_by(id, method, none) }
   expect [0, 1, 2].map(id => garden.resumes_at(id)) == [none, some(at(4, 7)), some(at(4, 7))]
 
   while garden.share_left(1) > 0 {
@@ -155,11 +155,11 @@ test "watering isn't said to resume by hand, after the last of a share, or for a
   expect garden.resumes_at(1) is none and garden.resumes_at(2) == at(4, 7)
 
   // The third is left dry, and then given a can and a drip in turn on the first morning of a round.
-  garden.water_by(2, :hand, 15)
+  garden.water_by(2, :hand, none)
   run(edit garden, at(7, 7) - garden.time)
-  garden.water_by(2, :can, 15)
+  garden.water_by(2, :can, none)
   run(edit garden, steps_per_hour)
-  garden.water_by(2, :drip, 15)
+  garden.water_by(2, :drip, none)
   expect not garden.planters[2].plant.is_alive() and garden.resumes_at(2) is none
 }
 

@@ -2,7 +2,7 @@
 import shading { Vec2 }
 import ./bed { Bed, has_kept_what_fits, has_only_gained }
 import ./clock
-import ./design { Design, Method }
+import ./design { Design, Method, has_same_places }
 import ./grid { cell_count, columns }
 import ./plant { Plant, steps_per_turn }
 import ./pot
@@ -81,7 +81,7 @@ pub fn Planter.wants_water(self) -> Bool {
   claim if @design.method != :pot { result == @plant.is_alive() }
 
   is_pot_full =
-    @design.method == :pot and surface.depth_of_surface(@bed, @design.outlet_x) < pot.rim_y + 2
+    @design.method == :pot and surface.depth_of_surface(@bed, @design.pot_x) < pot.rim_y + 2
   @plant.is_alive() and not is_pot_full
 }
 
@@ -112,15 +112,19 @@ pub fn Planter.step(edit self, time: Int) {
 
 pub fn Planter.paint(edit self, center: Vec2, radius: F32, material: Material) {
   claim is_only_rearranged(self, old self)
-  claim @design.method == old @design.method and @design.outlet_x == old @design.outlet_x
+  claim @design.method == old @design.method and has_same_places(@design, old @design)
 
   @design.paint(center, radius, material)
   follow_design(edit @bed, @design)
 }
 
-pub fn Planter.water_by(edit self, method: Method, x: Int) {
+pub fn Planter.water_by(edit self, method: Method, x: Int?) {
   claim is_only_rearranged(self, old self)
   claim @design.method == method and @design.soils == old @design.soils
+
+  // A dripper or a pot moves only when it's given a place, and never moves the other.
+  claim (method == :drip and x is not none) or @design.dripper_x == old @design.dripper_x
+  claim (method == :pot and x is not none) or @design.pot_x == old @design.pot_x
 
   @design.water_by(method, x)
   follow_design(edit @bed, @design)

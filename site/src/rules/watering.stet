@@ -202,6 +202,6 @@ pub fn can_x(time: Int) -> F32 {
 }
 
 pub fn spray(design: Design, time: Int) -> Spray {
-  if design.method != :can { return Spray.around(design.outlet_x, 1) }
+  if design.method != :can { return Spray.around(design.outlet_x(), 1) }
   Spray.around(can_x(time).round().to_int_clamped(), rose_reach)
 }

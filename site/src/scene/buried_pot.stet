@@ -14,7 +14,7 @@ import ./props { over }
 const wall_thickness: F32 = 0.95
 
 pub fn draw(edit pass: RenderPass, planter: Planter, corner: Vec2, light: Light) {
-  x = planter.design.outlet_x
+  x = planter.design.pot_x
   level = surface.depth_of_surface(planter.bed, x)
   floor_row = min(surface.ground_row(planter.bed, x), grid.rows - 1)
   dampness = planter.bed.cells[grid.place_of(x, floor_row)].wetness()

@@ -9,7 +9,7 @@ import ./stage
 const hose_color: Rgba = rgba(0.03, 0.035, 0.04, 1)
 
 fn nozzle(planter: Planter, corner: Vec2) -> Vec2 {
-  corner + vec2(F32(planter.design.outlet_x), -0.6)
+  corner + vec2(F32(planter.design.dripper_x), -0.6)
 }
 
 pub fn hose(planter: Planter, corner: Vec2) -> List<Shape> {

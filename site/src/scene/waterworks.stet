@@ -48,7 +48,7 @@ fn Waterworks.move_can(edit self, garden: Garden, easing: F32) {
   design = garden.planters[@id].design
   is_pouring = design.method != :drip and garden.is_watering(@id)
   if is_pouring {
-    x = if design.method == :pot { F32(design.outlet_x) } else { watering.can_x(garden.time) }
+    x = if design.method == :pot { F32(design.pot_x) } else { watering.can_x(garden.time) }
     @can.spout = stage.corner_of(@id) + vec2(x, if design.method == :pot { -2.5 } else { -7 })
     @can.has_rose = design.method == :can
   }
