@@ -1,4 +1,4 @@
-import test_tabs { css, wait }
+import test_tabs { BrowserTab, css, wait }
 import ../pictures { open_without_picture }
 
 with test_tabs
@@ -18,4 +18,19 @@ test "keys pick up a tool, stop the clock and open the help" {
 
   tab.press("?")
   expect tab.is_visible("How it works")
+}
+
+fn speed_shown(tab: BrowserTab) -> Text? {
+  tab.attribute(css("[aria-label=Speed] [aria-pressed=true]"), "aria-label")
+}
+
+test "P goes on at the speed that was running" {
+  tab = open_without_picture()
+  tab.click("12×")
+  for _ in 0..2 { tab.press("p") }
+  expect speed_shown(tab) == "12×"
+
+  for button in ["4×", "Pause"] { tab.click(button) }
+  tab.press("p")
+  expect speed_shown(tab) == "4×"
 }
