@@ -34,3 +34,33 @@ test "P goes on at the speed that was running" {
   tab.press("p")
   expect speed_shown(tab) == "4×"
 }
+
+type ClockControl = button(Speed) | pause_key | hurry_key | replant
+
+test "however the clock is run and stopped, P goes on at the last speed that ran" (
+  controls: List<ClockControl>,
+) {
+  set_time_limit(2m)
+  tab = open_without_picture()
+  var speeds: List<Speed> = [:normal]
+  for control in controls {
+    match control {
+      :button(speed) => {
+        tab.click(speed.label)
+        speeds.push(speed)
+      }
+      :pause_key => {
+        tab.press("p")
+        last_run = speeds.last_where(speed => speed != :paused) else panic("it starts at 1×")
+        speeds.push(if speeds.last() == :paused { last_run } else { :paused })
+      }
+      :hurry_key => {
+        tab.press("f")
+        speeds.push(:fastest)
+      }
+      :replant => tab.click("Replant")
+    }
+
+    expect speed_shown(tab) == speeds.last()?.label
+  }
+}
