@@ -33,8 +33,7 @@ pub fn hear(event: KeyEvent) {
   match @listener.press(event, @commands) else return {
     :pick_up(tool) => session.pick_up(tool)
     :set_speed(speed) => session.set_speed(speed)
-    :toggle_pause =>
-      session.set_speed(if session.settings.speed == :paused { :normal } else { :paused })
+    :toggle_pause => session.toggle_pause()
     :toggle_lens => session.toggle_lens()
     :open_notebook => session.show_notebook(true)
     :open_help => open()

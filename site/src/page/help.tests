@@ -37,11 +37,17 @@ test "P goes on at the speed that was running" {
 
 type ClockControl = button(Speed) | pause_key | hurry_key | replant
 
-test "however the clock is run and stopped, P goes on at the last speed that ran" (
-  controls: List<ClockControl>,
-) {
-  set_time_limit(2m)
+test "however the clock is run and stopped, P goes on at the last speed that ran" {
+  set_time_limit(4m)
   tab = open_without_picture()
+  kinds = Speed.all.map(speed => ClockControl.button(speed)) + [:pause_key, :hurry_key, :replant]
+
+  // After each speed, any two controls are used and then P.
+  pairs = kinds.flat_map(first => kinds.map(second => (first, second)))
+  controls = [Speed.normal, :fast, :fastest].flat_map(speed => {
+    pairs.flat_map(((first, second)) => [ClockControl.button(speed), first, second, :pause_key])
+  })
+
   var speeds: List<Speed> = [:normal]
   for control in controls {
     match control {

@@ -27,6 +27,7 @@ pub var latest: Report? = none
 pub var season = 1
 pub var earlier_seasons: List<Entry> = []
 pub var is_notebook_open = false
+var last_running_speed = Speed.normal
 var screen: HTMLCanvasElement? = none
 var orders: List<Order> = []
 live is_rearranged = @latest?.is_rearranged == true
@@ -71,7 +72,14 @@ fn end_season(next: Order) {
 
 pub fn show_notebook(is_open: Bool) { @is_notebook_open = is_open }
 
-pub fn set_speed(speed: Speed) { @settings.speed = speed }
+pub fn set_speed(speed: Speed) {
+  @settings.speed = speed
+  if speed != :paused { @last_running_speed = speed }
+}
+
+pub fn toggle_pause() {
+  set_speed(if @settings.speed == :paused { @last_running_speed } else { :paused })
+}
 
 pub fn set_ration(ration: Ration) { @settings.ration = ration }
 
