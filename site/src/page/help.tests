@@ -70,3 +70,17 @@ test "however the clock is run and stopped, P goes on at the last speed that ran
     expect speed_shown(tab) == speeds.last()?.label
   }
 }
+
+fn tool_shown(tab: BrowserTab) -> List<Text> { tab.texts(css(".tools [aria-pressed=true]")) }
+
+test "P and 7 work straight after a choice from a menu" {
+  set_time_limit(2m)
+  (menu, choice, value) =
+    each(("Experiment", "Detours", "detours"), ("Watering for planter 2", "Can", "can"))
+  tab = open_without_picture()
+  tab.type(menu, choice)
+  for key in ["p", "7"] { tab.press(key) }
+  wait(100ms)
+  expect speed_shown(tab) == "Pause" and tool_shown(tab) == ["Gravel"]
+  expect tab.value(menu) == value
+}
