@@ -1,5 +1,7 @@
-import test_tabs { BrowserTab, css, wait }
+import test_tabs { BrowserTab, css, role, wait }
 import ../pictures { open_without_picture }
+import ../rules/design { Method }
+import ../rules/experiments { Experiment }
 
 with test_tabs
 
@@ -83,4 +85,86 @@ test "P and 7 work straight after a choice from a menu" {
   wait(100ms)
   expect speed_shown(tab) == "Pause" and tool_shown(tab) == ["Gravel"]
   expect tab.value(menu) == value
+}
+
+const menus: List<Text> = [
+  "Experiment",
+  "Watering for planter 1",
+  "Watering for planter 2",
+  "Watering for planter 3",
+]
+
+test "every shortcut works in every menu that the mouse has opened, and leaves its choice alone" {
+  set_time_limit(4m)
+  menu = menus[each(0..menus.size)]
+  tab = open_without_picture()
+  expect tab.count(css("select")) == menus.size
+
+  // The browser draws the open list, where a test's pointer can't reach, so Enter closes it.
+  tab.click(menu)
+  for key in ["down", "enter"] { tab.press(key) }
+  wait(100ms)
+  chosen = tab.value(menu)
+  for tool in Tool.all.reversed() {
+    tab.press("{Int(tool) + 1}")
+    expect tool_shown(tab) == [tool.label]
+  }
+
+  for (key, speed) in [("f", "12×"), ("p", "Pause")] {
+    tab.press(key)
+    expect speed_shown(tab) == speed
+  }
+
+  tab.press("v")
+  expect tab.is_visible("just right")
+  for (key, title) in [("n", "The season so far"), ("?", "How it works")] {
+    tab.press(key)
+    expect tab.is_visible(title)
+    tab.click("Close")
+  }
+
+  expect tab.value(menu) == chosen and tab.is_focused(menu)
+}
+
+test "shortcuts work after a choice that the page asked about" {
+  set_time_limit(2m)
+  tab = open_without_picture()
+  tab.type("Watering for planter 1", "Drip")
+  wait(100ms)
+  tab.type("Experiment", "Detours")
+  tab.click(each("Keep mine", "Replace them"))
+  tab.press("7")
+  expect tool_shown(tab) == ["Gravel"]
+}
+
+test "the arrow keys go through a menu without losing their place" {
+  set_time_limit(2m)
+  tab = open_without_picture()
+  tab.focus("Experiment")
+  for experiment in Experiment.all[1..] {
+    tab.press("down")
+    wait(100ms)
+    expect tab.value("Experiment") == experiment.name and tab.is_focused("Experiment")
+  }
+
+  tab.press("tab")
+  expect tab.is_focused("Replant")
+}
+
+test "typing an option's name in a menu sets off no shortcut" {
+  set_time_limit(4m)
+  tab = open_without_picture()
+  names = [Experiment.all.map(one => Text(one.title)), Method.all.map(one => Text(one.label))]
+  for k, options in names {
+    tab.focus(menus[k])
+    for name in options {
+      for letter in name.lower_ascii().chars {
+        tab.press(if letter == ' ' { "space" } else { "{letter}" })
+        expect speed_shown(tab) == "1×" and tab.count(css("dialog[open], .legend")) == 0
+      }
+
+      expect tab.is_focused(menus[k])
+      wait(1100ms)
+    }
+  }
 }
