@@ -21,7 +21,7 @@ It's written in Stet, and needs a browser that has WebGPU.
 - Point at soil to read its wetness and suction, look closely at a planter, or see the soil as a root does.
 - Replant to give your own arrangement a whole season, and compare seasons in the notebook.
 
-A day takes 24 seconds, or 2 at top speed. Without a mouse, Tab to the picture, move the tool with the arrow keys and hold Space to use it. P stops the clock, and goes on at the last speed that was running. Press `?` for the other keys. Nothing is saved, so the browser asks before you leave planters that you've rearranged or a notebook of earlier seasons. The page also asks before an experiment replaces your planters.
+A day takes 24 seconds, or 2 at top speed. Without a mouse, Tab to the picture, move the tool with the arrow keys and hold Space to use it. P stops the clock, and goes on at the last speed that was running. Press `?` for the other keys. They also work while a menu has the focus, except in the middle of typing an option's name. Nothing is saved, so the browser asks before you leave planters that you've rearranged or a notebook of earlier seasons. The page also asks before an experiment replaces your planters.
 
 ## The rules
 A planter is 36 by 34 cells, and water is counted in whole nanoliters. Air and terracotta are materials like the soils, so puddles and the clay pot follow the same rule of flow. Perched water has no rule of its own either.

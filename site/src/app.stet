@@ -15,7 +15,7 @@ import ./rules/surface
 claim never uses Bed.lose except [Bed.drain, Bed.refill, surface.evaporate, plant.drink]
 
 view Page() {
-  <main class="light" on.keydown={help.hear(event)}>
+  <main class="light" on.keydown={help.hear(event)} on.pointerdown={help.end_typing()}>
     <Bar/>
     <Picture/>
     if session.latest is some(report) {

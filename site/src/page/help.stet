@@ -22,15 +22,37 @@ live commands = Tool.all.map(tool => command(:pick_up(tool), tool.label, "{Int(t
 
 pub const keys_in_picture = "The arrow keys move the tool, faster with Shift. Hold Space to use it."
 
+// A menu takes letters for part of one name until they stop for this many milliseconds.
+const typing_gap = 1000.0
+
 pub var is_open = false
 var listener = shortcuts.Listener()
+
+// When the latest letter of an option's name was typed in a menu.
+var typed_at: F64? = none
 
 fn command(id: Action, label: Str, keys: Str) -> Command<Action> { Command { id, label, keys } }
 
 pub fn open() { @is_open = true }
 
+pub fn end_typing() { @typed_at = none }
+
+// The listener would leave a menu all of its keys, as it does a text field, but a menu keeps the
+// focus after a choice. So it's left only the rest of a name that's being typed, like the P of
+// "Drip". No option's name starts with a shortcut, and the page has no other fields to type in.
+fn action_for(event: KeyEvent) -> Action? {
+  is_typing =
+    event.in_text_field and @typed_at is some(time) and event.time_stamp - time < typing_gap
+  found = @listener.press(KeyEvent { ..event, in_text_field: is_typing }, @commands)
+  if event.in_text_field and found is none and event.key.char_count() == 1 {
+    @typed_at = event.time_stamp
+  }
+
+  found
+}
+
 pub fn hear(event: KeyEvent) {
-  match @listener.press(event, @commands) else return {
+  match action_for(event) else return {
     :pick_up(tool) => session.pick_up(tool)
     :set_speed(speed) => session.set_speed(speed)
     :toggle_pause => session.toggle_pause()

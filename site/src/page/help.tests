@@ -168,3 +168,19 @@ test "typing an option's name in a menu sets off no shortcut" {
     }
   }
 }
+
+test "shortcuts come back when the typing in a menu stops, or the mouse takes over" {
+  set_time_limit(2m)
+  tab = open_without_picture()
+  for key in ["d", "7"] { tab.press_in("Experiment", key) }
+  expect tool_shown(tab) == ["Can"] and tab.value("Experiment") == "detours"
+  if each(false, true) {
+    tab.click("Experiment")
+    tab.press("enter")
+  } else {
+    wait(1100ms)
+  }
+
+  tab.press("7")
+  expect tool_shown(tab) == ["Gravel"] and tab.is_focused("Experiment")
+}
