@@ -8,11 +8,6 @@ It's written in Stet, and needs a browser that has WebGPU.
     stet prove   # proves the rules below
     stet test    # runs the tests, some of them in Chromium
 
-## Open questions for the owner
-1. **Should planters and the notebook be saved, and should a stroke have Undo?** Today the page only asks before discarding them, and a phone may close a tab without asking. Saving would also need a way to get an experiment's own planters back.
-2. **Should full cells pass on pressure?** They don't, since the brief names only gravity and suction. So water never rises in a hollow from below: of two shafts joined at the bottom, one stays 14 cm deep and the other empty. Pressure would need a solver for the whole bed.
-3. **Is it all right that soaked soil strays from its table's speed?** With steps of a minute and the halving that's described below, a flooded bed of loam or sand passes a fifth of its table's rate, gravel three fifths, and clay half as much again. Their order is kept. Shorter steps would cost speed.
-
 ## What you can do
 - Choose one of five experiments, such as whether gravel really helps a pot to drain.
 - Paint with clay, loam, sand or gravel, or dig a hollow, even while the water is moving.
@@ -64,12 +59,16 @@ These are only tested:
 - Which cells a stroke or a pot changes, where a dripper or a pot is first put, and which planter the pointer is over.
 - That a season that's left to its timetable ends the same, to the nanoliter, at 1×, 4× and 12× and from 20 to 500 frames a second, and that the clock keeps to its speed.
 - That the cards and the notebook show the figures that were worked out for them, that the verdict names the leaders, and that a season is written down once.
+- That a card shows the time when watering resumes, that P goes on at the last speed, and that shortcuts work in a menu.
 - That a notebook row names what its plant lived with, that the keys do what the pointer does, and that the page asks before discarding your work.
 - How roots grow, when a plant thirsts, drowns, recovers or dies, and that each experiment shows what it says it will.
 - The rest of the page's text, and the picture. Tests read pixels for the soils, wet fronts, puddles, roots, leaves, fruit, barrel, pot, cans, hose, bowls, lamps and lens. For motes, drips, vapor, flowers and fireflies they check only the shapes that are sent to be drawn. A butterfly's flight isn't tested.
 
 ## Limits
 - The ration slider alters only water that's still to come, and nothing is made up or held back for it. So moving it midway can leave the planters with different amounts: a can that has poured keeps its three days at the old ration, while a drip goes on at the new one. Being ahead or behind is counted in days' ration, and not in milliliters.
+- Full cells don't pass on pressure. So water never rises in a hollow from below: of two shafts joined at the bottom, one can stay full and the other empty.
+- Soaked soil may stray from its table's speed, so long as the soils keep their order. A flooded bed of loam or sand passes a fifth of its table's rate, gravel three fifths, and clay half as much again.
+- Nothing is saved, and there's no Undo. The page asks before discarding your planters or your notebook, but a phone may close a tab without asking.
 
 ## Where the brief was silent
 - A pot takes only as much of its ration as it has room for, and a dead plant isn't watered. The rest stays in that planter's share, and water that you pour by hand comes out of the same share.
