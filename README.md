@@ -22,7 +22,7 @@ A day takes 24 seconds, or 2 at top speed. Without a mouse, Tab to the picture, 
 A planter is 36 by 34 cells, and water is counted in whole nanoliters. Air and terracotta are materials like the soils, so puddles and the clay pot follow the same rule of flow. Perched water has no rule of its own either.
 
 ### The ration
-The ration is settled up in rounds of three days, which start at 07:00 on days 1, 4, 7 and so on. So a change of method, by menu or by tool, neither gains nor loses water.
+The ration is settled up in rounds of three days, which start at 07:00 on days 1, 4, 7 and so on. So a change of method, by menu or by tool, neither adds to the ration nor takes from it.
 - A planter that's ahead of its new method's timetable gets nothing until that has caught up. Meanwhile no can or drop is drawn, and its card says when watering resumes. The card leaves that out if it won't resume: on By hand, for a dead plant, or once the share has run out.
 - One that's behind is made up straight away, at the pace at which its new method pours.
 - On By hand, the ration lapses at a drip's pace, once anything that was had in advance has run out.
@@ -59,7 +59,7 @@ These are only tested:
 - Which cells a stroke or a pot changes, where a dripper or a pot is first put, and which planter the pointer is over.
 - That a season that's left to its timetable ends the same, to the nanoliter, at 1×, 4× and 12× and from 20 to 500 frames a second, and that the clock keeps to its speed.
 - That the cards and the notebook show the figures that were worked out for them, that the verdict names the leaders, and that a season is written down once.
-- That a card shows the time when watering resumes, that P goes on at the last speed, and that shortcuts work in a menu.
+- That a card shows and hides the time when watering resumes, that P goes on at the last speed, and that shortcuts work in a menu.
 - That a notebook row names what its plant lived with, that the keys do what the pointer does, and that the page asks before discarding your work.
 - How roots grow, when a plant thirsts, drowns, recovers or dies, and that each experiment shows what it says it will.
 - The rest of the page's text, and the picture. Tests read pixels for the soils, wet fronts, puddles, roots, leaves, fruit, barrel, pot, cans, hose, bowls, lamps and lens. For motes, drips, vapor, flowers and fireflies they check only the shapes that are sent to be drawn. A butterfly's flight isn't tested.

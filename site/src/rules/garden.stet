@@ -114,6 +114,9 @@ pub fn Garden.is_watering(self, id: PlanterId) -> Bool {
 
 // When a planter that was watered ahead gets its next water. It's none if there's no more to come.
 pub fn Garden.resumes_at(self, id: PlanterId) -> Int? {
+  spec own = @planters[id]
+  claim result is none or result == watering.resumes_at(own.design.method, own.portions_used, @time)
+
   planter = @planters[id]
   if not planter.plant.is_alive() or @share_left(id) == 0 { return none }
   watering.resumes_at(planter.design.method, planter.portions_used, @time)

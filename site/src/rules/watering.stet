@@ -59,11 +59,14 @@ pub fn is_due(method: Method, used: Int, time: Int) -> Bool {
   method != :hand and portions_due(method, used, time) > 0
 }
 
-// When a planter that's ahead of its method's timetable is next due water, or none if it isn't ahead.
+// When a planter that's ahead of its timetable is next due water, or none if it isn't ahead.
 pub fn resumes_at(method: Method, used: Size, time: Int) -> Int? {
-  claim (result is not none) == (method != :hand and used > used_in_first(time - clock.morning, method))
+  claim (result is not none)
+    == (method != :hand and used > used_in_first(time - clock.morning, method))
   claim if result is some(later) {
-    later >= time and is_due(method, used, later) and every step in time..later { not is_due(method, used, step) }
+    later >= time
+      and is_due(method, used, later)
+      and every step in time..later { not is_due(method, used, step) }
   }
 
   plan = try timetable(method)
@@ -129,6 +132,7 @@ pub proof fn one_method_keeps_to_its_timetable(
   claim water_due(method, ration, used, time)
     == due_in_first(steps + 1, method, ration) - due_in_first(steps, method, ration)
 
+  // The two ways of counting agree before this step, and after it.
   portions_hold_the_water(method, ration, steps)
   portions_hold_the_water(method, ration, steps + 1)
 }
@@ -139,7 +143,7 @@ proof fn portions_hold_the_water(method: Method, ration: Ration, steps: Int) {
     or due_in_first(steps, method, ration) == water_in(used_in_first(steps, method), ration)
 }
 
-// One step of a planter's watering: the portions that it had used, and the water that it was due.
+// For proofs, one step of a planter's watering: the portions that it had used, and what it was due.
 pub data Minute { method: Method, used: Size, due: Size }
 
 // These are a planter's steps from `start` on, none of which was By hand.
