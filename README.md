@@ -11,12 +11,14 @@ It's written in Stet, and needs a browser that has WebGPU.
 ## What you can do
 - Choose one of five experiments, such as whether gravel really helps a pot to drain.
 - Paint with clay, loam, sand or gravel, or dig a hollow, even while the water is moving.
+- Lay level layers to the centimeter, copy one planter to another, and undo a slip.
 - Have each planter watered by can, slow drip or buried clay pot, set the daily ration, and pour by hand.
 - Put a dripper or a pot where you like with its tool. Chosen from the menu, each goes back to where that planter last had it, even after Replant, or else as near as it can to the experiment's own place. Choosing an experiment forgets those places.
 - Point at soil to read its wetness and suction, look closely at a planter, or see the soil as a root does.
-- Replant to give your own arrangement a whole season, and compare seasons in the notebook.
+- Replant to give your own arrangement a whole season, and compare seasons in the notebook. Any of its rows can be copied back to a planter.
+- Come back later. The browser keeps your planters and your notebook.
 
-A day takes 24 seconds, or 2 at top speed. Without a mouse, Tab to the picture, move the tool with the arrow keys and hold Space to use it. P stops the clock, and goes on at the last speed that was running. Press `?` for the other keys. They also work while a menu has the focus, except in the middle of typing an option's name. Nothing is saved, so the browser asks before you leave planters that you've rearranged or a notebook of earlier seasons. The page also asks before an experiment replaces your planters.
+A day takes 24 seconds, or 2 at top speed. Without a mouse, Tab to the picture, move the tool with the arrow keys and hold Space to use it. P stops the clock, and goes on at the last speed that was running. Press `?` for the other keys. They also work while a menu has the focus, except in the middle of typing an option's name. The page asks before an experiment replaces your planters.
 
 ## The rules
 A planter is 36 by 34 cells, and water is counted in whole nanoliters. Air and terracotta are materials like the soils, so puddles and the clay pot follow the same rule of flow. Perched water has no rule of its own either.
@@ -28,6 +30,26 @@ The ration is settled up in rounds of three days, which start at 07:00 on days 1
 - On By hand, the ration lapses at a drip's pace, once anything that was had in advance has run out.
 - Water that has lapsed, or that a full pot or a brimming planter turned down, isn't made up. Pouring by hand doesn't count toward the ration.
 - A new season starts with nobody ahead or behind.
+
+### Layers, copies and Undo
+A planter's *arrangement* is its soils with their title, its method, and its dripper's and pot's places.
+- With Layer on (L), the four soil tools lay a level layer from wall to wall, in the planter where you pressed. It runs from the depth of the press to that of the release. Depths are the nearest whole centimeter below the usual ground line, from 0 to 30.
+- Nothing changes until you release. Escape, equal depths or an interrupted touch lays nothing. A hollow beneath the layer fills with it, and a buried pot stays.
+- A planter can take the arrangement of either other planter, or of any row in the notebook. The source doesn't change, and nor does the ration.
+- Undo and Redo (Ctrl+Z and Ctrl+Shift+Z, or Cmd) go through the last 100 changes of arrangement. A whole stroke is one step, and so is a layer, a copy, a dripper's drag, burying a pot or choosing a method. Whatever changed nothing isn't a step, and a new change clears Redo. Replant keeps the steps, and choosing an experiment or reloading clears them.
+- All of these follow the rules for painting and for changing method: water that no longer fits drains, and the ration is settled up. They never copy or put back water, plants or time.
+
+### The notebook
+- A row keeps the arrangement and the ration that its plant last lived with, or the present ones if no time has passed.
+- It's marked "Changed" if its plant lived on after its planter was rearranged or poured on by hand, or lived with two rations. It's marked "Unfinished" if its plant hadn't died.
+- An unmarked row that's copied to any planter, replanted and left alone at its ration gives exactly the same healthy days, even after a reload.
+
+### Saving
+- The browser keeps the experiment, the arrangements, the ration and the notebook. The page reopens with a fresh season, as after Replant.
+- A season is saved once: when its last plant dies, or when Replant or another experiment cuts it short after a day or more. One that's still under way is dropped.
+- Open tabs share the notebook, and none changes another's planters. The one that last changed its experiment, an arrangement or the ration decides what reopens.
+- If saving fails the page says so, and only then does it ask before you leave. A save that can't be read opens as a first visit does.
+- The notebook can be emptied of earlier seasons, once you've agreed.
 
 ### What's proved
 These hold whatever the gardener does.
@@ -68,7 +90,7 @@ These are only tested:
 - The ration slider alters only water that's still to come, and nothing is made up or held back for it. So moving it midway can leave the planters with different amounts: a can that has poured keeps its three days at the old ration, while a drip goes on at the new one. Being ahead or behind is counted in days' ration, and not in milliliters.
 - Full cells don't pass on pressure. So water never rises in a hollow from below: of two shafts joined at the bottom, one can stay full and the other empty.
 - Soaked soil may stray from its table's speed, so long as the soils keep their order. A flooded bed of loam or sand passes a fifth of its table's rate, gravel three fifths, and clay half as much again.
-- Nothing is saved, and there's no Undo. The page asks before discarding your planters or your notebook, but a phone may close a tab without asking.
+- What's saved stays in one browser. If saving has failed, a phone may still close the tab without asking.
 
 ## Where the brief was silent
 - A pot takes only as much of its ration as it has room for, and a dead plant isn't watered. The rest stays in that planter's share, and water that you pour by hand comes out of the same share.
