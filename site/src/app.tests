@@ -271,6 +271,17 @@ test "the page fits a phone, and starts there with a close look at one planter" 
   expect tab.attribute("Look closely at planter 1", "aria-pressed") == "true"
 }
 
+test "no control lies over the picture, so none can hide a plant or a planter" {
+  set_time_limit(8m)
+  tab = open_without_picture()
+  for (width, height) in [(1280, 800), (1920, 1080), (1000, 680), (768, 1024), (390, 800)] {
+    tab.resize(width, height)
+    picture = tab.bounding_box(css("canvas"))
+    controls = tab.bounding_boxes(css("button, select, input"))
+    expect controls.size > 20 and not controls.any(control => control.overlaps(picture))
+  }
+}
+
 test "the page fits windows from a small phone's up, whichever hint it shows" {
   set_time_limit(8m)
   tab = open_without_picture()

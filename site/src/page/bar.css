@@ -10,9 +10,20 @@ select { width: auto; font-weight: 600; }
 .of-sand { background: #e9d3a0; }
 .of-gravel { background: radial-gradient(#c4c2bd 55%, #55524d 65%) 0 0 / 50% 50%; }
 
+/* The view and the clock have a second row to themselves, unless everything fits in one. */
+@media (1180px < width < 1760px) {
+  header { row-gap: 0.2rem; }
+  header::after { content: ""; order: 1; width: 100%; }
+  .views, .time { order: 2; }
+}
+
 @media (max-width: 1180px) {
   .tools { display: flex; order: 1; width: 100%; }
   .tools button { flex: 1; }
+}
+
+@media (max-width: 960px) {
+  .views { order: 2; }
 }
 
 @media (max-width: 640px) {

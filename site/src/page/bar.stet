@@ -1,8 +1,10 @@
-// The bar along the top, which chooses the experiment and the tool, and runs the clock.
+// The bar along the top, which chooses the experiment, the tool and the view, and runs the clock.
+// No control lies over the picture, where it could hide a plant.
 import icons { Icon }
 import ../controls { Speed, Tool }
 import ../rules/clock
 import ../rules/experiments { Experiment }
+import ../rules/garden { planter_count }
 import ./help
 import ./session
 
@@ -30,7 +32,8 @@ pub view Bar() {
       </button>
     </div>
     <Tools/>
-    <div class="group">
+    <Views/>
+    <div class="group time">
       <span id="clock">{clock.describe(session.latest?.time else clock.morning)}</span>
       <Speeds/>
       <button class="icon ghost" aria-label="Help" on.click={help.open()}>
@@ -54,6 +57,33 @@ view Tools() {
         {tool.label}
       </button>
     }
+  </div>
+}
+
+view Views() {
+  <div class="group views">
+    <div class="segmented" role="group" aria-label="View">
+      <button aria-pressed={session.settings.focus is none} on.click={session.look_at(none)}>
+        "All"
+      </button>
+      for id in 0..planter_count {
+        <button
+          aria-label="Look closely at planter {id + 1}"
+          aria-pressed={session.settings.focus == id}
+          on.click={session.look_at(id)}
+        >
+          "{id + 1}"
+        </button>
+      }
+    </div>
+    <button
+      aria-label="Root's view"
+      aria-pressed={session.settings.has_lens}
+      data-tip="Color the soil by how it suits a root"
+      on.click={session.toggle_lens()}
+    >
+      <Icon name={icons.scan_eye}/><span class="words">"Root's view"</span>
+    </button>
   </div>
 }
 

@@ -16,9 +16,7 @@ canvas:focus-visible + #keys { display: block; }
   #keys { bottom: 1.8rem; }
 }
 
-.views { position: absolute; top: 0.6rem; right: 0.9rem; display: grid; gap: 0.3rem; }
-.views button { height: 1.9rem; min-height: 0; font-size: 0.9rem; }
-.legend { display: grid; margin: 0; overflow: hidden; border-radius: var(--radius); color: #10200f; font-size: 0.85rem; text-align: center; }
+hgroup .legend { display: grid; grid-template-columns: repeat(3, 1fr); margin-top: 0.45rem; overflow: hidden; border-radius: var(--radius); color: #10200f; font-size: 0.85rem; text-align: center; }
 .legend :nth-child(1) { background: #f0b66b; }
 .legend :nth-child(2) { background: #5fba70; }
 .legend :nth-child(3) { background: #3b62c4; color: white; }
@@ -29,7 +27,6 @@ canvas:focus-visible + #keys { display: block; }
   canvas { position: static; display: block; height: min(135vw, 62dvh); }
   hgroup { position: static; width: auto; padding-block: 0.2rem 0.5rem; background: none; }
   hgroup #hint { height: 1.3em; margin-top: 0.2rem; padding: 0; border: 0; white-space: nowrap; }
-  .views { top: calc(100% - min(135vw, 62dvh) + 0.5rem); }
 }
 
 /* The hint's height is fixed, so that the picture doesn't move under a finger when it changes. */

@@ -1,9 +1,7 @@
 // The canvas that the garden is drawn on, and the words that lie over it.
 import browser
-import icons { Icon }
 import shading { Vec2, vec2 }
 import ../controls { Order, Pointer }
-import ../rules/garden { planter_count }
 import ./help
 import ./session
 
@@ -61,6 +59,9 @@ pub view Picture() {
       <h1>"Where the Watering Goes"</h1>
       <p>{session.experiment.question}</p>
       <p id="hint">{session.latest?.remark else session.settings.tool.hint}</p>
+      if session.settings.has_lens {
+        <p class="legend"><span>"too dry"</span><span>"just right"</span><span>"no air"</span></p>
+      }
     </hgroup>
     <canvas
       role="application"
@@ -78,38 +79,8 @@ pub view Picture() {
       on.blur={let_go(:keys, :leave)}
     ></canvas>
     <p id="keys">{help.keys_in_picture}</p>
-    <Views/>
     if session.has_gpu == false {
       <p class="alert">"This page needs WebGPU to draw the garden."</p>
-    }
-  </div>
-}
-
-view Views() {
-  <div class="views">
-    <div class="segmented" role="group" aria-label="View">
-      <button aria-pressed={session.settings.focus is none} on.click={session.look_at(none)}>
-        "All"
-      </button>
-      for id in 0..planter_count {
-        <button
-          aria-label="Look closely at planter {id + 1}"
-          aria-pressed={session.settings.focus == id}
-          on.click={session.look_at(id)}
-        >
-          "{id + 1}"
-        </button>
-      }
-    </div>
-    <button
-      aria-pressed={session.settings.has_lens}
-      data-tip="Color the soil by how it suits a root"
-      on.click={session.toggle_lens()}
-    >
-      <Icon name={icons.scan_eye}/>"Root's view"
-    </button>
-    if session.settings.has_lens {
-      <p class="legend"><span>"too dry"</span><span>"just right"</span><span>"no air"</span></p>
     }
   </div>
 }
