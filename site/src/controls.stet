@@ -26,11 +26,17 @@ pub table Tool | label: Str | material: Material? | hint: Str {
   dig          | "Dig"      | :air                | "Drag to dig a hollow for water to stand in."
 }
 
+// The soil that a tool lays in layers, if it does.
+pub fn Tool.layer_material(self, is_layering: Bool) -> Material? {
+  if is_layering and self != :dig { @material } else { none }
+}
+
 // `focus` is the planter that's seen close up. The lens colors soil by how it suits a root.
 pub data Settings {
   speed: Speed = :normal,
   ration: Ration = usual_ration,
   tool: Tool = :can,
+  is_layering: Bool = false,
   focus: PlanterId? = none,
   has_lens: Bool = false,
 }
@@ -49,4 +55,5 @@ pub type Order =
   | nudge(offset: Vec2, focus: PlanterId?)
   | press_here
   | release
+  | drop_layer
   | leave

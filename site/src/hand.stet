@@ -1,7 +1,9 @@
 // The gardener's hand, which does to the garden whatever its tool is for.
 import shading { Vec2, clamp, vec2 }
 import ./controls { Tool }
+import ./rules/design { Depth, Layer, depth_at }
 import ./rules/garden { Garden, PlanterId, planter_count }
+import ./rules/soil { Material }
 import ./rules/units { milliliter }
 import ./rules/watering { Spray, rose_reach }
 import ./scene/stage
@@ -9,13 +11,22 @@ import ./scene/stage
 pub const brush_radius: F32 = 2.3
 const poured_in_a_second: F32 = 300 * milliliter
 
+// A layer that's being marked out, from the depth of the press to that of the hand.
+pub data Band { planter: PlanterId, material: Material, from: Depth, to: Depth }
+
+pub fn Band.layer(self) -> Layer {
+  Layer { material: @material, top: min(@from, @to), bottom: max(@from, @to) }
+}
+
 // `at` is on the stage, and is none while the pointer is somewhere else. `pressed_in` is the
-// planter where the latest press began.
+// planter where the latest press began. A hand that holds a `band` isn't pressed, so no tool acts.
 pub type Hand {
   pub readonly at: Vec2? = none,
   pub readonly is_pressed: Bool = false,
   pressed_in: PlanterId? = none,
+  pub readonly band: Band? = none,
 }
+  claim @band is none or not @is_pressed
 
 pub fn Hand.new() -> Hand { Hand {} }
 
@@ -23,7 +34,7 @@ pub fn Hand.new() -> Hand { Hand {} }
 pub fn Hand.target(self) -> (PlanterId, Vec2)? { stage.planter_at(try @at) }
 
 pub fn Hand.press(edit self, edit garden: Garden, tool: Tool, at: Vec2) {
-  (@at, @is_pressed) = (at, true)
+  (@at, @is_pressed, @band) = (at, true, none)
   @pressed_in = @target().map(((id, _)) => id)
   if tool == :pot and @target() is some((id, point)) {
     garden.water_by(id, :pot, column_line(point))
@@ -31,6 +42,14 @@ pub fn Hand.press(edit self, edit garden: Garden, tool: Tool, at: Vec2) {
 
   @move(edit garden, tool, at)
 }
+
+pub fn Hand.start_layer(edit self, material: Material, at: Vec2) {
+  (@at, @is_pressed) = (at, false)
+  depth = depth_at(at.y)
+  @band = @target().map(((planter, _)) => Band { planter, material, from: depth, to: depth })
+}
+
+pub fn Hand.drop_layer(edit self) { @band = none }
 
 // A quick stroke jumps a long way between two events, so the tool is used all along it.
 pub fn Hand.move(edit self, edit garden: Garden, tool: Tool, to: Vec2) {
@@ -41,8 +60,12 @@ pub fn Hand.move(edit self, edit garden: Garden, tool: Tool, to: Vec2) {
     }
   }
 
+  // Marking out a layer changes nothing.
+  claim if old @band is not none { identical(garden, old garden) }
+
   from = @at else to
   @at = to
+  if edit @band is some(band) { band.to = depth_at(to.y) }
   if not @is_pressed { return }
 
   dabs = (to - from).length().to_int_clamped(0, 300) + 1
@@ -62,7 +85,18 @@ pub fn Hand.nudged(self, offset: Vec2, focus: PlanterId?) -> Vec2 {
   vec2(clamp(to.x, first.x, last.x), clamp(to.y, first.y, last.y))
 }
 
-pub fn Hand.release(edit self) { @is_pressed = false }
+pub fn Hand.release(edit self, edit garden: Garden) {
+  // A layer goes only in the planter where it was begun.
+  claim every id, planter in garden.planters {
+    (old @band)?.planter == id or identical(planter, (old garden).planters[id])
+  }
+
+  @is_pressed = false
+  band = @band.take() else return
+  var design = copy garden.planters[band.planter].design
+  design.lay(band.layer())
+  garden.arrange(band.planter, design)
+}
 
 // The can pours for as long as it's held, even while the clock is stopped.
 pub fn Hand.hold(self, edit garden: Garden, tool: Tool, seconds: F32) {

@@ -1,5 +1,6 @@
 // A garden and the picture of it, moving in real time. page/session.stet calls these methods.
 import browser
+import shading { Vec2 }
 import ./controls { Order, Settings, Tool }
 import ./hand { Hand }
 import ./history { History }
@@ -41,7 +42,7 @@ pub fn World.report(self, tool: Tool) -> Report {
   Report.of(@garden, @histories, @ending, @hand, tool)
 }
 
-pub fn World.obey(edit self, order: Order, tool: Tool) {
+pub fn World.obey(edit self, order: Order, tool: Tool, is_layering: Bool = false) {
   // Replanting starts the season again, with every cell's material and each way of watering kept.
   claim if order == :replant { is_replanted(@garden, old @garden) }
   claim order is :begin(_) | :replant or identical(@ending, old @ending)
@@ -64,12 +65,21 @@ pub fn World.obey(edit self, order: Order, tool: Tool) {
       @plant_out(@garden.designs())
     }
     :water_by(id, method) => @garden.water_by(id, method, none)
-    :press(pointer) => @hand.press(edit @garden, tool, @scene.place_under(pointer))
+    :press(pointer) => @press(tool, is_layering, @scene.place_under(pointer))
     :move(pointer) => @hand.move(edit @garden, tool, @scene.place_under(pointer))
     :nudge(offset, focus) => @hand.move(edit @garden, tool, @hand.nudged(offset, focus))
-    :press_here => if @hand.at is some(at) { @hand.press(edit @garden, tool, at) }
-    :release => @hand.release()
+    :press_here => if @hand.at is some(at) { @press(tool, is_layering, at) }
+    :release => @hand.release(edit @garden)
+    :drop_layer => @hand.drop_layer()
     :leave => @hand = Hand.new()
+  }
+}
+
+fn World.press(edit self, tool: Tool, is_layering: Bool, at: Vec2) {
+  if tool.layer_material(is_layering) is some(material) {
+    @hand.start_layer(material, at)
+  } else {
+    @hand.press(edit @garden, tool, at)
   }
 }
 

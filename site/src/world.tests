@@ -4,9 +4,11 @@ import ./results
 import ./rules/design { Method, Outlet, nearest_outlet }
 import ./rules/garden { PlanterId }
 import ./rules/units { steps_per_day }
+import ./trials { days, lay, titles, whole_season }
 
 type Move =
   | pick_up(Tool)
+  | toggle_layer
   | press(u8, u8)
   | drag(u8, u8)
   | release
@@ -24,7 +26,8 @@ test "no way of using the tools upsets the books that the page shows" (
   for move in moves {
     match move {
       :pick_up(tool) => settings.tool = tool
-      :press(x, y) => world.obey(:press(pointer(x, y)), settings.tool)
+      :toggle_layer => settings.is_layering = not settings.is_layering
+      :press(x, y) => world.obey(:press(pointer(x, y)), settings.tool, settings.is_layering)
       :drag(x, y) => world.obey(:move(pointer(x, y)), settings.tool)
       :release => world.obey(:release, settings.tool)
       :water_by(id, method) => world.obey(:water_by(id, method), settings.tool)
@@ -239,4 +242,25 @@ test "a dripper or a pot is always where its planter last had one in this experi
       if design.method == :pot { expect design.outlet_x() == places[id].1 }
     }
   }
+}
+
+test "a layer of gravel makes one planter match the next, and their seasons end alike" {
+  set_time_limit(10m)
+  var world = World.new(:gravel_myth)
+  lay(edit world, 0, :gravel, 15, 30)
+  expect titles(world) == ["Your own mix", "Some gravel", "Lots of gravel"]
+  expect world.garden.designs()[0] == world.garden.designs()[1]
+  expect days(whole_season(edit world)) == [15.8, 15.8, 12.5]
+}
+
+test "a layer leaves a buried pot where it is, and is unbroken once that's lifted" {
+  set_time_limit(10m)
+  var world = World.new(:three_ways)
+  lay(edit world, 2, :sand, 5, 12)
+  expect world.garden.planters[2].bed.cells.any(cell => cell.material == :terracotta)
+  expect days(whole_season(edit world))[2] == 24.5
+
+  world.obey(:water_by(2, :drip), :can)
+  expect world.garden.planters[2].bed.cells.count(cell => cell.material == :sand) == 7 * 36
+  expect days(whole_season(edit world))[2] == 18.4
 }

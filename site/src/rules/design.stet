@@ -23,6 +23,12 @@ pub table Method | label: Str {
 // A dripper or a pot is on the line between two columns.
 pub type Outlet = Int where 1 <= it < columns
 
+// In whole centimeters below the usual ground line, down to the floor.
+pub const floor_depth = rows - ground_row
+pub type Depth = Int where 0 <= it <= floor_depth
+
+pub data Layer { material: Material, top: Depth, bottom: Depth } where top <= bottom
+
 // `soils` goes on behind a pot, so that the hole can be filled again when the pot is lifted. The
 // dripper and the pot each keep their place while they aren't in use.
 pub type Design {
@@ -82,6 +88,26 @@ pub fn Design.paint(edit self, center: Vec2, radius: F32, material: Material) {
     } else if row >= highest_row {
       @heap(column, row, material)
     }
+  }
+}
+
+// The depth that's nearest to `y`, which is measured from the rim.
+pub fn depth_at(y: F32) -> Depth { (y - ground_row).round().to_int_clamped(0, floor_depth) }
+
+// Lays a level layer from wall to wall. A hollow beneath it fills with it.
+pub fn Design.lay(edit self, layer: Layer) {
+  claim identical(self, Design { ..old self, soils: @soils })
+  claim every place, before in old @soils {
+    spec depth = place / columns - ground_row
+    spec is_laid =
+      layer.top < layer.bottom and layer.top <= depth and (depth < layer.bottom or before == :air)
+    @soils[place] == if is_laid { layer.material } else { before }
+  }
+
+  if layer.top == layer.bottom { return }
+  for place in place_of(0, ground_row + layer.top)..cell_count {
+    is_within = grid.row_of(place) < ground_row + layer.bottom
+    if is_within or @soils[place] == :air { @soils[place] = layer.material }
   }
 }
 

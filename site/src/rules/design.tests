@@ -43,3 +43,21 @@ test "no stroke leaves soil hanging in the air" (strokes: List<(Place, Material)
     expect design.soils[place] != :air or design.soils[place - columns] == :air
   }
 }
+
+test "a depth is the nearest whole centimeter below the ground line, from 0 to 30" {
+  heights: List<F32> = [-50, 3.5, 4.4, 4.5, 18.8, 19.3, 19.5, 33.5, 90]
+  expect heights.map(y => depth_at(y)) == [0, 0, 0, 1, 15, 15, 16, 30, 30]
+}
+
+test "a layer fills the hollow beneath it, and leaves it open above" {
+  var design = loam(:can, 0)
+  design.paint(vec2(10, 22), 2.3, :air)
+  design.lay(Layer { material: :clay, top: 4, bottom: 8 })
+  for depth in 0..floor_depth {
+    in_hollow: Material = if depth < 4 { :air } else if depth < 20 { :clay } else { :loam }
+    expect at(design, 10, ground_row + depth) == in_hollow
+    for wall in [0, columns - 1] {
+      expect at(design, wall, ground_row + depth) == if 4 <= depth < 8 { :clay } else { :loam }
+    }
+  }
+}

@@ -204,6 +204,13 @@ pub fn Garden.water_by(edit self, id: PlanterId, method: Method, x: Int?) {
   @planters[id].water_by(method, x)
 }
 
+pub fn Garden.arrange(edit self, id: PlanterId, design: Design) {
+  claim differs_only_in(self, old self, id) and @barrel == old @barrel
+  claim is_only_rearranged(@planters[id], (old @planters)[id]) and @planters[id].design == design
+
+  @planters[id].arrange(design)
+}
+
 pub fn Garden.designs(self) -> List<Design> {
   claim result.size == planter_count
   claim every id in 0..planter_count { result[id] == @planters[id].design }

@@ -130,6 +130,13 @@ pub fn Planter.water_by(edit self, method: Method, x: Int?) {
   follow_design(edit @bed, @design)
 }
 
+pub fn Planter.arrange(edit self, take design: Design) {
+  claim is_only_rearranged(self, old self) and @design == old design
+
+  @design = design
+  follow_design(edit @bed, @design)
+}
+
 // The plant and its ration are as they were, each cell has kept all the water that fits, and the
 // rest has drained.
 pub spec fn is_only_rearranged(planter: Planter, earlier: Planter) -> Bool {

@@ -1,0 +1,34 @@
+// The gardener's own trials, set up by the orders that the page sends and run to their end.
+import shading { vec2 }
+import ./controls { Order, Settings, Tool }
+import ./report { Standing }
+import ./rules/design { Depth, Design, ground_row }
+import ./rules/garden { PlanterId }
+import ./rules/watering { Ration }
+import ./world { World }
+
+// Drags out a layer with the keys, whose hand starts 8.5 cm below the rim.
+pub fn lay(edit world: World, id: PlanterId, tool: Tool, from: Depth, to: Depth) {
+  orders = [
+    Order.leave,
+    :nudge(vec2(0, F32(ground_row + from) - 8.5), id),
+    :press_here,
+    :nudge(vec2(0, F32(to - from)), id),
+    :release,
+  ]
+
+  for order in orders { world.obey(order, tool, is_layering: true) }
+}
+
+pub fn titles(world: World) -> List<Text> { world.report(:can).standings.map(one => one.title) }
+
+// Replants, and leaves the season alone to its end.
+pub fn whole_season(edit world: World, ration: Ration = 450) -> List<Standing> {
+  world.obey(:replant, :can)
+  while not world.report(:can).is_over { world.advance(Settings { speed: :fastest, ration }, 0.5) }
+  world.report(:can).outcome
+}
+
+pub fn days(outcome: [Standing], places: Int = 1) -> List<F64> {
+  outcome.map(one => one.healthy_days.round_to(places))
+}
