@@ -2,8 +2,8 @@ import shading { vec2 }
 import test_tabs { css, open_blank_tab, role, wait }
 import ./controls { Tool }
 import ./pictures {
-  color_at, color_near, colors_along, figures, in_planter, look, mean_color, on_canvas, open_garden,
-  open_without_picture, point_at,
+  color_at, color_near, colors_along, drag_between, figures, in_planter, look, mean_color,
+  on_canvas, open_garden, open_without_picture, point_at,
 }
 
 with test_tabs
@@ -186,6 +186,23 @@ test "the brush is outlined where the pointer is" {
   look(tab)
   edge = colors_along(tab, in_planter(2, 28.2, 20), in_planter(2, 28.4, 20), 3)
   expect edge.any(color => color.b > 170) and color_at(tab, in_planter(2, 26, 20)).b < 150
+}
+
+test "a layer's band is outlined while it's dragged, over soil that hasn't changed yet" {
+  set_time_limit(8m)
+  tab = open_garden()
+  for control in ["Sand", "Layer"] { tab.click(control) }
+  drag_between(tab, 2, 18, 22)
+  look(tab)
+  for y in [F32(22), 26] {
+    edge = colors_along(tab, in_planter(2, 26, y - 0.1), in_planter(2, 26, y + 0.1), 3)
+    expect edge.any(color => color.b > 170)
+  }
+
+  expect color_near(tab, in_planter(2, 33, 24)).brightness() < 160
+  tab.pointer_up()
+  look(tab)
+  expect color_near(tab, in_planter(2, 33, 24)).brightness() > 185
 }
 
 test "a watered plant bears red fruit, while one that's left dry hangs brown" {

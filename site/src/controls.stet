@@ -41,6 +41,11 @@ pub data Settings {
   has_lens: Bool = false,
 }
 
+pub fn Settings.hint(self) -> Text {
+  material = @tool.layer_material(@is_layering) else return @tool.hint
+  "Drag up or down to lay a level layer of {material.name}."
+}
+
 // `uv` runs from (0, 0) to (1, 1) across the picture, whose width over its height is `aspect`.
 pub data Pointer { uv: Vec2, aspect: F32 }
 

@@ -1,7 +1,7 @@
 // The gardener's hand, which does to the garden whatever its tool is for.
 import shading { Vec2, clamp, vec2 }
-import ./controls { Tool }
-import ./rules/design { Depth, Layer, depth_at }
+import ./controls { Settings, Tool }
+import ./rules/design { Depth, Layer, depth_at, ground_row }
 import ./rules/garden { Garden, PlanterId, planter_count }
 import ./rules/soil { Material }
 import ./rules/units { milliliter }
@@ -16,6 +16,17 @@ pub data Band { planter: PlanterId, material: Material, from: Depth, to: Depth }
 
 pub fn Band.layer(self) -> Layer {
   Layer { material: @material, top: min(@from, @to), bottom: max(@from, @to) }
+}
+
+pub fn Band.describe(self) -> Text {
+  layer = @layer()
+  "{layer.material.label}, {layer.top} to {layer.bottom} cm"
+}
+
+// The top left corner of the band on the stage, and the bottom right.
+pub fn Band.corners(self) -> (Vec2, Vec2) {
+  (layer, ground) = (@layer(), stage.corner_of(@planter) + vec2(0, ground_row))
+  (ground + vec2(0, F32(layer.top)), ground + vec2(stage.planter_size.x, F32(layer.bottom)))
 }
 
 // `at` is on the stage, and is none while the pointer is somewhere else. `pressed_in` is the
@@ -45,8 +56,18 @@ pub fn Hand.press(edit self, edit garden: Garden, tool: Tool, at: Vec2) {
 
 pub fn Hand.start_layer(edit self, material: Material, at: Vec2) {
   (@at, @is_pressed) = (at, false)
-  depth = depth_at(at.y)
-  @band = @target().map(((planter, _)) => Band { planter, material, from: depth, to: depth })
+  @band = @new_band(material)
+}
+
+fn Hand.new_band(self, material: Material) -> Band? {
+  (planter, point) = try @target()
+  Band { planter, material, from: depth_at(point.y), to: depth_at(point.y) }
+}
+
+// The band that's being dragged out, or else the one that a press would start.
+pub fn Hand.band_to_show(self, settings: Settings) -> Band? {
+  if @band is not none or @is_pressed { return @band }
+  @new_band(try settings.tool.layer_material(settings.is_layering))
 }
 
 pub fn Hand.drop_layer(edit self) { @band = none }

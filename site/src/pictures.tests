@@ -77,6 +77,20 @@ pub fn mean_color(tab: BrowserTab, from: Vec2, to: Vec2) -> Color {
   Color { r: colors.sum(c => c.r) / 5, g: colors.sum(c => c.g) / 5, b: colors.sum(c => c.b) / 5 }
 }
 
+// Drags from one depth to another in a planter, and keeps the button down.
+pub fn drag_between(tab: BrowserTab, id: Int, from: F32, to: F32) {
+  point_at(tab, in_planter(id, 5, 4 + from))
+  tab.pointer_down()
+  point_at(tab, in_planter(id, 5, 4 + to))
+  wait(100ms)
+}
+
+// The titles on the planters' cards, once the page has caught up.
+pub fn card_titles(tab: BrowserTab) -> List<Text> {
+  wait(100ms)
+  tab.texts(css("[id^=planter] h2"))
+}
+
 pub fn point_at(tab: BrowserTab, at: Vec2) {
   (x, y) = on_canvas(tab, at)
   tab.point_at(css("canvas"), x, y)

@@ -39,6 +39,9 @@ pub data Report {
   remark: Text?,
 }
 
+// Words that lie over the picture, with their middle at `uv`.
+pub data Caption { text: Text, uv: Vec2 }
+
 // There's a standing for each planter, in order, and it has that planter's own figures.
 pub spec fn describes(standings: [Standing], garden: Garden) -> Bool {
   standings.size == garden.planters.size and every id, standing in standings {
@@ -99,6 +102,7 @@ pub fn standings_in(garden: Garden, histories: [History]) -> List<Standing> {
 }
 
 fn remark_on(garden: Garden, hand: Hand, tool: Tool) -> Text? {
+  if hand.band is some(band) { return band.describe() }
   (id, point) = try hand.target()
   if tool == :can and hand.is_pressed and garden.share_left(id) == 0 {
     return "This planter has had all of its share."

@@ -4,7 +4,7 @@ import shading { Vec2 }
 import ./controls { Order, Settings, Tool }
 import ./hand { Hand }
 import ./history { History }
-import ./report { Report, Standing }
+import ./report { Caption, Report, Standing }
 import ./rules/bed
 import ./rules/clock
 import ./rules/design { Design, has_same_places }
@@ -119,6 +119,17 @@ fn World.step(edit self, ration: Ration) {
 
   @garden.step(ration)
   if @ending is none and @garden.is_over() { @ending = report.standings_in(@garden, @histories) }
+}
+
+// What a layer's band reads. Before the press that's just its depth, which the keys need to aim by.
+pub fn World.caption(self, settings: Settings, canvas: HTMLCanvasElement) -> Caption? {
+  band = try @hand.band_to_show(settings)
+  (from, to) = band.corners()
+  aspect = F32(max(canvas.client_width, 1)) / F32(max(canvas.client_height, 1))
+  Caption {
+    text: if @hand.band is none { "{band.from} cm" } else { band.describe() },
+    uv: @scene.uv_of(from.mix(to, 0.5), aspect),
+  }
 }
 
 pub fn World.draw(self, canvas: HTMLCanvasElement) { @scene.draw(canvas, @garden) }

@@ -18,7 +18,8 @@ select { width: auto; font-weight: 600; }
 }
 
 @media (max-width: 1180px) {
-  .tools { display: flex; order: 1; width: 100%; }
+  .tools { display: flex; flex: 1 1 34rem; order: 1; }
+  .edits { order: 1; }
   .tools button { flex: 1; }
 }
 

@@ -32,6 +32,17 @@ pub view Bar() {
       </button>
     </div>
     <Tools/>
+    <div class="group edits">
+      <label data-tip="Lay soil in level layers, from wall to wall">
+        <input
+          type="checkbox"
+          role="switch"
+          checked={session.settings.is_layering}
+          on.change={session.toggle_layering()}
+        />
+        "Layer"
+      </label>
+    </div>
     <Views/>
     <div class="group time">
       <span id="clock">{clock.describe(session.latest?.time else clock.morning)}</span>

@@ -7,12 +7,14 @@ import ./session
 type Action =
   | pick_up(Tool)
   | set_speed(Speed)
+  | toggle_layering
   | toggle_pause
   | toggle_lens
   | open_notebook
   | open_help
 
 live commands = Tool.all.map(tool => command(:pick_up(tool), tool.label, "{Int(tool) + 1}")) + [
+  command(:toggle_layering, "Layer on or off", "l"),
   command(:toggle_pause, "Pause or go on", "p"),
   command(:set_speed(:fastest), "Hurry", "f"),
   command(:toggle_lens, "Root's view", "v"),
@@ -52,9 +54,12 @@ fn action_for(event: KeyEvent) -> Action? {
 }
 
 pub fn hear(event: KeyEvent) {
+  // Escape isn't one of the commands, since menus and tooltips need it too.
+  if event.key == "Escape" { session.send(:drop_layer) }
   match action_for(event) else return {
     :pick_up(tool) => session.pick_up(tool)
     :set_speed(speed) => session.set_speed(speed)
+    :toggle_layering => session.toggle_layering()
     :toggle_pause => session.toggle_pause()
     :toggle_lens => session.toggle_lens()
     :open_notebook => session.show_notebook(true)

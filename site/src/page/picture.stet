@@ -58,27 +58,34 @@ pub view Picture() {
     <hgroup>
       <h1>"Where the Watering Goes"</h1>
       <p>{session.experiment.question}</p>
-      <p id="hint">{session.latest?.remark else session.settings.tool.hint}</p>
+      <p id="hint">{session.latest?.remark else session.settings.hint()}</p>
       if session.settings.has_lens {
         <p class="legend"><span>"too dry"</span><span>"just right"</span><span>"no air"</span></p>
       }
     </hgroup>
-    <canvas
-      role="application"
-      tabindex="0"
-      aria-describedby="keys"
-      aria-label="A rain barrel and three glass planters, in which water spreads through layers of soil."
-      on.mount={session.draw_on(element)}
-      on.pointerdown={press(event)}
-      on.pointermove={if is_heard(:pointer(event.id)) { session.send(:move(pointer_of(event))) }}
-      on.pointerup={let_go(:pointer(event.id), :release)}
-      on.pointercancel={let_go(:pointer(event.id), :leave)}
-      on.pointerleave={let_go(:pointer(event.id), :leave)}
-      on.keydown={hear(event)}
-      on.keyup={if event.key == " " { let_go(:keys, :release) }}
-      on.blur={let_go(:keys, :leave)}
-    ></canvas>
-    <p id="keys">{help.keys_in_picture}</p>
+    <div class="frame">
+      <canvas
+        role="application"
+        tabindex="0"
+        aria-describedby="keys"
+        aria-label="A rain barrel and three glass planters, in which water spreads through layers of soil."
+        on.mount={session.draw_on(element)}
+        on.pointerdown={press(event)}
+        on.pointermove={if is_heard(:pointer(event.id)) { session.send(:move(pointer_of(event))) }}
+        on.pointerup={let_go(:pointer(event.id), :release)}
+        on.pointercancel={let_go(:pointer(event.id), :leave)}
+        on.pointerleave={let_go(:pointer(event.id), :leave)}
+        on.keydown={hear(event)}
+        on.keyup={if event.key == " " { let_go(:keys, :release) }}
+        on.blur={let_go(:keys, :leave)}
+      ></canvas>
+      <p id="keys">{help.keys_in_picture}</p>
+      if session.caption is some(caption) {
+        <p id="band" style.left="{caption.uv.x * 100}%" style.top="{caption.uv.y * 100}%">
+          {caption.text}
+        </p>
+      }
+    </div>
     if session.has_gpu == false {
       <p class="alert">"This page needs WebGPU to draw the garden."</p>
     }

@@ -6,7 +6,7 @@ import graphics
 import router
 import widgets/dialog
 import ../controls { Order, Settings, Speed, Tool }
-import ../report { Report }
+import ../report { Caption, Report }
 import ../results { Entry }
 import ../rules/clock
 import ../rules/experiments { Experiment }
@@ -24,6 +24,7 @@ pub var experiment = Experiment.three_gardeners
 // A phone is too narrow to show much of three planters at once.
 pub var settings = Settings { focus: if Window.size().0 < 640 { 0 } else { none } }
 pub var latest: Report? = none
+pub var caption: Caption? = none
 pub var season = 1
 pub var earlier_seasons: List<Entry> = []
 pub var is_notebook_open = false
@@ -85,6 +86,8 @@ pub fn set_ration(ration: Ration) { @settings.ration = ration }
 
 pub fn pick_up(tool: Tool) { @settings.tool = tool }
 
+pub fn toggle_layering() { @settings.is_layering = not @settings.is_layering }
+
 pub fn look_at(focus: PlanterId?) { @settings.focus = focus }
 
 pub fn toggle_lens() { @settings.has_lens = not @settings.has_lens }
@@ -122,10 +125,15 @@ task play {
     now = await Window.next_frame()
     seconds = F32(min((now - last_frame) / 1000.0, longest_frame))
     last_frame = now
-    for order in replace(edit @orders, []) { world.obey(order, @settings.tool) }
+    for order in replace(edit @orders, []) {
+      world.obey(order, @settings.tool, @settings.is_layering)
+    }
+
     world.advance(@settings, seconds)
     publish(world.report(@settings.tool))
-    if @has_gpu == true and @screen is some(canvas) {
+    canvas = @screen else continue
+    @caption = world.caption(@settings, canvas)
+    if @has_gpu == true {
       graphics.resize_to_display(canvas)
       world.draw(canvas)
     }

@@ -2,8 +2,8 @@
 import graphics { RenderPass }
 import math { tau }
 import shading { Vec2, direction, exp, mix, vec2, white }
-import ../controls { Tool }
-import ../hand { Hand, brush_radius, column_line }
+import ../controls { Settings, Tool }
+import ../hand { Band, Hand, brush_radius, column_line }
 import ../rules/design { Method, nearest_outlet }
 import ../rules/garden { Garden, PlanterId }
 import ../rules/pot
@@ -16,17 +16,18 @@ import ./stage
 pub type Cursor {
   tool: Tool = :can,
   target: (PlanterId, Vec2)? = none,
+  band: Band? = none,
   can: Can = Can { spout: Vec2.zero(), presence: 0, tilt: 0, has_rose: true },
   seconds: F32 = 0,
 }
 
 pub fn Cursor.new() -> Cursor { Cursor {} }
 
-pub fn Cursor.follow(edit self, hand: Hand, tool: Tool, garden: Garden, seconds: F32) {
-  (@tool, @target) = (tool, hand.target())
+pub fn Cursor.follow(edit self, hand: Hand, settings: Settings, garden: Garden, seconds: F32) {
+  (@tool, @target, @band) = (settings.tool, hand.target(), hand.band_to_show(settings))
   @seconds += seconds
   var presence: F32 = 0, tilt: F32 = 0
-  if tool == :can and @target is some((id, point)) {
+  if @tool == :can and @target is some((id, point)) {
     // The can stays above the rim, so that it doesn't hide the soil.
     @can.spout = stage.corner_of(id) + vec2(shading.clamp(point.x, 1, 35), min(point.y, -5))
     presence = if hand.is_pressed { 1 } else { 0.6 }
@@ -39,7 +40,9 @@ pub fn Cursor.follow(edit self, hand: Hand, tool: Tool, garden: Garden, seconds:
 }
 
 pub fn Cursor.draw(self, edit pass: RenderPass, garden: Garden, light: Light) {
-  if @target is some((id, point)) {
+  if @band is some(band) {
+    shapes.draw(edit pass, band_outline(band), light)
+  } else if @target is some((id, point)) {
     corner = stage.corner_of(id)
     stream = @can.stream(garden.planters[id].bed, corner, @seconds)
     shapes.draw(edit pass, stream + outline(@tool, corner, point), light)
@@ -62,9 +65,19 @@ fn outline(tool: Tool, corner: Vec2, point: Vec2) -> List<Shape> {
   }
 }
 
-// It's white on black, so that it shows on any soil.
+// With no thickness it's just a level line, since a rod needs a length.
+fn band_outline(band: Band) -> List<Shape> {
+  (from, to) = band.corners()
+  if band.from == band.to { return line([from, to]) }
+  line([from, vec2(to.x, from.y), to, vec2(from.x, to.y), from])
+}
+
 fn ring(center: Vec2, radii: Vec2) -> List<Shape> {
-  points = List.filled_by(33, k => center + direction(F32(k) / 32 * F32(tau)) * radii)
+  line(List.filled_by(33, k => center + direction(F32(k) / 32 * F32(tau)) * radii))
+}
+
+// It's white on black, so that it shows on any soil.
+fn line(points: [Vec2]) -> List<Shape> {
   var list = List<Shape>()
   shapes.add_path(edit list, points, 0.2, shading.gray(0.05).opaque())
   shapes.add_path(edit list, points, 0.11, white.opaque())

@@ -48,7 +48,7 @@ pub fn Scene.follow(
 ) {
   @framing += (Framing.of(settings.focus) - @framing) * (1 - exp(-seconds * 7))
   @lens = fade(@lens, settings.has_lens, seconds * 4)
-  @cursor.follow(hand, settings.tool, garden, seconds)
+  @cursor.follow(hand, settings, garden, seconds)
   if settings.speed == :paused { return }
 
   @seconds += seconds
@@ -64,6 +64,12 @@ fn fade(value: F32, is_on: Bool, amount: F32) -> F32 {
 pub fn Scene.place_under(self, pointer: Pointer) -> Vec2 {
   camera = @framing.camera(pointer.aspect)
   camera.top_left + pointer.uv * camera.size
+}
+
+// Where a place on the stage is in a picture of this shape, as a Pointer's `uv` would be.
+pub fn Scene.uv_of(self, at: Vec2, aspect: F32) -> Vec2 {
+  camera = @framing.camera(aspect)
+  (at - camera.top_left) / camera.size
 }
 
 pub fn Scene.draw(self, canvas: HTMLCanvasElement, garden: Garden) {
