@@ -55,6 +55,7 @@ pub type Order =
   | begin(Experiment)
   | replant
   | water_by(PlanterId, Method)
+  | copy_planter(from: PlanterId, to: PlanterId)
   | press(Pointer)
   | move(Pointer)
   | nudge(offset: Vec2, focus: PlanterId?)

@@ -71,7 +71,7 @@ pub fn Report.of(
   Report {
     time: garden.time,
     is_over: garden.is_over(),
-    is_rearranged: garden.designs() != histories.map(history => history.set_out.design),
+    is_rearranged: histories.any(history => history.arrangement != history.set_out),
     ledger: Ledger.of(garden),
     standings,
     outcome: ending else standings,
@@ -88,7 +88,7 @@ pub fn standings_in(garden: Garden, histories: [History]) -> List<Standing> {
     (planter, history) = (garden.planters[id], histories[id])
     Standing {
       id,
-      title: history.title_of(planter.design),
+      title: history.arrangement.title,
       method: planter.design.method,
       resumes_at: garden.resumes_at(id),
       soils_had: history.soils,

@@ -8,8 +8,8 @@ import ./report { Caption, Report, Standing }
 import ./rules/bed
 import ./rules/clock
 import ./rules/design { Design, has_same_places }
-import ./rules/experiments { Experiment }
-import ./rules/garden { Garden }
+import ./rules/experiments { Arrangement, Experiment }
+import ./rules/garden { Garden, PlanterId, planter_count }
 import ./rules/ledger { Ledger }
 import ./rules/watering { Ration }
 import ./scene/scene { Scene }
@@ -30,7 +30,7 @@ pub type World {
 pub fn World.new(experiment: Experiment) -> World {
   arrangements = experiment.arrangements()
   World {
-    histories: arrangements.map(arrangement => History.new(arrangement)),
+    histories: arrangements.map(arrangement => History.new(arrangement, arrangement)),
     garden: Garden.new(arrangements.map(arrangement => arrangement.design)),
   }
 }
@@ -57,14 +57,15 @@ pub fn World.obey(edit self, order: Order, tool: Tool, is_layering: Bool = false
   match order {
     :begin(experiment) => {
       arrangements = experiment.arrangements()
-      @histories = arrangements.map(arrangement => History.new(arrangement))
+      @histories = arrangements.map(arrangement => History.new(arrangement, arrangement))
       @plant_out(arrangements.map(arrangement => arrangement.design))
     }
     :replant => {
-      @histories = @histories.map(history => History.new(history.set_out))
+      @histories = @histories.map(history => History.new(history.set_out, history.arrangement))
       @plant_out(@garden.designs())
     }
     :water_by(id, method) => @garden.water_by(id, method, none)
+    :copy_planter(from, to) => @arrange(to, copy @histories[from].arrangement)
     :press(pointer) => @press(tool, is_layering, @scene.place_under(pointer))
     :move(pointer) => @hand.move(edit @garden, tool, @scene.place_under(pointer))
     :nudge(offset, focus) => @hand.move(edit @garden, tool, @hand.nudged(offset, focus))
@@ -73,6 +74,13 @@ pub fn World.obey(edit self, order: Order, tool: Tool, is_layering: Bool = false
     :drop_layer => @hand.drop_layer()
     :leave => @hand = Hand.new()
   }
+
+  for id, planter in @garden.planters { @histories[id].follow(planter.design) }
+}
+
+fn World.arrange(edit self, id: PlanterId, arrangement: Arrangement) {
+  @garden.arrange(id, arrangement.design)
+  @histories[id].rearrange(arrangement)
 }
 
 fn World.press(edit self, tool: Tool, is_layering: Bool, at: Vec2) {
@@ -103,7 +111,7 @@ pub fn World.advance(edit self, settings: Settings, seconds: F32) {
   steps = @steps_owed.to_int_clamped()
   @steps_owed -= F32(steps)
   if steps > 0 {
-    for id, planter in @garden.planters { @histories[id].note(planter) }
+    for id, planter in @garden.planters { @histories[id].note(planter.plant) }
   }
 
   for _ in 0..steps { @step(settings.ration) }

@@ -13,6 +13,7 @@ type Move =
   | drag(u8, u8)
   | release
   | water_by(PlanterId, Method)
+  | copy_planter(PlanterId, PlanterId)
   | replant
 
 // A pointer that's held can be dragged well outside the picture.
@@ -31,6 +32,7 @@ test "no way of using the tools upsets the books that the page shows" (
       :drag(x, y) => world.obey(:move(pointer(x, y)), settings.tool)
       :release => world.obey(:release, settings.tool)
       :water_by(id, method) => world.obey(:water_by(id, method), settings.tool)
+      :copy_planter(from, to) => world.obey(:copy_planter(from, to), settings.tool)
       :replant => world.obey(:replant, settings.tool)
     }
 
@@ -82,7 +84,7 @@ test "a season ends the same at every speed and frame rate" {
 
   // This garden is stepped with no frames at all.
   var plain = short_season().garden, histories = short_season().histories
-  for id, planter in plain.planters { histories[id].note(planter) }
+  for id, planter in plain.planters { histories[id].note(planter.plant) }
   while not plain.is_over() and plain.time < 20 * steps_per_day { plain.step(800) }
   expect plain.is_over()
   ending = report.standings_in(plain, histories)
@@ -263,4 +265,35 @@ test "a layer leaves a buried pot where it is, and is unbroken once that's lifte
   world.obey(:water_by(2, :drip), :can)
   expect world.garden.planters[2].bed.cells.count(cell => cell.material == :sand) == 7 * 36
   expect days(whole_season(edit world))[2] == 18.4
+}
+
+// All three have the third gardener's soils, and each is watered in its own way.
+fn three_of_mulched_loam() -> World {
+  var world = World.new(:three_gardeners)
+  for id in 0..2 { world.obey(:copy_planter(2, id), :can) }
+  expect world.garden.designs().all(design => design.method == :pot)
+  for (id, method) in [(0, Method.can), (1, :drip)] { world.obey(:water_by(id, method), :can) }
+  world
+}
+
+test "a copy has its source's title, soils, method and places" {
+  set_time_limit(10m)
+  var world = three_of_mulched_loam()
+  expect titles(world) == ["Mulched loam", "Mulched loam", "Mulched loam"]
+  expect world.garden.planters[1].design.outlet_x() == 12
+  expect world.garden.planters[2] == World.new(:three_gardeners).garden.planters[2]
+  expect days(whole_season(edit world), places: 2) == [21.75, 23.29, 26.08]
+}
+
+test "soils keep their title until they change, and get the experiment's own back" {
+  var world = World.new(:gravel_myth)
+  world.obey(:copy_planter(2, 0), :can)
+  for (tool, top, title) in [
+    (Tool.gravel, 20, "Lots of gravel"),
+    (:loam, 20, "Your own mix"),
+    (:loam, 0, "All loam"),
+  ] {
+    lay(edit world, 0, tool, top, 30)
+    expect titles(world) == [title, "Some gravel", "Lots of gravel"]
+  }
 }

@@ -26,7 +26,10 @@ p { margin: 0; color: var(--muted-foreground); font-size: 0.8rem; }
 }
 
 .books { display: grid; gap: 0.2rem; }
-.books p { text-align: end; }
+.foot { display: flex; flex-wrap: wrap; align-items: center; min-height: 24px; }
+.foot p { margin-inline-start: auto; }
+.copies { display: flex; align-items: center; gap: 0.25rem; color: var(--muted-foreground); font-size: 0.8rem; }
+.copies button { width: 24px; height: 24px; min-height: 0; padding: 0; font-size: inherit; }
 dl { display: flex; justify-content: space-between; gap: 0.3rem; margin: 0; font-size: 0.8rem; line-height: 1.25; }
 dt { color: var(--muted-foreground); font-size: inherit; white-space: nowrap; }
 dt::before { content: ""; display: inline-block; width: 0.55em; height: 0.55em; margin-inline-end: 0.25em; border-radius: 50%; background: var(--tone); }
@@ -41,10 +44,14 @@ dd { margin: 0 0 0 0.8em; font-weight: 600; }
 @media (901px <= width < 1120px) {
   section { padding-inline: 0.5rem; }
   h2 { font-size: 1rem; }
-  dl, .ahead { font-size: 0.72rem; }
+  dl, .ahead, .copies, .foot p { font-size: 0.72rem; }
 }
 
 @media (max-width: 900px) {
   .cards { grid-template-columns: repeat(auto-fit, minmax(18rem, 1fr)); width: 100%; }
   section { border-block-end: 1px solid var(--border); }
+}
+
+@media (pointer: coarse) and (max-width: 900px) {
+  .copies button { width: 2.75rem; height: 2.25rem; }
 }

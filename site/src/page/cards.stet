@@ -2,7 +2,7 @@
 import ../report { Report, Standing }
 import ../rules/clock
 import ../rules/design { Method }
-import ../rules/garden { harvest, share }
+import ../rules/garden { PlanterId, harvest, planter_count, share }
 import ../rules/ledger { Account, Ledger }
 import ../rules/plant { Spell }
 import ../rules/units { milliliter, steps_per_day }
@@ -67,8 +67,26 @@ view PlanterCard(standing: Standing, span: Int) {
     if standing.resumes_at is some(time) {
       <p class="ahead">"Watered ahead. Resumes {clock.describe_to_the_minute(time)}"</p>
     }
-    <Books account={standing.account} supply={share / milliliter}/>
+    <Books account={standing.account} supply={share / milliliter}>
+      <Copies to={standing.id}/>
+    </Books>
   </section>
+}
+
+view Copies(to: PlanterId) {
+  <div class="copies">
+    "Copy from"
+    for from in 0..planter_count {
+      if from == to { continue }
+      <button
+        aria-label="Copy planter {from + 1} to planter {to + 1}"
+        data-tip="Take planter {from + 1}'s soils and watering"
+        on.click={session.send(:copy_planter(from, to))}
+      >
+        "{from + 1}"
+      </button>
+    }
+  </div>
 }
 
 view Diary(spells: [Spell], span: Int) {
@@ -80,7 +98,7 @@ view Diary(spells: [Spell], span: Int) {
 }
 
 // The bar is as long as the supply, so the part that's empty is still in the barrel.
-view Books(account: Account, supply: Int) {
+view Books(account: Account, supply: Int, children: view() = view() {}) {
   <div class="books">
     <div class="strip" aria-hidden="true">
       for fate in Fate.all {
@@ -94,7 +112,10 @@ view Books(account: Account, supply: Int) {
         </div>
       }
     </dl>
-    <p>"= {account.total().with_commas()} of {supply.with_commas()} mL"</p>
+    <div class="foot">
+      children()
+      <p>"= {account.total().with_commas()} of {supply.with_commas()} mL"</p>
+    </div>
   </div>
 }
 

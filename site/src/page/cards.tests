@@ -1,5 +1,5 @@
 import test_tabs { BrowserTab, css, wait }
-import ../pictures { figures, open_without_picture }
+import ../pictures { card_titles, figures, open_without_picture }
 import ../rules/clock
 import ../rules/experiments { Experiment }
 import ../rules/garden { Garden }
@@ -88,6 +88,16 @@ test "a card says that its planter was watered ahead, and to the minute when wat
   tab.click("Replant")
   wait(100ms)
   expect tab.count(css(".ahead")) == 0
+}
+
+test "from its card, a planter takes either other planter's arrangement" {
+  tab = open_without_picture()
+  expect tab.texts(css("#planter-2 .copies button")) == ["1", "3"]
+  tab.click("Copy planter 3 to planter 1")
+  expect card_titles(tab) == ["Mulched loam", "Layer cake", "Mulched loam"]
+  tab.press_in("Copy planter 2 to planter 3", "enter")
+  expect card_titles(tab) == ["Mulched loam", "Layer cake", "Layer cake"]
+  expect [1, 2, 3].map(k => tab.value("Watering for planter {k}")) == ["pot", "drip", "drip"]
 }
 
 test "a bar's length is its part of the supply, and a diary's is its part of the season" {

@@ -11,7 +11,8 @@ pub table Experiment | title: Str             | question: Str {
   detours            | "Detours"              | "A sloping seam of gravel is a roof, a bowl of it is a cistern, and loam is a wick."
 }
 
-pub data Arrangement { title: Literal, design: Design }
+// `title` names the soils.
+pub data Arrangement { title: Text, design: Design }
 
 pub fn Experiment.arrangements(self) -> List<Arrangement> {
   match self {
