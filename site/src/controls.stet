@@ -56,6 +56,8 @@ pub type Order =
   | replant
   | water_by(PlanterId, Method)
   | copy_planter(from: PlanterId, to: PlanterId)
+  | undo
+  | redo
   | press(Pointer)
   | move(Pointer)
   | nudge(offset: Vec2, focus: PlanterId?)

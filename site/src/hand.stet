@@ -72,6 +72,8 @@ pub fn Hand.band_to_show(self, settings: Settings) -> Band? {
 
 pub fn Hand.drop_layer(edit self) { @band = none }
 
+pub fn Hand.let_go(edit self) { (@is_pressed, @band) = (false, none) }
+
 // A quick stroke jumps a long way between two events, so the tool is used all along it.
 pub fn Hand.move(edit self, edit garden: Garden, tool: Tool, to: Vec2) {
   // Only a stroke of soil reaches beyond the planter where it began.

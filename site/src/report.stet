@@ -11,6 +11,7 @@ import ./rules/ledger { Account, Ledger, is_account_of }
 import ./rules/plant { Condition, Spell }
 import ./rules/soil
 import ./rules/units { cell_height, steps_per_day }
+import ./steps { Steps }
 
 // `title` and `method` are as the planter is now. The two lists are all that its plant has lived
 // with, and are empty until some time has passed. `resumes_at` is none unless it was watered ahead.
@@ -33,6 +34,8 @@ pub data Report {
   time: Int,
   is_over: Bool,
   is_rearranged: Bool,
+  can_undo: Bool,
+  can_redo: Bool,
   ledger: Ledger,
   standings: List<Standing>,
   outcome: List<Standing>,
@@ -58,6 +61,7 @@ pub spec fn describes(standings: [Standing], garden: Garden) -> Bool {
 pub fn Report.of(
   garden: Garden,
   histories: [History],
+  edits: Steps,
   ending: List<Standing>?,
   hand: Hand,
   tool: Tool,
@@ -68,10 +72,13 @@ pub fn Report.of(
   claim identical(result.outcome, ending else result.standings)
 
   standings = standings_in(garden, histories)
+  arrangements = histories.map(history => history.arrangement)
   Report {
     time: garden.time,
     is_over: garden.is_over(),
     is_rearranged: histories.any(history => history.arrangement != history.set_out),
+    can_undo: edits.can_undo(arrangements),
+    can_redo: edits.can_redo(arrangements),
     ledger: Ledger.of(garden),
     standings,
     outcome: ending else standings,

@@ -13,6 +13,7 @@ import ./rules/garden { Garden, PlanterId, planter_count }
 import ./rules/ledger { Ledger }
 import ./rules/watering { Ration }
 import ./scene/scene { Scene }
+import ./steps { Steps }
 
 // There's a history for each planter. `steps_owed` is the part of a step that's left over from the
 // last frame. `ending` is how the planters stood at the step when the last plant died, since the
@@ -20,6 +21,7 @@ import ./scene/scene { Scene }
 pub type World {
   histories: List<History>,
   garden: Garden,
+  edits: Steps,
   hand: Hand = Hand.new(),
   scene: Scene = Scene.new(),
   steps_owed: F32 = 0,
@@ -32,14 +34,17 @@ pub fn World.new(experiment: Experiment) -> World {
   World {
     histories: arrangements.map(arrangement => History.new(arrangement, arrangement)),
     garden: Garden.new(arrangements.map(arrangement => arrangement.design)),
+    edits: Steps.new(arrangements),
   }
 }
+
+fn World.arrangements(self) -> List<Arrangement> { @histories.map(history => history.arrangement) }
 
 pub fn World.report(self, tool: Tool) -> Report {
   claim result.ledger == Ledger.of(@garden) and report.describes(result.standings, @garden)
   claim identical(result.outcome, @ending else result.standings)
 
-  Report.of(@garden, @histories, @ending, @hand, tool)
+  Report.of(@garden, @histories, @edits, @ending, @hand, tool)
 }
 
 pub fn World.obey(edit self, order: Order, tool: Tool, is_layering: Bool = false) {
@@ -54,11 +59,15 @@ pub fn World.obey(edit self, order: Order, tool: Tool, is_layering: Bool = false
     }
   }
 
+  // These are steps of their own, even if they come in the middle of a stroke.
+  is_own_step = order is :water_by(_, _) | :copy_planter(_, _)
+  if is_own_step { @edits.settle(@arrangements()) }
   match order {
     :begin(experiment) => {
       arrangements = experiment.arrangements()
       @histories = arrangements.map(arrangement => History.new(arrangement, arrangement))
       @plant_out(arrangements.map(arrangement => arrangement.design))
+      @edits = Steps.new(arrangements)
     }
     :replant => {
       @histories = @histories.map(history => History.new(history.set_out, history.arrangement))
@@ -66,6 +75,8 @@ pub fn World.obey(edit self, order: Order, tool: Tool, is_layering: Bool = false
     }
     :water_by(id, method) => @garden.water_by(id, method, none)
     :copy_planter(from, to) => @arrange(to, copy @histories[from].arrangement)
+    :undo => if @edits.can_undo(@arrangements()) { @retrace(is_back: true) }
+    :redo => if @edits.can_redo(@arrangements()) { @retrace(is_back: false) }
     :press(pointer) => @press(tool, is_layering, @scene.place_under(pointer))
     :move(pointer) => @hand.move(edit @garden, tool, @scene.place_under(pointer))
     :nudge(offset, focus) => @hand.move(edit @garden, tool, @hand.nudged(offset, focus))
@@ -76,6 +87,15 @@ pub fn World.obey(edit self, order: Order, tool: Tool, is_layering: Bool = false
   }
 
   for id, planter in @garden.planters { @histories[id].follow(planter.design) }
+  if is_own_step or not @hand.is_pressed { @edits.settle(@arrangements()) }
+}
+
+// Takes a step back or forward. That ends any stroke, which would otherwise paint over it.
+fn World.retrace(edit self, is_back: Bool) {
+  @hand.let_go()
+  @edits.settle(@arrangements())
+  if is_back { @edits.undo() } else { @edits.redo() }
+  for id in 0..planter_count { @arrange(id, copy @edits.settled[id]) }
 }
 
 fn World.arrange(edit self, id: PlanterId, arrangement: Arrangement) {

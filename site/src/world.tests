@@ -14,6 +14,8 @@ type Move =
   | release
   | water_by(PlanterId, Method)
   | copy_planter(PlanterId, PlanterId)
+  | undo
+  | redo
   | replant
 
 // A pointer that's held can be dragged well outside the picture.
@@ -33,6 +35,8 @@ test "no way of using the tools upsets the books that the page shows" (
       :release => world.obey(:release, settings.tool)
       :water_by(id, method) => world.obey(:water_by(id, method), settings.tool)
       :copy_planter(from, to) => world.obey(:copy_planter(from, to), settings.tool)
+      :undo => world.obey(:undo, settings.tool)
+      :redo => world.obey(:redo, settings.tool)
       :replant => world.obey(:replant, settings.tool)
     }
 
@@ -296,4 +300,120 @@ test "soils keep their title until they change, and get the experiment's own bac
     lay(edit world, 0, tool, top, 30)
     expect titles(world) == [title, "Some gravel", "Lots of gravel"]
   }
+}
+
+// What Undo and Redo are offered for.
+fn offers(world: World) -> (Bool, Bool) {
+  (world.report(:can).can_undo, world.report(:can).can_redo)
+}
+
+test "four Undos take back two copies and two methods, even after Replant" {
+  var world = three_of_mulched_loam()
+  mine = world.arrangements()
+  world.obey(:replant, :can)
+  for _ in 0..4 { world.obey(:undo, :can) }
+  expect world.arrangements() == Experiment.three_gardeners.arrangements()
+  expect offers(world) == (false, true) and not world.report(:can).is_rearranged
+  for _ in 0..4 { world.obey(:redo, :can) }
+  expect world.arrangements() == mine and offers(world) == (true, false)
+}
+
+// One whole thing that the gardener does. A stroke goes through up to three places on the stage.
+type Deed =
+  | stroke(Tool, is_layering: Bool, [(u8, u8); 3])
+  | water_by(PlanterId, Method)
+  | copy_planter(PlanterId, PlanterId)
+  | undo
+  | redo
+  | replant
+  | begin(Experiment)
+
+fn perform(edit world: World, deed: Deed) {
+  match deed {
+    :stroke(tool, is_layering, places) => {
+      for k, (x, y) in places {
+        at = Pointer { uv: vec2(F32(x % 32 + 8) / 40, F32(y % 16 + 12) / 28), aspect: 2 }
+        world.obey(if k == 0 { :press(at) } else { :move(at) }, tool, is_layering)
+        world.advance(Settings { tool, speed: :paused }, 0.02)
+      }
+
+      world.obey(:release, tool, is_layering)
+    }
+    :water_by(id, method) => world.obey(:water_by(id, method), :can)
+    :copy_planter(from, to) => world.obey(:copy_planter(from, to), :can)
+    :undo => world.obey(:undo, :can)
+    :redo => world.obey(:redo, :can)
+    :replant => world.obey(:replant, :can)
+    :begin(experiment) => world.obey(:begin(experiment), :can)
+  }
+}
+
+test "Undo and Redo move along a plain list of the arrangements that there have been" (
+  deeds: List<Deed>,
+) {
+  set_time_limit(2m)
+  var world = World.new(:three_gardeners), at = 0
+  var seen: List<List<Arrangement>> = [world.arrangements()]
+  for deed in deeds {
+    perform(edit world, deed)
+    match deed {
+      :undo => at = max(at - 1, 0)
+      :redo => at = min(at + 1, seen.size - 1)
+      :begin(experiment) => (seen, at) = ([experiment.arrangements()], 0)
+      else => if world.arrangements() != seen[at] {
+        seen.truncate(at + 1)
+        seen.push(world.arrangements())
+        at += 1
+      }
+    }
+
+    expect world.arrangements() == seen[at]
+    expect world.garden.designs() == seen[at].map(arrangement => arrangement.design)
+    expect offers(world) == (at > 0, at < seen.size - 1)
+    world.advance(Settings {}, 0.05)
+  }
+}
+
+test "Undo goes back through the last hundred changes" {
+  var world = World.new(:three_soils), seen = List<List<Arrangement>>()
+  for k in 0..120 {
+    seen.push(world.arrangements())
+    click(edit world, :drip, 0, k % 35 + 1)
+  }
+
+  for earlier in reverse seen[20..] {
+    world.obey(:undo, :can)
+    expect world.arrangements() == earlier
+  }
+
+  expect offers(world) == (false, true)
+}
+
+test "Undo in the middle of a stroke takes it back, and ends it" {
+  var world = World.new(:three_soils)
+  world.obey(:water_by(2, :can), :can)
+  before = world.arrangements()
+
+  // Neither Escape nor a Redo with nothing to redo splits the stroke.
+  for order in [Order.nudge(vec2(0, 0), none), :press_here, :drop_layer, :redo] {
+    world.obey(order, :sand)
+  }
+
+  for order in [Order.nudge(vec2(48, 0), none), :undo, :nudge(vec2(48, 0), none), :release] {
+    world.obey(order, :sand)
+  }
+
+  expect world.arrangements() == before
+  world.obey(:redo, :sand)
+  expect titles(world) == ["Your own mix", "Your own mix", "Gravel"]
+}
+
+test "a copy that's undone leaves the can with nothing more until its next round" {
+  set_time_limit(2m)
+  var world = World.new(:three_ways)
+  for _ in 0..180 { world.step(450) }
+  had = world.garden.planters[0].bed.received
+  for order in [Order.copy_planter(1, 0), :undo] { world.obey(order, :can) }
+  while world.garden.time < clock.morning + 3 * steps_per_day { world.step(450) }
+  expect world.garden.planters[0].bed.received == had and world.garden.is_watering(0)
 }

@@ -32,17 +32,7 @@ pub view Bar() {
       </button>
     </div>
     <Tools/>
-    <div class="group edits">
-      <label data-tip="Lay soil in level layers, from wall to wall">
-        <input
-          type="checkbox"
-          role="switch"
-          checked={session.settings.is_layering}
-          on.change={session.toggle_layering()}
-        />
-        "Layer"
-      </label>
-    </div>
+    <Edits/>
     <Views/>
     <div class="group time">
       <span id="clock">{clock.describe(session.latest?.time else clock.morning)}</span>
@@ -68,6 +58,38 @@ view Tools() {
         {tool.label}
       </button>
     }
+  </div>
+}
+
+view Edits() {
+  <div class="group edits">
+    <label data-tip="Lay soil in level layers, from wall to wall">
+      <input
+        type="checkbox"
+        role="switch"
+        checked={session.settings.is_layering}
+        on.change={session.toggle_layering()}
+      />
+      "Layer"
+    </label>
+    <button
+      class="icon"
+      aria-label="Undo"
+      data-tip="Undo the last change to a planter"
+      disabled={session.latest?.can_undo != true}
+      on.click={session.send(:undo)}
+    >
+      <Icon name={icons.undo_2}/>
+    </button>
+    <button
+      class="icon"
+      aria-label="Redo"
+      data-tip="Redo it"
+      disabled={session.latest?.can_redo != true}
+      on.click={session.send(:redo)}
+    >
+      <Icon name={icons.redo_2}/>
+    </button>
   </div>
 }
 

@@ -1,5 +1,5 @@
 import test_tabs { BrowserTab, css, wait }
-import ../pictures { open_without_picture }
+import ../pictures { card_titles, drag_between, figures, open_without_picture }
 
 with test_tabs
 
@@ -26,4 +26,31 @@ test "choosing an experiment sets out its planters, and asks its question" {
   expect tab.texts(css(".cards h2")) == ["Rain barrel", "Clay", "Loam", "Gravel"]
   expect tab.is_visible("The same drip falls on each. Watch the shape of the wet patch.")
   expect tab.is_visible("Day 1, 07:00")
+}
+
+test "Undo brings back the soil, but not the water that drained or the time" {
+  set_time_limit(2m)
+  tab = open_without_picture()
+  tab.click("Pause")
+  tab.type("Experiment", "Can, drip or pot")
+  wait(100ms)
+  expect tab.is_disabled("Undo") and clock_after(tab, "1×", 3s) == "Day 1, 10:00"
+  for control in ["Pause", "Gravel", "Layer"] { tab.click(control) }
+  barrel = figures(tab, "#barrel strong")
+  drag_between(tab, 0, 0, 10)
+  tab.pointer_up()
+  expect card_titles(tab)[0] == "Your own mix" and figures(tab, "#planter-1 dd")[3] == 86
+
+  tab.click("Undo")
+  expect card_titles(tab)[0] == "Loam" and figures(tab, "#planter-1 dd")[3] == 86
+  expect figures(tab, "#barrel strong") == barrel and tab.is_visible("Day 1, 10:00")
+  expect tab.is_disabled("Undo") and tab.is_enabled("Redo")
+
+  tab.click("Copy planter 2 to planter 1")
+  wait(100ms)
+  expect tab.is_disabled("Redo")
+  expect tab.texts(css("#planter-1 .ahead")) == ["Watered ahead. Resumes Day 4, 07:00"]
+  tab.click("Undo")
+  wait(100ms)
+  expect tab.value("Watering for planter 1") == "can"
 }

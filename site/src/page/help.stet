@@ -8,6 +8,8 @@ type Action =
   | pick_up(Tool)
   | set_speed(Speed)
   | toggle_layering
+  | undo
+  | redo
   | toggle_pause
   | toggle_lens
   | open_notebook
@@ -15,6 +17,8 @@ type Action =
 
 live commands = Tool.all.map(tool => command(:pick_up(tool), tool.label, "{Int(tool) + 1}")) + [
   command(:toggle_layering, "Layer on or off", "l"),
+  command(:undo, "Undo", "mod+z"),
+  command(:redo, "Redo", "mod+shift+z"),
   command(:toggle_pause, "Pause or go on", "p"),
   command(:set_speed(:fastest), "Hurry", "f"),
   command(:toggle_lens, "Root's view", "v"),
@@ -60,6 +64,8 @@ pub fn hear(event: KeyEvent) {
     :pick_up(tool) => session.pick_up(tool)
     :set_speed(speed) => session.set_speed(speed)
     :toggle_layering => session.toggle_layering()
+    :undo => session.send(:undo)
+    :redo => session.send(:redo)
     :toggle_pause => session.toggle_pause()
     :toggle_lens => session.toggle_lens()
     :open_notebook => session.show_notebook(true)

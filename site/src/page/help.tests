@@ -184,3 +184,23 @@ test "shortcuts come back when the typing in a menu stops, or the mouse takes ov
   tab.press("7")
   expect tool_shown(tab) == ["Gravel"] and tab.is_focused("Experiment")
 }
+
+test "Ctrl or Cmd with Z undoes and redoes, in a menu or on a button that has run out" {
+  set_time_limit(2m)
+  modifier = each("ctrl", "meta")
+  (tab, menu) = (open_without_picture(), "Watering for planter 1")
+  tab.click(menu)
+  for key in ["down", "enter"] { tab.press(key) }
+  for (keys, method) in [("z", "can"), ("shift+z", "drip")] {
+    tab.press("{modifier}+{keys}")
+    wait(100ms)
+    expect tab.value(menu) == method
+  }
+
+  tab.click("Undo")
+  wait(100ms)
+  expect tab.is_disabled("Undo")
+  tab.press("{modifier}+shift+z")
+  wait(100ms)
+  expect tab.value(menu) == "drip"
+}
