@@ -121,12 +121,19 @@ pub fn Hand.release(edit self, edit garden: Garden) {
   garden.arrange(band.planter, design)
 }
 
-// The can pours for as long as it's held, even while the clock is stopped.
-pub fn Hand.hold(self, edit garden: Garden, tool: Tool, seconds: F32) {
-  if tool != :can or not @is_pressed { return }
-  (id, point) = @target() else return
+// The can pours for as long as it's held, even while the clock is stopped. Returns the planter that
+// got some water, if any did.
+pub fn Hand.hold(self, edit garden: Garden, tool: Tool, seconds: F32) -> ignorable PlanterId? {
+  claim every id, planter in garden.planters {
+    (result == id) == (planter.bed.received != (old garden).planters[id].bed.received)
+  }
+
+  if tool != :can or not @is_pressed { return none }
+  (id, point) = try @target()
+  had = garden.planters[id].bed.received
   amount = (poured_in_a_second * seconds).to_int_clamped(0, garden.share_left(id))
   garden.water(id, Spray.around(column_line(point), rose_reach), amount)
+  if garden.planters[id].bed.received > had { id } else { none }
 }
 
 // The nearest of the lines between columns.

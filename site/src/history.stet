@@ -3,14 +3,23 @@
 import ./rules/design { Design, Method }
 import ./rules/experiments { Arrangement }
 import ./rules/plant { Plant }
+import ./rules/watering { Ration }
+
+pub data Trial { arrangement: Arrangement, ration: Ration }
 
 // `arrangement` is the planter as it stands, and `set_out` is how the experiment set it out. The
-// lists have each name only once.
+// lists have each name only once, and `last_trial` is none until some time has passed.
+//
+// A planter `is_disturbed` once it's been rearranged or poured on by hand. Putting it back doesn't
+// mend that, and nor does a stopped clock, since its water may not be what a new season's would be.
 pub type History {
   pub readonly set_out: Arrangement,
   pub readonly arrangement: Arrangement,
   pub readonly soils: List<Text> = [],
   pub readonly methods: List<Method> = [],
+  pub readonly last_trial: Trial? = none,
+  pub readonly is_disturbed: Bool = false,
+  pub readonly is_changed: Bool = false,
 }
 
 pub fn History.new(take set_out: Arrangement, take arrangement: Arrangement) -> History {
@@ -19,9 +28,12 @@ pub fn History.new(take set_out: Arrangement, take arrangement: Arrangement) -> 
 
 pub fn History.rearrange(edit self, arrangement: Arrangement) {
   claim @arrangement == arrangement
+  claim @is_disturbed == (old @is_disturbed or arrangement != old @arrangement)
 
-  @arrangement = arrangement
+  if arrangement != @arrangement { (@arrangement, @is_disturbed) = (arrangement, true) }
 }
+
+pub fn History.note_pouring(edit self) { @is_disturbed = true }
 
 // A tool or the menu may have changed the planter's design. Soils keep their title until they're
 // changed, and get the experiment's back if they're made as it set them out.
@@ -41,10 +53,17 @@ fn History.title_of(self, design: Design) -> Text {
 }
 
 // Some time is about to pass in this planter.
-pub fn History.note(edit self, plant: Plant) {
+pub fn History.note(edit self, plant: Plant, ration: Ration) {
   claim if not plant.is_alive() { identical(self, old self) }
+  claim if plant.is_alive() {
+    spec is_another_ration = old @last_trial is some(last) and last.ration != ration
+    @last_trial == Trial { arrangement: @arrangement, ration }
+      and @is_changed == (old @is_changed or @is_disturbed or is_another_ration)
+  }
 
   if not plant.is_alive() { return }
+  if @is_disturbed or (@last_trial?.ration else ration) != ration { @is_changed = true }
+  @last_trial = Trial { arrangement: @arrangement, ration }
   (title, method) = (@arrangement.title, @arrangement.design.method)
   if not @soils.has(title) { @soils.push(title) }
   if not @methods.has(method) { @methods.push(method) }

@@ -17,6 +17,12 @@ pub fn figures(tab: BrowserTab, selector: Str) -> List<Int> {
   tab.texts(css(selector)).map(text => text.replace(",", "").to_int() else panic("not a number"))
 }
 
+// One column of the open notebook.
+pub fn cells(tab: BrowserTab, heading: Str) -> List<Text> {
+  k = tab.texts(css("dialog th")).find(heading) else panic("no column is headed {heading}")
+  tab.texts(css("dialog tbody td:nth-child({k + 1})"))
+}
+
 // Drawing is slow without a real GPU, so it's turned on only for a look.
 pub fn open_garden() -> BrowserTab {
   tab = open_blank_tab()

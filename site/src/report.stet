@@ -5,16 +5,20 @@ import ./hand { Hand }
 import ./history { History }
 import ./rules/bed { Bed }
 import ./rules/design { Method }
+import ./rules/experiments { Arrangement }
 import ./rules/garden { Garden, PlanterId }
 import ./rules/grid
 import ./rules/ledger { Account, Ledger, is_account_of }
 import ./rules/plant { Condition, Spell }
 import ./rules/soil
 import ./rules/units { cell_height, steps_per_day }
+import ./rules/watering { Ration }
 import ./steps { Steps }
 
 // `title` and `method` are as the planter is now. The two lists are all that its plant has lived
 // with, and are empty until some time has passed. `resumes_at` is none unless it was watered ahead.
+// `arrangement` and `ration` are the last that its plant lived with. Until some time has passed,
+// they're the present arrangement and none.
 pub data Standing {
   key id: PlanterId,
   title: Text,
@@ -22,6 +26,9 @@ pub data Standing {
   resumes_at: Int?,
   soils_had: List<Text>,
   methods_had: List<Method>,
+  arrangement: Arrangement,
+  ration: Ration?,
+  is_changed: Bool,
   condition: Condition,
   healthy_days: F64,
   diary: List<Spell>,
@@ -89,6 +96,12 @@ pub fn Report.of(
 pub fn standings_in(garden: Garden, histories: [History]) -> List<Standing> {
   claim describes(result, garden)
   claim every id, standing in result { standing.resumes_at == garden.resumes_at(id) }
+  claim every id, standing in result {
+    spec history = histories[id]
+    standing.is_changed == history.is_changed
+      and standing.ration == history.last_trial?.ration
+      and standing.arrangement == (history.last_trial?.arrangement else history.arrangement)
+  }
 
   ledger = Ledger.of(garden)
   List.filled_by(garden.planters.size, id => {
@@ -100,6 +113,9 @@ pub fn standings_in(garden: Garden, histories: [History]) -> List<Standing> {
       resumes_at: garden.resumes_at(id),
       soils_had: history.soils,
       methods_had: history.methods,
+      arrangement: history.last_trial?.arrangement else history.arrangement,
+      ration: history.last_trial?.ration,
+      is_changed: history.is_changed,
       condition: planter.plant.condition(),
       healthy_days: F64(planter.plant.healthy_steps()) / steps_per_day,
       diary: planter.plant.diary,

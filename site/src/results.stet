@@ -1,6 +1,7 @@
 // How a season's planters compare, for the gardener's notebook.
 import fields
 import ./report { Standing }
+import ./rules/watering { Ration }
 
 // One planter's season. The water is in milliliters.
 pub data Entry {
@@ -8,21 +9,30 @@ pub data Entry {
   planter: Int,
   soil: Text,
   watering: Text,
+  ration: Ration,
+  is_changed: Bool,
+  is_unfinished: Bool,
   healthy_days: F64,
   drunk: Int,
+  stored: Int,
   evaporated: Int,
   drained: Int,
 }
 
 pub Entry is fields.Fields
 
-pub fn entries(season: Int, standings: [Standing]) -> List<Entry> {
+// `ration` is the present one, which stands in until some time has passed.
+pub fn entries(season: Int, standings: [Standing], ration: Ration) -> List<Entry> {
   claim result.size == standings.size
   claim every k, standing in standings {
     result[k].season == season
       and result[k].planter == standing.id + 1
       and identical(result[k].healthy_days, standing.healthy_days.round_to(1))
+      and result[k].ration == (standing.ration else ration)
+      and result[k].is_changed == standing.is_changed
+      and result[k].is_unfinished == (standing.condition != :dead)
       and result[k].drunk == standing.account.drunk
+      and result[k].stored == standing.account.stored
       and result[k].evaporated == standing.account.evaporated
       and result[k].drained == standing.account.drained
   }
@@ -32,8 +42,12 @@ pub fn entries(season: Int, standings: [Standing]) -> List<Entry> {
     planter: standing.id + 1,
     soil: listed(standing.soils_had) else standing.title,
     watering: listed(standing.methods_had.map(method => method.label)) else standing.method.label,
+    ration: standing.ration else ration,
+    is_changed: standing.is_changed,
+    is_unfinished: standing.condition != :dead,
     healthy_days: standing.healthy_days.round_to(1),
     drunk: standing.account.drunk,
+    stored: standing.account.stored,
     evaporated: standing.account.evaporated,
     drained: standing.account.drained,
   })

@@ -1,3 +1,4 @@
+import ./rules/experiments { Experiment }
 import ./rules/ledger { Account }
 import ./rules/plant { steps_per_turn }
 import ./rules/units { steps_per_day }
@@ -8,8 +9,12 @@ fn season_of(days: [F64]) -> List<Entry> {
     planter: k + 1,
     soil: "Loam",
     watering: "Can",
+    ration: 450,
+    is_changed: false,
+    is_unfinished: false,
     healthy_days: days[k],
     drunk: 0,
+    stored: 0,
     evaporated: 0,
     drained: 0,
   })
@@ -30,6 +35,7 @@ expect verdict(season_of([0.0, 0.1, 0.1]), false)
 
 // The card rounds with `to_fixed` and the notebook with `round_to`, which can differ near a tie.
 test "the notebook shows the same healthy days as the card does, however long the season" {
+  arrangement = Experiment.three_ways.arrangements()[0]
   for steps in 0..=100 * steps_per_day by steps_per_turn {
     standing = Standing {
       id: 0,
@@ -38,12 +44,16 @@ test "the notebook shows the same healthy days as the card does, however long th
       resumes_at: none,
       soils_had: ["Loam"],
       methods_had: [:can],
+      arrangement,
+      ration: 450,
+      is_changed: false,
       condition: :thriving,
       healthy_days: F64(steps) / steps_per_day,
       diary: [],
       account: Account { stored: 0, drained: 0, evaporated: 0, drunk: 0 },
     }
 
-    expect entries(1, [standing])[0].healthy_days.to_fixed(1) == standing.healthy_days.to_fixed(1)
+    expect entries(1, [standing], 450)[0].healthy_days.to_fixed(1)
+      == standing.healthy_days.to_fixed(1)
   }
 }

@@ -126,12 +126,12 @@ fn World.plant_out(edit self, take designs: List<Design>) {
 pub fn World.advance(edit self, settings: Settings, seconds: F32) {
   claim if old @ending is not none { identical(@ending, old @ending) }
 
-  @hand.hold(edit @garden, settings.tool, seconds)
+  if @hand.hold(edit @garden, settings.tool, seconds) is some(id) { @histories[id].note_pouring() }
   @steps_owed += seconds * settings.speed.steps_per_second
   steps = @steps_owed.to_int_clamped()
   @steps_owed -= F32(steps)
   if steps > 0 {
-    for id, planter in @garden.planters { @histories[id].note(planter.plant) }
+    for id, planter in @garden.planters { @histories[id].note(planter.plant, settings.ration) }
   }
 
   for _ in 0..steps { @step(settings.ration) }

@@ -88,7 +88,7 @@ test "a season ends the same at every speed and frame rate" {
 
   // This garden is stepped with no frames at all.
   var plain = short_season().garden, histories = short_season().histories
-  for id, planter in plain.planters { histories[id].note(planter.plant) }
+  for id, planter in plain.planters { histories[id].note(planter.plant, 800) }
   while not plain.is_over() and plain.time < 20 * steps_per_day { plain.step(800) }
   expect plain.is_over()
   ending = report.standings_in(plain, histories)
@@ -138,7 +138,7 @@ test "a season's outcome stays as it was, whatever is done before the next one" 
 
 // The soil and the watering in each planter's row of the notebook.
 fn credits(world: World) -> List<(Text, Text)> {
-  results.entries(1, world.report(:can).outcome).map(entry => (entry.soil, entry.watering))
+  results.entries(1, world.report(:can).outcome, 450).map(entry => (entry.soil, entry.watering))
 }
 
 test "the notebook names all that a plant has lived with, and nothing else" {
@@ -287,6 +287,7 @@ test "a copy has its source's title, soils, method and places" {
   expect world.garden.planters[1].design.outlet_x() == 12
   expect world.garden.planters[2] == World.new(:three_gardeners).garden.planters[2]
   expect days(whole_season(edit world), places: 2) == [21.75, 23.29, 26.08]
+  expect marks(world) == [false, false, false]
 }
 
 test "soils keep their title until they change, and get the experiment's own back" {
@@ -416,4 +417,62 @@ test "a copy that's undone leaves the can with nothing more until its next round
   for order in [Order.copy_planter(1, 0), :undo] { world.obey(order, :can) }
   while world.garden.time < clock.morning + 3 * steps_per_day { world.step(450) }
   expect world.garden.planters[0].bed.received == had and world.garden.is_watering(0)
+}
+
+// Which rows are marked "Changed".
+fn marks(world: World) -> List<Bool> { world.report(:can).outcome.map(one => one.is_changed) }
+
+test "a change before any time has passed marks the row, since the seedling was already watered in" {
+  var world = World.new(:three_soils)
+  lay(edit world, 0, :gravel, 0, 10)
+  world.obey(:undo, :can)
+
+  // These change nothing.
+  lay(edit world, 1, :loam, 0, 10)
+  for order in [Order.water_by(2, :drip), :copy_planter(2, 2)] { world.obey(order, :can) }
+  world.advance(Settings { speed: :paused, ration: 100 }, 0.05)
+  expect marks(world) == [false, false, false]
+  world.advance(Settings {}, 0.05)
+  expect marks(world) == [true, false, false]
+}
+
+test "a row keeps what its plant last lived with, whatever is done after it has died" {
+  set_time_limit(2m)
+  var world = World.new(:three_soils)
+  for order in [Order.water_by(1, :hand), :replant] { world.obey(order, :can) }
+  lived_with = world.arrangements()[1]
+  while world.garden.planters[1].plant.is_alive() {
+    world.advance(Settings { speed: :fastest }, 0.05)
+  }
+
+  for id in 0..3 { lay(edit world, id, :sand, 0, 5) }
+  world.advance(Settings { ration: 300 }, 0.05)
+  rows = world.report(:can).outcome
+  expect marks(world) == [true, false, true]
+  expect rows.map(row => row.ration) == [300, 450, 300]
+  expect rows.map(row => row.arrangement)
+    == [world.arrangements()[0], lived_with, world.arrangements()[2]]
+}
+
+test "whatever was done in a season, an unmarked planter is as its row would be if left alone" (
+  experiment: Experiment,
+  deeds: List<(Deed, Speed, Bool)>,
+) {
+  set_time_limit(4m)
+  var world = World.new(experiment)
+  for (deed, speed, is_stinted) in deeds {
+    perform(edit world, deed)
+    world.advance(Settings { speed, ration: if is_stinted { 200 } else { 450 } }, 0.02)
+  }
+
+  ration = world.report(:can).outcome[0].ration else 450
+  world.advance(Settings { ration }, 0.05)
+
+  // Each row goes in the next planter along.
+  rows = world.report(:can).outcome
+  var again = Garden.new([2, 0, 1].map(id => rows[id].arrangement.design))
+  while again.time < world.garden.time { again.step(ration) }
+  for id, row in rows {
+    expect row.is_changed or again.planters[(id + 1) % 3] == world.garden.planters[id]
+  }
 }

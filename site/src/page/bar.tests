@@ -1,5 +1,5 @@
 import test_tabs { BrowserTab, css, wait }
-import ../pictures { card_titles, drag_between, figures, open_without_picture }
+import ../pictures { card_titles, cells, drag_between, figures, open_without_picture }
 
 with test_tabs
 
@@ -53,4 +53,12 @@ test "Undo brings back the soil, but not the water that drained or the time" {
   tab.click("Undo")
   wait(100ms)
   expect tab.value("Watering for planter 1") == "can"
+
+  // Its row is marked only once its plant has lived on.
+  for (marks, speed) in [("Unfinished", "Pause"), ("Changed Unfinished", "1×")] {
+    _ = clock_after(tab, speed, 100ms)
+    tab.click("Notebook")
+    expect cells(tab, "Marks") == [marks, "Unfinished", "Unfinished"]
+    tab.click("Close")
+  }
 }

@@ -1,11 +1,7 @@
 import test_tabs { BrowserTab, becomes_true, css, wait }
-import ../pictures { figures, open_without_picture }
+import ../pictures { cells, figures, in_planter, open_without_picture, point_at }
 
 with test_tabs
-
-fn cells(tab: BrowserTab, column: Int) -> List<Text> {
-  tab.texts(css("dialog tbody td:nth-child({column})"))
-}
 
 test "the notebook agrees with the cards, and keeps a season after it's replaced" {
   set_time_limit(4m)
@@ -14,7 +10,7 @@ test "the notebook agrees with the cards, and keeps a season after it's replaced
   wait(2100ms)
   tab.click("Pause")
   wait(100ms)
-  [drunk, _, evaporated, drained] = figures(tab, "#planter-1 dd") else panic("four figures")
+  [drunk, stored, evaporated, drained] = figures(tab, "#planter-1 dd") else panic("four figures")
 
   // Only the first of these two seasons has lasted long enough to be kept.
   tab.click("Replant")
@@ -22,10 +18,12 @@ test "the notebook agrees with the cards, and keeps a season after it's replaced
   tab.type("Experiment", "Can, drip or pot")
   wait(100ms)
   tab.click("Notebook")
-  expect cells(tab, 3) == ["2", "2", "2", "1", "1", "1"]
-  expect cells(tab, 1) == ["Loam", "Loam", "Loam", "Loam over gravel", "Layer cake", "Mulched loam"]
-  expect cells(tab, 2)[..3] == ["Can", "Drip", "Clay pot"]
-  expect [6, 7, 8].map(column => cells(tab, column)[3]) == ["{drunk}", "{evaporated}", "{drained}"]
+  expect cells(tab, "Season") == ["2", "2", "2", "1", "1", "1"]
+  expect cells(tab, "Soil")
+    == ["Loam", "Loam", "Loam", "Loam over gravel", "Layer cake", "Mulched loam"]
+  expect cells(tab, "Watering")[..3] == ["Can", "Drip", "Clay pot"]
+  expect ["Drunk", "Stored", "Evaporated", "Drained"].map(heading => cells(tab, heading)[3])
+    == [drunk, stored, evaporated, drained].map(water => water.with_commas())
   expect tab.texts(css("#verdict")) == ["All three are tied, with 0.0 healthy days."]
 }
 
@@ -40,7 +38,7 @@ test "a season isn't credited to the watering that was chosen for the next one" 
   tab.click("Replant")
   wait(100ms)
   tab.click("Notebook")
-  expect cells(tab, 2) == ["Clay pot", "Drip", "Clay pot", "Can", "Drip", "Clay pot"]
+  expect cells(tab, "Watering") == ["Clay pot", "Drip", "Clay pot", "Can", "Drip", "Clay pot"]
 }
 
 test "a season is written down once, even if Replant is clicked twice in one frame" {
@@ -52,7 +50,7 @@ test "a season is written down once, even if Replant is clicked twice in one fra
   tab.double_click("Replant")
   wait(100ms)
   tab.click("Notebook")
-  expect cells(tab, 3) == ["2", "2", "2", "1", "1", "1"]
+  expect cells(tab, "Season") == ["2", "2", "2", "1", "1", "1"]
 }
 
 test "the notebook opens once when the last plant dies, and names the winner" {
@@ -81,5 +79,30 @@ test "the notebook opens once when the last plant dies, and names the winner" {
   tab.click("Start a new season")
   wait(100ms)
   tab.click("Notebook")
-  expect rows.size == 24 and tab.texts(css("dialog tbody td"))[24..] == rows
+  expect rows.size == 33 and tab.texts(css("dialog tbody td"))[33..] == rows
+}
+
+test "a row is marked if its season was cut short, or its plant was poured on or had two rations" {
+  set_time_limit(4m)
+  tab = open_without_picture()
+  point_at(tab, in_planter(1, 18, -20))
+  tab.pointer_down()
+  wait(200ms)
+  tab.pointer_up()
+  tab.click("12×")
+  wait(4s)
+  tab.click("Replant")
+  wait(2s)
+  tab.type("Daily ration", "300")
+  wait(2s)
+  for control in ["Pause", "Replant"] { tab.click(control) }
+
+  // No time has passed in the third season, so its rows have whatever ration is set.
+  tab.type("Daily ration", "125")
+  wait(100ms)
+  tab.click("Notebook")
+  (cut_short, both) = ("Unfinished", "Changed Unfinished")
+  expect cells(tab, "Marks")
+    == [cut_short, cut_short, cut_short, both, both, both, cut_short, both, cut_short]
+  expect cells(tab, "Ration") == [125, 300, 450].flat_map(ml => List.filled(3, "{ml} mL a day"))
 }

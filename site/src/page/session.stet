@@ -63,7 +63,7 @@ fn end_season(next: Order) {
   // Until the next frame, the latest report is still of a season that an earlier click has ended.
   has_ended = @orders.any(order => order is :begin(_) | :replant)
   if not has_ended and @latest is some(report) and report.time >= clock.morning + steps_per_day {
-    @earlier_seasons = results.entries(@season, report.outcome) + @earlier_seasons
+    @earlier_seasons = results.entries(@season, report.outcome, @settings.ration) + @earlier_seasons
     @season += 1
   }
 
