@@ -1,7 +1,7 @@
 // What a person can set, and what they can ask the world to do.
 import shading { Vec2 }
 import ./rules/design { Method }
-import ./rules/experiments { Experiment }
+import ./rules/experiments { Arrangement, Experiment }
 import ./rules/garden { PlanterId }
 import ./rules/soil { Material }
 import ./rules/watering { Ration, usual_ration }
@@ -56,6 +56,7 @@ pub type Order =
   | replant
   | water_by(PlanterId, Method)
   | copy_planter(from: PlanterId, to: PlanterId)
+  | copy_row(Arrangement, to: PlanterId)
   | undo
   | redo
   | press(Pointer)

@@ -1,5 +1,6 @@
 // How a season's planters compare, for the gardener's notebook.
 import fields
+import ./packing { Packed }
 import ./report { Standing }
 import ./rules/watering { Ration }
 
@@ -9,6 +10,7 @@ pub data Entry {
   planter: Int,
   soil: Text,
   watering: Text,
+  arrangement: Packed,
   ration: Ration,
   is_changed: Bool,
   is_unfinished: Bool,
@@ -28,6 +30,7 @@ pub fn entries(season: Int, standings: [Standing], ration: Ration) -> List<Entry
     result[k].season == season
       and result[k].planter == standing.id + 1
       and identical(result[k].healthy_days, standing.healthy_days.round_to(1))
+      and result[k].arrangement.unpack() == standing.arrangement
       and result[k].ration == (standing.ration else ration)
       and result[k].is_changed == standing.is_changed
       and result[k].is_unfinished == (standing.condition != :dead)
@@ -42,6 +45,7 @@ pub fn entries(season: Int, standings: [Standing], ration: Ration) -> List<Entry
     planter: standing.id + 1,
     soil: listed(standing.soils_had) else standing.title,
     watering: listed(standing.methods_had.map(method => method.label)) else standing.method.label,
+    arrangement: packing.pack(standing.arrangement),
     ration: standing.ration else ration,
     is_changed: standing.is_changed,
     is_unfinished: standing.condition != :dead,

@@ -9,6 +9,7 @@ fn season_of(days: [F64]) -> List<Entry> {
     planter: k + 1,
     soil: "Loam",
     watering: "Can",
+    arrangement: packing.pack(Experiment.three_ways.arrangements()[k]),
     ration: 450,
     is_changed: false,
     is_unfinished: false,

@@ -60,7 +60,7 @@ pub fn World.obey(edit self, order: Order, tool: Tool, is_layering: Bool = false
   }
 
   // These are steps of their own, even if they come in the middle of a stroke.
-  is_own_step = order is :water_by(_, _) | :copy_planter(_, _)
+  is_own_step = order is :water_by(_, _) | :copy_planter(_, _) | :copy_row(_, _)
   if is_own_step { @edits.settle(@arrangements()) }
   match order {
     :begin(experiment) => {
@@ -75,6 +75,7 @@ pub fn World.obey(edit self, order: Order, tool: Tool, is_layering: Bool = false
     }
     :water_by(id, method) => @garden.water_by(id, method, none)
     :copy_planter(from, to) => @arrange(to, copy @histories[from].arrangement)
+    :copy_row(arrangement, to) => @arrange(to, arrangement)
     :undo => if @edits.can_undo(@arrangements()) { @retrace(is_back: true) }
     :redo => if @edits.can_redo(@arrangements()) { @retrace(is_back: false) }
     :press(pointer) => @press(tool, is_layering, @scene.place_under(pointer))

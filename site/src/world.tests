@@ -324,6 +324,7 @@ type Deed =
   | stroke(Tool, is_layering: Bool, [(u8, u8); 3])
   | water_by(PlanterId, Method)
   | copy_planter(PlanterId, PlanterId)
+  | copy_row(Experiment, PlanterId, PlanterId)
   | undo
   | redo
   | replant
@@ -342,6 +343,8 @@ fn perform(edit world: World, deed: Deed) {
     }
     :water_by(id, method) => world.obey(:water_by(id, method), :can)
     :copy_planter(from, to) => world.obey(:copy_planter(from, to), :can)
+    :copy_row(experiment, from, to) =>
+      world.obey(:copy_row(experiment.arrangements()[from], to), :can)
     :undo => world.obey(:undo, :can)
     :redo => world.obey(:redo, :can)
     :replant => world.obey(:replant, :can)
@@ -470,7 +473,8 @@ test "whatever was done in a season, an unmarked planter is as its row would be 
 
   // Each row goes in the next planter along.
   rows = world.report(:can).outcome
-  var again = Garden.new([2, 0, 1].map(id => rows[id].arrangement.design))
+  entries = results.entries(1, rows, ration)
+  var again = Garden.new([2, 0, 1].map(id => entries[id].arrangement.unpack().design))
   while again.time < world.garden.time { again.step(ration) }
   for id, row in rows {
     expect row.is_changed or again.planters[(id + 1) % 3] == world.garden.planters[id]

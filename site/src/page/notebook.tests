@@ -1,5 +1,7 @@
-import test_tabs { BrowserTab, becomes_true, css, wait }
-import ../pictures { cells, figures, in_planter, open_without_picture, point_at }
+import test_tabs { BrowserTab, becomes_true, css, role, wait }
+import ../pictures {
+  card_titles, cells, drag_between, figures, in_planter, open_without_picture, point_at,
+}
 
 with test_tabs
 
@@ -79,7 +81,7 @@ test "the notebook opens once when the last plant dies, and names the winner" {
   tab.click("Start a new season")
   wait(100ms)
   tab.click("Notebook")
-  expect rows.size == 33 and tab.texts(css("dialog tbody td"))[33..] == rows
+  expect rows.size == 36 and tab.texts(css("dialog tbody td"))[36..] == rows
 }
 
 test "a row is marked if its season was cut short, or its plant was poured on or had two rations" {
@@ -105,4 +107,52 @@ test "a row is marked if its season was cut short, or its plant was poured on or
   expect cells(tab, "Marks")
     == [cut_short, cut_short, cut_short, both, both, both, cut_short, both, cut_short]
   expect cells(tab, "Ration") == [125, 300, 450].flat_map(ml => List.filled(3, "{ml} mL a day"))
+}
+
+// The materials in each row's picture.
+fn pictured(tab: BrowserTab, row: Int) -> List<Text> {
+  ["clay", "loam", "sand", "gravel", "terracotta"].filter_map(name => {
+    is_drawn = tab.count(css("dialog tbody tr[aria-rowindex='{row + 2}'] path.of-{name}")) > 0
+    if is_drawn { Text(name) } else { none }
+  })
+}
+
+test "a finished row keeps its figures and its arrangement, and can be copied in another experiment" {
+  set_time_limit(15m)
+  tab = open_without_picture()
+  tab.type("Experiment", "Clay, loam, gravel")
+  tab.click("12×")
+  expect becomes_true(80s, () => tab.is_visible("The season is over"))
+  expect cells(tab, "Ration") == List.filled(3, "450 mL a day")
+  expect cells(tab, "Stored") == ["1,527", "569", "156"] and cells(tab, "Marks") == ["", "", ""]
+  for row in 0..3 {
+    water = ["Drunk", "Stored", "Evaporated", "Drained"].map(heading => cells(tab, heading)[row])
+    expect water.sum(text => text.replace(",", "").to_int() else panic("not a number")) == 8000
+  }
+
+  for control in ["Close", "Pause", "Sand"] { tab.click(role(:button, control)) }
+  drag_between(tab, 0, 5, 20)
+  tab.pointer_up()
+  tab.click("Replant")
+  expect card_titles(tab)[0] == "Your own mix"
+  tab.click("Notebook")
+  expect pictured(tab, 0) == ["clay", "sand"] and pictured(tab, 3) == ["clay"]
+  expect cells(tab, "Marks")[3] == ""
+
+  tab.click("Close")
+  tab.type("Experiment", "Three gardeners")
+  tab.click("Replace them")
+  tab.click("Notebook")
+  wait(100ms)
+  expect pictured(tab, 2) == ["clay", "loam", "gravel", "terracotta"]
+  tab.click("Copy season 1's planter 1 to planter 3")
+  wait(100ms)
+  expect tab.texts(css("#copied")) == ["Planter 3 is now arranged as planter 1 was in season 1."]
+  expect pictured(tab, 2) == ["clay"] and pictured(tab, 3) == ["clay"]
+  expect tab.count(role(:img, "Clay, with a dripper at 13 cm")) == 2
+
+  tab.click("Close")
+  expect card_titles(tab) == ["Loam over gravel", "Layer cake", "Clay"]
+  tab.click("Undo")
+  expect card_titles(tab)[2] == "Mulched loam"
 }

@@ -49,6 +49,17 @@ pub fn Design.new(method: Method, outlet_x: Int, soil_at: fn(Vec2) -> Material) 
   Design { soils, method, dripper_x: x, pot_x: nearest_outlet(:pot, x) }
 }
 
+pub fn Design.of(
+  take soils: List<Material>,
+  method: Method,
+  dripper_x: Outlet,
+  pot_x: Outlet,
+) -> Design {
+  require soils.size == cell_count
+
+  Design { soils, method, dripper_x, pot_x }
+}
+
 // A pot has to fit between the glass and the plant.
 pub fn nearest_outlet(method: Method, x: Int) -> Outlet {
   if method != :pot { return x.clamp(1, columns - 1) }
