@@ -14,6 +14,7 @@ select { width: auto; font-weight: 600; }
 @media (1180px < width < 1760px) {
   header { row-gap: 0.2rem; }
   header::after { content: ""; order: 1; width: 100%; }
+  .tools { margin-inline-start: auto; }
   .views, .time { order: 2; }
 }
 
@@ -24,6 +25,10 @@ select { width: auto; font-weight: 600; }
 }
 
 @media (max-width: 960px) {
+  .words { display: none; }
+}
+
+@media (max-width: 880px) {
   .views { order: 2; }
 }
 
@@ -32,4 +37,10 @@ select { width: auto; font-weight: 600; }
   select { min-width: 0; }
   #clock { flex: 1; text-align: start; }
   .tools button { flex-direction: column; gap: 0.1em; height: auto; padding: 0.3rem 0; font-size: 0.8rem; }
+
+  /* Layer, Undo and the views share a row, which leaves more of the screen to the picture. */
+  header { column-gap: 0.4rem; }
+  .edits, .views { flex: none; gap: 0.25rem; }
+  .edits label { gap: 0.25rem; }
+  .views button { min-width: 1.9rem; padding-inline: 0.5rem; }
 }

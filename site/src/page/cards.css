@@ -26,7 +26,7 @@ p { margin: 0; color: var(--muted-foreground); font-size: 0.8rem; }
 }
 
 .books { display: grid; gap: 0.2rem; }
-.foot { display: flex; flex-wrap: wrap; align-items: center; min-height: 24px; }
+.foot { display: flex; align-items: center; min-height: 24px; white-space: nowrap; }
 .foot p { margin-inline-start: auto; }
 .copies { display: flex; align-items: center; gap: 0.25rem; color: var(--muted-foreground); font-size: 0.8rem; }
 .copies button { width: 24px; height: 24px; min-height: 0; padding: 0; font-size: inherit; }
@@ -44,6 +44,7 @@ dd { margin: 0 0 0 0.8em; font-weight: 600; }
 @media (901px <= width < 1120px) {
   section { padding-inline: 0.5rem; }
   h2 { font-size: 1rem; }
+  .copies { gap: 0.1rem; }
   dl, .ahead, .copies, .foot p { font-size: 0.72rem; }
 }
 
