@@ -6,6 +6,7 @@ import ./page/cards { Cards }
 import ./page/help { Help }
 import ./page/notebook { Notebook }
 import ./page/picture { Picture }
+import ./page/saving
 import ./page/session
 import ./rules/bed { Bed }
 import ./rules/plant
@@ -16,6 +17,7 @@ claim never uses Bed.lose except [Bed.drain, Bed.refill, surface.evaporate, plan
 
 view Page() {
   <main class="light" on.keydown={help.hear(event)} on.pointerdown={help.end_typing()}>
+    <saving.Failure/>
     <Bar/>
     <Picture/>
     if session.latest is some(report) {

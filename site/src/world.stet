@@ -30,15 +30,23 @@ pub type World {
   claim (@ending is not none) == @garden.is_over()
 
 pub fn World.new(experiment: Experiment) -> World {
-  arrangements = experiment.arrangements()
+  World.arranged(experiment, experiment.arrangements())
+}
+
+// A fresh season of an experiment, whose planters may have been rearranged on an earlier visit.
+pub fn World.arranged(experiment: Experiment, arrangements: List<Arrangement>) -> World {
+  set_out = experiment.arrangements()
   World {
-    histories: arrangements.map(arrangement => History.new(arrangement, arrangement)),
+    histories: List.filled_by(planter_count, id => History.new(set_out[id], arrangements[id])),
     garden: Garden.new(arrangements.map(arrangement => arrangement.design)),
     edits: Steps.new(arrangements),
   }
 }
 
 fn World.arrangements(self) -> List<Arrangement> { @histories.map(history => history.arrangement) }
+
+// The arrangements, without any stroke that's still under way.
+pub fn World.settled(self) -> List<Arrangement> { @edits.settled }
 
 pub fn World.report(self, tool: Tool) -> Report {
   claim result.ledger == Ledger.of(@garden) and report.describes(result.standings, @garden)

@@ -13,16 +13,22 @@ import ../rules/experiments { Experiment }
 import ../rules/garden { PlanterId }
 import ../rules/units { steps_per_day }
 import ../rules/watering { Ration }
+import ../saves { Setup }
 import ../world { World }
+import ./saving
 
 // A hidden tab gets no frames, and a slow machine gets few. The garden waits for them.
 const longest_frame = 0.05
 
 pub var has_gpu: Bool? = none
-pub var experiment = Experiment.three_gardeners
+pub var experiment = saving.setup.experiment
 
 // A phone is too narrow to show much of three planters at once.
-pub var settings = Settings { focus: if Window.size().0 < 640 { 0 } else { none } }
+pub var settings = Settings {
+  ration: saving.setup.ration,
+  focus: if Window.size().0 < 640 { 0 } else { none },
+}
+
 pub var latest: Report? = none
 pub var caption: Caption? = none
 pub var season = 1
@@ -82,7 +88,10 @@ pub fn toggle_pause() {
   set_speed(if @settings.speed == :paused { @last_running_speed } else { :paused })
 }
 
-pub fn set_ration(ration: Ration) { @settings.ration = ration }
+pub fn set_ration(ration: Ration) {
+  @settings.ration = ration
+  saving.keep_setup(Setup { ..saving.setup, ration })
+}
 
 pub fn pick_up(tool: Tool) { @settings.tool = tool }
 
@@ -92,10 +101,10 @@ pub fn look_at(focus: PlanterId?) { @settings.focus = focus }
 
 pub fn toggle_lens() { @settings.has_lens = not @settings.has_lens }
 
-task guard_unsaved_work {
-  run while @is_rearranged or not @earlier_seasons.is_empty()
+task guard_notebook {
+  run while not @earlier_seasons.is_empty()
 
-  await router.ask_before_leaving("Leave your planters and your notebook? They aren't saved.")
+  await router.ask_before_leaving("Leave your notebook? It isn't saved.")
 }
 
 // A browser may take its GPU away, as after a long sleep, and then have none for a while.
@@ -117,18 +126,23 @@ fn publish(take report: Report) {
   @latest = report
 }
 
+fn carry_out_orders(edit world: World) {
+  for order in replace(edit @orders, []) {
+    world.obey(order, @settings.tool, @settings.is_layering)
+  }
+
+  saving.keep_setup(Setup.of(@experiment, world.settled(), @settings.ration))
+}
+
 // The world keeps nothing on the GPU, so it outlives one that's lost.
 task play {
-  var world = World.new(@experiment)
+  var world = World.arranged(@experiment, saving.setup.arrangements.map(one => one.unpack()))
   var last_frame = await Window.next_frame()
   loop {
     now = await Window.next_frame()
     seconds = F32(min((now - last_frame) / 1000.0, longest_frame))
     last_frame = now
-    for order in replace(edit @orders, []) {
-      world.obey(order, @settings.tool, @settings.is_layering)
-    }
-
+    if not @orders.is_empty() { carry_out_orders(edit world) }
     world.advance(@settings, seconds)
     publish(world.report(@settings.tool))
     canvas = @screen else continue

@@ -1,5 +1,5 @@
 import test_tabs { BrowserTab, css, role, wait }
-import ../pictures { open_without_picture }
+import ../pictures { card_titles, open_without_picture }
 
 with test_tabs
 
@@ -31,22 +31,25 @@ test "a reload doesn't wipe out the notebook unasked" {
 
 test "the page asks before it discards the planters, if and only if they've been rearranged" {
   set_time_limit(4m)
-  for tool in Tool.all {
-    // The can is the one tool that leaves the arrangement as it was.
-    (tab, should_ask) = (open_and_use(tool), tool != :can)
-    tab.click("Replant")
-    wait(100ms)
-    tab.type("Experiment", "Detours")
-    expect tab.is_visible("Replace your planters?") == should_ask
-    if should_ask { tab.click("Keep mine") }
-    wait(100ms)
-    expect tab.is_visible("Layer cake") == should_ask
-    expect tab.value("Experiment") == if should_ask { "three_gardeners" } else { "detours" }
+  tool = Tool.all[each(0..Tool.all.size)]
 
-    tab.reload()
-    expect tab.browser_messages().has("Leave site?") == should_ask
-    tab.close()
-  }
+  // The can is the one tool that leaves the arrangement as it was.
+  (tab, should_ask) = (open_and_use(tool), tool != :can)
+  tab.click("Replant")
+  wait(100ms)
+  tab.type("Experiment", "Detours")
+  expect tab.is_visible("Replace your planters?") == should_ask
+  if should_ask { tab.click("Keep mine") }
+  wait(100ms)
+  expect tab.is_visible("Layer cake") == should_ask
+  expect tab.value("Experiment") == if should_ask { "three_gardeners" } else { "detours" }
+
+  // A reload loses nothing, and the planters are still known to be hers.
+  before = card_titles(tab)
+  tab.reload()
+  expect card_titles(tab) == before and tab.browser_messages().is_empty()
+  tab.type("Experiment", "Can, drip or pot")
+  expect tab.is_visible("Replace your planters?") == should_ask
 }
 
 test "an experiment replaces the gardener's planters once she agrees" {
