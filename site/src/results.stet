@@ -1,12 +1,13 @@
 // How a season's planters compare, for the gardener's notebook.
 import fields
+import json { Json }
 import ./packing { Packed }
 import ./report { Standing }
 import ./rules/watering { Ration }
 
 // One planter's season. The water is in milliliters.
 pub data Entry {
-  season: Int,
+  season: Int = 0,
   planter: Int,
   soil: Text,
   watering: Text,
@@ -22,6 +23,7 @@ pub data Entry {
 }
 
 pub Entry is fields.Fields
+pub Entry is Json { skip season }
 
 // `ration` is the present one, which stands in until some time has passed.
 pub fn entries(season: Int, standings: [Standing], ration: Ration) -> List<Entry> {

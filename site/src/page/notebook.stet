@@ -1,9 +1,10 @@
-// The gardener's notebook, which has a row for each planter in each season since the page opened.
+// The gardener's notebook, which has a row for each planter in each season.
 import extra/data_table { column }
 import widgets/dialog
 import ../report { Report }
 import ../results { Entry }
 import ../rules/garden { PlanterId, planter_count }
+import ./saving
 import ./session
 import ./thumbnail { Thumbnail }
 
@@ -46,6 +47,7 @@ pub view Notebook(report: Report) {
     <h2>
       if report.is_over { "The season is over" } else { "The season so far" }
     </h2>
+    <saving.Failure/>
     <p id="verdict">{results.verdict(@this_season, report.is_over)}</p>
     <data_table.Table table={@table} label="Seasons" style.max-height="56dvh">
       view cell(entry, field) {

@@ -1,10 +1,13 @@
 // Keeps the gardener's work in the browser's storage, and knows when that has failed.
 import json
+import page
 import router
 import storage
-import ../saves { Setup }
+import ../results { Entry }
+import ../saves { Season, Setup }
 
 const setup_key = "watering/planters"
+const season_prefix = "watering/season/"
 
 // The text that the browser has refused, by its key.
 var unsaved = Map<Text, Text>()
@@ -22,6 +25,41 @@ pub fn keep_setup(take now: Setup) {
   if now == @setup { return }
   @setup = now
   write(setup_key, json.encode(@setup))
+}
+
+// Every tab's seasons by their keys, with any of this tab's that couldn't be saved.
+pub var seasons = with_stored_seasons(Map())
+live other_seasons = storage.watch(season_prefix, on.outside_change: read_seasons())
+
+fn stored_season_keys() -> List<Text> {
+  Storage.keys(:local).filter(key => key.starts_with(season_prefix))
+}
+
+// A season never changes once it's written, so only those that aren't `known` are read.
+fn with_stored_seasons(take known: Map<Text, Season>) -> Map<Text, Season> {
+  for key in stored_season_keys() {
+    if known.has(key) { continue }
+    text = Storage.get(:local, key) else continue
+    known[key] = json.try_decode<Season>(text) else continue
+  }
+
+  known
+}
+
+fn read_seasons() {
+  kept = Set.of(stored_season_keys() + @unsaved.keys())
+  @seasons.retain((key, _) => kept.has(key))
+  @seasons = with_stored_seasons(replace(edit @seasons, Map()))
+}
+
+// Returns the key that it's kept under.
+pub fn add_season(take entries: List<Entry>) -> ignorable Text {
+  read_seasons()
+  key = season_prefix + page.uuid()
+  season = Season { order: saves.next_order(@seasons), entries }
+  write(key, json.encode(season))
+  @seasons[key] = season
+  key
 }
 
 fn write(key: Str, take text: Text) {

@@ -1,5 +1,5 @@
-import test_tabs { BrowserTab, css, role, wait }
-import ../pictures { card_titles, open_without_picture }
+import test_tabs { BrowserTab, becomes_true, css, role, wait }
+import ../pictures { card_titles, cells, open_without_picture }
 
 with test_tabs
 
@@ -110,4 +110,108 @@ test "a save that can't be read opens as a first visit does" {
     expect card_titles(tab) == first_titles and tab.is_visible("450 mL a day each")
     expect tab.value("Experiment") == "three_gardeners" and not says_unsaved(tab)
   }
+}
+
+// One column of the notebook, with just the first planter's rows.
+fn first_rows(tab: BrowserTab, heading: Str) -> List<Text> {
+  wait(100ms)
+  was_open = tab.count(css("dialog.notebook")) > 0
+  if not was_open { tab.click("Notebook") }
+  column = cells(tab, heading).chunks(3).map(season => season[0])
+  if not was_open { tab.click("Close") }
+  column
+}
+
+// Runs for just over a day at this ration, and replants.
+fn cut_short(tab: BrowserTab, ration: Int) {
+  tab.type("Daily ration", "{ration}")
+  tab.click("12×")
+  wait(2100ms)
+  for control in ["Pause", "Replant"] { tab.click(control) }
+}
+
+// Nothing is watered, so the season is soon over.
+fn start_dry_season(tab: BrowserTab) {
+  tab.click("Pause")
+  tab.type("Experiment", "Can, drip or pot")
+  wait(100ms)
+  for planter in 1..=3 { tab.type("Watering for planter {planter}", "By hand") }
+  tab.click("Replant")
+}
+
+test "an unmarked row gives the same healthy days after a reload, in another experiment" {
+  set_time_limit(20m)
+  tab = open_without_picture()
+  for control in ["Pause", "Replant"] { tab.click(control) }
+  tab.type("Daily ration", "250")
+  tab.click("12×")
+  wait(50s)
+  expect becomes_true(40s, () => tab.is_visible("The season is over"))
+  expect cells(tab, "Healthy days") == ["13.4", "23.6", "27.1"]
+  expect cells(tab, "Marks") == ["", "", ""]
+  rows = tab.texts(css("dialog tbody td"))
+
+  tab.reload()
+  wait(100ms)
+  expect tab.is_visible("250 mL a day each") and tab.is_visible("Day 1, 07:00")
+  tab.type("Experiment", "Detours")
+  wait(100ms)
+  tab.click("Notebook")
+  expect cells(tab, "Season") == ["2", "2", "2", "1", "1", "1"]
+  expect tab.texts(css("dialog tbody td"))[rows.size..] == rows
+  tab.click("Copy season 1's planter 2 to planter 3")
+  for control in ["Start a new season", "12×"] { tab.click(control) }
+  wait(45s)
+  expect becomes_true(40s, () => tab.is_visible("The season is over"))
+  expect cells(tab, "Healthy days") == ["22.9", "23.3", "23.6", "13.4", "23.6", "27.1"]
+}
+
+test "seasons that were cut short are kept, and one that's under way is dropped" {
+  set_time_limit(4m)
+  tab = open_without_picture()
+  for ration in [200, 300] { cut_short(tab, ration) }
+  lay_sand(tab)
+  tab.click("12×")
+  wait(4s)
+  tab.reload()
+  expect card_titles(tab)[0] == "Your own mix" and tab.is_disabled("Undo")
+  expect tab.browser_messages().is_empty() and first_rows(tab, "Season") == ["3", "2", "1"]
+  expect first_rows(tab, "Ration")[1..] == ["300 mL a day", "200 mL a day"]
+}
+
+test "two tabs that finish a season at the same moment both keep it, under different numbers" {
+  set_time_limit(8m)
+  tabs = [open_without_picture(), open_without_picture()]
+  for k, tab in tabs {
+    start_dry_season(tab)
+    tab.type("Daily ration", "{200 + k * 100}")
+  }
+
+  for tab in tabs { tab.click("12×") }
+  expect becomes_true(30s, () => tabs.all(tab => tab.is_visible("The season is over")))
+  expect tabs.map(tab => first_rows(tab, "Season")).sorted() == [["1", "2"], ["2", "1"]]
+  for tab in tabs { tab.click("Start a new season") }
+  third = open_without_picture()
+  expect first_rows(third, "Season") == ["3", "2", "1"]
+  expect first_rows(third, "Ration")[1..].sorted() == ["200 mL a day", "300 mL a day"]
+
+  for key in third.stored_keys(:local) { third.store(:local, key, "nonsense") }
+  third.reload()
+  expect card_titles(third) == first_titles and third.is_visible("450 mL a day each")
+  expect first_rows(third, "Season") == ["1"]
+}
+
+test "a season that couldn't be saved stays in the notebook, and is saved once there's room" {
+  set_time_limit(4m)
+  (tab, other) = (open_without_picture(), open_without_picture())
+  for one in [tab, other] { one.click("Pause") }
+  tab.set_storage_full(true)
+  cut_short(tab, 450)
+  expect says_unsaved(tab) and first_rows(tab, "Season") == ["2", "1"]
+
+  tab.set_storage_full(false)
+  cut_short(other, 450)
+  wait(5s)
+  expect not says_unsaved(tab)
+  for one in [tab, other] { expect first_rows(one, "Season") == ["3", "2", "1"] }
 }

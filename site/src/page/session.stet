@@ -3,11 +3,10 @@
 import browser
 import gpu
 import graphics
-import router
 import widgets/dialog
 import ../controls { Order, Settings, Speed, Tool }
 import ../report { Caption, Report }
-import ../results { Entry }
+import ../results
 import ../rules/clock
 import ../rules/experiments { Experiment }
 import ../rules/garden { PlanterId }
@@ -31,13 +30,16 @@ pub var settings = Settings {
 
 pub var latest: Report? = none
 pub var caption: Caption? = none
-pub var season = 1
-pub var earlier_seasons: List<Entry> = []
 pub var is_notebook_open = false
 var last_running_speed = Speed.normal
 var screen: HTMLCanvasElement? = none
 var orders: List<Order> = []
 live is_rearranged = @latest?.is_rearranged == true
+
+// This season has a key once its last plant has died, and it's been written down.
+var season_key: Text? = none
+pub live season = saves.number_of(saving.seasons, @season_key)
+pub live earlier_seasons = saves.earlier_entries(saving.seasons, @season_key)
 
 pub fn draw_on(canvas: HTMLCanvasElement) { @screen = canvas }
 
@@ -64,17 +66,20 @@ pub action begin(chosen: Experiment) {
 
 pub fn replant() { end_season(:replant) }
 
-// A season that lasted less than a day isn't worth writing down.
+// A season that lasted less than a day isn't worth writing down, and one that's over already is.
 fn end_season(next: Order) {
   // Until the next frame, the latest report is still of a season that an earlier click has ended.
   has_ended = @orders.any(order => order is :begin(_) | :replant)
-  if not has_ended and @latest is some(report) and report.time >= clock.morning + steps_per_day {
-    @earlier_seasons = results.entries(@season, report.outcome, @settings.ration) + @earlier_seasons
-    @season += 1
+  if not has_ended and @latest is some(report) and not report.is_over {
+    if report.time >= clock.morning + steps_per_day { write_down(report) }
   }
 
-  @is_notebook_open = false
+  (@season_key, @is_notebook_open) = (none, false)
   send(next)
+}
+
+fn write_down(report: Report) -> ignorable Text {
+  saving.add_season(results.entries(@season, report.outcome, @settings.ration))
 }
 
 pub fn show_notebook(is_open: Bool) { @is_notebook_open = is_open }
@@ -101,12 +106,6 @@ pub fn look_at(focus: PlanterId?) { @settings.focus = focus }
 
 pub fn toggle_lens() { @settings.has_lens = not @settings.has_lens }
 
-task guard_notebook {
-  run while not @earlier_seasons.is_empty()
-
-  await router.ask_before_leaving("Leave your notebook? It isn't saved.")
-}
-
 // A browser may take its GPU away, as after a long sleep, and then have none for a while.
 task find_gpu {
   loop {
@@ -120,9 +119,12 @@ task find_gpu {
   }
 }
 
-// The notebook opens by itself as the last plant dies.
+// As the last plant dies, the season is written down and the notebook opens by itself.
 fn publish(take report: Report) {
-  if report.is_over and @latest?.is_over == false { @is_notebook_open = true }
+  if report.is_over and @latest?.is_over == false {
+    (@season_key, @is_notebook_open) = (write_down(report), true)
+  }
+
   @latest = report
 }
 

@@ -1,5 +1,5 @@
 import test_tabs { BrowserTab, css, role, wait }
-import ../pictures { card_titles, open_without_picture }
+import ../pictures { card_titles, cells, open_without_picture }
 
 with test_tabs
 
@@ -19,14 +19,17 @@ test "choosing an experiment doesn't wipe out painted soil unasked" {
   expect tab.texts(css("#planter-1 h2")) == ["Your own mix"]
 }
 
-test "a reload doesn't wipe out the notebook unasked" {
+test "a reload doesn't wipe out the notebook" {
   set_time_limit(2m)
   tab = open_without_picture()
   tab.click("12×")
   wait(2100ms)
   tab.click("Replant")
   tab.reload()
-  expect tab.browser_messages() == ["Leave site?"]
+  wait(100ms)
+  tab.click("Notebook")
+  expect cells(tab, "Season") == ["2", "2", "2", "1", "1", "1"]
+    and tab.browser_messages().is_empty()
 }
 
 test "the page asks before it discards the planters, if and only if they've been rearranged" {
