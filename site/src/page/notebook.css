@@ -1,6 +1,6 @@
 .notebook { width: min(79rem, 100vw - 1rem); max-width: none; }
-small { flex: 1; color: var(--muted-foreground); }
-footer { display: flex; align-items: center; justify-content: end; gap: 0.5rem; margin-top: 1rem; }
+small { flex: 1 1 18rem; color: var(--muted-foreground); }
+footer { display: flex; flex-wrap: wrap; align-items: center; justify-content: end; gap: 0.5rem; margin-top: 1rem; }
 .soil { display: flex; align-items: center; gap: 0.6rem; }
 .marks { display: flex; flex-wrap: wrap; gap: 0.15rem; }
 .copies { display: flex; gap: 0.25rem; }

@@ -68,6 +68,16 @@ pub view Notebook(report: Report) {
     <p id="copied" role="status">{@notice}</p>
     <footer>
       <small>"A row names all that its plant lived with. Water is in milliliters."</small>
+      <button
+        class="ghost"
+        disabled={session.earlier_seasons.is_empty()}
+        on.click={
+          @notice = ""
+          session.empty_notebook()
+        }
+      >
+        "Empty the notebook"
+      </button>
       <button on.click={session.show_notebook(false)}>"Close"</button>
       <button class="primary" on.click={session.replant()}>"Start a new season"</button>
     </footer>

@@ -47,7 +47,7 @@ fn with_stored_seasons(take known: Map<Text, Season>) -> Map<Text, Season> {
 }
 
 fn read_seasons() {
-  kept = Set.of(stored_season_keys() + @unsaved.keys())
+  kept = Set.of(season_keys())
   @seasons.retain((key, _) => kept.has(key))
   @seasons = with_stored_seasons(replace(edit @seasons, Map()))
 }
@@ -60,6 +60,22 @@ pub fn add_season(take entries: List<Entry>) -> ignorable Text {
   write(key, json.encode(season))
   @seasons[key] = season
   key
+}
+
+// These include any that can't be read, or couldn't be saved.
+pub fn season_keys() -> List<Text> {
+  stored_season_keys() + @unsaved.keys().filter(key => key.starts_with(season_prefix))
+}
+
+pub fn remove_seasons(keys: [Text]) {
+  for key in keys {
+    _ = @unsaved.swap_remove(key)
+    _ = Storage.set(:local, key, none)
+  }
+
+  // That may have made room.
+  write_unsaved()
+  read_seasons()
 }
 
 fn write(key: Str, take text: Text) {

@@ -215,3 +215,40 @@ test "a season that couldn't be saved stays in the notebook, and is saved once t
   expect not says_unsaved(tab)
   for one in [tab, other] { expect first_rows(one, "Season") == ["3", "2", "1"] }
 }
+
+test "the notebook is emptied only once she agrees, of just the seasons that she was asked about" {
+  set_time_limit(8m)
+  (tab, other) = (open_without_picture(), open_without_picture())
+  other.click("Pause")
+  tab.click("Notebook")
+  expect tab.is_disabled("Empty the notebook")
+  tab.click("Close")
+  cut_short(tab, 200)
+  start_dry_season(tab)
+  tab.type("Daily ration", "300")
+  tab.click("12×")
+  expect becomes_true(30s, () => tab.is_visible("The season is over"))
+  for control in ["Close", "Pause", "Notebook", "Empty the notebook", "Keep them"] {
+    tab.click(control)
+  }
+
+  expect first_rows(tab, "Season") == ["2", "1"]
+  tab.click("Empty the notebook")
+  cut_short(other, 400)
+  tab.click("Empty it")
+  expect first_rows(tab, "Ration") == ["300 mL a day", "400 mL a day"]
+
+  // The finished season wasn't an earlier one, so it's still saved.
+  tab.reload()
+  for one in [tab, other] {
+    expect first_rows(one, "Ration")[1..] == ["400 mL a day", "300 mL a day"]
+    expect first_rows(one, "Season") == ["3", "2", "1"]
+  }
+
+  other.click("Notebook")
+  other.press_in("Empty the notebook", "enter")
+  other.press_in("Empty it", "enter")
+  expect first_rows(tab, "Season") == ["1"] and first_rows(other, "Season") == ["1"]
+  other.press("escape")
+  expect not other.is_visible("The season so far")
+}

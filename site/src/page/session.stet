@@ -82,6 +82,22 @@ fn write_down(report: Report) -> ignorable Text {
   saving.add_season(results.entries(@season, report.outcome, @settings.ration))
 }
 
+pub action empty_notebook() {
+  skip if running
+
+  // A season that ends while she's being asked, here or in another tab, isn't one of these.
+  earlier = saving.season_keys().filter(key => key != @season_key)
+  is_agreed = await dialog.confirm(
+    "Empty the notebook?",
+    detail: "All of its earlier seasons will be gone for good.",
+    accept: "Empty it",
+    decline: "Keep them",
+    is_destructive: true,
+  )
+
+  if is_agreed { saving.remove_seasons(earlier) }
+}
+
 pub fn show_notebook(is_open: Bool) { @is_notebook_open = is_open }
 
 pub fn set_speed(speed: Speed) {
