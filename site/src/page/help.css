@@ -3,3 +3,4 @@ p { color: var(--foreground); }
 h2 { outline: none; }
 .keys { display: block; columns: 11rem; column-gap: 2rem; }
 .keys > :global(*) { break-inside: avoid; }
+h3 { margin: 1rem 0 0.4rem; }

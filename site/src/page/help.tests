@@ -204,3 +204,13 @@ test "Ctrl or Cmd with Z undoes and redoes, in a menu or on a button that has ru
   wait(100ms)
   expect tab.value(menu) == "drip"
 }
+
+test "the help explains layers, copies, Undo, the marks and saving, and lists their keys" {
+  tab = open_without_picture()
+  tab.click("Help")
+  for words in ["Layer on", "Escape", "Copy from", "Copy to", "Changed", "Unfinished", "Saving"] {
+    expect tab.has_text(css("dialog p"), words)
+  }
+
+  for command in ["Layer on or off", "Undo", "Redo"] { expect tab.has_text(css(".keys"), command) }
+}
