@@ -2,8 +2,8 @@ import shading { vec2 }
 import test_tabs { css, open_blank_tab, role, wait }
 import ./controls { Tool }
 import ./pictures {
-  color_at, color_near, colors_along, drag_between, figures, in_planter, look, mean_color,
-  on_canvas, open_garden, open_without_picture, point_at,
+  card_titles, color_at, color_near, colors_along, drag_between, figures, in_planter, look,
+  mean_color, on_canvas, open_garden, open_without_picture, point_at,
 }
 
 with test_tabs
@@ -286,6 +286,31 @@ test "the page fits a phone, and starts there with a close look at one planter" 
   wait(100ms)
   expect not tab.overflows_horizontally(css("html"))
   expect tab.attribute("Look closely at planter 1", "aria-pressed") == "true"
+}
+
+test "on a phone, a finger lays a layer, undoes it and copies, and the dialogs fit" {
+  set_time_limit(8m)
+  tab = open_blank_tab()
+  tab.add_touch_screen()
+  tab.resize(each(320, 390), 800)
+  tab.visit("/")
+  for control in ["Pause", "Sand", "Layer"] { tab.tap(control) }
+  wait(1s)
+  picture = tab.bounding_box(css("canvas"))
+  tab.finger_down(css("canvas"), 40.0, picture.height * 0.7)
+  tab.finger_move(css("canvas"), 40.0, picture.height * 0.8)
+  tab.finger_up()
+  expect card_titles(tab)[0] == "Your own mix"
+  tab.tap("Undo")
+  tab.tap("Copy planter 1 to planter 3")
+  for opener in ["Help", "Notebook"] {
+    tab.tap(opener)
+    expect not tab.overflows_horizontally(css("html, dialog"))
+    if opener == "Notebook" { tab.tap("Copy season 1's planter 1 to planter 2") }
+    tab.tap("Close")
+  }
+
+  expect card_titles(tab) == List.filled(3, "Loam over gravel")
 }
 
 test "no control lies over the picture, so none can hide a plant or a planter" {

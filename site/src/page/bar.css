@@ -24,7 +24,7 @@ select { width: auto; font-weight: 600; }
   .tools button { flex: 1; }
 }
 
-@media (max-width: 960px) {
+@media (max-width: 960px), (pointer: coarse) and (max-width: 1180px) {
   .words { display: none; }
 }
 
@@ -42,5 +42,6 @@ select { width: auto; font-weight: 600; }
   header { column-gap: 0.4rem; }
   .edits, .views { flex: none; gap: 0.25rem; }
   .edits label { gap: 0.25rem; }
-  .views button { min-width: 1.9rem; padding-inline: 0.5rem; }
+  .icon { width: 2.25rem; min-width: 0; }
+  .views button, .time .segmented button { min-width: 1.9rem; padding-inline: 0.45rem; }
 }

@@ -13,7 +13,7 @@ pub view Notebook(report: Report) {
   live columns = [
     column("soil", "Soil", width: 190, cell_class: "wrap"),
     column("watering", "Watering", width: 88, cell_class: "wrap"),
-    column("ration", "Ration", width: 104, numeric: true),
+    column("ration", "Ration", width: 116, numeric: true),
     column("copies", "Copy to", width: 112, has_data: false),
     column("season", "Season", width: 80, numeric: true),
     column("planter", "Planter", width: 76, numeric: true),
