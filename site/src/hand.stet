@@ -2,7 +2,8 @@
 import shading { Vec2, clamp, vec2 }
 import ./controls { Settings, Tool }
 import ./rules/design { Depth, Layer, depth_at, ground_row }
-import ./rules/garden { Garden, PlanterId, planter_count }
+import ./rules/garden { Garden, PlanterId, is_rearranged_from, planter_count }
+import ./rules/planter { is_painted_with }
 import ./rules/soil { Material }
 import ./rules/units { milliliter }
 import ./rules/watering { Spray, rose_reach }
@@ -44,7 +45,10 @@ pub fn Hand.new() -> Hand { Hand {} }
 // The planter that the hand is in or over, and the hand's place measured from its corner.
 pub fn Hand.target(self) -> (PlanterId, Vec2)? { stage.planter_at(try @at) }
 
-pub fn Hand.press(edit self, edit garden: Garden, tool: Tool, at: Vec2) {
+pub fn Hand.press(edit self, edit garden: Garden, tool: Tool, at: Vec2, is_layering: Bool = false) {
+  claim is_rearranged_from(garden, old garden)
+
+  if tool.layer_material(is_layering) is some(material) { return @start_layer(material, at) }
   (@at, @is_pressed, @band) = (at, true, none)
   @pressed_in = @target().map(((id, _)) => id)
   if tool == :pot and @target() is some((id, point)) {
@@ -54,7 +58,7 @@ pub fn Hand.press(edit self, edit garden: Garden, tool: Tool, at: Vec2) {
   @move(edit garden, tool, at)
 }
 
-pub fn Hand.start_layer(edit self, material: Material, at: Vec2) {
+fn Hand.start_layer(edit self, material: Material, at: Vec2) {
   (@at, @is_pressed) = (at, false)
   @band = @new_band(material)
 }
@@ -83,8 +87,10 @@ pub fn Hand.move(edit self, edit garden: Garden, tool: Tool, to: Vec2) {
     }
   }
 
-  // Marking out a layer changes nothing.
-  claim if old @band is not none { identical(garden, old garden) }
+  claim is_rearranged_from(garden, old garden)
+
+  // Marking out a layer changes nothing, and nor does moving the can or the pot.
+  claim if old @band is not none or tool is :can | :pot { identical(garden, old garden) }
 
   from = @at else to
   @at = to
@@ -93,6 +99,17 @@ pub fn Hand.move(edit self, edit garden: Garden, tool: Tool, to: Vec2) {
 
   dabs = (to - from).length().to_int_clamped(0, 300) + 1
   for k in 1..=dabs {
+    // No cell changes twice, so none loses water that would have fitted in the end.
+    invariant is_rearranged_from(garden, old garden)
+    invariant every id, planter in garden.planters {
+      spec before = (old garden).planters[id]
+      if tool.material is some(material) {
+        is_painted_with(planter, before, material)
+      } else {
+        identical(planter, before) or planter.design.method == :drip
+      }
+    }
+
     (id, point) = stage.planter_at(from.mix(to, F32(k) / F32(dabs))) else continue
     if tool == :drip and @pressed_in == id { garden.water_by(id, :drip, column_line(point)) }
     if tool.material is some(material) { garden.paint(id, point, brush_radius, material) }
@@ -109,6 +126,8 @@ pub fn Hand.nudged(self, offset: Vec2, focus: PlanterId?) -> Vec2 {
 }
 
 pub fn Hand.release(edit self, edit garden: Garden) {
+  claim is_rearranged_from(garden, old garden)
+
   // A layer goes only in the planter where it was begun.
   claim every id, planter in garden.planters {
     (old @band)?.planter == id or identical(planter, (old garden).planters[id])

@@ -39,6 +39,7 @@ pub fn History.note_pouring(edit self) { @is_disturbed = true }
 // changed, and get the experiment's back if they're made as it set them out.
 pub fn History.follow(edit self, design: Design) {
   claim @arrangement.design == design
+  claim @is_disturbed == (old @is_disturbed or design != old @arrangement.design)
   claim if design.soils == old @arrangement.design.soils {
     @arrangement.title == old @arrangement.title
   }

@@ -18,6 +18,10 @@ pub fn Setup.of(experiment: Experiment, arrangements: [Arrangement], ration: Rat
   Setup { experiment, arrangements: arrangements.map(one => packing.pack(one)), ration }
 }
 
+pub proof fn a_setup_reads_back(setup: Setup) {
+  claim json.try_decode<Setup>(json.encode(setup)) == setup
+}
+
 pub fn Setup.first() -> Setup {
   Setup.of(:three_gardeners, Experiment.three_gardeners.arrangements(), usual_ration)
 }

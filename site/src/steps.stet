@@ -9,6 +9,7 @@ pub type Steps {
   pub readonly settled: List<Arrangement>,
   others: undo.History<List<Arrangement>> = undo.History.new(max_steps: most_steps),
 }
+  claim @others.max_steps >= 50
 
 pub fn Steps.new(take arrangements: List<Arrangement>) -> Steps { Steps { settled: arrangements } }
 
@@ -34,3 +35,25 @@ pub fn Steps.can_redo(self, now: List<Arrangement>) -> Bool {
 pub fn Steps.undo(edit self) { @others.undo(edit @settled) }
 
 pub fn Steps.redo(edit self) { @others.redo(edit @settled) }
+
+// Undo gives back exactly what was there before a change, and Redo then gives back the change.
+pub proof fn a_change_is_undone_and_redone(earlier: Steps, now: List<Arrangement>) {
+  require now != earlier.settled
+  claim undone(changed(earlier, now)).settled == earlier.settled
+  claim redone(undone(changed(earlier, now))).settled == now
+}
+
+fn changed(take steps: Steps, now: List<Arrangement>) -> Steps {
+  steps.settle(now)
+  steps
+}
+
+fn undone(take steps: Steps) -> Steps {
+  steps.undo()
+  steps
+}
+
+fn redone(take steps: Steps) -> Steps {
+  steps.redo()
+  steps
+}

@@ -1,16 +1,16 @@
 // A garden and the picture of it, moving in real time. page/session.stet calls these methods.
 import browser
-import shading { Vec2 }
 import ./controls { Order, Settings, Tool }
 import ./hand { Hand }
-import ./history { History }
+import ./history { History, Trial }
 import ./report { Caption, Report, Standing }
 import ./rules/bed
 import ./rules/clock
 import ./rules/design { Design, has_same_places }
 import ./rules/experiments { Arrangement, Experiment }
-import ./rules/garden { Garden, PlanterId, planter_count }
+import ./rules/garden { Garden, PlanterId, is_rearranged_from, planter_count }
 import ./rules/ledger { Ledger }
+import ./rules/planter { same_design_changes_nothing }
 import ./rules/watering { Ration }
 import ./scene/scene { Scene }
 import ./steps { Steps }
@@ -28,6 +28,11 @@ pub type World {
   ending: List<Standing>? = none,
 }
   claim (@ending is not none) == @garden.is_over()
+  // What the notebook, a copy or a step takes for a planter's arrangement is what's in it.
+  claim @histories.size == planter_count
+  claim every id, planter in @garden.planters {
+    @histories[id].arrangement.design == planter.design
+  }
 
 pub fn World.new(experiment: Experiment) -> World {
   World.arranged(experiment, experiment.arrangements())
@@ -67,57 +72,102 @@ pub fn World.obey(edit self, order: Order, tool: Tool, is_layering: Bool = false
     }
   }
 
+  // Nothing else puts back or copies water, plants or time. Water that no longer fits drains.
+  spec is_same_season = order is not :begin(_) | :replant
+  claim if is_same_season { is_rearranged_from(@garden, old @garden) }
+
+  // A planter is disturbed just when it's rearranged. If not, it's as it was to the nanoliter.
+  claim if is_same_season { is_watched(@histories, old @histories) }
+  claim every id, planter in @garden.planters {
+    if is_same_season and not @histories[id].is_disturbed {
+      identical(planter, (old @garden).planters[id])
+    }
+  }
+
+  // A copy is exact, and changes no other planter's arrangement.
+  claim if order is :copy_planter(from, to) {
+    is_copied(@histories, old @histories, (old @histories)[from].arrangement, to)
+  }
+
+  claim if order is :copy_row(arrangement, to) {
+    is_copied(@histories, old @histories, arrangement, to)
+  }
+
   // These are steps of their own, even if they come in the middle of a stroke.
   is_own_step = order is :water_by(_, _) | :copy_planter(_, _) | :copy_row(_, _)
   if is_own_step { @edits.settle(@arrangements()) }
   match order {
     :begin(experiment) => {
       arrangements = experiment.arrangements()
-      @histories = arrangements.map(arrangement => History.new(arrangement, arrangement))
-      @plant_out(arrangements.map(arrangement => arrangement.design))
+      @plant_out(arrangements.map(arrangement => History.new(arrangement, arrangement)))
       @edits = Steps.new(arrangements)
     }
-    :replant => {
-      @histories = @histories.map(history => History.new(history.set_out, history.arrangement))
-      @plant_out(@garden.designs())
-    }
+    :replant => @plant_out(@histories.map(one => History.new(one.set_out, one.arrangement)))
     :water_by(id, method) => @garden.water_by(id, method, none)
     :copy_planter(from, to) => @arrange(to, copy @histories[from].arrangement)
     :copy_row(arrangement, to) => @arrange(to, arrangement)
     :undo => if @edits.can_undo(@arrangements()) { @retrace(is_back: true) }
     :redo => if @edits.can_redo(@arrangements()) { @retrace(is_back: false) }
-    :press(pointer) => @press(tool, is_layering, @scene.place_under(pointer))
+    :press(pointer) => @hand.press(edit @garden, tool, @scene.place_under(pointer), is_layering)
     :move(pointer) => @hand.move(edit @garden, tool, @scene.place_under(pointer))
     :nudge(offset, focus) => @hand.move(edit @garden, tool, @hand.nudged(offset, focus))
-    :press_here => if @hand.at is some(at) { @press(tool, is_layering, at) }
+    :press_here => if @hand.at is some(at) { @hand.press(edit @garden, tool, at, is_layering) }
     :release => @hand.release(edit @garden)
     :drop_layer => @hand.drop_layer()
     :leave => @hand = Hand.new()
   }
 
-  for id, planter in @garden.planters { @histories[id].follow(planter.design) }
+  for id in 0..planter_count { @histories[id].follow(@garden.planters[id].design) }
   if is_own_step or not @hand.is_pressed { @edits.settle(@arrangements()) }
+  proof same_design_changes_nothing(@garden.planters[0], (old @garden).planters[0])
+  proof same_design_changes_nothing(@garden.planters[1], (old @garden).planters[1])
+  proof same_design_changes_nothing(@garden.planters[2], (old @garden).planters[2])
+}
+
+// A planter whose arrangement differs counts as disturbed, and so does one that already did.
+spec fn is_watched(now: [History], before: [History]) -> Bool {
+  now.size == before.size and every id, history in now {
+    history.is_disturbed
+      == (before[id].is_disturbed or history.arrangement != before[id].arrangement)
+  }
+}
+
+spec fn is_copied(now: [History], before: [History], source: Arrangement, to: PlanterId) -> Bool {
+  now.size == before.size and every id, history in now {
+    history.arrangement == if id == to { source } else { before[id].arrangement }
+  }
 }
 
 // Takes a step back or forward. That ends any stroke, which would otherwise paint over it.
 fn World.retrace(edit self, is_back: Bool) {
+  claim every id, history in @histories { history.arrangement == @edits.settled[id] }
+  claim is_rearranged_from(@garden, old @garden) and is_watched(@histories, old @histories)
+
   @hand.let_go()
   @edits.settle(@arrangements())
   if is_back { @edits.undo() } else { @edits.redo() }
-  for id in 0..planter_count { @arrange(id, copy @edits.settled[id]) }
+  for id in 0..planter_count {
+    invariant is_rearranged_from(@garden, old @garden) and is_watched(@histories, old @histories)
+    invariant every later in id..planter_count {
+      identical(@garden.planters[later], (old @garden).planters[later])
+        and @histories[later].arrangement == (old @histories)[later].arrangement
+    }
+
+    @arrange(id, copy @edits.settled[id])
+  }
 }
 
 fn World.arrange(edit self, id: PlanterId, arrangement: Arrangement) {
+  claim is_copied(@histories, old @histories, arrangement, id)
+  claim is_rearranged_from(@garden, old @garden) and is_watched(@histories, old @histories)
+  claim every other, planter in @garden.planters {
+    other == id or identical(planter, (old @garden).planters[other])
+  }
+
+  claim identical(self, World { ..old self, garden: @garden, histories: @histories })
+
   @garden.arrange(id, arrangement.design)
   @histories[id].rearrange(arrangement)
-}
-
-fn World.press(edit self, tool: Tool, is_layering: Bool, at: Vec2) {
-  if tool.layer_material(is_layering) is some(material) {
-    @hand.start_layer(material, at)
-  } else {
-    @hand.press(edit @garden, tool, at)
-  }
 }
 
 spec fn is_replanted(garden: Garden, earlier: Garden) -> Bool {
@@ -127,13 +177,23 @@ spec fn is_replanted(garden: Garden, earlier: Garden) -> Bool {
   }
 }
 
-fn World.plant_out(edit self, take designs: List<Design>) {
-  (@garden, @ending) = (Garden.new(designs), none)
+fn World.plant_out(edit self, take histories: List<History>) {
+  designs = histories.map(history => history.arrangement.design)
+  (@garden, @histories, @ending) = (Garden.new(designs), histories, none)
   @scene.start_over()
 }
 
 pub fn World.advance(edit self, settings: Settings, seconds: F32) {
   claim if old @ending is not none { identical(@ending, old @ending) }
+
+  // If time has passed for a living plant, its row has this ration and this arrangement. It's
+  // marked if its planter has been disturbed, by now or earlier.
+  claim every id, history in @histories {
+    if @garden.time > old @garden.time and (old @garden).planters[id].plant.is_alive() {
+      history.last_trial == Trial { arrangement: history.arrangement, ration: settings.ration }
+        and (history.is_changed or not history.is_disturbed)
+    }
+  }
 
   if @hand.hold(edit @garden, settings.tool, seconds) is some(id) { @histories[id].note_pouring() }
   @steps_owed += seconds * settings.speed.steps_per_second

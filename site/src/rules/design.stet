@@ -91,6 +91,8 @@ pub fn Design.material_at(self, place: Place) -> Material {
 // Paints a disk of soil. Nothing is left hanging: soil that's painted in the air falls to the
 // ground, and painting with air digs down from the top.
 pub fn Design.paint(edit self, center: Vec2, radius: F32, material: Material) {
+  claim every place, soil in @soils { soil == material or soil == (old @soils)[place] }
+
   for place in 0..cell_count {
     if (grid.center_of(place) - center).length() > radius { continue }
     (column, row) = (grid.column_of(place), grid.row_of(place))
@@ -123,6 +125,8 @@ pub fn Design.lay(edit self, layer: Layer) {
 }
 
 fn Design.heap(edit self, column: Column, top: grid.Row, material: Material) {
+  claim every place, soil in @soils { soil == material or soil == (old @soils)[place] }
+
   @soils[place_of(column, top)] = material
   for row in top + 1..rows {
     if @soils[place_of(column, row)] == :air { @soils[place_of(column, row)] = material }

@@ -3,7 +3,7 @@ import shading { Vec2 }
 import ./clock
 import ./design { Design, Method, has_same_places }
 import ./plant { Plant, steps_per_turn }
-import ./planter { Planter, is_only_rearranged }
+import ./planter { Planter, is_only_rearranged, is_painted_with }
 import ./soil { Material }
 import ./surface
 import ./units { liter }
@@ -191,6 +191,7 @@ fn stepped_alone(take planter: Planter, time: Int) -> Planter {
 pub fn Garden.paint(edit self, id: PlanterId, center: Vec2, radius: F32, material: Material) {
   claim differs_only_in(self, old self, id) and @barrel == old @barrel
   claim is_only_rearranged(@planters[id], (old @planters)[id])
+  claim is_painted_with(@planters[id], (old @planters)[id], material)
 
   @planters[id].paint(center, radius, material)
 }
@@ -200,6 +201,7 @@ pub fn Garden.water_by(edit self, id: PlanterId, method: Method, x: Int?) {
   claim is_only_rearranged(@planters[id], (old @planters)[id])
   claim @planters[id].design.method == method
   claim x is not none or has_same_places(@planters[id].design, (old @planters)[id].design)
+  claim @planters[id].design.soils == (old @planters)[id].design.soils
 
   @planters[id].water_by(method, x)
 }
@@ -209,6 +211,13 @@ pub fn Garden.arrange(edit self, id: PlanterId, design: Design) {
   claim is_only_rearranged(@planters[id], (old @planters)[id]) and @planters[id].design == design
 
   @planters[id].arrange(design)
+}
+
+// The clock and the barrel are as they were, and so is each planter but for its design.
+pub spec fn is_rearranged_from(garden: Garden, earlier: Garden) -> Bool {
+  garden.time == earlier.time and garden.barrel == earlier.barrel and every id in 0..planter_count {
+    is_only_rearranged(garden.planters[id], earlier.planters[id])
+  }
 }
 
 pub fn Garden.designs(self) -> List<Design> {

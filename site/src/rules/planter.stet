@@ -112,10 +112,18 @@ pub fn Planter.step(edit self, time: Int) {
 
 pub fn Planter.paint(edit self, center: Vec2, radius: F32, material: Material) {
   claim is_only_rearranged(self, old self)
+  claim is_painted_with(self, old self, material)
   claim @design.method == old @design.method and has_same_places(@design, old @design)
 
   @design.paint(center, radius, material)
   follow_design(edit @bed, @design)
+}
+
+// Any cell whose material has changed now has this one.
+pub spec fn is_painted_with(planter: Planter, earlier: Planter, material: Material) -> Bool {
+  every place, cell in planter.bed.cells {
+    cell.material == material or cell.material == earlier.bed.cells[place].material
+  }
 }
 
 pub fn Planter.water_by(edit self, method: Method, x: Int?) {
@@ -143,6 +151,18 @@ pub spec fn is_only_rearranged(planter: Planter, earlier: Planter) -> Bool {
   identical(planter.plant, earlier.plant)
     and planter.portions_used == earlier.portions_used
     and has_kept_what_fits(planter.bed, earlier.bed)
+}
+
+// Rearranging a planter as it already was changes nothing at all.
+pub proof fn same_design_changes_nothing(planter: Planter, earlier: Planter) {
+  claim if is_only_rearranged(planter, earlier) and planter.design == earlier.design {
+    identical(planter, earlier)
+  }
+
+  if is_only_rearranged(planter, earlier) and planter.design == earlier.design {
+    prove every place in 0..cell_count { planter.bed.cells[place] == earlier.bed.cells[place] }
+    prove planter.bed.cells == earlier.bed.cells
+  }
 }
 
 fn follow_design(edit bed: Bed, design: Design) {
