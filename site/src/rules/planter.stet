@@ -160,7 +160,6 @@ pub proof fn same_design_changes_nothing(planter: Planter, earlier: Planter) {
   }
 
   if is_only_rearranged(planter, earlier) and planter.design == earlier.design {
-    prove every place in 0..cell_count { planter.bed.cells[place] == earlier.bed.cells[place] }
     prove planter.bed.cells == earlier.bed.cells
   }
 }
