@@ -16,14 +16,14 @@ pub live has_failed = not @unsaved.is_empty()
 // This tab's setup, as it opened or was last changed. Another tab's changes never reach it.
 pub var setup = read_setup() else Setup.first()
 
-// The tab that changed last decides what reopens, so an earlier change isn't tried again.
-live other_setups = storage.watch(setup_key, on.outside_change: _ = @unsaved.swap_remove(setup_key))
+// What the browser held when this tab last changed its setup.
+var replaced_setup: Text? = none
 
 fn read_setup() -> Setup? { json.try_decode<Setup>(try Storage.get(:local, setup_key)) }
 
 pub fn keep_setup(take now: Setup) {
   if now == @setup { return }
-  @setup = now
+  (@setup, @replaced_setup) = (now, Storage.get(:local, setup_key))
   write(setup_key, json.encode(@setup))
 }
 
@@ -84,6 +84,8 @@ fn write(key: Str, take text: Text) {
 }
 
 fn write_unsaved() {
+  // The tab that changed last decides what reopens, so an earlier change isn't tried again.
+  if Storage.get(:local, setup_key) != @replaced_setup { _ = @unsaved.swap_remove(setup_key) }
   @unsaved.retain((key, text) => not Storage.set(:local, key, text))
 }
 

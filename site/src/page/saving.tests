@@ -1,5 +1,6 @@
 import test_tabs { BrowserTab, becomes_true, css, role, wait }
 import ../pictures { card_titles, cells, open_without_picture }
+import ../rules/experiments { Experiment }
 
 with test_tabs
 
@@ -85,6 +86,18 @@ test "a change that couldn't be saved doesn't later replace another tab's newer 
   second.type("Experiment", "Detours")
   wait(6s)
   expect card_titles(open_without_picture()) == ["The roof", "The bowl", "The wick"]
+}
+
+test "nor does it replace one that its tab never heard of" {
+  set_time_limit(2m)
+  tab = open_without_picture()
+  tab.set_storage_full(true)
+  lay_sand(tab)
+  tab.set_storage_full(false)
+  newer = json.encode(Setup.of(:detours, Experiment.detours.arrangements(), 300))
+  tab.store(:local, setup_key, newer, is_heard: false)
+  wait(6s)
+  expect tab.stored(:local, setup_key) == newer
 }
 
 test "a save that can't be read opens as a first visit does" {
