@@ -115,8 +115,8 @@ test "every shortcut works in every menu that the mouse has opened, and leaves i
     expect speed_shown(tab) == speed
   }
 
-  tab.press("v")
-  expect tab.is_visible("just right")
+  for key in ["l", "v"] { tab.press(key) }
+  expect tab.is_checked("Layer") and tab.is_visible("just right")
   for (key, title) in [("n", "The season so far"), ("?", "How it works")] {
     tab.press(key)
     expect tab.is_visible(title)
@@ -161,6 +161,7 @@ test "typing an option's name in a menu sets off no shortcut" {
       for letter in name.lower_ascii().chars {
         tab.press(if letter == ' ' { "space" } else { "{letter}" })
         expect speed_shown(tab) == "1×" and tab.count(css("dialog[open], .legend")) == 0
+        expect not tab.is_checked("Layer")
       }
 
       expect tab.is_focused(menus[k])
