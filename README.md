@@ -71,6 +71,14 @@ The comparison:
 - **Each planter's figures are its own.** Those that are worked out for its card and its row in the notebook come from its own bed and plant. Losses are rounded down to a milliliter, and stored water is within 3 mL. Each of the barrel's four figures is the sum of the planters', and with what's left they add up to the 24 liters. (ledger.stet, report.stet, results.stet)
 - **A finished season stays as it ended.** Its figures are taken at the step when the last plant dies, and no later step or tool changes them. The leaders are exactly the planters with the most healthy days, to a tenth of a day. (world.stet, results.stet)
 
+Your own trials:
+- **A layer is exact.** Given its two depths, it changes just the cells between them and any hollow beneath, and leaves the watering alone. Marking it out changes nothing, and laying it changes no other planter. Working out the depths from the pointer is only tested. (design.stet, hand.stet)
+- **A copy is exact.** The planter gets its source's title, soils, method and places, and no other planter's arrangement changes. A row's arrangement is packed for the notebook with nothing lost. (world.stet, packing.stet, results.stet)
+- **Rearranging never copies or puts back water, plants or time.** After a stroke, a layer, a copy, a change of method, Undo or Redo, the clock, the barrel, the plants and the ration that's been used are as they were. Each cell keeps the water that fits, and the rest is drained. (world.stet)
+- **Undo gives back the arrangements from before a change, and Redo the change.** That's proved of one step back and forward, whatever came before, and the planters take exactly the step that's reached. Whatever changed nothing isn't a step, and a new change clears Redo. Where a step begins and ends, and going through many, are only tested. (steps.stet, world.stet)
+- **No rearranging goes unnoticed.** A planter is noted as disturbed if its arrangement changes, and no order alters a nanoliter of one that isn't. Once time passes for its living plant, it's marked "Changed" just if it was already, has been disturbed, or has another ration. Its row gets that mark, and the arrangement and ration of that time, and is "Unfinished" just if its plant isn't dead. That pouring by hand counts as disturbing is only tested. (world.stet, history.stet, report.stet, results.stet)
+- **A saved setup reads back as it was written.** (saves.stet)
+
 ### Where the proofs stop
 A step of the garden is proved to end, and seeping and draining never to panic. The other proofs are about calls that return, so they don't rule out a panic elsewhere. Indexes and overflows that aren't proved safe are checked at run time. No proof covers the page's views, its handlers or the picture.
 
@@ -82,15 +90,18 @@ These are only tested:
 - That a season that's left to its timetable ends the same, to the nanoliter, at 1×, 4× and 12× and from 20 to 500 frames a second, and that the clock keeps to its speed.
 - That the cards and the notebook show the figures that were worked out for them, that the verdict names the leaders, and that a season is written down once.
 - That a card shows and hides the time when watering resumes, that P goes on at the last speed, and that shortcuts work in a menu.
-- That a notebook row names what its plant lived with, that the keys do what the pointer does, and that the page asks before discarding your work.
+- That a notebook row names what its plant lived with, that the keys do what the pointer does, and that the page asks before an experiment replaces your planters.
+- That an unmarked row gives the same healthy days again. Generated sessions check it to the nanoliter over a short time, and one whole season is repeated after a reload.
+- Saving and reopening, with several tabs, full storage or damaged text, and the numbers that seasons get.
+- That no control lies over the picture, and that the page fits a phone and works by touch.
 - How roots grow, when a plant thirsts, drowns, recovers or dies, and that each experiment shows what it says it will.
-- The rest of the page's text, and the picture. Tests read pixels for the soils, wet fronts, puddles, roots, leaves, fruit, barrel, pot, cans, hose, bowls, lamps and lens. For motes, drips, vapor, flowers and fireflies they check only the shapes that are sent to be drawn. A butterfly's flight isn't tested.
+- The rest of the page's text, and the picture. Tests read pixels for the soils, wet fronts, puddles, roots, leaves, fruit, barrel, pot, cans, hose, bowls, lamps, lens and a layer's outline. For motes, drips, vapor, flowers and fireflies they check only the shapes that are sent to be drawn. A butterfly's flight isn't tested.
 
 ## Limits
 - The ration slider alters only water that's still to come, and nothing is made up or held back for it. So moving it midway can leave the planters with different amounts: a can that has poured keeps its three days at the old ration, while a drip goes on at the new one. Being ahead or behind is counted in days' ration, and not in milliliters.
 - Full cells don't pass on pressure. So water never rises in a hollow from below: of two shafts joined at the bottom, one can stay full and the other empty.
 - Soaked soil may stray from its table's speed, so long as the soils keep their order. A flooded bed of loam or sand passes a fifth of its table's rate, gravel three fifths, and clay half as much again.
-- What's saved stays in one browser. If saving has failed, a phone may still close the tab without asking.
+- What's saved stays in one browser, which has room for about a thousand seasons. If saving has failed, a phone may still close the tab without asking.
 
 ## Where the brief was silent
 - A pot takes only as much of its ration as it has room for, and a dead plant isn't watered. The rest stays in that planter's share, and water that you pour by hand comes out of the same share.
@@ -99,12 +110,18 @@ These are only tested:
 - A healthy day is one that a plant spends thriving: not thirsty, drowning, or still recovering from either.
 - A season ends when its last plant dies. The garden and the cards go on after that, but the notebook keeps the season as it was at that moment.
 - A row in the notebook names each soil and way of watering that its plant lived with. A change doesn't count if it comes after that plant has died, or if the clock stays stopped until you replant. A season that lasts under a day isn't kept.
+- Soils keep their title until they're changed. They're then "Your own mix", unless they're exactly what the experiment set out in that planter. A copy that changes only a title is still a change.
+- A planter that's rearranged with the clock stopped, even at the start of a season and even if that's undone, is marked "Changed" once its plant lives on. Its seedling was already watered in, so replant for an unmarked row.
+- A layer keeps the soil that it was begun with. Undo or Redo in the middle of a drag ends the drag, and a copy or a change of method then is a step of its own.
+- Seasons are numbered in the order that they were saved, so the numbers start again when the notebook is emptied. Emptying keeps the season that's on the bench, even if it's over, and any that ends while you're being asked.
+- The planters and each season are saved separately, so if only one of them can't be read, the rest still open. A failed save is tried again every five seconds.
 - This is a toy, and no guide to real soil. The curves are drawn by hand.
 
 ## The code
 Everything is in site/src. Start with rules/flow.stet and rules/bed.stet.
 - rules/ is the garden, which runs on the CPU and knows nothing of the page. Only proofs use its turns.stet.
 - scene/ draws it. There are no images, since each shape is cut out by a shader.
-- page/ has the controls and the cards, and world.stet joins the three.
+- page/ has the controls, the cards and the saving, and world.stet joins the three.
+- saves.stet has the types that the browser keeps. After changing one, run `stet accept`.
 
-The page uses Stet's look, icons, dialog, tooltips, shortcuts and extra/data_table. It leaves out extra/zoomable, since a drag here paints and a close look is drawn afresh by the camera; tabs, since the view buttons have no panels; and toasts, which would cover the cards that already give the news.
+The page uses Stet's look, icons, dialog, tooltips, shortcuts, extra/undo and extra/data_table. It leaves out extra/zoomable, since a drag here paints and a close look is drawn afresh by the camera; tabs, since the view buttons have no panels; menus, since a copy has only two or three choices, which fit as buttons; and toasts, which would cover the cards that already give the news. It saves with plain `Storage`, since a slot can lose one of two tabs' seasons and follows the other tab's planters, and `storage.records` asks before leaving while any save is under way.
