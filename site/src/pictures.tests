@@ -4,8 +4,9 @@ import test_tabs { BrowserTab, css, open_blank_tab, wait }
 import ./scene/stage
 
 // The garden runs without a GPU too, which is much quicker for tests that only read the page.
-pub fn open_without_picture() -> BrowserTab {
-  tab = open_blank_tab()
+// Tabs of the same `browser` share what's saved.
+pub fn open_without_picture(browser: Str = "tab") -> BrowserTab {
+  tab = open_blank_tab(browser: browser)
   tab.set_frame_rate(20)
   tab.visit("/")
   wait(100ms)

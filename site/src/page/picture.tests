@@ -15,8 +15,8 @@ test "gravel can be laid with only a keyboard" {
 }
 
 // The clock is stopped at the start of a season, so only the tool changes anything.
-fn open_with(tool: Tool) -> BrowserTab {
-  tab = open_without_picture()
+fn open_with(tool: Tool, browser: Str = "tab") -> BrowserTab {
+  tab = open_without_picture(browser: browser)
   for button in ["Pause", "Replant", tool.label] { tab.click(role(:button, button)) }
   wait(100ms)
   tab
@@ -30,7 +30,7 @@ fn readings(tab: BrowserTab) -> List<Text> {
 test "each tool does the same by keys as by the pointer" {
   set_time_limit(8m)
   for tool in Tool.all {
-    by_pointer = open_with(tool)
+    by_pointer = open_with(tool, browser: "{tool.name} by pointer")
     point_at(by_pointer, in_planter(0, 17.25, 8.5))
     by_pointer.pointer_down()
     wait(200ms)
@@ -39,7 +39,7 @@ test "each tool does the same by keys as by the pointer" {
     expected = readings(by_pointer)
     by_pointer.close()
 
-    by_keys = open_with(tool)
+    by_keys = open_with(tool, browser: "{tool.name} by keys")
     by_keys.focus("Help")
     for key in ["tab", "left"] { by_keys.press(key) }
     by_keys.key_down("space")
