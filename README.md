@@ -13,6 +13,7 @@ It's written in Stet, and needs a browser that has WebGPU.
 - Paint with clay, loam, sand or gravel, or dig a hollow, even while the water is moving.
 - Lay level layers to the centimeter, copy one planter to another, and undo a slip.
 - Have each planter watered by can, slow drip or buried clay pot, set the daily ration, and pour by hand.
+- Turn on Reuse, to have what drains from a planter go back into the barrel.
 - Put a dripper or a pot where you like with its tool. Chosen from the menu, each goes back to where that planter last had it, even after Replant, or else as near as it can to the experiment's own place. Choosing an experiment forgets those places.
 - Point at soil to read its wetness and suction, look closely at a planter, or see the soil as a root does.
 - Replant to give your own arrangement a whole season, and compare seasons in the notebook. Any of its rows can be copied back to a planter.
@@ -25,18 +26,27 @@ A planter is 36 by 34 cells, and water is counted in whole nanoliters. Air and t
 
 ### The ration
 The ration is settled up in rounds of three days, which start at 07:00 on days 1, 4, 7 and so on. So a change of method, by menu or by tool, neither adds to the ration nor takes from it.
-- A planter that's ahead of its new method's timetable gets nothing until that has caught up. Meanwhile no can or drop is drawn, and its card says when watering resumes. The card leaves that out if it won't resume: on By hand, for a dead plant, or once the share has run out.
+- A planter that's ahead of its new method's timetable gets nothing until that has caught up. Meanwhile no can or drop is drawn, and its card says when watering resumes. The card leaves that out if it won't resume: on By hand, for a dead plant, or once the share has run out with nothing to come back by Reuse.
 - One that's behind is made up straight away, at the pace at which its new method pours.
 - On By hand, the ration lapses at a drip's pace, once anything that was had in advance has run out.
 - Water that has lapsed, or that a full pot or a brimming planter turned down, isn't made up. Pouring by hand doesn't count toward the ration.
 - A new season starts with nobody ahead or behind.
 
+### Reuse
+While a planter's Reuse switch is on, its bowl is emptied into the barrel every morning at 07:00, just before that minute's watering.
+- All that's in the bowl goes back into that planter's own share, however it got there, and whether the plant is alive or dead. "Drained" counts only what's still in the bowl, so it drops to 0, and the planter's total drops by as much.
+- The ration and its timetable stay as they are. If the share had run out, watering starts again by the timetable, and what was missed isn't made up. The water can also be poured by hand.
+- The switch itself moves no water, whether it's turned on or off.
+- It's off in every experiment as that's set out, and Replant leaves it as it is.
+- It's part of the planter's arrangement, since a notebook row couldn't be repeated without it. So it's copied, undone and saved with the rest, a plant that lives on after it's switched is marked "Changed", and the page asks before an experiment turns it off.
+- A notebook row has "Reuse" under Watering if its plant lived with it at all. Whatever was saved before there was a switch has it off.
+
 ### Layers, copies and Undo
-A planter's *arrangement* is its soils with their title, its method, and its dripper's and pot's places.
+A planter's *arrangement* is its soils with their title, its method, its dripper's and pot's places, and its Reuse switch.
 - With Layer on (L), the four soil tools lay a level layer from wall to wall, in the planter where you pressed. It runs from the depth of the press to that of the release. Depths are the nearest whole centimeter below the usual ground line, from 0 to 30.
 - Nothing changes until you release. Escape, equal depths or an interrupted touch lays nothing. A hollow beneath the layer fills with it, and a buried pot stays.
 - A planter can take the arrangement of either other planter, or of any row in the notebook. The source doesn't change, and nor does the ration.
-- Undo and Redo (Ctrl+Z and Ctrl+Shift+Z, or Cmd) go through the last 100 changes of arrangement. A whole stroke is one step, and so is a layer, a copy, a dripper's drag, burying a pot or choosing a method. Whatever changed nothing isn't a step, and a new change clears Redo. Replant keeps the steps, and choosing an experiment or reloading clears them.
+- Undo and Redo (Ctrl+Z and Ctrl+Shift+Z, or Cmd) go through the last 100 changes of arrangement. A whole stroke is one step, and so is a layer, a copy, a dripper's drag, burying a pot, choosing a method or switching Reuse. Whatever changed nothing isn't a step, and a new change clears Redo. Replant keeps the steps, and choosing an experiment or reloading clears them.
 - All of these follow the rules for painting and for changing method: water that no longer fits drains, and the ration is settled up. They never copy or put back water, plants or time.
 
 ### The notebook
@@ -112,7 +122,7 @@ These are only tested:
 - A row in the notebook names each soil and way of watering that its plant lived with. A change doesn't count if it comes after that plant has died, or if the clock stays stopped until you replant. A season that lasts under a day isn't kept.
 - Soils keep their title until they're changed. They're then "Your own mix", unless they're exactly what the experiment set out in that planter. A copy that changes only a title is still a change.
 - A planter that's rearranged with the clock stopped, even at the start of a season and even if that's undone, is marked "Changed" once its plant lives on. Its seedling was already watered in, so replant for an unmarked row.
-- A layer keeps the soil that it was begun with. Undo or Redo in the middle of a drag ends the drag, and a copy or a change of method then is a step of its own.
+- A layer keeps the soil that it was begun with. Undo or Redo in the middle of a drag ends the drag, and a copy, a change of method or a switch of Reuse then is a step of its own.
 - Seasons are numbered in the order that they were saved, so the numbers start again when the notebook is emptied. Emptying keeps the season that's on the bench, even if it's over, and any that ends while you're being asked.
 - The planters and each season are saved separately, so if only one of them can't be read, the rest still open. A failed save is tried again every five seconds.
 - This is a toy, and no guide to real soil. The curves are drawn by hand.
