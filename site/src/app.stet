@@ -9,11 +9,15 @@ import ./page/picture { Picture }
 import ./page/saving
 import ./page/session
 import ./rules/bed { Bed }
+import ./rules/garden { Garden }
 import ./rules/plant
 import ./rules/surface
 
 // Water leaves a bed only by these four, each of which claims where it takes it from.
 claim never uses Bed.lose except [Bed.drain, Bed.refill, surface.evaporate, plant.drink]
+
+// A bowl is emptied only by a step of the clock, which claims when that is.
+claim never uses Bed.empty_bowl except [Garden.step]
 
 view Page() {
   <main class="light" on.keydown={help.hear(event)} on.pointerdown={help.end_typing()}>

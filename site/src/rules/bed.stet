@@ -9,6 +9,8 @@ import ./units { cell_height, millimeter }
 // The three ways in which water leaves a planter.
 pub type Loss = drained | evaporated | drunk
 
+// `drained` is what stands in the bowl below. Water that has gone back from there to the barrel
+// counts as neither drained nor received.
 pub type Bed {
   pub readonly cells: List<Cell>,
   pub readonly received: Int = 0,
@@ -42,6 +44,13 @@ pub spec fn has_only_lost(bed: Bed, earlier: Bed, loss: Loss) -> Bool {
     and (loss == :evaporated or bed.evaporated == earlier.evaporated)
     and (loss == :drunk or bed.drunk == earlier.drunk)
     and every place in 0..cell_count { bed.cells[place].water <= earlier.cells[place].water }
+}
+
+// The two differ only by this much water, which has gone from the bowl.
+pub spec fn has_given_back(bed: Bed, earlier: Bed, amount: Int) -> Bool {
+  identical(bed, Bed { ..earlier, received: bed.received, drained: bed.drained })
+    and bed.received == earlier.received - amount
+    and bed.drained == earlier.drained - amount
 }
 
 // The materials may differ. Each cell has kept all the water that fits, and the rest has drained.
@@ -115,6 +124,16 @@ pub fn Bed.refill(edit self, place: Place, material: Material) {
 
   @lose(place, max(@cells[place].water - material.pore_space(), 0), :drained)
   @cells[place] = Cell.new(material, @cells[place].water)
+}
+
+// Takes all the water out of the bowl, and returns how much that was.
+pub fn Bed.empty_bowl(edit self) -> Size {
+  claim @drained == 0 and has_given_back(self, old self, result)
+
+  emptied = @drained
+  @received -= emptied
+  @drained = 0
+  emptied
 }
 
 // Lets water pass once between each pair of neighbors. The pairs take turns like the bricks in a

@@ -12,6 +12,9 @@ const hours_of_sun: F32 = 17
 // The first day is day 1.
 pub fn day(time: Int) -> Int { time / steps_per_day + 1 }
 
+// The first time from this one on that's seven in the morning.
+pub fn next_morning(time: Int) -> Int { time + (morning - time).floor_mod(steps_per_day) }
+
 pub fn hour(time: Int) -> F32 { F32(time % steps_per_day) / steps_per_hour }
 
 pub fn describe_to_the_minute(time: Int) -> Text {
@@ -29,6 +32,7 @@ pub fn drying_power(time: Int) -> F32 { 0.1 + 2 * max((sun_progress(time) * F32(
 
 expect describe(morning) == "Day 1, 07:00" and describe(2 * steps_per_day - 1) == "Day 2, 23:00"
 expect describe_to_the_minute(steps_per_day + morning + 5) == "Day 2, 07:05"
+expect [0, 420, 421, 1860].map(next_morning) == [420, 420, 1860, 1860]
 
 test "the air is thirstiest at one in the afternoon, and its average is 1" {
   expect drying_power(13 * steps_per_hour).is_near(2.1, 0.001) and drying_power(0) == 0.1

@@ -30,12 +30,14 @@ pub type Depth = Int where 0 <= it <= floor_depth
 pub data Layer { material: Material, top: Depth, bottom: Depth } where top <= bottom
 
 // `soils` goes on behind a pot, so that the hole can be filled again when the pot is lifted. The
-// dripper and the pot each keep their place while they aren't in use.
+// dripper and the pot each keep their place while they aren't in use. A planter that `is_reusing`
+// has its bowl emptied into the barrel each morning.
 pub type Design {
   pub readonly soils: List<Material>,
   pub readonly method: Method,
   pub readonly dripper_x: Outlet,
   pub readonly pot_x: Outlet,
+  pub readonly is_reusing: Bool = false,
 } where soils.size == cell_count
 
 // `soil_at` is given each cell's center, measured from the left wall and down from the ground.
@@ -78,6 +80,8 @@ pub fn Design.water_by(edit self, method: Method, x: Int?) {
   if method == :drip { @dripper_x = nearest_outlet(:drip, wanted) }
   if method == :pot { @pot_x = nearest_outlet(:pot, wanted) }
 }
+
+pub fn Design.set_reuse(edit self, is_on: Bool) { @is_reusing = is_on }
 
 pub spec fn has_same_places(design: Design, earlier: Design) -> Bool {
   design.dripper_x == earlier.dripper_x and design.pot_x == earlier.pot_x

@@ -1,9 +1,10 @@
 // Three matching planters, and the one barrel of rain that waters them for a season.
 import shading { Vec2 }
+import ./bed { has_given_back }
 import ./clock
 import ./design { Design, Method, has_same_places }
 import ./plant { Plant, steps_per_turn }
-import ./planter { Planter, is_only_rearranged, is_painted_with }
+import ./planter { Planter, is_only_rearranged, is_painted_with, reused_at }
 import ./soil { Material }
 import ./surface
 import ./units { liter }
@@ -21,7 +22,7 @@ pub type Garden {
   pub readonly barrel: Int = harvest,
   pub readonly time: Int = clock.morning,
 } where planters.size == planter_count
-  // What has left the barrel is exactly what the planters have received.
+  // What's gone from the barrel is exactly what the planters have received and not given back.
   claim harvest - @barrel == received_by(@planters)
   // No planter takes another's share.
   claim every id in 0..planter_count { @planters[id].bed.received <= share }
@@ -41,7 +42,7 @@ spec fn received_by(planters: [Planter]) -> Int {
 }
 
 // The rule of the world, from end to end: water stored, drained, evaporated and drunk adds up
-// exactly to what left the barrel, and the barrel never gives more than it had.
+// exactly to what's gone from the barrel, and the barrel never gives more than it had.
 pub proof fn every_drop_is_accounted_for(garden: Garden) {
   spec beds = garden.planters.map(planter => planter.bed)
   claim harvest - garden.barrel
@@ -128,13 +129,17 @@ pub fn Garden.step(edit self, ration: Ration) {
 
   // Each planter ends up just as it would if the other two weren't there.
   claim every id, before in old @planters {
-    if watered_alone(before, ration, old @time) returns watered {
-      if stepped_alone(watered, old @time) returns alone { identical(@planters[id], alone) }
+    if emptied_alone(before, old @time) returns emptied {
+      if watered_alone(emptied, ration, old @time) returns watered {
+        if stepped_alone(watered, old @time) returns alone { identical(@planters[id], alone) }
+      }
     }
   }
 
+  // Reuse adds nothing to the ration.
   claim every id, before in old @planters {
-    is_within_ration(@planters[id], before, ration, old @time)
+    spec given = @planters[id].bed.received - before.bed.received + reused_at(before, old @time)
+    is_within_ration(given, before, ration, old @time)
   }
 
   // A dead plant's record is final, and a living one never loses healthy time that it has had.
@@ -146,15 +151,29 @@ pub fn Garden.step(edit self, ration: Ration) {
     @planters[id].plant.time_thriving() >= before.plant.time_thriving()
   }
 
+  for id in 0..planter_count { @reuse(id) }
   for id in 0..planter_count { @water_by_timetable(id, ration) }
   for id in 0..planter_count { @planters[id].step(@time) }
   @time += 1
 }
 
 // It was given no more than its ration made due at this time, and nothing if its plant was dead.
-spec fn is_within_ration(planter: Planter, earlier: Planter, ration: Ration, time: Int) -> Bool {
+spec fn is_within_ration(given: Int, earlier: Planter, ration: Ration, time: Int) -> Bool {
   due = if earlier.plant.is_alive() { earlier.due(ration, time) } else { 0 }
-  0 <= planter.bed.received - earlier.bed.received <= due
+  0 <= given <= due
+}
+
+fn Garden.reuse(edit self, id: PlanterId) {
+  spec before = (old @planters)[id]
+  spec amount = reused_at(before, old @time)
+  claim differs_only_in(self, old self, id)
+  claim identical(@planters[id], emptied_alone(before, @time))
+
+  // What leaves the bowl goes into the barrel, and into this planter's own share.
+  claim has_given_back(@planters[id].bed, before.bed, amount)
+  claim @barrel == old @barrel + amount and @share_left(id) == old @share_left(id) + amount
+
+  @barrel += @planters[id].reuse(@time)
 }
 
 fn Garden.water_by_timetable(edit self, id: PlanterId, ration: Ration) {
@@ -162,7 +181,7 @@ fn Garden.water_by_timetable(edit self, id: PlanterId, ration: Ration) {
   spec due = before.due(ration, old @time)
   claim differs_only_in(self, old self, id) and identical(@planters[id].plant, before.plant)
   claim identical(@planters[id], watered_alone(before, ration, @time))
-  claim is_within_ration(@planters[id], before, ration, @time)
+  claim is_within_ration(@planters[id].bed.received - before.bed.received, before, ration, @time)
 
   // A planter that wants water gets all that's due, if its share lasts and it isn't brimming.
   claim if before.wants_water() and not surface.is_brimming(@planters[id].bed) {
@@ -173,7 +192,12 @@ fn Garden.water_by_timetable(edit self, id: PlanterId, ration: Ration) {
   @water(id, watering.spray(@planters[id].design, @time), @planters[id].due(ration, @time))
 }
 
-// These two say what a step does to one planter, with no garden around it. Only claims use them.
+// These three say what a step does to one planter, with no garden around it. Only claims use them.
+fn emptied_alone(take planter: Planter, time: Int) -> Planter {
+  _ = planter.reuse(time)
+  planter
+}
+
 fn watered_alone(take planter: Planter, ration: Ration, time: Int) -> Planter {
   (method, left) = (planter.design.method, share - planter.bed.received)
   if watering.is_due(method, planter.portions_used, time) and planter.wants_water() and left > 0 {
@@ -204,6 +228,16 @@ pub fn Garden.water_by(edit self, id: PlanterId, method: Method, x: Int?) {
   claim @planters[id].design.soils == (old @planters)[id].design.soils
 
   @planters[id].water_by(method, x)
+}
+
+// The switch itself moves no water.
+pub fn Garden.set_reuse(edit self, id: PlanterId, is_on: Bool) {
+  claim differs_only_in(self, old self, id) and @barrel == old @barrel
+  claim identical(@planters[id].bed, (old @planters)[id].bed)
+  claim is_only_rearranged(@planters[id], (old @planters)[id])
+  claim @planters[id].design.is_reusing == is_on
+
+  @planters[id].set_reuse(is_on)
 }
 
 pub fn Garden.arrange(edit self, id: PlanterId, design: Design) {

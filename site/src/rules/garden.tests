@@ -1,6 +1,7 @@
 import random
 import ./experiments { Experiment }
 import ./grid { Column, Place }
+import ./ledger { Ledger }
 import ./pot
 import ./surface
 import ./units { milliliter, steps_per_day, steps_per_hour }
@@ -196,6 +197,33 @@ test "however the methods change, each minute's water is what a plain model says
   }
 }
 
+test "however Reuse is switched, each share is what a plain model says, minute by minute" {
+  set_time_limit(2m)
+  minutes_apart = each(3, 300, 1500)
+  var garden = Garden.new([Method.can, :drip, :can].map(one => Design.new(one, 15, _ => :gravel)))
+  var rng = random.new(minutes_apart), had = [0, 0, 0], is_on = [false, true, true]
+  var left = [0, 1, 2].map(id => garden.share_left(id)), mornings = 0
+  for minute in 0..4 * steps_per_day + 1 {
+    for id in 0..3 {
+      if rng.below(minutes_apart) == 0 { is_on[id] = not is_on[id] }
+      garden.set_reuse(id, is_on[id])
+      planter = garden.planters[id]
+      if is_on[id] and minute % 1440 == 0 and planter.bed.drained > 0 {
+        left[id] += planter.bed.drained
+        mornings += 1
+      }
+
+      due = settle_in_model(edit had[id], planter.design.method, minute)
+      if planter.plant.is_alive() { left[id] -= due }
+    }
+
+    garden.step(450)
+    expect [0, 1, 2].map(id => garden.share_left(id)) == left and garden.barrel == left.sum()
+  }
+
+  expect mornings > 0
+}
+
 test "planters that are arranged alike turn out alike" {
   set_time_limit(2m)
   var garden = Garden.new([loam(:drip), loam(:can), loam(:drip)])
@@ -296,7 +324,108 @@ test "healthy time is counted once it has passed, and never sooner" {
   }
 }
 
-type Chore = pour(Column, u32) | paint(Place, Material) | water_by(Method, Column) | wait
+// An experiment's garden at the start of a season, with Reuse on for these planters.
+fn reusing(experiment: Experiment, ids: [PlanterId]) -> Garden {
+  var designs = experiment.arrangements().map(one => one.design)
+  for id in ids { designs[id].set_reuse(true) }
+  Garden.new(designs)
+}
+
+// What a planter's card shows at this time: the milliliters drained, and the total.
+fn card_at(edit garden: Garden, id: PlanterId, time: Int) -> (Int, Int) {
+  run(edit garden, time - garden.time, ration: 450)
+  account = Ledger.of(garden).accounts[id]
+  (account.drained, account.total())
+}
+
+fn final_days(edit garden: Garden) -> List<F64> {
+  while not garden.is_over() and garden.time < at(60, 0) { garden.step(450) }
+  expect garden.is_over()
+  garden.planters.map(planter => (F64(planter.plant.healthy_steps()) / steps_per_day).round_to(1))
+}
+
+test "with Reuse the gravel's plant lasts longest, and the other two are as they are without it" {
+  set_time_limit(10m)
+  var on = reusing(:three_soils, [2]), off = reusing(:three_soils, [])
+  expect card_at(edit on, 2, at(4, 6)) == (381, 699) and Ledger.of(on).in_barrel == 20_303
+  expect card_at(edit on, 2, at(4, 8)) == (15, 339) and Ledger.of(on).in_barrel == 20_589
+  expect card_at(edit off, 2, at(4, 8)) == (1212, 1536)
+  expect final_days(edit on) == [18.4, 19.9, 25.3] and final_days(edit off) == [18.4, 19.9, 8.5]
+
+  run(edit off, on.time - off.time, ration: 450)
+  expect on.planters[..2] == off.planters[..2]
+}
+
+test "with Reuse on for all three, the gravel layers' seasons end with empty bowls" {
+  set_time_limit(10m)
+  var garden = reusing(:gravel_myth, [0, 1, 2])
+  expect final_days(edit garden) == [20.2, 16.5, 14.9]
+  expect Ledger.of(garden).accounts.map(account => account.drained) == [0, 0, 0]
+}
+
+test "Reuse restarts a share that had run out, and what was missed isn't made up" {
+  set_time_limit(10m)
+  var garden = reusing(:three_soils, [])
+  expect card_at(edit garden, 2, at(19, 12)).1 == 8000
+  garden.set_reuse(2, true)
+  expect card_at(edit garden, 2, at(20, 6)) == (5843, 8000) and not garden.is_watering(2)
+  expect card_at(edit garden, 2, at(20, 8)) == (0, 2175) and garden.is_watering(2)
+  expect given_until(edit garden, at(20, 9))[2] == 18.75
+  expect final_days(edit garden)[2] == 23.6
+}
+
+test "turning Reuse off leaves what has gone back in the barrel" {
+  set_time_limit(10m)
+  var garden = reusing(:three_soils, [2])
+  _ = card_at(edit garden, 2, at(4, 12))
+  garden.set_reuse(2, false)
+  expect card_at(edit garden, 2, at(5, 8)) == (405, 789)
+  expect final_days(edit garden)[2] == 10.1
+}
+
+// Pours all that's left of a planter's share by hand, as fast as gravel can take it.
+fn use_up_share(edit garden: Garden, id: PlanterId) {
+  while garden.share_left(id) > 0 {
+    garden.water(id, Spray.around(18, 12), 30 * milliliter)
+    garden.step(450)
+  }
+}
+
+test "a bowl is emptied just before the watering at seven, and not a minute sooner" {
+  set_time_limit(2m)
+  var garden = reusing(:three_soils, [2])
+  use_up_share(edit garden, 2)
+  run(edit garden, at(2, 7) - garden.time, ration: 450)
+  in_bowl = garden.planters[2].bed.drained
+  expect in_bowl > 7000 * milliliter and garden.share_left(2) == 0
+
+  // The drip gives 312,500 nL a minute.
+  garden.step(450)
+  expect garden.share_left(2) == in_bowl - 312_500
+}
+
+test "a dead plant's bowl is emptied too, and that water can be poured by hand" {
+  set_time_limit(2m)
+  var garden = Garden.new(List.filled(3, Design.new(:hand, 10, _ => :gravel)))
+  run(edit garden, at(7, 8) - garden.time)
+  expect garden.is_over()
+  use_up_share(edit garden, 0)
+  garden.set_reuse(0, true)
+  run(edit garden, at(8, 7) - garden.time)
+  (in_bowl, in_barrel) = (garden.planters[0].bed.drained, garden.barrel)
+  garden.step(450)
+  expect in_bowl > 7000 * milliliter and garden.barrel == in_barrel + in_bowl
+
+  garden.water(0, Spray.around(18, 4), 100 * milliliter)
+  expect garden.share_left(0) == in_bowl - 100 * milliliter
+}
+
+type Chore =
+  | pour(Column, u32)
+  | paint(Place, Material)
+  | water_by(Method, Column)
+  | set_reuse(Bool)
+  | wait
 
 test "whatever the gardener does, the books add up to what left the barrel" (
   chores: List<(PlanterId, Chore)>,
@@ -307,6 +436,7 @@ test "whatever the gardener does, the books add up to what left the barrel" (
       :pour(x, amount) => garden.water(id, Spray.around(x, 4), amount)
       :paint(place, material) => garden.paint(id, grid.center_of(place), 3, material)
       :water_by(method, x) => garden.water_by(id, method, x)
+      :set_reuse(is_on) => garden.set_reuse(id, is_on)
       :wait => run(edit garden, 5)
     }
   }

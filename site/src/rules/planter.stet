@@ -1,6 +1,6 @@
 // A glass planter, with its soil, its plant and its way of being watered.
 import shading { Vec2 }
-import ./bed { Bed, has_kept_what_fits, has_only_gained }
+import ./bed { Bed, has_given_back, has_kept_what_fits, has_only_gained }
 import ./clock
 import ./design { Design, Method, has_same_places }
 import ./grid { cell_count, columns }
@@ -71,6 +71,20 @@ pub fn Planter.water(edit self, spray: Spray, amount: Size) -> Size {
   used
 }
 
+// With Reuse on, the bowl is emptied at seven each morning. Returns the water that was in it.
+pub fn Planter.reuse(edit self, time: Int) -> Size {
+  claim result == reused_at(old self, time)
+  claim identical(self, Planter { ..old self, bed: @bed }) and has_given_back(@bed, old @bed, result)
+
+  if @design.is_reusing and time == clock.next_morning(time) { @bed.empty_bowl() } else { 0 }
+}
+
+// What goes back to the barrel in the minute that starts at this time.
+pub spec fn reused_at(planter: Planter, time: Int) -> Int {
+  is_seven = time.floor_mod(24 * 60) == 7 * 60
+  if planter.design.is_reusing and is_seven { planter.bed.drained } else { 0 }
+}
+
 pub fn Planter.due(self, ration: Ration, time: Int) -> Size {
   watering.due(@design.method, ration, @portions_used, time)
 }
@@ -136,6 +150,12 @@ pub fn Planter.water_by(edit self, method: Method, x: Int?) {
 
   @design.water_by(method, x)
   follow_design(edit @bed, @design)
+}
+
+pub fn Planter.set_reuse(edit self, is_on: Bool) {
+  claim @design.is_reusing == is_on and identical(self, Planter { ..old self, design: @design })
+
+  @design.set_reuse(is_on)
 }
 
 pub fn Planter.arrange(edit self, take design: Design) {
