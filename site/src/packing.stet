@@ -24,7 +24,7 @@ table material_for(letter: u8) -> Material? {
   else => none
 }
 
-pub data Packed { title: Text, soils: Text, method: Method, dripper_x: Outlet, pot_x: Outlet }
+pub data Packed { title: Text, soils: Text, method: Method, dripper_x: Outlet, pot_x: Outlet, is_reusing: Bool = false }
   where soils.size == cell_count and soils.bytes.all(letter => material_for(letter) is not none)
 
 pub fn pack(arrangement: Arrangement) -> Packed {
@@ -39,10 +39,11 @@ pub fn pack(arrangement: Arrangement) -> Packed {
     method: design.method,
     dripper_x: design.dripper_x,
     pot_x: design.pot_x,
+    is_reusing: design.is_reusing,
   }
 }
 
 pub fn Packed.unpack(self) -> Arrangement {
   soils = @soils.bytes.map(letter => material_for(letter) else panic("its letters were checked"))
-  Arrangement { title: @title, design: Design.of(soils, @method, @dripper_x, @pot_x) }
+  Arrangement { title: @title, design: Design.of(soils, @method, @dripper_x, @pot_x, @is_reusing) }
 }

@@ -22,3 +22,10 @@ test "a season reads back as it was written, and not if its planters are wrong" 
   expect json.try_decode<Season>(text) == season_of(7, 250)
   expect json.try_decode<Season>(text.replace(`"planter":2`, `"planter":1`)) is none
 }
+
+test "what was saved before there was a Reuse switch opens with it off" {
+  (setup, season, field) = (Setup.first(), season_of(7, 250), `,"is_reusing":false`)
+  expect json.encode(setup).contains(field) and json.encode(season).contains(field)
+  expect json.try_decode<Setup>(json.encode(setup).replace(field, "")) == setup
+  expect json.try_decode<Season>(json.encode(season).replace(field, "")) == season
+}

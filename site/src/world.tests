@@ -13,6 +13,7 @@ type Move =
   | drag(u8, u8)
   | release
   | water_by(PlanterId, Method)
+  | set_reuse(PlanterId, Bool)
   | copy_planter(PlanterId, PlanterId)
   | undo
   | redo
@@ -34,6 +35,7 @@ test "no way of using the tools upsets the books that the page shows" (
       :drag(x, y) => world.obey(:move(pointer(x, y)), settings.tool)
       :release => world.obey(:release, settings.tool)
       :water_by(id, method) => world.obey(:water_by(id, method), settings.tool)
+      :set_reuse(id, is_on) => world.obey(:set_reuse(id, is_on), settings.tool)
       :copy_planter(from, to) => world.obey(:copy_planter(from, to), settings.tool)
       :undo => world.obey(:undo, settings.tool)
       :redo => world.obey(:redo, settings.tool)
@@ -323,6 +325,7 @@ test "four Undos take back two copies and two methods, even after Replant" {
 type Deed =
   | stroke(Tool, is_layering: Bool, [(u8, u8); 3])
   | water_by(PlanterId, Method)
+  | set_reuse(PlanterId, Bool)
   | copy_planter(PlanterId, PlanterId)
   | copy_row(Experiment, PlanterId, PlanterId)
   | undo
@@ -342,6 +345,7 @@ fn perform(edit world: World, deed: Deed) {
       world.obey(:release, tool, is_layering)
     }
     :water_by(id, method) => world.obey(:water_by(id, method), :can)
+    :set_reuse(id, is_on) => world.obey(:set_reuse(id, is_on), :can)
     :copy_planter(from, to) => world.obey(:copy_planter(from, to), :can)
     :copy_row(experiment, from, to) =>
       world.obey(:copy_row(experiment.arrangements()[from], to), :can)
@@ -479,4 +483,77 @@ test "whatever was done in a season, an unmarked planter is as its row would be 
   for id, row in rows {
     expect row.is_changed or again.planters[(id + 1) % 3] == world.garden.planters[id]
   }
+}
+
+fn switches(world: World) -> List<Bool> { world.garden.designs().map(design => design.is_reusing) }
+
+test "Reuse outlasts Replant and other changes, and is off in every experiment as it's set out" {
+  var world = World.new(:three_soils)
+  world.obey(:set_reuse(2, true), :can)
+  lay(edit world, 2, :sand, 0, 5)
+  click(edit world, :pot, 2, 26)
+  click(edit world, :clay, 2, 5)
+  for order in [Order.water_by(2, :can), :replant] { world.obey(order, :can) }
+  expect switches(world) == [false, false, true]
+
+  world.obey(:begin(Experiment.all[each(0..Experiment.all.size)]), :can)
+  expect switches(world) == [false, false, false]
+}
+
+test "Reuse is copied and undone with the rest of an arrangement, and leaves the soils' title" {
+  var world = World.new(:three_soils)
+  steps: List<(Order, List<Bool>)> = [
+    (:set_reuse(2, true), [false, false, true]),
+    (:copy_planter(2, 0), [true, false, true]),
+    (:copy_planter(1, 2), [true, false, false]),
+    (:undo, [true, false, true]),
+    (:undo, [false, false, true]),
+    (:undo, [false, false, false]),
+    (:redo, [false, false, true]),
+  ]
+
+  for (order, expected) in steps {
+    world.obey(order, :can)
+    expect switches(world) == expected
+  }
+
+  expect titles(world) == ["Clay", "Loam", "Gravel"]
+}
+
+test "switching Reuse marks a row, and one that had it all along is repeated by a copy" {
+  set_time_limit(10m)
+  var world = World.new(:three_soils)
+  world.obey(:set_reuse(2, true), :can)
+  world.advance(Settings {}, 0.05)
+  expect marks(world) == [false, false, true]
+
+  rows = results.entries(1, whole_season(edit world), 450)
+  expect rows[2].healthy_days == 25.3 and marks(world) == [false, false, false]
+  for order in [Order.begin(:detours), :copy_row(rows[2].arrangement.unpack(), 0)] {
+    world.obey(order, :can)
+  }
+
+  expect days(whole_season(edit world))[0] == 25.3
+}
+
+// Runs until this hour, and returns what the first card shows: what's drained, and the total.
+fn first_card_at(edit world: World, day: Int, hour: Int) -> (Int, Int) {
+  while world.garden.time < (day - 1) * steps_per_day + hour * 60 { world.step(450) }
+  account = world.report(:can).standings[0].account
+  (account.drained, account.total())
+}
+
+test "water that a layer pushes out goes back too, and the can keeps to its timetable" {
+  set_time_limit(2m)
+  var world = World.new(:three_ways)
+  for order in [Order.set_reuse(0, true), :replant] { world.obey(order, :can) }
+  _ = first_card_at(edit world, 1, 10)
+  lay(edit world, 0, :gravel, 0, 10)
+  expect first_card_at(edit world, 1, 10) == (86, 1518)
+  expect first_card_at(edit world, 2, 8) == (0, 1431)
+  while not world.garden.is_watering(0) and world.garden.time < 5 * steps_per_day {
+    world.step(450)
+  }
+
+  expect clock.describe_to_the_minute(world.garden.time) == "Day 4, 07:00"
 }

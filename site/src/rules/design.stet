@@ -56,10 +56,11 @@ pub fn Design.of(
   method: Method,
   dripper_x: Outlet,
   pot_x: Outlet,
+  is_reusing: Bool,
 ) -> Design {
   require soils.size == cell_count
 
-  Design { soils, method, dripper_x, pot_x }
+  Design { soils, method, dripper_x, pot_x, is_reusing }
 }
 
 // A pot has to fit between the glass and the plant.
