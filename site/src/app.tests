@@ -3,7 +3,7 @@ import test_tabs { css, open_blank_tab, role, wait }
 import ./controls { Tool }
 import ./pictures {
   card_titles, color_at, color_near, colors_along, drag_between, figures, in_planter, look,
-  mean_color, on_canvas, open_garden, open_without_picture, point_at,
+  mean_color, on_canvas, open_garden, open_without_picture, point_at, reuse_switches,
 }
 
 with test_tabs
@@ -268,6 +268,25 @@ test "water that drains collects in the bowl below its own planter" {
   expect not color_at(tab, in_planter(1, 18, 46.8)).is_water()
 }
 
+test "with Reuse on, the bowl empties and the barrel rises in the morning" {
+  set_time_limit(8m)
+  tab = open_garden()
+  tab.type("Experiment", "Clay, loam, gravel")
+  wait(100ms)
+  tab.click("Reuse for planter 3")
+  point_at(tab, in_planter(2, 18, -10))
+  tab.pointer_down()
+  wait(15s)
+  tab.pointer_up()
+  wait(8s)
+  look(tab)
+  (in_bowl, in_barrel) = (in_planter(2, 18, 46.8), vec2(23, 17))
+  expect color_at(tab, in_bowl).is_water() and not color_at(tab, in_barrel).is_water()
+  wait(2s)
+  look(tab)
+  expect not color_at(tab, in_bowl).is_water() and color_at(tab, in_barrel).is_water()
+}
+
 test "the season goes on when the GPU is lost, and is drawn again when it's back" {
   set_time_limit(8m)
   tab = open_garden()
@@ -311,6 +330,20 @@ test "on a phone, a finger lays a layer, undoes it and copies, and the dialogs f
   }
 
   expect card_titles(tab) == List.filled(3, "Loam over gravel")
+}
+
+test "on a phone, each Reuse switch is on its card, and a finger works it" {
+  set_time_limit(8m)
+  (tab, width) = (open_blank_tab(), each(320, 390))
+  tab.add_touch_screen()
+  tab.resize(width, 800)
+  tab.visit("/")
+  wait(100ms)
+  labels = tab.bounding_boxes(css(".foot label"))
+  expect labels.size == 3
+    and labels.all(box => box.x + box.width < F64(width) and box.height > 30.0)
+  tab.tap("Reuse for planter 3")
+  expect reuse_switches(tab) == [false, false, true]
 }
 
 test "no control lies over the picture, so none can hide a plant or a planter" {

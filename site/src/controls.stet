@@ -55,7 +55,7 @@ pub type Order =
   | begin(Experiment)
   | replant
   | water_by(PlanterId, Method)
-  | set_reuse(PlanterId, is_on: Bool)
+  | toggle_reuse(PlanterId)
   | copy_planter(from: PlanterId, to: PlanterId)
   | copy_row(Arrangement, to: PlanterId)
   | undo

@@ -24,8 +24,14 @@ table material_for(letter: u8) -> Material? {
   else => none
 }
 
-pub data Packed { title: Text, soils: Text, method: Method, dripper_x: Outlet, pot_x: Outlet, is_reusing: Bool = false }
-  where soils.size == cell_count and soils.bytes.all(letter => material_for(letter) is not none)
+pub data Packed {
+  title: Text,
+  soils: Text,
+  method: Method,
+  dripper_x: Outlet,
+  pot_x: Outlet,
+  is_reusing: Bool = false,
+} where soils.size == cell_count and soils.bytes.all(letter => material_for(letter) is not none)
 
 pub fn pack(arrangement: Arrangement) -> Packed {
   claim result.unpack() == arrangement

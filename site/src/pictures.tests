@@ -98,6 +98,12 @@ pub fn card_titles(tab: BrowserTab) -> List<Text> {
   tab.texts(css("[id^=planter] h2"))
 }
 
+// Which of the cards have Reuse on, once the page has caught up.
+pub fn reuse_switches(tab: BrowserTab) -> List<Bool> {
+  wait(100ms)
+  [1, 2, 3].map(planter => tab.is_checked("Reuse for planter {planter}"))
+}
+
 pub fn point_at(tab: BrowserTab, at: Vec2) {
   (x, y) = on_canvas(tab, at)
   tab.point_at(css("canvas"), x, y)

@@ -15,14 +15,15 @@ import ./rules/units { cell_height, steps_per_day }
 import ./rules/watering { Ration }
 import ./steps { Steps }
 
-// `title` and `method` are as the planter is now. The two lists are all that its plant has lived
-// with, and are empty until some time has passed. `resumes_at` is none unless it was watered ahead.
-// `arrangement` and `ration` are the last that its plant lived with. Until some time has passed,
-// they're the present arrangement and none.
+// `title`, `method` and `is_reusing` are as the planter is now. The two lists are all that its
+// plant has lived with, and are empty until some time has passed. `resumes_at` is none unless it
+// was watered ahead. `arrangement` and `ration` are the last that its plant lived with. Until some
+// time has passed, they're the present arrangement and none.
 pub data Standing {
   key id: PlanterId,
   title: Text,
   method: Method,
+  is_reusing: Bool,
   resumes_at: Int?,
   soils_had: List<Text>,
   methods_had: List<Method>,
@@ -59,6 +60,7 @@ pub spec fn describes(standings: [Standing], garden: Garden) -> Bool {
     standing.id == id
       and is_account_of(standing.account, planter.bed)
       and standing.method == planter.design.method
+      and standing.is_reusing == planter.design.is_reusing
       and standing.condition == planter.plant.condition()
       and standing.diary == planter.plant.diary
       and identical(standing.healthy_days, F64(planter.plant.time_thriving()) / steps_per_day)
@@ -110,6 +112,7 @@ pub fn standings_in(garden: Garden, histories: [History]) -> List<Standing> {
       id,
       title: history.arrangement.title,
       method: planter.design.method,
+      is_reusing: planter.design.is_reusing,
       resumes_at: garden.resumes_at(id),
       soils_had: history.soils,
       methods_had: history.methods,

@@ -42,6 +42,7 @@ test "the notebook shows the same healthy days as the card does, however long th
       id: 0,
       title: "Loam",
       method: :can,
+      is_reusing: false,
       resumes_at: none,
       soils_had: ["Loam"],
       methods_had: [:can],

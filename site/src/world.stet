@@ -94,7 +94,7 @@ pub fn World.obey(edit self, order: Order, tool: Tool, is_layering: Bool = false
   }
 
   // These are steps of their own, even if they come in the middle of a stroke.
-  is_own_step = order is :water_by(_, _) | :set_reuse(_, _) | :copy_planter(_, _) | :copy_row(_, _)
+  is_own_step = order is :water_by(_, _) | :toggle_reuse(_) | :copy_planter(_, _) | :copy_row(_, _)
   if is_own_step { @edits.settle(@arrangements()) }
   match order {
     :begin(experiment) => {
@@ -104,7 +104,7 @@ pub fn World.obey(edit self, order: Order, tool: Tool, is_layering: Bool = false
     }
     :replant => @plant_out(@histories.map(one => History.new(one.set_out, one.arrangement)))
     :water_by(id, method) => @garden.water_by(id, method, none)
-    :set_reuse(id, is_on) => @garden.set_reuse(id, is_on)
+    :toggle_reuse(id) => @garden.set_reuse(id, not @garden.planters[id].design.is_reusing)
     :copy_planter(from, to) => @arrange(to, copy @histories[from].arrangement)
     :copy_row(arrangement, to) => @arrange(to, arrangement)
     :undo => if @edits.can_undo(@arrangements()) { @retrace(is_back: true) }

@@ -13,7 +13,7 @@ type Move =
   | drag(u8, u8)
   | release
   | water_by(PlanterId, Method)
-  | set_reuse(PlanterId, Bool)
+  | toggle_reuse(PlanterId)
   | copy_planter(PlanterId, PlanterId)
   | undo
   | redo
@@ -35,7 +35,7 @@ test "no way of using the tools upsets the books that the page shows" (
       :drag(x, y) => world.obey(:move(pointer(x, y)), settings.tool)
       :release => world.obey(:release, settings.tool)
       :water_by(id, method) => world.obey(:water_by(id, method), settings.tool)
-      :set_reuse(id, is_on) => world.obey(:set_reuse(id, is_on), settings.tool)
+      :toggle_reuse(id) => world.obey(:toggle_reuse(id), settings.tool)
       :copy_planter(from, to) => world.obey(:copy_planter(from, to), settings.tool)
       :undo => world.obey(:undo, settings.tool)
       :redo => world.obey(:redo, settings.tool)
@@ -325,7 +325,7 @@ test "four Undos take back two copies and two methods, even after Replant" {
 type Deed =
   | stroke(Tool, is_layering: Bool, [(u8, u8); 3])
   | water_by(PlanterId, Method)
-  | set_reuse(PlanterId, Bool)
+  | toggle_reuse(PlanterId)
   | copy_planter(PlanterId, PlanterId)
   | copy_row(Experiment, PlanterId, PlanterId)
   | undo
@@ -345,7 +345,7 @@ fn perform(edit world: World, deed: Deed) {
       world.obey(:release, tool, is_layering)
     }
     :water_by(id, method) => world.obey(:water_by(id, method), :can)
-    :set_reuse(id, is_on) => world.obey(:set_reuse(id, is_on), :can)
+    :toggle_reuse(id) => world.obey(:toggle_reuse(id), :can)
     :copy_planter(from, to) => world.obey(:copy_planter(from, to), :can)
     :copy_row(experiment, from, to) =>
       world.obey(:copy_row(experiment.arrangements()[from], to), :can)
@@ -489,7 +489,7 @@ fn switches(world: World) -> List<Bool> { world.garden.designs().map(design => d
 
 test "Reuse outlasts Replant and other changes, and is off in every experiment as it's set out" {
   var world = World.new(:three_soils)
-  world.obey(:set_reuse(2, true), :can)
+  world.obey(:toggle_reuse(2), :can)
   lay(edit world, 2, :sand, 0, 5)
   click(edit world, :pot, 2, 26)
   click(edit world, :clay, 2, 5)
@@ -503,7 +503,7 @@ test "Reuse outlasts Replant and other changes, and is off in every experiment a
 test "Reuse is copied and undone with the rest of an arrangement, and leaves the soils' title" {
   var world = World.new(:three_soils)
   steps: List<(Order, List<Bool>)> = [
-    (:set_reuse(2, true), [false, false, true]),
+    (:toggle_reuse(2), [false, false, true]),
     (:copy_planter(2, 0), [true, false, true]),
     (:copy_planter(1, 2), [true, false, false]),
     (:undo, [true, false, true]),
@@ -523,7 +523,7 @@ test "Reuse is copied and undone with the rest of an arrangement, and leaves the
 test "switching Reuse marks a row, and one that had it all along is repeated by a copy" {
   set_time_limit(10m)
   var world = World.new(:three_soils)
-  world.obey(:set_reuse(2, true), :can)
+  world.obey(:toggle_reuse(2), :can)
   world.advance(Settings {}, 0.05)
   expect marks(world) == [false, false, true]
 
@@ -546,7 +546,7 @@ fn first_card_at(edit world: World, day: Int, hour: Int) -> (Int, Int) {
 test "water that a layer pushes out goes back too, and the can keeps to its timetable" {
   set_time_limit(2m)
   var world = World.new(:three_ways)
-  for order in [Order.set_reuse(0, true), :replant] { world.obey(order, :can) }
+  for order in [Order.toggle_reuse(0), :replant] { world.obey(order, :can) }
   _ = first_card_at(edit world, 1, 10)
   lay(edit world, 0, :gravel, 0, 10)
   expect first_card_at(edit world, 1, 10) == (86, 1518)

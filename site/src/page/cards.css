@@ -1,6 +1,6 @@
 /* The cards are as wide as the stage above them, so that each stands under its own bay. */
 .cards { display: grid; grid-template-columns: repeat(4, 1fr); width: var(--stage-width); max-width: 100%; margin-inline: auto; }
-section { position: relative; display: grid; grid-template-columns: minmax(0, 1fr); align-content: space-between; gap: 0.3rem; min-width: 0; padding: 0.6rem 0.9rem; }
+section { position: relative; display: grid; grid-template-columns: minmax(0, 1fr); align-content: start; gap: 0.3rem; min-width: 0; padding: 0.6rem 0.9rem; }
 section + section { border-inline-start: 1px solid var(--border); }
 header { display: flex; align-items: baseline; justify-content: space-between; gap: 0.5rem; }
 h2 { margin: 0; overflow: hidden; font-family: var(--font-heading); font-size: 1.1rem; text-overflow: ellipsis; white-space: nowrap; }
@@ -26,8 +26,9 @@ p { margin: 0; color: var(--muted-foreground); font-size: 0.8rem; }
 }
 
 .books { display: grid; gap: 0.2rem; }
-.foot { display: flex; align-items: center; min-height: 24px; white-space: nowrap; }
-.foot p { margin-inline-start: auto; }
+.books p { line-height: 1.25; text-align: end; white-space: nowrap; }
+.foot { display: flex; align-items: center; justify-content: space-between; white-space: nowrap; }
+.foot label { align-items: center; gap: 0.35rem; font-size: 0.85rem; }
 .copies { display: flex; align-items: center; gap: 0.25rem; color: var(--muted-foreground); font-size: 0.8rem; }
 .copies button { width: 24px; height: 24px; min-height: 0; padding: 0; font-size: inherit; }
 dl { display: flex; justify-content: space-between; gap: 0.3rem; margin: 0; font-size: 0.8rem; line-height: 1.25; }
@@ -45,7 +46,7 @@ dd { margin: 0 0 0 0.8em; font-weight: 600; }
   section { padding-inline: 0.5rem; }
   h2 { font-size: 1rem; }
   .copies { gap: 0.1rem; }
-  dl, .ahead, .copies, .foot p { font-size: 0.72rem; }
+  dl, .ahead, .copies, .books p { font-size: 0.72rem; }
 }
 
 @media (max-width: 900px) {
@@ -55,4 +56,5 @@ dd { margin: 0 0 0 0.8em; font-weight: 600; }
 
 @media (pointer: coarse) and (max-width: 900px) {
   .copies button { width: 2.75rem; height: 2.25rem; }
+  .foot label { min-height: 2.25rem; }
 }

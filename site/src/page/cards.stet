@@ -67,9 +67,20 @@ view PlanterCard(standing: Standing, span: Int) {
     if standing.resumes_at is some(time) {
       <p class="ahead">"Watered ahead. Resumes {clock.describe_to_the_minute(time)}"</p>
     }
-    <Books account={standing.account} supply={share / milliliter}>
+    <Books account={standing.account} supply={share / milliliter}/>
+    <div class="foot">
       <Copies to={standing.id}/>
-    </Books>
+      <label data-tip="Empty its bowl into the barrel each morning">
+        <input
+          type="checkbox"
+          role="switch"
+          aria-label="Reuse for planter {standing.id + 1}"
+          checked={standing.is_reusing}
+          on.change={session.send(:toggle_reuse(standing.id))}
+        />
+        "Reuse"
+      </label>
+    </div>
   </section>
 }
 
@@ -98,7 +109,7 @@ view Diary(spells: [Spell], span: Int) {
 }
 
 // The bar is as long as the supply, so the part that's empty is still in the barrel.
-view Books(account: Account, supply: Int, children: view() = view() {}) {
+view Books(account: Account, supply: Int) {
   <div class="books">
     <div class="strip" aria-hidden="true">
       for fate in Fate.all {
@@ -112,10 +123,7 @@ view Books(account: Account, supply: Int, children: view() = view() {}) {
         </div>
       }
     </dl>
-    <div class="foot">
-      children()
-      <p>"= {account.total().with_commas()} of {supply.with_commas()} mL"</p>
-    </div>
+    <p>"= {account.total().with_commas()} of {supply.with_commas()} mL"</p>
   </div>
 }
 

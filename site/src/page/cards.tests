@@ -1,5 +1,5 @@
 import test_tabs { BrowserTab, css, wait }
-import ../pictures { card_titles, figures, open_without_picture }
+import ../pictures { card_titles, figures, open_without_picture, reuse_switches }
 import ../rules/clock
 import ../rules/experiments { Experiment }
 import ../rules/garden { Garden }
@@ -98,6 +98,51 @@ test "from its card, a planter takes either other planter's arrangement" {
   tab.press_in("Copy planter 2 to planter 3", "enter")
   expect card_titles(tab) == ["Mulched loam", "Layer cake", "Layer cake"]
   expect [1, 2, 3].map(k => tab.value("Watering for planter {k}")) == ["pot", "drip", "drip"]
+}
+
+test "with Reuse on, a card and the barrel's show the bowl's water going back in the morning" {
+  set_time_limit(4m)
+  tab = open_without_picture()
+  tab.click("Pause")
+  tab.type("Experiment", "Clay, loam, gravel")
+  for control in ["Reuse for planter 3", "Replant"] { tab.click(control) }
+  expect reuse_switches(tab) == [false, false, true]
+
+  // These waits are of 71 hours and then two.
+  for (speed, time, hour, drained, total, left) in [
+    ("4×", 17_750ms, "06", 381, 699, 20_303),
+    ("1×", 2s, "08", 15, 339, 20_589),
+  ] {
+    tab.click(speed)
+    wait(time)
+    tab.click("Pause")
+    expect tab.is_visible("Day 4, {hour}:00")
+    expect figures(tab, "#planter-3 .to-drained dd") == [drained]
+    expect tab.texts(css("#planter-3 .books p")) == ["= {total} of 8,000 mL"]
+    expect figures(tab, "#barrel strong") == [left]
+  }
+}
+
+test "Reuse works by keyboard, outlasts a reload, and is turned off by another experiment" {
+  set_time_limit(2m)
+  tab = open_without_picture()
+  tab.focus("Copy planter 3 to planter 2")
+  for key in ["tab", "space"] { tab.press(key) }
+  expect reuse_switches(tab) == [false, true, false] and tab.is_focused("Reuse for planter 2")
+  tab.press("ctrl+z")
+  expect reuse_switches(tab) == [false, false, false]
+
+  // Both of these clicks come in one frame.
+  tab.double_click("Reuse for planter 1")
+  expect reuse_switches(tab) == [false, false, false]
+
+  for planter in 1..=3 { tab.click("Reuse for planter {planter}") }
+  wait(100ms)
+  tab.reload()
+  expect reuse_switches(tab) == [true, true, true]
+  tab.type("Experiment", "Detours")
+  tab.click("Replace them")
+  expect reuse_switches(tab) == [false, false, false]
 }
 
 test "a bar's length is its part of the supply, and a diary's is its part of the season" {

@@ -74,7 +74,8 @@ pub fn Planter.water(edit self, spray: Spray, amount: Size) -> Size {
 // With Reuse on, the bowl is emptied at seven each morning. Returns the water that was in it.
 pub fn Planter.reuse(edit self, time: Int) -> Size {
   claim result == reused_at(old self, time)
-  claim identical(self, Planter { ..old self, bed: @bed }) and has_given_back(@bed, old @bed, result)
+  claim identical(self, Planter { ..old self, bed: @bed })
+    and has_given_back(@bed, old @bed, result)
 
   if @design.is_reusing and time == clock.next_morning(time) { @bed.empty_bowl() } else { 0 }
 }
