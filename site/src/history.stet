@@ -17,6 +17,7 @@ pub type History {
   pub readonly arrangement: Arrangement,
   pub readonly soils: List<Text> = [],
   pub readonly methods: List<Method> = [],
+  pub readonly has_reused: Bool = false,
   pub readonly last_trial: Trial? = none,
   pub readonly is_disturbed: Bool = false,
   pub readonly is_changed: Bool = false,
@@ -68,4 +69,5 @@ pub fn History.note(edit self, plant: Plant, ration: Ration) {
   (title, method) = (@arrangement.title, @arrangement.design.method)
   if not @soils.has(title) { @soils.push(title) }
   if not @methods.has(method) { @methods.push(method) }
+  if @arrangement.design.is_reusing { @has_reused = true }
 }

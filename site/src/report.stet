@@ -15,10 +15,10 @@ import ./rules/units { cell_height, steps_per_day }
 import ./rules/watering { Ration }
 import ./steps { Steps }
 
-// `title`, `method` and `is_reusing` are as the planter is now. The two lists are all that its
-// plant has lived with, and are empty until some time has passed. `resumes_at` is none unless it
-// was watered ahead. `arrangement` and `ration` are the last that its plant lived with. Until some
-// time has passed, they're the present arrangement and none.
+// `title`, `method` and `is_reusing` are as the planter is now. The two lists and `has_reused` are
+// all that its plant has lived with, which is nothing until some time has passed. `resumes_at` is
+// none unless it was watered ahead. `arrangement` and `ration` are the last that its plant lived
+// with. Until some time has passed, they're the present arrangement and none.
 pub data Standing {
   key id: PlanterId,
   title: Text,
@@ -27,6 +27,7 @@ pub data Standing {
   resumes_at: Int?,
   soils_had: List<Text>,
   methods_had: List<Method>,
+  has_reused: Bool,
   arrangement: Arrangement,
   ration: Ration?,
   is_changed: Bool,
@@ -116,6 +117,7 @@ pub fn standings_in(garden: Garden, histories: [History]) -> List<Standing> {
       resumes_at: garden.resumes_at(id),
       soils_had: history.soils,
       methods_had: history.methods,
+      has_reused: history.has_reused,
       arrangement: history.last_trial?.arrangement else history.arrangement,
       ration: history.last_trial?.ration,
       is_changed: history.is_changed,

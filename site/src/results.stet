@@ -46,7 +46,7 @@ pub fn entries(season: Int, standings: [Standing], ration: Ration) -> List<Entry
     season,
     planter: standing.id + 1,
     soil: listed(standing.soils_had) else standing.title,
-    watering: listed(standing.methods_had.map(method => method.label)) else standing.method.label,
+    watering: watering_of(standing),
     arrangement: packing.pack(standing.arrangement),
     ration: standing.ration else ration,
     is_changed: standing.is_changed,
@@ -57,6 +57,12 @@ pub fn entries(season: Int, standings: [Standing], ration: Ration) -> List<Entry
     evaporated: standing.account.evaporated,
     drained: standing.account.drained,
   })
+}
+
+fn watering_of(standing: Standing) -> Text {
+  methods = listed(standing.methods_had.map(method => method.label)) else standing.method.label
+  is_named = standing.has_reused or standing.arrangement.design.is_reusing
+  if is_named { "{methods}, Reuse" } else { methods }
 }
 
 fn listed(names: [Text]) -> Text? {

@@ -46,6 +46,7 @@ test "the notebook shows the same healthy days as the card does, however long th
       resumes_at: none,
       soils_had: ["Loam"],
       methods_had: [:can],
+      has_reused: false,
       arrangement,
       ration: 450,
       is_changed: false,

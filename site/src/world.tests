@@ -557,3 +557,18 @@ test "water that a layer pushes out goes back too, and the can keeps to its time
 
   expect clock.describe_to_the_minute(world.garden.time) == "Day 4, 07:00"
 }
+
+test "a row names Reuse just if its plant lived with it, or is about to" {
+  set_time_limit(2m)
+  var world = World.new(:three_soils)
+  for order in [Order.water_by(1, :hand), :toggle_reuse(2)] { world.obey(order, :can) }
+  expect credits(world).map(row => row.1) == ["Drip", "By hand", "Drip, Reuse"]
+  while world.garden.planters[1].plant.is_alive() {
+    world.advance(Settings { speed: :fastest }, 0.05)
+  }
+
+  for id in 0..3 { world.obey(:toggle_reuse(id), :can) }
+  expect credits(world).map(row => row.1) == ["Drip", "By hand", "Drip, Reuse"]
+  world.advance(Settings {}, 0.05)
+  expect credits(world).map(row => row.1) == ["Drip, Reuse", "By hand", "Drip, Reuse"]
+}

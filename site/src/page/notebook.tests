@@ -1,6 +1,7 @@
 import test_tabs { BrowserTab, becomes_true, css, role, wait }
 import ../pictures {
   card_titles, cells, drag_between, figures, in_planter, open_without_picture, point_at,
+  reuse_switches,
 }
 
 with test_tabs
@@ -107,6 +108,21 @@ test "a row is marked if its season was cut short, or its plant was poured on or
   expect cells(tab, "Marks")
     == [cut_short, cut_short, cut_short, both, both, both, cut_short, both, cut_short]
   expect cells(tab, "Ration") == [125, 300, 450].flat_map(ml => List.filled(3, "{ml} mL a day"))
+}
+
+test "a saved row says that it had Reuse, and a copy of it turns that on" {
+  set_time_limit(4m)
+  tab = open_without_picture()
+  for control in ["Reuse for planter 2", "Replant", "12×"] { tab.click(control) }
+  wait(2100ms)
+  for control in ["Replant", "Reuse for planter 2"] { tab.click(control) }
+  wait(100ms)
+  tab.reload()
+  expect reuse_switches(tab) == [false, false, false]
+  tab.click("Notebook")
+  expect cells(tab, "Watering") == ["Can", "Drip", "Clay pot", "Can", "Drip, Reuse", "Clay pot"]
+  for control in ["Copy season 1's planter 2 to planter 1", "Close"] { tab.click(control) }
+  expect reuse_switches(tab) == [true, false, false]
 }
 
 // The materials in each row's picture.
