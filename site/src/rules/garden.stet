@@ -116,11 +116,21 @@ pub fn Garden.is_watering(self, id: PlanterId) -> Bool {
 // When a planter that was watered ahead gets its next water. It's none if there's no more to come.
 pub fn Garden.resumes_at(self, id: PlanterId) -> Int? {
   spec own = @planters[id]
-  claim result is none or result == watering.resumes_at(own.design.method, own.portions_used, @time)
+  spec by_timetable = watering.resumes_at(own.design.method, own.portions_used, @time)
+  claim result is none or @share_left(id) == 0 or result == by_timetable
+
+  // A share that has run out has to wait for its bowl as well.
+  claim if @share_left(id) == 0 and result is some(time) {
+    reused_at(own, clock.next_morning(@time)) > 0
+      and by_timetable.map(due => max(due, clock.next_morning(@time))) == time
+  }
 
   planter = @planters[id]
-  if not planter.plant.is_alive() or @share_left(id) == 0 { return none }
-  watering.resumes_at(planter.design.method, planter.portions_used, @time)
+  if not planter.plant.is_alive() { return none }
+  due_at = try watering.resumes_at(planter.design.method, planter.portions_used, @time)
+  if @share_left(id) > 0 { return due_at }
+  if not planter.design.is_reusing or planter.bed.drained == 0 { return none }
+  max(due_at, clock.next_morning(@time))
 }
 
 pub fn Garden.step(edit self, ration: Ration) {

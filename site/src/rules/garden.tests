@@ -404,6 +404,27 @@ test "a bowl is emptied just before the watering at seven, and not a minute soon
   expect garden.share_left(2) == in_bowl - 312_500
 }
 
+test "a share that has run out is said to resume once both its bowl and its timetable allow" {
+  set_time_limit(2m)
+
+  // After half an hour of the can, a drip's timetable has caught up by 19:00.
+  (minutes_of_can, resumes) = each((30, at(2, 7)), (90, at(2, 19)))
+  var garden = Garden.new(List.filled(3, Design.new(:can, 15, _ => :gravel)))
+  run(edit garden, minutes_of_can, ration: 450)
+  garden.water_by(0, :drip, none)
+  use_up_share(edit garden, 0)
+  expect garden.resumes_at(0) is none
+  garden.set_reuse(0, true)
+  expect garden.resumes_at(0) == resumes
+  while garden.time < resumes {
+    expect not garden.is_watering(0)
+    garden.step(450)
+  }
+
+  garden.step(450)
+  expect garden.is_watering(0)
+}
+
 test "a dead plant's bowl is emptied too, and that water can be poured by hand" {
   set_time_limit(2m)
   var garden = Garden.new(List.filled(3, Design.new(:hand, 10, _ => :gravel)))
