@@ -39,8 +39,13 @@ pub fn Waterworks.follow(edit self, garden: Garden, steps: Int, seconds: F32) {
   easing = 1 - exp(-seconds * 3)
   draining = F32(bed.drained - @drained) / F32(steps) / fast_draining
   evaporating = F32(bed.evaporated - @evaporated) / F32(steps) / fast_evaporation
-  @draining = mix(@draining, saturate(draining).sqrt(), easing)
   @evaporating = mix(@evaporating, saturate(evaporating), easing)
+
+  // A bowl that has just been emptied says nothing of how fast it's filling.
+  if draining >= 0 {
+    @draining = mix(@draining, saturate(draining).sqrt(), easing)
+  }
+
   (@drained, @evaporated) = (bed.drained, bed.evaporated)
 }
 

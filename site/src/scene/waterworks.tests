@@ -27,6 +27,21 @@ test "a drip on gravel comes out under the bench" {
   expect heights_shown(:gravel).any(y => y > bench.underside_y + 1)
 }
 
+test "the drips into a bowl don't falter when it's emptied" {
+  var garden = Garden.new(List.filled(3, Design.new(:drip, 10, _ => :gravel)))
+  var works = Waterworks.new(1)
+  garden.set_reuse(1, true)
+  for _ in 0..40 {
+    for _ in 0..36 { garden.step(800) }
+    works.follow(garden, 36, 0.05)
+  }
+
+  (rate, in_bowl) = (works.draining, garden.planters[1].bed.drained)
+  garden.step(800)
+  works.follow(garden, 1, 0.05)
+  expect garden.planters[1].bed.drained < in_bowl and rate > 0.5 and works.draining == rate
+}
+
 test "a planter that's ahead is shown no can and no drop, even while the clock is stopped" {
   method = each(Method.drip, Method.pot)
   var garden = Garden.new(List.filled(3, Design.new(:can, 10, _ => :loam)))
