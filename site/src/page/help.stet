@@ -86,6 +86,10 @@ pub view Help() {
       "at once, the drip never stops, and the pot is topped up each morning with what it has room for. "
       "Change anything you like, and replant to give your arrangement a whole season."
     </p>
+    <p>
+      "With “Reuse” on, a planter's bowl is emptied into its own share of the barrel at 07:00 each "
+      "morning, so the same ration goes on for longer."
+    </p>
     <h3>"Trials of your own"</h3>
     <p>
       <strong>"Layers. "</strong>
@@ -95,7 +99,7 @@ pub view Help() {
     </p>
     <p>
       <strong>"Copies. "</strong>
-      "A planter's arrangement is its soils, its watering, and the places of its dripper and pot. "
+      "A planter's arrangement is its soils, its watering, Reuse, and the places of its dripper and pot. "
       "“Copy from” on its card gives it another planter's, and “Copy to” in the notebook gives it any "
       "row's. The ration isn't copied."
     </p>

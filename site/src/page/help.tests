@@ -215,3 +215,9 @@ test "the help explains layers, copies, Undo, the marks and saving, and lists th
 
   for command in ["Layer on or off", "Undo", "Redo"] { expect tab.has_text(css(".keys"), command) }
 }
+
+test "the help explains Reuse" {
+  tab = open_without_picture()
+  tab.click("Help")
+  expect tab.has_text(css("dialog p"), "With “Reuse” on, a planter's bowl is emptied")
+}
