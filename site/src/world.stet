@@ -72,6 +72,24 @@ pub fn World.obey(edit self, order: Order, tool: Tool, is_layering: Bool = false
     }
   }
 
+  // Reuse is off in every experiment as that's set out.
+  claim if order is :begin(_) {
+    every planter in @garden.planters { not planter.design.is_reusing }
+  }
+
+  // Its switch moves no water, and changes nothing in the other two planters.
+  claim if order is :toggle_reuse(switched) {
+    every id, planter in @garden.planters {
+      spec before = (old @garden).planters[id]
+      identical(planter.bed, before.bed)
+        and if id == switched {
+          planter.design.is_reusing != before.design.is_reusing
+        } else {
+          identical(planter, before)
+        }
+    }
+  }
+
   // Nothing else puts back or copies water, plants or time. Water that no longer fits drains.
   spec is_same_season = order is not :begin(_) | :replant
   claim if is_same_season { is_rearranged_from(@garden, old @garden) }

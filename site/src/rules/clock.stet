@@ -13,7 +13,11 @@ const hours_of_sun: F32 = 17
 pub fn day(time: Int) -> Int { time / steps_per_day + 1 }
 
 // The first time from this one on that's seven in the morning.
-pub fn next_morning(time: Int) -> Int { time + (morning - time).floor_mod(steps_per_day) }
+pub fn next_morning(time: Int) -> Int {
+  claim time <= result < time + steps_per_day and result.floor_mod(steps_per_day) == morning
+
+  time + (morning - time).floor_mod(steps_per_day)
+}
 
 pub fn hour(time: Int) -> F32 { F32(time % steps_per_day) / steps_per_hour }
 

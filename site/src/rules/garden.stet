@@ -116,13 +116,15 @@ pub fn Garden.is_watering(self, id: PlanterId) -> Bool {
 // When a planter that was watered ahead gets its next water. It's none if there's no more to come.
 pub fn Garden.resumes_at(self, id: PlanterId) -> Int? {
   spec own = @planters[id]
-  spec by_timetable = watering.resumes_at(own.design.method, own.portions_used, @time)
-  claim result is none or @share_left(id) == 0 or result == by_timetable
+  claim if @share_left(id) > 0 {
+    result is none or result == watering.resumes_at(own.design.method, own.portions_used, @time)
+  }
 
   // A share that has run out has to wait for its bowl as well.
   claim if @share_left(id) == 0 and result is some(time) {
     reused_at(own, clock.next_morning(@time)) > 0
-      and by_timetable.map(due => max(due, clock.next_morning(@time))) == time
+      and watering.resumes_at(own.design.method, own.portions_used, @time) is some(due)
+      and time == max(due, clock.next_morning(@time))
   }
 
   planter = @planters[id]
