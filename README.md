@@ -65,26 +65,27 @@ A planter's *arrangement* is its soils with their title, its method, its dripper
 These hold whatever the gardener does.
 
 The water:
-- **Every drop is accounted for.** Water stored, drained, evaporated and drunk adds up exactly to what left the barrel. The barrel is never overdrawn, and no planter gets more than its third. (garden.stet, bed.stet)
+- **Every drop is accounted for.** Water stored, drained, evaporated and drunk adds up exactly to what's gone from the barrel. The barrel is never overdrawn, and no planter ever has more than its third out of it. (garden.stet, bed.stet)
 - **No cell holds more than its pore space,** or less than nothing. (soil.stet)
 - **Flow follows gravity and suction together.** Between two neighboring cells, water moves only toward lower head, which is height less suction. It never moves so much that it would have to run back, since each flow is checked and halved until that holds. It does move if the heads differ by over 0.2 mm, there's room, and the soil can carry a nanoliter in a step. How much a soil can carry is only tested. (flow.stet)
 - **The whole bed follows that rule.** In each step, every pair of neighbors trades that flow exactly once, and seeping changes nothing else. It never lifts a cell's head above the highest in the bed, or drops one below the lowest. (bed.stet, turns.stet)
 - **Run-off doesn't climb a bank.** The column that's chosen for poured water is never higher than the one where it landed, or beyond ground that stands out of the puddle. (surface.stet)
 - **Wetter soil never pulls harder** than the same soil does when it's drier. (soil.stet)
-- **Each loss comes from the right place, and goes under the right heading.** Only the bottom row drains, and only where its suction is under 1.5 cm. The air takes only from puddles and the top centimeter of ground, and a plant only from cells that its roots are in. A cell that's filled with another material keeps the water that fits, and the rest is drained. Nothing else takes water out. (bed.stet, surface.stet, plant.stet, planter.stet, app.stet)
+- **Each loss comes from the right place, and goes under the right heading.** Only the bottom row drains, and only where its suction is under 1.5 cm. The air takes only from puddles and the top centimeter of ground, and a plant only from cells that its roots are in. A cell that's filled with another material keeps the water that fits, and the rest is drained. Nothing else takes water out of the soil. (bed.stet, surface.stet, plant.stet, planter.stet, app.stet)
+- **Reuse gives back exactly what's in the bowl.** With it on, the step at 07:00 first moves all of that to the barrel and to that planter's own share, whatever state its plant is in. That leaves the soil, the plant and the ration alone. At any other time, or with it off, nothing goes back. The switch itself moves no water, and choosing an experiment turns it off. (planter.stet, garden.stet, world.stet, app.stet)
 
 The comparison:
-- **Planters don't affect each other.** A step leaves each one just as it would if the other two weren't there. Painting, pouring on or changing the watering of one leaves the other two as they were, and a dragged dripper changes only the planter where it was pressed. (garden.stet, hand.stet)
-- **The timetable is fair.** With the slider left alone and no time on By hand, a planter is due exactly three days' ration in each round, however often its method changes. Every round starts with nobody ahead or behind, and pouring, painting or changing the method uses none of the ration. A planter whose method never changes is due just what its timetable gives at each step, wherever the slider goes. The time that's worked out for watering to resume is the first minute at which any water is due. A step gives a planter no more than is due, and a dead plant nothing. A living plant's can or drip gives all that's due, unless its share has run out or water stands to the rim somewhere in its planter. Judging when a pot is full is only tested. (watering.stet, planter.stet, garden.stet)
+- **Planters don't affect each other.** A step leaves each one just as it would if the other two weren't there. Painting, pouring on, changing the watering of or switching Reuse for one leaves the other two as they were, and a dragged dripper changes only the planter where it was pressed. (garden.stet, hand.stet)
+- **The timetable is fair.** With the slider left alone and no time on By hand, a planter is due exactly three days' ration in each round, however often its method changes. Every round starts with nobody ahead or behind, and pouring, painting or changing the method uses none of the ration. A planter whose method never changes is due just what its timetable gives at each step, wherever the slider goes. The time that's worked out for watering to resume is the first minute at which any water is due, or the next 07:00 if that's later and an empty share is waiting for its bowl. A step gives a planter no more than is due, and a dead plant nothing. A living plant's can or drip gives all that's due, unless its share has run out or water stands to the rim somewhere in its planter. Judging when a pot is full is only tested. (watering.stet, planter.stet, garden.stet)
 - **Healthy days have really passed.** They're counted ten minutes at a time, whenever a plant is thriving at the end of those minutes. They never exceed the season's time and never go down, and nothing about a dead plant ever changes. (plant.stet, garden.stet)
-- **Replant keeps your arrangement.** A bed's materials are always those of its design, and replanting keeps every cell's material and each way of watering. Neither replanting nor choosing a method from the menu changes the place that's kept for a dripper or a pot, and placing one never moves the other. (planter.stet, world.stet)
+- **Replant keeps your arrangement.** A bed's materials are always those of its design, and replanting keeps every cell's material, each way of watering and each Reuse switch. Neither replanting nor choosing a method from the menu changes the place that's kept for a dripper or a pot, and placing one never moves the other. (planter.stet, world.stet)
 - **Each planter's figures are its own.** Those that are worked out for its card and its row in the notebook come from its own bed and plant. Losses are rounded down to a milliliter, and stored water is within 3 mL. Each of the barrel's four figures is the sum of the planters', and with what's left they add up to the 24 liters. (ledger.stet, report.stet, results.stet)
 - **A finished season stays as it ended.** Its figures are taken at the step when the last plant dies, and no later step or tool changes them. The leaders are exactly the planters with the most healthy days, to a tenth of a day. (world.stet, results.stet)
 
 Your own trials:
 - **A layer is exact.** Given its two depths, it changes just the cells between them and any hollow beneath, and leaves the watering alone. Marking it out changes nothing, and laying it changes no other planter. Working out the depths from the pointer is only tested. (design.stet, hand.stet)
-- **A copy is exact.** The planter gets its source's title, soils, method and places, and no other planter's arrangement changes. A row's arrangement is packed for the notebook with nothing lost. (world.stet, packing.stet, results.stet)
-- **Rearranging never copies or puts back water, plants or time.** After a stroke, a layer, a copy, a change of method, Undo or Redo, the clock, the barrel, the plants and the ration that's been used are as they were. Each cell keeps the water that fits, and the rest is drained. (world.stet)
+- **A copy is exact.** The planter gets its source's title, soils, method, places and Reuse, and no other planter's arrangement changes. A row's arrangement is packed for the notebook with nothing lost. (world.stet, packing.stet, results.stet)
+- **Rearranging never copies or puts back water, plants or time.** After a stroke, a layer, a copy, a change of method or of Reuse, Undo or Redo, the clock, the barrel, the plants and the ration that's been used are as they were. Each cell keeps the water that fits, and the rest is drained. (world.stet)
 - **Undo gives back the arrangements from before a change, and Redo the change.** That's proved of one step back and forward, whatever came before, and the planters take exactly the step that's reached. Whatever changed nothing isn't a step, and a new change clears Redo. Where a step begins and ends, and going through many, are only tested. (steps.stet, world.stet)
 - **No rearranging goes unnoticed.** A planter is noted as disturbed if its arrangement changes, and no order alters a nanoliter of one that isn't. Once time passes for its living plant, it's marked "Changed" just if it was already, has been disturbed, or has another ration. Its row gets that mark, and the arrangement and ration of that time, and is "Unfinished" just if its plant isn't dead. That pouring by hand counts as disturbing is only tested. (world.stet, history.stet, report.stet, results.stet)
 - **A saved setup reads back as it was written.** (saves.stet)
@@ -100,8 +101,9 @@ These are only tested:
 - That a season that's left to its timetable ends the same, to the nanoliter, at 1×, 4× and 12× and from 20 to 500 frames a second, and that the clock keeps to its speed.
 - That the cards and the notebook show the figures that were worked out for them, that the verdict names the leaders, and that a season is written down once.
 - That a card shows and hides the time when watering resumes, that P goes on at the last speed, and that shortcuts work in a menu.
+- That painting or choosing a method leaves Reuse as it is, that the switch on a card shows it, and that older saves open with it off.
 - That a notebook row names what its plant lived with, that the keys do what the pointer does, and that the page asks before an experiment replaces your planters.
-- That an unmarked row gives the same healthy days again. Generated sessions check it to the nanoliter over a short time, and one whole season is repeated after a reload.
+- That an unmarked row gives the same healthy days again. Generated sessions check it to the nanoliter over a short time. One whole season is repeated after a reload, and another with Reuse on.
 - Saving and reopening, with several tabs, full storage or damaged text, and the numbers that seasons get.
 - That no control lies over the picture, and that the page fits a phone and works by touch.
 - How roots grow, when a plant thirsts, drowns, recovers or dies, and that each experiment shows what it says it will.
@@ -118,7 +120,7 @@ These are only tested:
 - The soil starts bone dry, and each seedling's root ball is soaked from the barrel. Replanting brings dry soil and a full barrel.
 - When a cell is filled with another material, the water that no longer fits counts as drained.
 - A healthy day is one that a plant spends thriving: not thirsty, drowning, or still recovering from either.
-- A season ends when its last plant dies. The garden and the cards go on after that, but the notebook keeps the season as it was at that moment.
+- A season ends when its last plant dies. The garden, Reuse and the cards go on after that, but the notebook keeps the season as it was at that moment.
 - A row in the notebook names each soil and way of watering that its plant lived with. A change doesn't count if it comes after that plant has died, or if the clock stays stopped until you replant. A season that lasts under a day isn't kept.
 - Soils keep their title until they're changed. They're then "Your own mix", unless they're exactly what the experiment set out in that planter. A copy that changes only a title is still a change.
 - A planter that's rearranged with the clock stopped, even at the start of a season and even if that's undone, is marked "Changed" once its plant lives on. Its seedling was already watered in, so replant for an unmarked row.
