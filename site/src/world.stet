@@ -137,6 +137,12 @@ pub fn World.obey(edit self, order: Order, tool: Tool, is_layering: Bool = false
   }
 
   for id in 0..planter_count { @histories[id].follow(@garden.planters[id].design) }
+
+  // The histories have caught up with whatever the order did. The prover is slow to find that.
+  prove every id in 0..planter_count {
+    @histories[id].arrangement.design == @garden.planters[id].design
+  }
+
   if is_own_step or not @hand.is_pressed { @edits.settle(@arrangements()) }
   proof same_design_changes_nothing(@garden.planters[0], (old @garden).planters[0])
   proof same_design_changes_nothing(@garden.planters[1], (old @garden).planters[1])
