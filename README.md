@@ -62,36 +62,39 @@ A planter's *arrangement* is its soils with their title, its method, its dripper
 - The notebook can be emptied of earlier seasons, once you've agreed.
 
 ### What's proved
-These hold whatever the gardener does.
+These rules hold whatever the gardener does. They share one gap: it's only tested that the controls and tools pass on what you chose, such as which planter, which soil and what ration.
 
 The water:
-- **Every drop is accounted for.** Water stored, drained, evaporated and drunk adds up exactly to what's gone from the barrel. The barrel is never overdrawn, and no planter ever has more than its third out of it. (garden.stet, bed.stet)
+- **Every drop is accounted for.** Water stored, drained, evaporated and drunk adds up exactly to what's gone from the barrel. Water that has gone back by Reuse no longer counts as drained, or as gone. The barrel is never overdrawn, and nor is any planter's third of it. (garden.stet, bed.stet)
 - **No cell holds more than its pore space,** or less than nothing. (soil.stet)
-- **Flow follows gravity and suction together.** Between two neighboring cells, water moves only toward lower head, which is height less suction. It never moves so much that it would have to run back, since each flow is checked and halved until that holds. It does move if the heads differ by over 0.2 mm, there's room, and the soil can carry a nanoliter in a step. How much a soil can carry is only tested. (flow.stet)
-- **The whole bed follows that rule.** In each step, every pair of neighbors trades that flow exactly once, and seeping changes nothing else. It never lifts a cell's head above the highest in the bed, or drops one below the lowest. (bed.stet, turns.stet)
+- **Flow follows gravity and suction together.** Between two neighboring cells, water moves only toward lower head, which is height less suction. It never moves so much that it would have to run back, since each flow is checked and halved until that holds. It does move if the heads differ by over 0.2 mm, there's room, and the soil can carry a nanoliter in a minute of the garden's time. How much a soil can carry is only tested. (flow.stet)
+- **The whole bed follows that rule.** Each minute, every pair of neighbors trades that flow exactly once, and seeping changes nothing else. It never lifts a cell's head above the highest in the bed, or drops one below the lowest. (bed.stet, turns.stet)
 - **Run-off doesn't climb a bank.** The column that's chosen for poured water is never higher than the one where it landed, or beyond ground that stands out of the puddle. (surface.stet)
 - **Wetter soil never pulls harder** than the same soil does when it's drier. (soil.stet)
 - **Each loss comes from the right place, and goes under the right heading.** Only the bottom row drains, and only where its suction is under 1.5 cm. The air takes only from puddles and the top centimeter of ground, and a plant only from cells that its roots are in. A cell that's filled with another material keeps the water that fits, and the rest is drained. Nothing else takes water out of the soil. (bed.stet, surface.stet, plant.stet, planter.stet, app.stet)
-- **Reuse gives back exactly what's in the bowl.** With it on, the step at 07:00 first moves all of that to the barrel and to that planter's own share, whatever state its plant is in. That leaves the soil, the plant and the ration alone. At any other time, or with it off, nothing goes back. The switch itself moves no water, and choosing an experiment turns it off. (planter.stet, garden.stet, world.stet, app.stet)
+- **Reuse gives back exactly what's in the bowl.** With it on, all of that goes to the planter's own share of the barrel at 07:00, before any watering, whether its plant is alive or dead. That leaves the soil, the plant and the ration alone. At any other time, or with it off, nothing goes back. The switch itself moves no water, and choosing an experiment turns it off. (planter.stet, garden.stet, world.stet, app.stet)
 
 The comparison:
-- **Planters don't affect each other.** A step leaves each one just as it would if the other two weren't there. Painting, pouring on, changing the watering of or switching Reuse for one leaves the other two as they were, and a dragged dripper changes only the planter where it was pressed. (garden.stet, hand.stet)
-- **The timetable is fair.** With the slider left alone and no time on By hand, a planter is due exactly three days' ration in each round, however often its method changes. Every round starts with nobody ahead or behind, and pouring, painting or changing the method uses none of the ration. A planter whose method never changes is due just what its timetable gives at each step, wherever the slider goes. The time that's worked out for watering to resume is the first minute at which any water is due, or the next 07:00 if that's later and an empty share is waiting for its bowl. A step gives a planter no more than is due, and a dead plant nothing. A living plant's can or drip gives all that's due, unless its share has run out or water stands to the rim somewhere in its planter. Judging when a pot is full is only tested. (watering.stet, planter.stet, garden.stet)
+- **Planters don't affect each other.** Each minute leaves a planter just as it would if the other two weren't there. Painting one, pouring on it, changing its watering or switching its Reuse leaves the other two as they were. That a dragged dripper keeps to the planter where it was pressed is only tested. (garden.stet)
+- **The timetable is fair.** With the slider left alone and no time on By hand, a planter is due exactly three days' ration in each round, however often its method changes. Every round starts with nobody ahead or behind, and pouring, painting or changing the method uses none of the ration. A planter whose method never changes is due just what its timetable gives each minute, wherever the slider goes. (watering.stet, planter.stet, garden.stet)
+- **A planter gets no more than it's due,** apart from what you pour, and a dead plant gets nothing. A living plant's can or drip gives all that's due, unless its share has run out or water stands to the rim somewhere in its planter. Judging when a pot is full is only tested. (planter.stet, garden.stet)
+- **The time given for watering to resume is when water is next due.** If an empty share is waiting for its bowl, it's no earlier than the next 07:00. Being "ahead" counts all the water that was due, even if an empty share or a full pot meant that none was poured. (watering.stet, garden.stet)
 - **Healthy days have really passed.** They're counted ten minutes at a time, whenever a plant is thriving at the end of those minutes. They never exceed the season's time and never go down, and nothing about a dead plant ever changes. (plant.stet, garden.stet)
-- **Replant keeps your arrangement.** A bed's materials are always those of its design, and replanting keeps every cell's material, each way of watering and each Reuse switch. Neither replanting nor choosing a method from the menu changes the place that's kept for a dripper or a pot, and placing one never moves the other. (planter.stet, world.stet)
+- **Replant keeps your arrangement.** It keeps every cell's material, each way of watering and each Reuse switch. Neither replanting nor choosing a method from the menu changes the place that's kept for a dripper or a pot, and placing one never moves the other. (planter.stet, world.stet)
 - **Each planter's figures are its own.** Those that are worked out for its card and its row in the notebook come from its own bed and plant. Losses are rounded down to a milliliter, and stored water is within 3 mL. Each of the barrel's four figures is the sum of the planters', and with what's left they add up to the 24 liters. (ledger.stet, report.stet, results.stet)
-- **A finished season stays as it ended.** Its figures are taken at the step when the last plant dies, and no later step or tool changes them. The leaders are exactly the planters with the most healthy days, to a tenth of a day. (world.stet, results.stet)
+- **A finished season stays as it ended.** Its figures are taken in the minute when the last plant dies, and nothing later changes them. So if a plant died earlier, its row's water includes any drying, pouring or Reuse since then. The leaders are exactly the planters with the most healthy days, to a tenth of a day. (world.stet, results.stet)
 
 Your own trials:
-- **A layer is exact.** Given its two depths, it changes just the cells between them and any hollow beneath, and leaves the watering alone. Marking it out changes nothing, and laying it changes no other planter. Working out the depths from the pointer is only tested. (design.stet, hand.stet)
+- **A layer is exact.** Given its soil and its two depths, it fills just the cells between them and any hollow beneath. It leaves the watering and the other planters alone, and dragging its outline changes nothing. That the press changes nothing, and that the release lays the layer that was outlined, are only tested. (design.stet, hand.stet)
 - **A copy is exact.** The planter gets its source's title, soils, method, places and Reuse, and no other planter's arrangement changes. A row's arrangement is packed for the notebook with nothing lost. (world.stet, packing.stet, results.stet)
 - **Rearranging never copies or puts back water, plants or time.** After a stroke, a layer, a copy, a change of method or of Reuse, Undo or Redo, the clock, the barrel, the plants and the ration that's been used are as they were. Each cell keeps the water that fits, and the rest is drained. (world.stet)
-- **Undo gives back the arrangements from before a change, and Redo the change.** That's proved of one step back and forward, whatever came before, and the planters take exactly the step that's reached. Whatever changed nothing isn't a step, and a new change clears Redo. Where a step begins and ends, and going through many, are only tested. (steps.stet, world.stet)
-- **No rearranging goes unnoticed.** A planter is noted as disturbed if its arrangement changes, and no order alters a nanoliter of one that isn't. Once time passes for its living plant, it's marked "Changed" just if it was already, has been disturbed, or has another ration. Its row gets that mark, and the arrangement and ration of that time, and is "Unfinished" just if its plant isn't dead. That pouring by hand counts as disturbing is only tested. (world.stet, history.stet, report.stet, results.stet)
-- **A saved setup reads back as it was written.** (saves.stet)
+- **Undo gives back the arrangements from before a change, and Redo the change.** That's proved of the list of changes, for one step back and one forward. Whatever changed nothing isn't a step, and a new change clears Redo. It's only tested that each of your changes is one step in that list, that Undo and Redo go the right way along it, and that they go through many. (steps.stet, world.stet)
+- **No rearranging goes unnoticed.** A plant that lives on after its planter is rearranged, or with a second ration, is marked "Changed". A planter that's never rearranged isn't altered by a nanoliter when you paint, copy or undo. That pouring by hand earns the mark, and that a planter left alone never does, are only tested. (world.stet, history.stet)
+- **A row keeps what its plant last lived with:** the arrangement, the ration and any "Changed" mark. It's "Unfinished" exactly when its plant isn't dead. (world.stet, report.stet, results.stet)
+- **A save reads back as it was written,** with its experiment, arrangements and ration. That the page saves your own planters and reopens with them is only tested, and so is saving the notebook. (saves.stet)
 
 ### Where the proofs stop
-A step of the garden is proved to end, and seeping and draining never to panic. The other proofs are about calls that return, so they don't rule out a panic elsewhere. Indexes and overflows that aren't proved safe are checked at run time. No proof covers the page's views, its handlers or the picture.
+Working out a minute of the garden is proved to end, and seeping and draining never to panic. The other proofs are about calls that return, so they don't rule out a panic elsewhere. Indexes and overflows that aren't proved safe are checked at run time. No proof covers the page's views, its handlers or the picture.
 
 These are only tested:
 - How fast water moves, and that finer soil pulls harder.
