@@ -41,3 +41,28 @@ README.md allows each of these, but they could hurt.
 - **Should emptying the notebook take another tab's finished season?** That tab goes on showing its rows, and they're gone once it starts a new season.
 - **Should the clock show minutes?** It reads "07:00" for a whole hour. Reuse that's turned on at 07:03 seems to be in time, and moves nothing until the next day.
 - **Is the slider's limit still acceptable?** In "Can, drip or pot", start at 800 mL and go to 100 at 10:00. By day 4 the can has given 2,400 mL and the drip 387. Both rows say "100 mL a day", though they're marked "Changed".
+
+## 2027-01-09, a second look, of 2c415f4
+The code is the same, so the four bugs and five questions above still stand. I looked where that review didn't: at the picture of odd planters, the fairness of the comparison, touch and the shape of the window. I used Chromium with a software GPU and emulated touch, and no other browser or real phone.
+
+These all went as they should:
+- About 180 plants' whole seasons, run on the rules alone: every experiment at six rations from 100 to 800 mL, each soil with each method, and pots buried among grown roots. None panicked. A dab of sand in a bottom corner moved a score by 0.1 days at most.
+- About 3,900 random strokes, keys, views and resizes with WebGPU on, in windows from 320 by 200 to 3,000 by 300. Nothing panicked.
+- Layers 1 cm thick, in both views. Shortcuts with Caps Lock or after the slider, Ctrl+Z on a Russian keyboard, and the right button during a stroke.
+- A notebook of 60 seasons. Tab reaches every row, and so does scrolling on a phone either way up. After Back, it has a season that another tab saved meanwhile.
+
+### Bugs
+The ration is 450 mL.
+
+**5. A block of water that isn't there is drawn under a pot.** It's only in the picture, and the cards are right.
+- *Input:* In "Can, drip or pot", take Dig to planter 3. Drag from 7 to 14 cm from its left wall, at 22 cm below the ground, which opens a hollow beside the pot and under it. Replant, and look at 13:00 on day 2.
+- *Right:* The hollow looks empty, since it holds about 0.04 mL. Standing water would also spread to its sides, as SPEC.md has flow follow gravity.
+- *Seen:* A block of blue about 7 cm wide and 9 high stands under the pot, with empty air on both sides of it. That's over 600 mL at the picture's scale. It's still there on day 55, when the pot is empty, the plant has died of thirst and the card has only 396 mL stored in the whole planter. A wider hollow in clay has one too, in both views. A shaft that's narrower than the pot looked dry, as it should.
+
+### For the owner to decide
+Nothing rules these out, but they could hurt.
+- **Should left or right decide the winner?** In "Clay, loam, gravel", copy planter 1 to the other two, bury a pot at 12 cm in planter 1 and at 24 cm in planter 3, and replant. Those two are mirror images, yet the season ends with 16.6, 18.4 and 18.7 healthy days. So a pot loses to the drip on the left, and beats it on the right. Mirrored drippers in gravel give 8.5 and 7.7, and the other pairs that I tried were within 0.4. The verdict names a winner by a tenth of a day, and nothing warns of this.
+- **Should a finger be able to read the soil, or scroll, without spoiling a trial?** On a phone the picture takes over half the screen, with the cards below it, and the Can is in hand at the start. A swipe of 0.4 seconds on it didn't scroll. It poured 120 mL, which marked the row "Changed" and can't be undone. Touching the soil to read its wetness pours too, and no tool only looks.
+- **Should the cards show their planters' numbers?** Only its place and its title tie a card to a planter, and "Can, drip or pot" calls all three "Loam". In a window of 1,280 by 585, most of planter 3 stands over planter 2's card. In a close look at 1,280 by 800, it stands over the cards of planters 1 and 2, and nothing marks its own.
+- **Should a stroke reach a planter that's out of view?** In a window 600 pixels wide, with a close look at planter 1, drag Sand about 100 pixels past the right edge. Planter 2 is painted unseen. The keys do keep to the planters in view.
+- **Should passing an option with the arrow keys apply it?** Going down from Drip to By hand buries a pot and lifts it again. In the clay of "Clay, loam, gravel" on day 6, with the clock stopped, that drained 30 mL.
