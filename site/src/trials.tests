@@ -4,6 +4,7 @@ import ./controls { Order, Settings, Tool }
 import ./report { Standing }
 import ./rules/design { Depth, Design, ground_row }
 import ./rules/garden { PlanterId }
+import ./rules/units { steps_per_day, steps_per_hour }
 import ./rules/watering { Ration }
 import ./world { World }
 
@@ -22,9 +23,19 @@ pub fn lay(edit world: World, id: PlanterId, tool: Tool, from: Depth, to: Depth)
 
 pub fn titles(world: World) -> List<Text> { world.report(:can).standings.map(one => one.title) }
 
+// Leaves the season alone until this hour. At the usual speed, each hour takes a second.
+pub fn run_until(edit world: World, day: Int, hour: Int, ration: Ration = 450) {
+  time = (day - 1) * steps_per_day + hour * steps_per_hour
+  while world.report(:can).time < time { world.advance(Settings { ration }, 1) }
+}
+
 // Replants, and leaves the season alone to its end.
 pub fn whole_season(edit world: World, ration: Ration = 450) -> List<Standing> {
   world.obey(:replant, :can)
+  rest_of_season(edit world, ration)
+}
+
+pub fn rest_of_season(edit world: World, ration: Ration = 450) -> List<Standing> {
   while not world.report(:can).is_over { world.advance(Settings { speed: :fastest, ration }, 0.5) }
   world.report(:can).outcome
 }

@@ -1,10 +1,10 @@
 import shading { vec2 }
 import ./controls { Pointer, Speed }
-import ./results
+import ./results { Entry }
 import ./rules/design { Method, Outlet, nearest_outlet }
 import ./rules/garden { PlanterId }
 import ./rules/units { steps_per_day }
-import ./trials { days, lay, titles, whole_season }
+import ./trials { days, lay, rest_of_season, run_until, titles, whole_season }
 
 type Move =
   | pick_up(Tool)
@@ -571,4 +571,26 @@ test "a row names Reuse just if its plant lived with it, or is about to" {
   expect credits(world).map(row => row.1) == ["Drip", "By hand", "Drip, Reuse"]
   world.advance(Settings {}, 0.05)
   expect credits(world).map(row => row.1) == ["Drip, Reuse", "By hand", "Drip, Reuse"]
+}
+
+// The notebook's rows for this season.
+fn rows_of(world: World) -> List<Entry> { results.entries(1, world.report(:can).outcome, 450) }
+
+fn water_of(row: Entry) -> [Int; 4] { [row.drunk, row.stored, row.evaporated, row.drained] }
+
+test "Reuse changes no row of a plant that has died, in its own planter or in a neighbor" {
+  set_time_limit(10m)
+  var world = World.new(:three_soils)
+  run_until(edit world, 22, 12)
+  world.obey(:toggle_reuse(2), :can)
+  run_until(edit world, 23, 8)
+  expect world.report(:can).standings[2].account.drained == 0 and rows_of(world)[2].drained == 5843
+
+  _ = rest_of_season(edit world)
+  rows = rows_of(world)
+  expect rows.map(water_of) == [[4616, 1534, 1850, 0], [5614, 569, 1817, 0], [1873, 156, 128, 5843]]
+  expect rows.all(row => row.watering == "Drip" and not row.is_changed and not row.is_unfinished)
+
+  _ = whole_season(edit world)
+  expect clock.day(world.garden.time) == 44 and rows_of(world)[..2] == rows[..2]
 }

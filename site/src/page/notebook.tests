@@ -172,3 +172,32 @@ test "a finished row keeps its figures and its arrangement, and can be copied in
   tab.click("Undo")
   expect card_titles(tab)[2] == "Mulched loam"
 }
+
+test "pouring on a dead plant shows on its card and not in its row, however the season ends" {
+  set_time_limit(15m)
+  (tab, is_cut_short) = (open_without_picture(), each(true, false))
+  tab.type("Experiment", "Can, drip or pot")
+  tab.type("Watering for planter 1", "By hand")
+  for control in ["Replant", "12×"] { tab.click(control) }
+  wait(14s)
+  expect tab.has_text(css("#clock"), "Day 8,") and tab.texts(css(".condition"))[0] == "Dead"
+
+  point_at(tab, in_planter(0, 18, -20))
+  tab.pointer_down()
+  wait(3s)
+  tab.pointer_up()
+  wait(100ms)
+  expect tab.texts(css("#planter-1 .books p")) == ["= 1,068 of 8,000 mL"]
+  if is_cut_short {
+    expect tab.has_text(css("#clock"), "Day 9,")
+    tab.click("Replant")
+  } else {
+    expect becomes_true(80s, () => tab.is_visible("The season is over"))
+  }
+
+  tab.reload()
+  wait(100ms)
+  tab.click("Notebook")
+  headings = ["Healthy days", "Drunk", "Stored", "Evaporated", "Drained", "Marks"]
+  expect headings.map(heading => cells(tab, heading)[3]) == ["0.7", "55", "75", "38", "0", ""]
+}
