@@ -60,6 +60,14 @@ pub fn World.report(self, tool: Tool) -> Report {
   Report.of(@garden, @histories, @edits, @ending, @hand, tool)
 }
 
+// The row of each plant that was dead is just as it was.
+spec fn has_kept_dead_rows(world: World, earlier: World) -> Bool {
+  every id, planter in earlier.garden.planters {
+    planter.plant.is_alive()
+      or identical(world.report(:can).outcome.get(id), earlier.report(:can).outcome.get(id))
+  }
+}
+
 pub fn World.obey(edit self, order: Order, tool: Tool, is_layering: Bool = false) {
   // Replanting starts the season again, with every cell's material and each way of watering kept.
   claim if order == :replant { is_replanted(@garden, old @garden) }
@@ -93,6 +101,7 @@ pub fn World.obey(edit self, order: Order, tool: Tool, is_layering: Bool = false
   // Nothing else puts back or copies water, plants or time. Water that no longer fits drains.
   spec is_same_season = order is not :begin(_) | :replant
   claim if is_same_season { is_rearranged_from(@garden, old @garden) }
+  claim if is_same_season { has_kept_dead_rows(self, old self) }
 
   // A planter is disturbed just when it's rearranged. If not, it's as it was to the nanoliter.
   claim if is_same_season { is_watched(@histories, old @histories) }
@@ -209,6 +218,7 @@ fn World.plant_out(edit self, take histories: List<History>) {
 }
 
 pub fn World.advance(edit self, settings: Settings, seconds: F32) {
+  claim has_kept_dead_rows(self, old self)
   claim if old @ending is not none { identical(@ending, old @ending) }
 
   // If time has passed for a living plant, its row has this ration and this arrangement. It's

@@ -1,3 +1,4 @@
+import random
 import shading { vec2 }
 import ./controls { Pointer, Speed }
 import ./results { Entry }
@@ -593,4 +594,38 @@ test "Reuse changes no row of a plant that has died, in its own planter or in a 
 
   _ = whole_season(edit world)
   expect clock.day(world.garden.time) == 44 and rows_of(world)[..2] == rows[..2]
+}
+
+test "however dead planters are meddled with, an unmarked row comes out the same when it's repeated" {
+  set_time_limit(10m)
+  var world = short_season(), rng = random.new(each(1, 2, 3))
+  world.obey(:replant, :can)
+  while not world.garden.is_over() {
+    id = rng.below(3)
+    if not world.garden.planters[id].plant.is_alive() {
+      match rng.below(4) {
+        0 => world.obey(:toggle_reuse(id), :can)
+        1 => world.obey(:water_by(id, Method.all[rng.below(4)]), :can)
+        2 => lay(edit world, id, :gravel, 0, rng.below(30))
+        else => for order in [Order.leave, :nudge(vec2(0, 0), id), :press_here] {
+          world.obey(order, :can)
+        }
+      }
+    }
+
+    world.advance(Settings { ration: 800 }, 1)
+    world.obey(:release, :can)
+  }
+
+  // Each row goes in the next planter along.
+  rows = rows_of(world)
+  expect rows.all(row => not row.is_changed and not row.is_unfinished)
+  for id, row in rows {
+    world.obey(:copy_row(row.arrangement.unpack(), (id + 1) % 3), :can)
+  }
+
+  _ = whole_season(edit world, ration: 800)
+  for id, row in rows {
+    expect Entry { ..rows_of(world)[(id + 1) % 3], planter: row.planter } == row
+  }
 }
