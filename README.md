@@ -50,9 +50,10 @@ A planter's *arrangement* is its soils with their title, its method, its dripper
 - All of these follow the rules for painting and for changing method: water that no longer fits drains, and the ration is settled up. They never copy or put back water, plants or time.
 
 ### The notebook
+- A row's figures are taken in the minute when its own plant dies, and nothing changes them afterwards. That goes for the season so far, and for one that's cut short. Its card and the barrel go on.
 - A row keeps the arrangement and the ration that its plant last lived with, or the present ones if no time has passed.
 - It's marked "Changed" if its plant lived on after its planter was rearranged or poured on by hand, or lived with two rations. It's marked "Unfinished" if its plant hadn't died.
-- An unmarked row that's copied to any planter, replanted and left alone at its ration gives exactly the same healthy days, even after a reload.
+- An unmarked row that's copied to any planter, replanted and left alone at its ration gives exactly the same healthy days and the same four figures of water, even after a reload. A row that an older version saved stays as it is, and its water may be from the end of its season.
 
 ### Saving
 - The browser keeps the experiment, the arrangements, the ration and the notebook. The page reopens with a fresh season, as after Replant.
@@ -82,7 +83,7 @@ The comparison:
 - **Healthy days have really passed.** They're counted ten minutes at a time, whenever a plant is thriving at the end of those minutes. They never exceed the season's time and never go down, and nothing about a dead plant ever changes. (plant.stet, garden.stet)
 - **Replant keeps your arrangement.** It keeps every cell's material, each way of watering and each Reuse switch. Neither replanting nor choosing a method from the menu changes the place that's kept for a dripper or a pot, and placing one never moves the other. (planter.stet, world.stet)
 - **Each planter's figures are its own.** Those that are worked out for its card and its row in the notebook come from its own bed and plant. Losses are rounded down to a milliliter, and stored water is within 3 mL. Each of the barrel's four figures is the sum of the planters', and with what's left they add up to the 24 liters. (ledger.stet, report.stet, results.stet)
-- **A finished season stays as it ended.** Its figures are taken in the minute when the last plant dies, and nothing later changes them. So if a plant died earlier, its row's water includes any drying, pouring or Reuse since then. The leaders are exactly the planters with the most healthy days, to a tenth of a day. (world.stet, results.stet)
+- **A dead plant's row stays as it ended.** Its figures are taken in the minute when that plant dies, and nothing that's done in that season changes them, however long it goes on. The leaders are exactly the planters with the most healthy days, to a tenth of a day. (world.stet, results.stet)
 
 Your own trials:
 - **A layer is exact.** Given its soil and its two depths, it fills just the cells between them and any hollow beneath. It leaves the watering and the other planters alone, and dragging its outline changes nothing. That the press changes nothing, and that the release lays the layer that was outlined, are only tested. (design.stet, hand.stet)
@@ -106,7 +107,7 @@ These are only tested:
 - That a card shows and hides the time when watering resumes, that P goes on at the last speed, and that shortcuts work in a menu.
 - That painting or choosing a method leaves Reuse as it is, that the switch on a card shows it, and that older saves open with it off.
 - That a notebook row names what its plant lived with, that the keys do what the pointer does, and that the page asks before an experiment replaces your planters.
-- That an unmarked row gives the same healthy days again. Generated sessions check it to the nanoliter over a short time. One whole season is repeated after a reload, and another with Reuse on.
+- That an unmarked row gives the same healthy days and water again. Generated sessions check it to the nanoliter over a short time, and three short seasons in which dead planters are meddled with check whole rows. One whole season is repeated after a reload, and another with Reuse on.
 - Saving and reopening, with several tabs, full storage or damaged text, and the numbers that seasons get.
 - That no control lies over the picture, and that the page fits a phone and works by touch.
 - How roots grow, when a plant thirsts, drowns, recovers or dies, and that each experiment shows what it says it will.
@@ -123,7 +124,7 @@ These are only tested:
 - The soil starts bone dry, and each seedling's root ball is soaked from the barrel. Replanting brings dry soil and a full barrel.
 - When a cell is filled with another material, the water that no longer fits counts as drained.
 - A healthy day is one that a plant spends thriving: not thirsty, drowning, or still recovering from either.
-- A season ends when its last plant dies. The garden, Reuse and the cards go on after that, but the notebook keeps the season as it was at that moment.
+- A season ends when its last plant dies. The garden, Reuse and the cards go on after that.
 - A row in the notebook names each soil and way of watering that its plant lived with. A change doesn't count if it comes after that plant has died, or if the clock stays stopped until you replant. A season that lasts under a day isn't kept.
 - Soils keep their title until they're changed. They're then "Your own mix", unless they're exactly what the experiment set out in that planter. A copy that changes only a title is still a change.
 - A planter that's rearranged with the clock stopped, even at the start of a season and even if that's undone, is marked "Changed" once its plant lives on. Its seedling was already watered in, so replant for an unmarked row.

@@ -37,8 +37,8 @@ pub data Standing {
   account: Account,
 }
 
-// `standings` are as the planters are now. `outcome` is the same until the last plant dies, and
-// then stays as it was at that step. `remark` is about whatever the gardener's hand is over.
+// `standings` are as the planters are now. In `outcome`, each is the same until its own plant dies,
+// and then stays as it was at that step. `remark` is about whatever the gardener's hand is over.
 pub data Report {
   time: Int,
   is_over: Bool,
@@ -68,18 +68,25 @@ pub spec fn describes(standings: [Standing], garden: Garden) -> Bool {
   }
 }
 
+// Each planter is as it ended if its plant has died, or else as it stands.
+pub spec fn is_outcome(outcome: [Standing], endings: [Standing?], standings: [Standing]) -> Bool {
+  outcome.size == endings.size == standings.size
+    and every id, standing in standings { identical(outcome[id], endings[id] else standing) }
+}
+
 pub fn Report.of(
   garden: Garden,
   histories: [History],
   edits: Steps,
-  ending: List<Standing>?,
+  endings: [Standing?],
   hand: Hand,
   tool: Tool,
 ) -> Report {
+  require endings.size == garden.planters.size
   claim result.ledger == Ledger.of(garden) and result.time == garden.time
   claim result.is_over == every planter in garden.planters { not planter.plant.is_alive() }
   claim describes(result.standings, garden)
-  claim identical(result.outcome, ending else result.standings)
+  claim is_outcome(result.outcome, endings, result.standings)
 
   standings = standings_in(garden, histories)
   arrangements = histories.map(history => history.arrangement)
@@ -91,7 +98,7 @@ pub fn Report.of(
     can_redo: edits.can_redo(arrangements),
     ledger: Ledger.of(garden),
     standings,
-    outcome: ending else standings,
+    outcome: List.filled_by(standings.size, id => endings[id] else standings[id]),
     remark: remark_on(garden, hand, tool),
   }
 }

@@ -15,9 +15,11 @@ import ./rules/watering { Ration }
 import ./scene/scene { Scene }
 import ./steps { Steps }
 
+const no_endings: List<Standing?> = [none, none, none]
+
 // There's a history for each planter. `steps_owed` is the part of a step that's left over from the
-// last frame. `ending` is how the planters stood at the step when the last plant died, since the
-// garden goes on draining and drying after that.
+// last frame. `endings` has how each planter stood at the step when its own plant died, since it
+// goes on draining and drying after that, and can still be poured on.
 pub type World {
   histories: List<History>,
   garden: Garden,
@@ -25,9 +27,10 @@ pub type World {
   hand: Hand = Hand.new(),
   scene: Scene = Scene.new(),
   steps_owed: F32 = 0,
-  ending: List<Standing>? = none,
+  endings: List<Standing?> = no_endings,
 }
-  claim (@ending is not none) == @garden.is_over()
+  claim @endings.size == planter_count
+  claim every id, planter in @garden.planters { (@endings[id] is none) == planter.plant.is_alive() }
   // What the notebook, a copy or a step takes for a planter's arrangement is what's in it.
   claim @histories.size == planter_count
   claim every id, planter in @garden.planters {
@@ -55,23 +58,21 @@ pub fn World.settled(self) -> List<Arrangement> { @edits.settled }
 
 pub fn World.report(self, tool: Tool) -> Report {
   claim result.ledger == Ledger.of(@garden) and report.describes(result.standings, @garden)
-  claim identical(result.outcome, @ending else result.standings)
+  claim report.is_outcome(result.outcome, @endings, result.standings)
 
-  Report.of(@garden, @histories, @edits, @ending, @hand, tool)
+  Report.of(@garden, @histories, @edits, @endings, @hand, tool)
 }
 
-// The row of each plant that was dead is just as it was.
+// The row of each plant that was dead is just as it was, since a report gives its ending.
 spec fn has_kept_dead_rows(world: World, earlier: World) -> Bool {
   every id, planter in earlier.garden.planters {
-    planter.plant.is_alive()
-      or identical(world.report(:can).outcome.get(id), earlier.report(:can).outcome.get(id))
+    planter.plant.is_alive() or identical(world.endings[id], earlier.endings[id])
   }
 }
 
 pub fn World.obey(edit self, order: Order, tool: Tool, is_layering: Bool = false) {
   // Replanting starts the season again, with every cell's material and each way of watering kept.
   claim if order == :replant { is_replanted(@garden, old @garden) }
-  claim order is :begin(_) | :replant or identical(@ending, old @ending)
 
   // Choosing a method from the menu moves no dripper and no pot.
   claim if order is :water_by(_, _) {
@@ -213,13 +214,12 @@ spec fn is_replanted(garden: Garden, earlier: Garden) -> Bool {
 
 fn World.plant_out(edit self, take histories: List<History>) {
   designs = histories.map(history => history.arrangement.design)
-  (@garden, @histories, @ending) = (Garden.new(designs), histories, none)
+  (@garden, @histories, @endings) = (Garden.new(designs), histories, no_endings)
   @scene.start_over()
 }
 
 pub fn World.advance(edit self, settings: Settings, seconds: F32) {
   claim has_kept_dead_rows(self, old self)
-  claim if old @ending is not none { identical(@ending, old @ending) }
 
   // If time has passed for a living plant, its row has this ration and this arrangement. It's
   // marked if its planter has been disturbed, by now or earlier.
@@ -243,14 +243,20 @@ pub fn World.advance(edit self, settings: Settings, seconds: F32) {
 }
 
 fn World.step(edit self, ration: Ration) {
-  // The ending is written down at the very step when it comes, and never again.
-  claim if old @ending is not none { identical(@ending, old @ending) }
-  claim if old @ending is none and @ending is some(standings) {
-    report.describes(standings, @garden)
+  // Each ending is written down at the very step when it comes, and never again.
+  claim has_kept_dead_rows(self, old self)
+  claim every id, before in old @endings {
+    if before is none and @endings[id] is some(standing) {
+      identical(standing, report.standings_in(@garden, @histories)[id])
+    }
   }
 
   @garden.step(ration)
-  if @ending is none and @garden.is_over() { @ending = report.standings_in(@garden, @histories) }
+  for id in 0..planter_count {
+    if @endings[id] is none and not @garden.planters[id].plant.is_alive() {
+      @endings[id] = report.standings_in(@garden, @histories)[id]
+    }
+  }
 }
 
 // What a layer's band reads. Before the press that's just its depth, which the keys need to aim by.

@@ -92,9 +92,15 @@ test "a season ends the same at every speed and frame rate" {
   // This garden is stepped with no frames at all.
   var plain = short_season().garden, histories = short_season().histories
   for id, planter in plain.planters { histories[id].note(planter.plant, 800) }
-  while not plain.is_over() and plain.time < 20 * steps_per_day { plain.step(800) }
+  var ending = report.standings_in(plain, histories)
+  while not plain.is_over() and plain.time < 20 * steps_per_day {
+    plain.step(800)
+    for id, standing in report.standings_in(plain, histories) {
+      if ending[id].condition != :dead { ending[id] = standing }
+    }
+  }
+
   expect plain.is_over()
-  ending = report.standings_in(plain, histories)
 
   for frames in paces {
     var world = short_season(), later = copy plain

@@ -140,7 +140,7 @@ test "a finished row keeps its figures and its arrangement, and can be copied in
   tab.click("12×")
   expect becomes_true(80s, () => tab.is_visible("The season is over"))
   expect cells(tab, "Ration") == List.filled(3, "450 mL a day")
-  expect cells(tab, "Stored") == ["1,527", "569", "156"] and cells(tab, "Marks") == ["", "", ""]
+  expect cells(tab, "Stored") == ["1,534", "569", "156"] and cells(tab, "Marks") == ["", "", ""]
   for row in 0..3 {
     water = ["Drunk", "Stored", "Evaporated", "Drained"].map(heading => cells(tab, heading)[row])
     expect water.sum(text => text.replace(",", "").to_int() else panic("not a number")) == 8000
