@@ -466,3 +466,47 @@ test "whatever the gardener does, the books add up to what left the barrel" (
   expect beds.sum(bed => bed.stored() + bed.drained + bed.evaporated + bed.drunk)
     == harvest - garden.barrel
 }
+
+// The first morning of this round found the third planter's share empty, and Reuse has refilled it.
+fn refilled_after_a_missed_can() -> Garden {
+  var garden = reusing(:gravel_myth, [])
+  _ = card_at(edit garden, 2, at(19, 12))
+  garden.set_reuse(2, true)
+  expect card_at(edit garden, 2, at(20, 8)).1 == 6413
+  garden
+}
+
+test "a drip starts at once after a can that had nothing to pour, and a can that's kept waits" {
+  set_time_limit(10m)
+  var changed = refilled_after_a_missed_can(), kept = copy changed
+  changed.water_by(2, :drip, none)
+  expect changed.is_watering(2) and changed.resumes_at(2) is none
+  expect card_at(edit changed, 2, at(21, 6)).1 == 6826
+  expect final_days(edit changed)[2] == 14.9
+  expect [at(22, 6), at(22, 8)].map(time => card_at(edit kept, 2, time).1) == [6413, 6863]
+}
+
+test "a can that poured the last of its share is ahead only for as long as that would last" {
+  set_time_limit(10m)
+  var garden = reusing(:gravel_myth, [])
+  _ = given_until(edit garden, at(16, 7))
+  expect given_until(edit garden, at(16, 12))[2] == 1082.0
+  garden.set_reuse(2, true)
+  _ = given_until(edit garden, at(17, 8))
+  garden.water_by(2, :drip, none)
+  expect garden.resumes_at(2) is some(time) and (time - at(18, 16, minute: 42)).abs() <= 1
+}
+
+test "a drip starts at once after a full pot has turned its water down" {
+  set_time_limit(2m)
+  var designs = Experiment.three_soils.arrangements().map(one => one.design)
+  designs[2].water_by(:pot, none)
+  var garden = Garden.new(designs)
+  _ = given_until(edit garden, at(3, 7), ration: 800)
+  expect given_until(edit garden, at(3, 10), ration: 800)[2].round() == 20.0
+  expect Ledger.of(garden).accounts[2].total() == 947
+  garden.water_by(2, :drip, none)
+  expect garden.is_watering(2) and garden.resumes_at(2) is none
+  _ = given_until(edit garden, at(3, 22), ration: 800)
+  expect Ledger.of(garden).accounts[2].total() == 1347
+}
