@@ -164,31 +164,52 @@ test "watering isn't said to resume by hand, after the last of a share, or for a
   expect not garden.planters[2].plant.is_alive() and garden.resumes_at(2) is none
 }
 
-// A plain model of settling up, in nanoliters, at 450 mL a day. `had` is all that a planter has
-// been given, has turned down or has let lapse. This returns what's due in the next minute.
-fn settle_in_model(edit had: Int, method: Method, minute: Int) -> Int {
+// A plain model of settling up, in nanoliters since the season began. `drip` is what a drip gives
+// in a minute. `had` is all that a planter has been given, has turned down or has let lapse. `real`
+// is what a drip will have given by the time that the water which it really got runs out.
+data Model { drip: Int = 312_500, had: Int = 0, real: Int = 0 }
+
+// Returns what's due in the next minute.
+fn Model.settle(edit self, method: Method, minute: Int) -> Int {
   (pace, by_timetable) = match method {
-    :can => (7_500_000, minute / 4320 * 1_350_000_000 + min(minute % 4320 + 1, 180) * 7_500_000)
-    :pot => (3_750_000, minute / 1440 * 450_000_000 + min(minute % 1440 + 1, 120) * 3_750_000)
-    :drip | :hand => (312_500, (minute + 1) * 312_500)
+    :can => (24, minute / 4320 * 4320 + min(minute % 4320 + 1, 180) * 24)
+    :pot => (12, minute / 1440 * 1440 + min(minute % 1440 + 1, 120) * 12)
+    :drip | :hand => (1, minute + 1)
   }
 
-  amount = (by_timetable - had).clamp(0, pace)
-  had += amount
+  amount = (by_timetable * @drip - @had).clamp(0, pace * @drip)
+  @had += amount
   if method == :hand { 0 } else { amount }
+}
+
+fn Model.receive(edit self, given: Int, minute: Int) {
+  @real = max(@real + given, (minute + 1) * @drip)
+}
+
+fn Model.change(edit self, from: Method, to: Method) {
+  if from == to { return }
+  @had = @real.ceil_div(@drip) * @drip
+  @real = @had
 }
 
 test "however the methods change, each minute's water is what a plain model says" {
   set_time_limit(2m)
   minutes_apart = each(3, 40, 300, 1500)
   var garden = Garden.new([loam(:can), loam(:drip), loam(:pot)])
-  var rng = random.new(minutes_apart), had = [0, 0, 0]
+  var rng = random.new(minutes_apart), models = [Model {}; 3]
   for minute in 0..7 * steps_per_day {
     var expected = received(garden)
     for id in 0..3 {
-      if rng.below(minutes_apart) == 0 { garden.water_by(id, Method.all[rng.below(4)], 10) }
-      due = settle_in_model(edit had[id], garden.planters[id].design.method, minute)
-      if garden.planters[id].wants_water() { expected[id] += due }
+      if rng.below(minutes_apart) == 0 {
+        method = Method.all[rng.below(4)]
+        models[id].change(garden.planters[id].design.method, method)
+        garden.water_by(id, method, 10)
+      }
+
+      due = models[id].settle(garden.planters[id].design.method, minute)
+      given = if garden.planters[id].wants_water() { due } else { 0 }
+      models[id].receive(given, minute)
+      expected[id] += given
       expect garden.is_watering(id) == (due > 0 and garden.planters[id].wants_water())
     }
 
@@ -197,11 +218,57 @@ test "however the methods change, each minute's water is what a plain model says
   }
 }
 
+test "whatever keeps its water from a planter, it's ahead only by what it really got" {
+  set_time_limit(4m)
+  minutes_apart = each(7, 60, 250, 900)
+
+  // The first brims, the second's pot fills up, and the third's share keeps running out.
+  var garden = Garden.new([
+    Design.new(:can, 10, _ => :clay),
+    Design.new(:pot, 10, _ => :clay),
+    Design.of(Design.new(:can, 10, _ => :gravel).soils, :can, 10, 10, true),
+  ])
+
+  var rng = random.new(minutes_apart), models = [Model { drip: 500_000 }; 3]
+  var in_round = [0, 0, 0], shortfalls = [0, 0, 0]
+  for minute in 0..6 * steps_per_day {
+    if minute == 0 { garden.water(0, Spray.around(18, 18), 1000 * milliliter) }
+    garden.water(2, Spray.around(18, 12), 30 * milliliter)
+    if minute % 4320 == 0 { in_round = [0, 0, 0] }
+
+    // A copy or an Undo changes the method by arranging the planter.
+    for id in 0..3 {
+      if rng.below(minutes_apart) > 0 { continue }
+      var design = copy garden.planters[id].design
+      method = Method.all[rng.below(4)]
+      models[id].change(design.method, method)
+      design.water_by(method, none)
+      if rng.below(2) == 0 { garden.arrange(id, design) } else { garden.water_by(id, method, none) }
+    }
+
+    before =
+      garden.planters.map(one => (one.due(720, garden.time), one.bed.received, one.bed.drained))
+    garden.step(720)
+    for id, (due, had, in_bowl) in before {
+      planter = garden.planters[id]
+      reused = if id == 2 and minute % 1440 == 0 { in_bowl } else { 0 }
+      given = planter.bed.received - had + reused
+      expect due == models[id].settle(planter.design.method, minute)
+      models[id].receive(given, minute)
+      in_round[id] += given
+      expect in_round[id] <= 3 * 720 * milliliter
+      if given < due and planter.plant.is_alive() { shortfalls[id] += 1 }
+    }
+  }
+
+  expect shortfalls.all(count => count > 0)
+}
+
 test "however Reuse is switched, each share is what a plain model says, minute by minute" {
   set_time_limit(2m)
   minutes_apart = each(3, 300, 1500)
   var garden = Garden.new([Method.can, :drip, :can].map(one => Design.new(one, 15, _ => :gravel)))
-  var rng = random.new(minutes_apart), had = [0, 0, 0], is_on = [false, true, true]
+  var rng = random.new(minutes_apart), models = [Model {}; 3], is_on = [false, true, true]
   var left = [0, 1, 2].map(id => garden.share_left(id)), mornings = 0
   for minute in 0..4 * steps_per_day + 1 {
     for id in 0..3 {
@@ -213,7 +280,7 @@ test "however Reuse is switched, each share is what a plain model says, minute b
         mornings += 1
       }
 
-      due = settle_in_model(edit had[id], planter.design.method, minute)
+      due = models[id].settle(planter.design.method, minute)
       if planter.plant.is_alive() { left[id] -= due }
     }
 
