@@ -25,11 +25,12 @@ A day takes 24 seconds, or 2 at top speed. Without a mouse, Tab to the picture, 
 A planter is 36 by 34 cells, and water is counted in whole nanoliters. Air and terracotta are materials like the soils, so puddles and the clay pot follow the same rule of flow. Perched water has no rule of its own either.
 
 ### The ration
-The ration is settled up in rounds of three days, which start at 07:00 on days 1, 4, 7 and so on. So a change of method, by menu or by tool, neither adds to the ration nor takes from it.
+The ration is settled up in rounds of three days, which start at 07:00 on days 1, 4, 7 and so on. So a change of method never gives a planter more than three days' ration in a round, and takes nothing from it.
+- When its method changes, by any means, a planter is ahead only for as long as the ration water that it really got would last at a drip's pace, to the minute. What it missed for time that has passed isn't made up. The ration for the rest of the round still comes, by the new method.
 - A planter that's ahead of its new method's timetable gets nothing until that has caught up. Meanwhile no can or drop is drawn, and its card says when watering resumes. The card leaves that out if it won't resume: on By hand, for a dead plant, or once the share has run out with nothing to come back by Reuse.
 - One that's behind is made up straight away, at the pace at which its new method pours.
 - On By hand, the ration lapses at a drip's pace, once anything that was had in advance has run out.
-- Water that has lapsed, or that a full pot or a brimming planter turned down, isn't made up. Pouring by hand doesn't count toward the ration.
+- Water that has lapsed isn't made up. While the method stays the same, nor is any that an empty share couldn't give, or that a full pot or a brimming planter turned down. Pouring by hand doesn't count toward the ration.
 - A new season starts with nobody ahead or behind.
 
 ### Reuse
@@ -77,9 +78,10 @@ The water:
 
 The comparison:
 - **Planters don't affect each other.** Each minute leaves a planter just as it would if the other two weren't there. Painting one, pouring on it, changing its watering or switching its Reuse leaves the other two as they were. That a dragged dripper keeps to the planter where it was pressed is only tested. (garden.stet)
-- **The timetable is fair.** With the slider left alone and no time on By hand, a planter is due exactly three days' ration in each round, however often its method changes. Every round starts with nobody ahead or behind, and pouring, painting or changing the method uses none of the ration. A planter whose method never changes is due just what its timetable gives each minute, wherever the slider goes. (watering.stet, planter.stet, garden.stet)
+- **The timetable is fair.** With the slider left alone, a planter's timetable gives it at most three days' ration in each round, however often its method changes. If it's never on By hand and takes all that's due, it gets exactly that. Every round starts with nobody ahead or behind, and pouring, painting or changing the method uses none of the ration. A planter whose method never changes is due just what its timetable gives each minute, wherever the slider goes. (watering.stet, planter.stet, garden.stet)
 - **A planter gets no more than it's due,** apart from what you pour, and a dead plant gets nothing. A living plant's can or drip gives all that's due, unless its share has run out or water stands to the rim somewhere in its planter. Judging when a pot is full is only tested. (planter.stet, garden.stet)
-- **The time given for watering to resume is when water is next due.** If an empty share is waiting for its bowl, it's no earlier than the next 07:00. Being "ahead" counts all the water that was due, even if an empty share or a full pot meant that none was poured. (watering.stet, garden.stet)
+- **The time given for watering to resume is when water is next due.** If an empty share is waiting for its bowl, it's no earlier than the next 07:00. (watering.stet, garden.stet)
+- **A planter is ahead only by water that it really got.** Each minute, the time until its ration water would run out at a drip's pace grows by what was really poured, to within a few millionths of a minute, and never falls behind the clock. Any change of method starts from that time, rounded up to a minute. (watering.stet, planter.stet, garden.stet, world.stet)
 - **Healthy days have really passed.** They're counted ten minutes at a time, whenever a plant is thriving at the end of those minutes. They never exceed the season's time and never go down, and nothing about a dead plant ever changes. (plant.stet, garden.stet)
 - **Replant keeps your arrangement.** It keeps every cell's material, each way of watering and each Reuse switch. Neither replanting nor choosing a method from the menu changes the place that's kept for a dripper or a pot, and placing one never moves the other. (planter.stet, world.stet)
 - **Each planter's figures are its own.** Those that are worked out for its card and its row in the notebook come from its own bed and plant. Losses are rounded down to a milliliter, and stored water is within 3 mL. Each of the barrel's four figures is the sum of the planters', and with what's left they add up to the 24 liters. (ledger.stet, report.stet, results.stet)
@@ -88,7 +90,7 @@ The comparison:
 Your own trials:
 - **A layer is exact.** Given its soil and its two depths, it fills just the cells between them and any hollow beneath. It leaves the watering and the other planters alone, and dragging its outline changes nothing. That the press changes nothing, and that the release lays the layer that was outlined, are only tested. (design.stet, hand.stet)
 - **A copy is exact.** The planter gets its source's title, soils, method, places and Reuse, and no other planter's arrangement changes. A row's arrangement is packed for the notebook with nothing lost. (world.stet, packing.stet, results.stet)
-- **Rearranging never copies or puts back water, plants or time.** After a stroke, a layer, a copy, a change of method or of Reuse, Undo or Redo, the clock, the barrel, the plants and the ration that's been used are as they were. Each cell keeps the water that fits, and the rest is drained. (world.stet)
+- **Rearranging never copies or puts back water, plants or time.** After a stroke, a layer, a copy, a change of method or of Reuse, Undo or Redo, the clock, the barrel and the plants are as they were. So is the ration that's been used, unless it's settled up for a new method. Each cell keeps the water that fits, and the rest is drained. (world.stet)
 - **Undo gives back the arrangements from before a change, and Redo the change.** That's proved of the list of changes, for one step back and one forward. Whatever changed nothing isn't a step, and a new change clears Redo. It's only tested that each of your changes is one step in that list, that Undo and Redo go the right way along it, and that they go through many. (steps.stet, world.stet)
 - **No rearranging goes unnoticed.** A plant that lives on after its planter is rearranged, or with a second ration, is marked "Changed". A planter that's never rearranged isn't altered by a nanoliter when you paint, copy or undo. That pouring by hand earns the mark, and that a planter left alone never does, are only tested. (world.stet, history.stet)
 - **A row keeps what its plant last lived with:** the arrangement, the ration and any "Changed" mark. It's "Unfinished" exactly when its plant isn't dead. (world.stet, report.stet, results.stet)

@@ -90,6 +90,27 @@ test "a card says that its planter was watered ahead, and to the minute when wat
   expect tab.count(css(".ahead")) == 0
 }
 
+test "a card doesn't call a planter watered ahead by what its full pot turned down" {
+  set_time_limit(4m)
+  tab = open_without_picture()
+  tab.click("Pause")
+  tab.type("Experiment", "Clay, loam, gravel")
+  tab.type("Watering for planter 3", "Clay pot")
+  tab.type("Daily ration", "800")
+  tab.click("Replant")
+
+  // These waits are of 51 hours and then 12.
+  for (time, hour, total) in [(12_750ms, 10, "947"), (3s, 22, "1,347")] {
+    tab.click("4×")
+    wait(time)
+    tab.click("Pause")
+    tab.type("Watering for planter 3", "Drip")
+    wait(100ms)
+    expect tab.is_visible("Day 3, {hour}:00") and tab.count(css(".ahead")) == 0
+    expect tab.texts(css("#planter-3 .books p")) == ["= {total} of 8,000 mL"]
+  }
+}
+
 test "from its card, a planter takes either other planter's arrangement" {
   tab = open_without_picture()
   expect tab.texts(css("#planter-2 .copies button")) == ["1", "3"]

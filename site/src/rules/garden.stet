@@ -29,7 +29,7 @@ pub type Garden {
   // No diary is ahead of the clock, and a living plant's is less than a turn behind it.
   claim every id in 0..planter_count { keeps_time(@planters[id].plant, @time - clock.morning) }
   // Nobody starts a season or a round ahead or behind.
-  claim every id in 0..planter_count { watering.keeps_to_round(@planters[id].portions_used, @time) }
+  claim every id in 0..planter_count { watering.keeps_to_round(@planters[id].tally, @time) }
 
 spec fn keeps_time(plant: Plant, elapsed: Int) -> Bool {
   0 <= elapsed
@@ -100,7 +100,7 @@ pub fn Garden.water(edit self, id: PlanterId, spray: Spray, amount: Size) {
   claim identical(@planters[id].plant, (old @planters)[id].plant)
 
   // Pouring doesn't count toward the ration.
-  claim @planters[id].portions_used == (old @planters)[id].portions_used
+  claim @planters[id].tally == (old @planters)[id].tally
 
   @barrel -= @planters[id].water(spray, min(amount, @share_left(id)))
 }
@@ -108,7 +108,7 @@ pub fn Garden.water(edit self, id: PlanterId, spray: Spray, amount: Size) {
 // Whether the timetable has water going into this planter now.
 pub fn Garden.is_watering(self, id: PlanterId) -> Bool {
   planter = @planters[id]
-  watering.is_due(planter.design.method, planter.portions_used, @time)
+  watering.is_due(planter.design.method, planter.tally.used, @time)
     and planter.wants_water()
     and @share_left(id) > 0
 }
@@ -117,19 +117,19 @@ pub fn Garden.is_watering(self, id: PlanterId) -> Bool {
 pub fn Garden.resumes_at(self, id: PlanterId) -> Int? {
   spec own = @planters[id]
   claim if @share_left(id) > 0 {
-    result is none or result == watering.resumes_at(own.design.method, own.portions_used, @time)
+    result is none or result == watering.resumes_at(own.design.method, own.tally.used, @time)
   }
 
   // A share that has run out has to wait for its bowl as well.
   claim if @share_left(id) == 0 and result is some(time) {
     reused_at(own, clock.next_morning(@time)) > 0
-      and watering.resumes_at(own.design.method, own.portions_used, @time) is some(due)
+      and watering.resumes_at(own.design.method, own.tally.used, @time) is some(due)
       and time == max(due, clock.next_morning(@time))
   }
 
   planter = @planters[id]
   if not planter.plant.is_alive() { return none }
-  due_at = try watering.resumes_at(planter.design.method, planter.portions_used, @time)
+  due_at = try watering.resumes_at(planter.design.method, planter.tally.used, @time)
   if @share_left(id) > 0 { return due_at }
   if not planter.design.is_reusing or planter.bed.drained == 0 { return none }
   max(due_at, clock.next_morning(@time))
@@ -143,7 +143,9 @@ pub fn Garden.step(edit self, ration: Ration) {
   claim every id, before in old @planters {
     if emptied_alone(before, old @time) returns emptied {
       if watered_alone(emptied, ration, old @time) returns watered {
-        if stepped_alone(watered, old @time) returns alone { identical(@planters[id], alone) }
+        if stepped_alone(watered, emptied, ration, old @time) returns alone {
+          identical(@planters[id], alone)
+        }
       }
     }
   }
@@ -164,8 +166,16 @@ pub fn Garden.step(edit self, ration: Ration) {
   }
 
   for id in 0..planter_count { @reuse(id) }
-  for id in 0..planter_count { @water_by_timetable(id, ration) }
-  for id in 0..planter_count { @planters[id].step(@time) }
+  var given: [Size; planter_count] = [0; planter_count]
+  for id in 0..planter_count { given[id] = @water_by_timetable(id, ration) }
+
+  // Emptying a bowl doesn't change what's due.
+  prove every id, before in old @planters {
+    is_within_ration(given[id], before, ration, @time)
+      and given[id] == @planters[id].bed.received - before.bed.received + reused_at(before, @time)
+  }
+
+  for id in 0..planter_count { @planters[id].step(ration, given[id], @time) }
   @time += 1
 }
 
@@ -188,20 +198,24 @@ fn Garden.reuse(edit self, id: PlanterId) {
   @barrel += @planters[id].reuse(@time)
 }
 
-fn Garden.water_by_timetable(edit self, id: PlanterId, ration: Ration) {
+// Returns the water that went in.
+fn Garden.water_by_timetable(edit self, id: PlanterId, ration: Ration) -> Size {
   spec before = (old @planters)[id]
   spec due = before.due(ration, old @time)
   claim differs_only_in(self, old self, id) and identical(@planters[id].plant, before.plant)
   claim identical(@planters[id], watered_alone(before, ration, @time))
-  claim is_within_ration(@planters[id].bed.received - before.bed.received, before, ration, @time)
+  claim result == @planters[id].bed.received - before.bed.received
+  claim is_within_ration(result, before, ration, @time)
 
   // A planter that wants water gets all that's due, if its share lasts and it isn't brimming.
   claim if before.wants_water() and not surface.is_brimming(@planters[id].bed) {
     old @barrel - @barrel == min(due, share - before.bed.received)
   }
 
-  if not @is_watering(id) { return }
+  if not @is_watering(id) { return 0 }
+  in_barrel = @barrel
   @water(id, watering.spray(@planters[id].design, @time), @planters[id].due(ration, @time))
+  in_barrel - @barrel
 }
 
 // These three say what a step does to one planter, with no garden around it. Only claims use them.
@@ -212,15 +226,15 @@ fn emptied_alone(take planter: Planter, time: Int) -> Planter {
 
 fn watered_alone(take planter: Planter, ration: Ration, time: Int) -> Planter {
   (method, left) = (planter.design.method, share - planter.bed.received)
-  if watering.is_due(method, planter.portions_used, time) and planter.wants_water() and left > 0 {
+  if watering.is_due(method, planter.tally.used, time) and planter.wants_water() and left > 0 {
     _ = planter.water(watering.spray(planter.design, time), min(planter.due(ration, time), left))
   }
 
   planter
 }
 
-fn stepped_alone(take planter: Planter, time: Int) -> Planter {
-  planter.step(time)
+fn stepped_alone(take planter: Planter, unwatered: Planter, ration: Ration, time: Int) -> Planter {
+  planter.step(ration, planter.bed.received - unwatered.bed.received, time)
   planter
 }
 

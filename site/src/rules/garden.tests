@@ -133,12 +133,20 @@ test "nothing is made up or held back for the slider when the method changes too
   expect given_until(edit garden, at(4, 7), ration)[..2] == [F64(ration * 2), F64(ration * 71 / 24)]
 }
 
-test "what a full pot turns down isn't made up by the can" {
+test "a can gives the rest of the round, and doesn't make up what a full pot turned down earlier" {
   set_time_limit(2m)
   var garden = Garden.new(List.filled(3, Design.new(:pot, 10, _ => :clay)))
-  expect given_until(edit garden, at(2, 9), ration: 800)[0] < 1400.0
+
+  // The pot takes all of the first morning's water, and only some of the next two.
+  (day, rest_of_round) = each((2, 1600.0), (3, 800.0))
+  _ = given_until(edit garden, at(day, 7), ration: 800)
+  had_today = given_until(edit garden, at(day, 9), ration: 800)[0]
+  expect had_today < 600.0
   garden.water_by(0, :can, 10)
-  expect due_until(edit garden, 0, at(4, 7), ration: 800) == 800.0
+
+  // It's settled up to a whole minute of the drip, which is 0.56 mL.
+  short_by = rest_of_round - had_today - due_until(edit garden, 0, at(4, 7), ration: 800)
+  expect 0.0 <= short_by < 0.56
 }
 
 test "watering isn't said to resume by hand, after the last of a share, or for a dead plant" {
@@ -222,7 +230,6 @@ test "whatever keeps its water from a planter, it's ahead only by what it really
   set_time_limit(4m)
   minutes_apart = each(7, 60, 250, 900)
 
-  // The first brims, the second's pot fills up, and the third's share keeps running out.
   var garden = Garden.new([
     Design.new(:can, 10, _ => :clay),
     Design.new(:pot, 10, _ => :clay),
@@ -232,7 +239,13 @@ test "whatever keeps its water from a planter, it's ahead only by what it really
   var rng = random.new(minutes_apart), models = [Model { drip: 500_000 }; 3]
   var in_round = [0, 0, 0], shortfalls = [0, 0, 0]
   for minute in 0..6 * steps_per_day {
-    if minute == 0 { garden.water(0, Spray.around(18, 18), 1000 * milliliter) }
+    // Pouring by hand keeps the first brimming, fills the second's pot and uses up the third's
+    // share.
+    garden.water(0, Spray.around(18, 18), 10 * milliliter)
+    if garden.planters[1].design.method == :pot {
+      garden.water(1, Spray.around(10, 1), 20 * milliliter)
+    }
+
     garden.water(2, Spray.around(18, 12), 30 * milliliter)
     if minute % 4320 == 0 { in_round = [0, 0, 0] }
 

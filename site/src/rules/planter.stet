@@ -10,7 +10,7 @@ import ./roots
 import ./soil { Material }
 import ./surface
 import ./units { milliliter, steps_per_day }
-import ./watering { Ration, Spray }
+import ./watering { Ration, Spray, Tally }
 
 // Wet, bare soil loses four millimeters a day, which is this much from each column.
 const daily_evaporation: F32 = 4 * milliliter
@@ -19,12 +19,11 @@ const daily_evaporation: F32 = 4 * milliliter
 const soaking = 3 * milliliter
 const root_ball_radius: F32 = 6
 
-// `portions_used` is how far it has got through its ration, as watering.stet counts that.
 pub type Planter {
   pub readonly design: Design,
   pub readonly bed: Bed,
   pub readonly plant: Plant,
-  pub readonly portions_used: Size = 0,
+  pub readonly tally: Tally = Tally {},
 }
   // The design describes the bed, so a new bed that's made from it has the same materials.
   claim is_laid_out(@bed, @design)
@@ -34,7 +33,7 @@ spec fn is_laid_out(bed: Bed, design: Design) -> Bool {
 }
 
 pub fn Planter.new(take design: Design) -> Planter {
-  claim result.design == old design and result.bed.received == 0 and result.portions_used == 0
+  claim result.design == old design and result.bed.received == 0 and result.tally == Tally {}
   claim result.plant.is_alive() and result.plant.age() == 0
 
   bed = Bed.new(List.filled_by(cell_count, place => design.material_at(place)))
@@ -87,7 +86,7 @@ pub spec fn reused_at(planter: Planter, time: Int) -> Int {
 }
 
 pub fn Planter.due(self, ration: Ration, time: Int) -> Size {
-  watering.due(@design.method, ration, @portions_used, time)
+  watering.due(@design.method, ration, @tally.used, time)
 }
 
 // The gardener doesn't water a dead plant, or fill a pot past its neck.
@@ -100,10 +99,11 @@ pub fn Planter.wants_water(self) -> Bool {
   @plant.is_alive() and not is_pot_full
 }
 
-pub fn Planter.step(edit self, time: Int) {
+// It has just been `given` this much of what its ration made due.
+pub fn Planter.step(edit self, ration: Ration, given: Size, time: Int) {
   claim @bed.received == old @bed.received and @design == old @design
-  claim @portions_used
-    == old @portions_used + watering.portions_due(@design.method, old @portions_used, time)
+  claim @tally == (old @tally).after_step(@design.method, ration, given, time)
+  claim if watering.keeps_to_round(old @tally, time) { watering.keeps_to_round(@tally, time + 1) }
   claim never uses Bed.refill
   claim Bed.seep.calls.size == 1 and Bed.drain.calls.size == 1
   claim if old @plant.is_alive() and (time + 1) % steps_per_turn == 0 {
@@ -112,8 +112,7 @@ pub fn Planter.step(edit self, time: Int) {
     identical(@plant, old @plant) and @bed.drunk == old @bed.drunk
   }
 
-  // This step's portions are used up whether or not their water went in.
-  @portions_used += watering.portions_due(@design.method, @portions_used, time)
+  @tally = @tally.after_step(@design.method, ration, given, time)
   @bed.seep()
   @bed.drain()
   demand = daily_evaporation * clock.drying_power(time) / steps_per_day
@@ -149,6 +148,7 @@ pub fn Planter.water_by(edit self, method: Method, x: Int?) {
   claim (method == :drip and x is not none) or @design.dripper_x == old @design.dripper_x
   claim (method == :pot and x is not none) or @design.pot_x == old @design.pot_x
 
+  @prepare_for(method)
   @design.water_by(method, x)
   follow_design(edit @bed, @design)
 }
@@ -162,15 +162,22 @@ pub fn Planter.set_reuse(edit self, is_on: Bool) {
 pub fn Planter.arrange(edit self, take design: Design) {
   claim is_only_rearranged(self, old self) and @design == old design
 
+  @prepare_for(design.method)
   @design = design
   follow_design(edit @bed, @design)
 }
 
-// The plant and its ration are as they were, each cell has kept all the water that fits, and the
-// rest has drained.
+fn Planter.prepare_for(edit self, method: Method) {
+  if method != @design.method { @tally = @tally.for_new_method() }
+}
+
+// The plant is as it was, and so is its ration, unless that's been settled up for a new method.
+// Each cell has kept all the water that fits, and the rest has drained.
 pub spec fn is_only_rearranged(planter: Planter, earlier: Planter) -> Bool {
+  is_same_method = planter.design.method == earlier.design.method
   identical(planter.plant, earlier.plant)
-    and planter.portions_used == earlier.portions_used
+    and planter.tally
+      == (if is_same_method { earlier.tally } else { earlier.tally.for_new_method() })
     and has_kept_what_fits(planter.bed, earlier.bed)
 }
 

@@ -40,17 +40,62 @@ fn Timetable.portions_by(self, time: Int) -> Int {
   steps.floor_div(@period) * @period + min(steps.floor_mod(@period), @duration) * @pace()
 }
 
+// A portion has this many *parts*, so a part is a nanoliter a day for each milliliter of the
+// ration.
+const parts = milliliter
+
+// How far a planter has got through its ration. Of the portions that it has `used`, it never got
+// `missed` parts. Those are forgotten as their time passes, since they're not to be made up.
+pub data Tally { used: Size = 0, missed: Size = 0 } where missed <= used * parts
+
+// When the ration water that it really got runs out at a drip's pace, in millionths of a step since
+// the first morning.
+spec fn Tally.lasts_until(self) -> Int { @used * parts - @missed }
+
 // A planter has used no less than a drip would have, and nothing of the next round's.
-pub spec fn keeps_to_round(used: Int, time: Int) -> Bool {
+pub spec fn keeps_to_round(tally: Tally, time: Int) -> Bool {
   steps = time - clock.morning
-  0 <= steps <= used <= steps.ceil_div(steps_per_round) * steps_per_round
+  0 <= steps * parts <= tally.lasts_until()
+    and tally.used <= steps.ceil_div(steps_per_round) * steps_per_round
+}
+
+// The tally after the step at this time, in which a planter was `given` some of what it was due.
+// The step's portions are used up whether or not their water went in.
+pub fn Tally.after_step(self, method: Method, ration: Ration, given: Size, time: Int) -> Tally {
+  claim if keeps_to_round(self, time) { keeps_to_round(result, time + 1) }
+  claim is_step(Minute { method, given, before: self, after: result }, ration, time)
+
+  // Its water lasts longer by just what it was given, but for a few parts that are lost to
+  // rounding.
+  spec longer = @lasts_until() + given * steps_per_day / ration
+  claim (result.lasts_until() - max(longer, (time + 1 - clock.morning) * parts)).abs() < 20
+
+  portions = portions_due(method, @used, time)
+  shortfall: Size = due(method, ration, @used, time) - given
+  proof parts_hold_the_water(ration, @used, portions, given)
+  (used, missed) = (@used + portions, @missed + shortfall * steps_per_day / ration)
+  Tally { used, missed: min(missed, (used - (time + 1 - clock.morning)) * parts) }
+}
+
+// The parts that were given and those that were missed make up a step's portions, near enough.
+proof fn parts_hold_the_water(ration: Ration, used: Size, portions: Size, given: Size) {
+  spec water = water_in(used + portions, ration) - water_in(used, ration)
+  spec in_parts = given * steps_per_day / ration + (water - given) * steps_per_day / ration
+  claim if given <= water { (in_parts - portions * parts).abs() < 20 }
+
+  prove (water * steps_per_day - portions * parts * ration).abs() < steps_per_day
+}
+
+// A new method starts from the step in which the water that was really got runs out.
+pub fn Tally.for_new_method(self) -> Tally {
+  claim result.missed == 0 and result.used == @lasts_until().ceil_div(parts)
+
+  Tally { used: @used - @missed / parts }
 }
 
 // The portions that a planter uses at this step. If it's ahead of its method's timetable it waits,
 // and if it's behind it catches up at the method's pace. By hand, they lapse at a drip's.
 pub fn portions_due(method: Method, used: Int, time: Int) -> Size {
-  claim if keeps_to_round(used, time) { keeps_to_round(used + result, time + 1) }
-
   plan = timetable(method) else Timetable.day_and_night
   (plan.portions_by(time + 1) - used).clamp(0, plan.pace())
 }
@@ -143,45 +188,83 @@ proof fn portions_hold_the_water(method: Method, ration: Ration, steps: Int) {
     or due_in_first(steps, method, ration) == water_in(used_in_first(steps, method), ration)
 }
 
-// For proofs, one step of a planter's watering: the portions that it had used, and what it was due.
-pub data Minute { method: Method, used: Size, due: Size }
+// For proofs, one step of a planter's watering.
+pub data Minute { method: Method, given: Size, before: Tally, after: Tally }
 
-// These are a planter's steps from `start` on, none of which was By hand.
+// It was given no more than it was due, and used the step's portions. No more of those count as
+// missed than really were.
+pub spec fn is_step(minute: Minute, ration: Ration, time: Int) -> Bool {
+  (before, after) = (minute.before, minute.after)
+  shortfall = water_due(minute.method, ration, before.used, time) - minute.given
+  shortfall >= 0
+    and after.used == before.used + portions_due(minute.method, before.used, time)
+    and after.missed * ration <= before.missed * ration + shortfall * steps_per_day
+}
+
+// These are a planter's steps from `start` on. Its method may change between any two of them.
 spec fn is_log(log: [Minute], ration: Ration, start: Size) -> Bool {
   every k, minute in log {
-    minute.method != :hand
-      and minute.due == water_due(minute.method, ration, minute.used, start + k)
-      and if k == 0 {
-        keeps_to_round(minute.used, start)
-      } else {
-        minute.used == used_after(log[k - 1], start + k - 1)
+    is_step(minute, ration, start + k)
+      and keeps_to_round(minute.before, start + k)
+      and keeps_to_round(minute.after, start + k + 1)
+      and if k > 0 {
+        minute.before == log[k - 1].after or minute.before == log[k - 1].after.for_new_method()
       }
   }
 }
 
-spec fn used_after(minute: Minute, time: Int) -> Int {
-  minute.used + portions_due(minute.method, minute.used, time)
+spec fn takes_all(log: [Minute], ration: Ration, start: Size) -> Bool {
+  every k, minute in log {
+    minute.method != :hand
+      and minute.given == water_due(minute.method, ration, minute.before.used, start + k)
+  }
 }
 
-// A planter is due exactly three days' ration in each round, even if its method changes at every
-// step.
+// A planter is given at most three days' ration in each round, even if its method changes at every
+// step. If it's never on By hand and takes all that's due, it's given exactly that.
 pub proof fn a_round_is_three_days_ration(log: [Minute], ration: Ration, start: Size) {
   require (start - clock.morning) % steps_per_round == 0
   require log.size == steps_per_round and is_log(log, ration, start)
-  claim log.sum(minute => minute.due) == 3 * ration * milliliter
+  claim log.sum(minute => minute.given) <= 3 * ration * milliliter
+  claim if takes_all(log, ration, start) {
+    log.sum(minute => minute.given) == 3 * ration * milliliter
+  }
 
   water_follows_portions(log, ration, start, steps_per_round - 1)
+  prove log[steps_per_round - 1].after.used == log[0].before.used + steps_per_round
+  three_days_water(log[0].before.used, ration)
+}
+
+proof fn three_days_water(used: Size, ration: Ration) {
+  claim water_in(used + steps_per_round, ration) - water_in(used, ration) == 3 * ration * milliliter
 }
 
 proof fn water_follows_portions(log: [Minute], ration: Ration, start: Size, last: Size) {
-  require last < log.size and is_log(log, ration, start)
+  require last < log.size and is_log(log, ration, start) and log[0].before.missed == 0
 
-  spec used = used_after(log[last], start + last)
-  claim keeps_to_round(used, start + last + 1)
-  claim log[..last + 1].sum(minute => minute.due)
-    == water_in(used, ration) - water_in(log[0].used, ration)
+  spec (tally, at_first) = (log[last].after, water_in(log[0].before.used, ration))
+  spec water = at_first + log[..last + 1].sum(minute => minute.given)
+  claim is_within(water, tally, ration)
+  claim if takes_all(log, ration, start) {
+    water == water_in(tally.used, ration) and tally.missed == 0
+  }
 
-  if last > 0 { water_follows_portions(log, ration, start, last - 1) }
+  if last > 0 {
+    water_follows_portions(log, ration, start, last - 1)
+    a_new_method_adds_nothing(water - log[last].given, log[last - 1].after, ration)
+  }
+
+  prove is_within(water - log[last].given, log[last].before, ration)
+}
+
+// This water and what was missed fit in the portions that have been used.
+spec fn is_within(water: Int, tally: Tally, ration: Ration) -> Bool {
+  water * steps_per_day + tally.missed * ration <= water_in(tally.used, ration) * steps_per_day
+}
+
+proof fn a_new_method_adds_nothing(water: Int, tally: Tally, ration: Ration) {
+  require is_within(water, tally, ration)
+  claim is_within(water, tally.for_new_method(), ration)
 }
 
 // The columns that the water falls on, from the first to the last.
