@@ -2,8 +2,8 @@ import shading { vec2 }
 import test_tabs { css, open_blank_tab, role, wait }
 import ./controls { Tool }
 import ./pictures {
-  card_titles, color_at, color_near, colors_along, drag_between, figures, in_planter, look,
-  mean_color, on_canvas, open_garden, open_without_picture, point_at, reuse_switches,
+  card_titles, cells, color_at, color_near, colors_along, drag_between, figures, in_planter, look,
+  mean_color, on_canvas, open_garden, open_phone, open_without_picture, point_at, reuse_switches,
 }
 
 with test_tabs
@@ -305,6 +305,32 @@ test "the page fits a phone, and starts there with a close look at one planter" 
   wait(100ms)
   expect not tab.overflows_horizontally(css("html"))
   expect tab.attribute("Look closely at planter 1", "aria-pressed") == "true"
+}
+
+test "on a phone, a finger reads the soil and scrolls the page, and spoils no trial" {
+  set_time_limit(8m)
+  tab = open_phone(390)
+  (picture, cards) = (tab.bounding_box(css("canvas")), tab.bounding_box(css(".cards")))
+
+  // This is the seedling's root ball, in the second planter, whose drip gives 19 mL an hour.
+  tab.tap("Look closely at planter 2")
+  wait(1s)
+  (x, y) = (picture.width / 2.0, picture.height * 0.42)
+  tab.finger_down(css("canvas"), x, y)
+  wait(900ms)
+  expect tab.has_text(css("#hint"), "% full, with") and tab.has_text(css("#hint"), "cm of suction")
+  tab.finger_up()
+
+  tab.finger_down(css("canvas"), x, picture.height * 0.9)
+  tab.finger_move(css("canvas"), x, picture.height * 0.1)
+  tab.finger_up()
+  expect tab.bounding_box(css(".cards")).y < cards.y - 200.0
+
+  tab.tap("Pause")
+  wait(100ms)
+  expect figures(tab, "#planter-2 dd").sum() < 168 + 3 * 19 and tab.is_disabled("Undo")
+  tab.tap("Notebook")
+  expect cells(tab, "Marks") == List.filled(3, "Unfinished")
 }
 
 test "on a phone, a finger lays a layer, undoes it and copies, and the dialogs fit" {

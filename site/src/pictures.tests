@@ -13,6 +13,19 @@ pub fn open_without_picture(browser: Str = "tab") -> BrowserTab {
   tab
 }
 
+// A phone or a tablet, on which the page has just opened.
+pub fn open_phone(width: Int, height: Int = 800) -> BrowserTab {
+  tab = open_blank_tab()
+  tab.add_touch_screen()
+  tab.add_gpu()
+  tab.resize(width, height)
+  tab.set_frame_rate(20)
+  tab.visit("/")
+  tab.set_gpu_drawing(false)
+  wait(100ms)
+  tab
+}
+
 // The numbers in some elements, such as 1200 for "1,200".
 pub fn figures(tab: BrowserTab, selector: Str) -> List<Int> {
   tab.texts(css(selector)).map(text => text.replace(",", "").to_int() else panic("not a number"))
