@@ -1,3 +1,4 @@
+import random
 import shading { vec2 }
 import test_tabs { css, open_blank_tab, role, wait }
 import ./controls { Tool }
@@ -331,6 +332,35 @@ test "on a phone, a finger reads the soil and scrolls the page, and spoils no tr
   expect figures(tab, "#planter-2 dd").sum() < 168 + 3 * 19 and tab.is_disabled("Undo")
   tab.tap("Notebook")
   expect cells(tab, "Marks") == List.filled(3, "Unfinished")
+}
+
+test "until a tool is chosen on a phone or a tablet, no touch of the picture changes anything" {
+  set_time_limit(8m)
+  (width, height) = each((320, 640), (844, 390), (820, 1180), (1366, 1024))
+  tab = open_phone(width, height)
+  for control in ["Pause", "Layer"] { tab.tap(control) }
+  wait(100ms)
+  cards = tab.texts(css(".cards"))
+  var rng = random.new(width)
+  for _ in 0..12 {
+    // A finger has to land on a part of the picture that's in the window.
+    picture = tab.bounding_box(css("canvas"))
+    (top, bottom) = (max(-picture.y, 0.0), min(F64(height) - picture.y, picture.height))
+    if bottom - top < 20.0 { break }
+    tab.finger_down(css("canvas"), picture.width * rng.float(), top + (bottom - top) * rng.float())
+    wait(100ms * rng.below(3))
+    if rng.below(3) > 0 {
+      tab.finger_move(
+        css("canvas"),
+        picture.width * rng.float(),
+        top + (bottom - top) * rng.float(),
+      )
+    }
+
+    tab.finger_up()
+    wait(100ms)
+    expect tab.texts(css(".cards")) == cards and tab.is_disabled("Undo")
+  }
 }
 
 test "on a phone, a finger lays a layer, undoes it and copies, and the dialogs fit" {
