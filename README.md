@@ -15,6 +15,7 @@ It's written in Stet, and needs a browser that has WebGPU.
 - Have each planter watered by can, slow drip or buried clay pot, set the daily ration, and pour by hand.
 - Turn on Reuse, to have what drains from a planter go back into the barrel.
 - Put a dripper or a pot where you like with its tool. Chosen from the menu, each goes back to where that planter last had it, even after Replant, or else as near as it can to the experiment's own place. Choosing an experiment forgets those places.
+- Take Look (9), the tool that changes nothing. With it, a finger that rests on the soil reads it, and a swipe scrolls the page. It's in hand when the page opens on a phone or a tablet, and the Can is with a mouse.
 - Point at soil to read its wetness and suction, look closely at a planter, or see the soil as a root does.
 - Replant to give your own arrangement a whole season, and compare seasons in the notebook. Any of its rows can be copied back to a planter.
 - Come back later. The browser keeps your planters and your notebook.
@@ -89,6 +90,7 @@ The comparison:
 
 Your own trials:
 - **A layer is exact.** Given its soil and its two depths, it fills just the cells between them and any hollow beneath. It leaves the watering and the other planters alone, and dragging its outline changes nothing. That the press changes nothing, and that the release lays the layer that was outlined, are only tested. (design.stet, hand.stet)
+- **Look changes nothing.** Pressing, moving or holding it leaves the garden as it was, and starts no layer. (hand.stet)
 - **A copy is exact.** The planter gets its source's title, soils, method, places and Reuse, and no other planter's arrangement changes. A row's arrangement is packed for the notebook with nothing lost. (world.stet, packing.stet, results.stet)
 - **Rearranging never copies or puts back water, plants or time.** After a stroke, a layer, a copy, a change of method or of Reuse, Undo or Redo, the clock, the barrel and the plants are as they were. So is the ration that's been used, unless it's settled up for a new method. Each cell keeps the water that fits, and the rest is drained. (world.stet)
 - **Undo gives back the arrangements from before a change, and Redo the change.** That's proved of the list of changes, for one step back and one forward. Whatever changed nothing isn't a step, and a new change clears Redo. It's only tested that each of your changes is one step in that list, that Undo and Redo go the right way along it, and that they go through many. (steps.stet, world.stet)
@@ -111,7 +113,7 @@ These are only tested:
 - That a notebook row names what its plant lived with, that the keys do what the pointer does, and that the page asks before an experiment replaces your planters.
 - That an unmarked row gives the same healthy days and water again. Generated sessions check it to the nanoliter over a short time, and three short seasons in which dead planters are meddled with check whole rows. One whole season is repeated after a reload, and another with Reuse on.
 - Saving and reopening, with several tabs, full storage or damaged text, and the numbers that seasons get.
-- That no control lies over the picture, and that the page fits a phone and works by touch.
+- That no control lies over the picture, and that the page fits a phone and works by touch. That a phone or a tablet opens with Look, and scrolls with it, is tested with Chromium's emulated touch.
 - How roots grow, when a plant thirsts, drowns, recovers or dies, and that each experiment shows what it says it will.
 - The rest of the page's text, and the picture. Tests read pixels for the soils, wet fronts, puddles, roots, leaves, fruit, barrel, pot, cans, hose, bowls, lamps, lens and a layer's outline. For motes, drips, vapor, flowers and fireflies they check only the shapes that are sent to be drawn. A butterfly's flight isn't tested.
 
@@ -130,6 +132,7 @@ These are only tested:
 - A row in the notebook names each soil and way of watering that its plant lived with. A change doesn't count if it comes after that plant has died, or if the clock stays stopped until you replant. A season that lasts under a day isn't kept.
 - Soils keep their title until they're changed. They're then "Your own mix", unless they're exactly what the experiment set out in that planter. A copy that changes only a title is still a change.
 - A planter that's rearranged with the clock stopped, even at the start of a season and even if that's undone, is marked "Changed" once its plant lives on. Its seedling was already watered in, so replant for an unmarked row.
+- A phone or a tablet is whatever the browser says has a coarse pointer as its main one. So a laptop with a touch screen opens with the Can, and so does a narrow window.
 - A layer keeps the soil that it was begun with. Undo or Redo in the middle of a drag ends the drag, and a copy, a change of method or a switch of Reuse then is a step of its own.
 - Seasons are numbered in the order that they were saved, so the numbers start again when the notebook is emptied. Emptying keeps the season that's on the bench, even if it's over, and any that ends while you're being asked.
 - The planters and each season are saved separately, so if only one of them can't be read, the rest still open. A failed save is tried again every five seconds.

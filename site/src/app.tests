@@ -3,7 +3,7 @@ import shading { vec2 }
 import test_tabs { css, open_blank_tab, role, wait }
 import ./controls { Tool }
 import ./pictures {
-  card_titles, cells, color_at, color_near, colors_along, drag_between, figures, in_planter, look,
+  card_titles, color_at, color_near, colors_along, drag_between, figures, in_planter, look,
   mean_color, on_canvas, open_garden, open_phone, open_without_picture, point_at, reuse_switches,
 }
 
@@ -306,6 +306,28 @@ test "the page fits a phone, and starts there with a close look at one planter" 
   wait(100ms)
   expect not tab.overflows_horizontally(css("html"))
   expect tab.attribute("Look closely at planter 1", "aria-pressed") == "true"
+
+  // This is only a narrow window, with a mouse.
+  expect tab.texts(css(".tools [aria-pressed=true]")) == ["Can"]
+}
+
+test "a phone opens with Look, whose button fits, and the Can pours there once it's chosen" {
+  set_time_limit(8m)
+  width = each(320, 390)
+  tab = open_phone(width)
+  expect tab.texts(css(".tools [aria-pressed=true]")) == ["Look"]
+  expect not tab.overflows_horizontally(css("html, .tools, .tools button, #hint"))
+
+  for control in ["Pause", "Replant", "Can"] { tab.tap(role(:button, control)) }
+  wait(100ms)
+  tab.finger_down(css("canvas"), 160.0, 250.0)
+  picture = tab.bounding_box(css("canvas"))
+  tab.finger_move(css("canvas"), 160.0, 80.0)
+  wait(1s)
+  tab.finger_up()
+  wait(100ms)
+  expect tab.texts(css("#planter-1 .books p")) == ["= 468 of 8,000 mL"]
+  expect tab.bounding_box(css("canvas")) == picture
 }
 
 test "on a phone, a finger reads the soil and scrolls the page, and spoils no trial" {
@@ -331,7 +353,7 @@ test "on a phone, a finger reads the soil and scrolls the page, and spoils no tr
   wait(100ms)
   expect figures(tab, "#planter-2 dd").sum() < 168 + 3 * 19 and tab.is_disabled("Undo")
   tab.tap("Notebook")
-  expect cells(tab, "Marks") == List.filled(3, "Unfinished")
+  expect tab.texts(css("dialog .marks")) == List.filled(3, "Unfinished")
 }
 
 test "until a tool is chosen on a phone or a tablet, no touch of the picture changes anything" {

@@ -24,6 +24,7 @@ pub table Tool | label: Str | material: Material? | hint: Str {
   sand         | "Sand"     | :sand               | "Drag to lay sand, which is quick once it's wet."
   gravel       | "Gravel"   | :gravel             | "Drag to lay gravel, which hardly pulls at all."
   dig          | "Dig"      | :air                | "Drag to dig a hollow for water to stand in."
+  look         | "Look"     | none                | "Touch or point at soil to read it."
 }
 
 // The soil that a tool lays in layers, if it does.

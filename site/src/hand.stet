@@ -48,6 +48,9 @@ pub fn Hand.target(self) -> (PlanterId, Vec2)? { stage.planter_at(try @at) }
 pub fn Hand.press(edit self, edit garden: Garden, tool: Tool, at: Vec2, is_layering: Bool = false) {
   claim is_rearranged_from(garden, old garden)
 
+  // Look changes nothing, and starts no layer for the release to lay.
+  claim if tool == :look { identical(garden, old garden) and @band is none }
+
   if tool.layer_material(is_layering) is some(material) { return @start_layer(material, at) }
   (@at, @is_pressed, @band) = (at, true, none)
   @pressed_in = @target().map(((id, _)) => id)
@@ -89,8 +92,8 @@ pub fn Hand.move(edit self, edit garden: Garden, tool: Tool, to: Vec2) {
 
   claim is_rearranged_from(garden, old garden)
 
-  // Marking out a layer changes nothing, and nor does moving the can or the pot.
-  claim if old @band is not none or tool is :can | :pot { identical(garden, old garden) }
+  // Marking out a layer changes nothing, and nor does looking, or moving the can or the pot.
+  claim if old @band is not none or tool is :can | :pot | :look { identical(garden, old garden) }
 
   from = @at else to
   @at = to
@@ -146,6 +149,8 @@ pub fn Hand.hold(self, edit garden: Garden, tool: Tool, seconds: F32) -> ignorab
   claim every id, planter in garden.planters {
     (result == id) == (planter.bed.received != (old garden).planters[id].bed.received)
   }
+
+  claim if tool != :can { identical(garden, old garden) }
 
   if tool != :can or not @is_pressed { return none }
   (id, point) = try @target()

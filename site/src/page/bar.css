@@ -10,6 +10,11 @@ select { width: auto; font-weight: 600; }
 .of-sand { background: #e9d3a0; }
 .of-gravel { background: radial-gradient(#c4c2bd 55%, #55524d 65%) 0 0 / 50% 50%; }
 
+/* A touch screen's controls are larger, so the tools close up to keep to their row. */
+@media (pointer: coarse) {
+  .tools button { gap: 0.25em; padding-inline: 0.3rem; }
+}
+
 /* The view and the clock have a second row to themselves, unless everything fits in one. */
 @media (1180px < width < 1760px) {
   header { row-gap: 0.2rem; }
@@ -36,7 +41,7 @@ select { width: auto; font-weight: 600; }
   .group { flex: 1 1 auto; justify-content: space-between; min-width: 0; }
   select { min-width: 0; }
   #clock { flex: 1; text-align: start; }
-  .tools button { flex-direction: column; gap: 0.1em; height: auto; padding: 0.3rem 0; font-size: 0.8rem; }
+  .tools button { flex: auto; flex-direction: column; gap: 0.1em; height: auto; padding: 0.3rem 0; font-size: 0.8rem; }
 
   /* Layer, Undo and the views share a row, which leaves more of the screen to the picture. */
   header { column-gap: 0.4rem; }

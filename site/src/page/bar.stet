@@ -53,6 +53,7 @@ view Tools() {
           :drip => <Icon name={icons.droplet}/>
           :pot => <Icon name={icons.amphora}/>
           :dig => <Icon name={icons.shovel}/>
+          :look => <Icon name={icons.eye}/>
           else => <i class="swatch of-{tool.name}"></i>
         }
         {tool.label}

@@ -90,6 +90,10 @@ pub view Help() {
       "With “Reuse” on, a planter's bowl is emptied into its own share of the barrel at 07:00 each "
       "morning, so the same ration goes on for longer."
     </p>
+    <p>
+      "“Look” changes nothing: rest a finger on the soil to read its wetness and suction, or swipe to "
+      "scroll the page."
+    </p>
     <h3>"Trials of your own"</h3>
     <p>
       <strong>"Layers. "</strong>

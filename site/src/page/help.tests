@@ -221,3 +221,14 @@ test "the help explains Reuse" {
   tab.click("Help")
   expect tab.has_text(css("dialog p"), "With “Reuse” on, a planter's bowl is emptied")
 }
+
+test "the help explains Look, whose key comes after the other tools'" {
+  tab = open_without_picture()
+  for k, tool in ["Can", "Drip", "Pot", "Clay", "Loam", "Sand", "Gravel", "Dig", "Look"] {
+    tab.press("{k + 1}")
+    expect tool_shown(tab) == [tool]
+  }
+
+  tab.click("Help")
+  expect tab.has_text(css("dialog p"), "“Look” changes nothing")
+}

@@ -1,6 +1,10 @@
 .stage { position: relative; flex: 1; min-height: 0; background: #a9c9e4; }
 .frame { position: absolute; inset: 0; overflow: clip; }
 canvas { display: block; width: 100%; height: 100%; cursor: crosshair; touch-action: none; }
+
+/* With Look, a swipe scrolls the page, and a finger that rests mustn't start a selection. */
+canvas.looking { touch-action: manipulation; -webkit-user-select: none; user-select: none; }
+
 hgroup { position: absolute; z-index: 1; top: 0.9rem; left: 0.9rem; width: clamp(13rem, 22%, 24rem); padding: 0.7rem 0.9rem; border-radius: var(--radius); background: rgb(253 251 246 / 0.82); pointer-events: none; }
 h1 { margin: 0 0 0.2rem; font-size: clamp(1.15rem, 1.65vw, 1.9rem); }
 hgroup p { margin: 0; color: var(--foreground); font-size: 1rem; line-height: 1.35; }

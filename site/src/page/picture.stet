@@ -65,6 +65,7 @@ pub view Picture() {
     </hgroup>
     <div class="frame">
       <canvas
+        class.looking={session.settings.tool == :look}
         role="application"
         tabindex="0"
         aria-describedby="keys"

@@ -22,9 +22,11 @@ const longest_frame = 0.05
 pub var has_gpu: Bool? = none
 pub var experiment = saving.setup.experiment
 
-// A phone is too narrow to show much of three planters at once.
+// A phone is too narrow to show much of three planters at once. And a finger can't read the soil or
+// scroll without pressing, so it starts with the tool that changes nothing.
 pub var settings = Settings {
   ration: saving.setup.ration,
+  tool: if Window.matches_media("(pointer: coarse)") { :look } else { :can },
   focus: if Window.size().0 < 640 { 0 } else { none },
 }
 

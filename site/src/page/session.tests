@@ -36,8 +36,8 @@ test "the page asks before it discards the planters, if and only if they've been
   set_time_limit(4m)
   tool = Tool.all[each(0..Tool.all.size)]
 
-  // The can is the one tool that leaves the arrangement as it was.
-  (tab, should_ask) = (open_and_use(tool), tool != :can)
+  // Only the can and Look leave the arrangement as it was.
+  (tab, should_ask) = (open_and_use(tool), tool is not :can | :look)
   tab.click("Replant")
   wait(100ms)
   tab.type("Experiment", "Detours")

@@ -58,7 +58,7 @@ fn outline(tool: Tool, corner: Vec2, point: Vec2) -> List<Shape> {
   outlet_x = F32(nearest_outlet(method, column_line(point)))
   probe = ring(corner + point, vec2(0.7, 0.7))
   match tool {
-    :can => probe
+    :can | :look => probe
     :drip => probe + ring(corner + vec2(outlet_x, -0.8), vec2(1.3, 1.3))
     :pot => probe + ring(corner + vec2(outlet_x, pot.belly_y), pot.belly_radii)
     else => ring(corner + point, vec2(brush_radius, brush_radius))
