@@ -257,6 +257,46 @@ test "a hole that's dug under a full pot is dry, and one that's watered holds a 
   expect not color_at(tab, in_planter(2, 12, 22)).is_water()
 }
 
+test "a hollow under a pot looks empty while it's all but dry, and then fills from the bottom" {
+  set_time_limit(15m)
+  tab = open_garden()
+  tab.type("Experiment", "Can, drip or pot")
+  for control in ["Pause", "Dig"] { tab.click(control) }
+  point_at(tab, in_planter(2, 7, 26))
+  tab.pointer_down()
+  point_at(tab, in_planter(2, 14, 26))
+  tab.pointer_up()
+  wait(100ms)
+  for control in ["Replant", "12×"] { tab.click(control) }
+  wait(2500ms)
+  tab.click("Pause")
+  expect tab.is_visible("Day 2, 13:00")
+  for (view_name, focus) in [("Look closely at planter 3", some(2)), ("All", none)] {
+    tab.click(view_name)
+    wait(2s)
+    look(tab)
+    expect color_at(tab, in_planter(2, 12, 16), focus: focus).is_water()
+    for y in [F32(20), 23, 27] {
+      expect not [F32(9), 12, 14].any(
+        x => color_at(tab, in_planter(2, x, y), focus: focus).is_water()
+      )
+    }
+  }
+
+  // That's 900 mL, and then about ten minutes.
+  tab.click(role(:button, "Can"))
+  point_at(tab, in_planter(2, 4, 10))
+  tab.pointer_down()
+  wait(3s)
+  tab.pointer_up()
+  tab.click("1×")
+  wait(200ms)
+  tab.click("Pause")
+  look(tab)
+  expect color_at(tab, in_planter(2, 8.5, 27.3)).is_water()
+  expect not color_at(tab, in_planter(2, 8.5, 19)).is_water()
+}
+
 test "water that drains collects in the bowl below its own planter" {
   set_time_limit(8m)
   tab = open_garden()

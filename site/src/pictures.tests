@@ -1,6 +1,7 @@
 // Helpers for tests that open the page with a GPU, and look at the picture.
 import shading { Vec2, vec2 }
 import test_tabs { BrowserTab, css, open_blank_tab, wait }
+import ./rules/garden { PlanterId }
 import ./scene/stage
 
 // The garden runs without a GPU too, which is much quicker for tests that only read the page.
@@ -58,10 +59,10 @@ pub fn look(tab: BrowserTab) {
 // A place on the stage, from a place in one of the planters.
 pub fn in_planter(id: Int, x: F32, y: F32) -> Vec2 { stage.corner_of(id) + vec2(x, y) }
 
-// Where a place on the stage is on the canvas, while the whole stage is in view.
-pub fn on_canvas(tab: BrowserTab, at: Vec2) -> (F64, F64) {
+// Where a place on the stage is on the canvas, in the whole view or in a close look at `focus`.
+pub fn on_canvas(tab: BrowserTab, at: Vec2, focus: PlanterId? = none) -> (F64, F64) {
   box = tab.bounding_box(css("canvas"))
-  camera = stage.Framing.of(none).camera(F32(box.width / box.height))
+  camera = stage.Framing.of(focus).camera(F32(box.width / box.height))
   uv = (at - camera.top_left) / camera.size
   (F64(uv.x) * box.width, F64(uv.y) * box.height)
 }
@@ -74,8 +75,8 @@ pub fn Color.is_water(self) -> Bool { @b > @r + 60 and @b > @g + 15 }
 
 pub fn Color.is_red(self) -> Bool { @r > @g + 80 and @r > @b + 80 }
 
-pub fn color_at(tab: BrowserTab, at: Vec2) -> Color {
-  (x, y) = on_canvas(tab, at)
+pub fn color_at(tab: BrowserTab, at: Vec2, focus: PlanterId? = none) -> Color {
+  (x, y) = on_canvas(tab, at, focus: focus)
   color = tab.color_at(css("canvas"), x, y)
   Color { r: color.r, g: color.g, b: color.b }
 }
