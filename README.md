@@ -115,6 +115,7 @@ These are only tested:
 - Saving and reopening, with several tabs, full storage or damaged text, and the numbers that seasons get.
 - That no control lies over the picture, and that the page fits a phone and works by touch. That a phone or a tablet opens with Look, and scrolls with it, is tested with Chromium's emulated touch.
 - How roots grow, when a plant thirsts, drowns, recovers or dies, and that each experiment shows what it says it will.
+- That a hollow's water is drawn as deep as it really is, under a pot as anywhere else. Generated hollows check that to within a cell or so, since the soil's outline is drawn rough.
 - The rest of the page's text, and the picture. Tests read pixels for the soils, wet fronts, puddles, roots, leaves, fruit, barrel, pot, cans, hose, bowls, lamps, lens and a layer's outline. For motes, drips, vapor, flowers and fireflies they check only the shapes that are sent to be drawn. A butterfly's flight isn't tested.
 
 ## Limits

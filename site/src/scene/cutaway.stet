@@ -2,11 +2,12 @@
 import gpu
 import graphics { RenderPass }
 import shading { Quad, Rgb, Rgba, Vec2, floor, noise, rgb, smoothstep, vec2 }
-import ../rules/grid { cell_count, columns, rows }
+import ../rules/bed { Bed }
+import ../rules/grid { Column, cell_count, columns, rows }
 import ../rules/plant
 import ../rules/planter { Planter }
 import ../rules/soil { Material }
-import ../rules/surface
+import ../rules/units { cell_volume }
 import ./earth
 import ./light { Light }
 import ./stage { planter_size }
@@ -15,35 +16,52 @@ const stones_per_centimeter: F32 = 0.72
 
 // What the shader knows of a cell. `soil` goes on behind a pot, where `weight` is nearly 0 so that
 // the pot's water doesn't tint the soil beside it. `comfort` is -1.0 where it's too dry for a root,
-// and 1.0 where there's no air. `puddle_y` is for the cell's whole column.
+// and 1.0 where there's no air. `puddle_y` is for the hollow that it's in or under.
 data Sample { soil: Material, wetness: F32, comfort: F32, weight: F32, puddle_y: F32 }
 
 fn samples(planter: Planter) -> List<Sample> {
-  puddles = List.filled_by(columns, column => puddle_y(planter, column))
+  puddles = List.filled_by(columns, column => puddles_in(planter.bed, column))
   List.filled_by(cell_count, place => {
     (cell, soil) = (planter.bed.cells[place], planter.design.soils[place])
     weight: F32 = if cell.material == soil { 1 } else { 0.001 }
     comfort = plant.sogginess(cell) + plant.ease_of_drinking(cell).sqrt() - 1
 
-    // A pot's water is no puddle, and nor is a dry hollow that has been dug out below it.
-    top = puddles[grid.column_of(place)]
-    is_dry_hollow = soil == :air and cell.water == 0 and F32(grid.row_of(place)) > top
+    // A pot's water is no puddle.
+    top = puddles[grid.column_of(place)][grid.row_of(place)]
     Sample {
       soil,
       wetness: cell.wetness(),
       comfort,
       weight,
-      puddle_y: if is_dry_hollow or cell.material != soil { rows } else { top },
+      puddle_y: if cell.material != soil { rows } else { top },
     }
   })
 }
 
-// The soil's outline is rougher than its cells, so a column with no puddle gives one that's a
+// Where the water's surface is, for each row of a column. A pot can part a column into several
+// hollows, each with its own water, and ground takes the surface of the hollow that's above it.
+fn puddles_in(bed: Bed, column: Column) -> List<F32> {
+  var surfaces = List<F32>(), surface: F32 = rows, water = 0
+  for row in 0..rows {
+    cell = bed.cells[grid.place_of(column, row)]
+    if cell.material == :air {
+      water += cell.water
+      continue
+    }
+
+    if surfaces.size < row { (surface, water) = (puddle_y(row, water), 0) }
+    surfaces.grow_by(row + 1 - surfaces.size, surface)
+  }
+
+  // It may have been dug out to the floor.
+  surfaces + List.filled(rows - surfaces.size, puddle_y(rows, water))
+}
+
+// The soil's outline is rougher than its cells, so a hollow with no puddle gives one that's a
 // little below the ground.
-fn puddle_y(planter: Planter, column: Int) -> F32 {
-  depth = surface.depth_of_surface(planter.bed, column)
-  standing = F32(surface.ground_row(planter.bed, column)) - depth
-  depth + smoothstep(0.12, 0, standing) * 0.6
+fn puddle_y(ground_row: Int, water: Int) -> F32 {
+  standing = F32(water) / F32(cell_volume)
+  F32(ground_row) - standing + smoothstep(0.12, 0, standing) * 0.6
 }
 
 // `lens` fades from the soil's own colors, at 0.0, to those that show how it suits a root.
@@ -75,7 +93,14 @@ fn color_at(cells: [Sample], at: Vec2, corner: Vec2, lens: F32, light: Light) ->
     return light.shade(color, at).mix(through_lens(color, comfort), lens).opaque()
   }
 
-  if here.soil is :air | :gravel { return puddle(point.y - here.puddle_y, at, light) }
+  if here.soil == :air { return puddle(point.y - here.puddle_y, at, light) }
+
+  // A stone whose middle is in a hollow leaves a notch, which has only that hollow's water.
+  if here.soil == :gravel {
+    y = min(point.y, stone.center.y / stones_per_centimeter + 0.5)
+    return puddle(y - under_stone.puddle_y, at, light)
+  }
+
   color = earth.fine_soil(here.soil, point, here.wetness)
   light.shade(color, at).mix(through_lens(color, here.comfort), lens).opaque()
 }
