@@ -164,3 +164,25 @@ test "Dig still digs as it goes while Layer is on" {
   drag_between(tab, 0, 2, 18)
   expect card_titles(tab)[0] == "Your own mix" and tab.count(css("#band")) == 0
 }
+
+test "Undo ends a layer's drag, even in a new experiment with nothing to undo" {
+  set_time_limit(2m)
+  tab = open_to_lay_gravel()
+  drag_between(tab, 0, 15, 30)
+  tab.press("ctrl+z")
+  tab.pointer_up()
+  expect card_titles(tab)[0] == "All loam"
+}
+
+test "Redo ends a stroke, even with nothing to redo, and what was painted is one step" {
+  set_time_limit(2m)
+  tab = open_with(:sand)
+  tab.type("Experiment", "Gravel for drainage?")
+  drag_between(tab, 0, 10, 15)
+  tab.press("ctrl+shift+z")
+  point_at(tab, in_planter(1, 18, 15))
+  tab.pointer_up()
+  expect card_titles(tab) == ["Your own mix", "Some gravel", "Lots of gravel"]
+  tab.click("Undo")
+  expect card_titles(tab)[0] == "All loam" and tab.is_disabled("Undo")
+}
