@@ -121,6 +121,9 @@ pub fn World.obey(edit self, order: Order, tool: Tool, is_layering: Bool = false
     is_copied(@histories, old @histories, arrangement, to)
   }
 
+  // Undo and Redo end any drag, so nothing more is painted, poured or laid until the next press.
+  claim if order is :undo | :redo { not @hand.is_pressed and @hand.band is none }
+
   // These are steps of their own, even if they come in the middle of a stroke.
   is_own_step = order is :water_by(_, _) | :toggle_reuse(_) | :copy_planter(_, _) | :copy_row(_, _)
   if is_own_step { @edits.settle(@arrangements()) }
@@ -148,9 +151,14 @@ pub fn World.obey(edit self, order: Order, tool: Tool, is_layering: Bool = false
 
   for id in 0..planter_count { @histories[id].follow(@garden.planters[id].design) }
 
-  // The histories have caught up with whatever the order did. The prover is slow to find that.
+  // The histories have caught up with whatever the order did, and the endings still go with the
+  // dead plants. The prover is slow to find that.
   prove every id in 0..planter_count {
     @histories[id].arrangement.design == @garden.planters[id].design
+  }
+
+  prove every id in 0..planter_count {
+    (@endings[id] is none) == @garden.planters[id].plant.is_alive()
   }
 
   if is_own_step or not @hand.is_pressed { @edits.settle(@arrangements()) }
