@@ -49,6 +49,7 @@ A planter's *arrangement* is its soils with their title, its method, its dripper
 - Nothing changes until you release. Escape, equal depths or an interrupted touch lays nothing. A hollow beneath the layer fills with it, and a buried pot stays.
 - A planter can take the arrangement of either other planter, or of any row in the notebook. The source doesn't change, and nor does the ration.
 - Undo and Redo (Ctrl+Z and Ctrl+Shift+Z, or Cmd) go through the last 100 changes of arrangement. A whole stroke is one step, and so is a layer, a copy, a dripper's drag, burying a pot, choosing a method or switching Reuse. Whatever changed nothing isn't a step, and a new change clears Redo. Replant keeps the steps, and choosing an experiment or reloading clears them.
+- Undo or Redo ends any drag, even when there's nothing to undo or redo.
 - All of these follow the rules for painting and for changing method: water that no longer fits drains, and the ration is settled up. They never copy or put back water, plants or time.
 
 ### The notebook
@@ -94,6 +95,7 @@ Your own trials:
 - **A copy is exact.** The planter gets its source's title, soils, method, places and Reuse, and no other planter's arrangement changes. A row's arrangement is packed for the notebook with nothing lost. (world.stet, packing.stet, results.stet)
 - **Rearranging never copies or puts back water, plants or time.** After a stroke, a layer, a copy, a change of method or of Reuse, Undo or Redo, the clock, the barrel and the plants are as they were. So is the ration that's been used, unless it's settled up for a new method. Each cell keeps the water that fits, and the rest is drained. (world.stet)
 - **Undo gives back the arrangements from before a change, and Redo the change.** That's proved of the list of changes, for one step back and one forward. Whatever changed nothing isn't a step, and a new change clears Redo. It's only tested that each of your changes is one step in that list, that Undo and Redo go the right way along it, and that they go through many. (steps.stet, world.stet)
+- **Undo and Redo end any drag.** After either, no tool is pressed and no layer is being marked out. (world.stet)
 - **No rearranging goes unnoticed.** A plant that lives on after its planter is rearranged, or with a second ration, is marked "Changed". A planter that's never rearranged isn't altered by a nanoliter when you paint, copy or undo. That pouring by hand earns the mark, and that a planter left alone never does, are only tested. (world.stet, history.stet)
 - **A row keeps what its plant last lived with:** the arrangement, the ration and any "Changed" mark. It's "Unfinished" exactly when its plant isn't dead. (world.stet, report.stet, results.stet)
 - **A save reads back as it was written,** with its experiment, arrangements and ration. That the page saves your own planters and reopens with them is only tested, and so is saving the notebook. (saves.stet)
@@ -134,7 +136,7 @@ These are only tested:
 - Soils keep their title until they're changed. They're then "Your own mix", unless they're exactly what the experiment set out in that planter. A copy that changes only a title is still a change.
 - A planter that's rearranged with the clock stopped, even at the start of a season and even if that's undone, is marked "Changed" once its plant lives on. Its seedling was already watered in, so replant for an unmarked row.
 - A phone or a tablet is whatever the browser says has a coarse pointer as its main one. So a laptop with a touch screen opens with the Can, and so does a narrow window.
-- A layer keeps the soil that it was begun with. Undo or Redo in the middle of a drag ends the drag, and a copy, a change of method or a switch of Reuse then is a step of its own.
+- A layer keeps the soil that it was begun with. A copy, a change of method or a switch of Reuse in the middle of a drag is a step of its own.
 - Seasons are numbered in the order that they were saved, so the numbers start again when the notebook is emptied. Emptying keeps the season that's on the bench, even if it's over, and any that ends while you're being asked.
 - The planters and each season are saved separately, so if only one of them can't be read, the rest still open. A failed save is tried again every five seconds.
 - This is a toy, and no guide to real soil. The curves are drawn by hand.

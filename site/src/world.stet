@@ -138,8 +138,8 @@ pub fn World.obey(edit self, order: Order, tool: Tool, is_layering: Bool = false
     :toggle_reuse(id) => @garden.set_reuse(id, not @garden.planters[id].design.is_reusing)
     :copy_planter(from, to) => @arrange(to, copy @histories[from].arrangement)
     :copy_row(arrangement, to) => @arrange(to, arrangement)
-    :undo => if @edits.can_undo(@arrangements()) { @retrace(is_back: true) }
-    :redo => if @edits.can_redo(@arrangements()) { @retrace(is_back: false) }
+    :undo => @retrace(is_back: true)
+    :redo => @retrace(is_back: false)
     :press(pointer) => @hand.press(edit @garden, tool, @scene.place_under(pointer), is_layering)
     :move(pointer) => @hand.move(edit @garden, tool, @scene.place_under(pointer))
     :nudge(offset, focus) => @hand.move(edit @garden, tool, @hand.nudged(offset, focus))
@@ -181,8 +181,9 @@ spec fn is_copied(now: [History], before: [History], source: Arrangement, to: Pl
   }
 }
 
-// Takes a step back or forward. That ends any stroke, which would otherwise paint over it.
+// Ends any drag, and then takes a step back or forward if there is one.
 fn World.retrace(edit self, is_back: Bool) {
+  claim not @hand.is_pressed and @hand.band is none
   claim every id, history in @histories { history.arrangement == @edits.settled[id] }
   claim is_rearranged_from(@garden, old @garden) and is_watched(@histories, old @histories)
 
@@ -221,6 +222,8 @@ spec fn is_replanted(garden: Garden, earlier: Garden) -> Bool {
 }
 
 fn World.plant_out(edit self, take histories: List<History>) {
+  claim identical(@histories, old histories) and @garden.time == clock.morning
+
   designs = histories.map(history => history.arrangement.design)
   (@garden, @histories, @endings) = (Garden.new(designs), histories, no_endings)
   @scene.start_over()

@@ -409,8 +409,8 @@ test "Undo in the middle of a stroke takes it back, and ends it" {
   world.obey(:water_by(2, :can), :can)
   before = world.arrangements()
 
-  // Neither Escape nor a Redo with nothing to redo splits the stroke.
-  for order in [Order.nudge(vec2(0, 0), none), :press_here, :drop_layer, :redo] {
+  // Escape doesn't split the stroke.
+  for order in [Order.nudge(vec2(0, 0), none), :press_here, :drop_layer] {
     world.obey(order, :sand)
   }
 

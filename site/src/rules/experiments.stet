@@ -15,6 +15,8 @@ pub table Experiment | title: Str             | question: Str {
 pub data Arrangement { title: Text, design: Design }
 
 pub fn Experiment.arrangements(self) -> List<Arrangement> {
+  claim every arrangement in result { not arrangement.design.is_reusing }
+
   match self {
     :three_gardeners => [
       arrange("Loam over gravel", :can, 15, point => loam_over_gravel(point, 11)),
