@@ -124,6 +124,8 @@ These are only tested:
 - The ration slider alters only water that's still to come, and nothing is made up or held back for it. So moving it midway can leave the planters with different amounts: a can that has poured keeps its three days at the old ration, while a drip goes on at the new one. Being ahead or behind is counted in days' ration, and not in milliliters.
 - Full cells don't pass on pressure. So water never rises in a hollow from below: of two shafts joined at the bottom, one can stay full and the other empty.
 - Soaked soil may stray from its table's speed, so long as the soils keep their order. A flooded bed of loam or sand passes a fifth of its table's rate, gravel three fifths, and clay half as much again.
+- A planter and its mirror image can differ, by as much as 2.5 healthy days in trials with a pot in clay. So a narrow lead may be luck.
+- An older tab's change can replace the planters that another tab saved, and emptying the notebook takes every other tab's finished season.
 - What's saved stays in one browser, which has room for about a thousand seasons. If saving has failed, a phone may still close the tab without asking.
 
 ## Where the brief was silent
