@@ -151,12 +151,12 @@ pub fn World.obey(edit self, order: Order, tool: Tool, is_layering: Bool = false
 
   for id in 0..planter_count { @histories[id].follow(@garden.planters[id].design) }
 
-  // The histories have caught up with whatever the order did, and the endings still go with the
-  // dead plants. The prover is slow to find that.
+  // The histories have caught up with whatever the order did. The prover is slow to find that.
   prove every id in 0..planter_count {
     @histories[id].arrangement.design == @garden.planters[id].design
   }
 
+  // No order kills a plant or revives one, and a new season has no endings.
   prove every id in 0..planter_count {
     (@endings[id] is none) == @garden.planters[id].plant.is_alive()
   }

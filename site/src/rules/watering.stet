@@ -82,8 +82,6 @@ proof fn parts_hold_the_water(ration: Ration, used: Size, portions: Size, given:
   spec water = water_in(used + portions, ration) - water_in(used, ration)
   spec in_parts = given * steps_per_day / ration + (water - given) * steps_per_day / ration
   claim if given <= water { (in_parts - portions * parts).abs() < 20 }
-
-  prove (water * steps_per_day - portions * parts * ration).abs() < steps_per_day
 }
 
 // A new method starts from the step in which the water that was really got runs out.
@@ -232,11 +230,6 @@ pub proof fn a_round_is_three_days_ration(log: [Minute], ration: Ration, start: 
 
   water_follows_portions(log, ration, start, steps_per_round - 1)
   prove log[steps_per_round - 1].after.used == log[0].before.used + steps_per_round
-  three_days_water(log[0].before.used, ration)
-}
-
-proof fn three_days_water(used: Size, ration: Ration) {
-  claim water_in(used + steps_per_round, ration) - water_in(used, ration) == 3 * ration * milliliter
 }
 
 proof fn water_follows_portions(log: [Minute], ration: Ration, start: Size, last: Size) {
@@ -253,8 +246,6 @@ proof fn water_follows_portions(log: [Minute], ration: Ration, start: Size, last
     water_follows_portions(log, ration, start, last - 1)
     a_new_method_adds_nothing(water - log[last].given, log[last - 1].after, ration)
   }
-
-  prove is_within(water - log[last].given, log[last].before, ration)
 }
 
 // This water and what was missed fit in the portions that have been used.
