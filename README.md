@@ -83,7 +83,7 @@ The comparison:
 - **The timetable is fair.** With the slider left alone, a planter's timetable gives it at most three days' ration in each round, however often its method changes. If it's never on By hand and takes all that's due, it gets exactly that. Every round starts with nobody ahead or behind, and pouring, painting or changing the method uses none of the ration. A planter whose method never changes is due just what its timetable gives each minute, wherever the slider goes. (watering.stet, planter.stet, garden.stet)
 - **A planter gets no more than it's due,** apart from what you pour, and a dead plant gets nothing. A living plant's can or drip gives all that's due, unless its share has run out or water stands to the rim somewhere in its planter. Judging when a pot is full is only tested. (planter.stet, garden.stet)
 - **The time given for watering to resume is when water is next due.** If an empty share is waiting for its bowl, it's no earlier than the next 07:00. (watering.stet, garden.stet)
-- **A planter is ahead only by water that it really got.** Each minute, the time until its ration water would run out at a drip's pace grows by what was really poured, to within a few millionths of a minute, and never falls behind the clock. Any change of method starts from that time, rounded up to a minute. (watering.stet, planter.stet, garden.stet, world.stet)
+- **A planter is ahead only by water that it really got.** Each minute, the time until its ration water would run out at a drip's pace grows by what was really poured, to within twenty millionths of a minute, and never falls behind the clock. Any change of method starts from that time, rounded up to a minute. (watering.stet, planter.stet, garden.stet, world.stet)
 - **Healthy days have really passed.** They're counted ten minutes at a time, whenever a plant is thriving at the end of those minutes. They never exceed the season's time and never go down, and nothing about a dead plant ever changes. (plant.stet, garden.stet)
 - **Replant keeps your arrangement.** It keeps every cell's material, each way of watering and each Reuse switch. Neither replanting nor choosing a method from the menu changes the place that's kept for a dripper or a pot, and placing one never moves the other. (planter.stet, world.stet)
 - **Each planter's figures are its own.** Those that are worked out for its card and its row in the notebook come from its own bed and plant. Losses are rounded down to a milliliter, and stored water is within 3 mL. Each of the barrel's four figures is the sum of the planters', and with what's left they add up to the 24 liters. (ledger.stet, report.stet, results.stet)
@@ -113,7 +113,7 @@ These are only tested:
 - That a card shows and hides the time when watering resumes, that P goes on at the last speed, and that shortcuts work in a menu.
 - That painting or choosing a method leaves Reuse as it is, that the switch on a card shows it, and that older saves open with it off.
 - That a notebook row names what its plant lived with, that the keys do what the pointer does, and that the page asks before an experiment replaces your planters.
-- That an unmarked row gives the same healthy days and water again. Generated sessions check it to the nanoliter over a short time, and three short seasons in which dead planters are meddled with check whole rows. One whole season is repeated after a reload, and another with Reuse on.
+- That an unmarked row gives the same healthy days and water again. Generated sessions check it to the nanoliter over a short time, and three short seasons in which dead planters are meddled with check whole rows. A whole season with Reuse on is repeated beside other neighbors, and the healthy days of another after a reload.
 - Saving and reopening, with several tabs, full storage or damaged text, and the numbers that seasons get.
 - That no control lies over the picture, and that the page fits a phone and works by touch. That a phone or a tablet opens with Look, and scrolls with it, is tested with Chromium's emulated touch.
 - How roots grow, when a plant thirsts, drowns, recovers or dies, and that each experiment shows what it says it will.
@@ -137,7 +137,7 @@ These are only tested:
 - A row in the notebook names each soil and way of watering that its plant lived with. A change doesn't count if it comes after that plant has died, or if the clock stays stopped until you replant. A season that lasts under a day isn't kept.
 - Soils keep their title until they're changed. They're then "Your own mix", unless they're exactly what the experiment set out in that planter. A copy that changes only a title is still a change.
 - A planter that's rearranged with the clock stopped, even at the start of a season and even if that's undone, is marked "Changed" once its plant lives on. Its seedling was already watered in, so replant for an unmarked row.
-- A phone or a tablet is whatever the browser says has a coarse pointer as its main one. So a laptop with a touch screen opens with the Can, and so does a narrow window.
+- A phone or a tablet is whatever the browser says has a coarse pointer as its main one. So a laptop with a touch screen opens with the Can, and so does a narrow window with a mouse.
 - A layer keeps the soil that it was begun with. A copy, a change of method or a switch of Reuse in the middle of a drag is a step of its own.
 - Seasons are numbered in the order that they were saved, so the numbers start again when the notebook is emptied. Emptying keeps the season that's on the bench, even if it's over, and any that ends while you're being asked.
 - The planters and each season are saved separately, so if only one of them can't be read, the rest still open. A failed save is tried again every five seconds.

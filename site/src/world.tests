@@ -541,6 +541,7 @@ test "switching Reuse marks a row, and one that had it all along is repeated by 
   }
 
   expect days(whole_season(edit world))[0] == 25.3
+  expect water_of(rows_of(world)[0]) == water_of(rows[2])
 }
 
 // Runs until this hour, and returns what the first card shows: what's drained, and the total.
