@@ -201,3 +201,82 @@ test "pouring on a dead plant shows on its card and not in its row, however the 
   headings = ["Healthy days", "Drunk", "Stored", "Evaporated", "Drained", "Marks"]
   expect headings.map(heading => cells(tab, heading)[3]) == ["0.7", "55", "75", "38", "0", ""]
 }
+
+// A first visit, with the clock stopped at the start of this experiment.
+fn open_experiment(title: Str) -> BrowserTab {
+  tab = open_without_picture()
+  tab.click("Pause")
+  tab.type("Experiment", title)
+  tab.click("Replant")
+  wait(100ms)
+  tab
+}
+
+// At the usual speed, each hour takes a second. The clock is then stopped again.
+fn run_for_hours(tab: BrowserTab, hours: Int) {
+  tab.click("1×")
+  wait(1s * hours)
+  tab.click("Pause")
+}
+
+// A row's water, as drunk, stored, evaporated and drained.
+fn water_in_row(tab: BrowserTab, row: Int) -> List<Text> {
+  ["Drunk", "Stored", "Evaporated", "Drained"].map(heading => cells(tab, heading)[row])
+}
+
+test "on a small ration the drip does best, as in the README's example" {
+  set_time_limit(15m)
+  tab = open_experiment("Can, drip or pot")
+  tab.type("Daily ration", "100")
+  for control in ["Replant", "12×"] { tab.click(control) }
+  expect becomes_true(80s, () => tab.is_visible("The season is over"))
+  expect tab.texts(css("#verdict")) == ["Planter 2 did best, with 7.1 healthy days."]
+  expect cells(tab, "Watering") == ["Can", "Drip", "Clay pot"]
+  expect cells(tab, "Healthy days") == ["2.4", "7.1", "0.7"] and cells(tab, "Marks") == ["", "", ""]
+  expect water_in_row(tab, 0) == ["600", "256", "512", "0"]
+  expect water_in_row(tab, 1) == ["1,900", "101", "526", "0"]
+  expect water_in_row(tab, 2) == ["79", "638", "30", "0"]
+}
+
+test "a saved row names every way that it was watered, and a copy of it takes only the last" {
+  set_time_limit(4m)
+  tab = open_experiment("Can, drip or pot")
+  for (hours, method) in [(3, "Can"), (1, "Drip")] {
+    run_for_hours(tab, hours)
+    tab.type("Watering for planter 2", method)
+    tab.click("Reuse for planter 2")
+    wait(100ms)
+  }
+
+  expect tab.texts(css("#planter-2 .books p")) == ["= 674 of 8,000 mL"]
+  expect tab.texts(css("#planter-2 .ahead")) == ["Watered ahead. Resumes Day 2, 10:00"]
+  run_for_hours(tab, 20)
+  tab.click("Replant")
+  wait(100ms)
+  tab.reload()
+  wait(100ms)
+  tab.click("Notebook")
+  expect cells(tab, "Watering")[4] == "Drip, Can, Reuse"
+  expect water_in_row(tab, 4) == ["77", "497", "100", "0"]
+  expect cells(tab, "Marks")[4] == "Changed Unfinished"
+  for control in ["Copy season 1's planter 2 to planter 1", "Close"] { tab.click(control) }
+  expect not reuse_switches(tab)[0] and tab.value("Watering for planter 1") == "drip"
+}
+
+test "a season that's cut short is kept only if it has lasted a whole day" {
+  set_time_limit(4m)
+  tab = open_experiment("Detours")
+  for (hours, seasons) in [(23, "111"), (24, "222111")] {
+    run_for_hours(tab, hours)
+    tab.click("Replant")
+    wait(100ms)
+    tab.click("Notebook")
+    expect cells(tab, "Season").join("") == seasons
+    tab.click("Close")
+  }
+
+  tab.click("Notebook")
+  expect ["Soil", "Healthy days", "Marks"].map(heading => cells(tab, heading)[3])
+    == ["The roof", "0.8", "Unfinished"]
+  expect water_in_row(tab, 3) == ["57", "489", "72", "0"]
+}

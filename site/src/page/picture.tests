@@ -1,7 +1,7 @@
 import test_tabs { BrowserTab, css, role, wait }
 import ../controls { Tool }
 import ../pictures {
-  card_titles, drag_between, in_planter, on_canvas, open_without_picture, point_at,
+  card_titles, cells, drag_between, in_planter, on_canvas, open_without_picture, point_at,
 }
 
 with test_tabs
@@ -185,4 +185,21 @@ test "Redo ends a stroke, even with nothing to redo, and what was painted is one
   expect card_titles(tab) == ["Your own mix", "Some gravel", "Lots of gravel"]
   tab.click("Undo")
   expect card_titles(tab)[0] == "All loam" and tab.is_disabled("Undo")
+}
+
+test "Undo stops a can that's held, and what it poured stays and marks the row" {
+  set_time_limit(2m)
+  tab = open_with(:can)
+  tab.type("Experiment", "Can, drip or pot")
+  point_at(tab, in_planter(1, 18, -20))
+  tab.pointer_down()
+  wait(200ms)
+  tab.press("ctrl+z")
+  wait(2s)
+  tab.pointer_up()
+  expect tab.texts(css("#planter-2 .books p")) == ["= 228 of 8,000 mL"]
+  tab.click("1×")
+  wait(1s)
+  tab.click("Notebook")
+  expect cells(tab, "Marks") == ["Unfinished", "Changed Unfinished", "Unfinished"]
 }
