@@ -1,6 +1,7 @@
 // What the page says about the garden, as plain values that are cheap to hand to its views.
 import shading { Vec2 }
 import ./controls { Tool }
+import ./edits { Edits }
 import ./hand { Hand }
 import ./history { History }
 import ./rules/bed { Bed }
@@ -13,7 +14,6 @@ import ./rules/plant { Condition, Spell }
 import ./rules/soil
 import ./rules/units { cell_height, steps_per_day }
 import ./rules/watering { Ration }
-import ./steps { Steps }
 
 // `title`, `method` and `is_reusing` are as the planter is now. The two lists and `has_reused` are
 // all that its plant has lived with, which is nothing until some time has passed. `resumes_at` is
@@ -77,7 +77,7 @@ pub spec fn is_outcome(outcome: [Standing], endings: [Standing?], standings: [St
 pub fn Report.of(
   garden: Garden,
   histories: [History],
-  edits: Steps,
+  edits: Edits,
   endings: [Standing?],
   hand: Hand,
   tool: Tool,

@@ -1,6 +1,7 @@
 // A garden and the picture of it, moving in real time. page/session.stet calls these methods.
 import browser
 import ./controls { Order, Settings, Tool }
+import ./edits { Edits }
 import ./hand { Hand }
 import ./history { History, Trial }
 import ./report { Caption, Report, Standing }
@@ -13,7 +14,6 @@ import ./rules/ledger { Ledger }
 import ./rules/planter { same_design_changes_nothing }
 import ./rules/watering { Ration }
 import ./scene/scene { Scene }
-import ./steps { Steps }
 
 const no_endings: List<Standing?> = [none, none, none]
 
@@ -23,7 +23,7 @@ const no_endings: List<Standing?> = [none, none, none]
 pub type World {
   histories: List<History>,
   garden: Garden,
-  edits: Steps,
+  edits: Edits,
   hand: Hand = Hand.new(),
   scene: Scene = Scene.new(),
   steps_owed: F32 = 0,
@@ -31,7 +31,7 @@ pub type World {
 }
   claim @endings.size == planter_count
   claim every id, planter in @garden.planters { (@endings[id] is none) == planter.plant.is_alive() }
-  // What the notebook, a copy or a step takes for a planter's arrangement is what's in it.
+  // What the notebook, a copy or an edit takes for a planter's arrangement is what's in it.
   claim @histories.size == planter_count
   claim every id, planter in @garden.planters {
     @histories[id].arrangement.design == planter.design
@@ -47,7 +47,7 @@ pub fn World.arranged(experiment: Experiment, arrangements: List<Arrangement>) -
   World {
     histories: List.filled_by(planter_count, id => History.new(set_out[id], arrangements[id])),
     garden: Garden.new(arrangements.map(arrangement => arrangement.design)),
-    edits: Steps.new(arrangements),
+    edits: Edits.new(arrangements),
   }
 }
 
@@ -124,14 +124,14 @@ pub fn World.obey(edit self, order: Order, tool: Tool, is_layering: Bool = false
   // Undo and Redo end any drag, so nothing more is painted, poured or laid until the next press.
   claim if order is :undo | :redo { not @hand.is_pressed and @hand.band is none }
 
-  // These are steps of their own, even if they come in the middle of a stroke.
-  is_own_step = order is :water_by(_, _) | :toggle_reuse(_) | :copy_planter(_, _) | :copy_row(_, _)
-  if is_own_step { @edits.settle(@arrangements()) }
+  // These are edits of their own, even if they come in the middle of a stroke.
+  is_own_edit = order is :water_by(_, _) | :toggle_reuse(_) | :copy_planter(_, _) | :copy_row(_, _)
+  if is_own_edit { @edits.settle(@arrangements()) }
   match order {
     :begin(experiment) => {
       arrangements = experiment.arrangements()
       @plant_out(arrangements.map(arrangement => History.new(arrangement, arrangement)))
-      @edits = Steps.new(arrangements)
+      @edits = Edits.new(arrangements)
     }
     :replant => @plant_out(@histories.map(one => History.new(one.set_out, one.arrangement)))
     :water_by(id, method) => @garden.water_by(id, method, none)
@@ -161,7 +161,7 @@ pub fn World.obey(edit self, order: Order, tool: Tool, is_layering: Bool = false
     (@endings[id] is none) == @garden.planters[id].plant.is_alive()
   }
 
-  if is_own_step or not @hand.is_pressed { @edits.settle(@arrangements()) }
+  if is_own_edit or not @hand.is_pressed { @edits.settle(@arrangements()) }
   proof same_design_changes_nothing(@garden.planters[0], (old @garden).planters[0])
   proof same_design_changes_nothing(@garden.planters[1], (old @garden).planters[1])
   proof same_design_changes_nothing(@garden.planters[2], (old @garden).planters[2])
@@ -181,7 +181,7 @@ spec fn is_copied(now: [History], before: [History], source: Arrangement, to: Pl
   }
 }
 
-// Ends any drag, and then takes a step back or forward if there is one.
+// Ends any drag, and then undoes or redoes an edit if there is one.
 fn World.retrace(edit self, is_back: Bool) {
   claim not @hand.is_pressed and @hand.band is none
   claim every id, history in @histories { history.arrangement == @edits.settled[id] }

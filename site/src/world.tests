@@ -509,7 +509,7 @@ test "Reuse outlasts Replant and other changes, and is off in every experiment a
 
 test "Reuse is copied and undone with the rest of an arrangement, and leaves the soils' title" {
   var world = World.new(:three_soils)
-  steps: List<(Order, List<Bool>)> = [
+  orders: List<(Order, List<Bool>)> = [
     (:toggle_reuse(2), [false, false, true]),
     (:copy_planter(2, 0), [true, false, true]),
     (:copy_planter(1, 2), [true, false, false]),
@@ -519,7 +519,7 @@ test "Reuse is copied and undone with the rest of an arrangement, and leaves the
     (:redo, [false, false, true]),
   ]
 
-  for (order, expected) in steps {
+  for (order, expected) in orders {
     world.obey(order, :can)
     expect switches(world) == expected
   }

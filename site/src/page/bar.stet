@@ -32,7 +32,7 @@ pub view Bar() {
       </button>
     </div>
     <Tools/>
-    <Edits/>
+    <LayerAndUndo/>
     <Views/>
     <div class="group time">
       <span id="clock">{clock.describe(session.latest?.time else clock.morning)}</span>
@@ -62,7 +62,7 @@ view Tools() {
   </div>
 }
 
-view Edits() {
+view LayerAndUndo() {
   <div class="group edits">
     <label data-tip="Lay soil in level layers, from wall to wall">
       <input

@@ -174,7 +174,7 @@ test "Undo ends a layer's drag, even in a new experiment with nothing to undo" {
   expect card_titles(tab)[0] == "All loam"
 }
 
-test "Redo ends a stroke, even with nothing to redo, and what was painted is one step" {
+test "Redo ends a stroke, even with nothing to redo, and what was painted is one edit" {
   set_time_limit(2m)
   tab = open_with(:sand)
   tab.type("Experiment", "Gravel for drainage?")

@@ -105,7 +105,7 @@ fn color_at(cells: [Sample], at: Vec2, corner: Vec2, lens: F32, light: Light) ->
   light.shade(color, at).mix(through_lens(color, here.comfort), lens).opaque()
 }
 
-// Contour lines mark equal steps of comfort, and a trace of the soil's grain shows through.
+// Contour lines mark equal intervals of comfort, and a trace of the soil's grain shows through.
 fn through_lens(soil: Rgb, comfort: F32) -> Rgb {
   (dry, right, airless) = (rgb(0.87, 0.47, 0.15), rgb(0.09, 0.45, 0.15), rgb(0.04, 0.12, 0.55))
   color = right.mix(dry, smoothstep(-0.1, -0.85, comfort)).mix(airless, smoothstep(0, 0.7, comfort))
@@ -153,9 +153,9 @@ fn blend(cells: [Sample], point: Vec2) -> Sample {
 
   // A puddle is smooth from column to column, but it doesn't climb the side of a hole.
   (left, right) = (near[0].puddle_y, near[1].puddle_y)
-  is_step = (left - right).abs() > 0.8
+  is_ledge = (left - right).abs() > 0.8
   Sample {
     ..best,
-    puddle_y: if is_step { max(left, right) } else { shading.mix(left, right, t.x) },
+    puddle_y: if is_ledge { max(left, right) } else { shading.mix(left, right, t.x) },
   }
 }
