@@ -3,7 +3,7 @@ import shading { vec2 }
 import test_tabs { css, open_blank_tab, role, wait }
 import ./controls { Tool }
 import ./pictures {
-  card_titles, color_at, color_near, colors_along, drag_between, figures, in_planter, look,
+  card_titles, color_at, color_near, colors_along, drag_between, figures, in_planter, redraw,
   mean_color, on_canvas, open_garden, open_phone, open_without_picture, point_at, reuse_switches,
 }
 
@@ -12,7 +12,7 @@ with test_tabs
 test "each layer of soil is drawn where it lies, in its own color" {
   set_time_limit(8m)
   tab = open_garden()
-  look(tab)
+  redraw(tab)
   loam = color_near(tab, in_planter(1, 32, 8))
   clay = color_near(tab, in_planter(1, 32, 15))
   sand = color_near(tab, in_planter(1, 32, 22))
@@ -26,10 +26,10 @@ test "each layer of soil is drawn where it lies, in its own color" {
 test "a dark front spreads from the dripper, and leaves the far soil pale" {
   set_time_limit(8m)
   tab = open_garden()
-  look(tab)
+  redraw(tab)
   before = color_near(tab, in_planter(1, 8, 8))
   wait(10s)
-  look(tab)
+  redraw(tab)
   expect color_near(tab, in_planter(1, 8, 8)).brightness() < before.brightness() - 40
   expect color_near(tab, in_planter(1, 33, 8)).brightness() > before.brightness() - 20
 }
@@ -38,11 +38,11 @@ test "the sky is blue by day and dark at night, when lamps light the soil" {
   set_time_limit(8m)
   tab = open_garden()
   wait(3s)
-  look(tab)
+  redraw(tab)
   day = color_near(tab, vec2(185, -25))
   expect day.b > 200 and day.b > day.r
   wait(14s)
-  look(tab)
+  redraw(tab)
   expect color_near(tab, vec2(185, -25)).brightness() < 70
   expect color_near(tab, in_planter(1, 32, 22)).brightness() > 130
 
@@ -54,7 +54,7 @@ test "the sky is blue by day and dark at night, when lamps light the soil" {
 test "each planter has green leaves above it, and pale roots in its wet soil" {
   set_time_limit(8m)
   tab = open_garden()
-  look(tab)
+  redraw(tab)
   for id in 0..3 {
     leaves = colors_along(tab, in_planter(id, 21, -7), in_planter(id, 29, -9), 5)
     expect leaves.any(color => color.g > color.r + 40 and color.g > color.b + 50)
@@ -67,11 +67,11 @@ test "each planter has green leaves above it, and pale roots in its wet soil" {
 test "the barrel's level falls as the pot is filled, and the bowls start out empty" {
   set_time_limit(8m)
   tab = open_garden()
-  look(tab)
+  redraw(tab)
   (near_brim, in_pot) = (vec2(23, 13.2), in_planter(2, 12, 14))
   expect color_at(tab, near_brim).is_water() and not color_at(tab, in_pot).is_water()
   wait(3s)
-  look(tab)
+  redraw(tab)
   expect not color_at(tab, near_brim).is_water() and color_at(tab, vec2(23, 16)).is_water()
   expect color_at(tab, in_pot).is_water()
   expect not color_at(tab, in_planter(0, 18, 47)).is_water()
@@ -85,11 +85,11 @@ test "cans pour in the morning and are then put away, while the drip line stays"
   set_time_limit(8m)
   tab = open_garden()
   wait(1s)
-  look(tab)
+  redraw(tab)
   can_body = in_planter(2, 24, -6.5)
   expect color_at(tab, can_body).is_red() and color_at(tab, in_planter(2, 12, 9)).b > 200
   wait(3s)
-  look(tab)
+  redraw(tab)
   expect not color_at(tab, can_body).is_red()
   expect color_at(tab, in_planter(1, -2.2, 2)).brightness() < 70
   expect color_at(tab, in_planter(0, -2.2, 2)).brightness() > 100
@@ -104,7 +104,7 @@ test "a can is drawn while it makes up a ration, and goes as soon as its planter
   tab.type("Watering for planter 2", "Can")
   wait(500ms)
   tab.click("Pause")
-  look(tab)
+  redraw(tab)
   (can_body, box) = (in_planter(1, 30, -11), tab.bounding_box(css("canvas")))
   expect color_at(tab, can_body).is_red()
 
@@ -112,7 +112,7 @@ test "a can is drawn while it makes up a ration, and goes as soon as its planter
   tab.click(role(:button, "Drip"))
   point_at(tab, in_planter(1, 5, 10))
   tab.pointer_down()
-  look(tab)
+  redraw(tab)
   expect tab.has_text(css("#planter-2"), "Watered ahead") and not color_at(tab, can_body).is_red()
   expect tab.bounding_box(css("canvas")) == box
 }
@@ -132,7 +132,7 @@ test "gravel that's painted with the pointer appears under it, and outlasts repl
   wait(100ms)
   expect tab.texts(css("#hint")) == ["Gravel: bone dry"]
   tab.click("Replant")
-  look(tab)
+  redraw(tab)
   painted = mean_color(tab, in_planter(2, 23, 22), in_planter(2, 32, 22))
   untouched = color_near(tab, in_planter(2, 8, 22))
   expect painted.r - painted.b < 25 and untouched.r - untouched.b > 50
@@ -145,7 +145,7 @@ test "a can that's held over a planter is drawn there, and darkens the soil belo
   point_at(tab, in_planter(1, 31, -20))
   tab.pointer_down()
   wait(1s)
-  look(tab)
+  redraw(tab)
   expect color_at(tab, in_planter(1, 43, -24)).is_red()
   expect color_near(tab, in_planter(1, 32, 6)).brightness() < 90
   expect figures(tab, "#planter-2 dd").sum() > 450
@@ -157,21 +157,21 @@ test "the root's view shows dry, moist and airless soil in the legend's colors" 
   wait(4s)
   tab.click("Root's view")
   wait(500ms)
-  look(tab)
+  redraw(tab)
   (dry, moist) = (color_at(tab, in_planter(2, 30, 22)), color_at(tab, in_planter(1, 12, 7)))
   airless = color_at(tab, in_planter(0, 10, 14))
   expect dry.r > dry.g + 30 and moist.g > moist.r + 40 and airless.is_water()
   expect tab.texts(css(".legend span")) == ["too dry", "just right", "no air"]
 }
 
-test "a close look puts one planter in the middle, and the pointer still finds its soil" {
+test "a close-up puts one planter in the middle, and the pointer still finds its soil" {
   set_time_limit(8m)
   tab = open_garden()
   tab.click("Look closely at planter 2")
   wait(2s)
   box = tab.bounding_box(css("canvas"))
   (x, y) = (box.width / 2.0, box.height * 0.68)
-  look(tab)
+  redraw(tab)
   sand = tab.color_at(css("canvas"), x, y)
   expect sand.r > 215 and sand.g > 195 and sand.b < 185
   tab.point_at(css("canvas"), x, y)
@@ -184,7 +184,7 @@ test "the brush is outlined where the pointer is" {
   tab = open_garden()
   tab.click("Sand")
   point_at(tab, in_planter(2, 26, 20))
-  look(tab)
+  redraw(tab)
   edge = colors_along(tab, in_planter(2, 28.2, 20), in_planter(2, 28.4, 20), 3)
   expect edge.any(color => color.b > 170) and color_at(tab, in_planter(2, 26, 20)).b < 150
 }
@@ -194,7 +194,7 @@ test "a layer's band is outlined while it's dragged, over soil that hasn't chang
   tab = open_garden()
   for control in ["Sand", "Layer"] { tab.click(control) }
   drag_between(tab, 2, 18, 22)
-  look(tab)
+  redraw(tab)
   for y in [F32(22), 26] {
     edge = colors_along(tab, in_planter(2, 26, y - 0.1), in_planter(2, 26, y + 0.1), 3)
     expect edge.any(color => color.b > 170)
@@ -202,7 +202,7 @@ test "a layer's band is outlined while it's dragged, over soil that hasn't chang
 
   expect color_near(tab, in_planter(2, 33, 24)).brightness() < 160
   tab.pointer_up()
-  look(tab)
+  redraw(tab)
   expect color_near(tab, in_planter(2, 33, 24)).brightness() > 185
 }
 
@@ -213,7 +213,7 @@ test "a watered plant bears red fruit, while one that's left dry hangs brown" {
   tab.type("Watering for planter 3", "By hand")
   tab.click("12×")
   wait(29s)
-  look(tab)
+  redraw(tab)
   expect tab.texts(css(".condition")) == ["Dead", "Thriving", "Dead"]
   truss = colors_along(tab, in_planter(1, 12, -5), in_planter(1, 16, -6), 4)
   expect truss.any(color => color.is_red())
@@ -251,7 +251,7 @@ test "a hole that's dug under a full pot is dry, and one that's watered holds a 
   tab.pointer_down()
   wait(1s)
   tab.pointer_up()
-  look(tab)
+  redraw(tab)
   expect color_at(tab, in_planter(1, 30, 10)).is_water()
   expect color_at(tab, in_planter(2, 12, 15)).is_water()
   expect not color_at(tab, in_planter(2, 12, 22)).is_water()
@@ -274,7 +274,7 @@ test "a hollow under a pot looks empty while it's all but dry, and then fills fr
   for (view_name, focus) in [("Look closely at planter 3", some(2)), ("All", none)] {
     tab.click(view_name)
     wait(2s)
-    look(tab)
+    redraw(tab)
     expect color_at(tab, in_planter(2, 12, 16), focus: focus).is_water()
     for y in [F32(20), 23, 27] {
       expect not [F32(9), 12, 14].any(
@@ -292,7 +292,7 @@ test "a hollow under a pot looks empty while it's all but dry, and then fills fr
   tab.click("1×")
   wait(200ms)
   tab.click("Pause")
-  look(tab)
+  redraw(tab)
   expect color_at(tab, in_planter(2, 8.5, 27.3)).is_water()
   expect not color_at(tab, in_planter(2, 8.5, 19)).is_water()
 }
@@ -304,7 +304,7 @@ test "water that drains collects in the bowl below its own planter" {
   point_at(tab, in_planter(2, 18, -10))
   tab.pointer_down()
   wait(5s)
-  look(tab)
+  redraw(tab)
   expect color_at(tab, in_planter(2, 18, 46.8)).is_water()
   expect not color_at(tab, in_planter(1, 18, 46.8)).is_water()
 }
@@ -320,11 +320,11 @@ test "with Reuse on, the bowl empties and the barrel rises in the morning" {
   wait(15s)
   tab.pointer_up()
   wait(8s)
-  look(tab)
+  redraw(tab)
   (in_bowl, in_barrel) = (in_planter(2, 18, 46.8), vec2(23, 17))
   expect color_at(tab, in_bowl).is_water() and not color_at(tab, in_barrel).is_water()
   wait(2s)
-  look(tab)
+  redraw(tab)
   expect not color_at(tab, in_bowl).is_water() and color_at(tab, in_barrel).is_water()
 }
 
@@ -334,11 +334,11 @@ test "the season goes on when the GPU is lost, and is drawn again when it's back
   wait(1s)
   tab.lose_gpu(missing_for: 1s)
   wait(3s)
-  look(tab)
+  redraw(tab)
   expect tab.is_visible("Day 1, 11:00") and color_at(tab, vec2(23, 30)).is_water()
 }
 
-test "the page fits a phone, and starts there with a close look at one planter" {
+test "the page fits a phone, and starts there with a close-up of one planter" {
   set_time_limit(8m)
   tab = open_blank_tab()
   tab.resize(390, 800)

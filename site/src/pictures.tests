@@ -38,7 +38,7 @@ pub fn cells(tab: BrowserTab, heading: Str) -> List<Text> {
   tab.texts(css("dialog tbody td:nth-child({k + 1})"))
 }
 
-// Drawing is slow without a real GPU, so it's turned on only for a look.
+// Drawing is slow without a real GPU, so it's turned on only by `redraw`.
 pub fn open_garden() -> BrowserTab {
   tab = open_blank_tab()
   tab.add_gpu()
@@ -50,7 +50,7 @@ pub fn open_garden() -> BrowserTab {
 }
 
 // Brings the picture up to date.
-pub fn look(tab: BrowserTab) {
+pub fn redraw(tab: BrowserTab) {
   tab.set_gpu_drawing(true)
   wait(100ms)
   tab.set_gpu_drawing(false)
@@ -59,7 +59,7 @@ pub fn look(tab: BrowserTab) {
 // A place on the stage, from a place in one of the planters.
 pub fn in_planter(id: Int, x: F32, y: F32) -> Vec2 { stage.corner_of(id) + vec2(x, y) }
 
-// Where a place on the stage is on the canvas, in the whole view or in a close look at `focus`.
+// Where a place on the stage is on the canvas, in the whole view or in a close-up of `focus`.
 pub fn on_canvas(tab: BrowserTab, at: Vec2, focus: PlanterId? = none) -> (F64, F64) {
   box = tab.bounding_box(css("canvas"))
   camera = stage.Framing.of(focus).camera(F32(box.width / box.height))

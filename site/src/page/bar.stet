@@ -97,14 +97,14 @@ view LayerAndUndo() {
 view Views() {
   <div class="group views">
     <div class="segmented" role="group" aria-label="View">
-      <button aria-pressed={session.settings.focus is none} on.click={session.look_at(none)}>
+      <button aria-pressed={session.settings.focus is none} on.click={session.focus_on(none)}>
         "All"
       </button>
       for id in 0..planter_count {
         <button
           aria-label="Look closely at planter {id + 1}"
           aria-pressed={session.settings.focus == id}
-          on.click={session.look_at(id)}
+          on.click={session.focus_on(id)}
         >
           "{id + 1}"
         </button>

@@ -120,7 +120,7 @@ pub fn pick_up(tool: Tool) { @settings.tool = tool }
 
 pub fn toggle_layering() { @settings.is_layering = not @settings.is_layering }
 
-pub fn look_at(focus: PlanterId?) { @settings.focus = focus }
+pub fn focus_on(focus: PlanterId?) { @settings.focus = focus }
 
 pub fn toggle_lens() { @settings.has_lens = not @settings.has_lens }
 

@@ -26,7 +26,7 @@ pub fn planter_at(at: Vec2) -> (PlanterId, Vec2)? {
 pub data Framing { center_x: F32, width: F32, top_y: F32, bottom_y: F32 }
 pub Framing is vector
 
-// The whole stage, or a close look at one planter.
+// The whole stage, or a close-up of one planter.
 pub fn Framing.of(focus: PlanterId?) -> Framing {
   id = focus else return Framing { center_x: width / 2, width, top_y: -41, bottom_y: 51 }
   Framing { center_x: corner_of(id).x + planter_size.x / 2, width: 43, top_y: -13, bottom_y: 39 }
