@@ -1,7 +1,7 @@
 // The gardener's hand, which does to the garden whatever its tool is for.
 import shading { Vec2, clamp, vec2 }
 import ./controls { Settings, Tool }
-import ./rules/design { Depth, Layer, depth_at, ground_row }
+import ./rules/design { Depth, Layer, depth_at, ground_line }
 import ./rules/garden { Garden, PlanterId, is_rearranged_from, planter_count }
 import ./rules/planter { is_painted_with }
 import ./rules/soil { Material }
@@ -26,7 +26,7 @@ pub fn Band.describe(self) -> Text {
 
 // The top left corner of the band on the stage, and the bottom right.
 pub fn Band.corners(self) -> (Vec2, Vec2) {
-  (layer, ground) = (@layer(), stage.corner_of(@planter) + vec2(0, ground_row))
+  (layer, ground) = (@layer(), stage.corner_of(@planter) + vec2(0, ground_line))
   (ground + vec2(0, F32(layer.top)), ground + vec2(stage.planter_size.x, F32(layer.bottom)))
 }
 

@@ -2,7 +2,7 @@
 import shading { vec2 }
 import ./controls { Order, Settings, Tool }
 import ./report { Standing }
-import ./rules/design { Depth, Design, ground_row }
+import ./rules/design { Depth, Design, ground_line }
 import ./rules/garden { PlanterId }
 import ./rules/units { steps_per_day, steps_per_hour }
 import ./rules/watering { Ration }
@@ -12,7 +12,7 @@ import ./world { World }
 pub fn lay(edit world: World, id: PlanterId, tool: Tool, from: Depth, to: Depth) {
   orders = [
     Order.leave,
-    :nudge(vec2(0, F32(ground_row + from) - 8.5), id),
+    :nudge(vec2(0, F32(ground_line + from) - 8.5), id),
     :press_here,
     :nudge(vec2(0, F32(to - from)), id),
     :release,

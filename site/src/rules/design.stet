@@ -4,8 +4,8 @@ import ./grid { Column, Place, cell_count, columns, place_of, rows }
 import ./pot
 import ./soil { Material }
 
-// The ground starts this far below the rim, which leaves room for a puddle.
-pub const ground_row = 4
+// The usual ground line is this many rows below the rim, which leaves room for a puddle.
+pub const ground_line = 4
 
 // Soil can be heaped up to this row.
 const highest_row = 2
@@ -24,7 +24,7 @@ pub table Method | label: Str {
 pub type Outlet = Int where 1 <= it < columns
 
 // In whole centimeters below the usual ground line, down to the floor.
-pub const floor_depth = rows - ground_row
+pub const floor_depth = rows - ground_line
 pub type Depth = Int where 0 <= it <= floor_depth
 
 pub data Layer { material: Material, top: Depth, bottom: Depth } where top <= bottom
@@ -43,7 +43,7 @@ pub type Design {
 // `soil_at` is given each cell's center, measured from the left wall and down from the ground.
 pub fn Design.new(method: Method, outlet_x: Int, soil_at: fn(Vec2) -> Material) -> Design {
   soils = List.filled_by(cell_count, place => {
-    point = grid.center_of(place) - shading.vec2(0, ground_row)
+    point = grid.center_of(place) - shading.vec2(0, ground_line)
     if point.y < 0 { Material.air } else { soil_at(point) }
   })
 
@@ -110,21 +110,21 @@ pub fn Design.paint(edit self, center: Vec2, radius: F32, material: Material) {
 }
 
 // The depth that's nearest to `y`, which is measured from the rim.
-pub fn depth_at(y: F32) -> Depth { (y - ground_row).round().to_int_clamped(0, floor_depth) }
+pub fn depth_at(y: F32) -> Depth { (y - ground_line).round().to_int_clamped(0, floor_depth) }
 
 // Lays a level layer from wall to wall. A hollow beneath it fills with it.
 pub fn Design.lay(edit self, layer: Layer) {
   claim identical(self, Design { ..old self, soils: @soils })
   claim every place, before in old @soils {
-    spec depth = place / columns - ground_row
+    spec depth = place / columns - ground_line
     spec is_laid =
       layer.top < layer.bottom and layer.top <= depth and (depth < layer.bottom or before == :air)
     @soils[place] == if is_laid { layer.material } else { before }
   }
 
   if layer.top == layer.bottom { return }
-  for place in place_of(0, ground_row + layer.top)..cell_count {
-    is_within = grid.row_of(place) < ground_row + layer.bottom
+  for place in place_of(0, ground_line + layer.top)..cell_count {
+    is_within = grid.row_of(place) < ground_line + layer.bottom
     if is_within or @soils[place] == :air { @soils[place] = layer.material }
   }
 }

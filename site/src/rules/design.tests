@@ -9,7 +9,7 @@ fn at(design: Design, column: Column, row: grid.Row) -> Material {
 test "a pot's wall has no gaps, and it stays clear of the glass and the stem" {
   for x in -5..45 {
     design = loam(:pot, x)
-    for row in ground_row..rows - 1 {
+    for row in ground_line..rows - 1 {
       expect [0, stem_x - 1, stem_x, columns - 1].all(column => at(design, column, row) == :loam)
       for column in 1..columns - 1 {
         if at(design, column, row) != :air { continue }
@@ -55,9 +55,9 @@ test "a layer fills the hollow beneath it, and leaves it open above" {
   design.lay(Layer { material: :clay, top: 4, bottom: 8 })
   for depth in 0..floor_depth {
     in_hollow: Material = if depth < 4 { :air } else if depth < 20 { :clay } else { :loam }
-    expect at(design, 10, ground_row + depth) == in_hollow
+    expect at(design, 10, ground_line + depth) == in_hollow
     for wall in [0, columns - 1] {
-      expect at(design, wall, ground_row + depth) == if 4 <= depth < 8 { :clay } else { :loam }
+      expect at(design, wall, ground_line + depth) == if 4 <= depth < 8 { :clay } else { :loam }
     }
   }
 }

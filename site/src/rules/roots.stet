@@ -1,11 +1,11 @@
 // A plant's roots, which branch and feel their way toward soil that suits them.
 import shading { Vec2, direction, vec2 }
-import ./design { ground_row, stem_x }
+import ./design { ground_line, stem_x }
 import ./grid { Place }
 
 const segment_length: F32 = 0.7
 const straight_down: F32 = 1.5708
-pub const crown: Vec2 = vec2(stem_x, ground_row)
+pub const crown: Vec2 = vec2(stem_x, ground_line)
 
 // `carries` counts the segments that this one feeds, itself included, and sets how thick it looks.
 pub data Segment { from: Vec2, to: Vec2, place: Place, parent: Int?, carries: Int = 1 }

@@ -14,16 +14,16 @@ import ./stage { planter_size }
 
 const stones_per_centimeter: F32 = 0.72
 
-// What the shader knows of a cell. `soil` goes on behind a pot, where `weight` is nearly 0 so that
-// the pot's water doesn't tint the soil beside it. `comfort` is -1.0 where it's too dry for a root,
-// and 1.0 where there's no air. `puddle_y` is for the hollow that it's in or under.
-data Sample { soil: Material, wetness: F32, comfort: F32, weight: F32, puddle_y: F32 }
+// What the shader knows of a cell. `soil` goes on behind a pot, where `tinting` is nearly 0 so
+// that the pot's water doesn't tint the soil beside it. `comfort` is -1.0 where it's too dry for a
+// root, and 1.0 where there's no air. `puddle_y` is for the hollow that it's in or under.
+data Sample { soil: Material, wetness: F32, comfort: F32, tinting: F32, puddle_y: F32 }
 
 fn samples(planter: Planter) -> List<Sample> {
   puddles = List.filled_by(columns, column => puddles_in(planter.bed, column))
   List.filled_by(cell_count, place => {
     (cell, soil) = (planter.bed.cells[place], planter.design.soils[place])
-    weight: F32 = if cell.material == soil { 1 } else { 0.001 }
+    tinting: F32 = if cell.material == soil { 1 } else { 0.001 }
     comfort = plant.sogginess(cell) + plant.ease_of_drinking(cell).sqrt() - 1
 
     // A pot's water is no puddle.
@@ -32,7 +32,7 @@ fn samples(planter: Planter) -> List<Sample> {
       soil,
       wetness: cell.wetness(),
       comfort,
-      weight,
+      tinting,
       puddle_y: if cell.material != soil { rows } else { top },
     }
   })
@@ -136,18 +136,19 @@ fn blend(cells: [Sample], point: Vec2) -> Sample {
     sample_at(cells, first + vec2(1, 1)),
   ]
 
-  var best = Sample { ..near[0], weight: 0 }
+  var best = near[0], best_share: F32 = 0
   for candidate in near {
     var share: F32 = 0, sum = Vec2.zero(), total: F32 = 0.000001
     for k in 0..4 {
       if near[k].soil != candidate.soil { continue }
       share += weights[k]
-      sum += vec2(near[k].wetness, near[k].comfort) * (weights[k] * near[k].weight)
-      total += weights[k] * near[k].weight
+      sum += vec2(near[k].wetness, near[k].comfort) * (weights[k] * near[k].tinting)
+      total += weights[k] * near[k].tinting
     }
 
-    if share > best.weight {
-      best = Sample { ..candidate, wetness: sum.x / total, comfort: sum.y / total, weight: share }
+    if share > best_share {
+      best = Sample { ..candidate, wetness: sum.x / total, comfort: sum.y / total }
+      best_share = share
     }
   }
 
