@@ -4,6 +4,7 @@ import widgets/tooltips
 import ./page/bar { Bar }
 import ./page/cards { Cards }
 import ./page/help { Help }
+import ./page/keyboard
 import ./page/notebook { Notebook }
 import ./page/picture { Picture }
 import ./page/saving
@@ -20,7 +21,7 @@ claim never uses Bed.lose except [Bed.drain, Bed.refill, surface.evaporate, plan
 claim never uses Bed.empty_bowl except [Garden.step]
 
 view Page() {
-  <main class="light" on.keydown={help.hear(event)} on.pointerdown={help.end_typing()}>
+  <main class="light" on.keydown={keyboard.hear(event)} on.pointerdown={keyboard.end_typing()}>
     <saving.Failure/>
     <Bar/>
     <Picture/>

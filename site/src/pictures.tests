@@ -118,6 +118,9 @@ pub fn reuse_switches(tab: BrowserTab) -> List<Bool> {
   [1, 2, 3].map(planter => tab.is_checked("Reuse for planter {planter}"))
 }
 
+// The label of each tool that's shown as being in hand.
+pub fn tool_shown(tab: BrowserTab) -> List<Text> { tab.texts(css(".tools [aria-pressed=true]")) }
+
 pub fn point_at(tab: BrowserTab, at: Vec2) {
   (x, y) = on_canvas(tab, at)
   tab.point_at(css("canvas"), x, y)
