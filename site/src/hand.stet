@@ -5,8 +5,8 @@ import ./rules/design { Depth, Layer, depth_at, ground_line }
 import ./rules/garden { Garden, PlanterId, is_rearranged_from, planter_count }
 import ./rules/planter { is_painted_with }
 import ./rules/soil { Material }
+import ./rules/spray { Spray, rose_reach }
 import ./rules/units { milliliter }
-import ./rules/watering { Spray, rose_reach }
 import ./scene/stage
 
 pub const brush_radius: F32 = 2.3

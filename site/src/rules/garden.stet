@@ -6,9 +6,10 @@ import ./design { Design, Method, has_same_places }
 import ./plant { Plant, steps_per_turn }
 import ./planter { Planter, is_only_rearranged, is_painted_with, reused_at }
 import ./soil { Material }
+import ./spray { Spray }
 import ./surface
 import ./units { liter }
-import ./watering { Ration, Spray }
+import ./watering { Ration }
 
 pub const planter_count = 3
 pub type PlanterId = Int where 0 <= it < planter_count
@@ -214,7 +215,7 @@ fn Garden.water_by_timetable(edit self, id: PlanterId, ration: Ration) -> Size {
 
   if not @is_watering(id) { return 0 }
   in_barrel = @barrel
-  @water(id, watering.spray(@planters[id].design, @time), @planters[id].due(ration, @time))
+  @water(id, Spray.of(@planters[id].design, @time), @planters[id].due(ration, @time))
   in_barrel - @barrel
 }
 
@@ -227,7 +228,7 @@ fn emptied_alone(take planter: Planter, time: Int) -> Planter {
 fn watered_alone(take planter: Planter, ration: Ration, time: Int) -> Planter {
   (method, left) = (planter.design.method, share - planter.bed.received)
   if watering.is_due(method, planter.tally.used, time) and planter.wants_water() and left > 0 {
-    _ = planter.water(watering.spray(planter.design, time), min(planter.due(ration, time), left))
+    _ = planter.water(Spray.of(planter.design, time), min(planter.due(ration, time), left))
   }
 
   planter

@@ -8,9 +8,10 @@ import ./plant { Plant, steps_per_turn }
 import ./pot
 import ./roots
 import ./soil { Material }
+import ./spray { Spray }
 import ./surface
 import ./units { milliliter, steps_per_day }
-import ./watering { Ration, Spray, Tally }
+import ./watering { Ration, Tally }
 
 // Wet, bare soil loses four millimeters a day, which is this much from each column.
 const daily_evaporation: F32 = 4 * milliliter

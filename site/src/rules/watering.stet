@@ -1,9 +1,7 @@
-// When and where each method waters. All three are given the same ration, and differ only in how
+// When each method waters. All three are given the same ration, and differ only in how
 // they deliver it.
-import math
 import ./clock
-import ./design { Design, Method, stem_x }
-import ./grid { Column }
+import ./design { Method }
 import ./units { milliliter, steps_per_day, steps_per_hour }
 
 // In milliliters a day.
@@ -19,6 +17,8 @@ table Timetable       | period: Int     | duration: Int {
   every_morning       | steps_per_day   | 2 * steps_per_hour
   day_and_night       | steps_per_day   | steps_per_day
 }
+
+pub const can_duration = Timetable.every_third_morning.duration
 
 table timetable(method: Method) -> Timetable? {
   :can  => :every_third_morning
@@ -256,30 +256,4 @@ spec fn is_within(water: Int, tally: Tally, ration: Ration) -> Bool {
 proof fn a_new_method_adds_nothing(water: Int, tally: Tally, ration: Ration) {
   require is_within(water, tally, ration)
   claim is_within(water, tally.for_new_method(), ration)
-}
-
-// The columns that the water falls on, from the first to the last.
-pub data Spray { first: Column, last: Column } where first <= last
-
-pub fn Spray.around(x: Int, reach: u8) -> Spray {
-  require reach > 0
-
-  middle = x.clamp(1, grid.columns - 1)
-  Spray { first: max(middle - reach, 0), last: min(middle + reach, grid.columns) - 1 }
-}
-
-// A can has a rose, which spreads its water.
-pub const rose_reach = 4
-
-// The can swings from side to side over the plant, twice in each whole watering, and does the same
-// while it's making up for lost time.
-pub fn can_x(time: Int) -> F32 {
-  duration = Timetable.every_third_morning.duration
-  progress = F32((time - clock.morning).floor_mod(duration)) / F32(duration)
-  stem_x + (progress * 4 * F32(math.pi)).sin() * 10
-}
-
-pub fn spray(design: Design, time: Int) -> Spray {
-  if design.method != :can { return Spray.around(design.outlet_x(), 1) }
-  Spray.around(can_x(time).round().to_int_clamped(), rose_reach)
 }

@@ -2,7 +2,7 @@
 import graphics { RenderPass }
 import shading { Rgba, Vec2, direction, fract, random, rgb, smoothstep, transparent, vec2 }
 import ../rules/bed { Bed }
-import ../rules/watering
+import ../rules/spray { rose_reach }
 import ./drops
 import ./light { Light }
 import ./outlines
@@ -45,7 +45,7 @@ pub fn Can.stream(self, bed: Bed, corner: Vec2, seconds: F32) -> List<Shape> {
   strength = smoothstep(0.6, 0.9, @tilt) * @presence
   if strength == 0 { return [] }
 
-  reach: F32 = if @has_rose { watering.rose_reach } else { 0.25 }
+  reach: F32 = if @has_rose { rose_reach } else { 0.25 }
   List.filled_by(70, k => {
     across = F32(k % 10) / 4.5 - 1
     landing_x = @spout.x + across * reach

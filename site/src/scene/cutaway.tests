@@ -1,8 +1,8 @@
 import ../rules/clock
 import ../rules/design { Design }
 import ../rules/grid { Column, Row, place_of }
+import ../rules/spray { Spray }
 import ../rules/units { cell_volume, milliliter }
-import ../rules/watering { Spray }
 
 // How full a cell would be, if all the water in the open cells above and below it had settled.
 fn settled(planter: Planter, column: Int, row: Int) -> F32 {

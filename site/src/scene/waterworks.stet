@@ -2,7 +2,7 @@
 import graphics { RenderPass }
 import shading { Vec2, exp, mix, saturate, vec2 }
 import ../rules/garden { Garden, PlanterId, share }
-import ../rules/watering
+import ../rules/spray
 import ./bench
 import ./can { Can }
 import ./dripper
@@ -53,7 +53,7 @@ fn Waterworks.move_can(edit self, garden: Garden, easing: F32) {
   design = garden.planters[@id].design
   is_pouring = design.method != :drip and garden.is_watering(@id)
   if is_pouring {
-    x = if design.method == :pot { F32(design.pot_x) } else { watering.can_x(garden.time) }
+    x = if design.method == :pot { F32(design.pot_x) } else { spray.can_x(garden.time) }
     @can.spout = stage.corner_of(@id) + vec2(x, if design.method == :pot { -2.5 } else { -7 })
     @can.has_rose = design.method == :can
   }
