@@ -30,7 +30,7 @@ pub type Garden {
   // No diary is ahead of the clock, and a living plant's is less than a turn behind it.
   claim every id in 0..planter_count { keeps_time(@planters[id].plant, @time - clock.morning) }
   // Nobody starts a season or a round ahead or behind.
-  claim every id in 0..planter_count { watering.keeps_to_round(@planters[id].tally, @time) }
+  claim every id in 0..planter_count { @planters[id].tally.keeps_to_round(@time) }
 
 spec fn keeps_time(plant: Plant, elapsed: Int) -> Bool {
   0 <= elapsed
@@ -109,7 +109,7 @@ pub fn Garden.water(edit self, id: PlanterId, spray: Spray, amount: Size) {
 // Whether the timetable has water going into this planter now.
 pub fn Garden.is_watering(self, id: PlanterId) -> Bool {
   planter = @planters[id]
-  watering.is_due(planter.design.method, planter.tally.used, @time)
+  planter.tally.is_due(planter.design.method, @time)
     and planter.wants_water()
     and @share_left(id) > 0
 }
@@ -118,19 +118,19 @@ pub fn Garden.is_watering(self, id: PlanterId) -> Bool {
 pub fn Garden.resumes_at(self, id: PlanterId) -> Int? {
   spec own = @planters[id]
   claim if @share_left(id) > 0 {
-    result is none or result == watering.resumes_at(own.design.method, own.tally.used, @time)
+    result is none or result == own.tally.resumes_at(own.design.method, @time)
   }
 
   // A share that has run out has to wait for its bowl as well.
   claim if @share_left(id) == 0 and result is some(time) {
     reused_at(own, clock.next_morning(@time)) > 0
-      and watering.resumes_at(own.design.method, own.tally.used, @time) is some(due)
+      and own.tally.resumes_at(own.design.method, @time) is some(due)
       and time == max(due, clock.next_morning(@time))
   }
 
   planter = @planters[id]
   if not planter.plant.is_alive() { return none }
-  due_at = try watering.resumes_at(planter.design.method, planter.tally.used, @time)
+  due_at = try planter.tally.resumes_at(planter.design.method, @time)
   if @share_left(id) > 0 { return due_at }
   if not planter.design.is_reusing or planter.bed.drained == 0 { return none }
   max(due_at, clock.next_morning(@time))
@@ -227,7 +227,7 @@ fn emptied_alone(take planter: Planter, time: Int) -> Planter {
 
 fn watered_alone(take planter: Planter, ration: Ration, time: Int) -> Planter {
   (method, left) = (planter.design.method, share - planter.bed.received)
-  if watering.is_due(method, planter.tally.used, time) and planter.wants_water() and left > 0 {
+  if planter.tally.is_due(method, time) and planter.wants_water() and left > 0 {
     _ = planter.water(Spray.of(planter.design, time), min(planter.due(ration, time), left))
   }
 

@@ -87,7 +87,7 @@ pub spec fn reused_at(planter: Planter, time: Int) -> Int {
 }
 
 pub fn Planter.due(self, ration: Ration, time: Int) -> Size {
-  watering.due(@design.method, ration, @tally.used, time)
+  @tally.due(@design.method, ration, time)
 }
 
 // The gardener doesn't water a dead plant, or fill a pot past its neck.
@@ -104,7 +104,7 @@ pub fn Planter.wants_water(self) -> Bool {
 pub fn Planter.step(edit self, ration: Ration, given: Size, time: Int) {
   claim @bed.received == old @bed.received and @design == old @design
   claim @tally == (old @tally).after_step(@design.method, ration, given, time)
-  claim if watering.keeps_to_round(old @tally, time) { watering.keeps_to_round(@tally, time + 1) }
+  claim if (old @tally).keeps_to_round(time) { @tally.keeps_to_round(time + 1) }
   claim never uses Bed.refill
   claim Bed.seep.calls.size == 1 and Bed.drain.calls.size == 1
   claim if old @plant.is_alive() and (time + 1) % steps_per_turn == 0 {
@@ -149,7 +149,7 @@ pub fn Planter.water_by(edit self, method: Method, x: Int?) {
   claim (method == :drip and x is not none) or @design.dripper_x == old @design.dripper_x
   claim (method == :pot and x is not none) or @design.pot_x == old @design.pot_x
 
-  @prepare_for(method)
+  @settle_ration_for(method)
   @design.water_by(method, x)
   follow_design(edit @bed, @design)
 }
@@ -163,12 +163,13 @@ pub fn Planter.set_reuse(edit self, is_on: Bool) {
 pub fn Planter.arrange(edit self, take design: Design) {
   claim is_only_rearranged(self, old self) and @design == old design
 
-  @prepare_for(design.method)
+  @settle_ration_for(design.method)
   @design = design
   follow_design(edit @bed, @design)
 }
 
-fn Planter.prepare_for(edit self, method: Method) {
+// It's about to be watered by this method. Only a change of method is settled up.
+fn Planter.settle_ration_for(edit self, method: Method) {
   if method != @design.method { @tally = @tally.for_new_method() }
 }
 

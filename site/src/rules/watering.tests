@@ -1,9 +1,10 @@
 // What's due in a season's first `steps`.
 fn total(method: Method, ration: Ration, steps: Int) -> Int {
-  var water = 0, used = 0
+  var water = 0, tally = Tally {}
   for time in clock.morning..clock.morning + steps {
-    water += due(method, ration, used, time)
-    used += portions_due(method, used, time)
+    due = tally.due(method, ration, time)
+    water += due
+    tally = tally.after_step(method, ration, due, time)
   }
 
   water
