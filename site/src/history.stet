@@ -5,22 +5,27 @@ import ./rules/experiments { Arrangement }
 import ./rules/plant { Plant }
 import ./rules/watering { Ration }
 
-pub data Trial { arrangement: Arrangement, ration: Ration }
+// The lists have each name only once. `arrangement` and `ration` are the last that it lived with.
+// It `is_changed` if it lived on after its planter was disturbed, or lived with two rations.
+pub data Treatment {
+  soils: List<Text>,
+  methods: List<Method>,
+  has_reused: Bool,
+  arrangement: Arrangement,
+  ration: Ration,
+  is_changed: Bool,
+}
 
-// `arrangement` is the planter as it stands, and `set_out` is how the experiment set it out. The
-// lists have each name only once, and `last_trial` is none until some time has passed.
+// `arrangement` is the planter as it stands, and `set_out` is how the experiment set it out. `past`
+// is none until some time has passed.
 //
 // A planter `is_disturbed` once it's been rearranged or poured on by hand. Putting it back doesn't
 // mend that, and nor does a stopped clock, since its water may not be what a new season's would be.
 pub type History {
   pub readonly set_out: Arrangement,
   pub readonly arrangement: Arrangement,
-  pub readonly soils: List<Text> = [],
-  pub readonly methods: List<Method> = [],
-  pub readonly has_reused: Bool = false,
-  pub readonly last_trial: Trial? = none,
+  pub readonly past: Treatment? = none,
   pub readonly is_disturbed: Bool = false,
-  pub readonly is_changed: Bool = false,
 }
 
 pub fn History.new(take set_out: Arrangement, take arrangement: Arrangement) -> History {
@@ -54,20 +59,48 @@ fn History.title_of(self, design: Design) -> Text {
   if design.soils == @set_out.design.soils { @set_out.title } else { "Your own mix" }
 }
 
+// What its plant has lived with. Until some time has passed, that's what it's about to live with,
+// which is the planter as it stands and the present `ration`.
+pub fn History.treatment(self, ration: Ration) -> Treatment {
+  claim if @past is some(past) {
+    identical(result, past)
+  } else {
+    result.arrangement == @arrangement and result.ration == ration and not result.is_changed
+  }
+
+  @past else Treatment {
+    soils: [@arrangement.title],
+    methods: [@arrangement.design.method],
+    has_reused: @arrangement.design.is_reusing,
+    arrangement: @arrangement,
+    ration,
+    is_changed: false,
+  }
+}
+
 // Some time is about to pass in this planter.
 pub fn History.note(edit self, plant: Plant, ration: Ration) {
   claim if not plant.is_alive() { identical(self, old self) }
   claim if plant.is_alive() {
-    spec is_another_ration = old @last_trial is some(last) and last.ration != ration
-    @last_trial == Trial { arrangement: @arrangement, ration }
-      and @is_changed == (old @is_changed or @is_disturbed or is_another_ration)
+    spec was_changed = old @past is some(last) and (last.is_changed or last.ration != ration)
+    @is_living_with(ration) and @past?.is_changed == (was_changed or @is_disturbed)
   }
 
   if not plant.is_alive() { return }
-  if @is_disturbed or (@last_trial?.ration else ration) != ration { @is_changed = true }
-  @last_trial = Trial { arrangement: @arrangement, ration }
+  var past = @treatment(ration)
+  if @is_disturbed or past.ration != ration { past.is_changed = true }
+  (past.arrangement, past.ration) = (@arrangement, ration)
   (title, method) = (@arrangement.title, @arrangement.design.method)
-  if not @soils.has(title) { @soils.push(title) }
-  if not @methods.has(method) { @methods.push(method) }
-  if @arrangement.design.is_reusing { @has_reused = true }
+  if not past.soils.has(title) { past.soils.push(title) }
+  if not past.methods.has(method) { past.methods.push(method) }
+  if @arrangement.design.is_reusing { past.has_reused = true }
+  @past = past
+}
+
+// Its plant last lived with the present arrangement and this ration, and any disturbance is marked.
+pub spec fn History.is_living_with(self, ration: Ration) -> Bool {
+  @past is some(past)
+    and past.arrangement == @arrangement
+    and past.ration == ration
+    and (past.is_changed or not @is_disturbed)
 }

@@ -1,11 +1,12 @@
 // How a season's planters compare, for the gardener's notebook.
 import fields
 import json { Json }
+import ./history { Treatment }
+import ./outcome { Outcome }
 import ./packing { Packed }
-import ./report { Standing }
 import ./rules/watering { Ration }
 
-// One planter's season. The water is in milliliters.
+// An outcome as the notebook shows it and the browser keeps it. The water is in milliliters.
 pub data Entry {
   season: Int = 0,
   planter: Int,
@@ -25,48 +26,42 @@ pub data Entry {
 pub Entry is fields.Fields
 pub Entry is Json { skip season }
 
-// `ration` is the present one, which stands in until some time has passed.
-pub fn entries(season: Int, standings: [Standing], ration: Ration) -> List<Entry> {
-  claim result.size == standings.size
-  claim every k, standing in standings {
+pub fn entries(season: Int, outcomes: [Outcome]) -> List<Entry> {
+  claim result.size == outcomes.size
+  claim every k, outcome in outcomes {
     result[k].season == season
-      and result[k].planter == standing.id + 1
-      and identical(result[k].healthy_days, standing.healthy_days.round_to(1))
-      and result[k].arrangement.unpack() == standing.arrangement
-      and result[k].ration == (standing.ration else ration)
-      and result[k].is_changed == standing.is_changed
-      and result[k].is_unfinished == (standing.condition != :dead)
-      and result[k].drunk == standing.account.drunk
-      and result[k].stored == standing.account.stored
-      and result[k].evaporated == standing.account.evaporated
-      and result[k].drained == standing.account.drained
+      and result[k].planter == outcome.id + 1
+      and identical(result[k].healthy_days, outcome.healthy_days.round_to(1))
+      and result[k].arrangement.unpack() == outcome.treatment.arrangement
+      and result[k].ration == outcome.treatment.ration
+      and result[k].is_changed == outcome.treatment.is_changed
+      and result[k].is_unfinished == outcome.is_unfinished
+      and result[k].drunk == outcome.account.drunk
+      and result[k].stored == outcome.account.stored
+      and result[k].evaporated == outcome.account.evaporated
+      and result[k].drained == outcome.account.drained
   }
 
-  standings.map(standing => Entry {
+  outcomes.map(outcome => Entry {
     season,
-    planter: standing.id + 1,
-    soil: listed(standing.soils_had) else standing.title,
-    watering: watering_of(standing),
-    arrangement: packing.pack(standing.arrangement),
-    ration: standing.ration else ration,
-    is_changed: standing.is_changed,
-    is_unfinished: standing.condition != :dead,
-    healthy_days: standing.healthy_days.round_to(1),
-    drunk: standing.account.drunk,
-    stored: standing.account.stored,
-    evaporated: standing.account.evaporated,
-    drained: standing.account.drained,
+    planter: outcome.id + 1,
+    soil: outcome.treatment.soils.join(", "),
+    watering: watering_of(outcome.treatment),
+    arrangement: packing.pack(outcome.treatment.arrangement),
+    ration: outcome.treatment.ration,
+    is_changed: outcome.treatment.is_changed,
+    is_unfinished: outcome.is_unfinished,
+    healthy_days: outcome.healthy_days.round_to(1),
+    drunk: outcome.account.drunk,
+    stored: outcome.account.stored,
+    evaporated: outcome.account.evaporated,
+    drained: outcome.account.drained,
   })
 }
 
-fn watering_of(standing: Standing) -> Text {
-  methods = listed(standing.methods_had.map(method => method.label)) else standing.method.label
-  is_named = standing.has_reused or standing.arrangement.design.is_reusing
-  if is_named { "{methods}, Reuse" } else { methods }
-}
-
-fn listed(names: [Text]) -> Text? {
-  if names.is_empty() { none } else { names.join(", ") }
+fn watering_of(treatment: Treatment) -> Text {
+  methods = treatment.methods.map(method => method.label).join(", ")
+  if treatment.has_reused { "{methods}, Reuse" } else { methods }
 }
 
 // Plants whose days look the same on the page are tied.

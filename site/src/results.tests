@@ -1,3 +1,4 @@
+import ./history { History }
 import ./rules/experiments { Experiment }
 import ./rules/ledger { Account }
 import ./rules/plant { steps_per_turn }
@@ -37,26 +38,11 @@ expect verdict(season_of([0.0, 0.1, 0.1]), false)
 // The card rounds with `to_fixed` and the notebook with `round_to`, which can differ near a tie.
 test "the notebook shows the same healthy days as the card does, however long the season" {
   arrangement = Experiment.three_ways.arrangements()[0]
+  treatment = History.new(arrangement, arrangement).treatment(450)
+  account = Account { stored: 0, drained: 0, evaporated: 0, drunk: 0 }
   for steps in 0..=100 * steps_per_day by steps_per_turn {
-    standing = Standing {
-      id: 0,
-      title: "Loam",
-      method: :can,
-      is_reusing: false,
-      resumes_at: none,
-      soils_had: ["Loam"],
-      methods_had: [:can],
-      has_reused: false,
-      arrangement,
-      ration: 450,
-      is_changed: false,
-      condition: :thriving,
-      healthy_days: F64(steps) / steps_per_day,
-      diary: [],
-      account: Account { stored: 0, drained: 0, evaporated: 0, drunk: 0 },
-    }
-
-    expect entries(1, [standing], 450)[0].healthy_days.to_fixed(1)
-      == standing.healthy_days.to_fixed(1)
+    healthy_days = F64(steps) / steps_per_day
+    outcome = Outcome { id: 0, treatment, is_unfinished: true, healthy_days, account }
+    expect entries(1, [outcome])[0].healthy_days.to_fixed(1) == healthy_days.to_fixed(1)
   }
 }

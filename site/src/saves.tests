@@ -1,7 +1,9 @@
+import ./controls { Settings }
 import ./world { World }
 
 fn season_of(order: u32, ration: Ration) -> Season {
-  Season { order, entries: results.entries(0, World.new(:detours).report(:can).outcome, ration) }
+  report = World.new(:detours).report(Settings { ration })
+  Season { order, entries: results.entries(0, report.outcomes) }
 }
 
 test "seasons that two tabs gave the same order get different numbers, the same in every tab" {

@@ -1,7 +1,9 @@
 // The gardener's own trials, set up by the orders that the page sends and run to their end.
 import shading { vec2 }
 import ./controls { Order, Settings, Tool }
-import ./report { Standing }
+import ./outcome { Outcome }
+import ./report { Card, Report }
+import ./results { Entry }
 import ./rules/design { Depth, Design, ground_line }
 import ./rules/garden { PlanterId }
 import ./rules/units { steps_per_day, steps_per_hour }
@@ -21,25 +23,32 @@ pub fn lay(edit world: World, id: PlanterId, tool: Tool, from: Depth, to: Depth)
   for order in orders { world.obey(order, tool, is_layering: true) }
 }
 
-pub fn titles(world: World) -> List<Text> { world.report(:can).standings.map(one => one.title) }
+pub fn report_of(world: World) -> Report { world.report(Settings {}) }
+
+pub fn cards_of(world: World) -> List<Card> { report_of(world).cards }
+
+// The notebook's rows for this season.
+pub fn rows_of(world: World) -> List<Entry> { results.entries(1, report_of(world).outcomes) }
+
+pub fn titles(world: World) -> List<Text> { cards_of(world).map(one => one.title) }
 
 // Leaves the season alone until this hour. At the usual speed, each hour takes a second.
 pub fn run_until(edit world: World, day: Int, hour: Int, ration: Ration = 450) {
   time = (day - 1) * steps_per_day + hour * steps_per_hour
-  while world.report(:can).time < time { world.advance(Settings { ration }, 1) }
+  while report_of(world).time < time { world.advance(Settings { ration }, 1) }
 }
 
 // Replants, and leaves the season alone to its end.
-pub fn whole_season(edit world: World, ration: Ration = 450) -> List<Standing> {
+pub fn whole_season(edit world: World, ration: Ration = 450) -> List<Outcome> {
   world.obey(:replant, :can)
   rest_of_season(edit world, ration)
 }
 
-pub fn rest_of_season(edit world: World, ration: Ration = 450) -> List<Standing> {
-  while not world.report(:can).is_over { world.advance(Settings { speed: :fastest, ration }, 0.5) }
-  world.report(:can).outcome
+pub fn rest_of_season(edit world: World, ration: Ration = 450) -> List<Outcome> {
+  while not report_of(world).is_over { world.advance(Settings { speed: :fastest, ration }, 0.5) }
+  report_of(world).outcomes
 }
 
-pub fn days(outcome: [Standing], places: Int = 1) -> List<F64> {
-  outcome.map(one => one.healthy_days.round_to(places))
+pub fn days(outcomes: [Outcome], places: Int = 1) -> List<F64> {
+  outcomes.map(one => one.healthy_days.round_to(places))
 }

@@ -3,8 +3,9 @@ import browser
 import ./controls { Order, Settings, Tool }
 import ./edits { Edits }
 import ./hand { Hand }
-import ./history { History, Trial }
-import ./report { Caption, Report, Standing }
+import ./history { History }
+import ./outcome { Outcome }
+import ./report { Caption, Report }
 import ./rules/bed
 import ./rules/clock
 import ./rules/design { Design, has_same_places }
@@ -15,11 +16,11 @@ import ./rules/planter { same_design_changes_nothing }
 import ./rules/watering { Ration }
 import ./scene/scene { Scene }
 
-const no_endings: List<Standing?> = [none, none, none]
+const no_endings: List<Outcome?> = [none, none, none]
 
 // There's a history for each planter. `steps_owed` is the part of a step that's left over from the
-// last frame. `endings` has how each planter stood at the step when its own plant died, since it
-// goes on draining and drying after that, and can still be poured on.
+// last frame. `endings` has each outcome as it was at the step when its own plant died, since a
+// planter goes on draining and drying after that, and can still be poured on.
 pub type World {
   histories: List<History>,
   garden: Garden,
@@ -27,7 +28,7 @@ pub type World {
   hand: Hand = Hand.new(),
   scene: Scene = Scene.new(),
   steps_owed: F32 = 0,
-  endings: List<Standing?> = no_endings,
+  endings: List<Outcome?> = no_endings,
 }
   claim @endings.size == planter_count
   claim every id, planter in @garden.planters { (@endings[id] is none) == planter.plant.is_alive() }
@@ -56,11 +57,27 @@ fn World.arrangements(self) -> List<Arrangement> { @histories.map(history => his
 // The arrangements, without any stroke that's still under way.
 pub fn World.settled(self) -> List<Arrangement> { @edits.settled }
 
-pub fn World.report(self, tool: Tool) -> Report {
-  claim result.ledger == Ledger.of(@garden) and report.describes(result.standings, @garden)
-  claim report.is_outcome(result.outcome, @endings, result.standings)
+pub fn World.report(self, settings: Settings) -> Report {
+  claim result.ledger == Ledger.of(@garden) and report.describes(result.cards, @garden)
 
-  Report.of(@garden, @histories, @edits, @endings, @hand, tool)
+  // Each outcome is as it ended if its plant has died, or else as it stands.
+  claim result.outcomes.size == planter_count and every id, outcome in result.outcomes {
+    if @endings[id] is some(ending) {
+      identical(outcome, ending)
+    } else {
+      @is_outcome_now(outcome, id, settings.ration)
+    }
+  }
+
+  outcomes = List.filled_by(planter_count, id => {
+    @endings[id] else Outcome.of(id, @garden.planters[id], @histories[id], settings.ration)
+  })
+
+  Report.of(@garden, @histories, @edits, outcomes, @hand, settings.tool)
+}
+
+spec fn World.is_outcome_now(self, outcome: Outcome, id: PlanterId, ration: Ration) -> Bool {
+  outcome.id == id and outcome.describes(@garden.planters[id], @histories[id], ration)
 }
 
 // The row of each plant that was dead is just as it was, since a report gives its ending.
@@ -236,8 +253,7 @@ pub fn World.advance(edit self, settings: Settings, seconds: F32) {
   // marked if its planter has been disturbed, by now or earlier.
   claim every id, history in @histories {
     if @garden.time > old @garden.time and (old @garden).planters[id].plant.is_alive() {
-      history.last_trial == Trial { arrangement: history.arrangement, ration: settings.ration }
-        and (history.is_changed or not history.is_disturbed)
+      history.is_living_with(settings.ration)
     }
   }
 
@@ -257,15 +273,13 @@ fn World.step(edit self, ration: Ration) {
   // Each ending is written down at the very step when it comes, and never again.
   claim has_kept_dead_rows(self, old self)
   claim every id, before in old @endings {
-    if before is none and @endings[id] is some(standing) {
-      identical(standing, report.standings_in(@garden, @histories)[id])
-    }
+    if before is none and @endings[id] is some(ending) { @is_outcome_now(ending, id, ration) }
   }
 
   @garden.step(ration)
   for id in 0..planter_count {
     if @endings[id] is none and not @garden.planters[id].plant.is_alive() {
-      @endings[id] = report.standings_in(@garden, @histories)[id]
+      @endings[id] = Outcome.of(id, @garden.planters[id], @histories[id], ration)
     }
   }
 }

@@ -5,7 +5,9 @@ import ./results { Entry }
 import ./rules/design { Method, Outlet, nearest_outlet }
 import ./rules/garden { PlanterId }
 import ./rules/units { steps_per_day }
-import ./trials { days, lay, rest_of_season, run_until, titles, whole_season }
+import ./trials {
+  cards_of, days, lay, report_of, rest_of_season, rows_of, run_until, titles, whole_season,
+}
 
 type Move =
   | pick_up(Tool)
@@ -46,8 +48,8 @@ test "no way of using the tools upsets the books that the page shows" (
     world.advance(settings, 0.02)
   }
 
-  report = world.report(settings.tool)
-  expect report.ledger.in_barrel + report.standings.sum(one => one.account.total()) == 24_000
+  report = world.report(settings)
+  expect report.ledger.in_barrel + report.cards.sum(one => one.account.total()) == 24_000
 }
 
 test "a can that's held too long empties the planter's share, and the page says so" {
@@ -55,10 +57,10 @@ test "a can that's held too long empties the planter's share, and the page says 
   var world = World.new(:three_soils)
   world.obey(:press(Pointer { uv: vec2(0.875, 0.2), aspect: 2 }), :can)
   world.advance(Settings {}, 0.05)
-  expect world.report(:can).remark is none
+  expect report_of(world).remark is none
   for _ in 0..600 { world.advance(Settings {}, 0.05) }
-  expect world.report(:can).remark == "This planter has had all of its share."
-  expect world.report(:can).standings[2].account.total() == 8000
+  expect report_of(world).remark == "This planter has had all of its share."
+  expect cards_of(world)[2].account.total() == 8000
 }
 
 // A short season, in which the dripper floods the clay and the other two are left dry.
@@ -92,11 +94,11 @@ test "a season ends the same at every speed and frame rate" {
   // This garden is stepped with no frames at all.
   var plain = short_season().garden, histories = short_season().histories
   for id, planter in plain.planters { histories[id].note(planter.plant, 800) }
-  var ending = report.standings_in(plain, histories)
+  var endings = [0, 1, 2].map(id => Outcome.of(id, plain.planters[id], histories[id], 800))
   while not plain.is_over() and plain.time < 20 * steps_per_day {
     plain.step(800)
-    for id, standing in report.standings_in(plain, histories) {
-      if ending[id].condition != :dead { ending[id] = standing }
+    for id, planter in plain.planters {
+      if endings[id].is_unfinished { endings[id] = Outcome.of(id, planter, histories[id], 800) }
     }
   }
 
@@ -105,7 +107,7 @@ test "a season ends the same at every speed and frame rate" {
   for frames in paces {
     var world = short_season(), later = copy plain
     play_to_the_end(edit world, frames)
-    expect world.report(:can).outcome == ending
+    expect report_of(world).outcomes == endings
 
     // The last frame can run past the end, and the garden is still the same to the nanoliter.
     while later.time < world.garden.time { later.step(800) }
@@ -129,25 +131,26 @@ test "a season's outcome stays as it was, whatever is done before the next one" 
   set_time_limit(2m)
   var world = short_season()
   play_to_the_end(edit world, [(:fastest, 20)])
-  outcome = world.report(:can).outcome
+  outcomes = report_of(world).outcomes
 
   world.obey(:water_by(0, :pot), :can)
   world.obey(:press(Pointer { uv: vec2(0.625, 0.6), aspect: 2 }), :sand)
   world.obey(:release, :sand)
   for _ in 0..20 { world.advance(Settings { speed: :fastest }, 0.05) }
-  after = world.report(:can)
-  expect after.outcome == outcome
-  expect after.standings[0].method == :pot and after.standings[1].title == "Your own mix"
-  expect after.standings[0].account.evaporated > outcome[0].account.evaporated
+  after = report_of(world)
+  expect after.outcomes == outcomes
+  expect after.cards[0].method == :pot and after.cards[1].title == "Your own mix"
+  expect after.cards[0].account.evaporated > outcomes[0].account.evaporated
 
   world.obey(:replant, :can)
-  fresh = world.report(:can)
-  expect not fresh.is_over and fresh.outcome == fresh.standings
+  (fresh, unplayed) = (report_of(world), World.arranged(:three_soils, world.arrangements()))
+  expect not fresh.is_over and fresh.outcomes == report_of(unplayed).outcomes
+  expect fresh.cards == cards_of(unplayed)
 }
 
 // The soil and the watering in each planter's row of the notebook.
 fn credits(world: World) -> List<(Text, Text)> {
-  results.entries(1, world.report(:can).outcome, 450).map(entry => (entry.soil, entry.watering))
+  rows_of(world).map(entry => (entry.soil, entry.watering))
 }
 
 test "the notebook names all that a plant has lived with, and nothing else" {
@@ -191,9 +194,9 @@ test "trying a pot doesn't move the dripper, or change how the season ends" {
     world.obey(order, :can)
   }
 
-  expect world.garden.planters[2].design.outlet_x() == 13 and not world.report(:can).is_rearranged
+  expect world.garden.planters[2].design.outlet_x() == 13 and not report_of(world).is_rearranged
   while not world.garden.is_over() and world.garden.time < 40 * steps_per_day { world.step(450) }
-  expect world.report(:can).outcome.map(one => one.healthy_days.round_to(1)) == [18.4, 19.9, 8.5]
+  expect report_of(world).outcomes.map(one => one.healthy_days.round_to(1)) == [18.4, 19.9, 8.5]
 }
 
 // Clicks with a tool, `x` centimeters from a planter's left wall.
@@ -313,9 +316,7 @@ test "soils keep their title until they change, and get the experiment's own bac
 }
 
 // What Undo and Redo are offered for.
-fn offers(world: World) -> (Bool, Bool) {
-  (world.report(:can).can_undo, world.report(:can).can_redo)
-}
+fn offers(world: World) -> (Bool, Bool) { (report_of(world).can_undo, report_of(world).can_redo) }
 
 test "four Undos take back two copies and two methods, even after Replant" {
   var world = three_of_mulched_loam()
@@ -323,7 +324,7 @@ test "four Undos take back two copies and two methods, even after Replant" {
   world.obey(:replant, :can)
   for _ in 0..4 { world.obey(:undo, :can) }
   expect world.arrangements() == Experiment.three_gardeners.arrangements()
-  expect offers(world) == (false, true) and not world.report(:can).is_rearranged
+  expect offers(world) == (false, true) and not report_of(world).is_rearranged
   for _ in 0..4 { world.obey(:redo, :can) }
   expect world.arrangements() == mine and offers(world) == (true, false)
 }
@@ -434,7 +435,7 @@ test "a copy that's undone leaves the can with nothing more until its next round
 }
 
 // Which rows are marked "Changed".
-fn marks(world: World) -> List<Bool> { world.report(:can).outcome.map(one => one.is_changed) }
+fn marks(world: World) -> List<Bool> { rows_of(world).map(row => row.is_changed) }
 
 test "a change before any time has passed marks the row, since the seedling was already watered in" {
   var world = World.new(:three_soils)
@@ -461,10 +462,10 @@ test "a row keeps what its plant last lived with, whatever is done after it has 
 
   for id in 0..3 { lay(edit world, id, :sand, 0, 5) }
   world.advance(Settings { ration: 300 }, 0.05)
-  rows = world.report(:can).outcome
+  rows = rows_of(world)
   expect marks(world) == [true, false, true]
   expect rows.map(row => row.ration) == [300, 450, 300]
-  expect rows.map(row => row.arrangement)
+  expect rows.map(row => row.arrangement.unpack())
     == [world.arrangements()[0], lived_with, world.arrangements()[2]]
 }
 
@@ -479,13 +480,12 @@ test "whatever was done in a season, an unmarked planter is as its row would be 
     world.advance(Settings { speed, ration: if is_stinted { 200 } else { 450 } }, 0.02)
   }
 
-  ration = world.report(:can).outcome[0].ration else 450
+  ration = rows_of(world)[0].ration
   world.advance(Settings { ration }, 0.05)
 
   // Each row goes in the next planter along.
-  rows = world.report(:can).outcome
-  entries = results.entries(1, rows, ration)
-  var again = Garden.new([2, 0, 1].map(id => entries[id].arrangement.unpack().design))
+  rows = rows_of(world)
+  var again = Garden.new([2, 0, 1].map(id => rows[id].arrangement.unpack().design))
   while again.time < world.garden.time { again.step(ration) }
   for id, row in rows {
     expect row.is_changed or again.planters[(id + 1) % 3] == world.garden.planters[id]
@@ -534,7 +534,7 @@ test "switching Reuse marks a row, and one that had it all along is repeated by 
   world.advance(Settings {}, 0.05)
   expect marks(world) == [false, false, true]
 
-  rows = results.entries(1, whole_season(edit world), 450)
+  rows = results.entries(1, whole_season(edit world))
   expect rows[2].healthy_days == 25.3 and marks(world) == [false, false, false]
   for order in [Order.begin(:detours), :copy_row(rows[2].arrangement.unpack(), 0)] {
     world.obey(order, :can)
@@ -547,7 +547,7 @@ test "switching Reuse marks a row, and one that had it all along is repeated by 
 // Runs until this hour, and returns what the first card shows: what's drained, and the total.
 fn first_card_at(edit world: World, day: Int, hour: Int) -> (Int, Int) {
   while world.garden.time < (day - 1) * steps_per_day + hour * 60 { world.step(450) }
-  account = world.report(:can).standings[0].account
+  account = cards_of(world)[0].account
   (account.drained, account.total())
 }
 
@@ -581,9 +581,6 @@ test "a row names Reuse just if its plant lived with it, or is about to" {
   expect credits(world).map(row => row.1) == ["Drip, Reuse", "By hand", "Drip, Reuse"]
 }
 
-// The notebook's rows for this season.
-fn rows_of(world: World) -> List<Entry> { results.entries(1, world.report(:can).outcome, 450) }
-
 fn water_of(row: Entry) -> [Int; 4] { [row.drunk, row.stored, row.evaporated, row.drained] }
 
 test "Reuse changes no row of a plant that has died, in its own planter or in a neighbor" {
@@ -592,7 +589,7 @@ test "Reuse changes no row of a plant that has died, in its own planter or in a 
   run_until(edit world, 22, 12)
   world.obey(:toggle_reuse(2), :can)
   run_until(edit world, 23, 8)
-  expect world.report(:can).standings[2].account.drained == 0 and rows_of(world)[2].drained == 5843
+  expect cards_of(world)[2].account.drained == 0 and rows_of(world)[2].drained == 5843
 
   _ = rest_of_season(edit world)
   rows = rows_of(world)

@@ -1,5 +1,5 @@
 // The cards under the picture: one for the barrel, and one for each planter.
-import ../report { Report, Standing }
+import ../report { Card, Report }
 import ../rules/clock
 import ../rules/design { Method }
 import ../rules/garden { PlanterId, harvest, planter_count, share }
@@ -12,15 +12,12 @@ import ./session
 const usual_season_days = 32
 
 pub view Cards(report: Report) {
-  live longest = report.standings.map(standing => standing.diary.sum(spell => spell.steps)).max()
+  live longest = report.cards.map(card => card.diary.sum(spell => spell.steps)).max()
 
   <div class="cards">
     <BarrelCard ledger={report.ledger}/>
-    for standing in report.standings {
-      <PlanterCard
-        standing={standing}
-        span={max(@longest else 0, usual_season_days * steps_per_day)}
-      />
+    for card in report.cards {
+      <PlanterCard card={card} span={max(@longest else 0, usual_season_days * steps_per_day)}/>
     }
   </div>
 }
@@ -47,36 +44,36 @@ view BarrelCard(ledger: Ledger) {
   </section>
 }
 
-view PlanterCard(standing: Standing, span: Int) {
-  <section id="planter-{standing.id + 1}" aria-label="Planter {standing.id + 1}">
+view PlanterCard(card: Card, span: Int) {
+  <section id="planter-{card.id + 1}" aria-label="Planter {card.id + 1}">
     <header>
-      <h2>{standing.title}</h2>
-      <p class="score"><strong>{standing.healthy_days.to_fixed(1)}</strong>" healthy days"</p>
+      <h2>{card.title}</h2>
+      <p class="score"><strong>{card.healthy_days.to_fixed(1)}</strong>" healthy days"</p>
     </header>
     <div class="middle">
-      <span class="condition is-{standing.condition.name}">{standing.condition.label}</span>
-      <Diary spells={standing.diary} span={span}/>
+      <span class="condition is-{card.condition.name}">{card.condition.label}</span>
+      <Diary spells={card.diary} span={span}/>
       <select
-        aria-label="Watering for planter {standing.id + 1}"
-        value={standing.method}
-        on.change={session.send(:water_by(standing.id, value))}
+        aria-label="Watering for planter {card.id + 1}"
+        value={card.method}
+        on.change={session.send(:water_by(card.id, value))}
       >
         for method in Method.all { <option value={method.name}>{method.label}</option> }
       </select>
     </div>
-    if standing.resumes_at is some(time) {
+    if card.resumes_at is some(time) {
       <p class="ahead">"Watered ahead. Resumes {clock.describe_to_the_minute(time)}"</p>
     }
-    <Books account={standing.account} supply={share / milliliter}/>
+    <Books account={card.account} supply={share / milliliter}/>
     <div class="foot">
-      <Copies to={standing.id}/>
+      <Copies to={card.id}/>
       <label data-tip="Empty its bowl into the barrel each morning">
         <input
           type="checkbox"
           role="switch"
-          aria-label="Reuse for planter {standing.id + 1}"
-          checked={standing.is_reusing}
-          on.change={session.send(:toggle_reuse(standing.id))}
+          aria-label="Reuse for planter {card.id + 1}"
+          checked={card.is_reusing}
+          on.change={session.send(:toggle_reuse(card.id))}
         />
         "Reuse"
       </label>

@@ -9,7 +9,7 @@ import ./session
 import ./thumbnail { Thumbnail }
 
 pub view Notebook(report: Report) {
-  live this_season = results.entries(session.season, report.outcome, session.settings.ration)
+  live this_season = results.entries(session.season, report.outcomes)
   live columns = [
     column("soil", "Soil", width: 190, cell_class: "wrap"),
     column("watering", "Watering", width: 88, cell_class: "wrap"),

@@ -81,7 +81,7 @@ fn end_season(next: Order) {
 }
 
 fn write_down(report: Report) -> ignorable Text {
-  saving.add_season(results.entries(@season, report.outcome, @settings.ration))
+  saving.add_season(results.entries(@season, report.outcomes))
 }
 
 pub action empty_notebook() {
@@ -164,7 +164,7 @@ task play {
     last_frame = now
     if not @orders.is_empty() { carry_out_orders(edit world) }
     world.advance(@settings, seconds)
-    publish(world.report(@settings.tool))
+    publish(world.report(@settings))
     canvas = @screen else continue
     @caption = world.caption(@settings, canvas)
     if @has_gpu == true {

@@ -21,7 +21,7 @@ pub spec fn is_account_of(account: Account, bed: Bed) -> Bool {
     and (account.stored * milliliter - in_cells).abs() < 3 * milliliter
 }
 
-fn account_of(bed: Bed) -> Account {
+pub fn account_of(bed: Bed) -> Account {
   claim is_account_of(result, bed)
 
   (drained, evaporated) = (bed.drained / milliliter, bed.evaporated / milliliter)

@@ -1,8 +1,7 @@
 // How the ration is shared out, and how it's settled up when a planter's method changes.
 import ../controls { Order }
-import ../results
 import ../rules/clock
-import ../trials { run_until }
+import ../trials { cards_of, rows_of, run_until }
 import ../world { World }
 
 test "a drip waits for as many days' ration as its can poured, whatever their size" {
@@ -11,11 +10,11 @@ test "a drip waits for as many days' ration as its can poured, whatever their si
   run_until(edit world, 1, 8)
   run_until(edit world, 1, 9, ration: 200)
   world.obey(:water_by(0, :drip), :can)
-  card = world.report(:can).standings[0]
+  card = cards_of(world)[0]
   expect card.account.total() == 818
   expect card.resumes_at.map(time => clock.describe_to_the_minute(time)) == "Day 3, 07:00"
   run_until(edit world, 4, 7, ration: 200)
-  expect world.report(:can).standings[0].account.total() == 1018
+  expect cards_of(world)[0].account.total() == 1018
 }
 
 test "a change of method that's undone at once has a can pour the rest of a round that it missed" {
@@ -27,9 +26,9 @@ test "a change of method that's undone at once has a can pour the rest of a roun
   for order in [Order.water_by(2, :drip), :undo] { world.obey(order, :can) }
   for (day, hour, total) in [(20, 8, 6413), (20, 10, 7295), (22, 6, 7295)] {
     run_until(edit world, day, hour)
-    expect world.report(:can).standings[2].account.total() == total
+    expect cards_of(world)[2].account.total() == total
   }
 
-  row = results.entries(1, world.report(:can).outcome, 450)[2]
+  row = rows_of(world)[2]
   expect row.watering == "Can, Reuse" and row.is_changed
 }

@@ -1,7 +1,7 @@
 // What a row of the notebook holds, and when it's marked.
 import ../controls { Order }
 import ../results { Entry }
-import ../trials { run_until, whole_season }
+import ../trials { cards_of, rows_of, run_until, whole_season }
 import ../world { World }
 
 fn water_of(row: Entry) -> [Int; 4] { [row.drunk, row.stored, row.evaporated, row.drained] }
@@ -10,7 +10,7 @@ test "a planter and its copy are tied, with the same unmarked row" {
   set_time_limit(10m)
   var world = World.new(:gravel_myth)
   world.obey(:copy_planter(0, 1), :can)
-  rows = results.entries(1, whole_season(edit world), 450)
+  rows = results.entries(1, whole_season(edit world))
   expect results.verdict(rows, true) == "Planters 1 and 2 are tied, with 20.2 healthy days."
   expect rows[..2].all(row => row.soil == "All loam" and row.watering == "Can")
   expect rows.map(water_of) == [[5725, 528, 1747, 0], [5725, 528, 1747, 0], [3658, 375, 2381, 1586]]
@@ -23,10 +23,10 @@ test "a copy and a new ration change nothing in a dead plant's row, and mark the
   var world = World.new(:three_ways)
   for order in [Order.water_by(0, :hand), :replant] { world.obey(order, :can) }
   run_until(edit world, 7, 7)
-  expect world.report(:can).standings[0].condition == :dead
+  expect cards_of(world)[0].condition == :dead
   world.obey(:copy_planter(2, 0), :can)
   run_until(edit world, 8, 7, ration: 300)
-  rows = results.entries(1, world.report(:can).outcome, 300)
+  rows = rows_of(world)
   expect rows[0].watering == "By hand" and water_of(rows[0]) == [55, 75, 38, 0]
   expect rows.map(row => (row.ration, row.is_changed, row.is_unfinished))
     == [(450, false, false), (300, true, true), (300, true, true)]
