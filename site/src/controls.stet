@@ -50,8 +50,8 @@ pub fn Settings.hint(self) -> Text {
 // `uv` runs from (0, 0) to (1, 1) across the picture, whose width over its height is `aspect`.
 pub data Pointer { uv: Vec2, aspect: F32 }
 
-// `replant` starts a new season with a full barrel, and keeps the planters as they're arranged.
-// The keys send `nudge`, which is in centimeters, and `press_here`.
+// What a button, a menu or a shortcut asks for, whichever tool is in hand. `replant` starts a new
+// season with a full barrel, and keeps the planters as they're arranged.
 pub type Order =
   | begin(Experiment)
   | replant
@@ -61,6 +61,9 @@ pub type Order =
   | copy_row(Arrangement, to: PlanterId)
   | undo
   | redo
+
+// What the hand does with its tool. The keys send `press_here`, and `nudge` in centimeters.
+pub type Gesture =
   | press(Pointer)
   | move(Pointer)
   | nudge(offset: Vec2, focus: PlanterId?)

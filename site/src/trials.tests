@@ -1,6 +1,6 @@
 // The gardener's own trials, set up by the orders that the page sends and run to their end.
 import shading { vec2 }
-import ./controls { Order, Settings, Tool }
+import ./controls { Gesture, Settings, Tool }
 import ./outcome { Outcome }
 import ./report { Card, Report }
 import ./results { Entry }
@@ -12,15 +12,15 @@ import ./world { World }
 
 // Drags out a layer with the keys, whose hand starts 8.5 cm below the rim.
 pub fn lay(edit world: World, id: PlanterId, tool: Tool, from: Depth, to: Depth) {
-  orders = [
-    Order.leave,
+  gestures = [
+    Gesture.leave,
     :nudge(vec2(0, F32(ground_line + from) - 8.5), id),
     :press_here,
     :nudge(vec2(0, F32(to - from)), id),
     :release,
   ]
 
-  for order in orders { world.obey(order, tool, is_layering: true) }
+  for gesture in gestures { world.use_tool(gesture, tool, is_layering: true) }
 }
 
 pub fn report_of(world: World) -> Report { world.report(Settings {}) }
@@ -40,7 +40,7 @@ pub fn run_until(edit world: World, day: Int, hour: Int, ration: Ration = 450) {
 
 // Replants, and leaves the season alone to its end.
 pub fn whole_season(edit world: World, ration: Ration = 450) -> List<Outcome> {
-  world.obey(:replant, :can)
+  world.obey(:replant)
   rest_of_season(edit world, ration)
 }
 

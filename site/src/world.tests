@@ -34,15 +34,15 @@ test "no way of using the tools upsets the books that the page shows" (
     match move {
       :pick_up(tool) => settings.tool = tool
       :toggle_layer => settings.is_layering = not settings.is_layering
-      :press(x, y) => world.obey(:press(pointer(x, y)), settings.tool, settings.is_layering)
-      :drag(x, y) => world.obey(:move(pointer(x, y)), settings.tool)
-      :release => world.obey(:release, settings.tool)
-      :water_by(id, method) => world.obey(:water_by(id, method), settings.tool)
-      :toggle_reuse(id) => world.obey(:toggle_reuse(id), settings.tool)
-      :copy_planter(from, to) => world.obey(:copy_planter(from, to), settings.tool)
-      :undo => world.obey(:undo, settings.tool)
-      :redo => world.obey(:redo, settings.tool)
-      :replant => world.obey(:replant, settings.tool)
+      :press(x, y) => world.use_tool(:press(pointer(x, y)), settings.tool, settings.is_layering)
+      :drag(x, y) => world.use_tool(:move(pointer(x, y)), settings.tool)
+      :release => world.use_tool(:release, settings.tool)
+      :water_by(id, method) => world.obey(:water_by(id, method))
+      :toggle_reuse(id) => world.obey(:toggle_reuse(id))
+      :copy_planter(from, to) => world.obey(:copy_planter(from, to))
+      :undo => world.obey(:undo)
+      :redo => world.obey(:redo)
+      :replant => world.obey(:replant)
     }
 
     world.advance(settings, 0.02)
@@ -55,7 +55,7 @@ test "no way of using the tools upsets the books that the page shows" (
 test "a can that's held too long empties the planter's share, and the page says so" {
   set_time_limit(2m)
   var world = World.new(:three_soils)
-  world.obey(:press(Pointer { uv: vec2(0.875, 0.2), aspect: 2 }), :can)
+  world.use_tool(:press(Pointer { uv: vec2(0.875, 0.2), aspect: 2 }), :can)
   world.advance(Settings {}, 0.05)
   expect report_of(world).remark is none
   for _ in 0..600 { world.advance(Settings {}, 0.05) }
@@ -66,7 +66,7 @@ test "a can that's held too long empties the planter's share, and the page says 
 // A short season, in which the dripper floods the clay and the other two are left dry.
 fn short_season() -> World {
   var world = World.new(:three_soils)
-  for id in 1..=2 { world.obey(:water_by(id, :hand), :can) }
+  for id in 1..=2 { world.obey(:water_by(id, :hand)) }
   world
 }
 
@@ -133,16 +133,16 @@ test "a season's outcome stays as it was, whatever is done before the next one" 
   play_to_the_end(edit world, [(:fastest, 20)])
   outcomes = report_of(world).outcomes
 
-  world.obey(:water_by(0, :pot), :can)
-  world.obey(:press(Pointer { uv: vec2(0.625, 0.6), aspect: 2 }), :sand)
-  world.obey(:release, :sand)
+  world.obey(:water_by(0, :pot))
+  world.use_tool(:press(Pointer { uv: vec2(0.625, 0.6), aspect: 2 }), :sand)
+  world.use_tool(:release, :sand)
   for _ in 0..20 { world.advance(Settings { speed: :fastest }, 0.05) }
   after = report_of(world)
   expect after.outcomes == outcomes
   expect after.cards[0].method == :pot and after.cards[1].title == "Your own mix"
   expect after.cards[0].account.evaporated > outcomes[0].account.evaporated
 
-  world.obey(:replant, :can)
+  world.obey(:replant)
   (fresh, unplayed) = (report_of(world), World.arranged(:three_soils, world.arrangements()))
   expect not fresh.is_over and fresh.outcomes == report_of(unplayed).outcomes
   expect fresh.cards == cards_of(unplayed)
@@ -158,7 +158,7 @@ test "the notebook names all that a plant has lived with, and nothing else" {
 
   // The second plant is left to die, while the other two live.
   var midway = World.new(:three_soils)
-  midway.obey(:water_by(1, :hand), :can)
+  midway.obey(:water_by(1, :hand))
   while midway.garden.planters[1].plant.is_alive() {
     midway.advance(Settings { speed: :fastest }, 0.05)
   }
@@ -168,8 +168,8 @@ test "the notebook names all that a plant has lived with, and nothing else" {
     for method in Method.all {
       for speed in [Speed.paused, :normal] {
         var world = copy midway, expected = credits(midway)
-        world.obey(:water_by(id, method), :sand)
-        world.obey(:press(Pointer { uv: vec2(0.375 + F32(id) / 4, 0.6), aspect: 2 }), :sand)
+        world.obey(:water_by(id, method))
+        world.use_tool(:press(Pointer { uv: vec2(0.375 + F32(id) / 4, 0.6), aspect: 2 }), :sand)
         for _ in 0..2 { world.advance(Settings { speed }, 0.05) }
         if id != 1 and speed != :paused {
           expected[id].0 += ", Your own mix"
@@ -179,7 +179,7 @@ test "the notebook names all that a plant has lived with, and nothing else" {
         expect credits(world) == expected
 
         // The next plants know nothing of this season.
-        world.obey(:replant, :sand)
+        world.obey(:replant)
         world.advance(Settings { speed }, 0.05)
         expect credits(world)[id] == ("Your own mix", method.label)
       }
@@ -191,7 +191,7 @@ test "trying a pot doesn't move the dripper, or change how the season ends" {
   set_time_limit(10m)
   var world = World.new(:three_soils)
   for order in [Order.water_by(2, :pot), :replant, :water_by(2, :drip), :replant] {
-    world.obey(order, :can)
+    world.obey(order)
   }
 
   expect world.garden.planters[2].design.outlet_x() == 13 and not report_of(world).is_rearranged
@@ -201,8 +201,8 @@ test "trying a pot doesn't move the dripper, or change how the season ends" {
 
 // Clicks with a tool, `x` centimeters from a planter's left wall.
 fn click(edit world: World, tool: Tool, id: PlanterId, x: Outlet) {
-  for order in [Order.leave, :nudge(vec2(F32(x - 18), 0), id), :press_here, :release] {
-    world.obey(order, tool)
+  for gesture in [Gesture.leave, :nudge(vec2(F32(x - 18), 0), id), :press_here, :release] {
+    world.use_tool(gesture, tool)
   }
 }
 
@@ -211,7 +211,7 @@ test "the menu puts a pot and a dripper back where the tools left them" {
   click(edit world, :pot, 2, 26)
   click(edit world, :drip, 2, 5)
   for (method, x) in [(Method.pot, 26), (:drip, 5)] {
-    world.obey(:water_by(2, method), :can)
+    world.obey(:water_by(2, method))
     expect world.garden.planters[2].design.outlet_x() == x
   }
 }
@@ -239,7 +239,7 @@ test "a dripper or a pot is always where its planter last had one in this experi
   var world = World.new(experiment), places = first_places(experiment)
   for fitting in fittings {
     match fitting {
-      :choose(id, method) => world.obey(:water_by(id, method), :can)
+      :choose(id, method) => world.obey(:water_by(id, method))
       :hang(id, x) => {
         click(edit world, :drip, id, x)
         places[id].0 = x
@@ -248,9 +248,9 @@ test "a dripper or a pot is always where its planter last had one in this experi
         click(edit world, :pot, id, x)
         places[id].1 = nearest_outlet(:pot, x)
       }
-      :replant => world.obey(:replant, :can)
+      :replant => world.obey(:replant)
       :begin(next) => {
-        world.obey(:begin(next), :can)
+        world.obey(:begin(next))
         places = first_places(next)
       }
     }
@@ -278,7 +278,7 @@ test "a layer leaves a buried pot where it is, and is unbroken once that's lifte
   expect world.garden.planters[2].bed.cells.any(cell => cell.material == :terracotta)
   expect days(whole_season(edit world))[2] == 24.5
 
-  world.obey(:water_by(2, :drip), :can)
+  world.obey(:water_by(2, :drip))
   expect world.garden.planters[2].bed.cells.count(cell => cell.material == :sand) == 7 * 36
   expect days(whole_season(edit world))[2] == 18.4
 }
@@ -286,9 +286,9 @@ test "a layer leaves a buried pot where it is, and is unbroken once that's lifte
 // All three have the third gardener's soils, and each is watered in its own way.
 fn three_of_mulched_loam() -> World {
   var world = World.new(:three_gardeners)
-  for id in 0..2 { world.obey(:copy_planter(2, id), :can) }
+  for id in 0..2 { world.obey(:copy_planter(2, id)) }
   expect world.garden.designs().all(design => design.method == :pot)
-  for (id, method) in [(0, Method.can), (1, :drip)] { world.obey(:water_by(id, method), :can) }
+  for (id, method) in [(0, Method.can), (1, :drip)] { world.obey(:water_by(id, method)) }
   world
 }
 
@@ -304,7 +304,7 @@ test "a copy has its source's title, soils, method and places" {
 
 test "soils keep their title until they change, and get the experiment's own back" {
   var world = World.new(:gravel_myth)
-  world.obey(:copy_planter(2, 0), :can)
+  world.obey(:copy_planter(2, 0))
   for (tool, top, title) in [
     (Tool.gravel, 20, "Lots of gravel"),
     (:loam, 20, "Your own mix"),
@@ -321,11 +321,11 @@ fn offers(world: World) -> (Bool, Bool) { (report_of(world).can_undo, report_of(
 test "four Undos take back two copies and two methods, even after Replant" {
   var world = three_of_mulched_loam()
   mine = world.arrangements()
-  world.obey(:replant, :can)
-  for _ in 0..4 { world.obey(:undo, :can) }
+  world.obey(:replant)
+  for _ in 0..4 { world.obey(:undo) }
   expect world.arrangements() == Experiment.three_gardeners.arrangements()
   expect offers(world) == (false, true) and not report_of(world).is_rearranged
-  for _ in 0..4 { world.obey(:redo, :can) }
+  for _ in 0..4 { world.obey(:redo) }
   expect world.arrangements() == mine and offers(world) == (true, false)
 }
 
@@ -346,21 +346,20 @@ fn perform(edit world: World, deed: Deed) {
     :stroke(tool, is_layering, places) => {
       for k, (x, y) in places {
         at = Pointer { uv: vec2(F32(x % 32 + 8) / 40, F32(y % 16 + 12) / 28), aspect: 2 }
-        world.obey(if k == 0 { :press(at) } else { :move(at) }, tool, is_layering)
+        world.use_tool(if k == 0 { :press(at) } else { :move(at) }, tool, is_layering)
         world.advance(Settings { tool, speed: :paused }, 0.02)
       }
 
-      world.obey(:release, tool, is_layering)
+      world.use_tool(:release, tool, is_layering)
     }
-    :water_by(id, method) => world.obey(:water_by(id, method), :can)
-    :toggle_reuse(id) => world.obey(:toggle_reuse(id), :can)
-    :copy_planter(from, to) => world.obey(:copy_planter(from, to), :can)
-    :copy_row(experiment, from, to) =>
-      world.obey(:copy_row(experiment.arrangements()[from], to), :can)
-    :undo => world.obey(:undo, :can)
-    :redo => world.obey(:redo, :can)
-    :replant => world.obey(:replant, :can)
-    :begin(experiment) => world.obey(:begin(experiment), :can)
+    :water_by(id, method) => world.obey(:water_by(id, method))
+    :toggle_reuse(id) => world.obey(:toggle_reuse(id))
+    :copy_planter(from, to) => world.obey(:copy_planter(from, to))
+    :copy_row(experiment, from, to) => world.obey(:copy_row(experiment.arrangements()[from], to))
+    :undo => world.obey(:undo)
+    :redo => world.obey(:redo)
+    :replant => world.obey(:replant)
+    :begin(experiment) => world.obey(:begin(experiment))
   }
 }
 
@@ -398,7 +397,7 @@ test "Undo goes back through the last hundred changes" {
   }
 
   for earlier in reverse seen[20..] {
-    world.obey(:undo, :can)
+    world.obey(:undo)
     expect world.arrangements() == earlier
   }
 
@@ -407,20 +406,19 @@ test "Undo goes back through the last hundred changes" {
 
 test "Undo in the middle of a stroke takes it back, and ends it" {
   var world = World.new(:three_soils)
-  world.obey(:water_by(2, :can), :can)
+  world.obey(:water_by(2, :can))
   before = world.arrangements()
 
   // Escape doesn't split the stroke.
-  for order in [Order.nudge(vec2(0, 0), none), :press_here, :drop_layer] {
-    world.obey(order, :sand)
+  onward = Gesture.nudge(vec2(48, 0), none)
+  for gesture in [Gesture.nudge(vec2(0, 0), none), :press_here, :drop_layer, onward] {
+    world.use_tool(gesture, :sand)
   }
 
-  for order in [Order.nudge(vec2(48, 0), none), :undo, :nudge(vec2(48, 0), none), :release] {
-    world.obey(order, :sand)
-  }
-
+  world.obey(:undo)
+  for gesture in [onward, :release] { world.use_tool(gesture, :sand) }
   expect world.arrangements() == before
-  world.obey(:redo, :sand)
+  world.obey(:redo)
   expect titles(world) == ["Your own mix", "Your own mix", "Gravel"]
 }
 
@@ -429,7 +427,7 @@ test "a copy that's undone leaves the can with nothing more until its next round
   var world = World.new(:three_ways)
   for _ in 0..180 { world.step(450) }
   had = world.garden.planters[0].bed.received
-  for order in [Order.copy_planter(1, 0), :undo] { world.obey(order, :can) }
+  for order in [Order.copy_planter(1, 0), :undo] { world.obey(order) }
   while world.garden.time < clock.morning + 3 * steps_per_day { world.step(450) }
   expect world.garden.planters[0].bed.received == had and world.garden.is_watering(0)
 }
@@ -440,11 +438,11 @@ fn marks(world: World) -> List<Bool> { rows_of(world).map(row => row.is_changed)
 test "a change before any time has passed marks the row, since the seedling was already watered in" {
   var world = World.new(:three_soils)
   lay(edit world, 0, :gravel, 0, 10)
-  world.obey(:undo, :can)
+  world.obey(:undo)
 
   // These change nothing.
   lay(edit world, 1, :loam, 0, 10)
-  for order in [Order.water_by(2, :drip), :copy_planter(2, 2)] { world.obey(order, :can) }
+  for order in [Order.water_by(2, :drip), :copy_planter(2, 2)] { world.obey(order) }
   world.advance(Settings { speed: :paused, ration: 100 }, 0.05)
   expect marks(world) == [false, false, false]
   world.advance(Settings {}, 0.05)
@@ -454,7 +452,7 @@ test "a change before any time has passed marks the row, since the seedling was 
 test "a row keeps what its plant last lived with, whatever is done after it has died" {
   set_time_limit(2m)
   var world = World.new(:three_soils)
-  for order in [Order.water_by(1, :hand), :replant] { world.obey(order, :can) }
+  for order in [Order.water_by(1, :hand), :replant] { world.obey(order) }
   lived_with = world.arrangements()[1]
   while world.garden.planters[1].plant.is_alive() {
     world.advance(Settings { speed: :fastest }, 0.05)
@@ -496,14 +494,14 @@ fn switches(world: World) -> List<Bool> { world.garden.designs().map(design => d
 
 test "Reuse outlasts Replant and other changes, and is off in every experiment as it's set out" {
   var world = World.new(:three_soils)
-  world.obey(:toggle_reuse(2), :can)
+  world.obey(:toggle_reuse(2))
   lay(edit world, 2, :sand, 0, 5)
   click(edit world, :pot, 2, 26)
   click(edit world, :clay, 2, 5)
-  for order in [Order.water_by(2, :can), :replant] { world.obey(order, :can) }
+  for order in [Order.water_by(2, :can), :replant] { world.obey(order) }
   expect switches(world) == [false, false, true]
 
-  world.obey(:begin(Experiment.all[each(0..Experiment.all.size)]), :can)
+  world.obey(:begin(Experiment.all[each(0..Experiment.all.size)]))
   expect switches(world) == [false, false, false]
 }
 
@@ -520,7 +518,7 @@ test "Reuse is copied and undone with the rest of an arrangement, and leaves the
   ]
 
   for (order, expected) in orders {
-    world.obey(order, :can)
+    world.obey(order)
     expect switches(world) == expected
   }
 
@@ -530,14 +528,14 @@ test "Reuse is copied and undone with the rest of an arrangement, and leaves the
 test "switching Reuse marks a row, and one that had it all along is repeated by a copy" {
   set_time_limit(10m)
   var world = World.new(:three_soils)
-  world.obey(:toggle_reuse(2), :can)
+  world.obey(:toggle_reuse(2))
   world.advance(Settings {}, 0.05)
   expect marks(world) == [false, false, true]
 
   rows = results.entries(1, whole_season(edit world))
   expect rows[2].healthy_days == 25.3 and marks(world) == [false, false, false]
   for order in [Order.begin(:detours), :copy_row(rows[2].arrangement.unpack(), 0)] {
-    world.obey(order, :can)
+    world.obey(order)
   }
 
   expect days(whole_season(edit world))[0] == 25.3
@@ -554,7 +552,7 @@ fn first_card_at(edit world: World, day: Int, hour: Int) -> (Int, Int) {
 test "water that a layer pushes out goes back too, and the can keeps to its timetable" {
   set_time_limit(2m)
   var world = World.new(:three_ways)
-  for order in [Order.toggle_reuse(0), :replant] { world.obey(order, :can) }
+  for order in [Order.toggle_reuse(0), :replant] { world.obey(order) }
   _ = first_card_at(edit world, 1, 10)
   lay(edit world, 0, :gravel, 0, 10)
   expect first_card_at(edit world, 1, 10) == (86, 1518)
@@ -569,13 +567,13 @@ test "water that a layer pushes out goes back too, and the can keeps to its time
 test "a row names Reuse just if its plant lived with it, or is about to" {
   set_time_limit(2m)
   var world = World.new(:three_soils)
-  for order in [Order.water_by(1, :hand), :toggle_reuse(2)] { world.obey(order, :can) }
+  for order in [Order.water_by(1, :hand), :toggle_reuse(2)] { world.obey(order) }
   expect credits(world).map(row => row.1) == ["Drip", "By hand", "Drip, Reuse"]
   while world.garden.planters[1].plant.is_alive() {
     world.advance(Settings { speed: :fastest }, 0.05)
   }
 
-  for id in 0..3 { world.obey(:toggle_reuse(id), :can) }
+  for id in 0..3 { world.obey(:toggle_reuse(id)) }
   expect credits(world).map(row => row.1) == ["Drip", "By hand", "Drip, Reuse"]
   world.advance(Settings {}, 0.05)
   expect credits(world).map(row => row.1) == ["Drip, Reuse", "By hand", "Drip, Reuse"]
@@ -587,7 +585,7 @@ test "Reuse changes no row of a plant that has died, in its own planter or in a 
   set_time_limit(10m)
   var world = World.new(:three_soils)
   run_until(edit world, 22, 12)
-  world.obey(:toggle_reuse(2), :can)
+  world.obey(:toggle_reuse(2))
   run_until(edit world, 23, 8)
   expect cards_of(world)[2].account.drained == 0 and rows_of(world)[2].drained == 5843
 
@@ -603,29 +601,29 @@ test "Reuse changes no row of a plant that has died, in its own planter or in a 
 test "however dead planters are meddled with, an unmarked row comes out the same when it's repeated" {
   set_time_limit(10m)
   var world = short_season(), rng = random.new(each(1, 2, 3))
-  world.obey(:replant, :can)
+  world.obey(:replant)
   while not world.garden.is_over() {
     id = rng.below(3)
     if not world.garden.planters[id].plant.is_alive() {
       match rng.below(4) {
-        0 => world.obey(:toggle_reuse(id), :can)
-        1 => world.obey(:water_by(id, Method.all[rng.below(4)]), :can)
+        0 => world.obey(:toggle_reuse(id))
+        1 => world.obey(:water_by(id, Method.all[rng.below(4)]))
         2 => lay(edit world, id, :gravel, 0, rng.below(30))
-        else => for order in [Order.leave, :nudge(vec2(0, 0), id), :press_here] {
-          world.obey(order, :can)
+        else => for gesture in [Gesture.leave, :nudge(vec2(0, 0), id), :press_here] {
+          world.use_tool(gesture, :can)
         }
       }
     }
 
     world.advance(Settings { ration: 800 }, 1)
-    world.obey(:release, :can)
+    world.use_tool(:release, :can)
   }
 
   // Each row goes in the next planter along.
   rows = rows_of(world)
   expect rows.all(row => not row.is_changed and not row.is_unfinished)
   for id, row in rows {
-    world.obey(:copy_row(row.arrangement.unpack(), (id + 1) % 3), :can)
+    world.obey(:copy_row(row.arrangement.unpack(), (id + 1) % 3))
   }
 
   _ = whole_season(edit world, ration: 800)

@@ -54,7 +54,7 @@ fn action_for(event: KeyEvent) -> Action? {
 
 pub fn hear(event: KeyEvent) {
   // Escape isn't one of the commands, since menus and tooltips need it too.
-  if event.key == "Escape" { session.send(:drop_layer) }
+  if event.key == "Escape" { session.send_gesture(:drop_layer) }
   match action_for(event) else return {
     :pick_up(tool) => session.pick_up(tool)
     :set_speed(speed) => session.set_speed(speed)

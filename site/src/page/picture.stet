@@ -1,7 +1,7 @@
 // The canvas that the garden is drawn on, and the words that lie over it.
 import browser
 import shading { Vec2, vec2 }
-import ../controls { Order, Pointer }
+import ../controls { Gesture, Pointer }
 import ./help
 import ./session
 
@@ -15,13 +15,13 @@ fn is_heard(device: Device) -> Bool { (@held_by else device) == device }
 fn press(event: PointerEvent) {
   if event.button != 0 or not is_heard(:pointer(event.id)) { return }
   @held_by = :pointer(event.id)
-  session.send(:press(pointer_of(event)))
+  session.send_gesture(:press(pointer_of(event)))
 }
 
-fn let_go(device: Device, order: Order) {
+fn let_go(device: Device, gesture: Gesture) {
   if not is_heard(device) { return }
   @held_by = none
-  session.send(order)
+  session.send_gesture(gesture)
 }
 
 fn pointer_of(event: PointerEvent) -> Pointer {
@@ -35,10 +35,12 @@ fn hear(event: KeyEvent) {
   event.prevent_default()
   if not is_heard(:keys) { return }
 
-  session.send(:nudge(if event.shift { offset * 6 } else { offset }, session.settings.focus))
+  session.send_gesture(
+    :nudge(if event.shift { offset * 6 } else { offset }, session.settings.focus)
+  )
   if event.key == " " and not event.repeat {
     @held_by = :keys
-    session.send(:press_here)
+    session.send_gesture(:press_here)
   }
 }
 
@@ -72,7 +74,9 @@ pub view Picture() {
         aria-label="A rain barrel and three glass planters, in which water spreads through layers of soil."
         on.mount={session.draw_on(element)}
         on.pointerdown={press(event)}
-        on.pointermove={if is_heard(:pointer(event.id)) { session.send(:move(pointer_of(event))) }}
+        on.pointermove={
+          if is_heard(:pointer(event.id)) { session.send_gesture(:move(pointer_of(event))) }
+        }
         on.pointerup={let_go(:pointer(event.id), :release)}
         on.pointercancel={let_go(:pointer(event.id), :leave)}
         on.pointerleave={let_go(:pointer(event.id), :leave)}

@@ -1,10 +1,10 @@
 // The page's state. The world itself is too large and too busy to be a var, so it lives in `play`,
-// which takes orders from the views and leaves a report for them.
+// which takes orders and gestures from the views and leaves a report for them.
 import browser
 import gpu
 import graphics
 import widgets/dialog
-import ../controls { Order, Settings, Speed, Tool }
+import ../controls { Gesture, Order, Settings, Speed, Tool }
 import ../report { Caption, Report }
 import ../results
 import ../rules/clock
@@ -18,6 +18,9 @@ import ./saving
 
 // A hidden tab gets no frames, and a slow machine gets few. The garden waits for them.
 const longest_frame = 0.05
+
+// These wait for the next frame in one queue, since an order can come in the middle of a stroke.
+type Input = order(Order) | gesture(Gesture)
 
 pub var has_gpu: Bool? = none
 pub var experiment = saving.setup.experiment
@@ -35,7 +38,7 @@ pub var caption: Caption? = none
 pub var is_notebook_open = false
 var last_running_speed = Speed.normal
 var screen: HTMLCanvasElement? = none
-var orders: List<Order> = []
+var inputs: List<Input> = []
 live is_rearranged = @latest?.is_rearranged == true
 
 // This season has a key once its last plant has died, and it's been written down.
@@ -45,7 +48,9 @@ pub live earlier_seasons = saves.earlier_entries(saving.seasons, @season_key)
 
 pub fn draw_on(canvas: HTMLCanvasElement) { @screen = canvas }
 
-pub fn send(order: Order) { @orders.push(order) }
+pub fn send(order: Order) { @inputs.push(:order(order)) }
+
+pub fn send_gesture(gesture: Gesture) { @inputs.push(:gesture(gesture)) }
 
 pub action begin(chosen: Experiment) {
   skip if running
@@ -71,7 +76,7 @@ pub fn replant() { end_season(:replant) }
 // A season that lasted less than a day isn't worth writing down, and one that's over already is.
 fn end_season(next: Order) {
   // Until the next frame, the latest report is still of a season that an earlier click has ended.
-  has_ended = @orders.any(order => order is :begin(_) | :replant)
+  has_ended = @inputs.any(input => input is :order(:begin(_) | :replant))
   if not has_ended and @latest is some(report) and not report.is_over {
     if report.time >= clock.morning + steps_per_day { write_down(report) }
   }
@@ -146,9 +151,12 @@ fn publish(take report: Report) {
   @latest = report
 }
 
-fn carry_out_orders(edit world: World) {
-  for order in replace(edit @orders, []) {
-    world.obey(order, @settings.tool, @settings.is_layering)
+fn carry_out_inputs(edit world: World) {
+  for input in replace(edit @inputs, []) {
+    match input {
+      :order(order) => world.obey(order)
+      :gesture(gesture) => world.use_tool(gesture, @settings.tool, @settings.is_layering)
+    }
   }
 
   saving.keep_setup(Setup.of(@experiment, world.settled(), @settings.ration))
@@ -162,7 +170,7 @@ task play {
     now = await Window.next_frame()
     seconds = F32(min((now - last_frame) / 1000.0, longest_frame))
     last_frame = now
-    if not @orders.is_empty() { carry_out_orders(edit world) }
+    if not @inputs.is_empty() { carry_out_inputs(edit world) }
     world.advance(@settings, seconds)
     publish(world.report(@settings))
     canvas = @screen else continue

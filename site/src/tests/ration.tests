@@ -9,7 +9,7 @@ test "a drip waits for as many days' ration as its can poured, whatever their si
   var world = World.new(:three_ways)
   run_until(edit world, 1, 8)
   run_until(edit world, 1, 9, ration: 200)
-  world.obey(:water_by(0, :drip), :can)
+  world.obey(:water_by(0, :drip))
   card = cards_of(world)[0]
   expect card.account.total() == 818
   expect card.resumes_at.map(time => clock.describe_to_the_minute(time)) == "Day 3, 07:00"
@@ -21,9 +21,9 @@ test "a change of method that's undone at once has a can pour the rest of a roun
   set_time_limit(10m)
   var world = World.new(:gravel_myth)
   run_until(edit world, 19, 12)
-  world.obey(:toggle_reuse(2), :can)
+  world.obey(:toggle_reuse(2))
   run_until(edit world, 20, 8)
-  for order in [Order.water_by(2, :drip), :undo] { world.obey(order, :can) }
+  for order in [Order.water_by(2, :drip), :undo] { world.obey(order) }
   for (day, hour, total) in [(20, 8, 6413), (20, 10, 7295), (22, 6, 7295)] {
     run_until(edit world, day, hour)
     expect cards_of(world)[2].account.total() == total

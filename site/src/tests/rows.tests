@@ -9,7 +9,7 @@ fn water_of(row: Entry) -> [Int; 4] { [row.drunk, row.stored, row.evaporated, ro
 test "a planter and its copy are tied, with the same unmarked row" {
   set_time_limit(10m)
   var world = World.new(:gravel_myth)
-  world.obey(:copy_planter(0, 1), :can)
+  world.obey(:copy_planter(0, 1))
   rows = results.entries(1, whole_season(edit world))
   expect results.verdict(rows, true) == "Planters 1 and 2 are tied, with 20.2 healthy days."
   expect rows[..2].all(row => row.soil == "All loam" and row.watering == "Can")
@@ -21,10 +21,10 @@ test "a planter and its copy are tied, with the same unmarked row" {
 test "a copy and a new ration change nothing in a dead plant's row, and mark the living ones" {
   set_time_limit(4m)
   var world = World.new(:three_ways)
-  for order in [Order.water_by(0, :hand), :replant] { world.obey(order, :can) }
+  for order in [Order.water_by(0, :hand), :replant] { world.obey(order) }
   run_until(edit world, 7, 7)
   expect cards_of(world)[0].condition == :dead
-  world.obey(:copy_planter(2, 0), :can)
+  world.obey(:copy_planter(2, 0))
   run_until(edit world, 8, 7, ration: 300)
   rows = rows_of(world)
   expect rows[0].watering == "By hand" and water_of(rows[0]) == [55, 75, 38, 0]
