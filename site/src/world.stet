@@ -26,7 +26,7 @@ const no_endings: List<Outcome?> = [none, none, none]
 // planter goes on draining and drying after that, and can still be poured on.
 pub type World {
   histories: List<History>,
-  garden: Garden,
+  pub readonly garden: Garden,
   edits: Edits,
   hand: Hand = Hand.new(),
   scene: Scene = Scene.new(),

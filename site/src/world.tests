@@ -5,8 +5,9 @@ import ./results { Entry }
 import ./rules/design { Method, Outlet, nearest_outlet }
 import ./rules/garden { PlanterId }
 import ./rules/units { steps_per_day }
-import ./trials {
-  cards_of, days, lay, report_of, rest_of_season, rows_of, run_until, titles, whole_season,
+import ./tests/helpers/gardens { at }
+import ./tests/helpers/worlds {
+  cards_of, days, lay, report_of, rest_of_season, rows_of, play_until, titles, whole_season,
 }
 
 type Move =
@@ -195,8 +196,7 @@ test "trying a pot doesn't move the dripper, or change how the season ends" {
   }
 
   expect world.garden.planters[2].design.outlet_x() == 13 and not report_of(world).is_rearranged
-  while not world.garden.is_over() and world.garden.time < 40 * steps_per_day { world.step(450) }
-  expect report_of(world).outcomes.map(one => one.healthy_days.round_to(1)) == [18.4, 19.9, 8.5]
+  expect days(rest_of_season(edit world)) == [18.4, 19.9, 8.5]
 }
 
 // Clicks with a tool, `x` centimeters from a planter's left wall.
@@ -345,8 +345,8 @@ fn perform(edit world: World, deed: Deed) {
   match deed {
     :stroke(tool, is_layering, places) => {
       for k, (x, y) in places {
-        at = Pointer { uv: vec2(F32(x % 32 + 8) / 40, F32(y % 16 + 12) / 28), aspect: 2 }
-        world.use_tool(if k == 0 { :press(at) } else { :move(at) }, tool, is_layering)
+        place = Pointer { uv: vec2(F32(x % 32 + 8) / 40, F32(y % 16 + 12) / 28), aspect: 2 }
+        world.use_tool(if k == 0 { :press(place) } else { :move(place) }, tool, is_layering)
         world.advance(Settings { tool, speed: :paused }, 0.02)
       }
 
@@ -367,24 +367,24 @@ test "Undo and Redo move along a plain list of the arrangements that there have 
   deeds: List<Deed>,
 ) {
   set_time_limit(2m)
-  var world = World.new(:three_gardeners), at = 0
+  var world = World.new(:three_gardeners), now = 0
   var seen: List<List<Arrangement>> = [world.arrangements()]
   for deed in deeds {
     perform(edit world, deed)
     match deed {
-      :undo => at = max(at - 1, 0)
-      :redo => at = min(at + 1, seen.size - 1)
-      :begin(experiment) => (seen, at) = ([experiment.arrangements()], 0)
-      else => if world.arrangements() != seen[at] {
-        seen.truncate(at + 1)
+      :undo => now = max(now - 1, 0)
+      :redo => now = min(now + 1, seen.size - 1)
+      :begin(experiment) => (seen, now) = ([experiment.arrangements()], 0)
+      else => if world.arrangements() != seen[now] {
+        seen.truncate(now + 1)
         seen.push(world.arrangements())
-        at += 1
+        now += 1
       }
     }
 
-    expect world.arrangements() == seen[at]
-    expect world.garden.designs() == seen[at].map(arrangement => arrangement.design)
-    expect offers(world) == (at > 0, at < seen.size - 1)
+    expect world.arrangements() == seen[now]
+    expect world.garden.designs() == seen[now].map(arrangement => arrangement.design)
+    expect offers(world) == (now > 0, now < seen.size - 1)
     world.advance(Settings {}, 0.05)
   }
 }
@@ -425,10 +425,10 @@ test "Undo in the middle of a stroke takes it back, and ends it" {
 test "a copy that's undone leaves the can with nothing more until its next round" {
   set_time_limit(2m)
   var world = World.new(:three_ways)
-  for _ in 0..180 { world.step(450) }
+  play_until(edit world, at(1, 10))
   had = world.garden.planters[0].bed.received
   for order in [Order.copy_planter(1, 0), :undo] { world.obey(order) }
-  while world.garden.time < clock.morning + 3 * steps_per_day { world.step(450) }
+  play_until(edit world, at(4, 7))
   expect world.garden.planters[0].bed.received == had and world.garden.is_watering(0)
 }
 
@@ -542,23 +542,20 @@ test "switching Reuse marks a row, and one that had it all along is repeated by 
   expect water_of(rows_of(world)[0]) == water_of(rows[2])
 }
 
-// Runs until this hour, and returns what the first card shows: what's drained, and the total.
-fn first_card_at(edit world: World, day: Int, hour: Int) -> (Int, Int) {
-  while world.garden.time < (day - 1) * steps_per_day + hour * 60 { world.step(450) }
-  account = cards_of(world)[0].account
-  (account.drained, account.total())
-}
-
 test "water that a layer pushes out goes back too, and the can keeps to its timetable" {
   set_time_limit(2m)
   var world = World.new(:three_ways)
   for order in [Order.toggle_reuse(0), :replant] { world.obey(order) }
-  _ = first_card_at(edit world, 1, 10)
+  play_until(edit world, at(1, 10))
   lay(edit world, 0, :gravel, 0, 10)
-  expect first_card_at(edit world, 1, 10) == (86, 1518)
-  expect first_card_at(edit world, 2, 8) == (0, 1431)
+  for (time, drained, total) in [(at(1, 10), 86, 1518), (at(2, 8), 0, 1431)] {
+    play_until(edit world, time)
+    account = cards_of(world)[0].account
+    expect account.drained == drained and account.total() == total
+  }
+
   while not world.garden.is_watering(0) and world.garden.time < 5 * steps_per_day {
-    world.step(450)
+    play_until(edit world, world.garden.time + 1)
   }
 
   expect clock.describe_to_the_minute(world.garden.time) == "Day 4, 07:00"
@@ -584,9 +581,9 @@ fn water_of(row: Entry) -> [Int; 4] { [row.drunk, row.stored, row.evaporated, ro
 test "Reuse changes no row of a plant that has died, in its own planter or in a neighbor" {
   set_time_limit(10m)
   var world = World.new(:three_soils)
-  run_until(edit world, 22, 12)
+  play_until(edit world, at(22, 12))
   world.obey(:toggle_reuse(2))
-  run_until(edit world, 23, 8)
+  play_until(edit world, at(23, 8))
   expect cards_of(world)[2].account.drained == 0 and rows_of(world)[2].drained == 5843
 
   _ = rest_of_season(edit world)

@@ -1,8 +1,7 @@
 import test_tabs { BrowserTab, css, wait }
 import ../pictures { card_titles, figures, open_without_picture, reuse_switches }
 import ../rules/clock
-import ../rules/experiments { Experiment }
-import ../rules/garden { Garden }
+import ../tests/helpers/gardens { run_for, set_out }
 
 with test_tabs
 
@@ -39,8 +38,8 @@ test "each card shows its own planter's figures, under the right headings" {
   wait(100ms)
 
   // That was two days, in which the gravel has drained and its plant has gone thirsty.
-  var garden = Garden.new(Experiment.three_soils.arrangements().map(one => one.design))
-  for _ in 0..2 * steps_per_day { garden.step(450) }
+  var garden = set_out(:three_soils)
+  run_for(edit garden, 2 * steps_per_day)
   expect tab.is_visible(clock.describe(garden.time))
   for id, planter in garden.planters {
     (card, bed) = ("#planter-{id + 1}", planter.bed)

@@ -1,14 +1,9 @@
 // These check that each experiment shows what its question says it will.
+import ../tests/helpers/gardens { run_for, set_out }
 import ./garden { Garden }
 import ./grid { Column, Row }
 import ./units { milliliter, steps_per_day, steps_per_hour }
 import ./watering { usual_ration }
-
-fn after(experiment: Experiment, steps: Int) -> Garden {
-  var garden = Garden.new(experiment.arrangements().map(arrangement => arrangement.design))
-  for _ in 0..steps { garden.step(usual_ration) }
-  garden
-}
 
 fn wetness(garden: Garden, id: Int, column: Column, row: Row) -> F32 {
   garden.planters[id].bed.cells[grid.place_of(column, row)].wetness()
@@ -16,7 +11,8 @@ fn wetness(garden: Garden, id: Int, column: Column, row: Row) -> F32 {
 
 test "a layer of gravel drowns the roots that plain loam keeps aired" {
   set_time_limit(2m)
-  garden = after(:gravel_myth, 3 * steps_per_day + 12 * steps_per_hour)
+  var garden = set_out(:gravel_myth)
+  run_for(edit garden, 3 * steps_per_day + 12 * steps_per_hour)
   expect garden.planters[0].plant.condition() == :thriving
   expect garden.planters[2].plant.condition() == :drowning
   expect wetness(garden, 0, 18, 11) < 0.65 and wetness(garden, 2, 18, 11) > 0.9
@@ -24,13 +20,16 @@ test "a layer of gravel drowns the roots that plain loam keeps aired" {
 
 test "a pot loses the least to the air" {
   set_time_limit(2m)
-  lost = after(:three_ways, 3 * steps_per_day).planters.map(planter => planter.bed.evaporated)
+  var garden = set_out(:three_ways)
+  run_for(edit garden, 3 * steps_per_day)
+  lost = garden.planters.map(planter => planter.bed.evaporated)
   expect lost[2] * 3 < min(lost[0], lost[1])
 }
 
 test "a drip stays shallow in clay, sinks in loam and runs out of gravel" {
   set_time_limit(2m)
-  garden = after(:three_soils, 2 * steps_per_day)
+  var garden = set_out(:three_soils)
+  run_for(edit garden, 2 * steps_per_day)
   expect wetness(garden, 0, 13, 19) == 0 and wetness(garden, 1, 13, 19) > 0.1
   expect garden.planters.map(planter => planter.bed.drained > 500 * milliliter)
     == [false, false, true]
@@ -38,7 +37,8 @@ test "a drip stays shallow in clay, sinks in loam and runs out of gravel" {
 
 test "the roof keeps the loam below it dry, the bowl holds water, and the wick leads it to the plant" {
   set_time_limit(2m)
-  garden = after(:detours, 4 * steps_per_day)
+  var garden = set_out(:detours)
+  run_for(edit garden, 4 * steps_per_day)
   expect wetness(garden, 0, 7, 8) > 0.7 and wetness(garden, 0, 7, 16) == 0
   expect wetness(garden, 0, 32, 20) > 0.2
   expect wetness(garden, 1, 18, 22) > 0.6 and garden.planters[1].bed.drained == 0
@@ -47,7 +47,7 @@ test "the roof keeps the loam below it dry, the bowl holds water, and the wick l
 
 test "over a whole season, the mulched pot wins and the gravel layer comes last" {
   set_time_limit(10m)
-  var garden = after(:three_gardeners, 0)
+  var garden = set_out(:three_gardeners)
   while not garden.is_over() and garden.time < 40 * steps_per_day { garden.step(usual_ration) }
   healthy = garden.planters.map(planter => planter.plant.healthy_steps())
   expect garden.is_over() and garden.barrel == 0

@@ -1,4 +1,7 @@
 import random
+import ../tests/helpers/gardens {
+  at, card_at, final_days, given_until, loam, received, run_for, run_until, set_out, use_up_share,
+}
 import ./experiments { Experiment }
 import ./grid { Column, Place }
 import ./ledger { Ledger }
@@ -6,21 +9,13 @@ import ./pot
 import ./surface
 import ./units { milliliter, steps_per_day, steps_per_hour }
 
-fn loam(method: Method) -> Design { Design.new(method, 10, _ => :loam) }
-
-fn run(edit garden: Garden, steps: Int, ration: Ration = 300) {
-  for _ in 0..steps { garden.step(ration) }
-}
-
-fn received(garden: Garden) -> List<Int> { garden.planters.map(planter => planter.bed.received) }
-
 test "a can and a drip take the same from the barrel, and an unwatered planter takes nothing" {
   set_time_limit(2m)
   var garden = Garden.new([loam(:can), loam(:drip), loam(:hand)])
 
   // A root ball has 56 cells.
   expect received(garden) == [168, 168, 168].map(n => n * milliliter)
-  run(edit garden, 3 * steps_per_day)
+  run_for(edit garden, 3 * steps_per_day, ration: 300)
   expect received(garden) == [1068, 1068, 168].map(n => n * milliliter)
   expect garden.barrel == 21_696 * milliliter
 }
@@ -28,29 +23,14 @@ test "a can and a drip take the same from the barrel, and an unwatered planter t
 test "a can and a drip that change places at ten o'clock still get three days' ration each" {
   set_time_limit(2m)
   var garden = Garden.new([loam(:can), loam(:drip), loam(:hand)])
-  run(edit garden, 3 * steps_per_hour, ration: 450)
+  run_for(edit garden, 3 * steps_per_hour)
   garden.water_by(0, :drip, 10)
   garden.water_by(1, :can, 10)
-  run(edit garden, 69 * steps_per_hour, ration: 450)
+  run_for(edit garden, 69 * steps_per_hour)
   expect received(garden) == [168 + 1350, 168 + 1350, 168].map(n => n * milliliter)
 }
 
-fn three_ways() -> Garden {
-  Garden.new(Experiment.three_ways.arrangements().map(one => one.design))
-}
-
-fn at(day: Int, hour: Int, minute: Int = 0) -> Int {
-  (day - 1) * steps_per_day + hour * steps_per_hour + minute
-}
-
-// Runs until `time`, and returns the milliliters that each planter was given on the way.
-fn given_until(edit garden: Garden, time: Int, ration: Ration = 450) -> List<F64> {
-  before = received(garden)
-  run(edit garden, time - garden.time, ration)
-  List.filled_by(3, id => F64(received(garden)[id] - before[id]) / milliliter)
-}
-
-// The same for what one planter was due, since a pot may turn some of that down.
+// Runs until `time`, and returns the milliliters that a planter was due. A pot may turn some down.
 fn due_until(edit garden: Garden, id: PlanterId, time: Int, ration: Ration = 450) -> F64 {
   var due = 0
   while garden.time < time {
@@ -63,7 +43,7 @@ fn due_until(edit garden: Garden, id: PlanterId, time: Int, ration: Ration = 450
 
 test "a can that follows a drip makes up the round at once, at its usual pace" {
   set_time_limit(2m)
-  var garden = three_ways()
+  var garden = set_out(:three_ways)
   expect given_until(edit garden, at(1, 10))[1] == 56.25
   garden.water_by(1, :can, none)
   expect given_until(edit garden, at(1, 12, minute: 52))[1] == 1290.0
@@ -75,7 +55,7 @@ test "a can that follows a drip makes up the round at once, at its usual pace" {
 test "a drip that follows a can waits until its timetable has caught up" {
   set_time_limit(2m)
   (hour, had, day) = each((10, 1350.0, 4), (8, 450.0, 2))
-  var garden = three_ways()
+  var garden = set_out(:three_ways)
   expect given_until(edit garden, at(1, hour))[0] == had
   garden.water_by(0, :drip, none)
   while garden.time < at(day, 7) {
@@ -89,7 +69,7 @@ test "a drip that follows a can waits until its timetable has caught up" {
 
 test "a pot that follows half a can is due the other half, on its own mornings" {
   set_time_limit(2m)
-  var garden = three_ways()
+  var garden = set_out(:three_ways)
   expect given_until(edit garden, at(1, 8, minute: 30))[0] == 675.0
   garden.water_by(0, :pot, none)
   expect garden.resumes_at(0) == at(2, 8)
@@ -100,7 +80,7 @@ test "a pot that follows half a can is due the other half, on its own mornings" 
 test "by hand, the ration lapses at a drip's pace once its advance has run out" {
   set_time_limit(2m)
   (hour, had, made_up) = each((7, 0.0, 900.0), (10, 1350.0, 0.0))
-  var garden = three_ways()
+  var garden = set_out(:three_ways)
   expect given_until(edit garden, at(1, hour))[0] == had
   garden.water_by(0, :hand, none)
   expect given_until(edit garden, at(2, 7))[0] == 0.0
@@ -114,18 +94,18 @@ test "by hand, the ration lapses at a drip's pace once its advance has run out" 
 
 test "the slider alters only water that's still to come" {
   set_time_limit(2m)
-  var garden = three_ways()
-  _ = given_until(edit garden, at(1, 10))
+  var garden = set_out(:three_ways)
+  run_until(edit garden, at(1, 10))
   expect due_until(edit garden, 2, at(4, 7), ration: 200) == 400.0
-  given = List.filled_by(3, id => received(garden)[id] - received(three_ways())[id])
+  given = List.filled_by(3, id => received(garden)[id] - received(set_out(:three_ways))[id])
   expect given == [1_350_000_000, 631_250_000, 850_000_000]
 }
 
 test "nothing is made up or held back for the slider when the method changes too" {
   set_time_limit(2m)
   ration = each(240, 720)
-  var garden = three_ways()
-  _ = given_until(edit garden, at(1, 8))
+  var garden = set_out(:three_ways)
+  run_until(edit garden, at(1, 8))
   garden.water_by(0, :drip, none)
   garden.water_by(1, :can, none)
 
@@ -139,7 +119,7 @@ test "a can gives the rest of the round, and doesn't make up what a full pot tur
 
   // The pot takes all of the first morning's water, and only some of the next two.
   (day, rest_of_round) = each((2, 1600.0), (3, 800.0))
-  _ = given_until(edit garden, at(day, 7), ration: 800)
+  run_until(edit garden, at(day, 7), ration: 800)
   had_today = given_until(edit garden, at(day, 9), ration: 800)[0]
   expect had_today < 600.0
   garden.water_by(0, :can, 10)
@@ -152,7 +132,7 @@ test "a can gives the rest of the round, and doesn't make up what a full pot tur
 test "watering isn't said to resume by hand, after the last of a share, or for a dead plant" {
   set_time_limit(2m)
   var garden = Garden.new(List.filled(3, Design.new(:can, 15, _ => :gravel)))
-  run(edit garden, 3 * steps_per_hour)
+  run_for(edit garden, 3 * steps_per_hour, ration: 300)
   for id, method in [Method.hand, :drip, :drip] { garden.water_by(id, method, none) }
   expect [0, 1, 2].map(id => garden.resumes_at(id)) == [none, some(at(4, 7)), some(at(4, 7))]
 
@@ -165,9 +145,9 @@ test "watering isn't said to resume by hand, after the last of a share, or for a
 
   // The third is left dry, and then given a can and a drip in turn on the first morning of a round.
   garden.water_by(2, :hand, none)
-  run(edit garden, at(7, 7) - garden.time)
+  run_until(edit garden, at(7, 7), ration: 300)
   garden.water_by(2, :can, none)
-  run(edit garden, steps_per_hour)
+  run_for(edit garden, steps_per_hour, ration: 300)
   garden.water_by(2, :drip, none)
   expect not garden.planters[2].plant.is_alive() and garden.resumes_at(2) is none
 }
@@ -307,7 +287,7 @@ test "however Reuse is switched, each share is what a plain model says, minute b
 test "planters that are arranged alike turn out alike" {
   set_time_limit(2m)
   var garden = Garden.new([loam(:drip), loam(:can), loam(:drip)])
-  run(edit garden, steps_per_day)
+  run_for(edit garden, steps_per_day, ration: 300)
   expect garden.planters[0] == garden.planters[2] and garden.planters[0] != garden.planters[1]
 }
 
@@ -374,7 +354,7 @@ test "the timetable stops watering a plant when it dies, but the gardener can st
 
   expect received(garden) == [168, 168, 168].map(n => n * milliliter)
   garden.water(1, Spray.around(18, 4), 500 * milliliter)
-  run(edit garden, steps_per_day)
+  run_for(edit garden, steps_per_day, ration: 300)
   expect received(garden) == [168, 668, 168].map(n => n * milliliter)
   expect garden.planters.map(planter => planter.plant) == plants
 }
@@ -392,7 +372,7 @@ test "a plant that drowns is watered until then, and its neighbor's water keeps 
   by_then = 168 * milliliter + (garden.time - clock.morning) * milliliter / 2
   expect received(garden)[..2] == [by_then, by_then] and garden.share_left(0) > 0
   expect not garden.is_over()
-  run(edit garden, steps_per_day, ration: 720)
+  run_for(edit garden, steps_per_day, ration: 720)
   expect received(garden)[..2] == [by_then, by_then + 720 * milliliter]
 }
 
@@ -404,48 +384,28 @@ test "healthy time is counted once it has passed, and never sooner" {
   }
 }
 
-// An experiment's garden at the start of a season, with Reuse on for these planters.
-fn reusing(experiment: Experiment, ids: [PlanterId]) -> Garden {
-  var designs = experiment.arrangements().map(one => one.design)
-  for id in ids { designs[id].set_reuse(true) }
-  Garden.new(designs)
-}
-
-// What a planter's card shows at this time: the milliliters drained, and the total.
-fn card_at(edit garden: Garden, id: PlanterId, time: Int) -> (Int, Int) {
-  run(edit garden, time - garden.time, ration: 450)
-  account = Ledger.of(garden).accounts[id]
-  (account.drained, account.total())
-}
-
-fn final_days(edit garden: Garden) -> List<F64> {
-  while not garden.is_over() and garden.time < at(60, 0) { garden.step(450) }
-  expect garden.is_over()
-  garden.planters.map(planter => (F64(planter.plant.healthy_steps()) / steps_per_day).round_to(1))
-}
-
 test "with Reuse the gravel's plant lasts longest, and the other two are as they are without it" {
   set_time_limit(10m)
-  var on = reusing(:three_soils, [2]), off = reusing(:three_soils, [])
+  var on = set_out(:three_soils, reusing: [2]), off = set_out(:three_soils)
   expect card_at(edit on, 2, at(4, 6)) == (381, 699) and Ledger.of(on).in_barrel == 20_303
   expect card_at(edit on, 2, at(4, 8)) == (15, 339) and Ledger.of(on).in_barrel == 20_589
   expect card_at(edit off, 2, at(4, 8)) == (1212, 1536)
   expect final_days(edit on) == [18.4, 19.9, 25.3] and final_days(edit off) == [18.4, 19.9, 8.5]
 
-  run(edit off, on.time - off.time, ration: 450)
+  run_until(edit off, on.time)
   expect on.planters[..2] == off.planters[..2]
 }
 
 test "with Reuse on for all three, the gravel layers' seasons end with empty bowls" {
   set_time_limit(10m)
-  var garden = reusing(:gravel_myth, [0, 1, 2])
+  var garden = set_out(:gravel_myth, reusing: [0, 1, 2])
   expect final_days(edit garden) == [20.2, 16.5, 14.9]
   expect Ledger.of(garden).accounts.map(account => account.drained) == [0, 0, 0]
 }
 
 test "Reuse restarts a share that had run out, and what was missed isn't made up" {
   set_time_limit(10m)
-  var garden = reusing(:three_soils, [])
+  var garden = set_out(:three_soils)
   expect card_at(edit garden, 2, at(19, 12)).1 == 8000
   garden.set_reuse(2, true)
   expect card_at(edit garden, 2, at(20, 6)) == (5843, 8000) and not garden.is_watering(2)
@@ -456,26 +416,18 @@ test "Reuse restarts a share that had run out, and what was missed isn't made up
 
 test "turning Reuse off leaves what has gone back in the barrel" {
   set_time_limit(10m)
-  var garden = reusing(:three_soils, [2])
-  _ = card_at(edit garden, 2, at(4, 12))
+  var garden = set_out(:three_soils, reusing: [2])
+  run_until(edit garden, at(4, 12))
   garden.set_reuse(2, false)
   expect card_at(edit garden, 2, at(5, 8)) == (405, 789)
   expect final_days(edit garden)[2] == 10.1
 }
 
-// Pours all that's left of a planter's share by hand, as fast as gravel can take it.
-fn use_up_share(edit garden: Garden, id: PlanterId) {
-  while garden.share_left(id) > 0 {
-    garden.water(id, Spray.around(18, 12), 30 * milliliter)
-    garden.step(450)
-  }
-}
-
 test "a bowl is emptied just before the watering at seven, and not a minute sooner" {
   set_time_limit(2m)
-  var garden = reusing(:three_soils, [2])
+  var garden = set_out(:three_soils, reusing: [2])
   use_up_share(edit garden, 2)
-  run(edit garden, at(2, 7) - garden.time, ration: 450)
+  run_until(edit garden, at(2, 7))
   in_bowl = garden.planters[2].bed.drained
   expect in_bowl > 7000 * milliliter and garden.share_left(2) == 0
 
@@ -490,7 +442,7 @@ test "a share that has run out is said to resume once both its bowl and its time
   // After half an hour of the can, a drip's timetable has caught up by 19:00.
   (minutes_of_can, resumes) = each((30, at(2, 7)), (90, at(2, 19)))
   var garden = Garden.new(List.filled(3, Design.new(:can, 15, _ => :gravel)))
-  run(edit garden, minutes_of_can, ration: 450)
+  run_for(edit garden, minutes_of_can)
   garden.water_by(0, :drip, none)
   use_up_share(edit garden, 0)
   expect garden.resumes_at(0) is none
@@ -508,11 +460,11 @@ test "a share that has run out is said to resume once both its bowl and its time
 test "a dead plant's bowl is emptied too, and that water can be poured by hand" {
   set_time_limit(2m)
   var garden = Garden.new(List.filled(3, Design.new(:hand, 10, _ => :gravel)))
-  run(edit garden, at(7, 8) - garden.time)
+  run_until(edit garden, at(7, 8), ration: 300)
   expect garden.is_over()
   use_up_share(edit garden, 0)
   garden.set_reuse(0, true)
-  run(edit garden, at(8, 7) - garden.time)
+  run_until(edit garden, at(8, 7), ration: 300)
   (in_bowl, in_barrel) = (garden.planters[0].bed.drained, garden.barrel)
   garden.step(450)
   expect in_bowl > 7000 * milliliter and garden.barrel == in_barrel + in_bowl
@@ -538,7 +490,7 @@ test "whatever the gardener does, the books add up to what left the barrel" (
       :paint(place, material) => garden.paint(id, grid.center_of(place), 3, material)
       :water_by(method, x) => garden.water_by(id, method, x)
       :set_reuse(is_on) => garden.set_reuse(id, is_on)
-      :wait => run(edit garden, 5)
+      :wait => run_for(edit garden, 5, ration: 300)
     }
   }
 
@@ -549,8 +501,8 @@ test "whatever the gardener does, the books add up to what left the barrel" (
 
 // The first morning of this round found the third planter's share empty, and Reuse has refilled it.
 fn refilled_after_a_missed_can() -> Garden {
-  var garden = reusing(:gravel_myth, [])
-  _ = card_at(edit garden, 2, at(19, 12))
+  var garden = set_out(:gravel_myth)
+  run_until(edit garden, at(19, 12))
   garden.set_reuse(2, true)
   expect card_at(edit garden, 2, at(20, 8)).1 == 6413
   garden
@@ -568,11 +520,11 @@ test "a drip starts at once after a can that had nothing to pour, and a can that
 
 test "a can that poured the last of its share is ahead only for as long as that would last" {
   set_time_limit(10m)
-  var garden = reusing(:gravel_myth, [])
-  _ = given_until(edit garden, at(16, 7))
+  var garden = set_out(:gravel_myth)
+  run_until(edit garden, at(16, 7))
   expect given_until(edit garden, at(16, 12))[2] == 1082.0
   garden.set_reuse(2, true)
-  _ = given_until(edit garden, at(17, 8))
+  run_until(edit garden, at(17, 8))
   garden.water_by(2, :drip, none)
   expect garden.resumes_at(2) is some(time) and (time - at(18, 16, minute: 42)).abs() <= 1
 }
@@ -582,11 +534,11 @@ test "a drip starts at once after a full pot has turned its water down" {
   var designs = Experiment.three_soils.arrangements().map(one => one.design)
   designs[2].water_by(:pot, none)
   var garden = Garden.new(designs)
-  _ = given_until(edit garden, at(3, 7), ration: 800)
+  run_until(edit garden, at(3, 7), ration: 800)
   expect given_until(edit garden, at(3, 10), ration: 800)[2].round() == 20.0
   expect Ledger.of(garden).accounts[2].total() == 947
   garden.water_by(2, :drip, none)
   expect garden.is_watering(2) and garden.resumes_at(2) is none
-  _ = given_until(edit garden, at(3, 22), ration: 800)
+  run_until(edit garden, at(3, 22), ration: 800)
   expect Ledger.of(garden).accounts[2].total() == 1347
 }

@@ -1,8 +1,9 @@
 // What a row of the notebook holds, and when it's marked.
 import ../controls { Order }
 import ../results { Entry }
-import ../trials { cards_of, rows_of, run_until, whole_season }
 import ../world { World }
+import ./helpers/gardens { at }
+import ./helpers/worlds { cards_of, rows_of, play_until, whole_season }
 
 fn water_of(row: Entry) -> [Int; 4] { [row.drunk, row.stored, row.evaporated, row.drained] }
 
@@ -22,10 +23,10 @@ test "a copy and a new ration change nothing in a dead plant's row, and mark the
   set_time_limit(4m)
   var world = World.new(:three_ways)
   for order in [Order.water_by(0, :hand), :replant] { world.obey(order) }
-  run_until(edit world, 7, 7)
+  play_until(edit world, at(7, 7))
   expect cards_of(world)[0].condition == :dead
   world.obey(:copy_planter(2, 0))
-  run_until(edit world, 8, 7, ration: 300)
+  play_until(edit world, at(8, 7), ration: 300)
   rows = rows_of(world)
   expect rows[0].watering == "By hand" and water_of(rows[0]) == [55, 75, 38, 0]
   expect rows.map(row => (row.ration, row.is_changed, row.is_unfinished))

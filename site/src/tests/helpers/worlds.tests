@@ -1,14 +1,14 @@
-// The gardener's own trials, set up by the orders that the page sends and run to their end.
+// Helpers for tests that play a world with no page, by the orders and gestures that a page sends.
 import shading { vec2 }
-import ./controls { Gesture, Settings, Tool }
-import ./outcome { Outcome }
-import ./report { Card, Report }
-import ./results { Entry }
-import ./rules/design { Depth, Design, ground_line }
-import ./rules/garden { PlanterId }
-import ./rules/units { steps_per_day, steps_per_hour }
-import ./rules/watering { Ration }
-import ./world { World }
+import ../../controls { Gesture, Settings, Tool }
+import ../../outcome { Outcome }
+import ../../report { Card, Report }
+import ../../results { Entry }
+import ../../rules/design { Depth, ground_line }
+import ../../rules/garden { PlanterId }
+import ../../rules/units { steps_per_hour }
+import ../../rules/watering { Ration }
+import ../../world { World }
 
 // Drags out a layer with the keys, whose hand starts 8.5 cm below the rim.
 pub fn lay(edit world: World, id: PlanterId, tool: Tool, from: Depth, to: Depth) {
@@ -32,10 +32,12 @@ pub fn rows_of(world: World) -> List<Entry> { results.entries(1, report_of(world
 
 pub fn titles(world: World) -> List<Text> { cards_of(world).map(one => one.title) }
 
-// Leaves the season alone until this hour. At the usual speed, each hour takes a second.
-pub fn run_until(edit world: World, day: Int, hour: Int, ration: Ration = 450) {
-  time = (day - 1) * steps_per_day + hour * steps_per_hour
-  while report_of(world).time < time { world.advance(Settings { ration }, 1) }
+// Leaves the season alone until this time. At the usual speed, each hour takes a second.
+pub fn play_until(edit world: World, time: Int, ration: Ration = 450) {
+  while world.garden.time < time {
+    steps = min(time - world.garden.time, steps_per_hour)
+    world.advance(Settings { ration }, F32(steps) / steps_per_hour)
+  }
 }
 
 // Replants, and leaves the season alone to its end.
@@ -45,7 +47,7 @@ pub fn whole_season(edit world: World, ration: Ration = 450) -> List<Outcome> {
 }
 
 pub fn rest_of_season(edit world: World, ration: Ration = 450) -> List<Outcome> {
-  while not report_of(world).is_over { world.advance(Settings { speed: :fastest, ration }, 0.5) }
+  while not world.garden.is_over() { world.advance(Settings { speed: :fastest, ration }, 0.5) }
   report_of(world).outcomes
 }
 
