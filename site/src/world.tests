@@ -5,47 +5,19 @@ import ./results { Entry }
 import ./rules/design { Method, Outlet, nearest_outlet }
 import ./rules/garden { PlanterId }
 import ./rules/units { steps_per_day }
+import ./tests/helpers/deeds { Deed, Fitting, WholeDeed, perform }
 import ./tests/helpers/gardens { at }
 import ./tests/helpers/worlds {
-  cards_of, days, lay, report_of, rest_of_season, rows_of, play_until, titles, whole_season,
+  cards_of, click, days, lay, report_of, rest_of_season, rows_of, play_until, titles, whole_season,
 }
-
-type Move =
-  | pick_up(Tool)
-  | toggle_layer
-  | press(u8, u8)
-  | drag(u8, u8)
-  | release
-  | water_by(PlanterId, Method)
-  | toggle_reuse(PlanterId)
-  | copy_planter(PlanterId, PlanterId)
-  | undo
-  | redo
-  | replant
-
-// A pointer that's held can be dragged well outside the picture.
-fn pointer(x: u8, y: u8) -> Pointer { Pointer { uv: vec2(F32(x), F32(y)) / 128 - 0.5, aspect: 2 } }
 
 test "no way of using the tools upsets the books that the page shows" (
   experiment: Experiment,
-  moves: List<Move>,
+  deeds: List<Deed>,
 ) {
   var world = World.new(experiment), settings = Settings {}
-  for move in moves {
-    match move {
-      :pick_up(tool) => settings.tool = tool
-      :toggle_layer => settings.is_layering = not settings.is_layering
-      :press(x, y) => world.use_tool(:press(pointer(x, y)), settings.tool, settings.is_layering)
-      :drag(x, y) => world.use_tool(:move(pointer(x, y)), settings.tool)
-      :release => world.use_tool(:release, settings.tool)
-      :water_by(id, method) => world.obey(:water_by(id, method))
-      :toggle_reuse(id) => world.obey(:toggle_reuse(id))
-      :copy_planter(from, to) => world.obey(:copy_planter(from, to))
-      :undo => world.obey(:undo)
-      :redo => world.obey(:redo)
-      :replant => world.obey(:replant)
-    }
-
+  for deed in deeds {
+    perform(edit world, edit settings, deed)
     world.advance(settings, 0.02)
   }
 
@@ -199,13 +171,6 @@ test "trying a pot doesn't move the dripper, or change how the season ends" {
   expect days(rest_of_season(edit world)) == [18.4, 19.9, 8.5]
 }
 
-// Clicks with a tool, `x` centimeters from a planter's left wall.
-fn click(edit world: World, tool: Tool, id: PlanterId, x: Outlet) {
-  for gesture in [Gesture.leave, :nudge(vec2(F32(x - 18), 0), id), :press_here, :release] {
-    world.use_tool(gesture, tool)
-  }
-}
-
 test "the menu puts a pot and a dripper back where the tools left them" {
   var world = World.new(:three_soils)
   click(edit world, :pot, 2, 26)
@@ -225,36 +190,16 @@ table first_places(experiment: Experiment) -> [(Int, Int); 3] {
   :detours         => [(7, 7), (14, 12), (4, 6)]
 }
 
-type Fitting =
-  | choose(PlanterId, Method)
-  | hang(PlanterId, Outlet)
-  | bury(PlanterId, Outlet)
-  | replant
-  | begin(Experiment)
-
 test "a dripper or a pot is always where its planter last had one in this experiment" (
   experiment: Experiment,
   fittings: List<Fitting>,
 ) {
-  var world = World.new(experiment), places = first_places(experiment)
+  var world = World.new(experiment), settings = Settings {}, places = first_places(experiment)
   for fitting in fittings {
-    match fitting {
-      :choose(id, method) => world.obey(:water_by(id, method))
-      :hang(id, x) => {
-        click(edit world, :drip, id, x)
-        places[id].0 = x
-      }
-      :bury(id, x) => {
-        click(edit world, :pot, id, x)
-        places[id].1 = nearest_outlet(:pot, x)
-      }
-      :replant => world.obey(:replant)
-      :begin(next) => {
-        world.obey(:begin(next))
-        places = first_places(next)
-      }
-    }
-
+    perform(edit world, edit settings, fitting)
+    if fitting is :hang(id, x) { places[id].0 = x }
+    if fitting is :bury(id, x) { places[id].1 = nearest_outlet(:pot, x) }
+    if fitting is :begin(next) { places = first_places(next) }
     for id, design in world.garden.designs() {
       if design.method == :drip { expect design.outlet_x() == places[id].0 }
       if design.method == :pot { expect design.outlet_x() == places[id].1 }
@@ -329,48 +274,14 @@ test "four Undos take back two copies and two methods, even after Replant" {
   expect world.arrangements() == mine and offers(world) == (true, false)
 }
 
-// One whole thing that the gardener does. A stroke goes through up to three places on the stage.
-type Deed =
-  | stroke(Tool, is_layering: Bool, [(u8, u8); 3])
-  | water_by(PlanterId, Method)
-  | toggle_reuse(PlanterId)
-  | copy_planter(PlanterId, PlanterId)
-  | copy_row(Experiment, PlanterId, PlanterId)
-  | undo
-  | redo
-  | replant
-  | begin(Experiment)
-
-fn perform(edit world: World, deed: Deed) {
-  match deed {
-    :stroke(tool, is_layering, places) => {
-      for k, (x, y) in places {
-        place = Pointer { uv: vec2(F32(x % 32 + 8) / 40, F32(y % 16 + 12) / 28), aspect: 2 }
-        world.use_tool(if k == 0 { :press(place) } else { :move(place) }, tool, is_layering)
-        world.advance(Settings { tool, speed: :paused }, 0.02)
-      }
-
-      world.use_tool(:release, tool, is_layering)
-    }
-    :water_by(id, method) => world.obey(:water_by(id, method))
-    :toggle_reuse(id) => world.obey(:toggle_reuse(id))
-    :copy_planter(from, to) => world.obey(:copy_planter(from, to))
-    :copy_row(experiment, from, to) => world.obey(:copy_row(experiment.arrangements()[from], to))
-    :undo => world.obey(:undo)
-    :redo => world.obey(:redo)
-    :replant => world.obey(:replant)
-    :begin(experiment) => world.obey(:begin(experiment))
-  }
-}
-
 test "Undo and Redo move along a plain list of the arrangements that there have been" (
-  deeds: List<Deed>,
+  deeds: List<WholeDeed>,
 ) {
   set_time_limit(2m)
-  var world = World.new(:three_gardeners), now = 0
+  var world = World.new(:three_gardeners), settings = Settings {}, now = 0
   var seen: List<List<Arrangement>> = [world.arrangements()]
   for deed in deeds {
-    perform(edit world, deed)
+    perform(edit world, edit settings, deed)
     match deed {
       :undo => now = max(now - 1, 0)
       :redo => now = min(now + 1, seen.size - 1)
@@ -385,7 +296,7 @@ test "Undo and Redo move along a plain list of the arrangements that there have 
     expect world.arrangements() == seen[now]
     expect world.garden.designs() == seen[now].map(arrangement => arrangement.design)
     expect offers(world) == (now > 0, now < seen.size - 1)
-    world.advance(Settings {}, 0.05)
+    world.advance(settings, 0.05)
   }
 }
 
@@ -469,12 +380,12 @@ test "a row keeps what its plant last lived with, whatever is done after it has 
 
 test "whatever was done in a season, an unmarked planter is as its row would be if left alone" (
   experiment: Experiment,
-  deeds: List<(Deed, Speed, Bool)>,
+  deeds: List<(WholeDeed, Speed, Bool)>,
 ) {
   set_time_limit(4m)
-  var world = World.new(experiment)
+  var world = World.new(experiment), settings = Settings {}
   for (deed, speed, is_stinted) in deeds {
-    perform(edit world, deed)
+    perform(edit world, edit settings, deed)
     world.advance(Settings { speed, ration: if is_stinted { 200 } else { 450 } }, 0.02)
   }
 

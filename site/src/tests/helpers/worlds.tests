@@ -4,7 +4,7 @@ import ../../controls { Gesture, Settings, Tool }
 import ../../outcome { Outcome }
 import ../../report { Card, Report }
 import ../../results { Entry }
-import ../../rules/design { Depth, ground_line }
+import ../../rules/design { Depth, Outlet, ground_line }
 import ../../rules/garden { PlanterId }
 import ../../rules/units { steps_per_hour }
 import ../../rules/watering { Ration }
@@ -21,6 +21,13 @@ pub fn lay(edit world: World, id: PlanterId, tool: Tool, from: Depth, to: Depth)
   ]
 
   for gesture in gestures { world.use_tool(gesture, tool, is_layering: true) }
+}
+
+// Clicks with a tool, `x` centimeters from a planter's left wall.
+pub fn click(edit world: World, tool: Tool, id: PlanterId, x: Outlet) {
+  for gesture in [Gesture.leave, :nudge(vec2(F32(x - 18), 0), id), :press_here, :release] {
+    world.use_tool(gesture, tool)
+  }
 }
 
 pub fn report_of(world: World) -> Report { world.report(Settings {}) }
