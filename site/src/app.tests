@@ -1,10 +1,13 @@
 import random
 import shading { vec2 }
-import test_tabs { css, open_blank_tab, role, wait }
+import test_tabs { css, role, wait }
 import ./controls { Tool }
-import ./pictures {
-  card_titles, color_at, color_near, colors_along, drag_between, figures, in_planter, redraw,
-  mean_color, on_canvas, open_garden, open_phone, open_without_picture, point_at, reuse_switches,
+import ./tests/helpers/pictures {
+  color_at, color_near, colors_along, mean_color, open_garden, redraw,
+}
+import ./tests/helpers/tabs {
+  card_titles, drag_between, figures, in_planter, on_canvas, open_phone, open_without_picture,
+  point_at, reuse_switches, tool_shown,
 }
 
 with test_tabs
@@ -136,7 +139,7 @@ test "gravel that's painted with the pointer appears under it, and outlasts repl
   painted = mean_color(tab, in_planter(2, 23, 22), in_planter(2, 32, 22))
   untouched = color_near(tab, in_planter(2, 8, 22))
   expect painted.r - painted.b < 25 and untouched.r - untouched.b > 50
-  expect tab.texts(css("#planter-3 h2")) == ["Your own mix"]
+  expect card_titles(tab)[2] == "Your own mix"
 }
 
 test "a can that's held over a planter is drawn there, and darkens the soil below" {
@@ -230,8 +233,7 @@ test "a second finger doesn't draw a line from the first" {
   tab.finger_down(css("canvas"), first.0, first.1)
   tab.finger_down(css("canvas"), second.0, second.1, finger: 2)
   tab.finger_move(css("canvas"), second.0, second.1 - 5.0, finger: 2)
-  wait(100ms)
-  expect tab.texts(css("[id^=planter] h2")) == ["Your own mix", "Layer cake", "Mulched loam"]
+  expect card_titles(tab) == ["Your own mix", "Layer cake", "Mulched loam"]
 }
 
 test "a hole that's dug under a full pot is dry, and one that's watered holds a puddle" {
@@ -340,22 +342,19 @@ test "the season goes on when the GPU is lost, and is drawn again when it's back
 
 test "the page fits a phone, and starts there with a close-up of one planter" {
   set_time_limit(8m)
-  tab = open_blank_tab()
-  tab.resize(390, 800)
-  tab.visit("/")
-  wait(100ms)
+  tab = open_phone(390, has_gpu: false, has_touch: false)
   expect not tab.overflows_horizontally(css("html"))
   expect tab.attribute("Look closely at planter 1", "aria-pressed") == "true"
 
   // This is only a narrow window, with a mouse.
-  expect tab.texts(css(".tools [aria-pressed=true]")) == ["Can"]
+  expect tool_shown(tab) == ["Can"]
 }
 
 test "a phone opens with Look, whose button fits, and the Can pours there once it's chosen" {
   set_time_limit(8m)
   width = each(320, 390)
   tab = open_phone(width)
-  expect tab.texts(css(".tools [aria-pressed=true]")) == ["Look"]
+  expect tool_shown(tab) == ["Look"]
   expect not tab.overflows_horizontally(css("html, .tools, .tools button, #hint"))
 
   for control in ["Pause", "Replant", "Can"] { tab.tap(role(:button, control)) }
@@ -427,10 +426,7 @@ test "until a tool is chosen on a phone or a tablet, no touch of the picture cha
 
 test "on a phone, a finger lays a layer, undoes it and copies, and the dialogs fit" {
   set_time_limit(8m)
-  tab = open_blank_tab()
-  tab.add_touch_screen()
-  tab.resize(each(320, 390), 800)
-  tab.visit("/")
+  tab = open_phone(each(320, 390), has_gpu: false)
   for control in ["Pause", "Sand", "Layer"] { tab.tap(control) }
   wait(1s)
   picture = tab.bounding_box(css("canvas"))
@@ -452,11 +448,8 @@ test "on a phone, a finger lays a layer, undoes it and copies, and the dialogs f
 
 test "on a phone, each Reuse switch is on its card, and a finger works it" {
   set_time_limit(8m)
-  (tab, width) = (open_blank_tab(), each(320, 390))
-  tab.add_touch_screen()
-  tab.resize(width, 800)
-  tab.visit("/")
-  wait(100ms)
+  width = each(320, 390)
+  tab = open_phone(width, has_gpu: false)
   labels = tab.bounding_boxes(css(".foot label"))
   expect labels.size == 3
     and labels.all(box => box.x + box.width < F64(width) and box.height > 30.0)

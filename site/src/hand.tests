@@ -2,12 +2,11 @@ import shading { vec2 }
 import ./rules/design { Design }
 import ./rules/grid { place_of }
 import ./rules/surface
+import ./tests/helpers/tabs { in_planter }
 
 fn plain_garden() -> Garden {
   Garden.new(List.filled(3, Design.new(:hand, 10, _ => :loam)))
 }
-
-fn in_planter(id: PlanterId, x: F32, y: F32) -> Vec2 { stage.corner_of(id) + vec2(x, y) }
 
 test "one quick stroke lays an unbroken layer through two planters" {
   var garden = plain_garden(), hand = Hand.new()

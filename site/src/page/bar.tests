@@ -1,5 +1,5 @@
 import test_tabs { BrowserTab, css, wait }
-import ../pictures { card_titles, cells, drag_between, figures, open_without_picture }
+import ../tests/helpers/tabs { card_titles, cells, drag_between, figures, open_without_picture }
 
 with test_tabs
 

@@ -1,7 +1,7 @@
 import test_tabs { BrowserTab, css, wait }
-import ../pictures { card_titles, figures, open_without_picture, reuse_switches }
 import ../rules/clock
 import ../tests/helpers/gardens { run_for, set_out }
+import ../tests/helpers/tabs { card_titles, figures, open_without_picture, reuse_switches }
 
 with test_tabs
 

@@ -1,5 +1,5 @@
 import test_tabs { css }
-import ../pictures { open_without_picture, tool_shown }
+import ../tests/helpers/tabs { open_without_picture, tool_shown }
 
 with test_tabs
 

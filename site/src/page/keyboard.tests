@@ -1,7 +1,7 @@
 import test_tabs { BrowserTab, css, role, wait }
-import ../pictures { open_without_picture, tool_shown }
 import ../rules/design { Method }
 import ../rules/experiments { Experiment }
+import ../tests/helpers/tabs { open_without_picture, tool_shown }
 
 with test_tabs
 

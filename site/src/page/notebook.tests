@@ -1,5 +1,5 @@
 import test_tabs { BrowserTab, becomes_true, css, role, wait }
-import ../pictures {
+import ../tests/helpers/tabs {
   card_titles, cells, drag_between, figures, in_planter, open_without_picture, point_at,
   reuse_switches,
 }

@@ -1,6 +1,6 @@
 import test_tabs { BrowserTab, css, role, wait }
 import ../controls { Tool }
-import ../pictures {
+import ../tests/helpers/tabs {
   card_titles, cells, drag_between, in_planter, on_canvas, open_without_picture, point_at,
 }
 
@@ -10,8 +10,7 @@ test "gravel can be laid with only a keyboard" {
   tab = open_without_picture()
   tab.focus("Help")
   for key in ["7", "tab", "down", "space"] { tab.press(key) }
-  wait(100ms)
-  expect tab.texts(css("[id^=planter] h2")) == ["Your own mix", "Layer cake", "Mulched loam"]
+  expect card_titles(tab) == ["Your own mix", "Layer cake", "Mulched loam"]
 }
 
 // The clock is stopped at the start of a season, so only the tool changes anything.
@@ -80,8 +79,7 @@ test "a mouse that's bumped while Space is held doesn't draw a line" {
   tab.focus(css("canvas"))
   tab.key_down("space")
   point_at(tab, in_planter(2, 30, 25))
-  wait(100ms)
-  expect tab.texts(css("[id^=planter] h2")) == ["Your own mix", "Layer cake", "Mulched loam"]
+  expect card_titles(tab) == ["Your own mix", "Layer cake", "Mulched loam"]
 }
 
 fn open_to_lay_gravel() -> BrowserTab {

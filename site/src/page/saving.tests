@@ -1,6 +1,6 @@
 import test_tabs { BrowserTab, becomes_true, css, role, wait }
-import ../pictures { card_titles, cells, open_without_picture }
 import ../rules/experiments { Experiment }
+import ../tests/helpers/tabs { card_titles, cells, open_without_picture }
 
 with test_tabs
 

@@ -1,5 +1,5 @@
 import test_tabs { BrowserTab, css, role, wait }
-import ../pictures { card_titles, cells, open_without_picture }
+import ../tests/helpers/tabs { card_titles, cells, open_without_picture }
 
 with test_tabs
 
@@ -15,8 +15,7 @@ fn open_and_use(tool: Tool) -> BrowserTab {
 test "choosing an experiment doesn't wipe out painted soil unasked" {
   tab = open_and_use(:clay)
   tab.type("Experiment", "Detours")
-  wait(100ms)
-  expect tab.texts(css("#planter-1 h2")) == ["Your own mix"]
+  expect card_titles(tab)[0] == "Your own mix"
 }
 
 test "a reload doesn't wipe out the notebook" {
@@ -59,8 +58,7 @@ test "an experiment replaces the gardener's planters once she agrees" {
   tab = open_and_use(:clay)
   tab.type("Experiment", "Detours")
   tab.click("Replace them")
-  wait(100ms)
-  expect tab.texts(css("[id^=planter] h2")) == ["The roof", "The bowl", "The wick"]
+  expect card_titles(tab) == ["The roof", "The bowl", "The wick"]
   expect tab.value("Experiment") == "detours"
   tab.reload()
   expect tab.browser_messages().is_empty()
