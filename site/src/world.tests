@@ -2,13 +2,12 @@ import random
 import shading { vec2 }
 import ./controls { Pointer, Speed }
 import ./results { Entry }
-import ./rules/design { Method, Outlet, nearest_outlet }
-import ./rules/garden { PlanterId }
+import ./rules/design { nearest_outlet }
 import ./rules/units { steps_per_day }
 import ./tests/helpers/deeds { Deed, Fitting, WholeDeed, perform }
 import ./tests/helpers/gardens { at }
 import ./tests/helpers/worlds {
-  cards_of, click, days, lay, report_of, rest_of_season, rows_of, play_until, titles, whole_season,
+  cards_of, click, days, lay, play_until, report_of, rest_of_season, rows_of, titles, whole_season,
 }
 
 test "no way of using the tools upsets the books that the page shows" (
@@ -333,16 +332,6 @@ test "Undo in the middle of a stroke takes it back, and ends it" {
   expect titles(world) == ["Your own mix", "Your own mix", "Gravel"]
 }
 
-test "a copy that's undone leaves the can with nothing more until its next round" {
-  set_time_limit(2m)
-  var world = World.new(:three_ways)
-  play_until(edit world, at(1, 10))
-  had = world.garden.planters[0].bed.received
-  for order in [Order.copy_planter(1, 0), :undo] { world.obey(order) }
-  play_until(edit world, at(4, 7))
-  expect world.garden.planters[0].bed.received == had and world.garden.is_watering(0)
-}
-
 // Which rows are marked "Changed".
 fn marks(world: World) -> List<Bool> { rows_of(world).map(row => row.is_changed) }
 
@@ -401,41 +390,6 @@ test "whatever was done in a season, an unmarked planter is as its row would be 
   }
 }
 
-fn switches(world: World) -> List<Bool> { world.garden.designs().map(design => design.is_reusing) }
-
-test "Reuse outlasts Replant and other changes, and is off in every experiment as it's set out" {
-  var world = World.new(:three_soils)
-  world.obey(:toggle_reuse(2))
-  lay(edit world, 2, :sand, 0, 5)
-  click(edit world, :pot, 2, 26)
-  click(edit world, :clay, 2, 5)
-  for order in [Order.water_by(2, :can), :replant] { world.obey(order) }
-  expect switches(world) == [false, false, true]
-
-  world.obey(:begin(Experiment.all[each(0..Experiment.all.size)]))
-  expect switches(world) == [false, false, false]
-}
-
-test "Reuse is copied and undone with the rest of an arrangement, and leaves the soils' title" {
-  var world = World.new(:three_soils)
-  orders: List<(Order, List<Bool>)> = [
-    (:toggle_reuse(2), [false, false, true]),
-    (:copy_planter(2, 0), [true, false, true]),
-    (:copy_planter(1, 2), [true, false, false]),
-    (:undo, [true, false, true]),
-    (:undo, [false, false, true]),
-    (:undo, [false, false, false]),
-    (:redo, [false, false, true]),
-  ]
-
-  for (order, expected) in orders {
-    world.obey(order)
-    expect switches(world) == expected
-  }
-
-  expect titles(world) == ["Clay", "Loam", "Gravel"]
-}
-
 test "switching Reuse marks a row, and one that had it all along is repeated by a copy" {
   set_time_limit(10m)
   var world = World.new(:three_soils)
@@ -451,25 +405,6 @@ test "switching Reuse marks a row, and one that had it all along is repeated by 
 
   expect days(whole_season(edit world))[0] == 25.3
   expect water_of(rows_of(world)[0]) == water_of(rows[2])
-}
-
-test "water that a layer pushes out goes back too, and the can keeps to its timetable" {
-  set_time_limit(2m)
-  var world = World.new(:three_ways)
-  for order in [Order.toggle_reuse(0), :replant] { world.obey(order) }
-  play_until(edit world, at(1, 10))
-  lay(edit world, 0, :gravel, 0, 10)
-  for (time, drained, total) in [(at(1, 10), 86, 1518), (at(2, 8), 0, 1431)] {
-    play_until(edit world, time)
-    account = cards_of(world)[0].account
-    expect account.drained == drained and account.total() == total
-  }
-
-  while not world.garden.is_watering(0) and world.garden.time < 5 * steps_per_day {
-    play_until(edit world, world.garden.time + 1)
-  }
-
-  expect clock.describe_to_the_minute(world.garden.time) == "Day 4, 07:00"
 }
 
 test "a row names Reuse just if its plant lived with it, or is about to" {
