@@ -55,7 +55,9 @@ pub fn World.arranged(experiment: Experiment, arrangements: List<Arrangement>) -
   }
 }
 
-fn World.arrangements(self) -> List<Arrangement> { @histories.map(history => history.arrangement) }
+pub fn World.arrangements(self) -> List<Arrangement> {
+  @histories.map(history => history.arrangement)
+}
 
 // The arrangements, without any stroke that's still under way.
 pub fn World.settled(self) -> List<Arrangement> { @edits.settled }

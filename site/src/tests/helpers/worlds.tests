@@ -4,7 +4,7 @@ import ../../controls { Gesture, Settings, Tool }
 import ../../outcome { Outcome }
 import ../../report { Card, Report }
 import ../../results { Entry }
-import ../../rules/design { Depth, Outlet, ground_line }
+import ../../rules/design { Depth, Method, Outlet, ground_line }
 import ../../rules/garden { PlanterId }
 import ../../rules/units { steps_per_hour }
 import ../../rules/watering { Ration }
@@ -60,4 +60,23 @@ pub fn rest_of_season(edit world: World, ration: Ration = 450) -> List<Outcome> 
 
 pub fn days(outcomes: [Outcome], places: Int = 1) -> List<F64> {
   outcomes.map(one => one.healthy_days.round_to(places))
+}
+
+// Which rows are marked "Changed".
+pub fn marks(world: World) -> List<Bool> { rows_of(world).map(row => row.is_changed) }
+
+// A short season, in which the dripper floods the clay and the other two are left dry.
+pub fn short_season() -> World {
+  var world = World.new(:three_soils)
+  for id in 1..=2 { world.obey(:water_by(id, :hand)) }
+  world
+}
+
+// All three have the third gardener's soils, and each is watered in its own way.
+pub fn three_of_mulched_loam() -> World {
+  var world = World.new(:three_gardeners)
+  for id in 0..2 { world.obey(:copy_planter(2, id)) }
+  expect world.garden.designs().all(design => design.method == :pot)
+  for (id, method) in [(0, Method.can), (1, :drip)] { world.obey(:water_by(id, method)) }
+  world
 }
