@@ -87,7 +87,9 @@ pub fn History.note(edit self, plant: Plant, ration: Ration) {
   }
 
   if not plant.is_alive() { return }
-  var past = @treatment(ration)
+
+  // This runs at every frame, so the treatment is taken out to be changed, and not copied.
+  var past = @past.take() else @treatment(ration)
   if @is_disturbed or past.ration != ration { past.is_changed = true }
   (past.arrangement, past.ration) = (@arrangement, ration)
   (title, method) = (@arrangement.title, @arrangement.design.method)
