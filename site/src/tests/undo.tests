@@ -1,6 +1,6 @@
 // What Undo and Redo go through. Their keys and buttons are tested in page/.
 import shading { vec2 }
-import ../controls { Gesture, Settings }
+import ../controls { Gesture, Order, Settings }
 import ../rules/experiments { Arrangement, Experiment }
 import ../world { World }
 import ./helpers/deeds { WholeDeed, perform }
@@ -77,4 +77,21 @@ test "Undo in the middle of a stroke takes it back, and ends it" {
   expect world.arrangements() == before
   world.obey(:redo)
   expect titles(world) == ["Your own mix", "Your own mix", "Gravel"]
+}
+
+test "a method, a switch or a copy in the middle of a stroke is an edit of its own" {
+  row = Experiment.detours.arrangements()[0]
+  orders = [Order.water_by(2, :can), :toggle_reuse(2), :copy_planter(1, 2), :copy_row(row, 2)]
+  var world = World.new(:three_soils), seen: List<List<Arrangement>> = [world.arrangements()]
+  for gesture in [Gesture.nudge(vec2(0, 0), none), :press_here] { world.use_tool(gesture, :sand) }
+  seen.push(world.arrangements())
+  world.obey(orders[each(0..orders.size)])
+  seen.push(world.arrangements())
+  for gesture in [Gesture.nudge(vec2(0, 9), none), :release] { world.use_tool(gesture, :sand) }
+
+  for earlier in reverse seen {
+    expect world.arrangements() != earlier
+    world.obey(:undo)
+    expect world.arrangements() == earlier
+  }
 }
