@@ -176,7 +176,15 @@ pub fn Garden.step(edit self, ration: Ration) {
       and given[id] == @planters[id].bed.received - before.bed.received + reused_at(before, @time)
   }
 
-  for id in 0..planter_count { @planters[id].step(ration, given[id], @time) }
+  for id in 0..planter_count {
+    // The plants that have had this step are a minute ahead. The prover is slow to find that.
+    invariant every k in 0..planter_count {
+      keeps_time(@planters[k].plant, @time - clock.morning + if k < id { 1 } else { 0 })
+    }
+
+    @planters[id].step(ration, given[id], @time)
+  }
+
   @time += 1
 }
 
